@@ -1,0 +1,65 @@
+// Arithmetic on pixels. A pixel is 0xAARRGGBB, with its color already multiplied by its alpha.
+
+import colors { Color }
+
+// Coverage is counted in 512ths of a pixel.
+pub const full_coverage = 512
+
+pub type Coverage = Int where 0 <= it <= full_coverage
+
+pub fn from_color(color: Color) -> u32 {
+  opaque = 0xff00_0000 | (color.rgba >> 8)
+  scaled(opaque, color.alpha())
+}
+
+pub inline fn alpha(pixel: u32) -> u8 { u8(pixel >> 24) }
+
+// Lays one pixel over another.
+pub inline fn over(source: u32, backdrop: u32) -> u32 {
+  claim if source >= 0xff00_0000 { result == source }
+  claim if source == 0 { result == backdrop }
+
+  // No channel carries, since none of the source's is above its alpha. A checked sum would slow
+  // down the vector loop in `fill`.
+  source +% scaled(backdrop, 255 - alpha(source))
+}
+
+// Multiplies every channel by factor / 255, to the nearest whole number.
+inline fn scaled(pixel: u32, factor: u8) -> u32 {
+  scaled_pair(pixel, factor) | (scaled_pair(pixel >> 8, factor) << 8)
+}
+
+// Does that to the first and third bytes, with one multiplication.
+inline fn scaled_pair(pixel: u32, factor: u8) -> u32 {
+  products = (pixel & 0x00ff_00ff) * u32(factor) + 0x0080_0080
+  ((products + ((products >> 8) & 0x00ff_00ff)) >> 8) & 0x00ff_00ff
+}
+
+// Lays one color over a run of pixels.
+pub simd fn fill(edit run: [u32], source: u32) {
+  if alpha(source) == 255 {
+    for edit pixel in run { pixel = source }
+  } else if source != 0 {
+    for edit pixel in run { pixel = over(source, pixel) }
+  }
+}
+
+// The colors that lie side by side in one pixel. They're added up and laid over the backdrop once,
+// since laying two halves over it in turn would let a quarter of it through.
+pub type Mix { sums: [Int; 4] = [0; 4] }
+
+pub inline fn Mix.add(edit self, pixel: u32, coverage: Coverage) {
+  for channel in 0..4 {
+    @sums[channel] += Int((pixel >> (8 * channel)) & 0xff) * coverage
+  }
+}
+
+// The coverages that were added must come to no more than a whole pixel.
+pub inline fn Mix.pixel(self) -> u32 {
+  var pixel: u32 = 0
+  for channel in 0..4 {
+    pixel |= u32(u8((@sums[channel] + full_coverage / 2) / full_coverage)) << (8 * channel)
+  }
+
+  pixel
+}
