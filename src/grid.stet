@@ -1,0 +1,23 @@
+// All geometry lies on a grid of 16 steps to a pixel, with a sample in the middle of each cell.
+// Whether a sample is inside a shape is then a question about integers, with one exact answer.
+//
+// Rounding to the grid always sends a tie to the even step. Unlike rounding up, that gives a mirror
+// image the mirrored answer.
+
+pub const steps_per_pixel = 16
+
+// The largest coordinate or length, in pixels. It keeps every position within a 32-bit vector lane.
+pub const max_length = 10_000_000
+
+pub fn to_steps(pixels: F64) -> Int {
+  (pixels * F64(steps_per_pixel)).round_half_even().to_int() else panic("a length wasn't checked")
+}
+
+// Returns the point that is `part / whole` of the way from `start` to `end`.
+pub fn between(start: Int, end: Int, part: Int, whole: Int) -> Int {
+  require 0 <= part <= whole, whole > 0
+
+  // The position is rounded, and not the distance from `start`, so that neither end is favored.
+  weighted = start * (whole - part) + end * part
+  weighted.mul_div(1, whole, :half_even) else panic("a quotient is no larger than its dividend")
+}

@@ -1,0 +1,10 @@
+expect to_steps(1.5) == 24 and to_steps(-0.1) == -2
+expect between(10, 20, 1, 5) == 12
+
+test "a mirror image is rounded to the mirror image" (start: i8, end: i8, part: u8, rest: u8) {
+  expect to_steps(3.0 - F64(start) / 32.0) == 48 - to_steps(F64(start) / 32.0)
+
+  whole = Int(part) + rest + 1
+  expect between(48 - Int(end), 48 - Int(start), whole - part, whole)
+    == 48 - between(start, end, part, whole)
+}

@@ -1,0 +1,124 @@
+// Rectangles with elliptical corners, measured in grid steps.
+
+import ./grid
+
+pub data Sides<T> { top: T, right: T, bottom: T, left: T }
+pub data Corners<T> { top_left: T, top_right: T, bottom_right: T, bottom_left: T }
+
+pub type Length = Int where 0 <= it < 1 << 28
+
+// A corner's horizontal and vertical radius. The corner is square if either is 0.
+pub data Radius { x: Length, y: Length }
+
+pub data Outline { edges: Sides<Int>, radii: Corners<Radius> }
+
+data Proportion { part: Length, whole: Int } where part <= whole and 0 < whole < 1 << 29
+
+pub fn Outline.new(edges: Sides<Int>, radii: Corners<Radius>) -> Outline {
+  Outline { edges, radii: fit_radii(radii, edges.right - edges.left, edges.bottom - edges.top) }
+}
+
+// Shrinks all the radii by one proportion, just enough that no two on a side overlap.
+fn fit_radii(radii: Corners<Radius>, width: Length, height: Length) -> Corners<Radius> {
+  claim radii_fit(result, width, height)
+  claim if radii_fit(radii, width, height) { result == radii }
+
+  spec shared = tightest_proportion(radii, width, height)
+  claim is_scaled(result.top_left, radii.top_left, shared)
+  claim is_scaled(result.top_right, radii.top_right, shared)
+  claim is_scaled(result.bottom_right, radii.bottom_right, shared)
+  claim is_scaled(result.bottom_left, radii.bottom_left, shared)
+
+  proportion = tightest_proportion(radii, width, height)
+  proof pair_fits(radii.top_left.x, radii.top_right.x, width, proportion)
+  proof pair_fits(radii.bottom_left.x, radii.bottom_right.x, width, proportion)
+  proof pair_fits(radii.top_left.y, radii.bottom_left.y, height, proportion)
+  proof pair_fits(radii.top_right.y, radii.bottom_right.y, height, proportion)
+  Corners {
+    top_left: proportion.scale(radii.top_left),
+    top_right: proportion.scale(radii.top_right),
+    bottom_right: proportion.scale(radii.bottom_right),
+    bottom_left: proportion.scale(radii.bottom_left),
+  }
+}
+
+fn tightest_proportion(radii: Corners<Radius>, width: Length, height: Length) -> Proportion {
+  claim (radii.top_left.x + radii.top_right.x) * result.part <= width * result.whole
+  claim (radii.bottom_left.x + radii.bottom_right.x) * result.part <= width * result.whole
+  claim (radii.top_left.y + radii.bottom_left.y) * result.part <= height * result.whole
+  claim (radii.top_right.y + radii.bottom_right.y) * result.part <= height * result.whole
+
+  // The radii shrink no more than they have to: before rounding, some side is exactly filled.
+  claim result.part == result.whole
+    or (radii.top_left.x + radii.top_right.x) * result.part == width * result.whole
+    or (radii.bottom_left.x + radii.bottom_right.x) * result.part == width * result.whole
+    or (radii.top_left.y + radii.bottom_left.y) * result.part == height * result.whole
+    or (radii.top_right.y + radii.bottom_right.y) * result.part == height * result.whole
+
+  Proportion { part: 1, whole: 1 }
+    .at_most(width, radii.top_left.x + radii.top_right.x)
+    .at_most(width, radii.bottom_left.x + radii.bottom_right.x)
+    .at_most(height, radii.top_left.y + radii.bottom_left.y)
+    .at_most(height, radii.top_right.y + radii.bottom_right.y)
+}
+
+fn Proportion.at_most(self, room: Length, needed: Int) -> Proportion {
+  if room * @whole < needed * @part { Proportion { part: room, whole: needed } } else { self }
+}
+
+fn Proportion.scale(self, radius: Radius) -> Radius {
+  Radius { x: radius.x * @part / @whole, y: radius.y * @part / @whole }
+}
+
+spec fn radii_fit(radii: Corners<Radius>, width: Int, height: Int) -> Bool {
+  radii.top_left.x + radii.top_right.x <= width
+    and radii.bottom_left.x + radii.bottom_right.x <= width
+    and radii.top_left.y + radii.bottom_left.y <= height
+    and radii.top_right.y + radii.bottom_right.y <= height
+}
+
+// Whether `after` is that proportion of `before`, rounded down to a step.
+spec fn is_scaled(after: Radius, before: Radius, by: Proportion) -> Bool {
+  after.x * by.whole <= before.x * by.part < (after.x + 1) * by.whole
+    and after.y * by.whole <= before.y * by.part < (after.y + 1) * by.whole
+}
+
+proof fn pair_fits(first: Length, second: Length, room: Length, by: Proportion) {
+  require (first + second) * by.part <= room * by.whole
+
+  claim first * by.part / by.whole + second * by.part / by.whole <= room
+}
+
+// Narrows any two opposite borders that would overlap, so that they meet.
+pub fn Outline.fit_widths(self, widths: Sides<Int>) -> Sides<Int> {
+  (left, right) = fit_pair(@edges.left, @edges.right, widths.left, widths.right)
+  (top, bottom) = fit_pair(@edges.top, @edges.bottom, widths.top, widths.bottom)
+  Sides { top, right, bottom, left }
+}
+
+fn fit_pair(start: Int, end: Int, first: Int, second: Int) -> (Int, Int) {
+  if first + second <= end - start { return (first, second) }
+  meeting = grid.between(start, end, first, first + second)
+  (meeting - start, end - meeting)
+}
+
+// Returns the inner edge of a border. Its ellipses keep their centers, so it's inside this outline.
+// Its radii aren't fitted again, so a curve may be cut short by an edge or by the opposite curve.
+pub fn Outline.inset(self, widths: Sides<Int>) -> Outline {
+  Outline {
+    edges: Sides {
+      top: @edges.top + widths.top,
+      right: @edges.right - widths.right,
+      bottom: @edges.bottom - widths.bottom,
+      left: @edges.left + widths.left,
+    },
+    radii: Corners {
+      top_left: @radii.top_left.inset(widths.left, widths.top),
+      top_right: @radii.top_right.inset(widths.right, widths.top),
+      bottom_right: @radii.bottom_right.inset(widths.right, widths.bottom),
+      bottom_left: @radii.bottom_left.inset(widths.left, widths.bottom),
+    },
+  }
+}
+
+fn Radius.inset(self, x: Int, y: Int) -> Radius { Radius { x: max(@x - x, 0), y: max(@y - y, 0) } }

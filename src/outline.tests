@@ -1,0 +1,28 @@
+fn corners(radii: [(Int, Int); 4]) -> Corners<Radius> {
+  Corners {
+    top_left: Radius { x: radii[0].0, y: radii[0].1 },
+    top_right: Radius { x: radii[1].0, y: radii[1].1 },
+    bottom_right: Radius { x: radii[2].0, y: radii[2].1 },
+    bottom_left: Radius { x: radii[3].0, y: radii[3].1 },
+  }
+}
+
+const card = Sides { top: 0, right: 200, bottom: 100, left: 0 }
+
+test "one crowded side shrinks every radius" {
+  fitted = Outline.new(card, corners([(40, 150), (20, 10), (0, 0), (90, 50)]))
+  expect fitted.radii == corners([(20, 75), (10, 5), (0, 0), (45, 25)])
+}
+
+test "an inner radius is the outer one less the border beside it" {
+  outer = Outline.new(card, corners([(40, 30), (20, 10), (0, 0), (3, 50)]))
+  inner = outer.inset(Sides { top: 1, right: 2, bottom: 3, left: 4 })
+  expect inner.edges == Sides { top: 1, right: 198, bottom: 97, left: 4 }
+  expect inner.radii == corners([(36, 29), (18, 9), (0, 0), (0, 47)])
+}
+
+test "opposite borders that are too wide meet in proportion" {
+  outer = Outline.new(card, corners([(0, 0); 4]))
+  expect outer.fit_widths(Sides { top: 100, right: 2, bottom: 200, left: 4 })
+    == Sides { top: 33, right: 2, bottom: 67, left: 4 }
+}
