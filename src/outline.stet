@@ -1,6 +1,8 @@
 // Rectangles with elliptical corners, measured in grid steps.
 
+import ./ellipse { Ellipse }
 import ./grid
+import ./spans { Spans, lines }
 
 pub data Sides<T> { top: T, right: T, bottom: T, left: T }
 pub data Corners<T> { top_left: T, top_right: T, bottom_right: T, bottom_left: T }
@@ -122,3 +124,47 @@ pub fn Outline.inset(self, widths: Sides<Int>) -> Outline {
 }
 
 fn Radius.inset(self, x: Int, y: Int) -> Radius { Radius { x: max(@x - x, 0), y: max(@y - y, 0) } }
+
+// Returns what the outline encloses in a row of pixels.
+pub simd fn Outline.spans(self, row: Int) -> Spans {
+  Sides { top, right, bottom, left } = @edges
+  var inside = spans.rectangle(left, top, right, bottom, row)
+  round_corner(edit inside, @radii.top_left, (left, top), (1, 1), row)
+  round_corner(edit inside, @radii.top_right, (right, top), (-1, 1), row)
+  round_corner(edit inside, @radii.bottom_right, (right, bottom), (-1, -1), row)
+  round_corner(edit inside, @radii.bottom_left, (left, bottom), (1, -1), row)
+  inside
+}
+
+// `inward` holds the signs of the way from the corner into the box.
+inline fn round_corner(
+  edit inside: Spans,
+  radius: Radius,
+  corner: (Int, Int),
+  inward: (Int, Int),
+  row: Int,
+) {
+  center_x = corner.0 + inward.0 * radius.x
+  center_y = corner.1 + inward.1 * radius.y
+  first_line = i32(min(corner.1, center_y) - row * lines)
+  end_line = i32(max(corner.1, center_y) - row * lines)
+  if end_line <= 0 or first_line >= lines or radius.x == 0 or radius.y == 0 { return }
+
+  ellipse = Ellipse {
+    x: 2 * center_x,
+    y: 2 * center_y,
+    radius_x: 2 * radius.x,
+    radius_y: 2 * radius.y,
+  }
+
+  curve = ellipse.spans(row)
+  for k in 0..lines {
+    is_curved = (first_line <= i32(k)) & (i32(k) < end_line)
+    (start, end) = (inside.starts[k], inside.ends[k])
+    if inward.0 > 0 {
+      inside.starts[k] = if is_curved { max(start, curve.starts[k]) } else { start }
+    } else {
+      inside.ends[k] = if is_curved { min(end, curve.ends[k]) } else { end }
+    }
+  }
+}

@@ -26,3 +26,15 @@ test "opposite borders that are too wide meet in proportion" {
   expect outer.fit_widths(Sides { top: 100, right: 2, bottom: 200, left: 4 })
     == Sides { top: 33, right: 2, bottom: 67, left: 4 }
 }
+
+test "each corner is cut by its own curve" {
+  shape = Outline.new(Sides { top: 0, right: 64, bottom: 32, left: 0 }, corners([
+    (16, 16),
+    (0, 0),
+    (32, 16),
+    (0, 9),
+  ]))
+  expect [0, 1, 2, 3].map(column => Int(shape.spans(0).coverage(column))) == [406, 512, 512, 512]
+  expect [0, 1].all(column => shape.spans(1).coverage(column) == 512)
+  expect 512 > shape.spans(1).coverage(2) > shape.spans(1).coverage(3) > 256
+}

@@ -1,0 +1,77 @@
+// What a convex shape covers in one row of pixels. The row has 16 lines of samples, and the shape
+// covers one span of each. The lines are the lanes of a vector, so they're all worked on at once.
+
+import ./grid { steps_per_pixel }
+import ./pixels { Coverage }
+
+pub const lines = steps_per_pixel
+
+// Positions along a line are in half steps, so that the samples are at the odd ones.
+pub const pixel_width = 2 * steps_per_pixel
+pub const far = (1 << 30) - 1
+
+pub type Position = i32 where -far <= it <= far
+
+// A span is empty unless its start is less than its end.
+pub data Spans { starts: [Position; lines], ends: [Position; lines] }
+
+// The arguments are in steps, apart from `row`.
+pub inline fn rectangle(left: Int, top: Int, right: Int, bottom: Int, row: Int) -> Spans {
+  start = Position(2 * left)
+  end = Position(2 * right)
+  first_line = i32(top - row * lines)
+  end_line = i32(bottom - row * lines)
+
+  var ends = [start; lines]
+  for k in 0..lines {
+    ends[k] = if (first_line <= i32(k)) & (i32(k) < end_line) { end } else { start }
+  }
+
+  Spans { starts: [start; lines], ends }
+}
+
+pub inline fn Spans.coverage(self, column: Int) -> Coverage {
+  left = Position(column * pixel_width)
+  var total: i32 = 0
+  for k in 0..lines {
+    start = (@starts[k] - left).clamp(0, pixel_width)
+    end = (@ends[k] - left).clamp(0, pixel_width)
+    total += max(end - start, 0)
+  }
+
+  total
+}
+
+// The pixels that some spans touch. All of those in `steady_first..steady_end` are covered alike.
+pub data Columns { first: Int, steady_first: Int, steady_end: Int, end: Int }
+
+pub inline fn Spans.columns(self) -> Columns {
+  var first_start: i32 = far, last_start: i32 = -far, first_end: i32 = far, last_end: i32 = -far
+  for k in 0..lines {
+    is_used = @starts[k] < @ends[k]
+    first_start = min(first_start, if is_used { @starts[k] } else { far })
+    last_start = max(last_start, if is_used { @starts[k] } else { -far })
+    first_end = min(first_end, if is_used { @ends[k] } else { far })
+    last_end = max(last_end, if is_used { @ends[k] } else { -far })
+  }
+
+  Columns {
+    first: Int(first_start).floor_div(pixel_width),
+    steady_first: Int(last_start).ceil_div(pixel_width),
+    steady_end: Int(first_end).floor_div(pixel_width),
+    end: Int(last_end).ceil_div(pixel_width),
+  }
+}
+
+// Returns the first column after this one that may be covered differently.
+pub inline fn Columns.next_change(self, column: Int) -> Int {
+  if column >= @end {
+    far
+  } else if column < @first {
+    @first
+  } else if @steady_first <= column < @steady_end {
+    @steady_end
+  } else {
+    column + 1
+  }
+}
