@@ -46,7 +46,7 @@ pub simd fn fill(edit run: [u32], source: u32) {
 
 // The colors that lie side by side in one pixel. They're added up and laid over the backdrop once,
 // since laying two halves over it in turn would let a quarter of it through.
-pub type Mix { sums: [Int; 4] = [0; 4] }
+pub data Mix { sums: [Int; 4] = [0; 4] }
 
 pub inline fn Mix.add(edit self, pixel: u32, coverage: Coverage) {
   for channel in 0..4 {

@@ -1,0 +1,58 @@
+// Frames, clips, and the numbers that a caller can pass.
+
+import boxpaint { Clip, Frame, Radii, Rect, RoundedBox, paint }
+import ./pictures { any_box, painted, size, white }
+
+const square = RoundedBox {
+  rect: Rect { x: 0.0, y: 0.0, width: 9.0, height: 9.0 },
+  background: white,
+}
+
+test "the padding between rows is left alone, and the last row needs none" {
+  var pixels = [u32(7); 5]
+  paint(edit pixels, Frame { width: 2, height: 2, stride: 3 }, square)
+  expect pixels == [0xffff_ffff, 0xffff_ffff, 7, 0xffff_ffff, 0xffff_ffff]
+}
+
+test "an empty frame, clip or box paints nothing" {
+  var pixels = [u32(7); 4]
+  paint(edit pixels, each(Frame(0, 2), Frame(2, 0)), square)
+  paint(edit pixels, Frame(2, 2), square, Clip { x: 1, y: 1, width: 0, height: 1 })
+  paint(edit pixels, Frame(2, 2), square, Clip {
+    x: each(Int.min_value(), Int.max_value()),
+    y: 0,
+    width: 5,
+    height: 5,
+  })
+
+  paint(edit pixels, Frame(2, 2), RoundedBox {
+    ..square,
+    rect: Rect { ..square.rect, x: 0.5, width: 0.0 },
+  })
+
+  expect pixels == [7, 7, 7, 7]
+}
+
+test "a clip shows part of the same picture" (seed: u64, x: u8, y: u8, width: u8, height: u8) {
+  clip = Clip { x: Int(x) % 18 - 2, y: Int(y) % 18 - 2, width: width % 20, height: height % 20 }
+  whole = painted(any_box(seed), 0x8040_2010)
+  for at, pixel in painted(any_box(seed), 0x8040_2010, clip) {
+    is_inside = 0 <= at % size - clip.x < clip.width and 0 <= at / size - clip.y < clip.height
+    expect pixel == if is_inside { whole[at] } else { 0x8040_2010 }
+  }
+}
+
+test "any radius that's too large makes the same circle" {
+  circle = painted(RoundedBox { ..square, radii: Radii.all(4.5) })
+  expect painted(RoundedBox { ..square, radii: Radii.all(each(5.0, 9999.0, 1e9, F64.max_value())) })
+    == circle
+}
+
+test "a number that isn't a length is refused" {
+  bad = each(F64.nan(), F64.infinity(), -1e8)
+  expect painted(RoundedBox { rect: Rect { ..square.rect, x: bad } }) fails :position
+  expect painted(RoundedBox { rect: Rect { ..square.rect, y: bad } }) fails :position
+  expect painted(RoundedBox { rect: Rect { ..square.rect, width: bad } }) fails :size
+  expect painted(RoundedBox { rect: Rect { ..square.rect, height: bad } }) fails :size
+  expect painted(RoundedBox { ..square, radii: Radii.all(bad) }) fails :radius
+}

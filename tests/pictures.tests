@@ -1,0 +1,59 @@
+// Small pictures, and generated boxes to paint in them.
+
+import boxpaint { Clip, Frame, Radii, Radius, Rect, RoundedBox }
+import colors { Color }
+import random { Rng }
+
+pub const size = 16
+pub const white: Color = colors.rgb(255, 255, 255)
+
+pub fn painted(box: RoundedBox, backdrop: u32 = 0, clip: Clip? = none) -> List<u32> {
+  var pixels = List.filled(size * size, backdrop)
+  boxpaint.paint(edit pixels, Frame(size, size), box, clip)
+  pixels
+}
+
+// Makes a box that may hang over the picture's edges. Its numbers are often whole, equal or
+// halfway between two steps, since that's where ties happen.
+pub fn any_box(seed: u64) -> RoundedBox {
+  var rng = random.new(seed)
+  width = any_length(edit rng, 20)
+  height = if rng.chance(0.3) { width } else { any_length(edit rng, 20) }
+  RoundedBox {
+    rect: Rect {
+      x: any_length(edit rng, 6) - 3.0,
+      y: any_length(edit rng, 6) - 3.0,
+      width,
+      height,
+    },
+    radii: any_radii(edit rng),
+    background: any_color(edit rng),
+  }
+}
+
+fn any_length(edit rng: Rng, limit: Int) -> F64 {
+  parts = [1, 2, 32, 1024][rng.below(4)]
+  F64(rng.below(limit * parts + 1)) / F64(parts)
+}
+
+fn any_radii(edit rng: Rng) -> Radii {
+  // When one diagonal's radii are much the larger, its corners reach past each other.
+  (falling, rising) = [(0, 0), (4, 4), (9, 9), (30, 30), (30, 2), (2, 30)][rng.below(6)]
+  Radii {
+    top_left: any_radius(edit rng, falling),
+    top_right: any_radius(edit rng, rising),
+    bottom_right: any_radius(edit rng, falling),
+    bottom_left: any_radius(edit rng, rising),
+  }
+}
+
+fn any_radius(edit rng: Rng, limit: Int) -> Radius {
+  if rng.chance(0.4) { return Radius { x: F64(limit), y: F64(limit) } }
+  Radius { x: any_length(edit rng, limit), y: any_length(edit rng, limit) }
+}
+
+fn any_color(edit rng: Rng) -> Color {
+  bytes = rng.bytes(4)
+  colors.rgb(bytes[0], bytes[1], bytes[2])
+    .with_alpha([255, 255, 255, bytes[3], bytes[3], 0][rng.below(6)])
+}
