@@ -6,15 +6,24 @@ pub module
 
 import colors { Color }
 import ./src/grid
-import ./src/outline { Corners, Outline, Sides }
-import ./src/painter
+import ./src/outline { Outline }
+import ./src/painter { Figure }
+import ./src/pixels as blending
+import ./src/ring { Ink, Ring }
+import ./src/sides { Corners, Sides }
 
 // The limit on a coordinate, a size or a border's width. A radius has none.
 pub const max_length = grid.max_length
 
 pub const transparent: Color = colors.rgb(0, 0, 0).with_alpha(0)
 
-pub data RoundedBox { rect: Rect, radii: Radii = Radii {}, background: Color = transparent }
+// The background reaches the outer edge, so it shows through a translucent border.
+pub data RoundedBox {
+  rect: Rect,
+  radii: Radii = Radii {},
+  background: Color = transparent,
+  borders: Borders = Borders {},
+}
 
 // The outer edge of a box.
 pub data Rect { x: F64, y: F64, width: F64, height: F64 }
@@ -36,6 +45,22 @@ pub fn Radii.all(radius: F64) -> Radii {
   Radii { top_left: corner, top_right: corner, bottom_right: corner, bottom_left: corner }
 }
 
+// A border lies inside its box's rectangle.
+pub data Border { width: F64, color: Color }
+
+pub const no_border: Border = Border { width: 0.0, color: transparent }
+
+pub data Borders {
+  top: Border = no_border,
+  right: Border = no_border,
+  bottom: Border = no_border,
+  left: Border = no_border,
+}
+
+pub fn Borders.all(border: Border) -> Borders {
+  Borders { top: border, right: border, bottom: border, left: border }
+}
+
 // The layout of a picture in memory. The pixel at (x, y) has the index `y * stride + x`.
 pub data Frame { width: Size, height: Size, stride: Size } where width <= stride
 
@@ -46,7 +71,7 @@ pub fn Frame.new(width: Size, height: Size) -> Frame { Frame { width, height, st
 pub data Clip { x: Int, y: Int, width: Size, height: Size }
 
 // A number in a box is NaN, infinite, negative where it can't be, or beyond `max_length`.
-pub type InvalidBox = position | size | radius
+pub type InvalidBox = position | size | radius | border_width
 
 InvalidBox is Shown {
   fn text(self) -> Text {
@@ -54,6 +79,7 @@ InvalidBox is Shown {
       :position => "a box's x and y must be from -{max_length} to {max_length}"
       :size => "a box's width and height must be from 0 to {max_length}"
       :radius => "a corner's radius must be finite, and not negative"
+      :border_width => "a border's width must be from 0 to {max_length}"
     }
   }
 }
@@ -67,7 +93,12 @@ pub fn paint(edit pixels: [u32], frame: Frame, box: RoundedBox, clip: Clip? = no
   claim if fails { pixels == old pixels }
 
   outer = Outline.new(box.rect.to_grid(), box.radii.to_grid())
-  painter.paint(edit pixels, frame.stride, frame.window(clip), outer, box.background)
+  widths = box.borders.widths()
+  visible = painter.visible_part(frame.window(clip), outer) else return
+
+  background = blending.from_color(box.background)
+  ring = Ring.new(outer, widths, box.borders.inks(background))
+  Figure { outer, background, ring }.paint(edit pixels, frame.stride, visible)
 }
 
 fn Frame.window(self, clip: Clip?) -> Sides<Int> {
@@ -114,4 +145,26 @@ fn Radii.to_grid(self) -> Corners<outline.Radius> {
 
 fn Radius.to_grid(self, scale: F64) -> outline.Radius {
   outline.Radius { x: grid.to_steps(@x * scale), y: grid.to_steps(@y * scale) }
+}
+
+fn Borders.widths(self) -> Sides<Int> {
+  Sides { top: @top.steps(), right: @right.steps(), bottom: @bottom.steps(), left: @left.steps() }
+}
+
+fn Border.steps(self) -> Int {
+  if not is_length(@width) { fail InvalidBox.border_width }
+  grid.to_steps(@width)
+}
+
+fn Borders.inks(self, background: u32) -> Sides<Ink> {
+  Sides {
+    top: @top.ink(background),
+    right: @right.ink(background),
+    bottom: @bottom.ink(background),
+    left: @left.ink(background),
+  }
+}
+
+fn Border.ink(self, background: u32) -> Ink {
+  Ink { color: blending.over(blending.from_color(@color), background) }
 }

@@ -2,10 +2,8 @@
 
 import ./ellipse { Ellipse }
 import ./grid
+import ./sides { Corners, Sides }
 import ./spans { Spans, lines }
-
-pub data Sides<T> { top: T, right: T, bottom: T, left: T }
-pub data Corners<T> { top_left: T, top_right: T, bottom_right: T, bottom_left: T }
 
 pub type Length = Int where 0 <= it < 1 << 28
 

@@ -1,30 +1,38 @@
 // Turns each row of a box into runs of one color, and fills them. Coverage is worked out once for
 // a run, and runs are only short where an edge slants. Rows that are alike share their runs.
 
-import colors { Color }
 import ./grid { steps_per_pixel }
-import ./outline { Outline, Sides }
+import ./outline { Outline }
 import ./pixels { Mix }
+import ./ring { Patch, Ring }
+import ./sides { Sides }
+import ./spans { Spans }
 
 data Run { first: Int, end: Int, source: u32 }
 
-// Paints the part of a box that's inside a window, which is measured in pixels.
-pub simd fn paint(
-  edit canvas: [u32],
-  stride: Size,
-  window: Sides<Int>,
-  outer: Outline,
-  background: Color,
-) {
-  visible = visible_part(window, outer.edges)
-  if visible.left >= visible.right { return }
+pub data Figure { outer: Outline, background: u32, ring: Ring }
 
-  fill = pixels.from_color(background)
-  var runs = List<Run>(), row = visible.top
+// Returns the pixels of a window that an outline may touch, if there are any.
+pub fn visible_part(window: Sides<Int>, outer: Outline) -> Sides<Int>? {
+  sides.overlap(window, Sides {
+    top: outer.edges.top.floor_div(steps_per_pixel),
+    right: outer.edges.right.ceil_div(steps_per_pixel),
+    bottom: outer.edges.bottom.ceil_div(steps_per_pixel),
+    left: outer.edges.left.floor_div(steps_per_pixel),
+  })
+}
+
+// `visible` is measured in pixels, and nothing outside it is changed.
+pub simd fn Figure.paint(self, edit canvas: [u32], stride: Size, visible: Sides<Int>) {
+  var patches = List<Patch>(), runs = List<Run>(), row = visible.top
   while row < visible.bottom {
+    patches.clear()
     runs.clear()
-    find_runs(edit runs, outer, fill, row, visible)
-    next_row = min(outer.next_change(row), visible.bottom)
+    inside = @outer.spans(row)
+    @ring.add_patches(edit patches, inside, row)
+    @add_runs(edit runs, inside, patches, visible)
+
+    next_row = min(min(@outer.next_change(row), @ring.next_change(row)), visible.bottom)
     for y in row..next_row {
       fill_runs(edit canvas[y * stride..y * stride + visible.right], runs)
     }
@@ -33,24 +41,28 @@ pub simd fn paint(
   }
 }
 
-fn visible_part(window: Sides<Int>, edges: Sides<Int>) -> Sides<Int> {
-  Sides {
-    top: max(window.top, edges.top.floor_div(steps_per_pixel)),
-    right: min(window.right, edges.right.ceil_div(steps_per_pixel)),
-    bottom: min(window.bottom, edges.bottom.ceil_div(steps_per_pixel)),
-    left: max(window.left, edges.left.floor_div(steps_per_pixel)),
-  }
-}
-
-simd fn find_runs(edit runs: List<Run>, outer: Outline, fill: u32, row: Int, visible: Sides<Int>) {
-  inside = outer.spans(row)
+simd fn Figure.add_runs(
+  self,
+  edit runs: List<Run>,
+  inside: Spans,
+  patches: [Patch],
+  visible: Sides<Int>,
+) {
   columns = inside.columns()
-  last = min(columns.end, visible.right)
+  row_end = min(columns.end, visible.right)
   var column = max(columns.first, visible.left)
-  while column < last {
-    var mix = Mix {}
-    mix.add(fill, inside.coverage(column))
-    end = min(columns.next_change(column), last)
+  while column < row_end {
+    var mix = Mix {}, inked = 0, end = min(columns.next_change(column), row_end)
+    for patch in patches {
+      end = min(end, patch.columns.next_change(column))
+      if not (patch.columns.first <= column < patch.columns.end) { continue }
+      coverage = patch.spans.coverage(column)
+      mix.add(patch.color, coverage)
+      inked += coverage
+    }
+
+    // The background gets all that the borders leave, so there can't be a seam between them.
+    mix.add(@background, inside.coverage(column) - inked)
     runs.push(Run { first: column, end, source: mix.pixel() })
     column = end
   }

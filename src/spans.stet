@@ -30,6 +30,42 @@ pub inline fn rectangle(left: Int, top: Int, right: Int, bottom: Int, row: Int) 
   Spans { starts: [start; lines], ends }
 }
 
+pub inline fn Spans.is_empty(self) -> Bool {
+  var used: u32 = 0
+  for k in 0..lines {
+    used |= if @starts[k] < @ends[k] { u32(1) << k } else { 0 }
+  }
+
+  used == 0
+}
+
+pub inline fn Spans.intersection(self, other: Spans) -> Spans {
+  var both = self
+  for k in 0..lines { both.starts[k] = max(@starts[k], other.starts[k]) }
+  for k in 0..lines { both.ends[k] = min(@ends[k], other.ends[k]) }
+  both
+}
+
+// Returns what's to the left of a hole, and all of any line that the hole misses.
+pub inline fn Spans.before(self, hole: Spans) -> Spans {
+  var rest = self
+  for k in 0..lines {
+    rest.ends[k] = min(@ends[k], if hole.starts[k] < hole.ends[k] { hole.starts[k] } else { far })
+  }
+
+  rest
+}
+
+// Returns what's to the right of a hole.
+pub inline fn Spans.after(self, hole: Spans) -> Spans {
+  var rest = self
+  for k in 0..lines {
+    rest.starts[k] = max(@starts[k], if hole.starts[k] < hole.ends[k] { hole.ends[k] } else { far })
+  }
+
+  rest
+}
+
 pub inline fn Spans.coverage(self, column: Int) -> Coverage {
   left = Position(column * pixel_width)
   var total: i32 = 0

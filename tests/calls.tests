@@ -1,6 +1,6 @@
 // Frames, clips, and the numbers that a caller can pass.
 
-import boxpaint { Clip, Frame, Radii, Rect, RoundedBox, paint }
+import boxpaint { Border, Borders, Clip, Frame, Radii, Rect, RoundedBox, paint }
 import ./pictures { any_box, painted, size, white }
 
 const square = RoundedBox {
@@ -55,4 +55,7 @@ test "a number that isn't a length is refused" {
   expect painted(RoundedBox { rect: Rect { ..square.rect, width: bad } }) fails :size
   expect painted(RoundedBox { rect: Rect { ..square.rect, height: bad } }) fails :size
   expect painted(RoundedBox { ..square, radii: Radii.all(bad) }) fails :radius
+
+  borders = Borders { left: Border { width: bad, color: white } }
+  expect painted(RoundedBox { ..square, borders }) fails :border_width
 }

@@ -1,12 +1,12 @@
 // A plain painter, which asks of every sample in every pixel what color it is. It shares no code
 // with the real one.
 
-import boxpaint { RoundedBox }
+import boxpaint { Border, RoundedBox }
 import colors { Color }
 import ./pictures { any_box, painted, size }
 
 // Lengths are in 32nds of a pixel. Sides go clockwise from the top, and corners from the top left.
-data Shape { edges: [Int; 4], radii: List<(Int, Int)> }
+data Shape { edges: [Int; 4], radii: List<(Int, Int)>, widths: List<Int> }
 
 const top = 0
 const right = 1
@@ -18,6 +18,10 @@ const corner_sides = [(left, top), (right, top), (right, bottom), (left, bottom)
 
 fn sixteenths(pixels: F64) -> Int {
   (pixels * 16.0).round_half_even().to_int() else panic("not finite")
+}
+
+fn borders_of(box: RoundedBox) -> [Border; 4] {
+  [box.borders.top, box.borders.right, box.borders.bottom, box.borders.left]
 }
 
 fn shape_of(box: RoundedBox) -> Shape {
@@ -36,7 +40,17 @@ fn shape_of(box: RoundedBox) -> Shape {
   ].filter(((room, needed)) => needed > room)
 
   (part, whole) = crowded.min_by(((room, needed)) => F64(room) / F64(needed)) else (1, 1)
+  var widths = borders_of(box).map(border => sixteenths(border.width))
+  for (near, far) in [(left, right), (top, bottom)] {
+    (room, needed) = (edges[far] - edges[near], widths[near] + widths[far])
+    if needed <= room { continue }
+    meeting = sixteenths((F64(edges[near]) + F64(room * widths[near]) / F64(needed)) / 16.0)
+    widths[near] = meeting - edges[near]
+    widths[far] = edges[far] - meeting
+  }
+
   Shape {
+    widths: widths.map(steps => 2 * steps),
     edges: [2 * edges[0], 2 * edges[1], 2 * edges[2], 2 * edges[3]],
     radii: radii.map(((x, y)) => (2 * (x * part / whole), 2 * (y * part / whole))),
   }
@@ -64,6 +78,37 @@ fn Shape.encloses(self, depths: [Int; 4], insets: [Int]) -> Bool {
   true
 }
 
+// How far a point is from leaving a corner's rectangle, across and down.
+fn Shape.room_in(self, corner: Int, depths: [Int; 4]) -> (Int, Int)? {
+  (upright, level) = corner_sides[corner]
+  (across, down) =
+    (@room(upright, @radii[corner].0, depths), @room(level, @radii[corner].1, depths))
+  if across > 0 and down > 0 { (across, down) } else { none }
+}
+
+fn Shape.room(self, side: Int, radius: Int, depths: [Int; 4]) -> Int {
+  opposite = (side + 2) % 4
+  min(max(radius, @widths[side]) - depths[side], depths[opposite] - @widths[opposite])
+}
+
+// Returns the side that a point of the border belongs to. A tie is settled by moving the point
+// slightly to the left (-1) or the right (1).
+fn Shape.owner(self, depths: [Int; 4], nudge: Int) -> Int {
+  for corner, (upright, level) in corner_sides {
+    (across, down) = @room_in(corner, depths) else continue
+    deeper = if upright == left { nudge } else { -nudge }
+    if @room_in((corner + 2) % 4, depths) is some((other_across, other_down)) {
+      if (across * down, -deeper) < (other_across * other_down, 0) { continue }
+    }
+
+    // It goes to the side that it's nearer to, in proportion to their widths.
+    is_upright = (depths[upright] * @widths[level], deeper) < (depths[level] * @widths[upright], 0)
+    return if is_upright { upright } else { level }
+  }
+
+  [top, right, bottom, left].find_where(side => depths[side] < @widths[side]) else panic("a gap")
+}
+
 fn times(a: Int, b: Int) -> Int { (a * b + 127) / 255 }
 
 // Channels go from the lowest byte of a pixel, so alpha is last.
@@ -76,14 +121,22 @@ fn over(source: [Int], backdrop: [Int]) -> List<Int> {
 }
 
 fn plain_pixel(box: RoundedBox, shape: Shape, column: Int, row: Int, backdrop: u32) -> u32 {
-  var covered = 0
+  background = premultiplied(box.background)
+  inks = borders_of(box).map(border => over(premultiplied(border.color), background))
+  var sums = [0; 4]
   for y in 32 * row + 1..32 * row + 32 by 2 {
     for x in 32 * column + 1..32 * column + 32 by 2 {
-      if shape.encloses(shape.depths(x, y), [0, 0, 0, 0]) { covered += 2 }
+      depths = shape.depths(x, y)
+      if not shape.encloses(depths, [0, 0, 0, 0]) { continue }
+      is_fill = shape.encloses(depths, shape.widths)
+      for nudge in [-1, 1] {
+        color = if is_fill { background } else { inks[shape.owner(depths, nudge)] }
+        for i in 0..4 { sums[i] += color[i] }
+      }
     }
   }
 
-  source = premultiplied(box.background).map(channel => (channel * covered + 256) / 512)
+  source = sums.map(sum => (sum + 256) / 512)
   blended = over(source, backdrop.le_bytes().map(byte => Int(byte)))
   blended.map(channel => u8(channel)).load_le32(0)
 }

@@ -1,6 +1,6 @@
 // Small pictures, and generated boxes to paint in them.
 
-import boxpaint { Clip, Frame, Radii, Radius, Rect, RoundedBox }
+import boxpaint { Border, Borders, Clip, Frame, Radii, Radius, Rect, RoundedBox }
 import colors { Color }
 import random { Rng }
 
@@ -28,6 +28,7 @@ pub fn any_box(seed: u64) -> RoundedBox {
     },
     radii: any_radii(edit rng),
     background: any_color(edit rng),
+    borders: any_borders(edit rng),
   }
 }
 
@@ -50,6 +51,20 @@ fn any_radii(edit rng: Rng) -> Radii {
 fn any_radius(edit rng: Rng, limit: Int) -> Radius {
   if rng.chance(0.4) { return Radius { x: F64(limit), y: F64(limit) } }
   Radius { x: any_length(edit rng, limit), y: any_length(edit rng, limit) }
+}
+
+fn any_borders(edit rng: Rng) -> Borders {
+  limit = [1, 2, 4, 12][rng.below(4)]
+  usual = Border { width: any_length(edit rng, limit), color: any_color(edit rng) }
+  if rng.chance(0.2) { return Borders.all(usual) }
+
+  var sides = [usual; 4]
+  for edit side in sides {
+    if rng.chance(0.5) { side.width = any_length(edit rng, limit) }
+    if rng.chance(0.7) { side.color = any_color(edit rng) }
+  }
+
+  Borders { top: sides[0], right: sides[1], bottom: sides[2], left: sides[3] }
 }
 
 fn any_color(edit rng: Rng) -> Color {
