@@ -1,0 +1,161 @@
+// The spec's promises, each tested without regard to how a box is painted.
+
+import boxpaint { Border, Borders, Radii, Radius, Rect, RoundedBox }
+import colors { Color }
+import ./pictures { any_box, painted, size, white }
+
+fn recolored(box: RoundedBox, change: fn(Color) -> Color) -> RoundedBox {
+  var changed = box
+  changed.background = change(box.background)
+  changed.borders.top.color = change(box.borders.top.color)
+  changed.borders.right.color = change(box.borders.right.color)
+  changed.borders.bottom.color = change(box.borders.bottom.color)
+  changed.borders.left.color = change(box.borders.left.color)
+  changed
+}
+
+fn silhouette(box: RoundedBox) -> List<u32> {
+  painted(RoundedBox { rect: box.rect, radii: box.radii, background: white })
+}
+
+// Whether a pixel is wholly beyond an edge, or beyond a curve by more than rounding can move it.
+fn is_outside(box: RoundedBox, x: F64, y: F64) -> Bool {
+  (rect, radii) = (box.rect, box.radii)
+  (left, right) = (x + 1.0 - rect.x, rect.x + rect.width - x)
+  (top, bottom) = (y + 1.0 - rect.y, rect.y + rect.height - y)
+  if [left, right, top, bottom].any(depth => depth <= 0.0) { return true }
+
+  scale = 1.0
+    .min_ignoring_nan(rect.width / (radii.top_left.x + radii.top_right.x))
+    .min_ignoring_nan(rect.width / (radii.bottom_left.x + radii.bottom_right.x))
+    .min_ignoring_nan(rect.height / (radii.top_left.y + radii.bottom_left.y))
+    .min_ignoring_nan(rect.height / (radii.top_right.y + radii.bottom_right.y))
+
+  [
+    (radii.top_left, left, top),
+    (radii.top_right, right, top),
+    (radii.bottom_right, right, bottom),
+    (radii.bottom_left, left, bottom),
+  ].any(((radius, depth_x, depth_y)) => {
+    across = 1.0 - (depth_x + 0.125) / (radius.x * scale)
+    down = 1.0 - (depth_y + 0.125) / (radius.y * scale)
+    across > 0.0 and down > 0.0 and across.hypot(down) > 1.0
+  })
+}
+
+test "nothing is painted outside the box" (seed: u64, backdrop: u32) {
+  box = any_box(seed)
+  shape = silhouette(box)
+  for at, pixel in painted(box, backdrop) {
+    if shape[at] == 0 or is_outside(box, F64(at % size), F64(at / size)) {
+      expect pixel == backdrop
+    }
+  }
+}
+
+test "an opaque box hides just as much of the backdrop with its borders as without" (seed: u64) {
+  box = recolored(any_box(seed), color => color.with_alpha(255))
+  expect painted(box).map(pixel => pixel >> 24) == silhouette(box).map(pixel => pixel >> 24)
+}
+
+test "borders in the background's color leave no trace" (seed: u64) {
+  box = recolored(any_box(seed), _ => white)
+  expect painted(box) == silhouette(box)
+}
+
+test "the background doesn't bleed around the outside of an opaque border" {
+  box = RoundedBox {
+    rect: Rect { x: 0.3, y: 0.5, width: 15.0, height: 14.0 },
+    radii: Radii.all(6.0),
+    background: white,
+    borders: Borders.all(Border { width: 2.0, color: colors.rgb(0, 0, 0) }),
+  }
+
+  expect painted(box).all(pixel => pixel >> 24 == 255 or (pixel & 0xff_ffff) == 0)
+}
+
+// Every symmetry of a picture is some of these, done in this order.
+type Mirror = across | down | diagonal
+
+fn mirrored(box: RoundedBox, mirror: Mirror) -> RoundedBox {
+  var image = box
+  edit radii = image.radii
+  edit borders = image.borders
+  Rect { x, y, width, height } = box.rect
+  match mirror {
+    :across => {
+      image.rect.x = F64(size) - x - width
+      swap(edit radii.top_left, edit radii.top_right)
+      swap(edit radii.bottom_left, edit radii.bottom_right)
+      swap(edit borders.left, edit borders.right)
+    }
+    :down => {
+      image.rect.y = F64(size) - y - height
+      swap(edit radii.top_left, edit radii.bottom_left)
+      swap(edit radii.top_right, edit radii.bottom_right)
+      swap(edit borders.top, edit borders.bottom)
+    }
+    :diagonal => {
+      image.rect = Rect { x: y, y: x, width: height, height: width }
+      radii = Radii {
+        top_left: turned(radii.top_left),
+        top_right: turned(radii.bottom_left),
+        bottom_right: turned(radii.bottom_right),
+        bottom_left: turned(radii.top_right),
+      }
+
+      swap(edit borders.top, edit borders.left)
+      swap(edit borders.bottom, edit borders.right)
+    }
+  }
+
+  image
+}
+
+fn turned(radius: Radius) -> Radius { Radius { x: radius.y, y: radius.x } }
+
+fn mirrored_pixels(pixels: [u32], mirror: Mirror) -> List<u32> {
+  List.filled_by(size * size, at => {
+    (x, y) = (at % size, at / size)
+    match mirror {
+      :across => pixels[y * size + size - 1 - x]
+      :down => pixels[(size - 1 - y) * size + x]
+      :diagonal => pixels[x * size + y]
+    }
+  })
+}
+
+test "a box's mirror image has its pixels' mirror image" (seed: u64) {
+  (box, mirror) = (any_box(seed), each(Mirror.across, Mirror.down))
+  expect painted(mirrored(box, mirror)) == mirrored_pixels(painted(box), mirror)
+}
+
+test "a box that's symmetric about a diagonal has pixels that are" (seed: u64) {
+  var box = any_box(seed)
+  box.rect = Rect { ..box.rect, y: box.rect.x, height: box.rect.width }
+  box.radii.top_left.y = box.radii.top_left.x
+  box.radii.bottom_right.y = box.radii.bottom_right.x
+  box.radii.bottom_left = turned(box.radii.top_right)
+  box.borders = Borders { ..box.borders, left: box.borders.top, bottom: box.borders.right }
+  expect mirrored(box, :diagonal) == box
+  expect mirrored_pixels(painted(box), :diagonal) == painted(box)
+}
+
+test "a box that a quarter turn leaves alone has pixels that it leaves alone" (seed: u64) {
+  sample = any_box(seed)
+  (length, radius) = (sample.rect.width, sample.radii.top_left)
+  margin = (F64(size) - length) / 2.0
+  pixels = painted(RoundedBox {
+    rect: Rect { x: margin, y: margin, width: length, height: length },
+    radii: Radii {
+      top_left: radius,
+      top_right: turned(radius),
+      bottom_right: radius,
+      bottom_left: turned(radius),
+    },
+    background: sample.background,
+    borders: Borders.all(sample.borders.top),
+  })
+
+  expect mirrored_pixels(mirrored_pixels(pixels, :across), :diagonal) == pixels
+}
