@@ -45,8 +45,11 @@ pub fn Radii.all(radius: F64) -> Radii {
   Radii { top_left: corner, top_right: corner, bottom_right: corner, bottom_left: corner }
 }
 
+// `:solid` or `:double`.
+pub type Style = ring.Style
+
 // A border lies inside its box's rectangle.
-pub data Border { width: F64, color: Color }
+pub data Border { width: F64, color: Color, style: Style = :solid }
 
 pub const no_border: Border = Border { width: 0.0, color: transparent }
 
@@ -93,12 +96,14 @@ pub fn paint(edit pixels: [u32], frame: Frame, box: RoundedBox, clip: Clip? = no
   claim if fails { pixels == old pixels }
 
   outer = Outline.new(box.rect.to_grid(), box.radii.to_grid())
-  widths = box.borders.widths()
+  borders = box.borders.sides()
+  widths = borders.map(border => border.steps())
   visible = painter.visible_part(frame.window(clip), outer) else return
 
   background = blending.from_color(box.background)
-  ring = Ring.new(outer, widths, box.borders.inks(background))
-  Figure { outer, background, ring }.paint(edit pixels, frame.stride, visible)
+  inks = borders.map(border => border.ink(background))
+  figure = Figure { outer, background, ring: Ring.new(outer, widths, inks) }
+  figure.paint(edit pixels, frame.stride, visible)
 }
 
 fn Frame.window(self, clip: Clip?) -> Sides<Int> {
@@ -147,8 +152,8 @@ fn Radius.to_grid(self, scale: F64) -> outline.Radius {
   outline.Radius { x: grid.to_steps(@x * scale), y: grid.to_steps(@y * scale) }
 }
 
-fn Borders.widths(self) -> Sides<Int> {
-  Sides { top: @top.steps(), right: @right.steps(), bottom: @bottom.steps(), left: @left.steps() }
+fn Borders.sides(self) -> Sides<Border> {
+  Sides { top: @top, right: @right, bottom: @bottom, left: @left }
 }
 
 fn Border.steps(self) -> Int {
@@ -156,15 +161,6 @@ fn Border.steps(self) -> Int {
   grid.to_steps(@width)
 }
 
-fn Borders.inks(self, background: u32) -> Sides<Ink> {
-  Sides {
-    top: @top.ink(background),
-    right: @right.ink(background),
-    bottom: @bottom.ink(background),
-    left: @left.ink(background),
-  }
-}
-
 fn Border.ink(self, background: u32) -> Ink {
-  Ink { color: blending.over(blending.from_color(@color), background) }
+  Ink { color: blending.over(blending.from_color(@color), background), style: @style }
 }

@@ -39,6 +39,10 @@ pub inline fn Sides.get<T: Copy>(self, side: Side) -> T {
   }
 }
 
+pub fn Sides.map<T, R: Owned, E>(self, change: fn(T) -> R fails E) -> Sides<R> fails E {
+  Sides { top: change(@top), right: change(@right), bottom: change(@bottom), left: change(@left) }
+}
+
 pub inline fn Corners.get<T: Copy>(self, corner: Corner) -> T {
   match corner {
     :top_left => @top_left

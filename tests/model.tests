@@ -109,6 +109,16 @@ fn Shape.owner(self, depths: [Int; 4], nudge: Int) -> Int {
   [top, right, bottom, left].find_where(side => depths[side] < @widths[side]) else panic("a gap")
 }
 
+// The width of each line of a double border.
+fn third(width: Int) -> Int {
+  if width >= 96 { (width + 32) / 96 * 32 } else { (width + 2) / 6 * 2 }
+}
+
+fn Shape.is_between_lines(self, depths: [Int; 4]) -> Bool {
+  @encloses(depths, @widths.map(third))
+    and not @encloses(depths, @widths.map(width => width - third(width)))
+}
+
 fn times(a: Int, b: Int) -> Int { (a * b + 127) / 255 }
 
 // Channels go from the lowest byte of a pixel, so alpha is last.
@@ -118,6 +128,13 @@ fn premultiplied(color: Color) -> List<Int> {
 
 fn over(source: [Int], backdrop: [Int]) -> List<Int> {
   List.filled_by(4, i => source[i] + times(backdrop[i], 255 - source[3]))
+}
+
+fn has_ink(box: RoundedBox, shape: Shape, side: Int, x: Int, y: Int) -> Bool {
+  match borders_of(box)[side].style {
+    :solid => true
+    :double => not shape.is_between_lines(shape.depths(x, y))
+  }
 }
 
 fn plain_pixel(box: RoundedBox, shape: Shape, column: Int, row: Int, backdrop: u32) -> u32 {
@@ -130,7 +147,13 @@ fn plain_pixel(box: RoundedBox, shape: Shape, column: Int, row: Int, backdrop: u
       if not shape.encloses(depths, [0, 0, 0, 0]) { continue }
       is_fill = shape.encloses(depths, shape.widths)
       for nudge in [-1, 1] {
-        color = if is_fill { background } else { inks[shape.owner(depths, nudge)] }
+        owner = if is_fill { none } else { some(shape.owner(depths, nudge)) }
+        color = if owner is some(side) and has_ink(box, shape, side, x, y) {
+          inks[side]
+        } else {
+          background
+        }
+
         for i in 0..4 { sums[i] += color[i] }
       }
     }

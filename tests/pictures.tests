@@ -1,6 +1,6 @@
 // Small pictures, and generated boxes to paint in them.
 
-import boxpaint { Border, Borders, Clip, Frame, Radii, Radius, Rect, RoundedBox }
+import boxpaint { Border, Borders, Clip, Frame, Radii, Radius, Rect, RoundedBox, Style }
 import colors { Color }
 import random { Rng }
 
@@ -55,17 +55,25 @@ fn any_radius(edit rng: Rng, limit: Int) -> Radius {
 
 fn any_borders(edit rng: Rng) -> Borders {
   limit = [1, 2, 4, 12][rng.below(4)]
-  usual = Border { width: any_length(edit rng, limit), color: any_color(edit rng) }
+  usual = Border {
+    width: any_length(edit rng, limit),
+    color: any_color(edit rng),
+    style: any_style(edit rng),
+  }
+
   if rng.chance(0.2) { return Borders.all(usual) }
 
   var sides = [usual; 4]
   for edit side in sides {
     if rng.chance(0.5) { side.width = any_length(edit rng, limit) }
     if rng.chance(0.7) { side.color = any_color(edit rng) }
+    if rng.chance(0.3) { side.style = any_style(edit rng) }
   }
 
   Borders { top: sides[0], right: sides[1], bottom: sides[2], left: sides[3] }
 }
+
+fn any_style(edit rng: Rng) -> Style { Style.all[rng.below(Style.all.size)] }
 
 fn any_color(edit rng: Rng) -> Color {
   bytes = rng.bytes(4)
