@@ -9,8 +9,16 @@ pub const steps_per_pixel = 16
 // The largest coordinate or length, in pixels. It keeps every position within a 32-bit vector lane.
 pub const max_length = 10_000_000
 
-pub fn to_steps(pixels: F64) -> Int {
-  (pixels * F64(steps_per_pixel)).round_half_even().to_int() else panic("a length wasn't checked")
+pub fn to_steps(pixels: F64) -> Int { nearest(pixels * F64(steps_per_pixel)) }
+
+pub fn nearest(length: F64) -> Int {
+  length.round_half_even().to_int() else panic("lengths are checked as they come in")
+}
+
+pub fn divide(dividend: Int, divisor: Int) -> Int {
+  require divisor > 0
+
+  dividend.mul_div(1, divisor, :half_even) else panic("a quotient is no larger than its dividend")
 }
 
 // Returns the point that is `part / whole` of the way from `start` to `end`.
@@ -18,6 +26,5 @@ pub fn between(start: Int, end: Int, part: Int, whole: Int) -> Int {
   require 0 <= part <= whole, whole > 0
 
   // The position is rounded, and not the distance from `start`, so that neither end is favored.
-  weighted = start * (whole - part) + end * part
-  weighted.mul_div(1, whole, :half_even) else panic("a quotient is no larger than its dividend")
+  divide(start * (whole - part) + end * part, whole)
 }

@@ -17,6 +17,11 @@ pub table Corner | upright: Side | level: Side {
 
 pub fn Corner.opposite(self) -> Corner { Corner.all[(Int(self) + 2) % 4] }
 
+// Returns the other side that meets in this corner.
+pub fn Corner.neighbor(self, side: Side) -> Side {
+  if side.is_level { @upright } else { @level }
+}
+
 // Returns the corners at a side's ends, from left to right or from top to bottom.
 pub fn Side.corners(self) -> (Corner, Corner) {
   match self {
