@@ -45,7 +45,7 @@ pub fn Radii.all(radius: F64) -> Radii {
   Radii { top_left: corner, top_right: corner, bottom_right: corner, bottom_left: corner }
 }
 
-// `:solid` or `:double`.
+// `:solid`, `:double` or `:dotted`.
 pub type Style = ring.Style
 
 // A border lies inside its box's rectangle.

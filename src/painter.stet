@@ -7,6 +7,7 @@ import ./pixels { Mix }
 import ./ring { Patch, Ring }
 import ./sides { Sides }
 import ./spans { Spans }
+import ./stencil { Stencil }
 
 data Run { first: Int, end: Int, source: u32 }
 
@@ -24,15 +25,20 @@ pub fn visible_part(window: Sides<Int>, outer: Outline) -> Sides<Int>? {
 
 // `visible` is measured in pixels, and nothing outside it is changed.
 pub simd fn Figure.paint(self, edit canvas: [u32], stride: Size, visible: Sides<Int>) {
+  var stencil = Stencil.new(@ring.marks(@outer, visible))
   var patches = List<Patch>(), runs = List<Run>(), row = visible.top
   while row < visible.bottom {
     patches.clear()
     runs.clear()
+    next_marked_row = stencil.move_to_row(row)
     inside = @outer.spans(row)
     @ring.add_patches(edit patches, inside, row)
-    @add_runs(edit runs, inside, patches, visible)
+    @add_runs(edit runs, edit stencil, inside, patches, visible)
 
-    next_row = min(min(@outer.next_change(row), @ring.next_change(row)), visible.bottom)
+    next_row = min(
+      min(@outer.next_change(row), @ring.next_change(row)),
+      min(next_marked_row, visible.bottom),
+    )
     for y in row..next_row {
       fill_runs(edit canvas[y * stride..y * stride + visible.right], runs)
     }
@@ -44,6 +50,7 @@ pub simd fn Figure.paint(self, edit canvas: [u32], stride: Size, visible: Sides<
 simd fn Figure.add_runs(
   self,
   edit runs: List<Run>,
+  edit stencil: Stencil,
   inside: Spans,
   patches: [Patch],
   visible: Sides<Int>,
@@ -53,11 +60,12 @@ simd fn Figure.add_runs(
   var column = max(columns.first, visible.left)
   while column < row_end {
     var mix = Mix {}, inked = 0, end = min(columns.next_change(column), row_end)
+    end = min(end, stencil.move_to_column(column))
     for patch in patches {
       end = min(end, patch.columns.next_change(column))
       if not (patch.columns.first <= column < patch.columns.end) { continue }
-      coverage = patch.spans.coverage(column)
-      mix.add(patch.color, coverage)
+      coverage = patch.coverage(stencil, column)
+      mix.add(patch.ink.color, coverage)
       inked += coverage
     }
 

@@ -1,28 +1,47 @@
 // The ring that a box's four borders make, and which parts of a row each of them colors.
 
 import ./grid { steps_per_pixel }
+import ./marks { Mark }
 import ./outline { Outline }
+import ./pixels { Coverage }
 import ./regions { Region }
-import ./sides { Side, Sides }
+import ./sides { Corner, Side, Sides }
 import ./spans { Columns, Spans, lines }
+import ./stencil { Stencil }
+import ./track { Track }
 
-pub type Style = solid | double
+pub type Style = solid | double | dotted
 
 // How a side looks. Its color is a pixel, and has already been laid over the background.
 pub data Ink { color: u32, style: Style }
 
-// A part of a row that has one color. No two of a row's patches overlap.
-pub data Patch { spans: Spans, columns: Columns, color: u32 }
+// A part of a row that belongs to one side. No two of a row's patches overlap.
+pub data Patch { spans: Spans, columns: Columns, side: Side, ink: Ink }
+
+// Returns how much of a pixel the patch colors. The stencil has to be at that pixel.
+pub inline fn Patch.coverage(self, stencil: Stencil, column: Int) -> Coverage {
+  match @ink.style {
+    :solid | :double => @spans.coverage(column)
+    :dotted => stencil.coverage(@side, @spans, column)
+  }
+}
 
 // The edges of the space between a double border's two lines.
 data Channel { outer: Outline, inner: Outline }
 
-pub type Ring { inner: Outline, channel: Channel?, inks: Sides<Ink>, regions: List<Region> }
+pub type Ring {
+  widths: Sides<Int>,
+  inner: Outline,
+  channel: Channel?,
+  inks: Sides<Ink>,
+  regions: List<Region>,
+}
 
 pub fn Ring.new(outer: Outline, wanted_widths: Sides<Int>, inks: Sides<Ink>) -> Ring {
   widths = outer.fit_widths(wanted_widths)
   has_double = Side.all.any(side => inks.get(side).style is :double)
   Ring {
+    widths,
     inner: outer.inset(widths),
     channel: if has_double { Channel.new(outer, widths) } else { none },
     inks,
@@ -48,13 +67,44 @@ fn divide(outer: Outline, widths: Sides<Int>, inks: Sides<Ink>) -> List<Region> 
   first = drawn.first() else return []
 
   // Most borders look the same all the way around, and need no miters.
-  if drawn.all(side => inks.get(side) == inks.get(first)) {
+  is_unbroken = inks.get(first).style is :solid | :double
+  if is_unbroken and drawn.all(side => inks.get(side) == inks.get(first)) {
     return [Region { side: first, bounds: outer.edges }]
   }
 
   var found = List<Region>()
   for side in drawn { found.extend(regions.of_side(outer, widths, side)) }
   found
+}
+
+// Lays out the marks that touch the visible pixels.
+pub fn Ring.marks(self, outer: Outline, visible: Sides<Int>) -> List<Mark> {
+  var found = List<Mark>()
+  for side in Side.all {
+    if @widths.get(side) == 0 { continue }
+    match @inks.get(side).style {
+      :solid | :double => {}
+      :dotted => {
+        (first, last) = side.corners()
+        margins = (@dot_margin(side, first), @dot_margin(side, last))
+        marks.add_dots(edit found, Track.new(outer, @widths, side), margins, visible)
+      }
+    }
+  }
+
+  found
+}
+
+// Two sides with dots of one size share a dot on their miter. Otherwise a side's last dot stands
+// clear of its neighbor, so that the miter doesn't cut it. The margin is in half steps.
+fn Ring.dot_margin(self, side: Side, corner: Corner) -> Int {
+  neighbor = corner.neighbor(side)
+  (width, neighbor_width) = (@widths.get(side), @widths.get(neighbor))
+  if neighbor_width > 0 and @inks.get(neighbor).style is not :dotted {
+    return neighbor_width + 2 * width
+  }
+
+  if neighbor_width == width { 0 } else { neighbor_width + width }
 }
 
 // Returns the first row after this one in which the border may be laid out differently.
@@ -70,20 +120,20 @@ pub simd fn Ring.add_patches(self, edit patches: List<Patch>, inside: Spans, row
     area = region.spans(row).intersection(inside)
     ink = @inks.get(region.side)
     if ink.style is :double and channel is some((outer_edge, inner_edge)) {
-      add_around(edit patches, area, outer_edge, ink)
-      add_around(edit patches, area.intersection(inner_edge), hole, ink)
+      add_around(edit patches, area, outer_edge, region.side, ink)
+      add_around(edit patches, area.intersection(inner_edge), hole, region.side, ink)
     } else {
-      add_around(edit patches, area, hole, ink)
+      add_around(edit patches, area, hole, region.side, ink)
     }
   }
 }
 
-inline fn add_around(edit patches: List<Patch>, area: Spans, hole: Spans, ink: Ink) {
-  add_patch(edit patches, area.before(hole), ink)
-  add_patch(edit patches, area.after(hole), ink)
+inline fn add_around(edit patches: List<Patch>, area: Spans, hole: Spans, side: Side, ink: Ink) {
+  add_patch(edit patches, area.before(hole), side, ink)
+  add_patch(edit patches, area.after(hole), side, ink)
 }
 
-inline fn add_patch(edit patches: List<Patch>, spans: Spans, ink: Ink) {
+inline fn add_patch(edit patches: List<Patch>, spans: Spans, side: Side, ink: Ink) {
   if spans.is_empty() { return }
-  patches.push(Patch { spans, columns: spans.columns(), color: ink.color })
+  patches.push(Patch { spans, columns: spans.columns(), side, ink })
 }

@@ -78,6 +78,21 @@ pub inline fn Spans.coverage(self, column: Int) -> Coverage {
   total
 }
 
+// Returns a bit for each half sample that's covered in a pixel.
+pub inline fn Spans.bits(self, column: Int) -> [u32; lines] {
+  left = Position(column * pixel_width)
+  var found = [u32(0); lines]
+  for k in 0..lines {
+    found[k] = bits_from(@starts[k] - left) & ~bits_from(@ends[k] - left)
+  }
+
+  found
+}
+
+inline fn bits_from(first: i32) -> u32 {
+  if first >= pixel_width { 0 } else { u32(0xffff_ffff) <<% max(first, 0) }
+}
+
 // The pixels that some spans touch. All of those in `steady_first..steady_end` are covered alike.
 pub data Columns { first: Int, steady_first: Int, steady_end: Int, end: Int }
 

@@ -28,7 +28,7 @@ data Bend {
 }
 
 pub type Track {
-  side: Side,
+  pub readonly side: Side,
   first: Bend,
   last: Bend,
 
@@ -55,6 +55,9 @@ pub fn Track.new(outer: Outline, widths: Sides<Int>, side: Side) -> Track {
   }
 }
 
+// The border's width, in steps.
+pub fn Track.width(self) -> Int { @first.width }
+
 pub fn Track.length(self) -> Int { @first.length + @end - @start + @last.length }
 
 // Returns the point that is `distance / divisor` along the track.
@@ -68,7 +71,7 @@ pub fn Track.station(self, distance: Int, divisor: Int) -> Station {
   } else if unrolled > @end * divisor {
     @in_bend(@last, @end, 1, F64(unrolled - @end * divisor) / F64(divisor))
   } else {
-    @turned(Station { x: grid.divide(unrolled, divisor), y: @middle, thickness: @first.width })
+    @turned(Station { x: grid.divide(unrolled, divisor), y: @middle, thickness: @width() })
   }
 }
 

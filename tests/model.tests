@@ -1,5 +1,5 @@
 // A plain painter, which asks of every sample in every pixel what color it is. It shares no code
-// with the real one.
+// with the real one. It doesn't know where dots go, which styles.tests covers.
 
 import boxpaint { Border, RoundedBox }
 import colors { Color }
@@ -134,6 +134,7 @@ fn has_ink(box: RoundedBox, shape: Shape, side: Int, x: Int, y: Int) -> Bool {
   match borders_of(box)[side].style {
     :solid => true
     :double => not shape.is_between_lines(shape.depths(x, y))
+    :dotted => panic("the plain painter only draws unbroken lines")
   }
 }
 
@@ -170,6 +171,6 @@ pub fn plainly_painted(box: RoundedBox, backdrop: u32) -> List<u32> {
 }
 
 test "every pixel is what the plain painter makes it" (seed: u64, backdrop: u32) {
-  box = any_box(seed)
+  box = any_box(seed, [:solid, :double])
   expect painted(box, backdrop) == plainly_painted(box, backdrop)
 }

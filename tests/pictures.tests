@@ -15,7 +15,7 @@ pub fn painted(box: RoundedBox, backdrop: u32 = 0, clip: Clip? = none) -> List<u
 
 // Makes a box that may hang over the picture's edges. Its numbers are often whole, equal or
 // halfway between two steps, since that's where ties happen.
-pub fn any_box(seed: u64) -> RoundedBox {
+pub fn any_box(seed: u64, styles: [Style] = Style.all) -> RoundedBox {
   var rng = random.new(seed)
   width = any_length(edit rng, 20)
   height = if rng.chance(0.3) { width } else { any_length(edit rng, 20) }
@@ -28,7 +28,7 @@ pub fn any_box(seed: u64) -> RoundedBox {
     },
     radii: any_radii(edit rng),
     background: any_color(edit rng),
-    borders: any_borders(edit rng),
+    borders: any_borders(edit rng, styles),
   }
 }
 
@@ -53,12 +53,12 @@ fn any_radius(edit rng: Rng, limit: Int) -> Radius {
   Radius { x: any_length(edit rng, limit), y: any_length(edit rng, limit) }
 }
 
-fn any_borders(edit rng: Rng) -> Borders {
+fn any_borders(edit rng: Rng, styles: [Style]) -> Borders {
   limit = [1, 2, 4, 12][rng.below(4)]
   usual = Border {
     width: any_length(edit rng, limit),
     color: any_color(edit rng),
-    style: any_style(edit rng),
+    style: any_style(edit rng, styles),
   }
 
   if rng.chance(0.2) { return Borders.all(usual) }
@@ -67,13 +67,13 @@ fn any_borders(edit rng: Rng) -> Borders {
   for edit side in sides {
     if rng.chance(0.5) { side.width = any_length(edit rng, limit) }
     if rng.chance(0.7) { side.color = any_color(edit rng) }
-    if rng.chance(0.3) { side.style = any_style(edit rng) }
+    if rng.chance(0.3) { side.style = any_style(edit rng, styles) }
   }
 
   Borders { top: sides[0], right: sides[1], bottom: sides[2], left: sides[3] }
 }
 
-fn any_style(edit rng: Rng) -> Style { Style.all[rng.below(Style.all.size)] }
+fn any_style(edit rng: Rng, styles: [Style]) -> Style { styles[rng.below(styles.size)] }
 
 fn any_color(edit rng: Rng) -> Color {
   bytes = rng.bytes(4)

@@ -1,6 +1,7 @@
 // What each style of border looks like.
 
-import boxpaint { Border, Borders, Rect, RoundedBox, Style }
+import boxpaint { Border, Borders, Frame, Radii, Rect, RoundedBox, Style }
+import math { pi }
 import ./pictures { painted, size, white }
 
 fn framed(width: F64, height: F64, border_width: F64, style: Style) -> RoundedBox {
@@ -26,4 +27,67 @@ test "a double border's lines are whole pixels" {
   expect row_text(framed(16.0, 16.0, 4.0, :double), 8) == "#..#........#..#"
   expect row_text(framed(16.0, 16.0, 5.0, :double), 8) == "##.##......##.##"
   expect row_text(framed(16.0, 16.0, 5.0, :double), 3) == "##.##########.##"
+}
+
+// A patch of touching pixels, with its center of gravity.
+data Blob { x: F64, y: F64, area: F64 }
+
+fn Blob.distance(self, other: Blob) -> F64 { (@x - other.x).hypot(@y - other.y) }
+
+const sheet = 128
+
+fn blobs(box: RoundedBox) -> List<Blob> {
+  var pixels = List.filled(sheet * sheet, u32(0)), found = List<Blob>()
+  boxpaint.paint(edit pixels, Frame(sheet, sheet), box)
+  for start in 0..pixels.size {
+    if pixels[start] == 0 { continue }
+    var pending: List<Int> = [start], x = 0.0, y = 0.0, area = 0.0
+    while pending.pop() is some(at) {
+      if (pixels.get(at) else 0) == 0 { continue }
+      weight = F64(replace(edit pixels[at], 0) >> 24) / 255.0
+      x += weight * (F64(at % sheet) + 0.5)
+      y += weight * (F64(at / sheet) + 0.5)
+      area += weight
+      pending.extend([at - 1, at + 1, at - sheet, at + sheet])
+    }
+
+    found.push(Blob { x: x / area, y: y / area, area })
+  }
+
+  found
+}
+
+test "a side's dots are round and evenly spaced, from corner to corner" (extra: u8) {
+  width = 30.0 + F64(extra) / 4.0
+  dots = blobs(framed(width, 40.0, 6.0, :dotted)).filter(dot => dot.y < 4.0).sorted_by(dot => dot.x)
+  stride = (width - 6.0) / F64(dots.size - 1)
+  expect 10.0 <= stride <= 15.0
+  for index, dot in dots {
+    expect dot.x.is_near(3.0 + F64(index) * stride, 0.03) and dot.area.is_near(9.0 * pi, 0.1)
+  }
+}
+
+test "dots keep their spacing around a circle" (extra: u8) {
+  diameter = 60.0 + F64(extra) / 4.0
+  dots = blobs(RoundedBox { ..framed(diameter, diameter, 5.0, :dotted), radii: Radii.all(999.0) })
+    .sorted_by(dot => (dot.y - diameter / 2.0).atan2(dot.x - diameter / 2.0))
+
+  expect F64(dots.size).is_near(pi * (diameter - 5.0) / 10.0, 2.1)
+  chord = (diameter - 5.0) * (pi / F64(dots.size)).sin()
+  for index, dot in dots {
+    expect dot.distance(dots[(index + 1) % dots.size]).is_near(chord, 0.06)
+  }
+}
+
+test "a dotted underline begins and ends with a whole dot" {
+  box = framed(44.0, 20.0, 4.0, :dotted)
+  dots = blobs(RoundedBox { ..box, borders: Borders { bottom: box.borders.bottom } })
+  expect dots.map(dot => dot.x.round_to(3)) == [2.0, 10.0, 18.0, 26.0, 34.0, 42.0]
+  expect dots.all(dot => dot.area.is_near(4.0 * pi, 0.1))
+}
+
+test "a side with room for one dot has it in the middle" {
+  box = framed(8.0, 20.0, 4.0, :dotted)
+  dots = blobs(RoundedBox { ..box, borders: Borders { top: box.borders.top } })
+  expect dots.map(dot => dot.x.round_to(3)) == [4.0]
 }
