@@ -45,7 +45,7 @@ pub fn Radii.all(radius: F64) -> Radii {
   Radii { top_left: corner, top_right: corner, bottom_right: corner, bottom_left: corner }
 }
 
-// `:solid`, `:double` or `:dotted`.
+// `:solid`, `:double`, `:dotted` or `:dashed`.
 pub type Style = ring.Style
 
 // A border lies inside its box's rectangle.
@@ -98,7 +98,7 @@ pub fn paint(edit pixels: [u32], frame: Frame, box: RoundedBox, clip: Clip? = no
   outer = Outline.new(box.rect.to_grid(), box.radii.to_grid())
   borders = box.borders.sides()
   widths = borders.map(border => border.steps())
-  visible = painter.visible_part(frame.window(clip), outer) else return
+  visible = sides.overlap(frame.window(clip), grid.touched_pixels(outer.edges)) else return
 
   background = blending.from_color(box.background)
   inks = borders.map(border => border.ink(background))

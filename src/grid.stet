@@ -4,6 +4,8 @@
 // Rounding to the grid always sends a tie to the even step. Unlike rounding up, that gives a mirror
 // image the mirrored answer.
 
+import ./sides { Sides }
+
 pub const steps_per_pixel = 16
 
 // The largest coordinate or length, in pixels. It keeps every position within a 32-bit vector lane.
@@ -27,4 +29,14 @@ pub fn between(start: Int, end: Int, part: Int, whole: Int) -> Int {
 
   // The position is rounded, and not the distance from `start`, so that neither end is favored.
   divide(start * (whole - part) + end * part, whole)
+}
+
+// Returns the pixels that a rectangle on the grid reaches into.
+pub fn touched_pixels(edges: Sides<Int>) -> Sides<Int> {
+  Sides {
+    top: edges.top.floor_div(steps_per_pixel),
+    right: edges.right.ceil_div(steps_per_pixel),
+    bottom: edges.bottom.ceil_div(steps_per_pixel),
+    left: edges.left.floor_div(steps_per_pixel),
+  }
 }

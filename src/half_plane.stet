@@ -5,6 +5,10 @@ import ./spans { Position, Spans, far, lines, pixel_width }
 // The side that a normal points to, of a line through a point of the grid.
 pub data HalfPlane { x: Int, y: Int, normal_x: Int, normal_y: Int }
 
+pub fn HalfPlane.opposite(self) -> HalfPlane {
+  HalfPlane { ..self, normal_x: -@normal_x, normal_y: -@normal_y }
+}
+
 // Removes whatever is outside the half plane. A sample that's on the line keeps one of its halves,
 // so two half planes with the same line share it equally.
 pub inline fn HalfPlane.trim(self, edit spans: Spans, row: Int) {

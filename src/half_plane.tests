@@ -1,3 +1,4 @@
+import ./sides { Sides }
 import ./spans
 
 test "a sample is kept, dropped or halved by its side of the line" (x: i8, y: i8, a: i8, b: i8) {
@@ -12,7 +13,7 @@ test "a sample is kept, dropped or halved by its side of the line" (x: i8, y: i8
     normal_y: b * (away + 1),
   }
 
-  var kept = spans.rectangle(-64, 0, 64, 16, 0)
+  var kept = spans.rectangle(Sides { top: 0, right: 64, bottom: 16, left: -64 }, 0)
   plane.trim(edit kept, 0)
 
   for column in -4..4 {

@@ -1,14 +1,33 @@
-// Lays out the dots of a dotted side.
+// Lays out the dots of a dotted side, and the gaps of a dashed one.
 
 import ./ellipse { Ellipse }
+import ./grid
+import ./half_plane { HalfPlane }
 import ./sides { Side, Sides }
 import ./spans { Spans, pixel_width }
 import ./track { Station, Track }
 
-// `bounds` is in pixels.
-pub data Mark { side: Side, bounds: Sides<Int>, dot: Ellipse }
+pub type Shape = dot(Ellipse) | gap(Gap)
 
-pub inline fn Mark.spans(self, row: Int) -> Spans { @dot.spans(row) }
+// A rectangle in steps. In a bend, the gap is the part of it between two cuts.
+pub data Gap { edges: Sides<Int>, cuts: [HalfPlane; 2]? }
+
+// `bounds` is in pixels.
+pub data Mark { side: Side, bounds: Sides<Int>, shape: Shape }
+
+pub inline fn Mark.spans(self, row: Int) -> Spans {
+  match @shape {
+    :dot(dot) => dot.spans(row)
+    :gap(gap) => {
+      var inside = spans.rectangle(gap.edges, row)
+      if gap.cuts is some(cuts) {
+        for cut in cuts { cut.trim(edit inside, row) }
+      }
+
+      inside
+    }
+  }
+}
 
 // Mark i is `(first + i * stride) / divisor` along its track. Fractions keep errors from adding up.
 data Spacing { count: Int, first: Int, stride: Int, divisor: Int }
@@ -22,9 +41,10 @@ pub fn add_dots(edit marks: List<Mark>, track: Track, margins: (Int, Int), visib
     // Dots shrink where the border tapers toward a thinner one.
     radius = min(station.thickness, width)
     if radius == 0 { return }
-    bounds = sides.overlap(pixels_around(station, radius), visible) else return
+    bounds =
+      sides.overlap(grid.touched_pixels(around(station, station, radius)), visible) else return
     dot = Ellipse { x: station.x, y: station.y, radius_x: radius, radius_y: radius }
-    marks.push(Mark { side: track.side, bounds, dot })
+    marks.push(Mark { side: track.side, bounds, shape: :dot(dot) })
   })
 }
 
@@ -39,6 +59,40 @@ fn dot_spacing(length: Int, diameter: Int, margins: (Int, Int)) -> Spacing {
   // There's room for just one. If a neighbor draws half a dot in a corner, it has to be that one.
   first = if margins.0 == 0 { 0 } else if margins.1 == 0 { 2 * length } else { length }
   Spacing { count: 1, first, stride: 0, divisor: 2 }
+}
+
+// Adds the gaps that touch the visible pixels. Dashes are about three widths long and gaps two, and
+// each end of the track has half a dash, so that a corner is never left open.
+pub fn add_gaps(edit marks: List<Mark>, track: Track, visible: Sides<Int>) {
+  (length, period) = (track.length(), 5 * 2 * track.width())
+  count = (length + period / 2) / period
+  if count == 0 { return }
+
+  // Each gap runs from three tenths of its period to seven.
+  spacing = Spacing { count, first: 3 * length, stride: 10 * length, divisor: 10 * count }
+  each_nearby(track, spacing, 2 * period + 2 * track.thickest(), visible, (distance, start) => {
+    gap = gap_between(track, start, track.station(distance + 4 * length, spacing.divisor))
+    bounds = sides.overlap(grid.touched_pixels(gap.edges), visible) else return
+    marks.push(Mark { side: track.side, bounds, shape: :gap(gap) })
+  })
+}
+
+fn gap_between(track: Track, start: Station, end: Station) -> Gap {
+  cuts = [start.ahead, end.ahead.opposite()]
+  if not (start.is_straight and end.is_straight) {
+    // This reaches past both edges of the border, however it bulges between the cuts.
+    reach = 2 * (max(start.thickness, end.thickness) + track.width())
+    return Gap { edges: around(start, end, reach), cuts }
+  }
+
+  strip = around(start, end, track.width())
+  edges = if track.side.is_level {
+    Sides { ..strip, left: cuts[0].x, right: cuts[1].x }
+  } else {
+    Sides { ..strip, top: cuts[0].y, bottom: cuts[1].y }
+  }
+
+  Gap { edges, cuts: none }
 }
 
 // Visits each position that's within `reach` of the visible pixels, with its distance along the
@@ -64,11 +118,12 @@ fn each_nearby(
   }
 }
 
-fn pixels_around(station: Station, reach: Int) -> Sides<Int> {
+// Returns a rectangle in steps that holds all that's within `reach` half steps of two stations.
+fn around(a: Station, b: Station, reach: Int) -> Sides<Int> {
   Sides {
-    top: (station.y - reach).floor_div(pixel_width),
-    right: (station.x + reach).ceil_div(pixel_width),
-    bottom: (station.y + reach).ceil_div(pixel_width),
-    left: (station.x - reach).floor_div(pixel_width),
+    top: (min(a.y, b.y) - reach).floor_div(2),
+    right: (max(a.x, b.x) + reach).ceil_div(2),
+    bottom: (max(a.y, b.y) + reach).ceil_div(2),
+    left: (min(a.x, b.x) - reach).floor_div(2),
   }
 }

@@ -126,7 +126,7 @@ fn Radius.inset(self, x: Int, y: Int) -> Radius { Radius { x: max(@x - x, 0), y:
 // Returns what the outline encloses in a row of pixels.
 pub simd fn Outline.spans(self, row: Int) -> Spans {
   Sides { top, right, bottom, left } = @edges
-  var inside = spans.rectangle(left, top, right, bottom, row)
+  var inside = spans.rectangle(@edges, row)
   round_corner(edit inside, @radii.top_left, (left, top), (1, 1), row)
   round_corner(edit inside, @radii.top_right, (right, top), (-1, 1), row)
   round_corner(edit inside, @radii.bottom_right, (right, bottom), (-1, -1), row)

@@ -1,7 +1,6 @@
 // Turns each row of a box into runs of one color, and fills them. Coverage is worked out once for
 // a run, and runs are only short where an edge slants. Rows that are alike share their runs.
 
-import ./grid { steps_per_pixel }
 import ./outline { Outline }
 import ./pixels { Mix }
 import ./ring { Patch, Ring }
@@ -12,16 +11,6 @@ import ./stencil { Stencil }
 data Run { first: Int, end: Int, source: u32 }
 
 pub data Figure { outer: Outline, background: u32, ring: Ring }
-
-// Returns the pixels of a window that an outline may touch, if there are any.
-pub fn visible_part(window: Sides<Int>, outer: Outline) -> Sides<Int>? {
-  sides.overlap(window, Sides {
-    top: outer.edges.top.floor_div(steps_per_pixel),
-    right: outer.edges.right.ceil_div(steps_per_pixel),
-    bottom: outer.edges.bottom.ceil_div(steps_per_pixel),
-    left: outer.edges.left.floor_div(steps_per_pixel),
-  })
-}
 
 // `visible` is measured in pixels, and nothing outside it is changed.
 pub simd fn Figure.paint(self, edit canvas: [u32], stride: Size, visible: Sides<Int>) {

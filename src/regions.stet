@@ -17,7 +17,7 @@ pub data Region {
 }
 
 pub inline fn Region.spans(self, row: Int) -> Spans {
-  var inside = spans.rectangle(@bounds.left, @bounds.top, @bounds.right, @bounds.bottom, row)
+  var inside = spans.rectangle(@bounds, row)
   if @miter is some(plane) { plane.trim(edit inside, row) }
   if @divider is some(plane) { plane.trim(edit inside, row) }
   inside

@@ -10,7 +10,7 @@ import ./spans { Columns, Spans, lines }
 import ./stencil { Stencil }
 import ./track { Track }
 
-pub type Style = solid | double | dotted
+pub type Style = solid | double | dotted | dashed
 
 // How a side looks. Its color is a pixel, and has already been laid over the background.
 pub data Ink { color: u32, style: Style }
@@ -23,6 +23,7 @@ pub inline fn Patch.coverage(self, stencil: Stencil, column: Int) -> Coverage {
   match @ink.style {
     :solid | :double => @spans.coverage(column)
     :dotted => stencil.coverage(@side, @spans, column)
+    :dashed => @spans.coverage(column) - stencil.coverage(@side, @spans, column)
   }
 }
 
@@ -89,6 +90,7 @@ pub fn Ring.marks(self, outer: Outline, visible: Sides<Int>) -> List<Mark> {
         margins = (@dot_margin(side, first), @dot_margin(side, last))
         marks.add_dots(edit found, Track.new(outer, @widths, side), margins, visible)
       }
+      :dashed => marks.add_gaps(edit found, Track.new(outer, @widths, side), visible)
     }
   }
 

@@ -3,6 +3,7 @@
 
 import ./grid { steps_per_pixel }
 import ./pixels { Coverage }
+import ./sides { Sides }
 
 pub const lines = steps_per_pixel
 
@@ -15,12 +16,12 @@ pub type Position = i32 where -far <= it <= far
 // A span is empty unless its start is less than its end.
 pub data Spans { starts: [Position; lines], ends: [Position; lines] }
 
-// The arguments are in steps, apart from `row`.
-pub inline fn rectangle(left: Int, top: Int, right: Int, bottom: Int, row: Int) -> Spans {
-  start = Position(2 * left)
-  end = Position(2 * right)
-  first_line = i32(top - row * lines)
-  end_line = i32(bottom - row * lines)
+// The edges are in steps.
+pub inline fn rectangle(edges: Sides<Int>, row: Int) -> Spans {
+  start = Position(2 * edges.left)
+  end = Position(2 * edges.right)
+  first_line = i32(edges.top - row * lines)
+  end_line = i32(edges.bottom - row * lines)
 
   var ends = [start; lines]
   for k in 0..lines {

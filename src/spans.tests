@@ -1,12 +1,12 @@
 test "a rectangle covers its share of each pixel" {
-  spans = rectangle(-8, 20, 36, 99, 1)
+  spans = rectangle(Sides { top: 20, right: 36, bottom: 99, left: -8 }, 1)
   expect [-2, -1, 0, 1, 2, 3].map(column => Int(spans.coverage(column)))
     == [0, 192, 384, 384, 96, 0]
   expect spans.columns() == Columns { first: -1, steady_first: 0, steady_end: 2, end: 3 }
 }
 
 test "coverage stays the same until the next change" (starts: [i8; 16], lengths: [u8; 16]) {
-  var spans = rectangle(0, 0, 0, 0, 0)
+  var spans = rectangle(Sides { top: 0, right: 0, bottom: 0, left: 0 }, 0)
   for k in 0..lines {
     spans.starts[k] = starts[k]
     spans.ends[k] = i32(starts[k])

@@ -1,4 +1,5 @@
 import ./ellipse { Ellipse }
+import ./sides { Sides }
 
 data Dot { is_top: Bool, x: u8, y: u8, radius: u8 }
 
@@ -6,13 +7,13 @@ fn Dot.mark(self) -> Mark {
   (x, y, radius) = (Int(@x), Int(@y), Int(@radius) + 1)
   Mark {
     side: if @is_top { :top } else { :left },
-    bounds: sides.Sides {
+    bounds: Sides {
       top: (y - radius).floor_div(32),
       right: (x + radius).ceil_div(32),
       bottom: (y + radius).ceil_div(32),
       left: (x - radius).floor_div(32),
     },
-    dot: Ellipse { x, y, radius_x: radius, radius_y: radius },
+    shape: :dot(Ellipse { x, y, radius_x: radius, radius_y: radius }),
   }
 }
 
@@ -39,7 +40,11 @@ test "a sweep that only stops at changes finds all of one side's marks" (dots: [
       while column < 9 {
         end = min(stencil.move_to_column(column), 9)
         found[column..end].fill(
-          stencil.coverage(:top, spans.rectangle(0, 0, 999, 999, row), column)
+          stencil.coverage(
+            :top,
+            spans.rectangle(Sides { top: 0, right: 999, bottom: 999, left: 0 }, row),
+            column,
+          )
         )
         column = end
       }

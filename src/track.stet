@@ -5,11 +5,15 @@
 // which one that is. So their rounding errors can't make a symmetric box lopsided.
 
 import ./grid { nearest }
+import ./half_plane { HalfPlane }
 import ./outline { Outline }
 import ./sides { Corner, Side, Sides }
 
 // A bend's length is measured in this many pieces.
 const pieces = 16
+
+// A cut's normal is a pair of whole numbers, which this makes accurate to a tenth of a degree.
+const normal_scale = 1024.0
 
 // Part of an ellipse, from where the straight part ends (at angle 0) to the miter.
 data Bend {
@@ -32,14 +36,15 @@ pub type Track {
   first: Bend,
   last: Bend,
 
-  // The straight part runs from `start` to `end`, and its other coordinate is `middle`.
+  // The straight part runs from `start` to `end`, beside the box's `edge`, which is in steps.
   start: Int,
   end: Int,
-  middle: Int,
+  edge: Int,
 }
 
-// A point on a track. `thickness` is that of the border there, in steps.
-pub data Station { x: Int, y: Int, thickness: Int }
+// A point on a track. `thickness` is that of the border there, in steps, and `ahead` is what lies
+// beyond a square cut across the track.
+pub data Station { x: Int, y: Int, thickness: Int, ahead: HalfPlane, is_straight: Bool }
 
 pub fn Track.new(outer: Outline, widths: Sides<Int>, side: Side) -> Track {
   (first_corner, last_corner) = side.corners()
@@ -51,12 +56,17 @@ pub fn Track.new(outer: Outline, widths: Sides<Int>, side: Side) -> Track {
     last,
     start: 2 * outer.edges.get(first_corner.neighbor(side)) + first.setback,
     end: 2 * outer.edges.get(last_corner.neighbor(side)) - last.setback,
-    middle: 2 * outer.edges.get(side) + side.inward * widths.get(side),
+    edge: outer.edges.get(side),
   }
 }
 
 // The border's width, in steps.
 pub fn Track.width(self) -> Int { @first.width }
+
+// In a bend, the border thickens or thins toward its neighbor's width.
+pub fn Track.thickest(self) -> Int {
+  max(@width(), max(@first.neighbor_width, @last.neighbor_width))
+}
 
 pub fn Track.length(self) -> Int { @first.length + @end - @start + @last.length }
 
@@ -71,28 +81,54 @@ pub fn Track.station(self, distance: Int, divisor: Int) -> Station {
   } else if unrolled > @end * divisor {
     @in_bend(@last, @end, 1, F64(unrolled - @end * divisor) / F64(divisor))
   } else {
-    @turned(Station { x: grid.divide(unrolled, divisor), y: @middle, thickness: @width() })
+    @turned(Station {
+      x: grid.divide(unrolled, divisor),
+      y: @middle(),
+      thickness: @width(),
+      ahead: HalfPlane {
+        x: grid.divide(unrolled, 2 * divisor),
+        y: @edge,
+        normal_x: 1,
+        normal_y: 0,
+      },
+      is_straight: true,
+    })
   }
 }
+
+fn Track.middle(self) -> Int { 2 * @edge + @side.inward * @width() }
 
 // The bend leaves the straight part at `joint`, and `outward` is the sign of the way it goes.
 fn Track.in_bend(self, bend: Bend, joint: Int, outward: Int, distance: F64) -> Station {
   angle = bend.angle_at(distance)
   (sin, cos) = (angle.sin(), angle.cos())
-  (along, across) = (bend.radius_along * cos, bend.radius_across * sin)
-  pace = magnitude(along, across)
+  pace = magnitude(bend.radius_along * cos, bend.radius_across * sin)
+  (along, across) = (bend.radius_along * cos / pace, bend.radius_across * sin / pace)
+  (run, drop) = (bend.radius_along * sin, bend.radius_across * (1.0 - cos))
+
+  // With one part of its normal odd and the other even, the cut can't go through a sample.
+  ahead = HalfPlane {
+    x: joint / 2 + outward * nearest(run / 2.0),
+    y: @edge + @side.inward * nearest((F64(bend.width) + drop) / 2.0),
+    normal_x: 2 * nearest(normal_scale * along) + 1,
+    normal_y: 2 * nearest(normal_scale * across) * outward * @side.inward,
+  }
+
   @turned(Station {
-    x: joint + outward * nearest(bend.radius_along * sin),
-    y: @middle + @side.inward * nearest(bend.radius_across * (1.0 - cos)),
-    thickness: nearest(
-      (F64(bend.width) * cos * along + F64(bend.neighbor_width) * sin * across) / pace
-    ),
+    x: joint + outward * nearest(run),
+    y: @middle() + @side.inward * nearest(drop),
+    thickness: nearest(F64(bend.width) * cos * along + F64(bend.neighbor_width) * sin * across),
+    ahead,
+    is_straight: false,
   })
 }
 
 // Stations are worked out as if the side were level.
 fn Track.turned(self, station: Station) -> Station {
-  if @side.is_level { station } else { Station { ..station, x: station.y, y: station.x } }
+  if @side.is_level { return station }
+  HalfPlane { x, y, normal_x, normal_y } = station.ahead
+  ahead = HalfPlane { x: y, y: x, normal_x: normal_y, normal_y: normal_x }
+  Station { ..station, x: station.y, y: station.x, ahead }
 }
 
 fn Bend.new(outer: Outline, widths: Sides<Int>, side: Side, corner: Corner) -> Bend {

@@ -1,5 +1,5 @@
 // A plain painter, which asks of every sample in every pixel what color it is. It shares no code
-// with the real one. It doesn't know where dots go, which styles.tests covers.
+// with the real one. It doesn't know where dots and dashes go, which styles.tests covers.
 
 import boxpaint { Border, RoundedBox }
 import colors { Color }
@@ -134,7 +134,7 @@ fn has_ink(box: RoundedBox, shape: Shape, side: Int, x: Int, y: Int) -> Bool {
   match borders_of(box)[side].style {
     :solid => true
     :double => not shape.is_between_lines(shape.depths(x, y))
-    :dotted => panic("the plain painter only draws unbroken lines")
+    :dotted | :dashed => panic("the plain painter only draws unbroken lines")
   }
 }
 

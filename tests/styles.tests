@@ -67,11 +67,14 @@ test "a side's dots are round and evenly spaced, from corner to corner" (extra: 
   }
 }
 
+fn blobs_around_circle(diameter: F64, style: Style) -> List<Blob> {
+  blobs(RoundedBox { ..framed(diameter, diameter, 5.0, style), radii: Radii.all(999.0) })
+    .sorted_by(blob => (blob.y - diameter / 2.0).atan2(blob.x - diameter / 2.0))
+}
+
 test "dots keep their spacing around a circle" (extra: u8) {
   diameter = 60.0 + F64(extra) / 4.0
-  dots = blobs(RoundedBox { ..framed(diameter, diameter, 5.0, :dotted), radii: Radii.all(999.0) })
-    .sorted_by(dot => (dot.y - diameter / 2.0).atan2(dot.x - diameter / 2.0))
-
+  dots = blobs_around_circle(diameter, :dotted)
   expect F64(dots.size).is_near(pi * (diameter - 5.0) / 10.0, 2.1)
   chord = (diameter - 5.0) * (pi / F64(dots.size)).sin()
   for index, dot in dots {
@@ -90,4 +93,27 @@ test "a side with room for one dot has it in the middle" {
   box = framed(8.0, 20.0, 4.0, :dotted)
   dots = blobs(RoundedBox { ..box, borders: Borders { top: box.borders.top } })
   expect dots.map(dot => dot.x.round_to(3)) == [4.0]
+}
+
+test "dashes are three widths long and gaps two, with a dash around each corner" {
+  box = framed(16.0, 11.0, 1.0, :dashed)
+  expect row_text(box, each(0, 10)) == "##..###..###..##"
+  expect row_text(box, each(1, 4, 5, 6, 9)) == "#..............#"
+  expect row_text(box, each(2, 3, 7, 8)) == "................"
+}
+
+test "dashes keep their size and spacing around a circle" (extra: u8) {
+  diameter = 60.0 + F64(extra) / 4.0
+  dashes = blobs_around_circle(diameter, :dashed)
+  share = 0.6 * pi * (diameter - 5.0) * 5.0 / F64(dashes.size)
+  expect F64(dashes.size).is_near(pi * (diameter - 5.0) / 25.0, 2.1)
+  stride = dashes[0].distance(dashes[1])
+  for index, dash in dashes {
+    expect dash.area.is_near(share, 0.6)
+    expect dash.distance(dashes[(index + 1) % dashes.size]).is_near(stride, 0.125)
+  }
+}
+
+test "a side that's too short for a gap is solid" {
+  expect painted(framed(9.0, 9.0, 3.0, :dashed)) == painted(framed(9.0, 9.0, 3.0, :solid))
 }
