@@ -66,7 +66,7 @@ fn dot_spacing(length: Int, diameter: Int, margins: (Int, Int)) -> Spacing {
 pub fn add_gaps(edit marks: List<Mark>, track: Track, visible: Sides<Int>) {
   (length, period) = (track.length(), 5 * 2 * track.width())
   count = (length + period / 2) / period
-  if count == 0 { return }
+  if count <= 0 { return }
 
   // Each gap runs from three tenths of its period to seven.
   spacing = Spacing { count, first: 3 * length, stride: 10 * length, divisor: 10 * count }
@@ -105,7 +105,7 @@ fn each_nearby(
   visit: fn(Int, Station),
 ) {
   // This is generous, to allow for rounding and for the error in a bend's length.
-  longest_stride = 2 * spacing.stride / spacing.divisor + 2
+  longest_stride = 2 * spacing.stride.abs() / spacing.divisor + 2
   var index = 0
   while index < spacing.count {
     distance = spacing.first + index * spacing.stride

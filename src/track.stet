@@ -68,6 +68,8 @@ pub fn Track.thickest(self) -> Int {
   max(@width(), max(@first.neighbor_width, @last.neighbor_width))
 }
 
+// A curve that takes up its whole side passes the middle of a square corner at the other end. The
+// straight part then counts against the length, which can even be negative.
 pub fn Track.length(self) -> Int { @first.length + @end - @start + @last.length }
 
 // Returns the point that is `distance / divisor` along the track.
@@ -76,9 +78,9 @@ pub fn Track.station(self, distance: Int, divisor: Int) -> Station {
 
   // Where the point would be if the bends were straightened.
   unrolled = (@start - @first.length) * divisor + distance
-  if unrolled < @start * divisor {
+  if @first.length > 0 and unrolled < @start * divisor {
     @in_bend(@first, @start, -1, F64(@start * divisor - unrolled) / F64(divisor))
-  } else if unrolled > @end * divisor {
+  } else if @last.length > 0 and unrolled > @end * divisor {
     @in_bend(@last, @end, 1, F64(unrolled - @end * divisor) / F64(divisor))
   } else {
     @turned(Station {

@@ -2,6 +2,7 @@
 
 import boxpaint { Border, Borders, Clip, Frame, Radii, Radius, Rect, RoundedBox, Style }
 import colors { Color }
+import math { pi }
 import random { Rng }
 
 pub const size = 16
@@ -13,10 +14,39 @@ pub fn painted(box: RoundedBox, backdrop: u32 = 0, clip: Clip? = none) -> List<u
   pixels
 }
 
-// Makes a box that may hang over the picture's edges. Its numbers are often whole, equal or
-// halfway between two steps, since that's where ties happen.
 pub fn any_box(seed: u64, styles: [Style] = Style.all) -> RoundedBox {
   var rng = random.new(seed)
+  box = small_box(edit rng, styles)
+  if rng.chance(0.7) { box } else { distorted(edit rng, box) }
+}
+
+// Gives a box lengths of any magnitude, and moves some part of its edge into the picture.
+fn distorted(edit rng: Rng, take box: RoundedBox) -> RoundedBox {
+  bits = rng.between(6, 30)
+  (width, height) = (any_magnitude(edit rng, bits), any_magnitude(edit rng, bits))
+  radius = Radius {
+    x: min(any_magnitude(edit rng, bits), width),
+    y: min(any_magnitude(edit rng, bits), height),
+  }
+
+  angle = rng.float() * pi / 2.0
+  x = 4.0 - (radius.x * (1.0 - angle.cos())).floor()
+  y = 4.0 - (radius.y * (1.0 - angle.sin())).floor()
+  box.rect = Rect { x, y, width, height }
+  box.radii.top_left = radius
+  if rng.chance(0.5) { box.borders.top.width = any_magnitude(edit rng, bits) }
+  if rng.chance(0.5) { box.borders.left.width = any_magnitude(edit rng, bits) }
+  if rng.chance(0.2) { box.borders.right.width = any_magnitude(edit rng, bits) }
+  box
+}
+
+fn any_magnitude(edit rng: Rng, bits: Int) -> F64 {
+  F64(min(rng.below(1 << rng.between(4, bits)), 32 * boxpaint.max_length)) / 32.0
+}
+
+// Makes a box that may hang over the picture's edges. Its numbers are often whole, equal or
+// halfway between two steps, since that's where ties happen.
+fn small_box(edit rng: Rng, styles: [Style]) -> RoundedBox {
   width = any_length(edit rng, 20)
   height = if rng.chance(0.3) { width } else { any_length(edit rng, 20) }
   RoundedBox {

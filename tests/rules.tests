@@ -159,3 +159,15 @@ test "a box that a quarter turn leaves alone has pixels that it leaves alone" (s
 
   expect mirrored_pixels(mirrored_pixels(pixels, :across), :diagonal) == pixels
 }
+
+test "a curve may take up a whole side, and end beyond the middle of the next border" {
+  thick = Border { width: 3.0, color: white }
+  thin = Border { width: 0.25, color: white, style: each(:dotted, :dashed) }
+  box = RoundedBox {
+    rect: Rect { x: 2.0, y: 2.0, width: 8.0, height: 9000.0 },
+    radii: Radii { top_left: Radius { x: 8.0, y: 9000.0 } },
+    borders: Borders { top: thin, left: thick, right: thick },
+  }
+
+  expect painted(mirrored(box, :across)) == mirrored_pixels(painted(box), :across)
+}

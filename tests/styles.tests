@@ -117,3 +117,14 @@ test "dashes keep their size and spacing around a circle" (extra: u8) {
 test "a side that's too short for a gap is solid" {
   expect painted(framed(9.0, 9.0, 3.0, :dashed)) == painted(framed(9.0, 9.0, 3.0, :solid))
 }
+
+test "the middle of the longest side has its dots and dashes in the right places" {
+  longest = F64(boxpaint.max_length)
+  var dotted = framed(longest - 4.0, longest, 4.0, :dotted)
+  dotted.rect.x = -longest / 2.0
+  expect row_text(dotted, 1) == "+##+....+##+...."
+
+  var dashed = framed(longest - 4.0, longest, 1.0, :dashed)
+  dashed.rect.x = -longest / 2.0
+  expect row_text(dashed, 0) == "##..###..###..##"
+}
