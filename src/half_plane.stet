@@ -1,5 +1,7 @@
 // Finds exactly which samples are on one side of a straight line.
 
+import ./grid { steps_per_pixel }
+import ./sides { Sides }
 import ./spans { Position, Spans, far, lines, pixel_width }
 
 // The side that a normal points to, of a line through a point of the grid.
@@ -7,6 +9,13 @@ pub data HalfPlane { x: Int, y: Int, normal_x: Int, normal_y: Int }
 
 pub fn HalfPlane.opposite(self) -> HalfPlane {
   HalfPlane { ..self, normal_x: -@normal_x, normal_y: -@normal_y }
+}
+
+// Whether it covers any of a rectangle of pixels.
+pub fn HalfPlane.touches(self, area: Sides<Int>) -> Bool {
+  x = steps_per_pixel * if @normal_x > 0 { area.right } else { area.left }
+  y = steps_per_pixel * if @normal_y > 0 { area.bottom } else { area.top }
+  (x - @x) * @normal_x + (y - @y) * @normal_y > 0
 }
 
 // Removes whatever is outside the half plane. A sample that's on the line keeps one of its halves,

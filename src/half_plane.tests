@@ -1,4 +1,3 @@
-import ./sides { Sides }
 import ./spans
 
 test "a sample is kept, dropped or halved by its side of the line" (x: i8, y: i8, a: i8, b: i8) {

@@ -73,6 +73,9 @@ pub fn add_gaps(edit marks: List<Mark>, track: Track, visible: Sides<Int>) {
   each_nearby(track, spacing, 2 * period + 2 * track.thickest(), visible, (distance, start) => {
     gap = gap_between(track, start, track.station(distance + 4 * length, spacing.divisor))
     bounds = sides.overlap(grid.touched_pixels(gap.edges), visible) else return
+
+    // Next to a much thicker border, a gap is a sliver of a large rectangle.
+    if gap.cuts is some(cuts) and not cuts.all(cut => cut.touches(bounds)) { return }
     marks.push(Mark { side: track.side, bounds, shape: :gap(gap) })
   })
 }

@@ -1,0 +1,43 @@
+import ./outline { Outline, Radius }
+import ./sides { Corners }
+
+fn top_track(size: Int, radius: Radius, width: Int, neighbor_width: Int) -> Track {
+  radii = Corners { top_left: radius, top_right: radius, bottom_right: radius, bottom_left: radius }
+  outer = Outline.new(Sides { top: 0, right: size, bottom: size, left: 0 }, radii)
+  Track.new(
+    outer,
+    Sides { top: width, right: neighbor_width, bottom: 0, left: neighbor_width },
+    :top,
+  )
+}
+
+test "a small view of a huge box keeps only the marks in it" {
+  track = top_track(160_000, Radius { x: 80_000, y: 80_000 }, 16, 40_000)
+  visible = Sides { top: 0, right: 4910, bottom: 10, left: 4900 }
+  var marks = List<Mark>()
+  add_dots(edit marks, track, (0, 0), visible)
+  add_gaps(edit marks, track, visible)
+  expect 1 <= marks.size <= 10
+}
+
+test "leaping along a track misses no position" (
+  x: u8,
+  y: u8,
+  radius_x: u8,
+  radius_y: u8,
+  width: u8,
+) {
+  radius = Radius { x: 16 * Int(radius_x), y: 16 * Int(radius_y) }
+  track = top_track(4096, radius, Int(width) % 32 + 1, 8)
+  spacing = dot_spacing(track.length(), 2 * track.width(), (0, 0))
+  visible = Sides { top: Int(y) / 4, right: Int(x) + 9, bottom: Int(y) + 9, left: Int(x) }
+
+  var visited = List<Int>()
+  each_nearby(track, spacing, 0, visible, (distance, _) => visited.push(distance))
+  expect visited
+    == List.filled_by(spacing.count, index => index * spacing.stride).filter(distance => {
+      station = track.station(distance, spacing.divisor)
+      32 * visible.left <= station.x <= 32 * visible.right
+        and 32 * visible.top <= station.y <= 32 * visible.bottom
+    })
+}
