@@ -46,20 +46,21 @@ pub simd fn fill(edit run: [u32], source: u32) {
 
 // The colors that lie side by side in one pixel. They're added up and laid over the backdrop once,
 // since laying two halves over it in turn would let a quarter of it through.
-pub data Mix { sums: [Int; 4] = [0; 4] }
+// Each word holds the sums of two channels, 32 bits apart.
+pub data Mix { red_blue: u64 = 0, alpha_green: u64 = 0 }
 
 pub inline fn Mix.add(edit self, pixel: u32, coverage: Coverage) {
-  for channel in 0..4 {
-    @sums[channel] += Int((pixel >> (8 * channel)) & 0xff) * coverage
-  }
+  @red_blue += spread(pixel) * u64(coverage)
+  @alpha_green += spread(pixel >> 8) * u64(coverage)
 }
 
 // The coverages that were added must come to no more than a whole pixel.
-pub inline fn Mix.pixel(self) -> u32 {
-  var pixel: u32 = 0
-  for channel in 0..4 {
-    pixel |= u32(u8((@sums[channel] + full_coverage / 2) / full_coverage)) << (8 * channel)
-  }
+pub inline fn Mix.pixel(self) -> u32 { gathered(@red_blue) | (gathered(@alpha_green) << 8) }
 
-  pixel
+inline fn spread(pixel: u32) -> u64 { (u64(pixel & 0x00ff_0000) << 16) | u64(pixel & 0xff) }
+
+// Divides two sums by a whole pixel's coverage, and puts them in the first and third bytes.
+inline fn gathered(sums: u64) -> u32 {
+  rounded = (sums + 0x1_0000_0001 * (full_coverage / 2)) / full_coverage
+  u32(((rounded >> 16) & 0x00ff_0000) | (rounded & 0xff))
 }
