@@ -9,7 +9,7 @@ import ./src/grid
 import ./src/outline { Outline }
 import ./src/painter { Figure }
 import ./src/pixels as blending
-import ./src/ring { Ink, Ring }
+import ./src/ring { Ink }
 import ./src/sides { Corners, Sides }
 
 // The limit on a coordinate, a size or a border's width. A radius has none.
@@ -97,13 +97,12 @@ pub fn paint(edit pixels: [u32], frame: Frame, box: RoundedBox, clip: Clip? = no
 
   outer = Outline.new(box.rect.to_grid(), box.radii.to_grid())
   borders = box.borders.sides()
-  widths = borders.map(border => border.steps())
+  widths = outer.fit_widths(borders.map(border => border.steps()))
   visible = sides.overlap(frame.window(clip), grid.touched_pixels(outer.edges)) else return
 
   background = blending.from_color(box.background)
   inks = borders.map(border => border.ink(background))
-  figure = Figure { outer, background, ring: Ring.new(outer, widths, inks) }
-  figure.paint(edit pixels, frame.stride, visible)
+  Figure { outer, background, widths, inks }.paint(edit pixels, frame.stride, visible)
 }
 
 fn Frame.window(self, clip: Clip?) -> Sides<Int> {

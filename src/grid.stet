@@ -40,3 +40,8 @@ pub fn touched_pixels(edges: Sides<Int>) -> Sides<Int> {
     left: edges.left.floor_div(steps_per_pixel),
   }
 }
+
+// Whether a rectangle on the grid reaches into a window of pixels.
+pub fn touches(edges: Sides<Int>, window: Sides<Int>) -> Bool {
+  sides.overlap(touched_pixels(edges), window) is not none
+}

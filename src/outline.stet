@@ -2,7 +2,7 @@
 
 import ./ellipse { Ellipse }
 import ./grid
-import ./sides { Corners, Sides }
+import ./sides { Corner, Corners, Side, Sides }
 import ./spans { Spans, lines }
 
 pub type Length = Int where 0 <= it < 1 << 28
@@ -123,34 +123,56 @@ pub fn Outline.inset(self, widths: Sides<Int>) -> Outline {
 
 fn Radius.inset(self, x: Int, y: Int) -> Radius { Radius { x: max(@x - x, 0), y: max(@y - y, 0) } }
 
+// Returns an outline that's the same within some pixels, without the curves that don't reach them.
+pub fn Outline.seen_through(self, window: Sides<Int>) -> Outline {
+  radii = Corners {
+    top_left: @radius_seen(:top_left, window),
+    top_right: @radius_seen(:top_right, window),
+    bottom_right: @radius_seen(:bottom_right, window),
+    bottom_left: @radius_seen(:bottom_left, window),
+  }
+
+  Outline { edges: @edges, radii }
+}
+
+inline fn Outline.radius_seen(self, corner: Corner, window: Sides<Int>) -> Radius {
+  radius = @radii.get(corner)
+  is_seen = grid.touches(@corner_area(corner, radius.x, radius.y), window)
+  if is_seen { radius } else { Radius { x: 0, y: 0 } }
+}
+
+// Returns a rectangle of the given size, tucked into a corner.
+pub fn Outline.corner_area(self, corner: Corner, width: Int, height: Int) -> Sides<Int> {
+  (left, right) = @extent(corner.upright, width)
+  (top, bottom) = @extent(corner.level, height)
+  Sides { top, right, bottom, left }
+}
+
+// Returns the coordinates of an edge and of a line that's `depth` inside it, the smaller first.
+pub fn Outline.extent(self, side: Side, depth: Int) -> (Int, Int) {
+  edge = @edges.get(side)
+  if side.inward > 0 { (edge, edge + depth) } else { (edge - depth, edge) }
+}
+
 // Returns what the outline encloses in a row of pixels.
 pub simd fn Outline.spans(self, row: Int) -> Spans {
-  Sides { top, right, bottom, left } = @edges
   var inside = spans.rectangle(@edges, row)
-  round_corner(edit inside, @radii.top_left, (left, top), (1, 1), row)
-  round_corner(edit inside, @radii.top_right, (right, top), (-1, 1), row)
-  round_corner(edit inside, @radii.bottom_right, (right, bottom), (-1, -1), row)
-  round_corner(edit inside, @radii.bottom_left, (left, bottom), (1, -1), row)
+  @round_corner(edit inside, :top_left, row)
+  @round_corner(edit inside, :top_right, row)
+  @round_corner(edit inside, :bottom_right, row)
+  @round_corner(edit inside, :bottom_left, row)
   inside
 }
 
-// `inward` holds the signs of the way from the corner into the box.
-inline fn round_corner(
-  edit inside: Spans,
-  radius: Radius,
-  corner: (Int, Int),
-  inward: (Int, Int),
-  row: Int,
-) {
-  center_x = corner.0 + inward.0 * radius.x
-  center_y = corner.1 + inward.1 * radius.y
-  first_line = i32(min(corner.1, center_y) - row * lines)
-  end_line = i32(max(corner.1, center_y) - row * lines)
+inline fn Outline.round_corner(self, edit inside: Spans, corner: Corner, row: Int) {
+  radius = @radii.get(corner)
+  (top, bottom) = @extent(corner.level, radius.y)
+  (first_line, end_line) = (i32(top - row * lines), i32(bottom - row * lines))
   if end_line <= 0 or first_line >= lines or radius.x == 0 or radius.y == 0 { return }
 
   ellipse = Ellipse {
-    x: 2 * center_x,
-    y: 2 * center_y,
+    x: 2 * (@edges.get(corner.upright) + corner.upright.inward * radius.x),
+    y: 2 * (@edges.get(corner.level) + corner.level.inward * radius.y),
     radius_x: 2 * radius.x,
     radius_y: 2 * radius.y,
   }
@@ -159,7 +181,7 @@ inline fn round_corner(
   for k in 0..lines {
     is_curved = (first_line <= i32(k)) & (i32(k) < end_line)
     (start, end) = (inside.starts[k], inside.ends[k])
-    if inward.0 > 0 {
+    if corner.upright is :left {
       inside.starts[k] = if is_curved { max(start, curve.starts[k]) } else { start }
     } else {
       inside.ends[k] = if is_curved { min(end, curve.ends[k]) } else { end }

@@ -1,38 +1,78 @@
 // Turns each row of a box into runs of one color, and fills them. Coverage is worked out once for
 // a run, and runs are only short where an edge slants. Rows that are alike share their runs.
 
+import ./grid { steps_per_pixel }
 import ./outline { Outline }
 import ./pixels { Mix }
-import ./ring { Patch, Ring }
-import ./sides { Sides }
+import ./ring { Ink, Patch, Ring }
+import ./sides { Side, Sides }
 import ./spans { Spans }
 import ./stencil { Stencil }
 
 data Run { first: Int, end: Int, source: u32 }
 
-pub data Figure { outer: Outline, background: u32, ring: Ring }
+// A box on the grid, with its radii and border widths already fitted to it.
+pub data Figure { outer: Outline, background: u32, widths: Sides<Int>, inks: Sides<Ink> }
 
 // `visible` is measured in pixels, and nothing outside it is changed.
 pub simd fn Figure.paint(self, edit canvas: [u32], stride: Size, visible: Sides<Int>) {
-  var stencil = Stencil.new(@ring.marks(@outer, visible))
-  var patches = List<Patch>(), runs = List<Run>(), row = visible.top
-  while row < visible.bottom {
+  // Most boxes are symmetric, and then only a half or a quarter has to be worked out.
+  (column_sum, row_sum) = (visible.left + visible.right, visible.top + visible.bottom)
+  folds_across = @is_symmetric(:left, :right, visible)
+  folds_down = @is_symmetric(:top, :bottom, visible)
+  window = Sides {
+    ..visible,
+    right: if folds_across { column_sum.ceil_div(2) } else { visible.right },
+    bottom: if folds_down { row_sum.ceil_div(2) } else { visible.bottom },
+  }
+
+  outer = @outer.seen_through(window)
+  ring = Ring.new(@outer, @widths, @inks, window)
+  var stencil = Stencil.new(ring.marks(@outer, window))
+  var patches = List<Patch>(), runs = List<Run>(), row = window.top
+  while row < window.bottom {
     patches.clear()
     runs.clear()
     next_marked_row = stencil.move_to_row(row)
-    inside = @outer.spans(row)
-    @ring.add_patches(edit patches, inside, row)
-    @add_runs(edit runs, edit stencil, inside, patches, visible)
+    inside = outer.spans(row)
+    ring.add_patches(edit patches, inside, row)
+    @add_runs(edit runs, edit stencil, inside, patches, window)
+    if folds_across { add_mirror_image(edit runs, column_sum) }
 
-    next_row = min(
-      min(@outer.next_change(row), @ring.next_change(row)),
-      min(next_marked_row, visible.bottom),
-    )
+    next_row =
+      min(min(outer.next_change(row), ring.next_change(row)), min(next_marked_row, window.bottom))
     for y in row..next_row {
-      fill_runs(edit canvas[y * stride..y * stride + visible.right], runs)
+      fill_runs(edit canvas[y * stride..][..visible.right], runs)
+      twin = row_sum - 1 - y
+      if folds_down and twin > y {
+        fill_runs(edit canvas[twin * stride..][..visible.right], runs)
+      }
     }
 
     row = next_row
+  }
+}
+
+// Whether swapping two opposite sides changes neither the box nor which pixels are visible.
+inline fn Figure.is_symmetric(self, side: Side, opposite: Side, visible: Sides<Int>) -> Bool {
+  (edges, radii) = (@outer.edges, @outer.radii)
+  edges.get(side) + edges.get(opposite)
+      == (visible.get(side) + visible.get(opposite)) * steps_per_pixel
+    and radii.get(side.corners().0) == radii.get(opposite.corners().0)
+    and radii.get(side.corners().1) == radii.get(opposite.corners().1)
+    and @widths.get(side) == @widths.get(opposite)
+    and @inks.get(side) == @inks.get(opposite)
+}
+
+// Completes the left half of a row with its mirror image. A run that reaches the middle grows.
+fn add_mirror_image(edit runs: List<Run>, column_sum: Int) {
+  for index in reverse 0..runs.size {
+    Run { first, end, source } = runs[index]
+    if 2 * end >= column_sum {
+      runs[index].end = column_sum - first
+    } else {
+      runs.push(Run { first: column_sum - end, end: column_sum - first, source })
+    }
   }
 }
 

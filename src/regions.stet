@@ -28,7 +28,7 @@ pub fn of_side(outer: Outline, widths: Sides<Int>, side: Side) -> [Region; 3] {
   (first_corner, last_corner) = side.corners()
   first = corner_share(outer, widths, first_corner, side)
   last = corner_share(outer, widths, last_corner, side)
-  (low, high) = extent(outer, side, widths.get(side))
+  (low, high) = outer.extent(side, widths.get(side))
   bounds = if side.is_level {
     Sides { top: low, right: last.bounds.left, bottom: high, left: first.bounds.right }
   } else {
@@ -58,15 +58,9 @@ fn corner_bounds(outer: Outline, widths: Sides<Int>, corner: Corner) -> Sides<In
   inner_width = outer.edges.right - outer.edges.left - widths.left - widths.right
   inner_height = outer.edges.bottom - outer.edges.top - widths.top - widths.bottom
   (width, height) = (widths.get(corner.upright), widths.get(corner.level))
-  (left, right) = extent(outer, corner.upright, Int(radius.x).clamp(width, width + inner_width))
-  (top, bottom) = extent(outer, corner.level, Int(radius.y).clamp(height, height + inner_height))
-  Sides { top, right, bottom, left }
-}
-
-// Returns the coordinates of an edge and of a line that's `depth` inside it, the smaller first.
-fn extent(outer: Outline, side: Side, depth: Int) -> (Int, Int) {
-  edge = outer.edges.get(side)
-  if side.inward > 0 { (edge, edge + depth) } else { (edge - depth, edge) }
+  across = Int(radius.x).clamp(width, width + inner_width)
+  down = Int(radius.y).clamp(height, height + inner_height)
+  outer.corner_area(corner, across, down)
 }
 
 // In a box shaped like a leaf, two opposite corners overlap. Each takes the nearer half.

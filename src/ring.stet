@@ -38,22 +38,24 @@ pub type Ring {
   regions: List<Region>,
 }
 
-pub fn Ring.new(outer: Outline, wanted_widths: Sides<Int>, inks: Sides<Ink>) -> Ring {
-  widths = outer.fit_widths(wanted_widths)
+// The widths have to fit the box. The ring is only right within `window`, which is in pixels.
+pub fn Ring.new(outer: Outline, widths: Sides<Int>, inks: Sides<Ink>, window: Sides<Int>) -> Ring {
+  var parts = divide(outer, widths, inks)
+  parts.retain(region => grid.touches(region.bounds, window))
   has_double = Side.all.any(side => inks.get(side).style is :double)
   Ring {
     widths,
-    inner: outer.inset(widths),
-    channel: if has_double { Channel.new(outer, widths) } else { none },
+    inner: outer.inset(widths).seen_through(window),
+    channel: if has_double { Channel.new(outer, widths, window) } else { none },
     inks,
-    regions: divide(outer, widths, inks),
+    regions: parts,
   }
 }
 
-fn Channel.new(outer: Outline, widths: Sides<Int>) -> Channel {
+fn Channel.new(outer: Outline, widths: Sides<Int>, window: Sides<Int>) -> Channel {
   Channel {
-    outer: outer.inset(widths.map(line_width)),
-    inner: outer.inset(widths.map(width => width - line_width(width))),
+    outer: outer.inset(widths.map(line_width)).seen_through(window),
+    inner: outer.inset(widths.map(width => width - line_width(width))).seen_through(window),
   }
 }
 

@@ -17,7 +17,29 @@ pub fn painted(box: RoundedBox, backdrop: u32 = 0, clip: Clip? = none) -> List<u
 pub fn any_box(seed: u64, styles: [Style] = Style.all) -> RoundedBox {
   var rng = random.new(seed)
   box = small_box(edit rng, styles)
-  if rng.chance(0.7) { box } else { distorted(edit rng, box) }
+  match rng.below(4) {
+    0 => distorted(edit rng, box)
+    1 => balanced(edit rng, box)
+    else => box
+  }
+}
+
+// Gives a box some or all of what it takes to be symmetric, since those that are take a shortcut.
+fn balanced(edit rng: Rng, take box: RoundedBox) -> RoundedBox {
+  if rng.chance(0.9) {
+    box.rect.x = (F64(size - rng.below(2)) - box.rect.width) / 2.0
+  }
+
+  if rng.chance(0.9) {
+    box.rect.y = (F64(size - rng.below(2)) - box.rect.height) / 2.0
+  }
+
+  if rng.chance(0.9) { box.radii.top_right = box.radii.top_left }
+  if rng.chance(0.9) { box.radii.bottom_right = box.radii.top_left }
+  if rng.chance(0.9) { box.radii.bottom_left = box.radii.top_left }
+  if rng.chance(0.8) { box.borders.right = box.borders.left }
+  if rng.chance(0.8) { box.borders.bottom = box.borders.top }
+  box
 }
 
 // Gives a box lengths of any magnitude, and moves some part of its edge into the picture.
