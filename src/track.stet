@@ -63,9 +63,11 @@ pub fn Track.new(outer: Outline, widths: Sides<Int>, side: Side) -> Track {
 // The border's width, in steps.
 pub fn Track.width(self) -> Int { @first.width }
 
-// In a bend, the border thickens or thins toward its neighbor's width.
-pub fn Track.thickest(self) -> Int {
-  max(@width(), max(@first.neighbor_width, @last.neighbor_width))
+pub fn Track.thickest(self) -> Int { max(@first.thickest(), @last.thickest()) }
+
+// Along a curve, the border thickens or thins toward its neighbor's width.
+fn Bend.thickest(self) -> Int {
+  if @length > 0 { max(@width, @neighbor_width) } else { @width }
 }
 
 // A curve that takes up its whole side passes the middle of a square corner at the other end. The
