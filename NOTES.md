@@ -1,13 +1,25 @@
 # Notes
 
 ## Open questions
-- SPEC.md names only dotted borders among the styles. We offer solid, double, dotted and dashed, and follow CSS where the spec is silent.
+- SPEC.md names only dotted borders among the styles. We offer solid, double, dotted and dashed, and mostly follow CSS where the spec is silent. Are groove, ridge, inset or outset wanted?
+- Should very small dots be sharp, or even? SPEC.md says even, so dots aren't moved to whole pixels, and some of a 1-pixel border's look softer than others.
 
 ## Rules that must always hold
 1. Nothing is painted outside the box, or outside the clip.
 2. No backdrop shows between an opaque border and its fill, or where two borders meet.
-3. A symmetric box produces exactly symmetric pixels.
+3. A symmetric box produces exactly symmetric pixels, if its axis is one of the pixel grid's too.
 4. Radii that are too large for the box all shrink by the same proportion, and radii that fit are left alone.
 5. The dots of a side are evenly spaced.
 6. Repainting part of a box gives the same pixels there as painting all of it.
 7. A large box paints at nearly the speed of copying its pixels.
+
+## Other rules
+- The background reaches the outer edge, and shows through a translucent border and between dots, dashes and double lines.
+- Colors are blended as they're stored, with no gamma correction.
+- A corner is square if either of its radii is 0. An inner radius is the outer one less the border beside it.
+- A corner is divided along the line from the box's outer corner through its inner one. A side of width 0 gets none of it.
+- Two opposite borders that are too wide for the box shrink in proportion until they meet.
+- A double border's lines are each about a third of its width, in whole pixels once it's 3 pixels wide.
+- Dots are as wide as their border and about that far apart. Each side is spaced by itself, along the middle of its border. Dots shrink where a border tapers around a corner.
+- Two dotted sides of one width share a dot in their corner. Otherwise a side's dots stop short of its neighbor.
+- Dashes are about three widths long and gaps two, with half a dash at each end of a side. A side that's too short for a gap is solid.
