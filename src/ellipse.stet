@@ -1,6 +1,5 @@
 // Finds exactly which samples are inside an ellipse.
 
-import hint
 import ./spans { Position, Spans, lines, pixel_width }
 
 // The center is in half steps, and so are the radii, which makes each a diameter in steps.
@@ -47,8 +46,6 @@ inline fn Ellipse.half_chords(self, offset: Int) -> [Position; lines] {
 // Decides the close calls in integers. Rounding errors aren't the same across as down, so without
 // this a box could differ from its reflection in a diagonal.
 fn Ellipse.settle(self, at_most: [Position; lines], offset: Int) -> [Position; lines] {
-  hint.no_inline()
-
   var chords = at_most
   for k in 0..lines {
     if chords[k] > 0 and not @contains(chords[k], offset + 2 * k) { chords[k] -= 1 }

@@ -191,6 +191,8 @@ inline fn Outline.round_corner(self, edit inside: Spans, corner: Corner, row: In
 
 // Returns the first row of pixels after this one whose spans may be different.
 pub fn Outline.next_change(self, row: Int) -> Int {
+  claim result > row
+
   straight_top = @edges.top + max(@radii.top_left.y, @radii.top_right.y)
   straight_bottom = @edges.bottom - max(@radii.bottom_left.y, @radii.bottom_right.y)
   if row * lines < straight_top { row + 1 } else { max(straight_bottom.floor_div(lines), row + 1) }

@@ -39,8 +39,8 @@ pub simd fn Figure.paint(self, edit canvas: [u32], stride: Size, visible: Sides<
     @add_runs(edit runs, edit stencil, inside, patches, window)
     if folds_across { add_mirror_image(edit runs, column_sum) }
 
-    next_row =
-      min(min(outer.next_change(row), ring.next_change(row)), min(next_marked_row, window.bottom))
+    next_shaped_row = min(outer.next_change(row), ring.next_change(row))
+    next_row = min(min(next_shaped_row, next_marked_row), window.bottom)
     for y in row..next_row {
       fill_runs(edit canvas[y * stride..][..visible.right], runs)
       twin = row_sum - 1 - y

@@ -29,6 +29,10 @@ pub fn Stencil.new(take marks: List<Mark>) -> Stencil {
 
 // Moves down to a row, and returns the next row that may be marked differently.
 pub simd fn Stencil.move_to_row(edit self, row: Int) -> Int {
+  require row < far
+
+  claim result > row
+
   @active.retain(mark => mark.bounds.bottom > row)
   kept = @active.size
   while @next_top() <= row and @waiting.pop() is some(mark) { @active.push(mark) }
