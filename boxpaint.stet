@@ -95,14 +95,23 @@ pub fn paint(edit pixels: [u32], frame: Frame, box: RoundedBox, clip: Clip? = no
 
   claim if fails { pixels == old pixels }
 
-  outer = Outline.new(box.rect.to_grid(), box.radii.to_grid())
-  borders = box.borders.sides()
-  widths = outer.fit_widths(borders.map(border => border.steps()))
-  visible = sides.overlap(frame.window(clip), grid.touched_pixels(outer.edges)) else return
+  box.check()
 
-  background = blending.from_color(box.background)
+  // Through a small clip, most of a window's boxes can't be seen at all.
+  window = frame.window(clip)
+  if box.rect.misses(window) { return }
+  box.paint_within(edit pixels, frame.stride, window)
+}
+
+simd fn RoundedBox.paint_within(self, edit pixels: [u32], stride: Size, window: Sides<Int>) {
+  outer = Outline.new(@rect.to_grid(), @radii.to_grid())
+  borders = @borders.sides()
+  widths = outer.fit_widths(borders.map(border => grid.to_steps(border.width)))
+  visible = sides.overlap(window, grid.touched_pixels(outer.edges)) else return
+
+  background = blending.from_color(@background)
   inks = borders.map(border => border.ink(background))
-  Figure { outer, background, widths, inks }.paint(edit pixels, frame.stride, visible)
+  Figure { outer, background, widths, inks }.paint(edit pixels, stride, visible)
 }
 
 fn Frame.window(self, clip: Clip?) -> Sides<Int> {
@@ -117,9 +126,31 @@ fn Frame.window(self, clip: Clip?) -> Sides<Int> {
 
 fn is_length(pixels: F64) -> Bool { 0.0 <= pixels <= F64(max_length) }
 
+fn Radius.is_valid(self) -> Bool {
+  0.0 <= @x <= F64.max_value() and 0.0 <= @y <= F64.max_value()
+}
+
+inline fn RoundedBox.check(self) {
+  if not (is_length(@rect.x.abs()) and is_length(@rect.y.abs())) { fail InvalidBox.position }
+  if not (is_length(@rect.width) and is_length(@rect.height)) { fail InvalidBox.size }
+  for radius in [@radii.top_left, @radii.top_right, @radii.bottom_right, @radii.bottom_left] {
+    if not radius.is_valid() { fail InvalidBox.radius }
+  }
+
+  for border in [@borders.top, @borders.right, @borders.bottom, @borders.left] {
+    if not is_length(border.width) { fail InvalidBox.border_width }
+  }
+}
+
+// None of these four tests can be predicted, but their outcome can, so they share one branch.
+fn Rect.misses(self, window: Sides<Int>) -> Bool {
+  (@x >= F64(window.right))
+    | (@x + @width <= F64(window.left))
+    | (@y >= F64(window.bottom))
+    | (@y + @height <= F64(window.top))
+}
+
 fn Rect.to_grid(self) -> Sides<Int> {
-  if not (is_length(@x.abs()) and is_length(@y.abs())) { fail InvalidBox.position }
-  if not (is_length(@width) and is_length(@height)) { fail InvalidBox.size }
   Sides {
     top: grid.to_steps(@y),
     right: grid.to_steps(@x + @width),
@@ -131,10 +162,8 @@ fn Rect.to_grid(self) -> Sides<Int> {
 fn Radii.to_grid(self) -> Corners<outline.Radius> {
   var largest = F64(max_length)
   for radius in [@top_left, @top_right, @bottom_right, @bottom_left] {
-    for length in [radius.x, radius.y] {
-      if not (length.is_finite() and length >= 0.0) { fail InvalidBox.radius }
-      largest = max(largest, length)
-    }
+    if radius.x > largest { largest = radius.x }
+    if radius.y > largest { largest = radius.y }
   }
 
   // Radii that are too large for any box do the first part of their shrinking here.
@@ -153,11 +182,6 @@ fn Radius.to_grid(self, scale: F64) -> outline.Radius {
 
 fn Borders.sides(self) -> Sides<Border> {
   Sides { top: @top, right: @right, bottom: @bottom, left: @left }
-}
-
-fn Border.steps(self) -> Int {
-  if not is_length(@width) { fail InvalidBox.border_width }
-  grid.to_steps(@width)
 }
 
 fn Border.ink(self, background: u32) -> Ink {

@@ -59,3 +59,11 @@ test "a number that isn't a length is refused" {
   borders = Borders { left: Border { width: bad, color: white } }
   expect painted(RoundedBox { ..square, borders }) fails :border_width
 }
+
+test "a box that can't be seen is still checked" {
+  unseen = RoundedBox { rect: Rect { ..square.rect, x: 99.0 } }
+  expect painted(RoundedBox { ..unseen, radii: Radii.all(-1.0) }) fails :radius
+
+  borders = Borders { top: Border { width: F64.nan(), color: white } }
+  expect painted(RoundedBox { ..unseen, borders }) fails :border_width
+}
