@@ -1,6 +1,7 @@
 // Turns each row of a box into runs of one color, and fills them. Coverage is worked out once for
 // a run, and runs are only short where an edge slants. Rows that are alike share their runs.
 
+import ./blocks
 import ./grid { steps_per_pixel }
 import ./outline { Outline }
 import ./pixels { Mix }
@@ -42,11 +43,9 @@ pub simd fn Figure.paint(self, edit canvas: [u32], stride: Size, visible: Sides<
     next_shaped_row = min(outer.next_change(row), ring.next_change(row))
     next_row = min(min(next_shaped_row, next_marked_row), window.bottom)
     for y in row..next_row {
-      fill_runs(edit canvas[y * stride..][..visible.right], runs)
+      fill_runs(edit canvas, y * stride, runs, 2 * stride)
       twin = row_sum - 1 - y
-      if folds_down and twin > y {
-        fill_runs(edit canvas[twin * stride..][..visible.right], runs)
-      }
+      if folds_down and twin > y { fill_runs(edit canvas, twin * stride, runs, -2 * stride) }
     }
 
     row = next_row
@@ -105,12 +104,8 @@ simd fn Figure.add_runs(
   }
 }
 
-inline fn fill_runs(edit row: [u32], runs: [Run]) {
+inline fn fill_runs(edit canvas: [u32], row_start: Size, runs: [Run], ahead: Int) {
   for run in runs {
-    if run.end == run.first + 1 {
-      row[run.first] = pixels.over(run.source, row[run.first])
-    } else {
-      pixels.fill(edit row[run.first..run.end], run.source)
-    }
+    blocks.fill(edit canvas, row_start + run.first, row_start + run.end, run.source, ahead)
   }
 }

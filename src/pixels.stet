@@ -19,8 +19,7 @@ pub inline fn over(source: u32, backdrop: u32) -> u32 {
   claim if source >= 0xff00_0000 { result == source }
   claim if source == 0 { result == backdrop }
 
-  // No channel carries, since none of the source's is above its alpha. A checked sum would slow
-  // down the vector loop in `fill`.
+  // No channel carries, since none of the source's is above its alpha.
   source +% scaled(backdrop, 255 - alpha(source))
 }
 
@@ -33,15 +32,6 @@ inline fn scaled(pixel: u32, factor: u8) -> u32 {
 inline fn scaled_pair(pixel: u32, factor: u8) -> u32 {
   products = (pixel & 0x00ff_00ff) * u32(factor) + 0x0080_0080
   ((products + ((products >> 8) & 0x00ff_00ff)) >> 8) & 0x00ff_00ff
-}
-
-// Lays one color over a run of pixels.
-pub simd fn fill(edit run: [u32], source: u32) {
-  if alpha(source) == 255 {
-    for edit pixel in run { pixel = source }
-  } else if source != 0 {
-    for edit pixel in run { pixel = over(source, pixel) }
-  }
 }
 
 // The colors that lie side by side in one pixel. They're added up and laid over the backdrop once,

@@ -1,4 +1,5 @@
 import colors
+import ./blocks
 
 expect from_color(colors.rgb(0x12, 0x34, 0x56)) == 0xff12_3456
 expect from_color(colors.rgb(255, 100, 0).with_alpha(128)) == 0x8080_3200
@@ -16,7 +17,7 @@ test "scaling rounds every channel to the nearest value" {
 test "a fill blends each channel by itself" (rgba: [u8; 4], backdrop: u32) {
   source = from_color(colors.rgb(rgba[0], rgba[1], rgba[2]).with_alpha(rgba[3]))
   var run = [backdrop]
-  fill(edit run, source)
+  blocks.fill(edit run, 0, 1, source, 0)
   for shift in [0, 8, 16, 24] {
     showing = Int((backdrop >> shift) & 0xff) * (255 - Int(rgba[3]))
     expect Int((run[0] >> shift) & 0xff) == Int((source >> shift) & 0xff) + (showing + 127) / 255
