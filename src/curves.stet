@@ -1,0 +1,129 @@
+// Traces the edges in a box's corner across a strip that's one block of pixels wide.
+//
+// Every corner is measured as if it were the top left one, in half steps from the box's own corner.
+// A strip has 128 columns of samples, and a curve is the depth at which it crosses each of them.
+// The columns are vector lanes, so there's no branch for a sample, and no sum across a vector.
+
+import ./blocks { block_width }
+import ./grid { steps_per_pixel }
+import ./spans { pixel_width }
+
+// Each vector has two neighboring lanes for each pixel.
+pub const lanes = 2 * block_width
+pub const vectors = steps_per_pixel / 2
+pub const strip_width = block_width * pixel_width
+
+// The largest radius, in pixels. Up to here, an F32 holds the square of a radius exactly.
+pub const max_radius = 128
+
+// The depth of a curve in a column that it doesn't cross.
+pub const absent = 32_767
+
+pub type Depths = [[i16; lanes]; vectors]
+
+// Wherever a curve isn't absent, it's within `shallowest..=deepest`.
+pub data Curve { depths: Depths, shallowest: Int, deepest: Int }
+
+// A strip begins `start` from its corner, and columns beyond `limit` belong to another corner. In a
+// corner on the right, the strip's pixels run toward the corner, so it's mirrored.
+pub data Strip { start: Int, limit: Int, is_mirrored: Bool }
+
+// A quarter of an ellipse that touches the lines `x` and `y`, and the straight edge that follows
+// it.
+pub data Arc { x: Int, y: Int, radius_x: Int, radius_y: Int }
+
+// How far each lane's column is from the start of a plain strip, and of a mirrored one.
+const offsets = [lane_offsets(false), lane_offsets(true)]
+
+fn lane_offsets(is_mirrored: Bool) -> [[F32; lanes]; vectors] {
+  var found = [[F32(0); lanes]; vectors]
+  for j in 0..vectors {
+    for k in 0..lanes {
+      offset = k / 2 * pixel_width + 4 * j + 2 * (k % 2) + 1
+      found[j][k] = F32(if is_mirrored { strip_width - offset } else { offset })
+    }
+  }
+
+  found
+}
+
+pub inline fn Strip.offset(self, j: Int, k: Int) -> F32 { offsets[Int(@is_mirrored)][j][k] }
+
+// The center's two coordinates are even, so a curve never passes through a sample's center.
+pub simd fn Strip.trace(self, arc: Arc) -> Curve {
+  is_round = arc.radius_x > 0 and arc.radius_y > 0 and @start < arc.x + arc.radius_x
+  if not is_round { return @level_line(arc) }
+
+  (first, limit) = (F32(arc.x - @start), F32(@limit - @start))
+  (center, radius) = (F32(arc.x + arc.radius_x - @start), F32(arc.radius_x))
+  stretch = F32(arc.radius_y) / (2.0 * radius)
+  deepest = arc.y + arc.radius_y
+
+  var depths = [[i16(0); lanes]; vectors], closest = [F32(0); lanes]
+  for j in 0..vectors {
+    for k in 0..lanes {
+      x = @offset(j, k)
+      across = if center - x > 0.0 { center - x } else { 0.0 }
+
+      // Rounded down, this is the number of samples between the center's level and the curve.
+      estimate = (radius * radius - across * across).sqrt() * stretch + 0.5
+      samples = estimate.floor()
+      closeness = (estimate - samples - 0.5).abs()
+      closest[k] = if closeness > closest[k] { closeness } else { closest[k] }
+
+      depth = if (first < x) & (x < limit) { F32(deepest) - 2.0 * samples } else { F32(absent) }
+      depths[j][k] = i16(depth.to_int_clamped(0, absent))
+    }
+  }
+
+  // An estimate is rounded four times, and this is twice the error that they could come to.
+  doubt = F32(arc.radius_y + 2) / F32(1 << 22)
+  var doubtful: u32 = 0
+  for k in 0..lanes {
+    doubtful |= if closest[k] >= 0.5 - doubt { u32(1) << k } else { 0 }
+  }
+
+  if doubtful != 0 { @settle(edit depths, arc) }
+
+  // An arc only rises, so its ends bound it.
+  (leftmost, rightmost) = (Int(depths[0][0]), Int(depths[vectors - 1][lanes - 1]))
+  (near, far) = if @is_mirrored { (rightmost, leftmost) } else { (leftmost, rightmost) }
+  Curve { depths, shallowest: if far == absent { arc.y } else { far }, deepest: min(near, deepest) }
+}
+
+inline fn Strip.level_line(self, arc: Arc) -> Curve {
+  (first, limit) = (F32(arc.x - @start), F32(@limit - @start))
+  depth = i16(arc.y)
+  var depths = [[i16(0); lanes]; vectors]
+  for j in 0..vectors {
+    for k in 0..lanes {
+      x = @offset(j, k)
+      depths[j][k] = if (first < x) & (x < limit) { depth } else { absent }
+    }
+  }
+
+  Curve { depths, shallowest: arc.y, deepest: arc.y }
+}
+
+// Decides the close calls in integers. An estimate is never out by more than one sample.
+fn Strip.settle(self, edit depths: Depths, arc: Arc) {
+  for j in 0..vectors {
+    for k in 0..lanes {
+      depth = Int(depths[j][k])
+      if depth == absent { continue }
+      x = @start + @offset(j, k).to_int_clamped(0, strip_width)
+      if arc.encloses(x, depth - 1) {
+        depths[j][k] -= 2
+      } else if not arc.encloses(x, depth + 1) {
+        depths[j][k] += 2
+      }
+    }
+  }
+}
+
+fn Arc.encloses(self, x: Int, y: Int) -> Bool {
+  across = max(@x + @radius_x - x, 0) * @radius_y
+  down = max(@y + @radius_y - y, 0) * @radius_x
+  limit = @radius_x * @radius_y
+  across * across + down * down <= limit * limit
+}
