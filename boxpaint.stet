@@ -5,12 +5,14 @@
 pub module
 
 import colors { Color }
+import ./src/figure { Figure }
 import ./src/grid
 import ./src/outline { Outline }
-import ./src/painter { Figure }
+import ./src/painter
 import ./src/pixels as blending
 import ./src/ring { Ink }
 import ./src/sides { Corners, Sides }
+import ./src/slices
 
 // The limit on a coordinate, a size or a border's width. A radius has none.
 pub const max_length = grid.max_length
@@ -111,7 +113,10 @@ simd fn RoundedBox.paint_within(self, edit pixels: [u32], stride: Size, window: 
 
   background = blending.from_color(@background)
   inks = borders.map(border => border.ink(background))
-  Figure { outer, background, widths, inks }.paint(edit pixels, stride, visible)
+  figure = Figure { outer, background, widths, inks }
+  if not slices.paint(figure, edit pixels, stride, visible) {
+    painter.paint(figure, edit pixels, stride, visible)
+  }
 }
 
 fn Frame.window(self, clip: Clip?) -> Sides<Int> {

@@ -103,3 +103,21 @@ inline fn change_run(
   if at + block_width < end { store(edit canvas, at, change(load(canvas, at))) }
   store(edit canvas, end - block_width, last)
 }
+
+// Lays whole blocks of pixels over the canvas from `first` on, and fetches ahead as `fill` does.
+// The last block may reach past the canvas's end, if it's clear there.
+pub inline fn blend(edit canvas: [u32], first: Size, sources: [u32], ahead: Offset) {
+  for done in 0..sources.size by block_width {
+    at = first + done
+    if at + block_width <= canvas.size {
+      canvas.prefetch(at + ahead)
+      store(edit canvas, at, over(load(sources, done), load(canvas, at)))
+    } else {
+      blend_each(edit canvas[at..], sources[done..])
+    }
+  }
+}
+
+fn blend_each(edit run: [u32], sources: [u32]) {
+  for at, edit pixel in run { pixel = pixels.over(sources[at], pixel) }
+}

@@ -19,7 +19,8 @@ pub const max_radius = 128
 // The depth of a curve in a column that it doesn't cross.
 pub const absent = 32_767
 
-pub type Depths = [[i16; lanes]; vectors]
+pub type Depth = i16 where it >= 0
+pub type Depths = [[Depth; lanes]; vectors]
 
 // Wherever a curve isn't absent, it's within `shallowest..=deepest`.
 pub data Curve { depths: Depths, shallowest: Int, deepest: Int }
@@ -59,7 +60,7 @@ pub simd fn Strip.trace(self, arc: Arc) -> Curve {
   stretch = F32(arc.radius_y) / (2.0 * radius)
   deepest = arc.y + arc.radius_y
 
-  var depths = [[i16(0); lanes]; vectors], closest = [F32(0); lanes]
+  var depths = [[Depth(0); lanes]; vectors], closest = [F32(0); lanes]
   for j in 0..vectors {
     for k in 0..lanes {
       x = @offset(j, k)
@@ -72,7 +73,7 @@ pub simd fn Strip.trace(self, arc: Arc) -> Curve {
       closest[k] = if closeness > closest[k] { closeness } else { closest[k] }
 
       depth = if (first < x) & (x < limit) { F32(deepest) - 2.0 * samples } else { F32(absent) }
-      depths[j][k] = i16(depth.to_int_clamped(0, absent))
+      depths[j][k] = Depth(depth.to_int_clamped(0, absent))
     }
   }
 
@@ -93,8 +94,8 @@ pub simd fn Strip.trace(self, arc: Arc) -> Curve {
 
 inline fn Strip.level_line(self, arc: Arc) -> Curve {
   (first, limit) = (F32(arc.x - @start), F32(@limit - @start))
-  depth = i16(arc.y)
-  var depths = [[i16(0); lanes]; vectors]
+  depth = Depth(arc.y)
+  var depths = [[Depth(0); lanes]; vectors]
   for j in 0..vectors {
     for k in 0..lanes {
       x = @offset(j, k)

@@ -31,13 +31,29 @@ pub fn between(start: Int, end: Int, part: Int, whole: Int) -> Int {
   divide(start * (whole - part) + end * part, whole)
 }
 
+// These round a position down or up to a pixel's edge. A shift needs no branch for the sign.
+pub inline fn pixel_at(steps: Int) -> Int { steps >> 4 }
+pub inline fn pixel_from(steps: Int) -> Int { (steps + steps_per_pixel - 1) >> 4 }
+pub inline fn pixel_of_half_step(half_steps: Int) -> Int { half_steps >> 5 }
+
 // Returns the pixels that a rectangle on the grid reaches into.
 pub fn touched_pixels(edges: Sides<Int>) -> Sides<Int> {
   Sides {
-    top: edges.top.floor_div(steps_per_pixel),
-    right: edges.right.ceil_div(steps_per_pixel),
-    bottom: edges.bottom.ceil_div(steps_per_pixel),
-    left: edges.left.floor_div(steps_per_pixel),
+    top: pixel_at(edges.top),
+    right: pixel_from(edges.right),
+    bottom: pixel_from(edges.bottom),
+    left: pixel_at(edges.left),
+  }
+}
+
+// Returns the pixels that are wholly inside a rectangle on the grid. Its edges cross if there are
+// none.
+pub fn whole_pixels(edges: Sides<Int>) -> Sides<Int> {
+  Sides {
+    top: pixel_from(edges.top),
+    right: pixel_at(edges.right),
+    bottom: pixel_at(edges.bottom),
+    left: pixel_from(edges.left),
   }
 }
 

@@ -1,35 +1,33 @@
 // Turns each row of a box into runs of one color, and fills them. Coverage is worked out once for
 // a run, and runs are only short where an edge slants. Rows that are alike share their runs.
+//
+// This paints any box. Ordinary ones go to slices.stet, which is faster and is tested against it.
 
 import ./blocks
-import ./grid { steps_per_pixel }
-import ./outline { Outline }
+import ./figure { Figure }
 import ./pixels { Mix }
-import ./ring { Ink, Patch, Ring }
-import ./sides { Side, Sides }
+import ./ring { Patch, Ring }
+import ./sides { Sides }
 import ./spans { Spans }
 import ./stencil { Stencil }
 
 data Run { first: Int, end: Int, source: u32 }
 
-// A box on the grid, with its radii and border widths already fitted to it.
-pub data Figure { outer: Outline, background: u32, widths: Sides<Int>, inks: Sides<Ink> }
-
 // `visible` is measured in pixels, and nothing outside it is changed.
-pub simd fn Figure.paint(self, edit canvas: [u32], stride: Size, visible: Sides<Int>) {
+pub simd fn paint(figure: Figure, edit canvas: [u32], stride: Size, visible: Sides<Int>) {
   // Most boxes are symmetric, and then only a half or a quarter has to be worked out.
   (column_sum, row_sum) = (visible.left + visible.right, visible.top + visible.bottom)
-  folds_across = @is_symmetric(:left, :right, visible)
-  folds_down = @is_symmetric(:top, :bottom, visible)
+  folds_across = figure.is_symmetric(:left, :right, visible)
+  folds_down = figure.is_symmetric(:top, :bottom, visible)
   window = Sides {
     ..visible,
     right: if folds_across { column_sum.ceil_div(2) } else { visible.right },
     bottom: if folds_down { row_sum.ceil_div(2) } else { visible.bottom },
   }
 
-  outer = @outer.seen_through(window)
-  ring = Ring.new(@outer, @widths, @inks, window)
-  var stencil = Stencil.new(ring.marks(@outer, window))
+  outer = figure.outer.seen_through(window)
+  ring = Ring.new(figure.outer, figure.widths, figure.inks, window)
+  var stencil = Stencil.new(ring.marks(figure.outer, window))
   var patches = List<Patch>(), runs = List<Run>(), row = window.top
   while row < window.bottom {
     patches.clear()
@@ -37,7 +35,7 @@ pub simd fn Figure.paint(self, edit canvas: [u32], stride: Size, visible: Sides<
     next_marked_row = stencil.move_to_row(row)
     inside = outer.spans(row)
     ring.add_patches(edit patches, inside, row)
-    @add_runs(edit runs, edit stencil, inside, patches, window)
+    add_runs(figure.background, edit runs, edit stencil, inside, patches, window)
     if folds_across { add_mirror_image(edit runs, column_sum) }
 
     next_shaped_row = min(outer.next_change(row), ring.next_change(row))
@@ -52,17 +50,6 @@ pub simd fn Figure.paint(self, edit canvas: [u32], stride: Size, visible: Sides<
   }
 }
 
-// Whether swapping two opposite sides changes neither the box nor which pixels are visible.
-inline fn Figure.is_symmetric(self, side: Side, opposite: Side, visible: Sides<Int>) -> Bool {
-  (edges, radii) = (@outer.edges, @outer.radii)
-  edges.get(side) + edges.get(opposite)
-      == (visible.get(side) + visible.get(opposite)) * steps_per_pixel
-    and radii.get(side.corners().0) == radii.get(opposite.corners().0)
-    and radii.get(side.corners().1) == radii.get(opposite.corners().1)
-    and @widths.get(side) == @widths.get(opposite)
-    and @inks.get(side) == @inks.get(opposite)
-}
-
 // Completes the left half of a row with its mirror image. A run that reaches the middle grows.
 fn add_mirror_image(edit runs: List<Run>, column_sum: Int) {
   for index in reverse 0..runs.size {
@@ -75,8 +62,8 @@ fn add_mirror_image(edit runs: List<Run>, column_sum: Int) {
   }
 }
 
-simd fn Figure.add_runs(
-  self,
+simd fn add_runs(
+  background: u32,
   edit runs: List<Run>,
   edit stencil: Stencil,
   inside: Spans,
@@ -98,7 +85,7 @@ simd fn Figure.add_runs(
     }
 
     // The background gets all that the borders leave, so there can't be a seam between them.
-    mix.add(@background, inside.coverage(column) - inked)
+    mix.add(background, inside.coverage(column) - inked)
     runs.push(Run { first: column, end, source: mix.pixel() })
     column = end
   }

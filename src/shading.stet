@@ -5,23 +5,25 @@
 // has to visit the rows that it crosses, since each row records how it differs from the one above.
 
 import ./blocks { Block, block_width }
-import ./curves { Curve, Depths, absent, lanes, vectors }
+import ./curves { Curve, absent, lanes, vectors }
+import ./grid
 import ./pixels { full_coverage }
 import ./spans { pixel_width }
 
-// A difference between two colors, in each channel from the lowest byte up.
-pub data Tint { channels: [i16; 4] }
+// A difference between two colors. Each channel, from the lowest byte up, fills a vector.
+type Tint = [[Channel; lanes]; 4]
 
-pub inline fn Tint.of(pixel: u32) -> Tint {
-  var channels = [i16(0); 4]
-  for c in 0..4 { channels[c] = i16((pixel >> (8 * c)) & 0xff) }
-  Tint { channels }
-}
+type Channel = i16 where -255 <= it <= 255
+type Sign = i16 where -1 <= it <= 1
 
-pub inline fn Tint.minus(self, other: Tint) -> Tint {
-  var channels = [i16(0); 4]
-  for c in 0..4 { channels[c] = @channels[c] - other.channels[c] }
-  Tint { channels }
+inline fn tint_between(before: u32, after: u32) -> Tint {
+  var tint = [[Channel(0); lanes]; 4]
+  for c in 0..4 {
+    change = i16((after >> (8 * c)) & 0xff) - i16((before >> (8 * c)) & 0xff)
+    for k in 0..lanes { tint[c][k] = change }
+  }
+
+  tint
 }
 
 // For each channel of each pixel, a sum of colors times their coverages. A change can be negative,
@@ -37,28 +39,33 @@ pub fn Shader.new(rows: Size) -> Shader {
   Shader { changes: List.filled(rows, [[u32(0); block_width]; 4]) }
 }
 
-// Adds a tint to all that's on the far side of a curve from its corner.
-pub simd fn Shader.add(edit self, curve: Curve, place: Place, tint: Tint) {
-  var depths = curve.depths, channels = tint.channels
-  var top = place.y + curve.shallowest, bottom = place.y + curve.deepest
-  if place.is_bottom {
-    // The tint is taken to be there already, from the corner above, and this is where it ends.
-    (top, bottom) = (place.y - curve.deepest, place.y - curve.shallowest)
-    for c in 0..4 { channels[c] = -channels[c] }
-    for j in 0..vectors {
-      for k in 0..lanes {
-        depths[j][k] = if depths[j][k] == absent { absent } else { 0 -% depths[j][k] }
-      }
+// Turns the color `before` into `after`, on the far side of a curve from its corner.
+pub simd fn Shader.add(edit self, curve: Curve, place: Place, before: u32, after: u32) {
+  // The rows are shaded from the top down, so they meet a bottom corner's colors in reverse.
+  (above, below) = if place.is_bottom { (after, before) } else { (before, after) }
+  tint = tint_between(above, below)
+  down: Sign = if place.is_bottom { -1 } else { 1 }
+  var depths = [[i16(0); lanes]; vectors]
+  for j in 0..vectors {
+    for k in 0..lanes {
+      depths[j][k] = if curve.depths[j][k] == absent { absent } else { down * curve.depths[j][k] }
     }
   }
 
-  first = max(top.floor_div(pixel_width), 0)
-  end = min(max(bottom.ceil_div(pixel_width), first) + 1, @changes.size)
+  (near, far) = (place.y + down * curve.shallowest, place.y + down * curve.deepest)
+  first = max(grid.pixel_of_half_step(min(near, far)), 0)
+  last = max(grid.pixel_of_half_step(max(near, far) + pixel_width - 1), first)
+  end = min(last + 1, @changes.size)
   if first >= end { return }
 
-  var level = i16(first * pixel_width - place.y)
+  add_rows(edit @changes[first..end], depths, i16(first * pixel_width - place.y), tint)
+}
+
+// `top` is the level of the first row's upper edge.
+inline fn add_rows(edit changes: [Sums], depths: [[i16; lanes]; vectors], top: i16, tint: Tint) {
+  var level = top
   var total_above = total_depth(depths, level), area_above = [i16(0); lanes]
-  for edit sums in @changes[first..end] {
+  for edit sums in changes {
     level += pixel_width
     total = total_depth(depths, level)
     var change = [i16(0); lanes]
@@ -71,7 +78,8 @@ pub simd fn Shader.add(edit self, curve: Curve, place: Place, tint: Tint) {
     total_above = total
     for c in 0..4 {
       for k in 0..block_width {
-        both = i32(change[2 * k]) * i32(channels[c]) +% i32(change[2 * k + 1]) * i32(channels[c])
+        both = i32(change[2 * k]) * i32(tint[c][2 * k])
+          + i32(change[2 * k + 1]) * i32(tint[c][2 * k + 1])
         sums[c][k] = sums[c][k] +% u32.wrap(both)
       }
     }
@@ -80,7 +88,7 @@ pub simd fn Shader.add(edit self, curve: Curve, place: Place, tint: Tint) {
 
 // Adds up a curve's depths once it's been pushed down to a level. The totals wrap, as only their
 // differences are used: that of two levels is the area between them that's below the curve.
-inline fn total_depth(depths: Depths, level: i16) -> [i16; lanes] {
+inline fn total_depth(depths: [[i16; lanes]; vectors], level: i16) -> [i16; lanes] {
   var total = [i16(0); lanes]
   for j in 0..vectors {
     for k in 0..lanes { total[k] = total[k] +% max(depths[j][k], level) }
