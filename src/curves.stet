@@ -128,3 +128,22 @@ fn Arc.encloses(self, x: Int, y: Int) -> Bool {
   limit = @radius_x * @radius_y
   across * across + down * down <= limit * limit
 }
+
+// Returns the line from the corner through the point (x, y), kept between two curves. A sample
+// that's on the line is cut in half, so this is the one curve whose depths can be odd.
+pub simd fn Strip.miter(self, x: Int, y: Int, upper: Curve, lower: Curve) -> Curve {
+  require x > 0
+
+  // A float's quotient is only whole if the true one is, as long as the dividend is exact.
+  (first, slope, divisor) = (F32(@start * y + x), F32(y), F32(2 * x))
+  var depths = [[Depth(0); lanes]; vectors]
+  for j in 0..vectors {
+    for k in 0..lanes {
+      samples = (first + @offset(j, k) * slope) / divisor
+      line = Depth((samples.floor() + samples.ceil() - 1.0).to_int_clamped(0, absent))
+      depths[j][k] = max(min(line, lower.depths[j][k]), upper.depths[j][k])
+    }
+  }
+
+  Curve { depths, shallowest: upper.shallowest, deepest: max(upper.deepest, max(lower.deepest, y)) }
+}

@@ -35,3 +35,19 @@ test "large arcs, which have samples that an F32 can't tell from the curve, are 
     expect_exact(Arc { x: 0, y: 0, radius_x, radius_y: 4094 }, 9998, false)
   }
 }
+
+test "a miter keeps, drops or halves each sample by its side of the line" (
+  x: u16,
+  y: u16,
+  start: u8,
+) {
+  (across, down) = (2 * (Int(x) % 512 + 1), 2 * (Int(y) % 513))
+  strip = Strip { start: 2 * Int(start) - 30, limit: across, is_mirrored: each(false, true) }
+  upper = strip.trace(Arc { x: 0, y: 0, radius_x: 0, radius_y: 0 })
+  lower = strip.trace(Arc { x: across, y: down, radius_x: 0, radius_y: 0 })
+  each_column(strip, strip.miter(across, down, upper, lower), (column, depth) => {
+    var halves_above = 0
+    for row in 1..down by 2 { halves_above += 1 + (column * down - row * across).sign() }
+    expect depth == if 0 < column < across { halves_above } else { absent }
+  })
+}

@@ -1,7 +1,8 @@
 // One corner of a box and the borders that lead away from it, measured as the curves are.
 
-import ./curves { Arc, Strip }
+import ./curves { Arc, Curve, Strip }
 import ./figure { Figure }
+import ./ring { Ink }
 import ./shading { Place, Shader }
 import ./sides { Corner }
 
@@ -13,20 +14,26 @@ pub data Quadrant {
   level_width: Int,
   limit: Int,
   background: u32,
-  color: u32,
+  upright: Ink,
+  level: Ink,
 }
 
 // `split` is where the box's left half meets its right one, in steps.
 pub inline fn Quadrant.new(figure: Figure, corner: Corner, split: Int) -> Quadrant {
   radius = figure.outer.radii.get(corner)
+  (upright_width, level_width) =
+    (figure.widths.get(corner.upright), figure.widths.get(corner.level))
+
+  // A side with no width gets none of the corner. Giving it its neighbor's ink saves a miter.
   Quadrant {
     radius_x: 2 * radius.x,
     radius_y: 2 * radius.y,
-    upright_width: 2 * figure.widths.get(corner.upright),
-    level_width: 2 * figure.widths.get(corner.level),
+    upright_width: 2 * upright_width,
+    level_width: 2 * level_width,
     limit: 2 * corner.upright.inward * (split - figure.outer.edges.get(corner.upright)),
     background: figure.background,
-    color: figure.inks.top.color,
+    upright: figure.inks.get(if upright_width > 0 { corner.upright } else { corner.level }),
+    level: figure.inks.get(if level_width > 0 { corner.level } else { corner.upright }),
   }
 }
 
@@ -34,15 +41,53 @@ pub inline fn Quadrant.new(figure: Figure, corner: Corner, split: Int) -> Quadra
 pub simd fn Quadrant.shade(self, edit shader: Shader, strip: Strip, places: [Place]) {
   outer = strip.trace(@arc(0, 0))
   if @upright_width == 0 and @level_width == 0 {
-    for place in places { shader.add(outer, place, 0, @background) }
+    shader.add(outer, places, 0, @background)
     return
   }
 
+  // A column meets the level border first, then the upright one, and then the background.
   inner = strip.trace(@arc(@upright_width, @level_width))
-  for place in places {
-    shader.add(outer, place, 0, @color)
-    shader.add(inner, place, @color, @background)
+  upright = if @has_upright_in(strip) { @upright } else { @level }
+  shader.add(outer, places, 0, @level.color)
+  if upright.color != @level.color {
+    shader.add(@miter(strip, outer, inner), places, @level.color, upright.color)
   }
+
+  shader.add(inner, places, upright.color, @background)
+  if @level.style is :double or upright.style is :double {
+    @clear_channel(edit shader, strip, places, upright)
+  }
+}
+
+fn Quadrant.has_upright_in(self, strip: Strip) -> Bool {
+  strip.start < max(@radius_x, @upright_width)
+}
+
+// Turns the space between a double border's two lines back into the background.
+simd fn Quadrant.clear_channel(
+  self,
+  edit shader: Shader,
+  strip: Strip,
+  places: [Place],
+  upright: Ink,
+) {
+  (x, y) = (2 * ring.line_width(@upright_width / 2), 2 * ring.line_width(@level_width / 2))
+  outer = strip.trace(@arc(x, y))
+  inner = strip.trace(@arc(@upright_width - x, @level_width - y))
+
+  // These are the colors that each side has to give up. A single line gives up nothing.
+  level_color = if @level.style is :double { @level.color } else { @background }
+  upright_color = if upright.style is :double { upright.color } else { @background }
+  shader.add(outer, places, level_color, @background)
+  if upright_color != level_color {
+    shader.add(@miter(strip, outer, inner), places, upright_color, level_color)
+  }
+
+  shader.add(inner, places, @background, upright_color)
+}
+
+inline fn Quadrant.miter(self, strip: Strip, upper: Curve, lower: Curve) -> Curve {
+  strip.miter(@upright_width, @level_width, upper, lower)
 }
 
 // Returns the curve that's some way inside the box's outer edge.

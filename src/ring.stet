@@ -60,7 +60,7 @@ fn Channel.new(outer: Outline, widths: Sides<Int>, window: Sides<Int>) -> Channe
 }
 
 // Each line is about a third of its border. Whole pixels keep it sharp, if there's room for them.
-fn line_width(border_width: Int) -> Int {
+pub fn line_width(border_width: Int) -> Int {
   unit = if border_width >= 3 * steps_per_pixel { steps_per_pixel } else { 1 }
   (border_width + unit) / (3 * unit) * unit
 }

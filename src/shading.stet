@@ -39,8 +39,13 @@ pub fn Shader.new(rows: Size) -> Shader {
   Shader { changes: List.filled(rows, [[u32(0); block_width]; 4]) }
 }
 
-// Turns the color `before` into `after`, on the far side of a curve from its corner.
-pub simd fn Shader.add(edit self, curve: Curve, place: Place, before: u32, after: u32) {
+// Turns the color `before` into `after`, on the far side of a curve from its corner, in each place.
+pub simd fn Shader.add(edit self, curve: Curve, places: [Place], before: u32, after: u32) {
+  if before == after { return }
+  for place in places { @add_at(curve, place, before, after) }
+}
+
+inline fn Shader.add_at(edit self, curve: Curve, place: Place, before: u32, after: u32) {
   // The rows are shaded from the top down, so they meet a bottom corner's colors in reverse.
   (above, below) = if place.is_bottom { (after, before) } else { (before, after) }
   tint = tint_between(above, below)

@@ -20,8 +20,8 @@ test "a pixel gets the share of a color that's between two curves" (
   top = 2 * Int(y) - 400
   bottom = top + 2 * max(curve.deepest, 100)
   var shader = Shader(12)
-  shader.add(curve, Place { y: top, is_bottom: false }, 0, color)
-  shader.add(curve, Place { y: bottom, is_bottom: true }, 0, color)
+  places = [Place { y: top, is_bottom: false }, Place { y: bottom, is_bottom: true }]
+  shader.add(curve, places, 0, color)
 
   for row, block in finished(edit shader) {
     for column, pixel in block {

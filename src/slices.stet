@@ -27,8 +27,7 @@ data Picture { columns: Axis, rows: Axis, stride: Size, sources: List<u32> }
 // Paints just what `painter.paint` would, or changes nothing and returns false if the box is too
 // large in its corners or too cramped.
 pub simd fn paint(figure: Figure, edit canvas: [u32], stride: Size, visible: Sides<Int>) -> Bool {
-  if figure.inks.top.style is not :solid { return false }
-  if Side.all.any(side => figure.inks.get(side) != figure.inks.top) { return false }
+  if Side.all.any(side => figure.inks.get(side).style is :dotted | :dashed) { return false }
 
   reaches = Corners {
     top_left: reach(figure, :top_left),

@@ -25,7 +25,9 @@ fn any_pixel(edit rng: Rng) -> u32 {
   u32(pixel)
 }
 
-fn any_ink(edit rng: Rng) -> Ink { Ink { color: any_pixel(edit rng), style: :solid } }
+fn any_ink(edit rng: Rng) -> Ink {
+  Ink { color: any_pixel(edit rng), style: [Style.solid, Style.double][rng.below(2)] }
+}
 
 // Returns four values, which are all alike, alike in opposite pairs or all different.
 fn any_four<T: Copy + Owned>(edit rng: Rng, draw: fn(edit Rng) -> T) -> [T; 4] {
@@ -60,7 +62,7 @@ fn any_figure(edit rng: Rng, size: Int) -> Figure {
     widths: outer.fit_widths(
       sides_of(any_four(edit rng, (edit r) => any_length(edit r, widest, unit)))
     ),
-    inks: sides_of([any_ink(edit rng); 4]),
+    inks: sides_of(any_four(edit rng, any_ink)),
   }
 }
 
