@@ -30,7 +30,7 @@ pub inline fn Mark.spans(self, row: Int) -> Spans {
 }
 
 // Mark i is `(first + i * stride) / divisor` along its track. Fractions keep errors from adding up.
-data Spacing { count: Int, first: Int, stride: Int, divisor: Int }
+pub data Spacing { count: Int, first: Int, stride: Int, divisor: Int }
 
 // Adds the dots that touch the visible pixels. A margin is the distance from an end of the track to
 // the center of the nearest dot.
@@ -49,7 +49,7 @@ pub fn add_dots(edit marks: List<Mark>, track: Track, margins: (Int, Int), visib
 }
 
 // Makes the space between dots as near to their diameter as a whole number of them allows.
-fn dot_spacing(length: Int, diameter: Int, margins: (Int, Int)) -> Spacing {
+pub fn dot_spacing(length: Int, diameter: Int, margins: (Int, Int)) -> Spacing {
   room = length - margins.0 - margins.1
   if 2 * room >= 3 * diameter or margins == (0, 0) {
     spaces = max((room + diameter) / (2 * diameter), 1)
@@ -61,15 +61,20 @@ fn dot_spacing(length: Int, diameter: Int, margins: (Int, Int)) -> Spacing {
   Spacing { count: 1, first, stride: 0, divisor: 2 }
 }
 
-// Adds the gaps that touch the visible pixels. Dashes are about three widths long and gaps two, and
-// each end of the track has half a dash, so that a corner is never left open.
-pub fn add_gaps(edit marks: List<Mark>, track: Track, visible: Sides<Int>) {
-  (length, period) = (track.length(), 5 * 2 * track.width())
-  count = (length + period / 2) / period
-  if count <= 0 { return }
+// Dashes are about three widths long and gaps two, and each end of the track has half a dash, so
+// that a corner is never left open. Each gap runs from three tenths of its period to seven.
+pub fn gap_spacing(length: Int, width: Int) -> Spacing {
+  period = dash_period(width)
+  count = max((length + period / 2) / period, 0)
+  Spacing { count, first: 3 * length, stride: 10 * length, divisor: 10 * max(count, 1) }
+}
 
-  // Each gap runs from three tenths of its period to seven.
-  spacing = Spacing { count, first: 3 * length, stride: 10 * length, divisor: 10 * count }
+fn dash_period(width: Int) -> Int { 5 * 2 * width }
+
+// Adds the gaps that touch the visible pixels.
+pub fn add_gaps(edit marks: List<Mark>, track: Track, visible: Sides<Int>) {
+  (length, period) = (track.length(), dash_period(track.width()))
+  spacing = gap_spacing(length, track.width())
   each_nearby(track, spacing, 2 * period + 2 * track.thickest(), visible, (distance, start) => {
     gap = gap_between(track, start, track.station(distance + 4 * length, spacing.divisor))
     bounds = sides.overlap(grid.touched_pixels(gap.edges), visible) else return
@@ -80,7 +85,7 @@ pub fn add_gaps(edit marks: List<Mark>, track: Track, visible: Sides<Int>) {
   })
 }
 
-fn gap_between(track: Track, start: Station, end: Station) -> Gap {
+pub fn gap_between(track: Track, start: Station, end: Station) -> Gap {
   cuts = [start.ahead, end.ahead.opposite()]
   if not (start.is_straight and end.is_straight) {
     // This reaches past both edges of the border, however it bulges between the cuts.

@@ -88,8 +88,7 @@ pub fn Ring.marks(self, outer: Outline, visible: Sides<Int>) -> List<Mark> {
     match @inks.get(side).style {
       :solid | :double => {}
       :dotted => {
-        (first, last) = side.corners()
-        margins = (@dot_margin(side, first), @dot_margin(side, last))
+        margins = dot_margins(@widths, @inks, side)
         marks.add_dots(edit found, Track.new(outer, @widths, side), margins, visible)
       }
       :dashed => marks.add_gaps(edit found, Track.new(outer, @widths, side), visible)
@@ -99,12 +98,17 @@ pub fn Ring.marks(self, outer: Outline, visible: Sides<Int>) -> List<Mark> {
   found
 }
 
+pub fn dot_margins(widths: Sides<Int>, inks: Sides<Ink>, side: Side) -> (Int, Int) {
+  (first, last) = side.corners()
+  (dot_margin(widths, inks, side, first), dot_margin(widths, inks, side, last))
+}
+
 // Two sides with dots of one size share a dot on their miter. Otherwise a side's last dot stands
 // clear of its neighbor, so that the miter doesn't cut it. The margin is in half steps.
-fn Ring.dot_margin(self, side: Side, corner: Corner) -> Int {
+fn dot_margin(widths: Sides<Int>, inks: Sides<Ink>, side: Side, corner: Corner) -> Int {
   neighbor = corner.neighbor(side)
-  (width, neighbor_width) = (@widths.get(side), @widths.get(neighbor))
-  if neighbor_width > 0 and @inks.get(neighbor).style is not :dotted {
+  (width, neighbor_width) = (widths.get(side), widths.get(neighbor))
+  if neighbor_width > 0 and inks.get(neighbor).style is not :dotted {
     return neighbor_width + 2 * width
   }
 

@@ -37,8 +37,8 @@ pub type Track {
   last: Bend,
 
   // The straight part runs from `start` to `end`, beside the box's `edge`, which is in steps.
-  start: Int,
-  end: Int,
+  pub readonly start: Int,
+  pub readonly end: Int,
   edge: Int,
 }
 
@@ -73,6 +73,8 @@ fn Bend.thickest(self) -> Int {
 // A curve that takes up its whole side passes the middle of a square corner at the other end. The
 // straight part then counts against the length, which can even be negative.
 pub fn Track.length(self) -> Int { @first.length + @end - @start + @last.length }
+
+pub fn Track.bend_lengths(self) -> (Int, Int) { (@first.length, @last.length) }
 
 // Returns the point that is `distance / divisor` along the track.
 pub fn Track.station(self, distance: Int, divisor: Int) -> Station {

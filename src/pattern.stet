@@ -1,0 +1,124 @@
+// A side's dots or gaps, by number. Those on the straight part are placed by arithmetic alone, and
+// only the few in its bends need a station. Positions are in half steps along the side.
+
+import ./figure { Figure }
+import ./grid
+import ./marks { Spacing }
+import ./ring
+import ./sides { Side }
+import ./track { Station, Track }
+
+pub type Pattern {
+  pub readonly track: Track,
+  pub readonly is_dotted: Bool,
+  spacing: Spacing,
+
+  // With the bends straightened, where the first mark starts and how long each one is. These are
+  // multiplied by the spacing's divisor. A dot is taken to be just its center.
+  origin: Int,
+  span: Int,
+
+  // The marks before `straight_first` start in the first bend. Those from `straight_end` on end in
+  // the last one. Neither kind reaches into `steady_first..steady_end`.
+  straight_first: Int,
+  straight_end: Int,
+  pub readonly steady_first: Int = 0,
+  pub readonly steady_end: Int = 0,
+}
+
+// The side has to be dotted or dashed, and its two corners mustn't overlap.
+pub fn Pattern.new(figure: Figure, side: Side) -> Pattern {
+  track = Track.new(figure.outer, figure.widths, side)
+  is_dotted = figure.inks.get(side).style is :dotted
+  (length, width) = (track.length(), track.width())
+  spacing = if is_dotted {
+    marks.dot_spacing(length, 2 * width, ring.dot_margins(figure.widths, figure.inks, side))
+  } else {
+    marks.gap_spacing(length, width)
+  }
+
+  (first_bend, last_bend) = track.bend_lengths()
+  var pattern = Pattern {
+    track,
+    is_dotted,
+    spacing,
+    origin: (track.start - first_bend) * spacing.divisor + spacing.first,
+    span: if is_dotted { 0 } else { 4 * length },
+    straight_first: 0,
+    straight_end: spacing.count,
+  }
+
+  if first_bend > 0 { pattern.pass_first_bend() }
+  if last_bend > 0 { pattern.pass_last_bend() }
+  pattern.find_steady_part()
+  pattern
+}
+
+fn Pattern.pass_first_bend(edit self) {
+  joint = @track.start * @spacing.divisor
+  while @straight_first < @spacing.count and @unrolled(@straight_first) < joint {
+    @straight_first += 1
+  }
+}
+
+fn Pattern.pass_last_bend(edit self) {
+  joint = @track.end * @spacing.divisor
+  while @straight_end > 0 and @unrolled(@straight_end - 1) + @span > joint { @straight_end -= 1 }
+}
+
+// A mark that's wholly in a bend stays within `reach` of it. A gap that leaves one stops at its
+// cut.
+fn Pattern.find_steady_part(edit self) {
+  reach = if @is_dotted { @track.width() } else { 2 * (@track.thickest() + @track.width()) }
+  (@steady_first, @steady_end) = (@track.start, @track.end)
+  if @straight_first > 0 {
+    if @unrolled(0) + @span < @track.start * @spacing.divisor { @steady_first += reach }
+    cut = (@unrolled(@straight_first - 1) + @span) / @spacing.divisor
+    @steady_first = max(@steady_first, cut + 2)
+  }
+
+  if @straight_end < @spacing.count {
+    if @unrolled(@spacing.count - 1) > @track.end * @spacing.divisor { @steady_end -= reach }
+    cut = @unrolled(@straight_end) / @spacing.divisor
+    @steady_end = min(@steady_end, cut - 2)
+  }
+}
+
+inline fn Pattern.unrolled(self, index: Int) -> Int { @origin + index * @spacing.stride }
+
+// Returns a range of indexes that has every mark which touches `low..high`. If that's within the
+// steady part, they're all straight.
+pub fn Pattern.indexes(self, low: Int, high: Int) -> (Int, Int) {
+  Spacing { count, stride, divisor, .. } = @spacing
+  var first = 0, end = count
+  if stride > 0 {
+    // This allows for a dot's radius, and for rounding.
+    margin = 1 + if @is_dotted { @track.width() } else { 0 }
+    first = ((low - margin) * divisor - @span - @origin).ceil_div(stride)
+    end = ((high + margin) * divisor - @origin).ceil_div(stride)
+  }
+
+  (
+    if low < @steady_first { 0 } else { min(max(first, @straight_first), @straight_end) },
+    if high > @steady_end { count } else { max(min(end, @straight_end), @straight_first) },
+  )
+}
+
+// Returns where a dot's center is, or where a gap starts.
+pub fn Pattern.start(self, index: Int) -> Station {
+  @track.station(@spacing.first + index * @spacing.stride, @spacing.divisor)
+}
+
+pub fn Pattern.end(self, index: Int) -> Station {
+  @track.station(@spacing.first + index * @spacing.stride + @span, @spacing.divisor)
+}
+
+pub inline fn Pattern.straight_center(self, index: Int) -> Int {
+  grid.divide(@unrolled(index), @spacing.divisor)
+}
+
+// Returns the ends of a straight gap, in whole steps.
+pub inline fn Pattern.straight_gap(self, index: Int) -> (Int, Int) {
+  (start, divisor) = (@unrolled(index), 2 * @spacing.divisor)
+  (grid.divide(start, divisor), grid.divide(start + @span, divisor))
+}
