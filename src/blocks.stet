@@ -32,6 +32,17 @@ pub inline fn reversed(block: Block) -> Block {
   image
 }
 
+// Clears all but the first `count` pixels.
+pub inline fn first_pixels(block: Block, count: Size) -> Block {
+  kept = i32(min(count, block_width))
+  var found = block
+  for k in 0..block_width {
+    found[k] = if i32(k) < kept { block[k] } else { 0 }
+  }
+
+  found
+}
+
 // Lays each pixel of one block over that of another.
 pub inline fn over(source: Block, backdrop: Block) -> Block {
   (above, below) = (halves(source), halves(backdrop))
@@ -105,19 +116,22 @@ inline fn change_run(
 }
 
 // Lays whole blocks of pixels over the canvas from `first` on, and fetches ahead as `fill` does.
-// The last block may reach past the canvas's end, if it's clear there.
 pub inline fn blend(edit canvas: [u32], first: Size, sources: [u32], ahead: Offset) {
   for done in 0..sources.size by block_width {
-    at = first + done
-    if at + block_width <= canvas.size {
-      canvas.prefetch(at + ahead)
-      store(edit canvas, at, over(load(sources, done), load(canvas, at)))
-    } else {
-      blend_each(edit canvas[at..], sources[done..])
-    }
+    canvas.prefetch(first + done + ahead)
+    blend_one(edit canvas, first + done, load(sources, done))
   }
 }
 
-fn blend_each(edit run: [u32], sources: [u32]) {
-  for at, edit pixel in run { pixel = pixels.over(sources[at], pixel) }
+// The block may reach past the canvas's end, if it's clear there.
+pub inline fn blend_one(edit canvas: [u32], at: Size, source: Block) {
+  if at + block_width <= canvas.size {
+    store(edit canvas, at, over(source, load(canvas, at)))
+  } else {
+    blend_each(edit canvas[at..], source)
+  }
+}
+
+fn blend_each(edit run: [u32], source: Block) {
+  for at, edit pixel in run { pixel = pixels.over(source[at], pixel) }
 }

@@ -146,14 +146,8 @@ inline fn Picture.shade(edit self, figure: Figure, reaches: Corners<Reach>) {
     shade_side(edit shader, top_left, bottom_left, x - 2 * edges.left, false, shown)
     shade_side(edit shader, top_right, bottom_right, 2 * edges.right - x - strip_width, true, shown)
 
-    var kept = [u32(0); block_width]
-    for k in 0..block_width {
-      kept[k] = if k < width - at { 0xffff_ffff } else { 0 }
-    }
-
     shader.finish((row, shaded) => {
-      var block = copy shaded
-      for k in 0..block_width { block[k] &= kept[k] }
+      block = blocks.first_pixels(shaded, width - at)
       blocks.store(edit @sources, row * @stride + at, block)
       if @columns.is_mirrored {
         blocks.store(

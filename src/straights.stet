@@ -1,0 +1,239 @@
+// Paints the steady part of a dotted or dashed side, where every mark is straight.
+//
+// The work is done along the side, with a lane for each of eight pixels across it.
+
+import ./blocks { Block, block_width }
+import ./figure { Figure }
+import ./grid { steps_per_pixel }
+import ./pattern { Pattern }
+import ./sides { Sides }
+import ./spans { pixel_width }
+
+// How many pixels along the side are worked out at a time.
+const batch_size = 128
+
+// For eight pixels across the side, a number of samples in each.
+type Counts = [u16; block_width]
+
+// Eight lines of pixels that run along a side, from the line `first` on.
+data Lines {
+  first: Int,
+
+  // Where the border's middle is, in half steps from the first line.
+  middle: Int,
+
+  // How far across the lines that are to be painted reach, in steps.
+  breadth: Int,
+
+  // How many steps of each line's breadth are in the border.
+  bordered: Counts,
+
+  // Each line's color with no marks, and what a marked sample adds to it.
+  plain: [Tone; block_width],
+  mark: Tone,
+}
+
+// A pixel's channels times a number of samples, in two words with 16 bits for each channel. The
+// mark's can be negative, so these wrap, but a whole pixel's are those of a true mix of colors.
+data Tone { blue_red: u32, green_alpha: u32 }
+
+inline fn Tone.of(pixel: u32) -> Tone {
+  Tone { blue_red: pixel & 0x00ff_00ff, green_alpha: (pixel >> 8) & 0x00ff_00ff }
+}
+
+inline fn Tone.plus(self, other: Tone, samples: u32) -> Tone {
+  Tone {
+    blue_red: @blue_red +% other.blue_red *% samples,
+    green_alpha: @green_alpha +% other.green_alpha *% samples,
+  }
+}
+
+inline fn Tone.minus(self, other: Tone) -> Tone {
+  Tone { blue_red: @blue_red -% other.blue_red, green_alpha: @green_alpha -% other.green_alpha }
+}
+
+// Half a unit in each channel, so that `pixel` rounds to the nearest.
+const rounding = Tone { blue_red: 0x0080_0080, green_alpha: 0x0080_0080 }
+
+inline fn Tone.pixel(self) -> u32 {
+  ((@blue_red >> 8) & 0x00ff_00ff) | (@green_alpha & 0xff00_ff00)
+}
+
+// `area` holds the pixels that the side's border touches, and no other's. If there's a `mirror`,
+// the opposite side is painted too: it's the sum of two lines that are each other's image.
+pub simd fn paint(
+  figure: Figure,
+  pattern: Pattern,
+  area: Sides<Int>,
+  mirror: Int?,
+  edit canvas: [u32],
+  stride: Size,
+) {
+  is_level = pattern.track.side.is_level
+  (first_line, end_line) = if is_level { (area.top, area.bottom) } else { (area.left, area.right) }
+  (start, end) = if is_level { (area.left, area.right) } else { (area.top, area.bottom) }
+  for line in first_line..end_line by block_width {
+    count = min(end_line - line, block_width)
+    lines = Lines.new(figure, pattern, line, count)
+    dot = if pattern.is_dotted { lines.dot_totals(pattern.track.width()) } else { [] }
+    for along in start..end by batch_size {
+      var batch = [[u16(0); block_width]; batch_size]
+      size = min(end - along, batch_size)
+      if pattern.is_dotted {
+        count_dots(edit batch[..size], along, pattern, dot)
+      } else {
+        count_gaps(edit batch[..size], along, pattern, lines.bordered)
+      }
+
+      if is_level {
+        for k in 0..count {
+          lines.paint_row(k, batch, size, mirror, edit canvas[along..], stride)
+        }
+      } else {
+        lines.paint_columns(batch[..size], mirror, edit canvas[along * stride..], stride)
+      }
+    }
+  }
+}
+
+// The lines after the first `count` are left clear.
+inline fn Lines.new(figure: Figure, pattern: Pattern, first: Int, count: Int) -> Lines {
+  side = pattern.track.side
+  (low, high) = figure.outer.extent(side, pattern.track.width())
+  (box_low, box_high) = figure.outer.extent(side, pattern.track.width() + steps_per_pixel)
+  (background, ink) = (Tone.of(figure.background), Tone.of(figure.inks.get(side).color))
+  (unmarked, marked) = if pattern.is_dotted { (background, ink) } else { (ink, background) }
+
+  start = first * steps_per_pixel
+  bordered = breadths(low - start, min(high - start, count * steps_per_pixel))
+  inside = breadths(box_low - start, box_high - start)
+  var lines = Lines {
+    first,
+    middle: low + high - 2 * start,
+    breadth: count * steps_per_pixel,
+    bordered,
+    plain: [rounding; block_width],
+    mark: marked.minus(unmarked),
+  }
+
+  for k in 0..count {
+    lines.plain[k] = rounding
+      .plus(background, u32(inside[k] - bordered[k]) * steps_per_pixel)
+      .plus(unmarked, u32(bordered[k]) * steps_per_pixel)
+  }
+
+  lines
+}
+
+// Returns how many steps of each line lie in `low..high`.
+inline fn breadths(low: Int, high: Int) -> Counts {
+  (from, to) = (i16(low), i16(high))
+  var found = [u16(0); block_width]
+  for k in 0..block_width {
+    edge = i16(k * steps_per_pixel)
+    found[k] = u16(max(min(to, edge + steps_per_pixel), max(from, edge)) - max(from, edge))
+  }
+
+  found
+}
+
+// Returns the samples that a dot has before each point along the side. The points are half a step
+// apart, and run from a pixel before the dot to a pixel after it.
+inline fn Lines.dot_totals(self, radius: Int) -> List<Counts> {
+  center = radius + pixel_width
+  var totals = List.filled(2 * center + 1, [u16(0); block_width])
+
+  // A sample is half a step before the first point that counts it.
+  for offset in 0..=radius {
+    reach = F32(radius * radius - offset * offset).sqrt().to_int_clamped(0, radius)
+    samples = breadths((@middle - reach) >> 1, min((@middle + reach + 1) >> 1, @breadth))
+    totals[center + 1 - offset] = samples
+    totals[center + 1 + offset] = samples
+  }
+
+  var even = [u16(0); block_width], odd = [u16(0); block_width]
+  for at in pixel_width..2 * center by 2 {
+    odd = sum(odd, totals[at + 1])
+    even = sum(even, totals[at + 2])
+    totals[at + 1] = odd
+    totals[at + 2] = even
+  }
+
+  totals
+}
+
+inline fn sum(a: Counts, b: Counts) -> Counts {
+  var total = a
+  for k in 0..block_width { total[k] += b[k] }
+  total
+}
+
+// Counts the marked samples in the pixels from `first` on.
+inline fn count_dots(edit batch: [Counts], first: Int, pattern: Pattern, totals: [Counts]) {
+  radius = pattern.track.width()
+  (from, to) = pattern.indexes(first * pixel_width, (first + batch.size) * pixel_width)
+  for index in from..to {
+    left = pattern.straight_center(index) - radius - first * pixel_width
+    end = min(grid.pixel_of_half_step(left + 2 * radius + pixel_width - 1), batch.size)
+    for pixel in max(grid.pixel_of_half_step(left), 0)..end {
+      at = (pixel + 1) * pixel_width - left
+      (before, after) = (totals[at], totals[at + pixel_width])
+      for k in 0..block_width { batch[pixel][k] += after[k] - before[k] }
+    }
+  }
+}
+
+inline fn count_gaps(edit batch: [Counts], first: Int, pattern: Pattern, bordered: Counts) {
+  (from, to) = pattern.indexes(first * pixel_width, (first + batch.size) * pixel_width)
+  for index in from..to {
+    gap = pattern.straight_gap(index)
+    (left, right) = (gap.0 - first * steps_per_pixel, gap.1 - first * steps_per_pixel)
+    for pixel in max(grid.pixel_at(left), 0)..min(grid.pixel_from(right), batch.size) {
+      edge = pixel * steps_per_pixel
+      length = u16(min(right, edge + steps_per_pixel) - max(left, edge))
+      for k in 0..block_width { batch[pixel][k] += length * bordered[k] }
+    }
+  }
+}
+
+// Paints one line of a level side. The canvas starts in the batch's first column.
+inline fn Lines.paint_row(
+  self,
+  line: Int,
+  batch: [Counts; batch_size],
+  size: Int,
+  mirror: Int?,
+  edit canvas: [u32],
+  stride: Size,
+) {
+  (row, plain) = (@first + line, @plain[line])
+  for at in 0..size by block_width {
+    var block = [u32(0); block_width]
+    for k in 0..block_width { block[k] = u32(batch[at + k][line]) }
+    for k in 0..block_width { block[k] = plain.plus(@mark, block[k]).pixel() }
+    block = blocks.first_pixels(block, size - at)
+    blocks.blend_one(edit canvas, row * stride + at, block)
+    if mirror is some(sum) {
+      blocks.blend_one(edit canvas, (sum - row) * stride + at, block)
+    }
+  }
+}
+
+// Paints all the lines of an upright side. The canvas starts in the batch's first row.
+inline fn Lines.paint_columns(
+  self,
+  batch: [Counts],
+  mirror: Int?,
+  edit canvas: [u32],
+  stride: Size,
+) {
+  for row, marked in batch {
+    var block: Block = [0; block_width]
+    for k in 0..block_width { block[k] = @plain[k].plus(@mark, u32(marked[k])).pixel() }
+    blocks.blend_one(edit canvas, row * stride + @first, block)
+    if mirror is some(sum) {
+      at = row * stride + sum - (@first + block_width - 1)
+      blocks.blend_one(edit canvas, at, blocks.reversed(block))
+    }
+  }
+}
