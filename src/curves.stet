@@ -6,6 +6,8 @@
 
 import ./blocks { block_width }
 import ./grid { steps_per_pixel }
+import ./half_plane { HalfPlane }
+import ./sides { Sides }
 import ./spans { pixel_width }
 
 // Each vector has two neighboring lanes for each pixel.
@@ -19,7 +21,7 @@ pub const max_radius = 128
 // The depth of a curve in a column that it doesn't cross.
 pub const absent = 32_767
 
-pub type Depth = i16 where it >= 0
+pub type Depth = i16 where it >= -absent
 pub type Depths = [[Depth; lanes]; vectors]
 
 // Wherever a curve isn't absent, it's within `shallowest..=deepest`.
@@ -146,4 +148,91 @@ pub simd fn Strip.miter(self, x: Int, y: Int, upper: Curve, lower: Curve) -> Cur
   }
 
   Curve { depths, shallowest: upper.shallowest, deepest: max(upper.deepest, max(lower.deepest, y)) }
+}
+
+// The samples between two depths in each column. A column has none unless `upper` is the smaller.
+pub data Band { upper: Depths, lower: Depths }
+
+pub inline fn Band.empty() -> Band {
+  Band { upper: [[absent; lanes]; vectors], lower: [[0; lanes]; vectors] }
+}
+
+// Returns the circle that fills a square.
+pub inline fn Strip.dot(self, square: Sides<Int>) -> Band {
+  (center, radius) =
+    (F32((square.left + square.right) / 2 - @start), F32((square.right - square.left) / 2))
+  middle = F32((square.top + square.bottom) / 2)
+  var band = Band.empty()
+  for j in 0..vectors {
+    for k in 0..lanes {
+      across = center - @offset(j, k)
+      room = radius * radius - across * across
+      reach = if room >= 0.0 { room.sqrt().floor() } else { -1.0 }
+
+      // Each end moves to an even depth, so that the band holds whole samples.
+      band.upper[j][k] = Depth((middle - reach).to_int_clamped(0, absent)) & ~1
+      band.lower[j][k] = Depth((middle + reach + 1.0).to_int_clamped(0, absent)) & ~1
+    }
+  }
+
+  band
+}
+
+pub inline fn Strip.rectangle(self, edges: Sides<Int>) -> Band {
+  (left, right) = (F32(edges.left - @start), F32(edges.right - @start))
+  (top, bottom) = (Depth(max(edges.top, 0)), Depth(edges.bottom))
+  var band = Band { upper: [[top; lanes]; vectors], lower: [[bottom; lanes]; vectors] }
+  for j in 0..vectors {
+    for k in 0..lanes {
+      x = @offset(j, k)
+      band.lower[j][k] = if (left < x) & (x < right) { bottom } else { 0 }
+    }
+  }
+
+  band
+}
+
+// Removes whatever is outside a half plane, whose line goes through no sample.
+pub inline fn Strip.trim(self, edit band: Band, plane: HalfPlane) {
+  (point, normal_x, normal_y) = (F32(plane.x - @start), F32(plane.normal_x), F32(plane.normal_y))
+  for j in 0..vectors {
+    var crossings = [Depth(0); lanes]
+    for k in 0..lanes {
+      // If the line is upright, this is infinite, and a column is kept or dropped whole.
+      samples = (normal_y + (point - @offset(j, k)) * normal_x) / (2.0 * normal_y)
+      crossings[k] = Depth((F32(plane.y) + 2.0 * samples.floor()).to_int_clamped(0, absent))
+    }
+
+    if plane.normal_y >= 0 {
+      for k in 0..lanes { band.upper[j][k] = max(band.upper[j][k], crossings[k]) }
+    } else {
+      for k in 0..lanes { band.lower[j][k] = min(band.lower[j][k], crossings[k]) }
+    }
+  }
+}
+
+// Keeps only what's between two curves and above a limit. Then an empty column's depths are equal.
+pub inline fn Band.confine(edit self, upper: Depths, lower: Depths, limit: Int) {
+  floor = Depth(limit)
+  for j in 0..vectors {
+    for k in 0..lanes {
+      @upper[j][k] = max(@upper[j][k], upper[j][k])
+      @lower[j][k] = max(min(min(@lower[j][k], floor), lower[j][k]), @upper[j][k])
+    }
+  }
+}
+
+// Grows to take in another band and all that lies between the two. Returns whether they overlapped.
+pub inline fn Band.absorb(edit self, other: Band) -> Bool {
+  var overlaps = [Depth(0); lanes]
+  for j in 0..vectors {
+    for k in 0..lanes {
+      (upper, lower) = (other.upper[j][k], other.lower[j][k])
+      overlaps[k] = max(overlaps[k], max(min(lower, @lower[j][k]) - max(upper, @upper[j][k]), 0))
+      @upper[j][k] = min(@upper[j][k], if upper < lower { upper } else { absent })
+      @lower[j][k] = max(@lower[j][k], if upper < lower { lower } else { 0 })
+    }
+  }
+
+  overlaps != [0; lanes]
 }

@@ -18,3 +18,12 @@ pub inline fn Figure.is_symmetric(self, side: Side, opposite: Side, visible: Sid
     and @widths.get(side) == @widths.get(opposite)
     and @inks.get(side) == @inks.get(opposite)
 }
+
+// Whether a side has dots or dashes.
+pub inline fn Figure.is_marked(self, side: Side) -> Bool {
+  (@inks.get(side).style is :dotted | :dashed) & (@widths.get(side) > 0)
+}
+
+pub inline fn Figure.has_marks(self) -> Bool {
+  @is_marked(:top) | @is_marked(:right) | @is_marked(:bottom) | @is_marked(:left)
+}

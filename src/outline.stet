@@ -106,12 +106,7 @@ fn fit_pair(start: Int, end: Int, first: Int, second: Int) -> (Int, Int) {
 // Its radii aren't fitted again, so a curve may be cut short by an edge or by the opposite curve.
 pub fn Outline.inset(self, widths: Sides<Int>) -> Outline {
   Outline {
-    edges: Sides {
-      top: @edges.top + widths.top,
-      right: @edges.right - widths.right,
-      bottom: @edges.bottom - widths.bottom,
-      left: @edges.left + widths.left,
-    },
+    edges: sides.inset(@edges, widths),
     radii: Corners {
       top_left: @radii.top_left.inset(widths.left, widths.top),
       top_right: @radii.top_right.inset(widths.right, widths.top),

@@ -73,14 +73,14 @@ fn Pattern.find_steady_part(edit self) {
   (@steady_first, @steady_end) = (@track.start, @track.end)
   if @straight_first > 0 {
     if @unrolled(0) + @span < @track.start * @spacing.divisor { @steady_first += reach }
-    cut = (@unrolled(@straight_first - 1) + @span) / @spacing.divisor
-    @steady_first = max(@steady_first, cut + 2)
+    cut = (@unrolled(@straight_first - 1) + @span).ceil_div(@spacing.divisor)
+    @steady_first = max(@steady_first, cut + 1)
   }
 
   if @straight_end < @spacing.count {
     if @unrolled(@spacing.count - 1) > @track.end * @spacing.divisor { @steady_end -= reach }
-    cut = @unrolled(@straight_end) / @spacing.divisor
-    @steady_end = min(@steady_end, cut - 2)
+    cut = @unrolled(@straight_end).floor_div(@spacing.divisor)
+    @steady_end = min(@steady_end, cut - 1)
   }
 }
 

@@ -1,10 +1,11 @@
 // One corner of a box and the borders that lead away from it, measured as the curves are.
 
-import ./curves { Arc, Curve, Strip }
+import ./curves { Arc, Band, Curve, Strip }
 import ./figure { Figure }
 import ./ring { Ink }
 import ./shading { Place, Shader }
 import ./sides { Corner }
+import ./stamps { Stamp }
 
 // Lengths are in half steps. `limit` is how far across it reaches, before the next corner's begins.
 pub data Quadrant {
@@ -18,8 +19,8 @@ pub data Quadrant {
   level: Ink,
 }
 
-// `split` is where the box's left half meets its right one, in steps.
-pub inline fn Quadrant.new(figure: Figure, corner: Corner, split: Int) -> Quadrant {
+// `limit` is in steps, on the canvas.
+pub inline fn Quadrant.new(figure: Figure, corner: Corner, limit: Int) -> Quadrant {
   radius = figure.outer.radii.get(corner)
   (upright_width, level_width) =
     (figure.widths.get(corner.upright), figure.widths.get(corner.level))
@@ -30,33 +31,86 @@ pub inline fn Quadrant.new(figure: Figure, corner: Corner, split: Int) -> Quadra
     radius_y: 2 * radius.y,
     upright_width: 2 * upright_width,
     level_width: 2 * level_width,
-    limit: 2 * corner.upright.inward * (split - figure.outer.edges.get(corner.upright)),
+    limit: 2 * corner.upright.inward * (limit - figure.outer.edges.get(corner.upright)),
     background: figure.background,
     upright: figure.inks.get(if upright_width > 0 { corner.upright } else { corner.level }),
     level: figure.inks.get(if level_width > 0 { corner.level } else { corner.upright }),
   }
 }
 
-// Adds its colors to a strip, at each of the places where a corner is just like it.
-pub simd fn Quadrant.shade(self, edit shader: Shader, strip: Strip, places: [Place]) {
+// Adds its colors to a strip, at each of the places where a corner is just like it. The stamps are
+// for the first place. Returns false if two of a side's stamps overlap, since they'd be counted
+// twice.
+pub simd fn Quadrant.shade(
+  self,
+  edit shader: Shader,
+  strip: Strip,
+  places: [Place],
+  stamps: [Stamp],
+) -> Bool {
   outer = strip.trace(@arc(0, 0))
   if @upright_width == 0 and @level_width == 0 {
     shader.add(outer, places, 0, @background)
-    return
+    return true
   }
 
   // A column meets the level border first, then the upright one, and then the background.
   inner = strip.trace(@arc(@upright_width, @level_width))
   upright = if @has_upright_in(strip) { @upright } else { @level }
-  shader.add(outer, places, 0, @level.color)
-  if upright.color != @level.color {
-    shader.add(@miter(strip, outer, inner), places, @level.color, upright.color)
-  }
-
-  shader.add(inner, places, upright.color, @background)
+  (level_color, upright_color) = (@unmarked(@level), @unmarked(upright))
+  shader.add(outer, places, 0, level_color)
+  shader.add(inner, places, upright_color, @background)
   if @level.style is :double or upright.style is :double {
     @clear_channel(edit shader, strip, places, upright)
   }
+
+  if upright_color == level_color and stamps.is_empty() { return true }
+
+  miter = if @has_upright_in(strip) and @upright_width > 0 {
+    @miter(strip, outer, inner)
+  } else {
+    inner
+  }
+
+  shader.add(miter, places, level_color, upright_color)
+  level_count = stamps.partition_point(stamp => stamp.is_level)
+  @add_stamps(edit shader, strip, places[0], stamps[..level_count], @level, outer, miter)
+    and @add_stamps(edit shader, strip, places[0], stamps[level_count..], @upright, miter, inner)
+}
+
+// A border's color where it has no dot or gap, and where it has one.
+fn Quadrant.unmarked(self, ink: Ink) -> u32 {
+  if ink.style is :dotted { @background } else { ink.color }
+}
+
+fn Quadrant.marked(self, ink: Ink) -> u32 {
+  if ink.style is :dotted { ink.color } else { @background }
+}
+
+// Adds the stamps of one side, whose border lies between two curves.
+simd fn Quadrant.add_stamps(
+  self,
+  edit shader: Shader,
+  strip: Strip,
+  place: Place,
+  stamps: [Stamp],
+  ink: Ink,
+  upper: Curve,
+  lower: Curve,
+) -> Bool {
+  var taken = Band.empty()
+  for stamp in stamps {
+    if not stamp.touches(strip) { continue }
+    var band = stamp.band(strip)
+    band.confine(upper.depths, lower.depths, stamp.limit)
+    if taken.absorb(band) { return false }
+
+    shallowest = max(stamp.bounds.top, upper.shallowest)
+    deepest = min(stamp.bounds.bottom, if stamp.is_level { lower.deepest } else { stamp.limit })
+    shader.add_band(band, shallowest, deepest, place, @unmarked(ink), @marked(ink))
+  }
+
+  true
 }
 
 fn Quadrant.has_upright_in(self, strip: Strip) -> Bool {

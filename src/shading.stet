@@ -5,7 +5,7 @@
 // has to visit the rows that it crosses, since each row records how it differs from the one above.
 
 import ./blocks { Block, block_width }
-import ./curves { Curve, absent, lanes, vectors }
+import ./curves { Band, Curve, Depth, Depths, absent, lanes, vectors }
 import ./grid
 import ./pixels { full_coverage }
 import ./spans { pixel_width }
@@ -50,29 +50,77 @@ inline fn Shader.add_at(edit self, curve: Curve, place: Place, before: u32, afte
   (above, below) = if place.is_bottom { (after, before) } else { (before, after) }
   tint = tint_between(above, below)
   down: Sign = if place.is_bottom { -1 } else { 1 }
-  var depths = [[i16(0); lanes]; vectors]
+  var depths = [[Depth(0); lanes]; vectors]
   for j in 0..vectors {
     for k in 0..lanes {
       depths[j][k] = if curve.depths[j][k] == absent { absent } else { down * curve.depths[j][k] }
     }
   }
 
-  (near, far) = (place.y + down * curve.shallowest, place.y + down * curve.deepest)
-  first = max(grid.pixel_of_half_step(min(near, far)), 0)
-  last = max(grid.pixel_of_half_step(max(near, far) + pixel_width - 1), first)
-  end = min(last + 1, @changes.size)
+  (first, end) = @rows_crossed(place, curve.shallowest, curve.deepest)
   if first >= end { return }
-
-  add_rows(edit @changes[first..end], depths, i16(first * pixel_width - place.y), tint)
+  top = i16(first * pixel_width - place.y)
+  add_rows(edit @changes[first..end], top, pixel_width, tint, level => total_depth(depths, level))
 }
 
-// `top` is the level of the first row's upper edge.
-inline fn add_rows(edit changes: [Sums], depths: [[i16; lanes]; vectors], top: i16, tint: Tint) {
+// Turns `before` into `after` within a confined band, which lies in `shallowest..=deepest`.
+pub inline fn Shader.add_band(
+  edit self,
+  band: Band,
+  shallowest: Int,
+  deepest: Int,
+  place: Place,
+  before: u32,
+  after: u32,
+) {
+  (first, end) = @rows_crossed(place, shallowest, deepest)
+  if first >= end { return }
+
+  // In a bottom corner, each row is nearer to the corner than the last, so areas come out negative.
+  (from, to) = if place.is_bottom { (after, before) } else { (before, after) }
+  down = if place.is_bottom { -1 } else { 1 }
+  top = i16(down * (first * pixel_width - place.y))
+  add_rows(
+    edit @changes[first..end],
+    top,
+    i16(down * pixel_width),
+    tint_between(from, to),
+    level => {
+      var total = total_depth(band.upper, level)
+      below = total_depth(band.lower, level)
+      for k in 0..lanes { total[k] = total[k] -% below[k] }
+      total
+    },
+  )
+}
+
+// Returns the rows that some depths lie in, and the one after, which may differ from the last of
+// them.
+inline fn Shader.rows_crossed(self, place: Place, shallowest: Int, deepest: Int) -> (Int, Int) {
+  (top, bottom) = if place.is_bottom {
+    (place.y - deepest, place.y - shallowest)
+  } else {
+    (place.y + shallowest, place.y + deepest)
+  }
+
+  first = max(grid.pixel_of_half_step(top), 0)
+  last = max(grid.pixel_of_half_step(bottom + pixel_width - 1), first)
+  (first, min(last + 1, @changes.size))
+}
+
+// `top` is the level of the first row's upper edge, and each row's is `step` on from the last.
+inline fn add_rows(
+  edit changes: [Sums],
+  top: i16,
+  step: i16,
+  tint: Tint,
+  total_at: fn(i16) -> [i16; lanes],
+) {
   var level = top
-  var total_above = total_depth(depths, level), area_above = [i16(0); lanes]
+  var total_above = total_at(level), area_above = [i16(0); lanes]
   for edit sums in changes {
-    level += pixel_width
-    total = total_depth(depths, level)
+    level += step
+    total = total_at(level)
     var change = [i16(0); lanes]
     for k in 0..lanes {
       area = total[k] -% total_above[k]
@@ -93,7 +141,7 @@ inline fn add_rows(edit changes: [Sums], depths: [[i16; lanes]; vectors], top: i
 
 // Adds up a curve's depths once it's been pushed down to a level. The totals wrap, as only their
 // differences are used: that of two levels is the area between them that's below the curve.
-inline fn total_depth(depths: [[i16; lanes]; vectors], level: i16) -> [i16; lanes] {
+inline fn total_depth(depths: Depths, level: i16) -> [i16; lanes] {
   var total = [i16(0); lanes]
   for j in 0..vectors {
     for k in 0..lanes { total[k] = total[k] +% max(depths[j][k], level) }

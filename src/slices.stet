@@ -1,201 +1,180 @@
 // Paints an ordinary box in nine slices. It first shades a small picture of the box, with its
 // middle rows and columns squeezed out, and then stretches that over the canvas, a row at a time.
+// Dots and dashes can't be stretched, so the straight parts of their sides are painted afterward.
 
-import ./axis { Axis, Extent, whole_blocks }
+import ./axis { whole_blocks }
 import ./blocks { block_width }
 import ./curves { Strip, strip_width }
 import ./figure { Figure }
-import ./grid { steps_per_pixel }
+import ./layout { Layout }
 import ./quadrant { Quadrant }
 import ./shading { Place, Shader }
-import ./sides { Corner, Corners, Side, Sides }
+import ./sides { Corner, Corners, Sides }
 import ./spans { pixel_width }
-
-// The widest border, in pixels. With `curves.max_radius`, it keeps a corner within 16-bit lanes.
-const max_width = 32
+import ./stamps { Stamp }
+import ./straights
 
 // How many rows ahead the canvas is fetched.
 const rows_ahead = 2
 
-// The size of the rectangle that holds a corner's curves and its miter, in steps.
-data Reach { across: Int, down: Int }
+// It has the layout's shaded rows, and in each of them the head's columns and then the tail's.
+data Picture { stride: Size, sources: List<u32> }
 
-// Its rows are the head's, one for the middle if there is any, and the tail's unless that's a
-// mirror image. Its columns are the head's and then the tail's.
-data Picture { columns: Axis, rows: Axis, stride: Size, sources: List<u32> }
+// The left or the right side's two corners.
+data Half {
+  top: Quadrant,
+  bottom: Quadrant,
+  top_stamps: List<Stamp> = [],
+  bottom_stamps: List<Stamp> = [],
+}
 
 // Paints just what `painter.paint` would, or changes nothing and returns false if the box is too
 // large in its corners or too cramped.
 pub simd fn paint(figure: Figure, edit canvas: [u32], stride: Size, visible: Sides<Int>) -> Bool {
-  if Side.all.any(side => figure.inks.get(side).style is :dotted | :dashed) { return false }
-
-  reaches = Corners {
-    top_left: reach(figure, :top_left),
-    top_right: reach(figure, :top_right),
-    bottom_right: reach(figure, :bottom_right),
-    bottom_left: reach(figure, :bottom_left),
+  layout = Layout.new(figure, visible) else return false
+  picture_stride = whole_blocks(layout.columns.head) + layout.columns.tail
+  var picture = Picture {
+    stride: picture_stride,
+    sources: List.filled(picture_stride * layout.shaded_height(), u32(0)),
   }
 
-  if not is_ordinary(figure, reaches) { return false }
+  if not picture.shade(figure, layout) { return false }
 
-  var picture = Picture.new(figure, steady_pixels(figure.outer.edges, reaches), visible)
-  picture.shade(figure, reaches)
-  picture.stretch(figure, edit canvas, stride)
+  if layout.patterns.is_empty() {
+    picture.stretch(layout, visible, edit canvas, stride)
+  } else {
+    unmarked = picture.clear_straights(layout, visible)
+    picture.stretch(layout, unmarked, edit canvas, stride)
+    paint_straights(figure, layout, edit canvas, stride)
+  }
+
   true
 }
 
-inline fn reach(figure: Figure, corner: Corner) -> Reach {
-  radius = figure.outer.radii.get(corner)
-  Reach {
-    across: max(radius.x, figure.widths.get(corner.upright)),
-    down: max(radius.y, figure.widths.get(corner.level)),
-  }
-}
-
-// Whether the corners are small enough for the curves' arithmetic, and no two of them overlap.
-inline fn is_ordinary(figure: Figure, reaches: Corners<Reach>) -> Bool {
-  (edges, widths) = (figure.outer.edges, figure.widths)
-  (width, height) = (edges.right - edges.left, edges.bottom - edges.top)
-  Corners { top_left, top_right, bottom_right, bottom_left } = reaches
-
-  var largest = 0
-  for each in [top_left, top_right, bottom_right, bottom_left] {
-    largest = max(largest, max(each.across, each.down))
-  }
-
-  widest = max(max(widths.top, widths.bottom), max(widths.left, widths.right))
-  largest <= curves.max_radius * steps_per_pixel
-    and widest <= max_width * steps_per_pixel
-    and max(top_left.across + top_right.across, bottom_left.across + bottom_right.across) <= width
-    and max(top_left.down + bottom_left.down, top_right.down + bottom_right.down) <= height
-    and (top_left.across + bottom_right.across <= width
-      or top_left.down + bottom_right.down <= height)
-    and (top_right.across + bottom_left.across <= width
-      or top_right.down + bottom_left.down <= height)
-}
-
-// Returns the columns and the rows that no corner reaches into. There may be none of either.
-inline fn steady_pixels(edges: Sides<Int>, reaches: Corners<Reach>) -> Sides<Int> {
-  Corners { top_left, top_right, bottom_right, bottom_left } = reaches
-  grid.whole_pixels(Sides {
-    top: edges.top + max(top_left.down, top_right.down),
-    right: edges.right - max(top_right.across, bottom_right.across),
-    bottom: edges.bottom - max(bottom_left.down, bottom_right.down),
-    left: edges.left + max(top_left.across, bottom_left.across),
-  })
-}
-
-inline fn Picture.new(figure: Figure, steady: Sides<Int>, visible: Sides<Int>) -> Picture {
-  columns = Axis.of_columns(
-    Extent {
-      first: visible.left,
-      steady_first: steady.left,
-      steady_end: steady.right,
-      end: visible.right,
-    },
-    figure.is_symmetric(:left, :right, visible),
-  )
-
-  rows = Axis.of_rows(
-    Extent {
-      first: visible.top,
-      steady_first: steady.top,
-      steady_end: steady.bottom,
-      end: visible.bottom,
-    },
-    figure.is_symmetric(:top, :bottom, visible),
-  )
-
-  stride = whole_blocks(columns.head) + columns.tail
-  Picture { columns, rows, stride, sources: List.filled(stride * shaded_rows(rows), u32(0)) }
-}
-
-inline fn shaded_rows(rows: Axis) -> Size {
-  rows.head + min(rows.middle, 1) + if rows.is_mirrored { 0 } else { rows.tail }
-}
-
-inline fn Picture.shade(edit self, figure: Figure, reaches: Corners<Reach>) {
-  edges = figure.outer.edges
-  height = shaded_rows(@rows)
-
-  // Each level side is divided between its two corners, at the head's end if it can be.
-  head_end = @columns.head_end() * steps_per_pixel
-  top_split =
-    head_end.clamp(edges.left + reaches.top_left.across, edges.right - reaches.top_right.across)
-  bottom_split = head_end.clamp(
-    edges.left + reaches.bottom_left.across,
-    edges.right - reaches.bottom_right.across,
-  )
-  top_left = Quadrant.new(figure, :top_left, top_split)
-  top_right = Quadrant.new(figure, :top_right, top_split)
-  bottom_right = Quadrant.new(figure, :bottom_right, bottom_split)
-  bottom_left = Quadrant.new(figure, :bottom_left, bottom_split)
+// Returns false if two of a side's marks overlap.
+inline fn Picture.shade(edit self, figure: Figure, layout: Layout) -> Bool {
+  (edges, columns, rows) = (figure.outer.edges, layout.columns, layout.rows)
+  left = Half.new(figure, layout, :top_left, :bottom_left)
+  right = Half.new(figure, layout, :top_right, :bottom_right)
 
   // Corners that are far above the picture color it just as nearer ones would.
-  top = max(2 * edges.top - @rows.first * pixel_width, -curves.absent / 2)
-  bottom = 2 * edges.bottom - (@rows.first + max(@rows.middle - 1, 0)) * pixel_width
+  top = max(2 * edges.top - rows.first * pixel_width, -curves.absent / 2)
+  bottom = 2 * edges.bottom - (rows.first + max(rows.middle - 1, 0)) * pixel_width
   places = [Place { y: top, is_bottom: false }, Place { y: bottom, is_bottom: true }]
-  deepest = 2 * max(reaches.bottom_left.down, reaches.bottom_right.down)
-  shown = if bottom - deepest < height * pixel_width { places[..] } else { places[..1] }
+  shown = if layout.shades_bottom(edges) { places[..] } else { places[..1] }
 
-  width = @columns.head + @columns.tail
-  shaded_width = if @columns.is_mirrored { width.ceil_div(2) } else { width }
-  var shader = Shader(height)
-  for at in 0..shaded_width by block_width {
-    x = (@columns.first + at + if at < @columns.head { 0 } else { @columns.middle }) * pixel_width
-    shade_side(edit shader, top_left, bottom_left, x - 2 * edges.left, false, shown)
-    shade_side(edit shader, top_right, bottom_right, 2 * edges.right - x - strip_width, true, shown)
+  width = columns.head + columns.tail
+  var shader = Shader(layout.shaded_height())
+  for at in 0..layout.shaded_width() by block_width {
+    x = (columns.first + at + if at < columns.head { 0 } else { columns.middle }) * pixel_width
+    if not left.shade(edit shader, x - 2 * edges.left, false, shown) { return false }
+    if not right.shade(edit shader, 2 * edges.right - x - strip_width, true, shown) { return false }
 
     shader.finish((row, shaded) => {
       block = blocks.first_pixels(shaded, width - at)
       blocks.store(edit @sources, row * @stride + at, block)
-      if @columns.is_mirrored {
-        blocks.store(
-          edit @sources,
-          row * @stride + width - at - block_width,
-          blocks.reversed(block),
-        )
+      if columns.is_mirrored {
+        twin = width - at - block_width
+        blocks.store(edit @sources, row * @stride + twin, blocks.reversed(block))
       }
     })
   }
+
+  true
 }
 
-// Adds the two corners of the left or the right side. They share their curves if they're alike.
-inline fn shade_side(
+inline fn Half.new(figure: Figure, layout: Layout, top: Corner, bottom: Corner) -> Half {
+  edges = figure.outer.edges
+  var half = Half {
+    top: Quadrant.new(figure, top, layout.limit(edges, top, :top)),
+    bottom: Quadrant.new(figure, bottom, layout.limit(edges, bottom, :bottom)),
+  }
+
+  if not layout.patterns.is_empty() {
+    add_stamps(edit half.top_stamps, layout, edges, top)
+    add_stamps(edit half.bottom_stamps, layout, edges, bottom)
+  }
+
+  half
+}
+
+// Those of the level side come first.
+fn add_stamps(edit found: List<Stamp>, layout: Layout, edges: Sides<Int>, corner: Corner) {
+  area = layout.area(edges, corner) else return
+  for side in [corner.level, corner.upright] {
+    if layout.patterns.first_where(pattern => pattern.track.side == side) is some(pattern) {
+      stamps.add(edit found, pattern, edges, corner, area)
+    }
+  }
+}
+
+// Adds its corners to the strip that begins `start` from them. If they're alike, they share curves.
+inline fn Half.shade(
+  self,
   edit shader: Shader,
-  top: Quadrant,
-  bottom: Quadrant,
   start: Int,
   is_mirrored: Bool,
   places: [Place],
-) {
-  are_alike = places.size == 1 or top == bottom
-  if start < top.limit {
-    top.shade(
+) -> Bool {
+  are_alike =
+    places.size == 1 or (@top == @bottom and @top_stamps.is_empty() and @bottom_stamps.is_empty())
+  if start < @top.limit {
+    strip = Strip { start, limit: @top.limit, is_mirrored }
+    if not @top.shade(
       edit shader,
-      Strip { start, limit: top.limit, is_mirrored },
+      strip,
       if are_alike { places } else { places[..1] },
-    )
+      @top_stamps,
+    ) {
+      return false
+    }
   }
 
-  if not are_alike and start < bottom.limit {
-    bottom.shade(edit shader, Strip { start, limit: bottom.limit, is_mirrored }, places[1..])
-  }
+  if are_alike or start >= @bottom.limit { return true }
+  strip = Strip { start, limit: @bottom.limit, is_mirrored }
+  @bottom.shade(edit shader, strip, places[1..], @bottom_stamps)
 }
 
-inline fn Picture.stretch(self, figure: Figure, edit canvas: [u32], stride: Size) {
-  (columns, rows) = (@columns, @rows)
+// Clears the dotted and dashed borders out of the middle row, and returns the pixels inside them.
+fn Picture.clear_straights(edit self, layout: Layout, visible: Sides<Int>) -> Sides<Int> {
+  var unmarked = visible
+  for pattern in layout.patterns {
+    match pattern.track.side {
+      :top => unmarked.top = layout.fill.top
+      :right => unmarked.right = layout.fill.right.clamp(visible.left, visible.right)
+      :bottom => unmarked.bottom = layout.fill.bottom
+      :left => unmarked.left = layout.fill.left.clamp(visible.left, visible.right)
+    }
+  }
+
+  if layout.rows.middle > 0 {
+    edit row = @sources[layout.rows.head * @stride..][..layout.columns.head + layout.columns.tail]
+    row[..unmarked.left - visible.left].fill(0)
+    row.last_items(visible.right - unmarked.right).fill(0)
+  }
+
+  unmarked
+}
+
+// The middle columns are only filled in the rows of `unmarked`.
+simd fn Picture.stretch(
+  self,
+  layout: Layout,
+  unmarked: Sides<Int>,
+  edit canvas: [u32],
+  stride: Size,
+) {
+  (columns, rows) = (layout.columns, layout.rows)
   head = whole_blocks(columns.head)
   size = rows.size()
 
   // In the middle rows, only the blocks that hold a border need blending.
-  fill = grid.whole_pixels(figure.outer.inset(figure.widths).edges)
   (middle_head, middle_tail) = if columns.middle == 0 {
     (head, columns.tail)
   } else {
     (
-      whole_blocks(max(fill.left - columns.first, 0)),
-      whole_blocks(max(columns.first + columns.size() - fill.right, 0)),
+      whole_blocks(max(layout.fill.left - columns.first, 0)),
+      whole_blocks(max(columns.first + columns.size() - layout.fill.right, 0)),
     )
   }
 
@@ -215,10 +194,22 @@ inline fn Picture.stretch(self, figure: Figure, edit canvas: [u32], stride: Size
     (left, right) = if is_middle { (middle_head, middle_tail) } else { (head, columns.tail) }
     end = start + columns.size()
     blocks.blend(edit canvas, start, sources[..left], ahead)
-    if start + left < end - right {
+    if start + left < end - right and unmarked.top <= rows.first + y < unmarked.bottom {
       blocks.fill(edit canvas, start + left, end - right, sources[head - 1], ahead)
     }
 
     blocks.blend(edit canvas, end - right, sources[@stride - right..], ahead)
+  }
+}
+
+// Two sides that mirror each other are painted together.
+fn paint_straights(figure: Figure, layout: Layout, edit canvas: [u32], stride: Size) {
+  for pattern in layout.patterns {
+    side = pattern.track.side
+    across = if side.is_level { layout.rows } else { layout.columns }
+    if across.is_mirrored and side.inward < 0 { continue }
+    area = layout.straight_area(side) else continue
+    mirror = if across.is_mirrored { some(2 * across.first + across.size() - 1) } else { none }
+    straights.paint(figure, pattern, area, mirror, edit canvas, stride)
   }
 }

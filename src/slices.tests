@@ -1,6 +1,7 @@
 // The slices have to give just the pixels of the general painter.
 
 import random { Rng }
+import ./grid { steps_per_pixel }
 import ./outline { Outline, Radius }
 import ./painter
 import ./ring { Ink, Style }
@@ -26,7 +27,7 @@ fn any_pixel(edit rng: Rng) -> u32 {
 }
 
 fn any_ink(edit rng: Rng) -> Ink {
-  Ink { color: any_pixel(edit rng), style: [Style.solid, Style.double][rng.below(2)] }
+  Ink { color: any_pixel(edit rng), style: Style.all[rng.below(4)] }
 }
 
 // Returns four values, which are all alike, alike in opposite pairs or all different.

@@ -1,0 +1,99 @@
+// The dots and gaps that are near a corner, measured from it as its curves are.
+
+import ./curves { Band, Strip }
+import ./half_plane { HalfPlane }
+import ./marks
+import ./pattern { Pattern }
+import ./sides { Corner, Sides }
+
+// A dot fills its bounds. A gap is the part of its bounds between its cuts, if it has any.
+type Shape = dot | rectangle | wedge([HalfPlane; 2])
+
+// Below the depth `limit`, it's left to another corner or to the straight part of its side.
+pub data Stamp { is_level: Bool, bounds: Sides<Int>, limit: Int, shape: Shape }
+
+// Turns positions on the canvas into distances from a corner of a box. Both are in half steps.
+data Origin { x: Int, y: Int, right: Int, down: Int }
+
+// Adds the marks of one of a corner's sides that touch an area. It and `edges` are in steps.
+pub fn add(
+  edit stamps: List<Stamp>,
+  pattern: Pattern,
+  edges: Sides<Int>,
+  corner: Corner,
+  area: Sides<Int>,
+) {
+  origin = Origin {
+    x: 2 * edges.get(corner.upright),
+    y: 2 * edges.get(corner.level),
+    right: corner.upright.inward,
+    down: corner.level.inward,
+  }
+
+  is_level = pattern.track.side.is_level
+  seen = origin.bounds(area.map(steps => 2 * steps))
+  (low, high) = if is_level { (area.left, area.right) } else { (area.top, area.bottom) }
+  (first, end) = pattern.indexes(2 * low, 2 * high)
+  for index in first..end {
+    (bounds, shape) = if pattern.is_dotted {
+      origin.dot(pattern, index)
+    } else {
+      origin.gap(pattern, index)
+    }
+
+    if sides.overlap(bounds, seen) is not none {
+      stamps.push(Stamp { is_level, bounds, limit: seen.bottom, shape })
+    }
+  }
+}
+
+inline fn Origin.dot(self, pattern: Pattern, index: Int) -> (Sides<Int>, Shape) {
+  center = pattern.start(index)
+  (x, y, radius) = (center.x, center.y, min(center.thickness, pattern.track.width()))
+  (
+    @bounds(Sides { top: y - radius, right: x + radius, bottom: y + radius, left: x - radius }),
+    :dot,
+  )
+}
+
+inline fn Origin.gap(self, pattern: Pattern, index: Int) -> (Sides<Int>, Shape) {
+  gap = marks.gap_between(pattern.track, pattern.start(index), pattern.end(index))
+  bounds = @bounds(gap.edges.map(steps => 2 * steps))
+  cuts = gap.cuts else return (bounds, :rectangle)
+  (bounds, :wedge([@cut(cuts[0]), @cut(cuts[1])]))
+}
+
+inline fn Origin.bounds(self, edges: Sides<Int>) -> Sides<Int> {
+  (left, right) = (@right * (edges.left - @x), @right * (edges.right - @x))
+  (top, bottom) = (@down * (edges.top - @y), @down * (edges.bottom - @y))
+  Sides {
+    top: min(top, bottom),
+    right: max(left, right),
+    bottom: max(top, bottom),
+    left: min(left, right),
+  }
+}
+
+// The answer's point is in half steps.
+inline fn Origin.cut(self, plane: HalfPlane) -> HalfPlane {
+  HalfPlane {
+    x: @right * (2 * plane.x - @x),
+    y: @down * (2 * plane.y - @y),
+    normal_x: @right * plane.normal_x,
+    normal_y: @down * plane.normal_y,
+  }
+}
+
+pub inline fn Stamp.touches(self, strip: Strip) -> Bool {
+  (@bounds.right > strip.start) & (@bounds.left < strip.start + curves.strip_width)
+}
+
+pub inline fn Stamp.band(self, strip: Strip) -> Band {
+  if @shape is :dot { return strip.dot(@bounds) }
+  var band = strip.rectangle(@bounds)
+  if @shape is :wedge(cuts) {
+    for cut in cuts { strip.trim(edit band, cut) }
+  }
+
+  band
+}
