@@ -117,14 +117,16 @@ fn run(repaints: Int, scale: Int) {
 
     whole_time += middle - start
     clipped_time += Clock.monotonic() - middle
-    if repaint % 25 == 0 { sum = checksum(sum, pixels) }
+    if repaint % 25 == 0 or repaint == repaints { sum = checksum(sum, pixels) }
   }
 
   Console.print("{frame.width} x {frame.height}: {sum.hex(16)}")
   Log.line("{repaints} whole repaints took {whole_time.ms()} ms, and clips {clipped_time.ms()} ms")
 }
 
+// An argument gives another number of whole repaints.
 fn main() {
-  run(whole_repaints, 1)
-  run(whole_repaints / 4, 2)
+  repaints = Env.args().first()?.to_int() else whole_repaints
+  run(repaints, 1)
+  run(repaints / 4, 2)
 }
