@@ -20,10 +20,10 @@ test "a block is blended as its pixels would be" (tints: [[u8; 4]; 8], backdrop:
 
 test "a fill blends each pixel of its run once, and no other" (rgba: [u8; 4], seed: u32) {
   source = any_source([rgba[0], rgba[1], rgba[2], each(rgba[3], 0, 255)])
-  before = List.filled_by(44, at => seed *% u32(at + 1))
+  before = List.filled_by(60, at => seed *% u32(at + 1))
   for end in 3..=before.size {
     var canvas = copy before
-    fill(edit canvas, 3, end, source, 99)
+    fill(edit canvas[3..end], source, 99)
     for at, pixel in canvas {
       expect pixel == if 3 <= at < end { pixels.over(source, before[at]) } else { before[at] }
     }

@@ -93,6 +93,6 @@ simd fn add_runs(
 
 inline fn fill_runs(edit canvas: [u32], row_start: Size, runs: [Run], ahead: Int) {
   for run in runs {
-    blocks.fill(edit canvas, row_start + run.first, row_start + run.end, run.source, ahead)
+    blocks.fill(edit canvas[row_start + run.first..row_start + run.end], run.source, ahead)
   }
 }

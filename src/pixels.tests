@@ -17,7 +17,7 @@ test "scaling rounds every channel to the nearest value" {
 test "a fill blends each channel by itself" (rgba: [u8; 4], backdrop: u32) {
   source = from_color(colors.rgb(rgba[0], rgba[1], rgba[2]).with_alpha(rgba[3]))
   var run = [backdrop]
-  blocks.fill(edit run, 0, 1, source, 0)
+  blocks.fill(edit run, source, 0)
   for shift in [0, 8, 16, 24] {
     showing = Int((backdrop >> shift) & 0xff) * (255 - Int(rgba[3]))
     expect Int((run[0] >> shift) & 0xff) == Int((source >> shift) & 0xff) + (showing + 127) / 255

@@ -1,0 +1,209 @@
+// A box's picture with its middle rows and columns squeezed out, and how it's stretched back.
+
+import ./axis { Axis, whole_blocks }
+import ./blocks { Block, Offset, block_width }
+import ./layout { Layout }
+import ./pixels
+import ./shading { Shader }
+import ./sides { Sides }
+
+// How many rows ahead the canvas is fetched.
+const rows_ahead = 2
+
+// It has the layout's shaded rows, and in each of them the head's columns and then the tail's.
+pub type Picture { stride: Size, sources: List<u32> }
+
+// Some rows of the canvas. The first starts at `start`, and `below` rows of the box follow the
+// last.
+data Rows { start: Size, count: Size, below: Size, width: Size, stride: Size }
+
+pub inline fn Picture.new(layout: Layout) -> Picture {
+  stride = whole_blocks(layout.columns.head) + layout.columns.tail
+  Picture { stride, sources: List.filled(stride * layout.shaded_height(), u32(0)) }
+}
+
+// Stores the strip that starts in the column `at`, and its mirror image if it has one.
+pub inline fn Picture.take_strip(edit self, edit shader: Shader, at: Size, columns: Axis) {
+  (stride, width) = (@stride, columns.head + columns.tail)
+  edit sources = @sources[..]
+  if columns.is_mirrored {
+    twin = width - at - block_width
+    shader.finish((row, block) => {
+      blocks.store(edit sources, row * stride + at, block)
+      blocks.store(edit sources, row * stride + twin, blocks.reversed(block))
+    })
+  } else {
+    kept = blocks.first_pixels([0xffff_ffff; block_width], width - at)
+    shader.finish((row, shaded) => {
+      var block = copy shaded
+      for k in 0..block_width { block[k] &= kept[k] }
+      blocks.store(edit sources, row * stride + at, block)
+    })
+  }
+}
+
+// Clears the dotted and dashed borders out of the middle row, and returns the pixels inside them.
+pub fn Picture.clear_straights(edit self, layout: Layout, visible: Sides<Int>) -> Sides<Int> {
+  var unmarked = visible
+  for pattern in layout.patterns {
+    match pattern.track.side {
+      :top => unmarked.top = layout.fill.top
+      :right => unmarked.right = layout.fill.right.clamp(visible.left, visible.right)
+      :bottom => unmarked.bottom = layout.fill.bottom
+      :left => unmarked.left = layout.fill.left.clamp(visible.left, visible.right)
+    }
+  }
+
+  if layout.rows.middle > 0 {
+    edit row = @sources[layout.rows.head * @stride..][..layout.columns.head + layout.columns.tail]
+    row[..unmarked.left - visible.left].fill(0)
+    row.last_items(visible.right - unmarked.right).fill(0)
+  }
+
+  unmarked
+}
+
+// The middle columns are only filled in the rows of `unmarked`.
+pub simd fn Picture.stretch(
+  self,
+  layout: Layout,
+  unmarked: Sides<Int>,
+  edit canvas: [u32],
+  stride: Size,
+) {
+  (columns, rows) = (layout.columns, layout.rows)
+  (start, width) = (rows.first * stride + columns.first, columns.size())
+  head = Rows { start, count: rows.head, below: rows.middle + rows.tail, width, stride }
+  middle = Rows { ..head, start: start + rows.head * stride, count: rows.middle, below: rows.tail }
+  tail = Rows { ..head, start: middle.start + rows.middle * stride, count: rows.tail, below: 0 }
+
+  @paint_rows(
+    edit canvas,
+    head,
+    0,
+    1,
+    columns,
+    unmarked.top - rows.first,
+    unmarked.bottom - rows.first,
+  )
+  if rows.middle > 0 { @paint_middle(edit canvas, middle, layout) }
+  (first, step) = if rows.is_mirrored {
+    (rows.tail - 1, -1)
+  } else {
+    (rows.head + min(rows.middle, 1), 1)
+  }
+
+  @paint_rows(
+    edit canvas,
+    tail,
+    first,
+    step,
+    columns,
+    unmarked.top - rows.tail_start(),
+    unmarked.bottom - rows.tail_start(),
+  )
+}
+
+inline fn Rows.each(self, edit canvas: [u32], paint: fn(Int, edit [u32], Offset)) {
+  var start = @start
+  last_fetching = @count + @below - rows_ahead
+  for y in 0..@count {
+    paint(
+      y,
+      edit canvas[start..][..@width],
+      if y < last_fetching { rows_ahead * @stride } else { 0 },
+    )
+    start += @stride
+  }
+}
+
+// Paints the picture's row `first`, and those that are each `step` on from it. The middle columns
+// are filled from the row `filled_first` to the one before `filled_end`, counting the first as 0.
+simd fn Picture.paint_rows(
+  self,
+  edit canvas: [u32],
+  rows: Rows,
+  first: Int,
+  step: Int,
+  columns: Axis,
+  filled_first: Int,
+  filled_end: Int,
+) {
+  (head, tail, stride) = (columns.head, columns.tail, @stride)
+  if head % block_width != 0 { return @paint_narrow_rows(edit canvas, rows, first, step) }
+
+  var at = first * stride
+  rows.each(edit canvas, (y, edit row, ahead) => {
+    sources = @sources[at..][..stride]
+    blocks.blend(edit row[..head], sources[..head], ahead)
+    if filled_first <= y < filled_end {
+      blocks.fill(edit row[head..row.size - tail], sources[head - 1], ahead)
+    }
+
+    blocks.blend(edit row[row.size - tail..], sources[head..], ahead)
+    at += step * stride
+  })
+}
+
+// These have no middle columns, and their last block reaches past the box.
+inline fn Picture.paint_narrow_rows(self, edit canvas: [u32], rows: Rows, first: Int, step: Int) {
+  for y in 0..rows.count {
+    start = rows.start + y * rows.stride
+    sources = @sources[(first + y * step) * @stride..][..@stride]
+    for at in 0..sources.size by block_width {
+      canvas.prefetch(start + at + rows_ahead * rows.stride)
+      blocks.blend_one(edit canvas, start + at, blocks.load<block_width>(sources, at))
+    }
+  }
+}
+
+// Usually each border fits in a block, and all the rest of a middle row is background.
+inline fn Picture.paint_middle(self, edit canvas: [u32], rows: Rows, layout: Layout) {
+  (columns, fill) = (layout.columns, layout.fill)
+  is_usual = columns.middle > 0
+    and rows.width >= 2 * block_width
+    and fill.left - columns.first <= block_width
+    and columns.first + rows.width - fill.right <= block_width
+  if not is_usual {
+    return @paint_rows(edit canvas, rows, layout.rows.head, 0, columns, 0, rows.count)
+  }
+
+  sources = @sources[layout.rows.head * @stride..][..@stride]
+  background = sources[columns.head - 1]
+  left = blocks.load<block_width>(sources, 0)
+  right = if columns.tail > 0 {
+    blocks.load<block_width>(sources, @stride - block_width)
+  } else {
+    [background; block_width]
+  }
+
+  if pixels.alpha(background) == 255 and blocks.is_opaque(left) and blocks.is_opaque(right) {
+    rows.repeat(edit canvas, background, _ => left, _ => right)
+  } else {
+    rows.repeat(
+      edit canvas,
+      background,
+      backdrop => blocks.over(left, backdrop),
+      backdrop => blocks.over(right, backdrop),
+    )
+  }
+}
+
+inline fn Rows.repeat(
+  self,
+  edit canvas: [u32],
+  background: u32,
+  left: fn(Block) -> Block,
+  right: fn(Block) -> Block,
+) {
+  require @width >= 2 * block_width
+
+  @each(edit canvas, (_, edit row, ahead) => {
+    last = row.size - block_width
+    row.prefetch(ahead)
+    blocks.store(edit row, 0, left(blocks.load<block_width>(row, 0)))
+    blocks.fill(edit row[block_width..last], background, ahead)
+    row.prefetch(row.size - 1 + ahead)
+    blocks.store(edit row, last, right(blocks.load<block_width>(row, last)))
+  })
+}
