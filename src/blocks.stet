@@ -68,7 +68,7 @@ pub inline fn over<n>(source: [u32; n], backdrop: [u32; n]) -> [u32; n] {
 }
 
 // Gives each pixel two lanes: its blue and green, and then its red and alpha.
-inline fn halves<n>(block: [u32; n]) -> [u16; n + n] {
+pub inline fn halves<n>(block: [u32; n]) -> [u16; n + n] {
   var found = [u16(0); n + n]
   for k in 0..n + n { found[k] = u16.wrap(block[k / 2] >> (16 * (k % 2))) }
   found

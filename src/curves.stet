@@ -21,7 +21,7 @@ pub const max_radius = 128
 // The depth of a curve in a column that it doesn't cross.
 pub const absent = 32_767
 
-pub type Depth = i16 where it >= -absent
+pub type Depth = i16
 pub type Depths = [[Depth; lanes]; vectors]
 
 // Wherever a curve isn't absent, it's within `shallowest..=deepest`.
@@ -37,84 +37,114 @@ pub data Arc { x: Int, y: Int, radius_x: Int, radius_y: Int }
 
 // How far each lane's column is from the start of a plain strip, and of a mirrored one.
 const offsets = [lane_offsets(false), lane_offsets(true)]
+const float_offsets = [as_floats(offsets[0]), as_floats(offsets[1])]
 
-fn lane_offsets(is_mirrored: Bool) -> [[F32; lanes]; vectors] {
-  var found = [[F32(0); lanes]; vectors]
+fn lane_offsets(is_mirrored: Bool) -> [[i16; lanes]; vectors] {
+  var found = [[i16(0); lanes]; vectors]
   for j in 0..vectors {
     for k in 0..lanes {
       offset = k / 2 * pixel_width + 4 * j + 2 * (k % 2) + 1
-      found[j][k] = F32(if is_mirrored { strip_width - offset } else { offset })
+      found[j][k] = i16(if is_mirrored { strip_width - offset } else { offset })
     }
   }
 
   found
 }
 
-pub inline fn Strip.offset(self, j: Int, k: Int) -> F32 { offsets[Int(@is_mirrored)][j][k] }
+fn as_floats(whole: [[i16; lanes]; vectors]) -> [[F32; lanes]; vectors] {
+  var found = [[F32(0); lanes]; vectors]
+  for j in 0..vectors {
+    for k in 0..lanes { found[j][k] = F32(whole[j][k]) }
+  }
 
-// The center's two coordinates are even, so a curve never passes through a sample's center.
+  found
+}
+
+inline fn Strip.whole_offset(self, j: Int, k: Int) -> i16 { offsets[Int(@is_mirrored)][j][k] }
+inline fn Strip.offset(self, j: Int, k: Int) -> F32 { float_offsets[Int(@is_mirrored)][j][k] }
+
+// The depth of a curve that isn't absent, and a number of samples above an ellipse's center.
+type Near = i16 where 0 <= it <= 2 * max_radius * pixel_width
+type Height = i16 where -1 <= it <= max_radius * pixel_width
+
+// An estimate of a number of samples has this many bits after its point.
+const fraction_bits = 16
+const one_sample = 1 << fraction_bits
+
 pub simd fn Strip.trace(self, arc: Arc) -> Curve {
   is_round = arc.radius_x > 0 and arc.radius_y > 0 and @start < arc.x + arc.radius_x
   if not is_round { return @level_line(arc) }
 
-  (first, limit) = (F32(arc.x - @start), F32(@limit - @start))
   (center, radius) = (F32(arc.x + arc.radius_x - @start), F32(arc.radius_x))
-  stretch = F32(arc.radius_y) / (2.0 * radius)
-  deepest = arc.y + arc.radius_y
+  stretch = F32(arc.radius_y * one_sample / 2) / radius
+  deepest = Near(arc.y + arc.radius_y)
 
-  var depths = [[Depth(0); lanes]; vectors], closest = [F32(0); lanes]
+  // An estimate is rounded three times and then cut short, and this is more than its error can be.
+  doubt = arc.radius_y / 128 + 2
+  bias = i32(u16(one_sample / 2 + doubt))
+  var depths = [[Depth(0); lanes]; vectors], closest = [i32(one_sample); lanes]
   for j in 0..vectors {
+    var heights = [Height(0); lanes]
     for k in 0..lanes {
-      x = @offset(j, k)
-      across = if center - x > 0.0 { center - x } else { 0.0 }
+      across = center - @offset(j, k)
+      room = if across > 0.0 { across } else { 0.0 }
 
-      // Rounded down, this is the number of samples between the center's level and the curve.
-      estimate = (radius * radius - across * across).sqrt() * stretch + 0.5
-      samples = estimate.floor()
-      closeness = (estimate - samples - 0.5).abs()
-      closest[k] = if closeness > closest[k] { closeness } else { closest[k] }
+      // This counts the samples between the center's level and the curve. Before the arc begins,
+      // the root is NaN, and the count is -1.
+      root = (radius * radius - room * room).sqrt()
+      estimate = i32((root * stretch).to_int_clamped(-one_sample, 1 << 28)) + bias
+      closest[k] = min(closest[k], estimate & (one_sample - 1))
+      heights[k] = Height(estimate >> fraction_bits)
+    }
 
-      depth = if (first < x) & (x < limit) { F32(deepest) - 2.0 * samples } else { F32(absent) }
-      depths[j][k] = Depth(depth.to_int_clamped(0, absent))
+    for k in 0..lanes {
+      depths[j][k] = if heights[k] < 0 { absent } else { deepest - 2 * heights[k] }
     }
   }
 
-  // An estimate is rounded four times, and this is twice the error that they could come to.
-  doubt = F32(arc.radius_y + 2) / F32(1 << 22)
   var doubtful: u32 = 0
   for k in 0..lanes {
-    doubtful |= if closest[k] >= 0.5 - doubt { u32(1) << k } else { 0 }
+    doubtful |= if closest[k] <= i32(2 * doubt) { u32(1) << k } else { 0 }
   }
 
-  if doubtful != 0 { @settle(edit depths, arc) }
+  if doubtful != 0 { @settle(edit depths, arc, doubtful) }
 
   // An arc only rises, so its ends bound it.
-  (leftmost, rightmost) = (Int(depths[0][0]), Int(depths[vectors - 1][lanes - 1]))
+  (leftmost, rightmost) = (depths[0][0], depths[vectors - 1][lanes - 1])
   (near, far) = if @is_mirrored { (rightmost, leftmost) } else { (leftmost, rightmost) }
-  Curve { depths, shallowest: if far == absent { arc.y } else { far }, deepest: min(near, deepest) }
+  if @start + strip_width > @limit { depths = @between(arc.x, @limit, depths, absent) }
+  Curve { depths, shallowest: min(far, deepest), deepest: min(near, deepest) }
 }
 
 inline fn Strip.level_line(self, arc: Arc) -> Curve {
-  (first, limit) = (F32(arc.x - @start), F32(@limit - @start))
-  depth = Depth(arc.y)
-  var depths = [[Depth(0); lanes]; vectors]
-  for j in 0..vectors {
-    for k in 0..lanes {
-      x = @offset(j, k)
-      depths[j][k] = if (first < x) & (x < limit) { depth } else { absent }
-    }
-  }
-
+  depths = @between(arc.x, @limit, [[Depth(arc.y); lanes]; vectors], absent)
   Curve { depths, shallowest: arc.y, deepest: arc.y }
 }
 
-// Decides the close calls in integers. An estimate is never out by more than one sample.
-fn Strip.settle(self, edit depths: Depths, arc: Arc) {
+// Returns a curve's depths in the columns from `first` to `end`, and `otherwise` in the rest.
+inline fn Strip.between(self, first: Int, end: Int, depths: Depths, otherwise: Depth) -> Depths {
+  left = i16((first - @start).clamp(0, strip_width))
+  right = i16((end - @start).clamp(0, strip_width))
+  var kept = [[otherwise; lanes]; vectors]
   for j in 0..vectors {
     for k in 0..lanes {
+      x = @whole_offset(j, k)
+      kept[j][k] = if (left < x) & (x < right) { depths[j][k] } else { otherwise }
+    }
+  }
+
+  kept
+}
+
+// Decides the close calls in integers, in the lanes whose bits are set. An estimate is never out by
+// more than one sample.
+fn Strip.settle(self, edit depths: Depths, arc: Arc, doubtful: u32) {
+  for k in 0..lanes {
+    if (doubtful >> k) & 1 == 0 { continue }
+    for j in 0..vectors {
       depth = Int(depths[j][k])
       if depth == absent { continue }
-      x = @start + @offset(j, k).to_int_clamped(0, strip_width)
+      x = @start + @whole_offset(j, k)
       if arc.encloses(x, depth - 1) {
         depths[j][k] -= 2
       } else if not arc.encloses(x, depth + 1) {
@@ -179,17 +209,10 @@ pub inline fn Strip.dot(self, square: Sides<Int>) -> Band {
 }
 
 pub inline fn Strip.rectangle(self, edges: Sides<Int>) -> Band {
-  (left, right) = (F32(edges.left - @start), F32(edges.right - @start))
-  (top, bottom) = (Depth(max(edges.top, 0)), Depth(edges.bottom))
-  var band = Band { upper: [[top; lanes]; vectors], lower: [[bottom; lanes]; vectors] }
-  for j in 0..vectors {
-    for k in 0..lanes {
-      x = @offset(j, k)
-      band.lower[j][k] = if (left < x) & (x < right) { bottom } else { 0 }
-    }
+  Band {
+    upper: [[Depth(edges.top); lanes]; vectors],
+    lower: @between(edges.left, edges.right, [[Depth(edges.bottom); lanes]; vectors], 0),
   }
-
-  band
 }
 
 // Removes whatever is outside a half plane, whose line goes through no sample.

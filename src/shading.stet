@@ -5,7 +5,7 @@
 // has to visit the rows that it crosses, since each row records how it differs from the one above.
 
 import ./blocks { Block, block_width }
-import ./curves { Band, Curve, Depth, Depths, absent, lanes, vectors }
+import ./curves { Band, Curve, Depth, Depths, lanes, vectors }
 import ./grid
 import ./pixels { full_coverage }
 import ./spans { pixel_width }
@@ -14,13 +14,19 @@ import ./spans { pixel_width }
 type Tint = [[Channel; lanes]; 4]
 
 type Channel = i16 where -255 <= it <= 255
-type Sign = i16 where -1 <= it <= 1
 
 inline fn tint_between(before: u32, after: u32) -> Tint {
+  (from, to) = (blocks.halves([before; block_width]), blocks.halves([after; block_width]))
+  var blue_red = [Channel(0); lanes], green_alpha = [Channel(0); lanes]
+  for k in 0..lanes {
+    blue_red[k] = i16(to[k] & 0xff) - i16(from[k] & 0xff)
+    green_alpha[k] = i16(to[k] >> 8) - i16(from[k] >> 8)
+  }
+
   var tint = [[Channel(0); lanes]; 4]
-  for c in 0..4 {
-    change = i16((after >> (8 * c)) & 0xff) - i16((before >> (8 * c)) & 0xff)
-    for k in 0..lanes { tint[c][k] = change }
+  for k in 0..lanes {
+    (tint[0][k], tint[2][k]) = (blue_red[k & ~1], blue_red[k | 1])
+    (tint[1][k], tint[3][k]) = (green_alpha[k & ~1], green_alpha[k | 1])
   }
 
   tint
@@ -46,20 +52,20 @@ pub simd fn Shader.add(edit self, curve: Curve, places: [Place], before: u32, af
 }
 
 inline fn Shader.add_at(edit self, curve: Curve, place: Place, before: u32, after: u32) {
-  // The rows are shaded from the top down, so they meet a bottom corner's colors in reverse.
-  (above, below) = if place.is_bottom { (after, before) } else { (before, after) }
-  tint = tint_between(above, below)
-  down: Sign = if place.is_bottom { -1 } else { 1 }
-  var depths = [[Depth(0); lanes]; vectors]
-  for j in 0..vectors {
-    for k in 0..lanes {
-      depths[j][k] = if curve.depths[j][k] == absent { absent } else { down * curve.depths[j][k] }
-    }
-  }
-
   (first, end) = @rows_crossed(place, curve.shallowest, curve.deepest)
   if first >= end { return }
-  top = i16(first * pixel_width - place.y)
+
+  // The rows are shaded from the top down, so they meet a bottom corner's colors in reverse. Its
+  // depths become -2 - depth, which wraps `absent` around to itself.
+  (above, below) = if place.is_bottom { (after, before) } else { (before, after) }
+  flip = -i16(place.is_bottom)
+  var depths = [[Depth(0); lanes]; vectors]
+  for j in 0..vectors {
+    for k in 0..lanes { depths[j][k] = (curve.depths[j][k] ^ flip) +% flip }
+  }
+
+  top = i16(first * pixel_width - place.y + 2 * flip)
+  tint = tint_between(above, below)
   add_rows(edit @changes[first..end], top, pixel_width, tint, level => total_depth(depths, level))
 }
 
