@@ -17,10 +17,12 @@ pub fn nearest(length: F64) -> Int {
   length.round_half_even().to_int() else panic("lengths are checked as they come in")
 }
 
-pub fn divide(dividend: Int, divisor: Int) -> Int {
+pub inline fn divide(dividend: Int, divisor: Int) -> Int {
   require divisor > 0
 
-  dividend.mul_div(1, divisor, :half_even) else panic("a quotient is no larger than its dividend")
+  quotient = dividend.floor_div(divisor)
+  remainder = dividend - quotient * divisor
+  quotient + Int(2 * remainder + (quotient & 1) > divisor)
 }
 
 // Returns the point that is `part / whole` of the way from `start` to `end`.

@@ -8,3 +8,8 @@ test "a mirror image is rounded to the mirror image" (start: i8, end: i8, part: 
   expect between(48 - Int(end), 48 - Int(start), whole - part, whole)
     == 48 - between(start, end, part, whole)
 }
+
+test "a quotient is rounded to the nearest, and a tie to the even one" (dividend: i16, size: u8) {
+  divisor = Int(size) % 12 + 1
+  expect divide(dividend, divisor) == Int(dividend).mul_div(1, divisor, :half_even)
+}

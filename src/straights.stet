@@ -10,10 +10,17 @@ import ./sides { Sides }
 import ./spans { pixel_width }
 
 // How many pixels along the side are worked out at a time.
-const batch_size = 128
+const batch_size = 64
 
-// For eight pixels across the side, a number of samples in each.
-type Counts = [u16; block_width]
+// For eight pixels across the side, a number of samples in each. They're small whole numbers,
+// which floats hold exactly and add with no test for overflow.
+type Counts = [F32; block_width]
+
+const no_samples: Counts = [0.0; block_width]
+
+inline fn whole(count: F32) -> u32 {
+  u32(count.to_int_clamped(0, steps_per_pixel * steps_per_pixel))
+}
 
 // Eight lines of pixels that run along a side, from the line `first` on.
 data Lines {
@@ -77,7 +84,7 @@ pub simd fn paint(
     lines = Lines.new(figure, pattern, line, count)
     dot = if pattern.is_dotted { lines.dot_totals(pattern.track.width()) } else { [] }
     for along in start..end by batch_size {
-      var batch = [[u16(0); block_width]; batch_size]
+      var batch = [no_samples; batch_size]
       size = min(end - along, batch_size)
       if pattern.is_dotted {
         count_dots(edit batch[..size], along, pattern, dot)
@@ -118,8 +125,8 @@ inline fn Lines.new(figure: Figure, pattern: Pattern, first: Int, count: Int) ->
 
   for k in 0..count {
     lines.plain[k] = rounding
-      .plus(background, u32(inside[k] - bordered[k]) * steps_per_pixel)
-      .plus(unmarked, u32(bordered[k]) * steps_per_pixel)
+      .plus(background, whole(inside[k] - bordered[k]) * steps_per_pixel)
+      .plus(unmarked, whole(bordered[k]) * steps_per_pixel)
   }
 
   lines
@@ -127,11 +134,12 @@ inline fn Lines.new(figure: Figure, pattern: Pattern, first: Int, count: Int) ->
 
 // Returns how many steps of each line lie in `low..high`.
 inline fn breadths(low: Int, high: Int) -> Counts {
-  (from, to) = (i16(low), i16(high))
-  var found = [u16(0); block_width]
+  (from, to) = (F32(low), F32(high))
+  var found = no_samples
   for k in 0..block_width {
-    edge = i16(k * steps_per_pixel)
-    found[k] = u16(max(min(to, edge + steps_per_pixel), max(from, edge)) - max(from, edge))
+    (near, far) = (F32(k * steps_per_pixel), F32((k + 1) * steps_per_pixel))
+    breadth = (if to < far { to } else { far }) - (if from > near { from } else { near })
+    found[k] = if breadth > 0.0 { breadth } else { 0.0 }
   }
 
   found
@@ -141,7 +149,7 @@ inline fn breadths(low: Int, high: Int) -> Counts {
 // apart, and run from a pixel before the dot to a pixel after it.
 inline fn Lines.dot_totals(self, radius: Int) -> List<Counts> {
   center = radius + pixel_width
-  var totals = List.filled(2 * center + 1, [u16(0); block_width])
+  var totals = List.filled(2 * center + 1, no_samples)
 
   // A sample is half a step before the first point that counts it.
   for offset in 0..=radius {
@@ -151,7 +159,7 @@ inline fn Lines.dot_totals(self, radius: Int) -> List<Counts> {
     totals[center + 1 + offset] = samples
   }
 
-  var even = [u16(0); block_width], odd = [u16(0); block_width]
+  var even = no_samples, odd = no_samples
   for at in pixel_width..2 * center by 2 {
     odd = sum(odd, totals[at + 1])
     even = sum(even, totals[at + 2])
@@ -190,7 +198,7 @@ inline fn count_gaps(edit batch: [Counts], first: Int, pattern: Pattern, bordere
     (left, right) = (gap.0 - first * steps_per_pixel, gap.1 - first * steps_per_pixel)
     for pixel in max(grid.pixel_at(left), 0)..min(grid.pixel_from(right), batch.size) {
       edge = pixel * steps_per_pixel
-      length = u16(min(right, edge + steps_per_pixel) - max(left, edge))
+      length = F32(min(right, edge + steps_per_pixel) - max(left, edge))
       for k in 0..block_width { batch[pixel][k] += length * bordered[k] }
     }
   }
@@ -201,20 +209,28 @@ inline fn Lines.paint_row(
   self,
   line: Int,
   batch: [Counts; batch_size],
-  size: Int,
+  size: Size,
   mirror: Int?,
   edit canvas: [u32],
   stride: Size,
 ) {
+  require 0 <= line < block_width, size <= batch_size
+
   (row, plain) = (@first + line, @plain[line])
-  for at in 0..size by block_width {
-    var block = [u32(0); block_width]
-    for k in 0..block_width { block[k] = u32(batch[at + k][line]) }
-    for k in 0..block_width { block[k] = plain.plus(@mark, block[k]).pixel() }
+  start = Size(row * stride)
+  twin = mirror.map(sum => Size((sum - row) * stride))
+  for index in 0..size.ceil_div(block_width) {
+    at = index * block_width
+    var marked = no_samples, block = [u32(0); block_width]
+    for k in 0..block_width { marked[k] = batch[at + k][line] }
+    for k in 0..block_width { block[k] = plain.plus(@mark, whole(marked[k])).pixel() }
     block = blocks.first_pixels(block, size - at)
-    blocks.blend_one(edit canvas, row * stride + at, block)
-    if mirror is some(sum) {
-      blocks.blend_one(edit canvas, (sum - row) * stride + at, block)
+
+    canvas.prefetch(start + at + batch_size)
+    blocks.blend_one(edit canvas, start + at, block)
+    if twin is some(twin_start) {
+      canvas.prefetch(twin_start + at + batch_size)
+      blocks.blend_one(edit canvas, twin_start + at, block)
     }
   }
 }
@@ -229,7 +245,7 @@ inline fn Lines.paint_columns(
 ) {
   for row, marked in batch {
     var block: Block = [0; block_width]
-    for k in 0..block_width { block[k] = @plain[k].plus(@mark, u32(marked[k])).pixel() }
+    for k in 0..block_width { block[k] = @plain[k].plus(@mark, whole(marked[k])).pixel() }
     blocks.blend_one(edit canvas, row * stride + @first, block)
     if mirror is some(sum) {
       at = row * stride + sum - (@first + block_width - 1)
