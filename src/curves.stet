@@ -63,8 +63,9 @@ fn as_floats(whole: [[i16; lanes]; vectors]) -> [[F32; lanes]; vectors] {
 inline fn Strip.whole_offset(self, j: Int, k: Int) -> i16 { offsets[Int(@is_mirrored)][j][k] }
 inline fn Strip.offset(self, j: Int, k: Int) -> F32 { float_offsets[Int(@is_mirrored)][j][k] }
 
-// The depth of a curve that isn't absent, and a number of samples above an ellipse's center.
+// The depths of an arc and of a dot's center, and how far an ellipse reaches from its center.
 type Near = i16 where 0 <= it <= 2 * max_radius * pixel_width
+type Far = i16 where 0 <= it < absent - max_radius * pixel_width
 type Height = i16 where -1 <= it <= max_radius * pixel_width
 
 // An estimate of a number of samples has this many bits after its point.
@@ -189,19 +190,23 @@ pub inline fn Band.empty() -> Band {
 
 // Returns the circle that fills a square.
 pub inline fn Strip.dot(self, square: Sides<Int>) -> Band {
-  (center, radius) =
-    (F32((square.left + square.right) / 2 - @start), F32((square.right - square.left) / 2))
-  middle = F32((square.top + square.bottom) / 2)
+  center = F32((square.left + square.right) / 2 - @start)
+  radius = F32((square.right - square.left) / 2)
+  middle = Far((square.top + square.bottom) / 2)
   var band = Band.empty()
   for j in 0..vectors {
+    var reaches = [Height(0); lanes]
     for k in 0..lanes {
+      // Beyond the circle, the root is NaN, and the reach is -1.
       across = center - @offset(j, k)
-      room = radius * radius - across * across
-      reach = if room >= 0.0 { room.sqrt().floor() } else { -1.0 }
+      root = (radius * radius - across * across).sqrt()
+      reaches[k] = Height(root.to_int_clamped(-1, max_radius * pixel_width))
+    }
 
-      // Each end moves to an even depth, so that the band holds whole samples.
-      band.upper[j][k] = Depth((middle - reach).to_int_clamped(0, absent)) & ~1
-      band.lower[j][k] = Depth((middle + reach + 1.0).to_int_clamped(0, absent)) & ~1
+    // Each end moves to an even depth, so that the band holds whole samples.
+    for k in 0..lanes {
+      band.upper[j][k] = (middle - reaches[k]) & ~1
+      band.lower[j][k] = (middle + reaches[k] + 1) & ~1
     }
   }
 
@@ -251,7 +256,7 @@ pub inline fn Band.absorb(edit self, other: Band) -> Bool {
   for j in 0..vectors {
     for k in 0..lanes {
       (upper, lower) = (other.upper[j][k], other.lower[j][k])
-      overlaps[k] = max(overlaps[k], max(min(lower, @lower[j][k]) - max(upper, @upper[j][k]), 0))
+      overlaps[k] |= if max(upper, @upper[j][k]) < min(lower, @lower[j][k]) { -1 } else { 0 }
       @upper[j][k] = min(@upper[j][k], if upper < lower { upper } else { absent })
       @lower[j][k] = max(@lower[j][k], if upper < lower { lower } else { 0 })
     }

@@ -122,7 +122,8 @@ fn add_patterns(
   patterns.reserve(4)
   for side in Side.all {
     if not (figure.is_marked(side) and is_seen.get(side)) { continue }
-    pattern = Pattern.new(figure, side)
+    pattern =
+      Pattern.new(figure, side, if patterns.first() is some(first) { first.track } else { none })
     first = grid.pixel_of_half_step(pattern.steady_first + 2 * steps_per_pixel - 1)
     end = grid.pixel_of_half_step(pattern.steady_end)
     if side.is_level {

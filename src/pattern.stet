@@ -26,9 +26,10 @@ pub type Pattern {
   pub readonly steady_end: Int = 0,
 }
 
-// The side has to be dotted or dashed, and its two corners mustn't overlap.
-pub fn Pattern.new(figure: Figure, side: Side) -> Pattern {
-  track = Track.new(figure.outer, figure.widths, side)
+// The side has to be dotted or dashed, and its two corners mustn't overlap. `other` is a track
+// of the same box, whose bends may save measuring this one's.
+pub fn Pattern.new(figure: Figure, side: Side, other: read Track? = none) -> Pattern {
+  track = Track.new(figure.outer, figure.widths, side, other)
   is_dotted = figure.inks.get(side).style is :dotted
   (length, width) = (track.length(), track.width())
   spacing = if is_dotted {

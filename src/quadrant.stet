@@ -73,7 +73,7 @@ pub simd fn Quadrant.shade(
   }
 
   shader.add(miter, places, level_color, upright_color)
-  level_count = stamps.partition_point(stamp => stamp.is_level)
+  level_count = stamps.count(stamp => stamp.is_level)
   @add_stamps(edit shader, strip, places[0], stamps[..level_count], @level, outer, miter)
     and @add_stamps(edit shader, strip, places[0], stamps[level_count..], @upright, miter, inner)
 }
@@ -98,12 +98,13 @@ simd fn Quadrant.add_stamps(
   upper: Curve,
   lower: Curve,
 ) -> Bool {
+  first = stamps.find_where(stamp => stamp.touches(strip)) else return true
   var taken = Band.empty()
-  for stamp in stamps {
+  for stamp in stamps[first..] {
     if not stamp.touches(strip) { continue }
     var band = stamp.band(strip)
     band.confine(upper.depths, lower.depths, stamp.limit)
-    if taken.absorb(band) { return false }
+    if stamp.is_crowded and taken.absorb(band) { return false }
 
     shallowest = max(stamp.bounds.top, upper.shallowest)
     deepest = min(stamp.bounds.bottom, if stamp.is_level { lower.deepest } else { stamp.limit })

@@ -80,7 +80,7 @@ inline fn Half.new(figure: Figure, layout: Layout, top: Corner, bottom: Corner) 
 }
 
 // Those of the level side come first.
-fn add_stamps(edit found: List<Stamp>, layout: Layout, edges: Sides<Int>, corner: Corner) {
+simd fn add_stamps(edit found: List<Stamp>, layout: Layout, edges: Sides<Int>, corner: Corner) {
   area = layout.area(edges, corner) else return
   for side in [corner.level, corner.upright] {
     if layout.patterns.first_where(pattern => pattern.track.side == side) is some(pattern) {

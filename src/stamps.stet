@@ -10,7 +10,14 @@ import ./sides { Corner, Sides }
 type Shape = dot | rectangle | wedge([HalfPlane; 2])
 
 // Below the depth `limit`, it's left to another corner or to the straight part of its side.
-pub data Stamp { is_level: Bool, bounds: Sides<Int>, limit: Int, shape: Shape }
+// It can only overlap another of its side's if it's crowded.
+pub data Stamp {
+  is_level: Bool,
+  is_crowded: Bool = false,
+  bounds: Sides<Int>,
+  limit: Int,
+  shape: Shape,
+}
 
 // Turns positions on the canvas into distances from a corner of a box. Both are in half steps.
 data Origin { x: Int, y: Int, right: Int, down: Int }
@@ -34,6 +41,7 @@ pub fn add(
   seen = origin.bounds(area.map(steps => 2 * steps))
   (low, high) = if is_level { (area.left, area.right) } else { (area.top, area.bottom) }
   (first, end) = pattern.indexes(2 * low, 2 * high)
+  earlier = stamps.size
   for index in first..end {
     (bounds, shape) = if pattern.is_dotted {
       origin.dot(pattern, index)
@@ -41,10 +49,30 @@ pub fn add(
       origin.gap(pattern, index)
     }
 
-    if sides.overlap(bounds, seen) is not none {
-      stamps.push(Stamp { is_level, bounds, limit: seen.bottom, shape })
+    if sides.overlap(bounds, seen) is none { continue }
+    stamps.reserve(end - index)
+    stamps.push(Stamp { is_level, bounds, limit: seen.bottom, shape })
+  }
+
+  if is_crowded(stamps[earlier..]) {
+    for edit stamp in stamps[earlier..] { stamp.is_crowded = true }
+  }
+}
+
+// Whether any stamp reaches into the rectangle around those before it.
+fn is_crowded(stamps: [Stamp]) -> Bool {
+  var around = stamps.first()?.bounds else return false
+  for stamp in stamps[1..] {
+    if sides.overlap(around, stamp.bounds) is not none { return true }
+    around = Sides {
+      top: min(around.top, stamp.bounds.top),
+      right: max(around.right, stamp.bounds.right),
+      bottom: max(around.bottom, stamp.bounds.bottom),
+      left: min(around.left, stamp.bounds.left),
     }
   }
+
+  false
 }
 
 inline fn Origin.dot(self, pattern: Pattern, index: Int) -> (Sides<Int>, Shape) {

@@ -15,10 +15,12 @@ const pieces = 16
 // A cut's normal is a pair of whole numbers, which this makes accurate to a tenth of a degree.
 const normal_scale = 1024.0
 
+// All that a bend depends on, in steps. The radii are the box's, along its side and across it.
+data Turn { width: Int, neighbor_width: Int, outer_along: Int, outer_across: Int }
+
 // Part of an ellipse, from where the straight part ends (at angle 0) to the miter.
 data Bend {
-  width: Int,
-  neighbor_width: Int,
+  turn: Turn,
 
   // How far from the box's corner the straight part ends.
   setback: Int,
@@ -46,10 +48,23 @@ pub type Track {
 // beyond a square cut across the track.
 pub data Station { x: Int, y: Int, thickness: Int, ahead: HalfPlane, is_straight: Bool }
 
-pub fn Track.new(outer: Outline, widths: Sides<Int>, side: Side) -> Track {
+// Measuring a bend is slow, and a box's are usually all alike, so it may borrow another track's.
+pub fn Track.new(
+  outer: Outline,
+  widths: Sides<Int>,
+  side: Side,
+  other: read Track? = none,
+) -> Track {
   (first_corner, last_corner) = side.corners()
-  first = Bend.new(outer, widths, side, first_corner)
-  last = Bend.new(outer, widths, side, last_corner)
+  first_turn = Turn.new(outer, widths, side, first_corner)
+  last_turn = Turn.new(outer, widths, side, last_corner)
+  first = if other is some(track) and track.first.turn == first_turn {
+    track.first
+  } else {
+    Bend.new(first_turn)
+  }
+
+  last = if last_turn == first_turn { first } else { Bend.new(last_turn) }
   Track {
     side,
     first,
@@ -61,13 +76,13 @@ pub fn Track.new(outer: Outline, widths: Sides<Int>, side: Side) -> Track {
 }
 
 // The border's width, in steps.
-pub fn Track.width(self) -> Int { @first.width }
+pub fn Track.width(self) -> Int { @first.turn.width }
 
 pub fn Track.thickest(self) -> Int { max(@first.thickest(), @last.thickest()) }
 
 // Along a curve, the border thickens or thins toward its neighbor's width.
 fn Bend.thickest(self) -> Int {
-  if @length > 0 { max(@width, @neighbor_width) } else { @width }
+  if @length > 0 { max(@turn.width, @turn.neighbor_width) } else { @turn.width }
 }
 
 // A curve that takes up its whole side passes the middle of a square corner at the other end. The
@@ -115,7 +130,7 @@ fn Track.in_bend(self, bend: Bend, joint: Int, outward: Int, distance: F64) -> S
   // With one part of its normal odd and the other even, the cut can't go through a sample.
   ahead = HalfPlane {
     x: joint / 2 + outward * nearest(run / 2.0),
-    y: @edge + @side.inward * nearest((F64(bend.width) + drop) / 2.0),
+    y: @edge + @side.inward * nearest((F64(bend.turn.width) + drop) / 2.0),
     normal_x: 2 * nearest(normal_scale * along) + 1,
     normal_y: 2 * nearest(normal_scale * across) * outward * @side.inward,
   }
@@ -123,7 +138,9 @@ fn Track.in_bend(self, bend: Bend, joint: Int, outward: Int, distance: F64) -> S
   @turned(Station {
     x: joint + outward * nearest(run),
     y: @middle() + @side.inward * nearest(drop),
-    thickness: nearest(F64(bend.width) * cos * along + F64(bend.neighbor_width) * sin * across),
+    thickness: nearest(
+      F64(bend.turn.width) * cos * along + F64(bend.turn.neighbor_width) * sin * across
+    ),
     ahead,
     is_straight: false,
   })
@@ -137,7 +154,7 @@ fn Track.turned(self, station: Station) -> Station {
   Station { ..station, x: station.y, y: station.x, ahead }
 }
 
-fn Bend.new(outer: Outline, widths: Sides<Int>, side: Side, corner: Corner) -> Bend {
+fn Turn.new(outer: Outline, widths: Sides<Int>, side: Side, corner: Corner) -> Turn {
   (width, neighbor_width) = (widths.get(side), widths.get(corner.neighbor(side)))
   radius = outer.radii.get(corner)
   (outer_along, outer_across) = if side.is_level {
@@ -146,11 +163,14 @@ fn Bend.new(outer: Outline, widths: Sides<Int>, side: Side, corner: Corner) -> B
     (radius.y, radius.x)
   }
 
+  Turn { width, neighbor_width, outer_along, outer_across }
+}
+
+fn Bend.new(turn: Turn) -> Bend {
+  Turn { width, neighbor_width, outer_along, outer_across } = turn
   radius_along = F64(2 * outer_along - neighbor_width)
   radius_across = F64(2 * outer_across - width)
-  if radius_along <= 0.0 or radius_across <= 0.0 {
-    return Bend { width, neighbor_width, setback: neighbor_width }
-  }
+  if radius_along <= 0.0 or radius_across <= 0.0 { return Bend { turn, setback: neighbor_width } }
 
   // The miter is at the angle where own * (1 - sin) == other * (1 - cos).
   (own, other) = (F64(width) * radius_along, F64(neighbor_width) * radius_across)
@@ -166,8 +186,7 @@ fn Bend.new(outer: Outline, widths: Sides<Int>, side: Side, corner: Corner) -> B
   }
 
   Bend {
-    width,
-    neighbor_width,
+    turn,
     setback: 2 * outer_along,
     length: nearest(length),
     radius_along,
