@@ -39,7 +39,7 @@ pub inline fn pixel_from(steps: Int) -> Int { (steps + steps_per_pixel - 1) >> 4
 pub inline fn pixel_of_half_step(half_steps: Int) -> Int { half_steps >> 5 }
 
 // Returns the pixels that a rectangle on the grid reaches into.
-pub fn touched_pixels(edges: Sides<Int>) -> Sides<Int> {
+pub inline fn touched_pixels(edges: Sides<Int>) -> Sides<Int> {
   Sides {
     top: pixel_at(edges.top),
     right: pixel_from(edges.right),
@@ -50,7 +50,7 @@ pub fn touched_pixels(edges: Sides<Int>) -> Sides<Int> {
 
 // Returns the pixels that are wholly inside a rectangle on the grid. Its edges cross if there are
 // none.
-pub fn whole_pixels(edges: Sides<Int>) -> Sides<Int> {
+pub inline fn whole_pixels(edges: Sides<Int>) -> Sides<Int> {
   Sides {
     top: pixel_from(edges.top),
     right: pixel_at(edges.right),

@@ -30,6 +30,8 @@ fn fit_radii(radii: Corners<Radius>, width: Length, height: Length) -> Corners<R
   claim is_scaled(result.bottom_left, radii.bottom_left, shared)
 
   proportion = tightest_proportion(radii, width, height)
+  if proportion.part == proportion.whole { return radii }
+
   proof pair_fits(radii.top_left.x, radii.top_right.x, width, proportion)
   proof pair_fits(radii.bottom_left.x, radii.bottom_right.x, width, proportion)
   proof pair_fits(radii.top_left.y, radii.bottom_left.y, height, proportion)

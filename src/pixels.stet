@@ -7,7 +7,7 @@ pub const full_coverage = 512
 
 pub type Coverage = Int where 0 <= it <= full_coverage
 
-pub fn from_color(color: Color) -> u32 {
+pub inline fn from_color(color: Color) -> u32 {
   opaque = 0xff00_0000 | (color.rgba >> 8)
   scaled(opaque, color.alpha())
 }

@@ -44,7 +44,7 @@ pub inline fn Sides.get<T: Copy>(self, side: Side) -> T {
   }
 }
 
-pub fn Sides.map<T, R: Owned, E>(self, change: fn(T) -> R fails E) -> Sides<R> fails E {
+pub inline fn Sides.map<T, R: Owned, E>(self, change: fn(T) -> R fails E) -> Sides<R> fails E {
   Sides { top: change(@top), right: change(@right), bottom: change(@bottom), left: change(@left) }
 }
 
@@ -58,14 +58,14 @@ pub inline fn Corners.get<T: Copy>(self, corner: Corner) -> T {
 }
 
 // Returns what two rectangles have in common, given the coordinates of their edges.
-pub fn overlap(a: Sides<Int>, b: Sides<Int>) -> Sides<Int>? {
+pub inline fn overlap(a: Sides<Int>, b: Sides<Int>) -> Sides<Int>? {
   (left, right) = (max(a.left, b.left), min(a.right, b.right))
   (top, bottom) = (max(a.top, b.top), min(a.bottom, b.bottom))
   if left < right and top < bottom { Sides { top, right, bottom, left } } else { none }
 }
 
 // Moves each edge of a rectangle inward.
-pub fn inset(edges: Sides<Int>, depths: Sides<Int>) -> Sides<Int> {
+pub inline fn inset(edges: Sides<Int>, depths: Sides<Int>) -> Sides<Int> {
   Sides {
     top: edges.top + depths.top,
     right: edges.right - depths.right,
