@@ -10,6 +10,14 @@ import ./sides { Sides }
 // How many rows ahead the canvas is fetched.
 const rows_ahead = 2
 
+// A box's middle rows are shared among the cores once they have this many pixels, which is a
+// megabyte. Fewer take longer to hand over, and to fetch back for the boxes that are painted on
+// top.
+const least_shared = 1 << 18
+
+// With more bands than cores, a core that's slow to wake holds nothing up.
+const bands = 8
+
 // It has the layout's shaded rows, and in each of them the head's columns and then the tail's.
 pub type Picture { stride: Size, sources: List<u32> }
 
@@ -86,7 +94,12 @@ pub simd fn Picture.stretch(
     unmarked.top - rows.first,
     unmarked.bottom - rows.first,
   )
-  if rows.middle > 0 { @paint_middle(edit canvas, middle, layout) }
+  if rows.middle * width >= least_shared {
+    @share_middle(edit canvas, middle, layout)
+  } else if rows.middle > 0 {
+    @paint_middle(edit canvas, middle, layout)
+  }
+
   (first, step) = if rows.is_mirrored {
     (rows.tail - 1, -1)
   } else {
@@ -157,8 +170,20 @@ inline fn Picture.paint_narrow_rows(self, edit canvas: [u32], rows: Rows, first:
   }
 }
 
+// One core can only write to memory so fast, so a large box's rows are divided among all of them.
+fn Picture.share_middle(self, edit canvas: [u32], rows: Rows, layout: Layout) {
+  size = (rows.count - 1) * rows.stride + rows.width
+  canvas[rows.start..][..size].parallel_chunks(
+    rows.count.ceil_div(bands) * rows.stride,
+    (_, edit band) => {
+      count = band.size.ceil_div(rows.stride)
+      @paint_middle(edit band, Rows { ..rows, start: 0, count, below: 0 }, layout)
+    },
+  )
+}
+
 // Usually each border fits in a block, and all the rest of a middle row is background.
-inline fn Picture.paint_middle(self, edit canvas: [u32], rows: Rows, layout: Layout) {
+simd fn Picture.paint_middle(self, edit canvas: [u32], rows: Rows, layout: Layout) {
   (columns, fill) = (layout.columns, layout.fill)
   is_usual = columns.middle > 0
     and rows.width >= 2 * block_width

@@ -99,6 +99,16 @@ test "so does one with corners up to the largest that the slices take" {
   for seed in 0..20 { _ = any_scene(u64(seed), 300).expect_alike() }
 }
 
+test "so does one that's large enough to be shared among the cores" {
+  set_time_limit(120s)
+  var scene = any_scene(each(u64(1), 2, 3), 20)
+  (width, height) = each((600, 501), (13, 24_001))
+  scene.figure.outer.edges.right += width * steps_per_pixel
+  scene.figure.outer.edges.bottom += height * steps_per_pixel
+  window = Sides { top: 1, right: width + 20, bottom: height + 20, left: 0 }
+  expect Scene { ..scene, stride: window.right + 1, height: window.bottom, window }.expect_alike()
+}
+
 test "most boxes are ordinary" {
   expect List.filled_by(200, seed => any_scene(u64(seed), 64).expect_alike()).count(it => it) > 140
 }
