@@ -109,6 +109,20 @@ test "so does one that's large enough to be shared among the cores" {
   expect Scene { ..scene, stride: window.right + 1, height: window.bottom, window }.expect_alike()
 }
 
+test "a sample that two dots touch at is counted once" {
+  (radius, ink) = (Radius { x: 12, y: 12 }, Ink { color: 0xffff_ffff, style: :dotted })
+  radii = Corners { top_left: radius, top_right: radius, bottom_right: radius, bottom_left: radius }
+  figure = Figure {
+    outer: Outline.new(Sides { top: -2, right: 111, bottom: 429, left: 80 }, radii),
+    background: 0xff00_0000,
+    widths: sides_of([14; 4]),
+    inks: sides_of([ink; 4]),
+  }
+
+  window = Sides { top: 0, right: 9, bottom: 28, left: 0 }
+  _ = Scene { figure, stride: 9, height: 28, window }.expect_alike()
+}
+
 test "most boxes are ordinary" {
   expect List.filled_by(200, seed => any_scene(u64(seed), 64).expect_alike()).count(it => it) > 140
 }

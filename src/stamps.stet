@@ -59,16 +59,24 @@ pub fn add(
   }
 }
 
-// Whether any stamp reaches into the rectangle around those before it.
+// Whether any stamp so much as touches the rectangle around those before it. A dot includes the
+// samples on its rim, so two that only touch can share one.
 fn is_crowded(stamps: [Stamp]) -> Bool {
   var around = stamps.first()?.bounds else return false
   for stamp in stamps[1..] {
-    if sides.overlap(around, stamp.bounds) is not none { return true }
+    Sides { top, right, bottom, left } = stamp.bounds
+    if left <= around.right
+        and right >= around.left
+        and top <= around.bottom
+        and bottom >= around.top {
+      return true
+    }
+
     around = Sides {
-      top: min(around.top, stamp.bounds.top),
-      right: max(around.right, stamp.bounds.right),
-      bottom: max(around.bottom, stamp.bounds.bottom),
-      left: min(around.left, stamp.bounds.left),
+      top: min(around.top, top),
+      right: max(around.right, right),
+      bottom: max(around.bottom, bottom),
+      left: min(around.left, left),
     }
   }
 
