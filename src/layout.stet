@@ -7,8 +7,15 @@ import ./grid { steps_per_pixel }
 import ./pattern { Pattern }
 import ./sides { Corner, Corners, Side, Sides }
 
-// The widest border, in pixels. With `curves.max_radius`, it keeps a corner within 16-bit lanes.
+// The largest corner, in pixels. The slices blend all of a corner's pixels, so beyond this the
+// general painter is faster, since it only visits the edge.
+const max_reach = min(80, curves.max_radius)
+
+// The widest border, in pixels. It keeps a corner's marks within 16-bit lanes.
 const max_width = 32
+
+// Up to this height, a bare rectangle takes the general painter less time than a picture would.
+const hairline_rows = 2
 
 // The size of the rectangle that holds a corner's curves and its miter, in steps.
 data Reach { across: Int, down: Int }
@@ -20,12 +27,13 @@ pub type Layout {
 
   // The pixels that have nothing in them but background, if the corners were square.
   pub readonly fill: Sides<Int>,
+  pub readonly background: u32,
 
   // One for each dotted or dashed side that can be seen.
   pub readonly patterns: List<Pattern>,
 }
 
-// Returns none if the box is too large in its corners, or too cramped.
+// Returns none if the box is one for the general painter.
 pub inline fn Layout.new(figure: Figure, visible: Sides<Int>) -> Layout? {
   reaches = Corners {
     top_left: reach(figure, :top_left),
@@ -71,6 +79,7 @@ pub inline fn Layout.new(figure: Figure, visible: Sides<Int>) -> Layout? {
     columns: Axis.of_columns(across, figure.is_symmetric(:left, :right, visible)),
     rows: Axis.of_rows(down, figure.is_symmetric(:top, :bottom, visible)),
     fill,
+    background: figure.background,
     patterns,
   }
 }
@@ -83,7 +92,7 @@ inline fn reach(figure: Figure, corner: Corner) -> Reach {
   }
 }
 
-// Whether the corners are small enough for the curves' arithmetic, and no two of them overlap.
+// Whether the corners are of a size that suits the slices, and no two of them overlap.
 inline fn is_ordinary(figure: Figure, reaches: Corners<Reach>) -> Bool {
   (edges, widths) = (figure.outer.edges, figure.widths)
   (width, height) = (edges.right - edges.left, edges.bottom - edges.top)
@@ -94,8 +103,10 @@ inline fn is_ordinary(figure: Figure, reaches: Corners<Reach>) -> Bool {
     largest = max(largest, max(each.across, each.down))
   }
 
+  if largest == 0 and height <= hairline_rows * steps_per_pixel { return false }
+
   widest = max(max(widths.top, widths.bottom), max(widths.left, widths.right))
-  largest <= curves.max_radius * steps_per_pixel
+  largest <= max_reach * steps_per_pixel
     and widest <= max_width * steps_per_pixel
     and max(top_left.across + top_right.across, bottom_left.across + bottom_right.across) <= width
     and max(top_left.down + bottom_left.down, top_right.down + bottom_right.down) <= height

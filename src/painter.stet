@@ -93,6 +93,11 @@ simd fn add_runs(
 
 inline fn fill_runs(edit canvas: [u32], row_start: Size, runs: [Run], ahead: Int) {
   for run in runs {
-    blocks.fill(edit canvas[row_start + run.first..row_start + run.end], run.source, ahead)
+    at = row_start + run.first
+    if run.end == run.first + 1 {
+      canvas[at] = pixels.over(run.source, canvas[at])
+    } else {
+      blocks.fill(edit canvas[at..row_start + run.end], run.source, ahead)
+    }
   }
 }

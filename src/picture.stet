@@ -184,9 +184,8 @@ fn Picture.share_middle(self, edit canvas: [u32], rows: Rows, layout: Layout) {
 
 // Usually each border fits in a block, and all the rest of a middle row is background.
 simd fn Picture.paint_middle(self, edit canvas: [u32], rows: Rows, layout: Layout) {
-  (columns, fill) = (layout.columns, layout.fill)
-  is_usual = columns.middle > 0
-    and rows.width >= 2 * block_width
+  (columns, fill, background) = (layout.columns, layout.fill, layout.background)
+  is_usual = rows.width >= 2 * block_width
     and fill.left - columns.first <= block_width
     and columns.first + rows.width - fill.right <= block_width
   if not is_usual {
@@ -194,12 +193,11 @@ simd fn Picture.paint_middle(self, edit canvas: [u32], rows: Rows, layout: Layou
   }
 
   sources = @sources[layout.rows.head * @stride..][..@stride]
-  background = sources[columns.head - 1]
   left = blocks.load<block_width>(sources, 0)
-  right = if columns.tail > 0 {
-    blocks.load<block_width>(sources, @stride - block_width)
-  } else {
+  right = if columns.middle > 0 and columns.tail == 0 {
     [background; block_width]
+  } else {
+    blocks.load<block_width>(sources, columns.head + columns.tail - block_width)
   }
 
   if pixels.alpha(background) == 255 and blocks.is_opaque(left) and blocks.is_opaque(right) {

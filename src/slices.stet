@@ -22,8 +22,8 @@ data Half {
   bottom_stamps: List<Stamp> = [],
 }
 
-// Paints just what `painter.paint` would, or changes nothing and returns false if the box is too
-// large in its corners or too cramped.
+// Paints just what `painter.paint` would, or changes nothing and returns false if the box isn't
+// an ordinary one.
 pub simd fn paint(figure: Figure, edit canvas: [u32], stride: Size, visible: Sides<Int>) -> Bool {
   layout = Layout.new(figure, visible) else return false
   var picture = Picture.new(layout)
