@@ -51,6 +51,14 @@ pub inline fn first_pixels(block: Block, count: Size) -> Block {
 
 // Lays each pixel of one block over that of another.
 pub inline fn over<n>(source: [u32; n], backdrop: [u32; n]) -> [u32; n] {
+  claim every k in 0..n {
+    if source[k] >= 0xff00_0000 { result[k] == source[k] }
+  }
+
+  claim every k in 0..n {
+    if source[k] == 0 { result[k] == backdrop[k] }
+  }
+
   (above, below) = (halves(source), halves(backdrop))
   var showing = [u16(0); n + n]
   for k in 0..n + n {

@@ -14,6 +14,8 @@ fn any_length(edit rng: Rng, pixels: Int, unit: Int) -> Int {
   rng.below(pixels * steps_per_pixel / unit + 1) * unit
 }
 
+fn any_distance(edit rng: Rng) -> Int { rng.below(1 << rng.below(27)) }
+
 fn any_radius(edit rng: Rng, pixels: Int, unit: Int) -> Radius {
   x = any_length(edit rng, pixels, unit)
   Radius { x, y: if rng.chance(0.5) { x } else { any_length(edit rng, pixels, unit) } }
@@ -69,9 +71,17 @@ fn any_figure(edit rng: Rng, size: Int) -> Figure {
 
 fn any_scene(seed: u64, size: Int) -> Scene {
   var rng = random.new(seed)
-  figure = any_figure(edit rng, size)
+  var figure = any_figure(edit rng, size)
   touched = grid.touched_pixels(figure.outer.edges)
   (width, height) = (max(touched.right, 1), max(touched.bottom, 1))
+
+  // Some of its sides may be far out of sight.
+  edit edges = figure.outer.edges
+  if rng.chance(0.1) { edges.top -= any_distance(edit rng) }
+  if rng.chance(0.1) { edges.right += any_distance(edit rng) }
+  if rng.chance(0.1) { edges.bottom += any_distance(edit rng) }
+  if rng.chance(0.1) { edges.left -= any_distance(edit rng) }
+
   var window = Sides { top: 0, right: width, bottom: height, left: 0 }
   if rng.chance(0.3) { window.top = rng.below(height) }
   if rng.chance(0.3) { window.left = rng.below(width) }
