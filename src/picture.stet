@@ -11,8 +11,7 @@ import ./sides { Sides }
 const rows_ahead = 2
 
 // A box's middle rows are shared among the cores once they have this many pixels, which is a
-// megabyte. Fewer take longer to hand over, and to fetch back for the boxes that are painted on
-// top.
+// megabyte. With fewer, handing them over and fetching them back costs more than it saves.
 const least_shared = 1 << 18
 
 // With more bands than cores, a core that's slow to wake holds nothing up.
@@ -21,9 +20,23 @@ const bands = 8
 // It has the layout's shaded rows, and in each of them the head's columns and then the tail's.
 pub type Picture { stride: Size, sources: List<u32> }
 
-// Some rows of the canvas. The first starts at `start`, and `below` rows of the box follow the
-// last.
-data Rows { start: Size, count: Size, below: Size, width: Size, stride: Size }
+// Some rows of the canvas, and what's painted in them.
+data Rows {
+  start: Int,
+  count: Size,
+  width: Size,
+  stride: Size,
+
+  // How many more of the box's rows follow the last.
+  below: Size,
+
+  // The picture's row for the first of them. Each later one's is `step` on from the last.
+  source: Int,
+  step: Int,
+
+  // The first and the end of those whose middle columns are filled, counting from 0.
+  filled: (Int, Int),
+}
 
 pub inline fn Picture.new(layout: Layout) -> Picture {
   stride = whole_blocks(layout.columns.head) + layout.columns.tail
@@ -80,89 +93,80 @@ pub simd fn Picture.stretch(
   stride: Size,
 ) {
   (columns, rows) = (layout.columns, layout.rows)
-  (start, width) = (rows.first * stride + columns.first, columns.size())
-  head = Rows { start, count: rows.head, below: rows.middle + rows.tail, width, stride }
-  middle = Rows { ..head, start: start + rows.head * stride, count: rows.middle, below: rows.tail }
-  tail = Rows { ..head, start: middle.start + rows.middle * stride, count: rows.tail, below: 0 }
+  head = Rows {
+    start: rows.first * stride + columns.first,
+    count: rows.head,
+    width: columns.size(),
+    stride,
+    below: rows.middle + rows.tail,
+    source: 0,
+    step: 1,
+    filled: (unmarked.top - rows.first, unmarked.bottom - rows.first),
+  }
 
-  @paint_rows(
-    edit canvas,
-    head,
-    0,
-    1,
-    columns,
-    unmarked.top - rows.first,
-    unmarked.bottom - rows.first,
-  )
-  if rows.middle * width >= least_shared {
+  @paint_rows(edit canvas, head, columns)
+
+  middle = head.next(rows.middle, rows.head, 0)
+  if middle.count * middle.width >= least_shared {
     @share_middle(edit canvas, middle, layout)
-  } else if rows.middle > 0 {
+  } else if middle.count > 0 {
     @paint_middle(edit canvas, middle, layout)
   }
 
-  (first, step) = if rows.is_mirrored {
-    (rows.tail - 1, -1)
+  tail = if rows.is_mirrored {
+    middle.next(rows.tail, rows.tail - 1, -1)
   } else {
-    (rows.head + min(rows.middle, 1), 1)
+    middle.next(rows.tail, rows.head + min(rows.middle, 1), 1)
   }
 
-  @paint_rows(
-    edit canvas,
-    tail,
-    first,
+  @paint_rows(edit canvas, tail, columns)
+}
+
+// Returns the rows that follow these.
+inline fn Rows.next(self, count: Size, source: Int, step: Int) -> Rows {
+  Rows {
+    ..self,
+    start: @start + @count * @stride,
+    count,
+    below: @below - count,
+    source,
     step,
-    columns,
-    unmarked.top - rows.tail_start(),
-    unmarked.bottom - rows.tail_start(),
-  )
+    filled: (@filled.0 - @count, @filled.1 - @count),
+  }
 }
 
 inline fn Rows.each(self, edit canvas: [u32], paint: fn(Int, edit [u32], Offset)) {
   var start = @start
   last_fetching = @count + @below - rows_ahead
   for y in 0..@count {
-    paint(
-      y,
-      edit canvas[start..][..@width],
-      if y < last_fetching { rows_ahead * @stride } else { 0 },
-    )
+    ahead = if y < last_fetching { rows_ahead * @stride } else { 0 }
+    paint(y, edit canvas[start..][..@width], ahead)
     start += @stride
   }
 }
 
-// Paints the picture's row `first`, and those that are each `step` on from it. The middle columns
-// are filled from the row `filled_first` to the one before `filled_end`, counting the first as 0.
-simd fn Picture.paint_rows(
-  self,
-  edit canvas: [u32],
-  rows: Rows,
-  first: Int,
-  step: Int,
-  columns: Axis,
-  filled_first: Int,
-  filled_end: Int,
-) {
+simd fn Picture.paint_rows(self, edit canvas: [u32], rows: Rows, columns: Axis) {
   (head, tail, stride) = (columns.head, columns.tail, @stride)
-  if head % block_width != 0 { return @paint_narrow_rows(edit canvas, rows, first, step) }
+  if head % block_width != 0 { return @paint_narrow_rows(edit canvas, rows) }
 
-  var at = first * stride
+  var at = rows.source * stride
   rows.each(edit canvas, (y, edit row, ahead) => {
     sources = @sources[at..][..stride]
     blocks.blend(edit row[..head], sources[..head], ahead)
-    if filled_first <= y < filled_end {
+    if rows.filled.0 <= y < rows.filled.1 {
       blocks.fill(edit row[head..row.size - tail], sources[head - 1], ahead)
     }
 
     blocks.blend(edit row[row.size - tail..], sources[head..], ahead)
-    at += step * stride
+    at += rows.step * stride
   })
 }
 
 // These have no middle columns, and their last block reaches past the box.
-inline fn Picture.paint_narrow_rows(self, edit canvas: [u32], rows: Rows, first: Int, step: Int) {
+inline fn Picture.paint_narrow_rows(self, edit canvas: [u32], rows: Rows) {
   for y in 0..rows.count {
     start = rows.start + y * rows.stride
-    sources = @sources[(first + y * step) * @stride..][..@stride]
+    sources = @sources[(rows.source + y * rows.step) * @stride..][..@stride]
     for at in 0..sources.size by block_width {
       canvas.prefetch(start + at + rows_ahead * rows.stride)
       blocks.blend_one(edit canvas, start + at, blocks.load<block_width>(sources, at))
@@ -173,13 +177,11 @@ inline fn Picture.paint_narrow_rows(self, edit canvas: [u32], rows: Rows, first:
 // One core can only write to memory so fast, so a large box's rows are divided among all of them.
 fn Picture.share_middle(self, edit canvas: [u32], rows: Rows, layout: Layout) {
   size = (rows.count - 1) * rows.stride + rows.width
-  canvas[rows.start..][..size].parallel_chunks(
-    rows.count.ceil_div(bands) * rows.stride,
-    (_, edit band) => {
-      count = band.size.ceil_div(rows.stride)
-      @paint_middle(edit band, Rows { ..rows, start: 0, count, below: 0 }, layout)
-    },
-  )
+  band_size = rows.count.ceil_div(bands) * rows.stride
+  canvas[rows.start..][..size].parallel_chunks(band_size, (_, edit band) => {
+    count = band.size.ceil_div(rows.stride)
+    @paint_middle(edit band, Rows { ..rows, start: 0, count, below: 0, filled: (0, count) }, layout)
+  })
 }
 
 // Usually each border fits in a block, and all the rest of a middle row is background.
@@ -188,11 +190,9 @@ simd fn Picture.paint_middle(self, edit canvas: [u32], rows: Rows, layout: Layou
   is_usual = rows.width >= 2 * block_width
     and fill.left - columns.first <= block_width
     and columns.first + rows.width - fill.right <= block_width
-  if not is_usual {
-    return @paint_rows(edit canvas, rows, layout.rows.head, 0, columns, 0, rows.count)
-  }
+  if not is_usual { return @paint_rows(edit canvas, rows, columns) }
 
-  sources = @sources[layout.rows.head * @stride..][..@stride]
+  sources = @sources[rows.source * @stride..][..@stride]
   left = blocks.load<block_width>(sources, 0)
   right = if columns.middle > 0 and columns.tail == 0 {
     [background; block_width]

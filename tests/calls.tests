@@ -14,6 +14,13 @@ test "the padding between rows is left alone, and the last row needs none" {
   expect pixels == [0xffff_ffff, 0xffff_ffff, 7, 0xffff_ffff, 0xffff_ffff]
 }
 
+test "a frame of one row can have any stride" {
+  var pixels = [u32(7); 12]
+  box = RoundedBox { ..square, rect: Rect { ..square.rect, x: 1.0, y: each(0.0, -4.0, -8.0) } }
+  paint(edit pixels, Frame { width: 12, height: 1, stride: 1 << 56 }, box)
+  expect pixels.find(0xffff_ffff) == 1 and pixels.count(pixel => pixel == 7) == 3
+}
+
 test "an empty frame, clip or box paints nothing" {
   var pixels = [u32(7); 4]
   paint(edit pixels, each(Frame(0, 2), Frame(2, 0)), square)
