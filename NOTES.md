@@ -3,6 +3,7 @@
 ## Open questions
 - SPEC.md names only dotted borders among the styles. We offer solid, double, dotted and dashed, and mostly follow CSS where the spec is silent. Are groove, ridge, inset or outset wanted?
 - Should very small dots be sharp, or even? SPEC.md says even, so dots aren't moved to whole pixels, and some of a 1-pixel border's look softer than others.
+- May `paint` use several cores? SPEC.md doesn't say, and the tuning ticket puts time first, so a large box does. On four cores that makes a busy window about 8% quicker, for about 15% more CPU time and 1.8 MB. To undo it, remove `share_middle` from src/picture.stet.
 
 ## Rules that must always hold
 1. Nothing is painted outside the box, or outside the clip.
@@ -12,6 +13,7 @@
 5. The dots of a side are evenly spaced.
 6. Repainting part of a box gives the same pixels there as painting all of it.
 7. A large box paints at nearly the speed of copying its pixels.
+8. A box's pixels don't depend on which of the two painters takes it, or on the number of cores.
 
 ## Other rules
 - The background reaches the outer edge, and shows through a translucent border and between dots, dashes and double lines.

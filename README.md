@@ -38,19 +38,27 @@ fn main() {
     stet build demo/main.stet -o tmp/demo && tmp/demo
 
 ## Speed
-These times are from [bench/main.stet](bench/main.stet), on one core of a Xeon. Its boxes are symmetric, apart from the one with four colors, so only a quarter of their curves and dots are worked out.
+These times are from [bench/main.stet](bench/main.stet), on a Xeon. Its boxes are symmetric, apart from the one with four colors, so only one of their corners is worked out.
 
 | Box | Copying its pixels | Solid border | Four colors | Dotted border | Translucent fill |
 |-|-:|-:|-:|-:|-:|
-| 120 × 36 | 0.1 µs | 2.6 µs | 8.6 µs | 15 µs | 2.4 µs |
-| 600 × 400 | 37 µs | 32 µs | 44 µs | 95 µs | 59 µs |
-| 1920 × 1080 | 720 µs | 410 µs | 420 µs | 660 µs | 520 µs |
-| 3840 × 2160 | 3.4 ms | 1.6 ms | 1.6 ms | 2.1 ms | 2.1 ms |
+| 120 × 36 | 0.1 µs | 1.0 µs | 2.2 µs | 5.1 µs | 1.3 µs |
+| 600 × 400 | 36 µs | 25 µs | 28 µs | 36 µs | 36 µs |
+| 1920 × 1080, one core | 810 µs | 390 µs | 390 µs | 420 µs | 390 µs |
+| 1920 × 1080, four cores | | 150 µs | 150 µs | 210 µs | 160 µs |
+| 3840 × 2160, one core | 3.3 ms | 1.7 ms | 1.7 ms | 1.8 ms | 1.6 ms |
+| 3840 × 2160, four cores | | 0.6 ms | 0.6 ms | 0.7 ms | 0.6 ms |
+
+[bench/repaints.stet](bench/repaints.stet) repaints a busy window of 1,064 boxes, in about 6 ms at 1920 × 1080 and 16 ms at 3840 × 2160.
+
+- **A large box is painted on several cores,** once about 260,000 of its pixels lie between its top and bottom corners. The call returns when they're all done, and the pixels are the same on any number of cores. `STET_CORES=1` keeps a program to one.
+- **Unusual boxes take a general painter,** which uses one core and is a few times slower at small corners. Those are boxes with a radius over 80 pixels, a border over 32, or corners, dots or dashes so cramped that they overlap.
+- **Nothing is kept between calls.**
 
 ## What's proved
 - A call that fails changes no pixel.
 - Fitting the radii to a box multiplies them all by one proportion, rounding down to a sixteenth. Afterward no two on a side overlap, and radii that already fit are unchanged. Turning your numbers into sixteenths, and painting with the fitted radii, are only tested.
-- When one pixel is blended over another, an opaque one replaces it and a clear one leaves it alone.
+- When a pixel or a vector of pixels is blended over another, an opaque one replaces it and a clear one leaves it alone. Choosing which pixels to blend, and filling opaque runs without blending, are only tested.
 
 ## What's only tested
 These are tested on generated boxes, from slivers up to the largest allowed:
@@ -58,5 +66,6 @@ These are tested on generated boxes, from slivers up to the largest allowed:
 - No backdrop shows between opaque borders and their fill.
 - A symmetric box has exactly symmetric pixels, across, down, about a diagonal or by a quarter turn.
 - With solid and double borders, every pixel equals that of a plain painter, which looks at each sample in turn.
+- In every style, the fast painter for ordinary boxes gives just the pixels of the general one.
 
-The size and spacing of dots and dashes are measured in painted rectangles and circles. Indexes and arithmetic that the compiler can't prove safe are checked at run time. Speed is only measured by hand.
+The size and spacing of dots and dashes are measured in painted rectangles and circles. A script checks whole windows, on one core and on several, against known checksums. Indexes and arithmetic that the compiler can't prove safe are checked at run time, apart from sums of colors and areas that wrap by design. Speed is only measured by hand.
