@@ -1,7 +1,8 @@
 // Frames, clips, and the numbers that a caller can pass.
 
 import boxpaint { Border, Borders, Clip, Frame, Radii, Rect, RoundedBox, paint }
-import ./pictures { any_box, painted, size, white }
+import random
+import ./pictures { any_box, painted, sizes, white }
 
 const square = RoundedBox {
   rect: Rect { x: 0.0, y: 0.0, width: 9.0, height: 9.0 },
@@ -40,12 +41,35 @@ test "an empty frame, clip or box paints nothing" {
   expect pixels == [7, 7, 7, 7]
 }
 
-test "a clip shows part of the same picture" (seed: u64, x: u8, y: u8, width: u8, height: u8) {
-  clip = Clip { x: Int(x) % 18 - 2, y: Int(y) % 18 - 2, width: width % 20, height: height % 20 }
-  whole = painted(any_box(seed), 0x8040_2010)
-  for at, pixel in painted(any_box(seed), 0x8040_2010, clip) {
+test "a clip shows part of the same picture" (seed: u64) {
+  var rng = random.new(~seed)
+  size = each(sizes)
+  clip = Clip {
+    x: rng.between(-2, size - 1),
+    y: rng.between(-2, size - 1),
+    width: rng.below(size + 4),
+    height: rng.below(size + 4),
+  }
+
+  whole = painted(any_box(seed, size), size, 0x8040_2010)
+  for at, pixel in painted(any_box(seed, size), size, 0x8040_2010, clip) {
     is_inside = 0 <= at % size - clip.x < clip.width and 0 <= at / size - clip.y < clip.height
     expect pixel == if is_inside { whole[at] } else { 0x8040_2010 }
+  }
+}
+
+test "so does a narrower frame, whose padding and spare pixels are left alone" (seed: u64) {
+  var rng = random.new(~seed)
+  size = each(sizes)
+  (width, height) = (rng.between(1, size), rng.between(1, size))
+  stride = width + rng.below(10)
+  var pixels = List.filled((height - 1) * stride + width + rng.below(10), u32(0x8040_2010))
+  paint(edit pixels, Frame { width, height, stride }, any_box(seed, size))
+
+  whole = painted(any_box(seed, size), size, 0x8040_2010)
+  for at, pixel in pixels {
+    (x, y) = (at % stride, at / stride)
+    expect pixel == if x < width and y < height { whole[y * size + x] } else { 0x8040_2010 }
   }
 }
 

@@ -3,7 +3,8 @@
 
 import boxpaint { Border, RoundedBox }
 import colors { Color }
-import ./pictures { any_box, painted, size }
+import random
+import ./pictures { any_box, painted, sizes, small }
 
 // Lengths are in 32nds of a pixel. Sides go clockwise from the top, and corners from the top left.
 data Shape { edges: [Int; 4], radii: List<(Int, Int)>, widths: List<Int> }
@@ -165,12 +166,23 @@ fn plain_pixel(box: RoundedBox, shape: Shape, column: Int, row: Int, backdrop: u
   blended.map(channel => u8(channel)).load_le32(0)
 }
 
-pub fn plainly_painted(box: RoundedBox, backdrop: u32) -> List<u32> {
-  shape = shape_of(box)
-  List.filled_by(size * size, at => plain_pixel(box, shape, at % size, at / size, backdrop))
+// Returns every pixel of a small picture. Of a larger one it returns a few at random, and more from
+// where the color changes.
+fn pixels_to_check(pixels: [u32], size: Size, seed: u64) -> List<Int> {
+  all = List.filled_by(pixels.size, at => at)
+  if size == small { return all }
+
+  var rng = random.new(~seed)
+  edges = all[size..].filter(at => pixels[at] != pixels[at - 1] or pixels[at] != pixels[at - size])
+  rng.sample(all, 32) + rng.sample(edges, min(edges.size, 96))
 }
 
 test "every pixel is what the plain painter makes it" (seed: u64, backdrop: u32) {
-  box = any_box(seed, [:solid, :double])
-  expect painted(box, backdrop) == plainly_painted(box, backdrop)
+  set_time_limit(120s)
+  size = each(sizes)
+  box = any_box(seed, size, [:solid, :double])
+  (pixels, shape) = (painted(box, size, backdrop), shape_of(box))
+  for at in pixels_to_check(pixels, size, seed) {
+    expect pixels[at] == plain_pixel(box, shape, at % size, at / size, backdrop)
+  }
 }

@@ -1,31 +1,40 @@
-// Small pictures, and generated boxes to paint in them.
+// Square pictures, and generated boxes to paint in them.
 
 import boxpaint { Border, Borders, Clip, Frame, Radii, Radius, Rect, RoundedBox, Style }
 import colors { Color }
 import math { pi }
 import random { Rng }
 
-pub const size = 16
+// The frames that the rules are tested in. The smallest is all corners, the next holds a button,
+// and the largest has room for corners and borders that are too large for the slices.
+pub const small = 16
+pub const sizes = [small, 61, 200]
+
 pub const white: Color = colors.rgb(255, 255, 255)
 
-pub fn painted(box: RoundedBox, backdrop: u32 = 0, clip: Clip? = none) -> List<u32> {
+pub fn painted(
+  box: RoundedBox,
+  size: Size = small,
+  backdrop: u32 = 0,
+  clip: Clip? = none,
+) -> List<u32> {
   var pixels = List.filled(size * size, backdrop)
   boxpaint.paint(edit pixels, Frame(size, size), box, clip)
   pixels
 }
 
-pub fn any_box(seed: u64, styles: [Style] = Style.all) -> RoundedBox {
+pub fn any_box(seed: u64, size: Size, styles: [Style] = Style.all) -> RoundedBox {
   var rng = random.new(seed)
-  box = small_box(edit rng, styles)
+  box = nearby_box(edit rng, size, styles)
   match rng.below(4) {
     0 => distorted(edit rng, box)
-    1 => balanced(edit rng, box)
+    1 => balanced(edit rng, size, box)
     else => box
   }
 }
 
 // Gives a box some or all of what it takes to be symmetric, since those that are take a shortcut.
-fn balanced(edit rng: Rng, take box: RoundedBox) -> RoundedBox {
+fn balanced(edit rng: Rng, size: Size, take box: RoundedBox) -> RoundedBox {
   if rng.chance(0.9) {
     box.rect.x = (F64(size - rng.below(2)) - box.rect.width) / 2.0
   }
@@ -68,19 +77,22 @@ fn any_magnitude(edit rng: Rng, bits: Int) -> F64 {
 
 // Makes a box that may hang over the picture's edges. Its numbers are often whole, equal or
 // halfway between two steps, since that's where ties happen.
-fn small_box(edit rng: Rng, styles: [Style]) -> RoundedBox {
-  width = any_length(edit rng, 20)
-  height = if rng.chance(0.3) { width } else { any_length(edit rng, 20) }
+fn nearby_box(edit rng: Rng, size: Size, styles: [Style]) -> RoundedBox {
+  width = any_length(edit rng, size + 4)
+  height = if rng.chance(0.3) { width } else { any_length(edit rng, size + 4) }
+
+  // In a larger frame, the corners and borders either grow too, or leave a long middle.
+  scale = if rng.chance(0.5) { 1 } else { size / small }
   RoundedBox {
     rect: Rect {
-      x: any_length(edit rng, 6) - 3.0,
-      y: any_length(edit rng, 6) - 3.0,
+      x: any_length(edit rng, 6 * scale) - 3.0,
+      y: any_length(edit rng, 6 * scale) - 3.0,
       width,
       height,
     },
-    radii: any_radii(edit rng),
+    radii: any_radii(edit rng, scale),
     background: any_color(edit rng),
-    borders: any_borders(edit rng, styles),
+    borders: any_borders(edit rng, scale, styles),
   }
 }
 
@@ -89,14 +101,14 @@ fn any_length(edit rng: Rng, limit: Int) -> F64 {
   F64(rng.below(limit * parts + 1)) / F64(parts)
 }
 
-fn any_radii(edit rng: Rng) -> Radii {
+fn any_radii(edit rng: Rng, scale: Int) -> Radii {
   // When one diagonal's radii are much the larger, its corners reach past each other.
   (falling, rising) = [(0, 0), (4, 4), (9, 9), (30, 30), (30, 2), (2, 30)][rng.below(6)]
   Radii {
-    top_left: any_radius(edit rng, falling),
-    top_right: any_radius(edit rng, rising),
-    bottom_right: any_radius(edit rng, falling),
-    bottom_left: any_radius(edit rng, rising),
+    top_left: any_radius(edit rng, scale * falling),
+    top_right: any_radius(edit rng, scale * rising),
+    bottom_right: any_radius(edit rng, scale * falling),
+    bottom_left: any_radius(edit rng, scale * rising),
   }
 }
 
@@ -105,8 +117,8 @@ fn any_radius(edit rng: Rng, limit: Int) -> Radius {
   Radius { x: any_length(edit rng, limit), y: any_length(edit rng, limit) }
 }
 
-fn any_borders(edit rng: Rng, styles: [Style]) -> Borders {
-  limit = [1, 2, 4, 12][rng.below(4)]
+fn any_borders(edit rng: Rng, scale: Int, styles: [Style]) -> Borders {
+  limit = [1, 2, 4, 12][rng.below(4)] * rng.between(1, scale)
   usual = Border {
     width: any_length(edit rng, limit),
     color: any_color(edit rng),

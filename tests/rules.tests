@@ -2,7 +2,7 @@
 
 import boxpaint { Border, Borders, Radii, Radius, Rect, RoundedBox }
 import colors { Color }
-import ./pictures { any_box, painted, size, white }
+import ./pictures { any_box, painted, sizes, white }
 
 fn recolored(box: RoundedBox, change: fn(Color) -> Color) -> RoundedBox {
   var changed = box
@@ -14,8 +14,8 @@ fn recolored(box: RoundedBox, change: fn(Color) -> Color) -> RoundedBox {
   changed
 }
 
-fn silhouette(box: RoundedBox) -> List<u32> {
-  painted(RoundedBox { rect: box.rect, radii: box.radii, background: white })
+fn silhouette(box: RoundedBox, size: Size) -> List<u32> {
+  painted(RoundedBox { rect: box.rect, radii: box.radii, background: white }, size)
 }
 
 // Whether a pixel is wholly beyond an edge, or beyond a curve by more than rounding can move it.
@@ -44,9 +44,10 @@ fn is_outside(box: RoundedBox, x: F64, y: F64) -> Bool {
 }
 
 test "nothing is painted outside the box" (seed: u64, backdrop: u32) {
-  box = any_box(seed)
-  shape = silhouette(box)
-  for at, pixel in painted(box, backdrop) {
+  size = each(sizes)
+  box = any_box(seed, size)
+  shape = silhouette(box, size)
+  for at, pixel in painted(box, size, backdrop) {
     if shape[at] == 0 or is_outside(box, F64(at % size), F64(at / size)) {
       expect pixel == backdrop
     }
@@ -54,13 +55,16 @@ test "nothing is painted outside the box" (seed: u64, backdrop: u32) {
 }
 
 test "an opaque box hides just as much of the backdrop with its borders as without" (seed: u64) {
-  box = recolored(any_box(seed), color => color.with_alpha(255))
-  expect painted(box).map(pixel => pixel >> 24) == silhouette(box).map(pixel => pixel >> 24)
+  size = each(sizes)
+  box = recolored(any_box(seed, size), color => color.with_alpha(255))
+  expect painted(box, size).map(pixel => pixel >> 24)
+    == silhouette(box, size).map(pixel => pixel >> 24)
 }
 
 test "borders in the background's color leave no trace" (seed: u64) {
-  box = recolored(any_box(seed), _ => white)
-  expect painted(box) == silhouette(box)
+  size = each(sizes)
+  box = recolored(any_box(seed, size), _ => white)
+  expect painted(box, size) == silhouette(box, size)
 }
 
 test "the background doesn't bleed around the outside of an opaque border" {
@@ -77,7 +81,7 @@ test "the background doesn't bleed around the outside of an opaque border" {
 // Every symmetry of a picture is some of these, done in this order.
 type Mirror = across | down | diagonal
 
-fn mirrored(box: RoundedBox, mirror: Mirror) -> RoundedBox {
+fn mirrored(box: RoundedBox, size: Size, mirror: Mirror) -> RoundedBox {
   var image = box
   edit radii = image.radii
   edit borders = image.borders
@@ -115,6 +119,7 @@ fn mirrored(box: RoundedBox, mirror: Mirror) -> RoundedBox {
 fn turned(radius: Radius) -> Radius { Radius { x: radius.y, y: radius.x } }
 
 fn mirrored_pixels(pixels: [u32], mirror: Mirror) -> List<u32> {
+  size = pixels.size.isqrt()
   List.filled_by(size * size, at => {
     (x, y) = (at % size, at / size)
     match mirror {
@@ -126,26 +131,29 @@ fn mirrored_pixels(pixels: [u32], mirror: Mirror) -> List<u32> {
 }
 
 test "a box's mirror image has its pixels' mirror image" (seed: u64) {
-  (box, mirror) = (any_box(seed), each(Mirror.across, Mirror.down))
-  expect painted(mirrored(box, mirror)) == mirrored_pixels(painted(box), mirror)
+  size = each(sizes)
+  (box, mirror) = (any_box(seed, size), each(Mirror.across, Mirror.down))
+  expect painted(mirrored(box, size, mirror), size) == mirrored_pixels(painted(box, size), mirror)
 }
 
 test "a box that's symmetric about a diagonal has pixels that are" (seed: u64) {
-  var box = any_box(seed)
+  size = each(sizes)
+  var box = any_box(seed, size)
   box.rect = Rect { ..box.rect, y: box.rect.x, height: box.rect.width }
   box.radii.top_left.y = box.radii.top_left.x
   box.radii.bottom_right.y = box.radii.bottom_right.x
   box.radii.bottom_left = turned(box.radii.top_right)
   box.borders = Borders { ..box.borders, left: box.borders.top, bottom: box.borders.right }
-  expect mirrored(box, :diagonal) == box
-  expect mirrored_pixels(painted(box), :diagonal) == painted(box)
+  expect mirrored(box, size, :diagonal) == box
+  expect mirrored_pixels(painted(box, size), :diagonal) == painted(box, size)
 }
 
 test "a box that a quarter turn leaves alone has pixels that it leaves alone" (seed: u64) {
-  sample = any_box(seed)
+  size = each(sizes)
+  sample = any_box(seed, size)
   (length, radius) = (sample.rect.width, sample.radii.top_left)
   margin = (F64(size) - length) / 2.0
-  pixels = painted(RoundedBox {
+  box = RoundedBox {
     rect: Rect { x: margin, y: margin, width: length, height: length },
     radii: Radii {
       top_left: radius,
@@ -155,8 +163,9 @@ test "a box that a quarter turn leaves alone has pixels that it leaves alone" (s
     },
     background: sample.background,
     borders: Borders.all(sample.borders.top),
-  })
+  }
 
+  pixels = painted(box, size)
   expect mirrored_pixels(mirrored_pixels(pixels, :across), :diagonal) == pixels
 }
 
@@ -169,5 +178,5 @@ test "a curve may take up a whole side, and end beyond the middle of the next bo
     borders: Borders { top: thin, left: thick, right: thick },
   }
 
-  expect painted(mirrored(box, :across)) == mirrored_pixels(painted(box), :across)
+  expect painted(mirrored(box, pictures.small, :across)) == mirrored_pixels(painted(box), :across)
 }

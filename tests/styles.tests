@@ -2,7 +2,7 @@
 
 import boxpaint { Border, Borders, Frame, Radii, Rect, RoundedBox, Style }
 import math { pi }
-import ./pictures { painted, size, white }
+import ./pictures { painted, small, white }
 
 fn framed(width: F64, height: F64, border_width: F64, style: Style) -> RoundedBox {
   RoundedBox {
@@ -13,7 +13,7 @@ fn framed(width: F64, height: F64, border_width: F64, style: Style) -> RoundedBo
 
 // Shows a row's pixels as opaque (#), clear (.) or in between (+).
 fn row_text(box: RoundedBox, row: Int) -> Text {
-  painted(box)[row * size..(row + 1) * size]
+  painted(box)[row * small..(row + 1) * small]
     .map(pixel => match pixel >> 24 {
       255 => "#"
       0 => "."
