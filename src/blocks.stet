@@ -1,6 +1,6 @@
 // Blends and fills eight pixels at a time, with just the answers of `pixels.over`.
 
-import ./pixels
+import ./pixels { channel }
 
 pub const block_width = 8
 
@@ -15,6 +15,8 @@ const line_width = 2 * block_width
 pub inline fn load<n>(canvas: [u32], at: Size) -> [u32; n] {
   require at + n <= canvas.size
 
+  claim every k in 0..n { result[k] == canvas[at + k] }
+
   var block = [u32(0); n]
   for k in 0..n { block[k] = canvas[at + k] }
   block
@@ -22,6 +24,10 @@ pub inline fn load<n>(canvas: [u32], at: Size) -> [u32; n] {
 
 pub inline fn store<n>(edit canvas: [u32], at: Size, block: [u32; n]) {
   require at + n <= canvas.size
+
+  claim every i in 0..canvas.size {
+    canvas[i] == if at <= i < at + n { block[i - at] } else { (old canvas)[i] }
+  }
 
   for k in 0..n { canvas[at + k] = block[k] }
 }
@@ -51,69 +57,122 @@ pub inline fn first_pixels(block: Block, count: Size) -> Block {
 
 // Lays each pixel of one block over that of another.
 pub inline fn over<n>(source: [u32; n], backdrop: [u32; n]) -> [u32; n] {
-  claim every k in 0..n {
-    if source[k] >= 0xff00_0000 { result[k] == source[k] }
-  }
-
-  claim every k in 0..n {
-    if source[k] == 0 { result[k] == backdrop[k] }
-  }
+  claim every k in 0..n { result[k] == pixels.over(source[k], backdrop[k]) }
 
   (above, below) = (halves(source), halves(backdrop))
   var showing = [u16(0); n + n]
   for k in 0..n + n {
-    factor = 255 - (above[k | 1] >> 8)
-    showing[k] = scaled(below[k] & 0xff, factor) | (scaled(below[k] >> 8, factor) << 8)
+    invariant every j in 0..k { showing[j] == showing_half(above[j | 1], below[j]) }
+
+    showing[k] = showing_half(above[k | 1], below[k])
   }
 
   // As in `pixels.over`, no channel carries.
   var blended = source
   for k in 0..n {
-    blended[k] = source[k] +% (u32(showing[2 * k]) | (u32(showing[2 * k + 1]) << 16))
+    invariant every j in 0..k { blended[j] == pixels.over(source[j], backdrop[j]) }
+
+    prove ((2 * k) | 1) == 2 * k + 1 and ((2 * k + 1) | 1) == 2 * k + 1
+    prove showing[2 * k] == showing_half(high_half(source[k]), low_half(backdrop[k]))
+    prove showing[2 * k + 1] == showing_half(high_half(source[k]), high_half(backdrop[k]))
+    proof halves_blend_alike(source[k], backdrop[k], showing[2 * k], showing[2 * k + 1])
+    blended[k] = source[k] +% joined(showing[2 * k], showing[2 * k + 1])
   }
 
   blended
 }
 
+// Returns what shows of two of a backdrop's channels, through a source's red and alpha.
+inline fn showing_half(above: u16, below: u16) -> u16 {
+  factor = 255 - (above >> 8)
+  scaled(below & 0xff, factor) | (scaled(below >> 8, factor) << 8)
+}
+
+inline fn joined(low: u16, high: u16) -> u32 { u32(low) | (u32(high) << 16) }
+
+spec fn low_half(pixel: u32) -> u16 { u16.wrap(pixel) }
+spec fn high_half(pixel: u32) -> u16 { u16.wrap(pixel >> 16) }
+
+proof fn halves_blend_alike(source: u32, backdrop: u32, low: u16, high: u16) {
+  require low == showing_half(high_half(source), low_half(backdrop))
+  require high == showing_half(high_half(source), high_half(backdrop))
+
+  claim source +% joined(low, high) == pixels.over(source, backdrop)
+
+  factor = 255 - pixels.alpha(source)
+  prove 255 - (high_half(source) >> 8) == u16(factor)
+  halves_scale_alike(backdrop, factor)
+}
+
+proof fn halves_scale_alike(pixel: u32, factor: u8) {
+  spec (low, high) = (low_half(pixel), high_half(pixel))
+  spec (blue, green) = (scaled(low & 0xff, factor), scaled(low >> 8, factor))
+  spec (red, alpha) = (scaled(high & 0xff, factor), scaled(high >> 8, factor))
+  claim joined(blue | (green << 8), red | (alpha << 8)) == pixels.scaled(pixel, factor)
+
+  prove Int(low & 0xff) == channel(pixel, 0) and Int(low >> 8) == channel(pixel, 1)
+  prove Int(high & 0xff) == channel(pixel, 2) and Int(high >> 8) == channel(pixel, 3)
+  joins_channels(pixels.scaled(pixel, factor), blue, green, red, alpha)
+}
+
+proof fn joins_channels(pixel: u32, blue: u16, green: u16, red: u16, alpha: u16) {
+  require Int(blue) == channel(pixel, 0), Int(green) == channel(pixel, 1)
+  require Int(red) == channel(pixel, 2), Int(alpha) == channel(pixel, 3)
+
+  claim joined(blue | (green << 8), red | (alpha << 8)) == pixel
+}
+
 // Gives each pixel two lanes: its blue and green, and then its red and alpha.
 pub inline fn halves<n>(block: [u32; n]) -> [u16; n + n] {
+  claim every k in 0..n {
+    result[2 * k] == low_half(block[k]) and result[2 * k + 1] == high_half(block[k])
+  }
+
   var found = [u16(0); n + n]
   for k in 0..n + n { found[k] = u16.wrap(block[k / 2] >> (16 * (k % 2))) }
   found
 }
 
 // Multiplies a channel by factor / 255, to the nearest whole number.
-inline fn scaled(channel: u16, factor: u16) -> u16 {
-  require channel <= 255, factor <= 255
+inline fn scaled(value: u16, factor: u16) -> u16 {
+  require value <= 255, factor <= 255
 
-  u16((u32(channel * factor + 128) * 257) >> 16)
+  claim Int(result) == pixels.times(value, factor)
+
+  u16((u32(value * factor + 128) * 257) >> 16)
 }
 
 // Lays one color over a run of pixels, and starts to fetch those that are `ahead` further on. A
 // frame is far larger than the cache, and the processor can't guess where the next row starts.
 pub inline fn fill(edit run: [u32], source: u32, ahead: Offset) {
+  claim every at in 0..run.size { run[at] == pixels.over(source, (old run)[at]) }
+
   if run.size < block_width {
     for edit pixel in run { pixel = pixels.over(source, pixel) }
   } else if run.size < line_width {
-    block = [source; block_width]
-    change_run<block_width>(edit run, ahead, backdrop => over(block, backdrop))
+    fill_blocks<block_width>(edit run, source, false, ahead)
   } else if pixels.alpha(source) == 255 {
-    change_run<line_width>(edit run, ahead, _ => [source; line_width])
+    fill_blocks<line_width>(edit run, source, true, ahead)
   } else if source != 0 {
-    line = [source; line_width]
-    change_run<line_width>(edit run, ahead, backdrop => over(line, backdrop))
+    fill_blocks<line_width>(edit run, source, false, ahead)
   }
 }
 
-inline fn change_run<n>(edit run: [u32], ahead: Offset, change: fn([u32; n]) -> [u32; n]) {
+inline fn fill_blocks<n>(edit run: [u32], source: u32, is_opaque_run: Bool, ahead: Offset) {
   require n <= run.size
+  proved require not is_opaque_run or source >= 0xff00_0000
+
+  claim every k in 0..run.size { run[k] == pixels.over(source, (old run)[k]) }
 
   // The last block may overlap the one before it, so it's read before that one is changed.
   last_start = run.size - n
-  last = change(load<n>(run, last_start))
+  last = covered(source, is_opaque_run, load<n>(run, last_start))
   for at in 0..last_start by n {
+    invariant every k in 0..min(at, last_start) { run[k] == pixels.over(source, (old run)[k]) }
+    invariant every k in at..run.size { run[k] == (old run)[k] }
+
     run.prefetch(at + ahead)
-    store(edit run, at, change(load<n>(run, at)))
+    store(edit run, at, covered(source, is_opaque_run, load<n>(run, at)))
   }
 
   run.prefetch(last_start + ahead)
@@ -121,12 +180,28 @@ inline fn change_run<n>(edit run: [u32], ahead: Offset, change: fn([u32; n]) -> 
   store(edit run, last_start, last)
 }
 
+inline fn covered<n>(source: u32, is_opaque_run: Bool, backdrop: [u32; n]) -> [u32; n] {
+  proved require not is_opaque_run or source >= 0xff00_0000
+
+  claim every k in 0..n { result[k] == pixels.over(source, backdrop[k]) }
+
+  if is_opaque_run { [source; n] } else { over([source; n], backdrop) }
+}
+
 // Lays whole blocks of pixels over as many others, and fetches ahead as `fill` does.
 pub inline fn blend(edit run: [u32], sources: [u32], ahead: Offset) {
   require run.size == sources.size
 
+  claim every k in 0..run.size - run.size % block_width {
+    run[k] == pixels.over(sources[k], (old run)[k])
+  }
+
   var at = 0
   while at + block_width <= run.size {
+    invariant at % block_width == 0 and 0 <= at <= run.size
+    invariant every k in 0..at { run[k] == pixels.over(sources[k], (old run)[k]) }
+    invariant every k in at..run.size { run[k] == (old run)[k] }
+
     run.prefetch(at + ahead)
     store(edit run, at, over(load<block_width>(sources, at), load<block_width>(run, at)))
     at += block_width
