@@ -1,9 +1,11 @@
 // A plain painter, which asks of every sample in every pixel what color it is. It shares no code
-// with the real one. It doesn't know where dots and dashes go, which styles.tests covers.
+// with the real one. It puts dots and dashes where middles.tests says, to within rounding.
 
-import boxpaint { Border, RoundedBox }
+import arrays
+import boxpaint { Border, RoundedBox, Style }
 import colors { Color }
 import random
+import ./middles { End, Middle, Point }
 import ./pictures { any_box, painted, sizes, small }
 
 // Lengths are in 32nds of a pixel. Sides go clockwise from the top, and corners from the top left.
@@ -131,40 +133,141 @@ fn over(source: [Int], backdrop: [Int]) -> List<Int> {
   List.filled_by(4, i => source[i] + times(backdrop[i], 255 - source[3]))
 }
 
-fn has_ink(box: RoundedBox, shape: Shape, side: Int, x: Int, y: Int) -> Bool {
-  match borders_of(box)[side].style {
-    :solid => true
-    :double => not shape.is_between_lines(shape.depths(x, y))
-    :dotted | :dashed => panic("the plain painter only draws unbroken lines")
+// A side's dots and the gaps between its dashes. The painters round their positions, so a sample
+// that's within `doubt` of a mark's edge may go either way.
+data Marks { width: F64, doubt: F64, dots: List<Point> = [], gaps: List<(Point, Point)> = [] }
+
+// The corners at each side's ends, from left to right or from top to bottom.
+const side_corners = [[0, 1], [1, 2], [3, 2], [0, 3]]
+
+fn middle_of(box: RoundedBox, shape: Shape, side: Int) -> Middle {
+  is_level = side % 2 == 0
+  ends = arrays.map(side_corners[side], corner => {
+    (x, y) = shape.radii[corner]
+    neighbor = if is_level { corner_sides[corner].0 } else { corner_sides[corner].1 }
+    End {
+      along: F64(if is_level { x } else { y }),
+      across: F64(if is_level { y } else { x }),
+      neighbor: F64(shape.widths[neighbor]),
+      is_neighbor_dotted: borders_of(box)[neighbor].style is :dotted,
+    }
+  })
+
+  (near, far) = if is_level { (left, right) } else { (top, bottom) }
+  Middle(F64(shape.edges[far] - shape.edges[near]), F64(shape.widths[side]), ends)
+}
+
+// Returns each way to mark a side. There are two if its length is nearly a tie between two counts.
+fn marks_of(box: RoundedBox, shape: Shape, side: Int) -> List<Marks> {
+  (style, width) = (borders_of(box)[side].style, F64(shape.widths[side]))
+  if width == 0.0 or style is :solid | :double { return [Marks { width, doubt: 0.0 }] }
+
+  // The painters measure a bend in 16 pieces, so its error grows with its size.
+  middle = middle_of(box, shape, side)
+  doubt = 2.0 + middle.ends.sum(end => max(end.along, end.across)) / 1000.0
+  var ways = [doubt, -doubt].map(slack => if style is :dotted {
+    Marks { width, doubt, dots: middle.dots(slack) }
+  } else {
+    Marks { width, doubt, gaps: middle.gaps(slack) }
+  })
+
+  ways.dedup_by(marks => marks.dots.size + marks.gaps.size)
+  ways
+}
+
+// Returns how far a point is inside the nearest mark, or a negative number if it's in none.
+fn Marks.depth(self, x: F64, y: F64) -> F64 {
+  var deepest = -F64.infinity()
+  for dot in @dots {
+    deepest = max(deepest, min(dot.thickness, @width) / 2.0 - dot.distance(x, y))
+  }
+
+  for (start, end) in @gaps {
+    // A gap's cuts stop soon after the border, or they could reach the far end of a U.
+    reach = max(start.thickness, end.thickness) + @width
+    beyond = max(
+      max(min(start.x, end.x) - x, x - max(start.x, end.x)),
+      max(min(start.y, end.y) - y, y - max(start.y, end.y)),
+    )
+
+    deepest = max(deepest, min(min(start.lead(x, y), -end.lead(x, y)), reach - beyond))
+  }
+
+  deepest
+}
+
+// Returns the marks that are near a point.
+fn Marks.near(self, x: F64, y: F64) -> Marks {
+  alone = Marks { width: @width, doubt: @doubt }
+  Marks {
+    ..alone,
+    dots: @dots.filter(dot => Marks { ..alone, dots: [dot] }.depth(x, y) > -32.0 - @doubt),
+    gaps: @gaps.filter(gap => Marks { ..alone, gaps: [gap] }.depth(x, y) > -32.0 - @doubt),
   }
 }
 
-fn plain_pixel(box: RoundedBox, shape: Shape, column: Int, row: Int, backdrop: u32) -> u32 {
-  background = premultiplied(box.background)
-  inks = borders_of(box).map(border => over(premultiplied(border.color), background))
-  var sums = [0; 4]
+// Returns how far a point is along a side, and how far in from it.
+fn seen_from(side: Int, depths: [Int; 4]) -> (F64, F64) {
+  (F64(depths[if side % 2 == 0 { left } else { top }]), F64(depths[side]))
+}
+
+// Returns none if it's too close to call.
+fn has_ink(style: Style, shape: Shape, side: Int, marks: Marks, depths: [Int; 4]) -> Bool? {
+  match style {
+    :solid => true
+    :double => not shape.is_between_lines(depths)
+    :dotted | :dashed => {
+      (x, y) = seen_from(side, depths)
+      depth = marks.depth(x, y)
+      if depth.abs() <= marks.doubt { none } else { (depth > 0.0) == (style is :dotted) }
+    }
+  }
+}
+
+// Returns the least and the most that each channel of a box's pixel can be, before it's blended.
+// They're equal unless a mark's edge crosses the pixel.
+fn plain_source(
+  box: RoundedBox,
+  shape: Shape,
+  marks: [Marks],
+  column: Int,
+  row: Int,
+) -> (List<Int>, List<Int>) {
+  (background, borders) = (premultiplied(box.background), borders_of(box))
+  inks = borders.map(border => over(premultiplied(border.color), background))
+  nearby = List.filled_by(4, side => {
+    (x, y) = seen_from(side, shape.depths(32 * column + 16, 32 * row + 16))
+    marks[side].near(x, y)
+  })
+
+  var least = [0; 4], most = [0; 4]
   for y in 32 * row + 1..32 * row + 32 by 2 {
     for x in 32 * column + 1..32 * column + 32 by 2 {
       depths = shape.depths(x, y)
       if not shape.encloses(depths, [0, 0, 0, 0]) { continue }
       is_fill = shape.encloses(depths, shape.widths)
       for nudge in [-1, 1] {
-        owner = if is_fill { none } else { some(shape.owner(depths, nudge)) }
-        color = if owner is some(side) and has_ink(box, shape, side, x, y) {
-          inks[side]
+        side = if is_fill { top } else { shape.owner(depths, nudge) }
+        is_inked = if is_fill {
+          some(false)
         } else {
-          background
+          has_ink(borders[side].style, shape, side, nearby[side], depths)
         }
 
-        for i in 0..4 { sums[i] += color[i] }
+        for i in 0..4 {
+          one = if is_inked == false { background[i] } else { inks[side][i] }
+          other = if is_inked == true { inks[side][i] } else { background[i] }
+          least[i] += min(one, other)
+          most[i] += max(one, other)
+        }
       }
     }
   }
 
-  source = sums.map(sum => (sum + 256) / 512)
-  blended = over(source, backdrop.le_bytes().map(byte => Int(byte)))
-  blended.map(channel => u8(channel)).load_le32(0)
+  (least.map(sum => (sum + 256) / 512), most.map(sum => (sum + 256) / 512))
 }
+
+fn channels(pixel: u32) -> List<Int> { pixel.le_bytes().map(byte => Int(byte)) }
 
 // Returns every pixel of a small picture. Of a larger one it returns a few at random, and more from
 // where the color changes.
@@ -182,7 +285,30 @@ test "every pixel is what the plain painter makes it" (seed: u64, backdrop: u32)
   size = each(sizes)
   box = any_box(seed, size, [:solid, :double])
   (pixels, shape) = (painted(box, size, backdrop), shape_of(box))
+  marks = List.filled(4, Marks { width: 0.0, doubt: 0.0 })
   for at in pixels_to_check(pixels, size, seed) {
-    expect pixels[at] == plain_pixel(box, shape, at % size, at / size, backdrop)
+    (least, most) = plain_source(box, shape, marks, at % size, at / size)
+    expect least == most and channels(pixels[at]) == over(least, channels(backdrop))
   }
+}
+
+test "so are dots and dashes, but for the rounding of their edges" (seed: u64) {
+  set_time_limit(120s)
+  size = each(sizes)
+  var rng = random.new(seed)
+  box = pictures.nearby_box(edit rng, size, [:dotted, :dashed, :dotted, :dashed, :solid, :double])
+  (pixels, shape) = (painted(box, size), shape_of(box))
+  checked = pixels_to_check(pixels, size, seed)
+
+  var layouts: List<List<Marks>> = [[]]
+  for side in 0..4 {
+    ways = marks_of(box, shape, side)
+    layouts = layouts.flat_map(layout => ways.map(marks => layout + [marks]))
+  }
+
+  expect layouts.any(marks => checked.all(at => {
+    (least, most) = plain_source(box, shape, marks, at % size, at / size)
+    found = channels(pixels[at])
+    [0, 1, 2, 3].all(i => least[i] <= found[i] <= most[i])
+  }))
 }

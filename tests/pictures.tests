@@ -77,7 +77,7 @@ fn any_magnitude(edit rng: Rng, bits: Int) -> F64 {
 
 // Makes a box that may hang over the picture's edges. Its numbers are often whole, equal or
 // halfway between two steps, since that's where ties happen.
-fn nearby_box(edit rng: Rng, size: Size, styles: [Style]) -> RoundedBox {
+pub fn nearby_box(edit rng: Rng, size: Size, styles: [Style]) -> RoundedBox {
   width = any_length(edit rng, size + 4)
   height = if rng.chance(0.3) { width } else { any_length(edit rng, size + 4) }
 

@@ -1,7 +1,10 @@
 // What each style of border looks like.
 
-import boxpaint { Border, Borders, Frame, Radii, Rect, RoundedBox, Style }
+import arrays
+import boxpaint { Border, Borders, Frame, Radii, Radius, Rect, RoundedBox, Style }
 import math { pi }
+import random
+import ./middles { End, Middle }
 import ./pictures { painted, small, white }
 
 fn framed(width: F64, height: F64, border_width: F64, style: Style) -> RoundedBox {
@@ -80,6 +83,80 @@ test "dots keep their spacing around a circle" (extra: u8) {
   for index, dot in dots {
     expect dot.distance(dots[(index + 1) % dots.size]).is_near(chord, 0.06)
   }
+}
+
+// Returns a box with just its top border showing, between two elliptical corners and two clear
+// neighbors of any width and style. The middle of that border is in pixels.
+fn arch(seed: u64, style: Style) -> (RoundedBox, Middle) {
+  var rng = random.new(seed)
+  top = Border { width: F64(rng.between(6, 10)) / 2.0, color: white, style }
+  radii =
+    List.filled_by(2, _ => Radius { x: F64(rng.between(25, 55)), y: F64(rng.between(25, 90)) })
+  neighbors = List.filled_by(2, _ => Border {
+    width: [top.width, 0.0, 2.0, 7.5][rng.below(4)],
+    color: boxpaint.transparent,
+    style: Style.all[rng.below(4)],
+  })
+
+  box = RoundedBox {
+    rect: Rect { x: 0.0, y: 0.0, width: 110.0 + F64(rng.below(256)) / 16.0, height: 120.0 },
+    radii: Radii { top_left: radii[0], top_right: radii[1] },
+    borders: Borders { top, left: neighbors[0], right: neighbors[1] },
+  }
+
+  ends = arrays.map([0, 1], at => End {
+    along: radii[at].x,
+    across: radii[at].y,
+    neighbor: neighbors[at].width,
+    is_neighbor_dotted: neighbors[at].style is :dotted,
+  })
+
+  (box, Middle(box.rect.width, top.width, ends))
+}
+
+// Returns how far along a border each blob is, in order. A speck has no exact center, and nor has a
+// dot that a miter cuts in half, so those are left out.
+fn places(box: RoundedBox, middle: Middle, end_room: F64) -> List<F64> {
+  blobs(box)
+    .filter(blob => blob.area > 2.0)
+    .map(blob => middle.locate(blob.x, blob.y))
+    .filter(place => end_room < place < middle.length() - end_room)
+    .sorted_by(place => place)
+}
+
+// The marks have to divide the room equally, into the number of spaces that best suits their
+// period.
+fn expect_even(places: [F64], room: F64, period: F64, tolerance: F64) {
+  expect places.size >= 2
+  spaces = (room / (places[1] - places[0])).round()
+  expect spaces.is_near(room / period, 0.51)
+  for at in 1..places.size {
+    expect (places[at] - places[at - 1]).is_near(room / spaces, tolerance)
+  }
+}
+
+test "dots keep their spacing around elliptical corners, beside any neighbors" (seed: u64) {
+  (box, middle) = arch(seed, :dotted)
+  room = middle.length() - middle.ends.sum(end => middle.margin(end))
+  dots = places(box, middle, middle.width / 4.0)
+  expect_even(dots, room, 2.0 * middle.width, 0.1)
+
+  // None is missing, but for those at the two ends and those that have shrunk to specks.
+  expect dots.size >= middle.dots(-0.1).count(dot => dot.thickness > 2.0) - 2
+}
+
+test "so do dashes" (seed: u64) {
+  (box, middle) = arch(seed, :dashed)
+  half = 0.3 * middle.length() / (middle.length() / (5.0 * middle.width)).round()
+  dashes = places(box, middle, 2.5 * middle.width).map(place => {
+    // A dash that tapers has its center of gravity toward its thick end.
+    (before, after) = (middle.point(place - half).thickness, middle.point(place + half).thickness)
+    place - half / 3.0 * (after - before) / (after + before)
+  })
+
+  expect_even(dashes, middle.length(), 5.0 * middle.width, 0.25)
+  expect dashes.size
+    >= middle.gaps(-0.1).count(gap => min(gap.0.thickness, gap.1.thickness) > 0.5) - 1
 }
 
 test "a dotted underline begins and ends with a whole dot" {
