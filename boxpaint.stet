@@ -5,6 +5,7 @@
 pub module
 
 import colors { Color }
+import ./src/bounds { is_same_outside }
 import ./src/figure { Figure }
 import ./src/grid
 import ./src/outline { Outline }
@@ -96,6 +97,9 @@ pub fn paint(edit pixels: [u32], frame: Frame, box: RoundedBox, clip: Clip? = no
   require frame.height == 0 or (frame.height - 1) * frame.stride + frame.width <= pixels.size
 
   claim if fails { pixels == old pixels }
+  claim every at in 0..pixels.size {
+    pixels[at] == (old pixels)[at] or may_change(frame, box.rect, clip, at)
+  }
 
   box.check()
 
@@ -103,13 +107,45 @@ pub fn paint(edit pixels: [u32], frame: Frame, box: RoundedBox, clip: Clip? = no
   window = frame.window(clip)
   if box.rect.misses(window) { return }
   box.paint_within(edit pixels, frame.stride, window)
+  prove every at in 0..pixels.size {
+    if bounds.is_within(at, frame.stride, box.rect.visible(window)) {
+      may_change(frame, box.rect, clip, at)
+    }
+  }
 }
 
+// Whether an index is that of a pixel which is in the frame and the clip, and overlaps a rectangle.
+pub spec fn may_change(frame: Frame, rect: Rect, clip: Clip?, at: Int) -> Bool {
+  opaque
+  if frame.stride == 0 { return false }
+  (x, y) = (at % frame.stride, at / frame.stride)
+  if clip is some(area) and not (0 <= x - area.x < area.width and 0 <= y - area.y < area.height) {
+    return false
+  }
+
+  x < frame.width
+    and y < frame.height
+    and overlaps(x, rect.x, rect.x + rect.width)
+    and overlaps(y, rect.y, rect.y + rect.height)
+}
+
+// Whether a row or a column of pixels has any part between two coordinates, once they're rounded.
+pub spec fn overlaps(pixel: Int, start: F64, end: F64) -> Bool {
+  sixteenths(start) < 16 * (pixel + 1) and 16 * pixel < sixteenths(end)
+}
+
+pub spec fn sixteenths(pixels: F64) -> Int { (pixels * 16.0).round_half_even().to_int() else 0 }
+
 simd fn RoundedBox.paint_within(self, edit pixels: [u32], stride: Size, window: Sides<Int>) {
+  proved require 0 <= window.top, 0 <= window.left, window.right <= stride
+
+  claim is_same_outside(pixels, old pixels, stride, @rect.visible(window))
+
   outer = Outline.new(@rect.to_grid(), @radii.to_grid())
   borders = @borders.sides()
   widths = outer.fit_widths(borders.map(border => grid.to_steps(border.width)))
   visible = sides.overlap(window, grid.touched_pixels(outer.edges)) else return
+  prove visible == @rect.visible(window)
 
   background = blending.from_color(@background)
   inks = borders.map(border => border.ink(background))
@@ -153,6 +189,16 @@ fn Rect.misses(self, window: Sides<Int>) -> Bool {
     | (@x + @width <= F64(window.left))
     | (@y >= F64(window.bottom))
     | (@y + @height <= F64(window.top))
+}
+
+// The pixels of a window that a rectangle reaches into. Their edges cross if there are none.
+spec fn Rect.visible(self, window: Sides<Int>) -> Sides<Int> {
+  Sides {
+    top: max(window.top, sixteenths(@y).floor_div(16)),
+    right: min(window.right, (sixteenths(@x + @width) + 15).floor_div(16)),
+    bottom: min(window.bottom, (sixteenths(@y + @height) + 15).floor_div(16)),
+    left: max(window.left, sixteenths(@x).floor_div(16)),
+  }
 }
 
 fn Rect.to_grid(self) -> Sides<Int> {

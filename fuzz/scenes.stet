@@ -32,6 +32,7 @@ pub fn Sketch.figure(self) -> Figure {
 
 // A box, and the part of a canvas that it's painted in.
 pub data Scene { figure: Figure, stride: Size, window: Sides<Int> }
+  where 0 <= window.top and 0 <= window.left and window.right <= stride
 
 // `:declined` means that the slices left the box to the general painter, and changed nothing.
 pub type Verdict = alike | declined | different

@@ -4,12 +4,15 @@
 import ./blocks { block_width }
 
 // The head starts at the pixel `first`. In a mirrored axis, the tail is the head's mirror image.
-pub data Axis { first: Int, head: Size, middle: Size, tail: Size, is_mirrored: Bool }
+pub data Axis { first: Size, head: Size, middle: Size, tail: Size, is_mirrored: Bool }
+  where first + head + middle + tail <= 1 << 56
 
 // The visible pixels are `first..end`, and those in `steady_first..steady_end` are alike.
 pub data Extent { first: Int, steady_first: Int, steady_end: Int, end: Int }
 
 pub inline fn Axis.of_rows(extent: Extent, is_mirrored: Bool) -> Axis {
+  claim result.first == extent.first and result.first + result.size() == extent.end
+
   size = extent.end - extent.first
   most = if is_mirrored { size.ceil_div(2) } else { size }
   head = min(max(extent.steady_first - extent.first, 0), most)
@@ -21,6 +24,8 @@ pub inline fn Axis.of_rows(extent: Extent, is_mirrored: Bool) -> Axis {
 // there isn't room for that, all the pixels are in the head, and its last block may reach past
 // them.
 pub inline fn Axis.of_columns(extent: Extent, is_mirrored: Bool) -> Axis {
+  claim result.first == extent.first and result.first + result.size() == extent.end
+
   size = extent.end - extent.first
   head = whole_blocks(max(extent.steady_first - extent.first, 0) + 1)
   tail = if is_mirrored { head } else { whole_blocks(max(extent.end - extent.steady_end, 0)) }

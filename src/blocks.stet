@@ -33,6 +33,8 @@ pub inline fn store<n>(edit canvas: [u32], at: Size, block: [u32; n]) {
 }
 
 pub inline fn reversed(block: Block) -> Block {
+  claim every k in 0..block_width { result[k] == block[block_width - 1 - k] }
+
   var image = block
   for k in 0..block_width { image[k] = block[block_width - 1 - k] }
   image
@@ -45,7 +47,11 @@ pub inline fn is_opaque(block: Block) -> Bool {
 }
 
 // Clears all but the first `count` pixels.
-pub inline fn first_pixels(block: Block, count: Size) -> Block {
+inline fn first_pixels(block: Block, count: Size) -> Block {
+  claim every k in 0..block_width {
+    result[k] == if k < count { block[k] } else { 0 }
+  }
+
   kept = i32(min(count, block_width))
   var found = block
   for k in 0..block_width {
@@ -208,8 +214,36 @@ pub inline fn blend(edit run: [u32], sources: [u32], ahead: Offset) {
   }
 }
 
-// The block may reach past the canvas's end, if it's clear there.
-pub inline fn blend_one(edit canvas: [u32], at: Size, source: Block) {
+// Blends the first `count` pixels of a block. The whole block is written, but the rest as they
+// were.
+pub inline fn blend_first(edit canvas: [u32], at: Size, source: Block, count: Size) {
+  claim every i in 0..canvas.size { at <= i < at + count or canvas[i] == (old canvas)[i] }
+
+  blend_one(edit canvas, at, first_pixels(source, count))
+}
+
+// Blends their mirror image, so that it ends before `end`.
+pub inline fn blend_reversed(edit canvas: [u32], end: Int, source: Block, count: Size) {
+  claim every i in 0..canvas.size { end - count <= i < end or canvas[i] == (old canvas)[i] }
+
+  blend_one(edit canvas, end - block_width, reversed(first_pixels(source, count)))
+}
+
+// The block may reach past the canvas's end.
+inline fn blend_one(edit canvas: [u32], at: Size, source: Block) {
+  claim every i in 0..canvas.size {
+    canvas[i]
+      == if at <= i < at + block_width {
+        pixels.over(source[i - at], (old canvas)[i])
+      } else {
+        (old canvas)[i]
+      }
+  }
+
+  claim every i in 0..canvas.size {
+    (at <= i < at + block_width and source[i - at] != 0) or canvas[i] == (old canvas)[i]
+  }
+
   if at + block_width <= canvas.size {
     store(edit canvas, at, over(source, load<block_width>(canvas, at)))
   } else {
@@ -218,5 +252,9 @@ pub inline fn blend_one(edit canvas: [u32], at: Size, source: Block) {
 }
 
 fn blend_each(edit run: [u32], source: Block) {
+  require run.size <= block_width
+
+  claim every k in 0..run.size { run[k] == pixels.over(source[k], (old run)[k]) }
+
   for at, edit pixel in run { pixel = pixels.over(source[at], pixel) }
 }

@@ -35,6 +35,8 @@ pub type Layout {
 
 // Returns none if the box is one for the general painter.
 pub inline fn Layout.new(figure: Figure, visible: Sides<Int>) -> Layout? {
+  claim if result is some(layout) { layout.visible() == visible }
+
   reaches = Corners {
     top_left: reach(figure, :top_left),
     top_right: reach(figure, :top_right),
@@ -81,6 +83,15 @@ pub inline fn Layout.new(figure: Figure, visible: Sides<Int>) -> Layout? {
     fill,
     background: figure.background,
     patterns,
+  }
+}
+
+pub inline fn Layout.visible(self) -> Sides<Int> {
+  Sides {
+    top: @rows.first,
+    right: @columns.first + @columns.size(),
+    bottom: @rows.first + @rows.size(),
+    left: @columns.first,
   }
 }
 
@@ -202,8 +213,7 @@ pub inline fn Layout.area(self, edges: Sides<Int>, corner: Corner) -> Sides<Int>
 
 // Returns the pixels of a side's border that are in the middle, and so in no corner's share.
 pub fn Layout.straight_area(self, side: Side) -> Sides<Int>? {
-  (top, bottom) = (@rows.first, @rows.first + @rows.size())
-  (left, right) = (@columns.first, @columns.first + @columns.size())
+  Sides { top, right, bottom, left } = @visible()
   border = match side {
     :top => Sides {
       top,
@@ -221,5 +231,5 @@ pub fn Layout.straight_area(self, side: Side) -> Sides<Int>? {
     :right => Sides { top: @rows.head_end(), right, bottom: @rows.tail_start(), left: @fill.right }
   }
 
-  sides.overlap(border, Sides { top, right, bottom, left })
+  sides.overlap(border, @visible())
 }

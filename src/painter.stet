@@ -4,6 +4,7 @@
 // This paints any box. Ordinary ones go to slices.stet, which is faster and is tested against it.
 
 import ./blocks
+import ./bounds { is_in_frame, is_same_outside }
 import ./figure { Figure }
 import ./pixels { Mix }
 import ./ring { Patch, Ring }
@@ -13,8 +14,17 @@ import ./stencil { Stencil }
 
 data Run { first: Int, end: Int, source: u32 }
 
+spec fn are_between(runs: [Run], left: Int, right: Int) -> Bool {
+  every run in runs { left <= run.first < run.end <= right }
+}
+
 // `visible` is measured in pixels, and nothing outside it is changed.
 pub simd fn paint(figure: Figure, edit canvas: [u32], stride: Size, visible: Sides<Int>) {
+  proved require is_in_frame(visible, stride)
+
+  claim is_same_outside(canvas, old canvas, stride, visible)
+  claim terminates
+
   // Most boxes are symmetric, and then only a half or a quarter has to be worked out.
   (column_sum, row_sum) = (visible.left + visible.right, visible.top + visible.bottom)
   folds_across = figure.is_symmetric(:left, :right, visible)
@@ -30,20 +40,29 @@ pub simd fn paint(figure: Figure, edit canvas: [u32], stride: Size, visible: Sid
   var stencil = Stencil.new(ring.marks(figure.outer, window))
   var patches = List<Patch>(), runs = List<Run>(), row = window.top
   while row < window.bottom {
+    invariant row >= visible.top and is_same_outside(canvas, old canvas, stride, visible)
+    decreases window.bottom - row
+
     patches.clear()
     runs.clear()
     next_marked_row = stencil.move_to_row(row)
     inside = outer.spans(row)
     ring.add_patches(edit patches, inside, row)
     add_runs(figure.background, edit runs, edit stencil, inside, patches, window)
-    if folds_across { add_mirror_image(edit runs, column_sum) }
+    if folds_across { add_mirror_image(edit runs, visible.left, visible.right) }
 
     next_shaped_row = min(outer.next_change(row), ring.next_change(row))
     next_row = min(min(next_shaped_row, next_marked_row), window.bottom)
     for y in row..next_row {
-      fill_runs(edit canvas, y * stride, runs, 2 * stride)
+      invariant is_same_outside(canvas, old canvas, stride, visible)
+
+      proof bounds.row_is_within(y, stride, visible)
+      fill_runs(edit canvas, y * stride, runs, 2 * stride, proof_only(visible))
       twin = row_sum - 1 - y
-      if folds_down and twin > y { fill_runs(edit canvas, twin * stride, runs, -2 * stride) }
+      if folds_down and twin > y {
+        proof bounds.row_is_within(twin, stride, visible)
+        fill_runs(edit canvas, twin * stride, runs, -2 * stride, proof_only(visible))
+      }
     }
 
     row = next_row
@@ -51,8 +70,16 @@ pub simd fn paint(figure: Figure, edit canvas: [u32], stride: Size, visible: Sid
 }
 
 // Completes the left half of a row with its mirror image. A run that reaches the middle grows.
-fn add_mirror_image(edit runs: List<Run>, column_sum: Int) {
-  for index in reverse 0..runs.size {
+fn add_mirror_image(edit runs: List<Run>, left: Int, right: Int) {
+  proved require are_between(runs, left, (left + right).ceil_div(2)), 0 <= left < right
+
+  claim are_between(runs, left, right)
+
+  (column_sum, count) = (left + right, runs.size)
+  for index in reverse 0..count {
+    invariant runs.size >= count and are_between(runs, left, right)
+    invariant every k in 0..index { 2 * runs[k].end <= column_sum + 1 }
+
     Run { first, end, source } = runs[index]
     if 2 * end >= column_sum {
       runs[index].end = column_sum - first
@@ -70,13 +97,22 @@ simd fn add_runs(
   patches: [Patch],
   visible: Sides<Int>,
 ) {
+  proved require runs.is_empty()
+
+  claim are_between(runs, visible.left, visible.right)
+
   columns = inside.columns()
   row_end = min(columns.end, visible.right)
   var column = max(columns.first, visible.left)
   while column < row_end {
+    invariant column >= visible.left and are_between(runs, visible.left, visible.right)
+    decreases row_end - column
+
     var mix = Mix {}, inked = 0, end = min(columns.next_change(column), row_end)
     end = min(end, stencil.move_to_column(column))
     for patch in patches {
+      invariant column < end <= row_end
+
       end = min(end, patch.columns.next_change(column))
       if not (patch.columns.first <= column < patch.columns.end) { continue }
       coverage = patch.coverage(stencil, column)
@@ -91,8 +127,24 @@ simd fn add_runs(
   }
 }
 
-inline fn fill_runs(edit canvas: [u32], row_start: Size, runs: [Run], ahead: Int) {
+inline fn fill_runs(
+  edit canvas: [u32],
+  row_start: Size,
+  runs: [Run],
+  ahead: Int,
+  visible: ProofOnly<Sides<Int>>,
+) {
+  proved require are_between(runs, visible.left, visible.right)
+
+  claim every at in 0..canvas.size {
+    visible.left <= at - row_start < visible.right or canvas[at] == (old canvas)[at]
+  }
+
   for run in runs {
+    invariant every at in 0..canvas.size {
+      visible.left <= at - row_start < visible.right or canvas[at] == (old canvas)[at]
+    }
+
     at = row_start + run.first
     if run.end == run.first + 1 {
       canvas[at] = pixels.over(run.source, canvas[at])

@@ -2,6 +2,7 @@
 
 import ./axis { Axis, whole_blocks }
 import ./blocks { Block, Offset, block_width }
+import ./bounds { is_in_frame, is_same_outside }
 import ./layout { Layout }
 import ./pixels
 import ./shading { Shader }
@@ -22,7 +23,8 @@ pub type Picture { stride: Size, sources: List<u32> }
 
 // Some rows of the canvas, and what's painted in them.
 data Rows {
-  start: Int,
+  top: Size,
+  left: Size,
   count: Size,
   width: Size,
   stride: Size,
@@ -36,6 +38,19 @@ data Rows {
 
   // The first and the end of those whose middle columns are filled, counting from 0.
   filled: (Int, Int),
+
+  // The pixels that may be changed.
+  visible: ProofOnly<Sides<Int>>,
+}
+
+// Whether these rows are among the visible ones, and just as wide.
+spec fn Rows.are_visible(self) -> Bool {
+  area: Sides<Int> = @visible
+  is_in_frame(area, @stride)
+    and area.top <= @top
+    and @top + @count <= area.bottom
+    and area.left == @left
+    and area.right == @left + @width
 }
 
 pub inline fn Picture.new(layout: Layout) -> Picture {
@@ -54,12 +69,7 @@ pub inline fn Picture.take_strip(edit self, edit shader: Shader, at: Size, colum
       blocks.store(edit sources, row * stride + twin, blocks.reversed(block))
     })
   } else {
-    kept = blocks.first_pixels([0xffff_ffff; block_width], width - at)
-    shader.finish((row, shaded) => {
-      var block = copy shaded
-      for k in 0..block_width { block[k] &= kept[k] }
-      blocks.store(edit sources, row * stride + at, block)
-    })
+    shader.finish((row, block) => blocks.store(edit sources, row * stride + at, block))
   }
 }
 
@@ -92,9 +102,14 @@ pub simd fn Picture.stretch(
   edit canvas: [u32],
   stride: Size,
 ) {
+  proved require is_in_frame(layout.visible(), stride)
+
+  claim is_same_outside(canvas, old canvas, stride, layout.visible())
+
   (columns, rows) = (layout.columns, layout.rows)
   head = Rows {
-    start: rows.first * stride + columns.first,
+    top: rows.first,
+    left: columns.first,
     count: rows.head,
     width: columns.size(),
     stride,
@@ -102,6 +117,7 @@ pub simd fn Picture.stretch(
     source: 0,
     step: 1,
     filled: (unmarked.top - rows.first, unmarked.bottom - rows.first),
+    visible: proof_only(layout.visible()),
   }
 
   @paint_rows(edit canvas, head, columns)
@@ -126,7 +142,7 @@ pub simd fn Picture.stretch(
 inline fn Rows.next(self, count: Size, source: Int, step: Int) -> Rows {
   Rows {
     ..self,
-    start: @start + @count * @stride,
+    top: @top + @count,
     count,
     below: @below - count,
     source,
@@ -135,10 +151,25 @@ inline fn Rows.next(self, count: Size, source: Int, step: Int) -> Rows {
   }
 }
 
+// Returns some of the middle rows, for a canvas that has just those.
+inline fn Rows.band(self, count: Size) -> Rows {
+  spec whole: Sides<Int> = @visible
+  spec part = Sides { ..whole, top: 0, bottom: count }
+  Rows { ..self, top: 0, count, below: 0, filled: (0, count), visible: proof_only(part) }
+}
+
 inline fn Rows.each(self, edit canvas: [u32], paint: fn(Int, edit [u32], Offset)) {
-  var start = @start
+  proved require @are_visible()
+
+  claim is_same_outside(canvas, old canvas, @stride, @visible)
+
+  var start = @top * @stride + @left
   last_fetching = @count + @below - rows_ahead
   for y in 0..@count {
+    invariant start == (@top + y) * @stride + @left
+    invariant is_same_outside(canvas, old canvas, @stride, @visible)
+
+    proof bounds.row_is_within(@top + y, @stride, @visible)
     ahead = if y < last_fetching { rows_ahead * @stride } else { 0 }
     paint(y, edit canvas[start..][..@width], ahead)
     start += @stride
@@ -146,6 +177,10 @@ inline fn Rows.each(self, edit canvas: [u32], paint: fn(Int, edit [u32], Offset)
 }
 
 simd fn Picture.paint_rows(self, edit canvas: [u32], rows: Rows, columns: Axis) {
+  proved require rows.are_visible()
+
+  claim is_same_outside(canvas, old canvas, rows.stride, rows.visible)
+
   (head, tail, stride) = (columns.head, columns.tail, @stride)
   if head % block_width != 0 { return @paint_narrow_rows(edit canvas, rows) }
 
@@ -164,28 +199,68 @@ simd fn Picture.paint_rows(self, edit canvas: [u32], rows: Rows, columns: Axis) 
 
 // These have no middle columns, and their last block reaches past the box.
 inline fn Picture.paint_narrow_rows(self, edit canvas: [u32], rows: Rows) {
+  proved require rows.are_visible()
+
+  claim is_same_outside(canvas, old canvas, rows.stride, rows.visible)
+
   for y in 0..rows.count {
-    start = rows.start + y * rows.stride
+    invariant is_same_outside(canvas, old canvas, rows.stride, rows.visible)
+
+    proof bounds.row_is_within(rows.top + y, rows.stride, rows.visible)
+    start = (rows.top + y) * rows.stride + rows.left
     sources = @sources[(rows.source + y * rows.step) * @stride..][..@stride]
-    for at in 0..sources.size by block_width {
+    for at in 0..rows.width by block_width {
+      invariant is_same_outside(canvas, old canvas, rows.stride, rows.visible)
+
       canvas.prefetch(start + at + rows_ahead * rows.stride)
-      blocks.blend_one(edit canvas, start + at, blocks.load<block_width>(sources, at))
+      blocks.blend_first(
+        edit canvas,
+        start + at,
+        blocks.load<block_width>(sources, at),
+        rows.width - at,
+      )
     }
   }
 }
 
 // One core can only write to memory so fast, so a large box's rows are divided among all of them.
 fn Picture.share_middle(self, edit canvas: [u32], rows: Rows, layout: Layout) {
-  size = (rows.count - 1) * rows.stride + rows.width
-  band_size = rows.count.ceil_div(bands) * rows.stride
-  canvas[rows.start..][..size].parallel_chunks(band_size, (_, edit band) => {
-    count = band.size.ceil_div(rows.stride)
-    @paint_middle(edit band, Rows { ..rows, start: 0, count, below: 0, filled: (0, count) }, layout)
+  proved require rows.are_visible(), rows.count > 0
+
+  claim is_same_outside(canvas, old canvas, rows.stride, rows.visible)
+
+  size = (rows.count - 1) * rows.stride + rows.left + rows.width
+  edit middle = canvas[rows.top * rows.stride..][..size]
+  @paint_bands(edit middle, rows, layout)
+  proof bounds.columns_are_within(rows.top, rows.count, rows.stride, rows.visible)
+}
+
+// The canvas starts with the first of the rows, and ends in the last.
+fn Picture.paint_bands(self, edit canvas: [u32], rows: Rows, layout: Layout) {
+  proved require rows.are_visible()
+
+  claim every at in 0..canvas.size {
+    bounds.is_in_columns(at, rows.stride, rows.visible) or canvas[at] == (old canvas)[at]
+  }
+
+  band_rows = rows.count.ceil_div(bands)
+  canvas.parallel_chunks(band_rows * rows.stride, (start, edit band) => {
+    invariant every at in 0..canvas.size {
+      bounds.is_in_columns(at, rows.stride, rows.visible) or canvas[at] == (old canvas)[at]
+    }
+
+    part = rows.band(band.size.ceil_div(rows.stride))
+    @paint_middle(edit band, part, layout)
+    proof bounds.band_is_in_columns(start, band_rows, rows.stride, part.visible, rows.visible)
   })
 }
 
 // Usually each border fits in a block, and all the rest of a middle row is background.
 simd fn Picture.paint_middle(self, edit canvas: [u32], rows: Rows, layout: Layout) {
+  proved require rows.are_visible()
+
+  claim is_same_outside(canvas, old canvas, rows.stride, rows.visible)
+
   (columns, fill, background) = (layout.columns, layout.fill, layout.background)
   is_usual = rows.width >= 2 * block_width
     and fill.left - columns.first <= block_width
@@ -220,6 +295,9 @@ inline fn Rows.repeat(
   right: fn(Block) -> Block,
 ) {
   require @width >= 2 * block_width
+  proved require @are_visible()
+
+  claim is_same_outside(canvas, old canvas, @stride, @visible)
 
   @each(edit canvas, (_, edit row, ahead) => {
     last = row.size - block_width

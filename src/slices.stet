@@ -3,6 +3,7 @@
 // Dots and dashes can't be stretched, so the straight parts of their sides are painted afterward.
 
 import ./blocks { block_width }
+import ./bounds { is_in_frame, is_same_outside }
 import ./curves { Strip, strip_width }
 import ./figure { Figure }
 import ./layout { Layout }
@@ -25,6 +26,11 @@ data Half {
 // Paints just what `painter.paint` would, or changes nothing and returns false if the box isn't
 // an ordinary one.
 pub simd fn paint(figure: Figure, edit canvas: [u32], stride: Size, visible: Sides<Int>) -> Bool {
+  proved require is_in_frame(visible, stride)
+
+  claim is_same_outside(canvas, old canvas, stride, visible)
+  claim if not result { canvas == old canvas }
+
   layout = Layout.new(figure, visible) else return false
   var picture = Picture.new(layout)
   if not shade(edit picture, figure, layout) { return false }
@@ -118,12 +124,25 @@ inline fn Half.shade(
 
 // Two sides that mirror each other are painted together.
 fn paint_straights(figure: Figure, layout: Layout, edit canvas: [u32], stride: Size) {
+  proved require is_in_frame(layout.visible(), stride)
+
+  claim is_same_outside(canvas, old canvas, stride, layout.visible())
+
   for pattern in layout.patterns {
+    invariant is_same_outside(canvas, old canvas, stride, layout.visible())
+
     side = pattern.track.side
     across = if side.is_level { layout.rows } else { layout.columns }
     if across.is_mirrored and side.inward < 0 { continue }
     area = layout.straight_area(side) else continue
-    mirror = if across.is_mirrored { some(2 * across.first + across.size() - 1) } else { none }
-    straights.paint(figure, pattern, area, mirror, edit canvas, stride)
+    straights.paint(
+      figure,
+      pattern,
+      area,
+      across.is_mirrored,
+      edit canvas,
+      stride,
+      layout.visible(),
+    )
   }
 }

@@ -98,6 +98,8 @@ inline fn bits_from(first: i32) -> u32 {
 pub data Columns { first: Int, steady_first: Int, steady_end: Int, end: Int }
 
 pub inline fn Spans.columns(self) -> Columns {
+  claim result.end < far
+
   var first_start: i32 = far, last_start: i32 = -far, first_end: i32 = far, last_end: i32 = -far
   for k in 0..lines {
     is_used = @starts[k] < @ends[k]
@@ -117,6 +119,8 @@ pub inline fn Spans.columns(self) -> Columns {
 
 // Returns the first column after this one that may be covered differently.
 pub inline fn Columns.next_change(self, column: Int) -> Int {
+  claim if column < far { result > column }
+
   if column >= @end {
     far
   } else if column < @first {

@@ -53,6 +53,8 @@ fn Stencil.next_top(self) -> Int { @waiting.last()?.bounds.top else far }
 
 // Moves right to a column, and returns the next column that may be marked differently.
 pub inline fn Stencil.move_to_column(edit self, column: Int) -> Int {
+  claim if column < far { result > column }
+
   while @reached < @active.size and @active[@reached].bounds.left <= column { @reached += 1 }
   while @passed < @reached and @slices[@passed].columns.end <= column { @passed += 1 }
 

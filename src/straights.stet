@@ -3,6 +3,7 @@
 // The work is done along the side, with a lane for each of eight pixels across it.
 
 import ./blocks { Block, block_width }
+import ./bounds { contains, is_in_frame, is_same_outside }
 import ./figure { Figure }
 import ./grid { steps_per_pixel }
 import ./pattern { Pattern }
@@ -29,8 +30,8 @@ data Lines {
   // Where the border's middle is, in half steps from the first line.
   middle: Int,
 
-  // How far across the lines that are to be painted reach, in steps.
-  breadth: Int,
+  // How many of them are to be painted.
+  count: Size,
 
   // How many steps of each line's breadth are in the border.
   bordered: Counts,
@@ -66,24 +67,33 @@ inline fn Tone.pixel(self) -> u32 {
   ((@blue_red >> 8) & 0x00ff_00ff) | (@green_alpha & 0xff00_ff00)
 }
 
-// `area` holds the pixels that the side's border touches, and no other's. If there's a `mirror`,
-// the opposite side is painted too: it's the sum of two lines that are each other's image.
+// `area` holds the pixels that the side's border touches, and no other's. If it's mirrored, the
+// opposite side is painted too, as its image in the middle of the visible pixels.
 pub simd fn paint(
   figure: Figure,
   pattern: Pattern,
   area: Sides<Int>,
-  mirror: Int?,
+  is_mirrored: Bool,
   edit canvas: [u32],
   stride: Size,
+  visible: Sides<Int>,
 ) {
+  proved require is_in_frame(visible, stride), contains(visible, area)
+
+  claim is_same_outside(canvas, old canvas, stride, visible)
+
   is_level = pattern.track.side.is_level
   (first_line, end_line) = if is_level { (area.top, area.bottom) } else { (area.left, area.right) }
   (start, end) = if is_level { (area.left, area.right) } else { (area.top, area.bottom) }
   for line in first_line..end_line by block_width {
+    invariant is_same_outside(canvas, old canvas, stride, visible)
+
     count = min(end_line - line, block_width)
     lines = Lines.new(figure, pattern, line, count)
     dot = if pattern.is_dotted { lines.dot_totals(pattern.track.width()) } else { [] }
     for along in start..end by batch_size {
+      invariant is_same_outside(canvas, old canvas, stride, visible)
+
       var batch = [no_samples; batch_size]
       size = min(end - along, batch_size)
       if pattern.is_dotted {
@@ -94,17 +104,20 @@ pub simd fn paint(
 
       if is_level {
         for k in 0..count {
-          lines.paint_row(k, batch, size, mirror, edit canvas[along..], stride)
+          invariant is_same_outside(canvas, old canvas, stride, visible)
+
+          lines.paint_row(k, batch, size, along, is_mirrored, edit canvas, stride, visible)
         }
       } else {
-        lines.paint_columns(batch[..size], mirror, edit canvas[along * stride..], stride)
+        lines.paint_columns(batch[..size], along, is_mirrored, edit canvas, stride, visible)
       }
     }
   }
 }
 
-// The lines after the first `count` are left clear.
 inline fn Lines.new(figure: Figure, pattern: Pattern, first: Int, count: Int) -> Lines {
+  claim result.first == first and result.count == count
+
   side = pattern.track.side
   (low, high) = figure.outer.extent(side, pattern.track.width())
   (box_low, box_high) = figure.outer.extent(side, pattern.track.width() + steps_per_pixel)
@@ -117,13 +130,15 @@ inline fn Lines.new(figure: Figure, pattern: Pattern, first: Int, count: Int) ->
   var lines = Lines {
     first,
     middle: low + high - 2 * start,
-    breadth: count * steps_per_pixel,
+    count,
     bordered,
     plain: [rounding; block_width],
     mark: marked.minus(unmarked),
   }
 
   for k in 0..count {
+    invariant lines.first == first and lines.count == count
+
     lines.plain[k] = rounding
       .plus(background, whole(inside[k] - bordered[k]) * steps_per_pixel)
       .plus(unmarked, whole(bordered[k]) * steps_per_pixel)
@@ -154,7 +169,8 @@ inline fn Lines.dot_totals(self, radius: Int) -> List<Counts> {
   // A sample is half a step before the first point that counts it.
   for offset in 0..=radius {
     reach = F32(radius * radius - offset * offset).sqrt().to_int_clamped(0, radius)
-    samples = breadths((@middle - reach) >> 1, min((@middle + reach + 1) >> 1, @breadth))
+    samples =
+      breadths((@middle - reach) >> 1, min((@middle + reach + 1) >> 1, @count * steps_per_pixel))
     totals[center + 1 - offset] = samples
     totals[center + 1 + offset] = samples
   }
@@ -204,52 +220,74 @@ inline fn count_gaps(edit batch: [Counts], first: Int, pattern: Pattern, bordere
   }
 }
 
-// Paints one line of a level side. The canvas starts in the batch's first column.
+// Paints one line of a level side, from the column `left` on.
 inline fn Lines.paint_row(
   self,
   line: Int,
   batch: [Counts; batch_size],
   size: Size,
-  mirror: Int?,
+  left: Int,
+  is_mirrored: Bool,
   edit canvas: [u32],
   stride: Size,
+  visible: Sides<Int>,
 ) {
   require 0 <= line < block_width, size <= batch_size
+  proved require is_in_frame(visible, stride), visible.top <= @first + line < visible.bottom
+  proved require visible.left <= left, left + size <= visible.right
+
+  claim is_same_outside(canvas, old canvas, stride, visible)
 
   (row, plain) = (@first + line, @plain[line])
-  start = Size(row * stride)
-  twin = mirror.map(sum => Size((sum - row) * stride))
+  twin = visible.top + visible.bottom - 1 - row
+  (start, twin_start) = (Size(row * stride + left), Size(twin * stride + left))
+  proof bounds.row_is_within(row, stride, visible)
+  proof bounds.row_is_within(twin, stride, visible)
   for index in 0..size.ceil_div(block_width) {
+    invariant is_same_outside(canvas, old canvas, stride, visible)
+
     at = index * block_width
     var marked = no_samples, block = [u32(0); block_width]
     for k in 0..block_width { marked[k] = batch[at + k][line] }
     for k in 0..block_width { block[k] = plain.plus(@mark, whole(marked[k])).pixel() }
-    block = blocks.first_pixels(block, size - at)
 
     canvas.prefetch(start + at + batch_size)
-    blocks.blend_one(edit canvas, start + at, block)
-    if twin is some(twin_start) {
+    blocks.blend_first(edit canvas, start + at, block, size - at)
+    if is_mirrored {
       canvas.prefetch(twin_start + at + batch_size)
-      blocks.blend_one(edit canvas, twin_start + at, block)
+      blocks.blend_first(edit canvas, twin_start + at, block, size - at)
     }
   }
 }
 
-// Paints all the lines of an upright side. The canvas starts in the batch's first row.
+// Paints all the lines of an upright side, from the row `top` on.
 inline fn Lines.paint_columns(
   self,
   batch: [Counts],
-  mirror: Int?,
+  top: Int,
+  is_mirrored: Bool,
   edit canvas: [u32],
   stride: Size,
+  visible: Sides<Int>,
 ) {
-  for row, marked in batch {
+  proved require is_in_frame(visible, stride),
+    visible.top <= top,
+    top + batch.size <= visible.bottom
+  proved require visible.left <= @first, @first + @count <= visible.right
+
+  claim is_same_outside(canvas, old canvas, stride, visible)
+
+  twin_end = visible.left + visible.right - @first
+  for y, marked in batch {
+    invariant is_same_outside(canvas, old canvas, stride, visible)
+
+    proof bounds.row_is_within(top + y, stride, visible)
+    row_start = (top + y) * stride
     var block: Block = [0; block_width]
     for k in 0..block_width { block[k] = @plain[k].plus(@mark, whole(marked[k])).pixel() }
-    blocks.blend_one(edit canvas, row * stride + @first, block)
-    if mirror is some(sum) {
-      at = row * stride + sum - (@first + block_width - 1)
-      blocks.blend_one(edit canvas, at, blocks.reversed(block))
+    blocks.blend_first(edit canvas, row_start + @first, block, @count)
+    if is_mirrored {
+      blocks.blend_reversed(edit canvas, row_start + twin_end, block, @count)
     }
   }
 }

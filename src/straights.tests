@@ -39,7 +39,7 @@ test "a straight side gets the general painter's pixels" (trim: Trim, cut: Bool)
   pattern = Pattern.new(figure, side)
   area = steady_area(figure, pattern, side, Int(cut))
   var fast = List.filled(size * size, u32(0xff33_6699)), plain = copy fast
-  paint(figure, pattern, area, none, edit fast, size)
+  paint(figure, pattern, area, false, edit fast, size, area)
   painter.paint(figure, edit plain, size, area)
   expect fast == plain
 }

@@ -1,0 +1,85 @@
+// What it means for a painter to stay within a rectangle of pixels. This is only for proofs.
+
+import ./sides { Sides }
+
+// Whether an index of the canvas is that of a pixel in an area.
+pub spec fn is_within(at: Int, stride: Int, area: Sides<Int>) -> Bool {
+  opaque
+  stride > 0 and area.top <= at / stride < area.bottom and area.left <= at % stride < area.right
+}
+
+pub spec fn is_same_outside(after: [u32], before: [u32], stride: Int, area: Sides<Int>) -> Bool {
+  after.size == before.size
+    and every at in 0..after.size { is_within(at, stride, area) or after[at] == before[at] }
+}
+
+// Whether an area's rows neither start before the canvas nor run over into the next row.
+pub spec fn is_in_frame(area: Sides<Int>, stride: Int) -> Bool {
+  0 <= area.top and 0 <= area.left < area.right <= stride
+}
+
+pub spec fn contains(outer: Sides<Int>, inner: Sides<Int>) -> Bool {
+  outer.top <= inner.top
+    and inner.bottom <= outer.bottom
+    and outer.left <= inner.left
+    and inner.right <= outer.right
+}
+
+pub proof fn row_is_within(row: Int, stride: Int, area: Sides<Int>) {
+  require is_in_frame(area, stride), area.top <= row < area.bottom
+
+  claim every at in row * stride + area.left..row * stride + area.right {
+    is_within(at, stride, area)
+  } by {
+    splits(at, row, stride)
+  }
+}
+
+pub proof fn splits(at: Int, row: Int, stride: Int) {
+  require row >= 0, row * stride <= at < row * stride + stride
+
+  claim at / stride == row and at % stride == at - row * stride
+}
+
+// Whether an index is in one of an area's columns, in any row.
+pub spec fn is_in_columns(at: Int, stride: Int, area: Sides<Int>) -> Bool {
+  opaque
+  stride > 0 and area.left <= at % stride < area.right
+}
+
+// The canvas is cut into bands of `rows` rows, and `inner` is measured in the one at `start`.
+pub proof fn band_is_in_columns(
+  start: Int,
+  rows: Int,
+  stride: Int,
+  inner: Sides<Int>,
+  area: Sides<Int>,
+) {
+  require stride > 0, rows > 0, start >= 0, start % (rows * stride) == 0
+  require inner.left == area.left, inner.right == area.right
+
+  claim every at: Int {
+    if at >= start and is_within(at - start, stride, inner) { is_in_columns(at, stride, area) }
+  } by {
+    if at >= start { shifts(at - start, start / (rows * stride) * rows, stride) }
+  }
+}
+
+pub proof fn columns_are_within(top: Int, count: Int, stride: Int, area: Sides<Int>) {
+  require is_in_frame(area, stride), area.top <= top, top + count <= area.bottom
+
+  claim every at in top * stride..(top + count) * stride {
+    if is_in_columns(at - top * stride, stride, area) { is_within(at, stride, area) }
+  } by {
+    shifts(at - top * stride, top, stride)
+  }
+}
+
+proof fn shifts(at: Int, rows: Int, stride: Int) {
+  require at >= 0, rows >= 0, stride > 0
+
+  claim (at + rows * stride) / stride == at / stride + rows
+  claim (at + rows * stride) % stride == at % stride
+
+  splits(at + rows * stride, at / stride + rows, stride)
+}
