@@ -99,13 +99,37 @@ inline fn scaled_pair(pixel: u32, factor: u8) -> u32 {
 // Each word holds the sums of two channels, 32 bits apart.
 pub data Mix { red_blue: u64 = 0, alpha_green: u64 = 0 }
 
+pub spec fn Mix.sum(self, index: Int) -> Int {
+  word = Int(if index % 2 == 0 { @red_blue } else { @alpha_green })
+  if index < 2 { word % (1 << 32) } else { word / (1 << 32) }
+}
+
+// Whether it holds no more than a whole pixel's worth of any channel.
+pub spec fn Mix.is_in_range(self) -> Bool {
+  every c in 0..4 { @sum(c) <= 255 * full_coverage }
+}
+
 pub inline fn Mix.add(edit self, pixel: u32, coverage: Coverage) {
+  claim if (old self).is_in_range() {
+    every c in 0..4 { @sum(c) == (old self).sum(c) + channel(pixel, c) * coverage }
+  }
+
+  prove Int(spread(pixel)) == channel(pixel, 0) + (1 << 32) * channel(pixel, 2)
+  prove Int(spread(pixel >> 8)) == channel(pixel, 1) + (1 << 32) * channel(pixel, 3)
   @red_blue += spread(pixel) * u64(coverage)
   @alpha_green += spread(pixel >> 8) * u64(coverage)
 }
 
 // The coverages that were added must come to no more than a whole pixel.
-pub inline fn Mix.pixel(self) -> u32 { gathered(@red_blue) | (gathered(@alpha_green) << 8) }
+pub inline fn Mix.pixel(self) -> u32 {
+  claim if @is_in_range() {
+    every c in 0..4 {
+      channel(result, c) == (@sum(c) + full_coverage / 2) / full_coverage
+    }
+  }
+
+  gathered(@red_blue) | (gathered(@alpha_green) << 8)
+}
 
 inline fn spread(pixel: u32) -> u64 { (u64(pixel & 0x00ff_0000) << 16) | u64(pixel & 0xff) }
 

@@ -9,6 +9,7 @@ import ./grid { steps_per_pixel }
 import ./pattern { Pattern }
 import ./sides { Sides }
 import ./spans { pixel_width }
+import ./tones { Tone, rounding }
 
 // How many pixels along the side are worked out at a time.
 const batch_size = 64
@@ -39,32 +40,6 @@ data Lines {
   // Each line's color with no marks, and what a marked sample adds to it.
   plain: [Tone; block_width],
   mark: Tone,
-}
-
-// A pixel's channels times a number of samples, in two words with 16 bits for each channel. The
-// mark's can be negative, so these wrap, but a whole pixel's are those of a true mix of colors.
-data Tone { blue_red: u32, green_alpha: u32 }
-
-inline fn Tone.of(pixel: u32) -> Tone {
-  Tone { blue_red: pixel & 0x00ff_00ff, green_alpha: (pixel >> 8) & 0x00ff_00ff }
-}
-
-inline fn Tone.plus(self, other: Tone, samples: u32) -> Tone {
-  Tone {
-    blue_red: @blue_red +% other.blue_red *% samples,
-    green_alpha: @green_alpha +% other.green_alpha *% samples,
-  }
-}
-
-inline fn Tone.minus(self, other: Tone) -> Tone {
-  Tone { blue_red: @blue_red -% other.blue_red, green_alpha: @green_alpha -% other.green_alpha }
-}
-
-// Half a unit in each channel, so that `pixel` rounds to the nearest.
-const rounding = Tone { blue_red: 0x0080_0080, green_alpha: 0x0080_0080 }
-
-inline fn Tone.pixel(self) -> u32 {
-  ((@blue_red >> 8) & 0x00ff_00ff) | (@green_alpha & 0xff00_ff00)
 }
 
 // `area` holds the pixels that the side's border touches, and no other's. If it's mirrored, the
