@@ -7,7 +7,7 @@ pub module
 import colors { Color }
 import ./src/bounds { is_same_outside }
 import ./src/figure { Figure }
-import ./src/grid
+import ./src/grid { Length, Pixel, Steps }
 import ./src/outline { Outline }
 import ./src/painter
 import ./src/pixels as blending
@@ -136,15 +136,15 @@ pub spec fn overlaps(pixel: Int, start: F64, end: F64) -> Bool {
 
 pub spec fn sixteenths(pixels: F64) -> Int { (pixels * 16.0).round_half_even().to_int() else 0 }
 
-simd fn RoundedBox.paint_within(self, edit pixels: [u32], stride: Size, window: Sides<Int>) {
-  proved require 0 <= window.top, 0 <= window.left, window.right <= stride
+simd fn RoundedBox.paint_within(self, edit pixels: [u32], stride: Size, window: Sides<Pixel>) {
+  proved require window.right <= stride
 
   claim is_same_outside(pixels, old pixels, stride, @rect.visible(window))
 
   outer = Outline.new(@rect.to_grid(), @radii.to_grid())
   borders = @borders.sides()
-  widths = outer.fit_widths(borders.map(border => grid.to_steps(border.width)))
-  visible = sides.overlap(window, grid.touched_pixels(outer.edges)) else return
+  widths = outer.fit_widths(borders.map(border => Length(grid.to_steps(border.width))))
+  visible = grid.seen_part(grid.touched_pixels(outer.edges), window) else return
   prove visible == @rect.visible(window)
 
   background = blending.from_color(@background)
@@ -155,13 +155,16 @@ simd fn RoundedBox.paint_within(self, edit pixels: [u32], stride: Size, window: 
   }
 }
 
-fn Frame.window(self, clip: Clip?) -> Sides<Int> {
+fn Frame.window(self, clip: Clip?) -> Sides<Pixel> {
   area = clip else Clip { x: 0, y: 0, width: @width, height: @height }
+
+  // A frame may be larger than this, but no box reaches so far.
+  (width, height) = (min(@width, grid.last_pixel), min(@height, grid.last_pixel))
   Sides {
-    top: max(area.y, 0),
-    right: min(min(area.x, @width) + area.width, @width),
-    bottom: min(min(area.y, @height) + area.height, @height),
-    left: max(area.x, 0),
+    top: area.y.clamp(0, height),
+    right: (min(area.x, width) + area.width).clamp(0, width),
+    bottom: (min(area.y, height) + area.height).clamp(0, height),
+    left: area.x.clamp(0, width),
   }
 }
 
@@ -184,7 +187,7 @@ inline fn RoundedBox.check(self) {
 }
 
 // None of these four tests can be predicted, but their outcome can, so they share one branch.
-fn Rect.misses(self, window: Sides<Int>) -> Bool {
+fn Rect.misses(self, window: Sides<Pixel>) -> Bool {
   (@x >= F64(window.right))
     | (@x + @width <= F64(window.left))
     | (@y >= F64(window.bottom))
@@ -192,16 +195,16 @@ fn Rect.misses(self, window: Sides<Int>) -> Bool {
 }
 
 // The pixels of a window that a rectangle reaches into. Their edges cross if there are none.
-spec fn Rect.visible(self, window: Sides<Int>) -> Sides<Int> {
+spec fn Rect.visible(self, window: Sides<Pixel>) -> Sides<Pixel> {
   Sides {
-    top: max(window.top, sixteenths(@y).floor_div(16)),
-    right: min(window.right, (sixteenths(@x + @width) + 15).floor_div(16)),
-    bottom: min(window.bottom, (sixteenths(@y + @height) + 15).floor_div(16)),
-    left: max(window.left, sixteenths(@x).floor_div(16)),
+    top: sixteenths(@y).floor_div(16).clamp(window.top, grid.last_pixel),
+    right: (sixteenths(@x + @width) + 15).floor_div(16).clamp(0, window.right),
+    bottom: (sixteenths(@y + @height) + 15).floor_div(16).clamp(0, window.bottom),
+    left: sixteenths(@x).floor_div(16).clamp(window.left, grid.last_pixel),
   }
 }
 
-fn Rect.to_grid(self) -> Sides<Int> {
+fn Rect.to_grid(self) -> Sides<Steps> {
   Sides {
     top: grid.to_steps(@y),
     right: grid.to_steps(@x + @width),

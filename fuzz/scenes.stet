@@ -2,7 +2,7 @@
 
 import random { Rng }
 import /src/figure { Figure }
-import /src/grid { steps_per_pixel }
+import /src/grid { Length, Pixel, Steps, steps_per_pixel }
 import /src/outline { Outline, Radius }
 import /src/painter
 import /src/ring { Ink, Style }
@@ -11,7 +11,7 @@ import /src/slices
 
 // A box as a caller would give it, in steps. Lists of four go clockwise from the top or top left.
 pub data Sketch {
-  edges: Sides<Int>,
+  edges: Sides<Steps>,
   radii: [Radius; 4],
   widths: [Int; 4],
   background: u32,
@@ -26,19 +26,18 @@ pub fn Sketch.figure(self) -> Figure {
     bottom_left: @radii[3],
   })
 
-  widths = outer.fit_widths(sides_of(@widths))
+  widths = outer.fit_widths(sides_of(@widths).map(width => Length(width)))
   Figure { outer, background: @background, widths, inks: sides_of(@inks) }
 }
 
 // A box, and the part of a canvas that it's painted in.
-pub data Scene { figure: Figure, stride: Size, window: Sides<Int> }
-  where 0 <= window.top and 0 <= window.left and window.right <= stride
+pub data Scene { figure: Figure, stride: Size, window: Sides<Pixel> } where window.right <= stride
 
 // `:declined` means that the slices left the box to the general painter, and changed nothing.
 pub type Verdict = alike | declined | different
 
 pub fn Scene.compare(self) -> Verdict {
-  visible = sides.overlap(@window, grid.touched_pixels(@figure.outer.edges)) else return :declined
+  visible = grid.seen_part(grid.touched_pixels(@figure.outer.edges), @window) else return :declined
 
   // The canvas ends with the window's last pixel, so that a block can reach past it.
   size = (@window.bottom - 1) * @stride + @window.right
@@ -115,7 +114,7 @@ fn staged(edit rng: Rng, sketch: Sketch) -> Scene {
   if rng.chance(0.1) { edges.bottom += any_distance(edit rng) }
   if rng.chance(0.1) { edges.left -= any_distance(edit rng) }
 
-  var window = Sides { top: 0, right: width, bottom: height, left: 0 }
+  var window: Sides<Pixel> = Sides { top: 0, right: width, bottom: height, left: 0 }
   if rng.chance(0.3) { window.top = rng.below(height) }
   if rng.chance(0.3) { window.left = rng.below(width) }
   if rng.chance(0.3) { window.bottom -= rng.below(height - window.top) }
@@ -188,7 +187,7 @@ fn tight_extent(edit rng: Rng, radii: [Int], widths: [Int; 4], mark_width: Int) 
 }
 
 // A white border on black, with the same radius and width all around.
-pub fn uniform(edges: Sides<Int>, radius: Int, width: Int, style: Style) -> Scene {
+pub fn uniform(edges: Sides<Steps>, radius: Int, width: Int, style: Style) -> Scene {
   sketch = Sketch {
     edges,
     radii: [Radius { x: radius, y: radius }; 4],

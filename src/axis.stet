@@ -2,13 +2,15 @@
 // the head and the tail. Every pixel of the middle is alike, so only one of them is worked out.
 
 import ./blocks { block_width }
+import ./grid { Distance, Pixel }
 
 // The head starts at the pixel `first`. In a mirrored axis, the tail is the head's mirror image.
-pub data Axis { first: Size, head: Size, middle: Size, tail: Size, is_mirrored: Bool }
-  where first + head + middle + tail <= 1 << 56
+pub data Axis { first: Pixel, head: Pixel, middle: Pixel, tail: Pixel, is_mirrored: Bool }
+  where first + head + middle + tail < 1 << 25
 
 // The visible pixels are `first..end`, and those in `steady_first..steady_end` are alike.
-pub data Extent { first: Int, steady_first: Int, steady_end: Int, end: Int }
+pub data Extent { first: Pixel, steady_first: Distance, steady_end: Distance, end: Pixel }
+  where first <= end
 
 pub inline fn Axis.of_rows(extent: Extent, is_mirrored: Bool) -> Axis {
   claim result.first == extent.first and result.first + result.size() == extent.end
@@ -42,9 +44,9 @@ pub inline fn Axis.of_columns(extent: Extent, is_mirrored: Bool) -> Axis {
   }
 }
 
-pub inline fn Axis.head_end(self) -> Int { @first + @head }
-pub inline fn Axis.tail_start(self) -> Int { @first + @head + @middle }
-pub inline fn Axis.size(self) -> Size { @head + @middle + @tail }
+pub inline fn Axis.head_end(self) -> Pixel { @first + @head }
+pub inline fn Axis.tail_start(self) -> Pixel { @first + @head + @middle }
+pub inline fn Axis.size(self) -> Pixel { @head + @middle + @tail }
 
 // Rounds a number of pixels up to fill its last block.
 pub inline fn whole_blocks(pixels: Size) -> Size { (pixels + block_width - 1) & -block_width }

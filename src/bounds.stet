@@ -1,31 +1,32 @@
 // What it means for a painter to stay within a rectangle of pixels. This is only for proofs.
 
+import ./grid { Pixel }
 import ./sides { Sides }
 
 // Whether an index of the canvas is that of a pixel in an area.
-pub spec fn is_within(at: Int, stride: Int, area: Sides<Int>) -> Bool {
+pub spec fn is_within(at: Int, stride: Int, area: Sides<Pixel>) -> Bool {
   opaque
   stride > 0 and area.top <= at / stride < area.bottom and area.left <= at % stride < area.right
 }
 
-pub spec fn is_same_outside(after: [u32], before: [u32], stride: Int, area: Sides<Int>) -> Bool {
+pub spec fn is_same_outside(after: [u32], before: [u32], stride: Int, area: Sides<Pixel>) -> Bool {
   after.size == before.size
     and every at in 0..after.size { is_within(at, stride, area) or after[at] == before[at] }
 }
 
 // Whether an area's rows neither start before the canvas nor run over into the next row.
-pub spec fn is_in_frame(area: Sides<Int>, stride: Int) -> Bool {
+pub spec fn is_in_frame(area: Sides<Pixel>, stride: Int) -> Bool {
   0 <= area.top and 0 <= area.left < area.right <= stride
 }
 
-pub spec fn contains(outer: Sides<Int>, inner: Sides<Int>) -> Bool {
+pub spec fn contains(outer: Sides<Pixel>, inner: Sides<Pixel>) -> Bool {
   outer.top <= inner.top
     and inner.bottom <= outer.bottom
     and outer.left <= inner.left
     and inner.right <= outer.right
 }
 
-pub proof fn row_is_within(row: Int, stride: Int, area: Sides<Int>) {
+pub proof fn row_is_within(row: Int, stride: Int, area: Sides<Pixel>) {
   require is_in_frame(area, stride), area.top <= row < area.bottom
 
   claim every at in row * stride + area.left..row * stride + area.right {
@@ -42,7 +43,7 @@ pub proof fn splits(at: Int, row: Int, stride: Int) {
 }
 
 // Whether an index is in one of an area's columns, in any row.
-pub spec fn is_in_columns(at: Int, stride: Int, area: Sides<Int>) -> Bool {
+pub spec fn is_in_columns(at: Int, stride: Int, area: Sides<Pixel>) -> Bool {
   opaque
   stride > 0 and area.left <= at % stride < area.right
 }
@@ -52,8 +53,8 @@ pub proof fn band_is_in_columns(
   start: Int,
   rows: Int,
   stride: Int,
-  inner: Sides<Int>,
-  area: Sides<Int>,
+  inner: Sides<Pixel>,
+  area: Sides<Pixel>,
 ) {
   require stride > 0, rows > 0, start >= 0, start % (rows * stride) == 0
   require inner.left == area.left, inner.right == area.right
@@ -65,7 +66,7 @@ pub proof fn band_is_in_columns(
   }
 }
 
-pub proof fn columns_are_within(top: Int, count: Int, stride: Int, area: Sides<Int>) {
+pub proof fn columns_are_within(top: Int, count: Int, stride: Int, area: Sides<Pixel>) {
   require is_in_frame(area, stride), area.top <= top, top + count <= area.bottom
 
   claim every at in top * stride..(top + count) * stride {

@@ -1,16 +1,17 @@
 // Finds exactly which samples are inside an ellipse.
 
+import ./grid { Distance, Line }
 import ./spans { Position, Spans, lines, pixel_width }
 
 // The center is in half steps, and so are the radii, which makes each a diameter in steps.
-pub data Ellipse { x: Int, y: Int, radius_x: Reach, radius_y: Reach } where radius_y > 0
+pub data Ellipse { x: Position, y: Distance, radius_x: Reach, radius_y: Reach } where radius_y > 0
 
 pub type Reach = Int where 0 <= it < 1 << 29
 
 // Above any error in a half chord's estimate, which is a few parts in 2^53 of at most 2^29.
 const doubt = 0.000_01
 
-pub inline fn Ellipse.spans(self, row: Int) -> Spans {
+pub inline fn Ellipse.spans(self, row: Line) -> Spans {
   chords = @half_chords(row * pixel_width + 1 - @y)
   center = Position(@x)
 

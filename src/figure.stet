@@ -1,15 +1,15 @@
 // A box on the grid, ready for either painter.
 
-import ./grid { steps_per_pixel }
+import ./grid { Length, Pixel, steps_per_pixel }
 import ./outline { Outline }
 import ./ring { Ink }
 import ./sides { Side, Sides }
 
 // Its radii and border widths have already been fitted to it.
-pub data Figure { outer: Outline, background: u32, widths: Sides<Int>, inks: Sides<Ink> }
+pub data Figure { outer: Outline, background: u32, widths: Sides<Length>, inks: Sides<Ink> }
 
 // Whether swapping two opposite sides changes neither the box nor which pixels are visible.
-pub inline fn Figure.is_symmetric(self, side: Side, opposite: Side, visible: Sides<Int>) -> Bool {
+pub inline fn Figure.is_symmetric(self, side: Side, opposite: Side, visible: Sides<Pixel>) -> Bool {
   (edges, radii) = (@outer.edges, @outer.radii)
   edges.get(side) + edges.get(opposite)
       == (visible.get(side) + visible.get(opposite)) * steps_per_pixel

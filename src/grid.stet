@@ -11,14 +11,37 @@ pub const steps_per_pixel = 16
 // The largest coordinate or length, in pixels. It keeps every position within a 32-bit vector lane.
 pub const max_length = 10_000_000
 
-pub fn to_steps(pixels: F64) -> Int { nearest(pixels * F64(steps_per_pixel)) }
+// A position in steps. A box reaches at most twice `max_length` from the origin, well within this.
+pub type Steps = Int where -last_step <= it <= last_step
 
-pub fn nearest(length: F64) -> Int {
-  length.round_half_even().to_int() else panic("lengths are checked as they come in")
+const last_step = (1 << 29) - 1
+
+// A size, a radius or a border's width, in steps.
+pub type Length = Int where 0 <= it < 1 << 28
+
+// A row or a column of the frame that a box can reach, or the one after.
+pub type Pixel = Int where 0 <= it <= last_pixel
+
+pub const last_pixel = (1 << 25) - 1
+
+// A row or a column of pixels, which may be before the frame.
+pub type Line = Int where -last_pixel <= it <= last_pixel
+
+// A sum of a few positions, in any unit.
+pub type Distance = Int where -(1 << 32) <= it <= 1 << 32
+
+pub fn to_steps(pixels: F64) -> Steps { nearest(pixels * F64(steps_per_pixel)) }
+
+pub fn nearest(length: F64) -> Steps {
+  length.round_half_even().to_int(-last_step, last_step)
+    else panic("lengths are checked as they come in")
 }
 
+// Brings in an edge that's far beyond any box, which leaves the same part of every box inside it.
+pub inline fn in_reach(steps: Int) -> Steps { steps.clamp(-last_step, last_step) }
+
 pub inline fn divide(dividend: Int, divisor: Int) -> Int {
-  require divisor > 0
+  require 0 < divisor <= 1 << 40
 
   quotient = dividend.floor_div(divisor)
   remainder = dividend - quotient * divisor
@@ -26,8 +49,8 @@ pub inline fn divide(dividend: Int, divisor: Int) -> Int {
 }
 
 // Returns the point that is `part / whole` of the way from `start` to `end`.
-pub fn between(start: Int, end: Int, part: Int, whole: Int) -> Int {
-  require 0 <= part <= whole, whole > 0
+pub fn between(start: Steps, end: Steps, part: Int, whole: Int) -> Int {
+  require 0 <= part <= whole, 0 < whole < 1 << 29
 
   // The position is rounded, and not the distance from `start`, so that neither end is favored.
   divide(start * (whole - part) + end * part, whole)
@@ -39,7 +62,7 @@ pub inline fn pixel_from(steps: Int) -> Int { (steps + steps_per_pixel - 1) >> 4
 pub inline fn pixel_of_half_step(half_steps: Int) -> Int { half_steps >> 5 }
 
 // Returns the pixels that a rectangle on the grid reaches into.
-pub inline fn touched_pixels(edges: Sides<Int>) -> Sides<Int> {
+pub inline fn touched_pixels(edges: Sides<Steps>) -> Sides<Int> {
   Sides {
     top: pixel_at(edges.top),
     right: pixel_from(edges.right),
@@ -50,7 +73,7 @@ pub inline fn touched_pixels(edges: Sides<Int>) -> Sides<Int> {
 
 // Returns the pixels that are wholly inside a rectangle on the grid. Its edges cross if there are
 // none.
-pub inline fn whole_pixels(edges: Sides<Int>) -> Sides<Int> {
+pub inline fn whole_pixels(edges: Sides<Steps>) -> Sides<Distance> {
   Sides {
     top: pixel_from(edges.top),
     right: pixel_at(edges.right),
@@ -59,7 +82,27 @@ pub inline fn whole_pixels(edges: Sides<Int>) -> Sides<Int> {
   }
 }
 
+// Returns the part of a rectangle of pixels that's in a window.
+pub inline fn seen_part(area: Sides<Int>, window: Sides<Pixel>) -> Sides<Pixel>? {
+  Sides { top, right, bottom, left } = try sides.overlap(area, as_ints(window))
+  Sides { top, right, bottom, left }
+}
+
+inline fn as_ints(area: Sides<Pixel>) -> Sides<Int> {
+  Sides { top: area.top, right: area.right, bottom: area.bottom, left: area.left }
+}
+
 // Whether a rectangle on the grid reaches into a window of pixels.
-pub fn touches(edges: Sides<Int>, window: Sides<Int>) -> Bool {
-  sides.overlap(touched_pixels(edges), window) is not none
+pub fn touches(edges: Sides<Steps>, window: Sides<Pixel>) -> Bool {
+  seen_part(touched_pixels(edges), window) is not none
+}
+
+// Moves each edge of a rectangle inward.
+pub inline fn inset(edges: Sides<Steps>, depths: Sides<Length>) -> Sides<Steps> {
+  Sides {
+    top: edges.top + depths.top,
+    right: edges.right - depths.right,
+    bottom: edges.bottom - depths.bottom,
+    left: edges.left + depths.left,
+  }
 }

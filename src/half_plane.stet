@@ -1,18 +1,20 @@
 // Finds exactly which samples are on one side of a straight line.
 
-import ./grid { steps_per_pixel }
+import ./grid { Distance, Line, Pixel, steps_per_pixel }
 import ./sides { Sides }
 import ./spans { Position, Spans, far, lines, pixel_width }
 
 // The side that a normal points to, of a line through a point of the grid.
-pub data HalfPlane { x: Int, y: Int, normal_x: Int, normal_y: Int }
+pub data HalfPlane { x: Distance, y: Distance, normal_x: Normal, normal_y: Normal }
+
+pub type Normal = Int where -(1 << 28) < it < 1 << 28
 
 pub fn HalfPlane.opposite(self) -> HalfPlane {
   HalfPlane { ..self, normal_x: -@normal_x, normal_y: -@normal_y }
 }
 
 // Whether it covers any of a rectangle of pixels.
-pub fn HalfPlane.touches(self, area: Sides<Int>) -> Bool {
+pub fn HalfPlane.touches(self, area: Sides<Pixel>) -> Bool {
   x = steps_per_pixel * if @normal_x > 0 { area.right } else { area.left }
   y = steps_per_pixel * if @normal_y > 0 { area.bottom } else { area.top }
   (x - @x) * @normal_x + (y - @y) * @normal_y > 0
@@ -20,7 +22,7 @@ pub fn HalfPlane.touches(self, area: Sides<Int>) -> Bool {
 
 // Removes whatever is outside the half plane. A sample that's on the line keeps one of its halves,
 // so two half planes with the same line share it equally.
-pub inline fn HalfPlane.trim(self, edit spans: Spans, row: Int) {
+pub inline fn HalfPlane.trim(self, edit spans: Spans, row: Line) {
   offset = row * pixel_width + 1 - 2 * @y
   if @normal_x == 0 {
     for k in 0..lines {

@@ -3,7 +3,7 @@
 import ./axis { Axis, Extent, whole_blocks }
 import ./curves
 import ./figure { Figure }
-import ./grid { steps_per_pixel }
+import ./grid { Distance, Length, Pixel, Steps, steps_per_pixel }
 import ./pattern { Pattern }
 import ./sides { Corner, Corners, Side, Sides }
 
@@ -18,7 +18,7 @@ const max_width = 32
 const hairline_rows = 2
 
 // The size of the rectangle that holds a corner's curves and its miter, in steps.
-data Reach { across: Int, down: Int }
+data Reach { across: Length, down: Length }
 
 pub type Layout {
   reaches: Corners<Reach>,
@@ -26,7 +26,7 @@ pub type Layout {
   pub readonly rows: Axis,
 
   // The pixels that have nothing in them but background, if the corners were square.
-  pub readonly fill: Sides<Int>,
+  pub readonly fill: Sides<Distance>,
   pub readonly background: u32,
 
   // One for each dotted or dashed side that can be seen.
@@ -34,7 +34,7 @@ pub type Layout {
 }
 
 // Returns none if the box is one for the general painter.
-pub inline fn Layout.new(figure: Figure, visible: Sides<Int>) -> Layout? {
+pub inline fn Layout.new(figure: Figure, visible: Sides<Pixel>) -> Layout? {
   claim if result is some(layout) { layout.visible() == visible }
 
   reaches = Corners {
@@ -46,15 +46,15 @@ pub inline fn Layout.new(figure: Figure, visible: Sides<Int>) -> Layout? {
 
   if not is_ordinary(figure, reaches) { return none }
 
-  depths = Sides {
+  depths: Sides<Length> = Sides {
     top: max(reaches.top_left.down, reaches.top_right.down),
     right: max(reaches.top_right.across, reaches.bottom_right.across),
     bottom: max(reaches.bottom_left.down, reaches.bottom_right.down),
     left: max(reaches.top_left.across, reaches.bottom_left.across),
   }
 
-  fill = grid.whole_pixels(sides.inset(figure.outer.edges, figure.widths))
-  var steady = grid.whole_pixels(sides.inset(figure.outer.edges, depths))
+  fill = grid.whole_pixels(grid.inset(figure.outer.edges, figure.widths))
+  var steady = grid.whole_pixels(grid.inset(figure.outer.edges, depths))
   var patterns = List<Pattern>()
   if figure.has_marks() {
     // A straight side is painted by itself, so it can't share a pixel with the opposite one.
@@ -86,7 +86,7 @@ pub inline fn Layout.new(figure: Figure, visible: Sides<Int>) -> Layout? {
   }
 }
 
-pub inline fn Layout.visible(self) -> Sides<Int> {
+pub inline fn Layout.visible(self) -> Sides<Pixel> {
   Sides {
     top: @rows.first,
     right: @columns.first + @columns.size(),
@@ -130,9 +130,9 @@ inline fn is_ordinary(figure: Figure, reaches: Corners<Reach>) -> Bool {
 // `steady` begins as the pixels that no corner reaches, and loses those that a bend's marks may.
 fn add_patterns(
   edit patterns: List<Pattern>,
-  edit steady: Sides<Int>,
+  edit steady: Sides<Distance>,
   figure: Figure,
-  visible: Sides<Int>,
+  visible: Sides<Pixel>,
 ) {
   is_seen = Sides {
     top: visible.top < steady.top,
@@ -171,7 +171,7 @@ pub inline fn Layout.shaded_height(self) -> Size {
 
 // Returns the line, in steps, where a corner's share of one of its sides ends. The two corners of a
 // side meet at the head's end if they can, and leave the middle to neither of them.
-pub inline fn Layout.limit(self, edges: Sides<Int>, corner: Corner, side: Side) -> Int {
+pub inline fn Layout.limit(self, edges: Sides<Steps>, corner: Corner, side: Side) -> Int {
   (first, last) = side.corners()
   cuts = if side.is_level { @columns } else { @rows }
   cut = steps_per_pixel * if corner == first { cuts.head_end() } else { cuts.tail_start() }
@@ -182,7 +182,7 @@ pub inline fn Layout.limit(self, edges: Sides<Int>, corner: Corner, side: Side) 
   }
 }
 
-pub inline fn Layout.shades_bottom(self, edges: Sides<Int>) -> Bool {
+pub inline fn Layout.shades_bottom(self, edges: Sides<Steps>) -> Bool {
   highest = min(@limit(edges, :bottom_left, :left), @limit(edges, :bottom_right, :right))
   highest < steps_per_pixel * @shaded_bottom()
 }
@@ -192,7 +192,7 @@ inline fn Layout.shaded_bottom(self) -> Int {
 }
 
 // Returns the part of a corner's share that's shaded, in steps.
-pub inline fn Layout.area(self, edges: Sides<Int>, corner: Corner) -> Sides<Int>? {
+pub inline fn Layout.area(self, edges: Sides<Steps>, corner: Corner) -> Sides<Int>? {
   (x, y) = (@limit(edges, corner, corner.level), @limit(edges, corner, corner.upright))
   share = Sides {
     top: if corner.level is :top { edges.top } else { y },
@@ -212,9 +212,9 @@ pub inline fn Layout.area(self, edges: Sides<Int>, corner: Corner) -> Sides<Int>
 }
 
 // Returns the pixels of a side's border that are in the middle, and so in no corner's share.
-pub fn Layout.straight_area(self, side: Side) -> Sides<Int>? {
+pub fn Layout.straight_area(self, side: Side) -> Sides<Pixel>? {
   Sides { top, right, bottom, left } = @visible()
-  border = match side {
+  border: Sides<Int> = match side {
     :top => Sides {
       top,
       right: @columns.tail_start(),
@@ -231,5 +231,5 @@ pub fn Layout.straight_area(self, side: Side) -> Sides<Int>? {
     :right => Sides { top: @rows.head_end(), right, bottom: @rows.tail_start(), left: @fill.right }
   }
 
-  sides.overlap(border, @visible())
+  grid.seen_part(border, @visible())
 }

@@ -1,21 +1,21 @@
 // Lays out the dots of a dotted side, and the gaps of a dashed one.
 
 import ./ellipse { Ellipse }
-import ./grid
+import ./grid { Distance, Length, Line, Pixel, Steps }
 import ./half_plane { HalfPlane }
 import ./sides { Side, Sides }
 import ./spans { Spans, pixel_width }
-import ./track { Station, Track }
+import ./track { Divisor, Station, Track }
 
 pub type Shape = dot(Ellipse) | gap(Gap)
 
 // A rectangle in steps. In a bend, the gap is the part of it between two cuts.
-pub data Gap { edges: Sides<Int>, cuts: [HalfPlane; 2]? }
+pub data Gap { edges: Sides<Steps>, cuts: [HalfPlane; 2]? }
 
 // `bounds` is in pixels.
-pub data Mark { side: Side, bounds: Sides<Int>, shape: Shape }
+pub data Mark { side: Side, bounds: Sides<Line>, shape: Shape }
 
-pub inline fn Mark.spans(self, row: Int) -> Spans {
+pub inline fn Mark.spans(self, row: Pixel) -> Spans {
   match @shape {
     :dot(dot) => dot.spans(row)
     :gap(gap) => {
@@ -30,11 +30,18 @@ pub inline fn Mark.spans(self, row: Int) -> Spans {
 }
 
 // Mark i is `(first + i * stride) / divisor` along its track. Fractions keep errors from adding up.
-pub data Spacing { count: Int, first: Int, stride: Int, divisor: Int }
+pub data Spacing { count: Size, first: Int, stride: Stride, divisor: Divisor }
+
+pub type Stride = Int where -(1 << 36) <= it <= 1 << 36
 
 // Adds the dots that touch the visible pixels. A margin is the distance from an end of the track to
 // the center of the nearest dot.
-pub fn add_dots(edit marks: List<Mark>, track: Track, margins: (Int, Int), visible: Sides<Int>) {
+pub fn add_dots(
+  edit marks: List<Mark>,
+  track: Track,
+  margins: (Distance, Distance),
+  visible: Sides<Pixel>,
+) {
   width = track.width()
   spacing = dot_spacing(track.length(), 2 * width, margins)
   each_nearby(track, spacing, width, visible, (_, station) => {
@@ -42,14 +49,20 @@ pub fn add_dots(edit marks: List<Mark>, track: Track, margins: (Int, Int), visib
     radius = min(station.thickness, width)
     if radius == 0 { return }
     bounds =
-      sides.overlap(grid.touched_pixels(around(station, station, radius)), visible) else return
-    dot = Ellipse { x: station.x, y: station.y, radius_x: radius, radius_y: radius }
-    marks.push(Mark { side: track.side, bounds, shape: :dot(dot) })
+      grid.seen_part(grid.touched_pixels(around(station, station, radius)), visible) else return
+    dot = Ellipse { x: i32(station.x), y: station.y, radius_x: radius, radius_y: radius }
+    marks.push(Mark {
+      side: track.side,
+      bounds: bounds.map(pixel => Line(pixel)),
+      shape: :dot(dot),
+    })
   })
 }
 
 // Makes the space between dots as near to their diameter as a whole number of them allows.
-pub fn dot_spacing(length: Int, diameter: Int, margins: (Int, Int)) -> Spacing {
+pub fn dot_spacing(length: Distance, diameter: Steps, margins: (Distance, Distance)) -> Spacing {
+  require diameter > 0
+
   room = length - margins.0 - margins.1
   if 2 * room >= 3 * diameter or margins == (0, 0) {
     spaces = max((room + diameter) / (2 * diameter), 1)
@@ -63,25 +76,31 @@ pub fn dot_spacing(length: Int, diameter: Int, margins: (Int, Int)) -> Spacing {
 
 // Dashes are about three widths long and gaps two, and each end of the track has half a dash, so
 // that a corner is never left open. Each gap runs from three tenths of its period to seven.
-pub fn gap_spacing(length: Int, width: Int) -> Spacing {
+pub fn gap_spacing(length: Distance, width: Length) -> Spacing {
+  require width > 0
+
   period = dash_period(width)
   count = max((length + period / 2) / period, 0)
   Spacing { count, first: 3 * length, stride: 10 * length, divisor: 10 * max(count, 1) }
 }
 
-fn dash_period(width: Int) -> Int { 5 * 2 * width }
+fn dash_period(width: Length) -> Int { 5 * 2 * width }
 
 // Adds the gaps that touch the visible pixels.
-pub fn add_gaps(edit marks: List<Mark>, track: Track, visible: Sides<Int>) {
+pub fn add_gaps(edit marks: List<Mark>, track: Track, visible: Sides<Pixel>) {
   (length, period) = (track.length(), dash_period(track.width()))
   spacing = gap_spacing(length, track.width())
   each_nearby(track, spacing, 2 * period + 2 * track.thickest(), visible, (distance, start) => {
     gap = gap_between(track, start, track.station(distance + 4 * length, spacing.divisor))
-    bounds = sides.overlap(grid.touched_pixels(gap.edges), visible) else return
+    bounds = grid.seen_part(grid.touched_pixels(gap.edges), visible) else return
 
     // Next to a much thicker border, a gap is a sliver of a large rectangle.
     if gap.cuts is some(cuts) and not cuts.all(cut => cut.touches(bounds)) { return }
-    marks.push(Mark { side: track.side, bounds, shape: :gap(gap) })
+    marks.push(Mark {
+      side: track.side,
+      bounds: bounds.map(pixel => Line(pixel)),
+      shape: :gap(gap),
+    })
   })
 }
 
@@ -94,7 +113,7 @@ pub fn gap_between(track: Track, start: Station, end: Station) -> Gap {
   }
 
   strip = around(start, end, track.width())
-  edges = if track.side.is_level {
+  edges: Sides<Steps> = if track.side.is_level {
     Sides { ..strip, left: cuts[0].x, right: cuts[1].x }
   } else {
     Sides { ..strip, top: cuts[0].y, bottom: cuts[1].y }
@@ -108,8 +127,8 @@ pub fn gap_between(track: Track, start: Station, end: Station) -> Gap {
 fn each_nearby(
   track: Track,
   spacing: Spacing,
-  reach: Int,
-  visible: Sides<Int>,
+  reach: Size,
+  visible: Sides<Pixel>,
   visit: fn(Int, Station),
 ) {
   // This is generous, to allow for rounding and for the error in a bend's length.
@@ -127,11 +146,11 @@ fn each_nearby(
 }
 
 // Returns a rectangle in steps that holds all that's within `reach` half steps of two stations.
-fn around(a: Station, b: Station, reach: Int) -> Sides<Int> {
+fn around(a: Station, b: Station, reach: Distance) -> Sides<Steps> {
   Sides {
-    top: (min(a.y, b.y) - reach).floor_div(2),
-    right: (max(a.x, b.x) + reach).ceil_div(2),
-    bottom: (max(a.y, b.y) + reach).ceil_div(2),
-    left: (min(a.x, b.x) - reach).floor_div(2),
+    top: grid.in_reach((min(a.y, b.y) - reach).floor_div(2)),
+    right: grid.in_reach((max(a.x, b.x) + reach).ceil_div(2)),
+    bottom: grid.in_reach((max(a.y, b.y) + reach).ceil_div(2)),
+    left: grid.in_reach((min(a.x, b.x) - reach).floor_div(2)),
   }
 }

@@ -13,7 +13,7 @@ fn top_track(size: Int, radius: Radius, width: Int, neighbor_width: Int) -> Trac
 
 test "a small view of a huge box keeps only the marks in it" {
   track = top_track(160_000, Radius { x: 80_000, y: 80_000 }, 16, 40_000)
-  visible = Sides { top: 0, right: 4910, bottom: 10, left: 4900 }
+  visible: Sides<Pixel> = Sides { top: 0, right: 4910, bottom: 10, left: 4900 }
   var marks = List<Mark>()
   add_dots(edit marks, track, (0, 0), visible)
   add_gaps(edit marks, track, visible)
@@ -30,7 +30,12 @@ test "leaping along a track misses no position" (
   radius = Radius { x: 16 * Int(radius_x), y: 16 * Int(radius_y) }
   track = top_track(4096, radius, Int(width) % 32 + 1, 8)
   spacing = dot_spacing(track.length(), 2 * track.width(), (0, 0))
-  visible = Sides { top: Int(y) / 4, right: Int(x) + 9, bottom: Int(y) + 9, left: Int(x) }
+  visible: Sides<Pixel> = Sides {
+    top: Int(y) / 4,
+    right: Int(x) + 9,
+    bottom: Int(y) + 9,
+    left: Int(x),
+  }
 
   var visited = List<Int>()
   each_nearby(track, spacing, 0, visible, (distance, _) => visited.push(distance))

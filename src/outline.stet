@@ -1,20 +1,18 @@
 // Rectangles with elliptical corners, measured in grid steps.
 
 import ./ellipse { Ellipse }
-import ./grid
+import ./grid { Length, Pixel, Steps }
 import ./sides { Corner, Corners, Side, Sides }
 import ./spans { Spans, lines }
-
-pub type Length = Int where 0 <= it < 1 << 28
 
 // A corner's horizontal and vertical radius. The corner is square if either is 0.
 pub data Radius { x: Length, y: Length }
 
-pub data Outline { edges: Sides<Int>, radii: Corners<Radius> }
+pub data Outline { edges: Sides<Steps>, radii: Corners<Radius> }
 
 data Proportion { part: Length, whole: Int } where part <= whole and 0 < whole < 1 << 29
 
-pub fn Outline.new(edges: Sides<Int>, radii: Corners<Radius>) -> Outline {
+pub fn Outline.new(edges: Sides<Steps>, radii: Corners<Radius>) -> Outline {
   Outline { edges, radii: fit_radii(radii, edges.right - edges.left, edges.bottom - edges.top) }
 }
 
@@ -65,6 +63,8 @@ fn tightest_proportion(radii: Corners<Radius>, width: Length, height: Length) ->
 }
 
 fn Proportion.at_most(self, room: Length, needed: Int) -> Proportion {
+  require 0 <= needed < 1 << 29
+
   if room * @whole < needed * @part { Proportion { part: room, whole: needed } } else { self }
 }
 
@@ -92,13 +92,15 @@ proof fn pair_fits(first: Length, second: Length, room: Length, by: Proportion) 
 }
 
 // Narrows any two opposite borders that would overlap, so that they meet.
-pub fn Outline.fit_widths(self, widths: Sides<Int>) -> Sides<Int> {
+pub fn Outline.fit_widths(self, widths: Sides<Length>) -> Sides<Length> {
   (left, right) = fit_pair(@edges.left, @edges.right, widths.left, widths.right)
   (top, bottom) = fit_pair(@edges.top, @edges.bottom, widths.top, widths.bottom)
   Sides { top, right, bottom, left }
 }
 
-fn fit_pair(start: Int, end: Int, first: Int, second: Int) -> (Int, Int) {
+fn fit_pair(start: Steps, end: Steps, first: Length, second: Length) -> (Length, Length) {
+  require 0 <= end - start < 1 << 28
+
   if first + second <= end - start { return (first, second) }
   meeting = grid.between(start, end, first, first + second)
   (meeting - start, end - meeting)
@@ -106,9 +108,9 @@ fn fit_pair(start: Int, end: Int, first: Int, second: Int) -> (Int, Int) {
 
 // Returns the inner edge of a border. Its ellipses keep their centers, so it's inside this outline.
 // Its radii aren't fitted again, so a curve may be cut short by an edge or by the opposite curve.
-pub fn Outline.inset(self, widths: Sides<Int>) -> Outline {
+pub fn Outline.inset(self, widths: Sides<Length>) -> Outline {
   Outline {
-    edges: sides.inset(@edges, widths),
+    edges: grid.inset(@edges, widths),
     radii: Corners {
       top_left: @radii.top_left.inset(widths.left, widths.top),
       top_right: @radii.top_right.inset(widths.right, widths.top),
@@ -118,10 +120,12 @@ pub fn Outline.inset(self, widths: Sides<Int>) -> Outline {
   }
 }
 
-fn Radius.inset(self, x: Int, y: Int) -> Radius { Radius { x: max(@x - x, 0), y: max(@y - y, 0) } }
+fn Radius.inset(self, x: Length, y: Length) -> Radius {
+  Radius { x: max(@x - x, 0), y: max(@y - y, 0) }
+}
 
 // Returns an outline that's the same within some pixels, without the curves that don't reach them.
-pub fn Outline.seen_through(self, window: Sides<Int>) -> Outline {
+pub fn Outline.seen_through(self, window: Sides<Pixel>) -> Outline {
   radii = Corners {
     top_left: @radius_seen(:top_left, window),
     top_right: @radius_seen(:top_right, window),
@@ -132,27 +136,27 @@ pub fn Outline.seen_through(self, window: Sides<Int>) -> Outline {
   Outline { edges: @edges, radii }
 }
 
-inline fn Outline.radius_seen(self, corner: Corner, window: Sides<Int>) -> Radius {
+inline fn Outline.radius_seen(self, corner: Corner, window: Sides<Pixel>) -> Radius {
   radius = @radii.get(corner)
   is_seen = grid.touches(@corner_area(corner, radius.x, radius.y), window)
   if is_seen { radius } else { Radius { x: 0, y: 0 } }
 }
 
 // Returns a rectangle of the given size, tucked into a corner.
-pub fn Outline.corner_area(self, corner: Corner, width: Int, height: Int) -> Sides<Int> {
+pub fn Outline.corner_area(self, corner: Corner, width: Length, height: Length) -> Sides<Steps> {
   (left, right) = @extent(corner.upright, width)
   (top, bottom) = @extent(corner.level, height)
   Sides { top, right, bottom, left }
 }
 
 // Returns the coordinates of an edge and of a line that's `depth` inside it, the smaller first.
-pub fn Outline.extent(self, side: Side, depth: Int) -> (Int, Int) {
+pub fn Outline.extent(self, side: Side, depth: Steps) -> (Int, Int) {
   edge = @edges.get(side)
   if side.inward > 0 { (edge, edge + depth) } else { (edge - depth, edge) }
 }
 
 // Returns what the outline encloses in a row of pixels.
-pub simd fn Outline.spans(self, row: Int) -> Spans {
+pub simd fn Outline.spans(self, row: Pixel) -> Spans {
   var inside = spans.rectangle(@edges, row)
   @round_corner(edit inside, :top_left, row)
   @round_corner(edit inside, :top_right, row)
@@ -161,14 +165,14 @@ pub simd fn Outline.spans(self, row: Int) -> Spans {
   inside
 }
 
-inline fn Outline.round_corner(self, edit inside: Spans, corner: Corner, row: Int) {
+inline fn Outline.round_corner(self, edit inside: Spans, corner: Corner, row: Pixel) {
   radius = @radii.get(corner)
   (top, bottom) = @extent(corner.level, radius.y)
   (first_line, end_line) = (i32(top - row * lines), i32(bottom - row * lines))
   if end_line <= 0 or first_line >= lines or radius.x == 0 or radius.y == 0 { return }
 
   ellipse = Ellipse {
-    x: 2 * (@edges.get(corner.upright) + corner.upright.inward * radius.x),
+    x: i32(2 * (@edges.get(corner.upright) + corner.upright.inward * radius.x)),
     y: 2 * (@edges.get(corner.level) + corner.level.inward * radius.y),
     radius_x: 2 * radius.x,
     radius_y: 2 * radius.y,
@@ -187,7 +191,7 @@ inline fn Outline.round_corner(self, edit inside: Spans, corner: Corner, row: In
 }
 
 // Returns the first row of pixels after this one whose spans may be different.
-pub fn Outline.next_change(self, row: Int) -> Int {
+pub fn Outline.next_change(self, row: Pixel) -> Int {
   claim result > row
 
   straight_top = @edges.top + max(@radii.top_left.y, @radii.top_right.y)

@@ -7,7 +7,7 @@ fn corners(radii: [(Int, Int); 4]) -> Corners<Radius> {
   }
 }
 
-const card = Sides { top: 0, right: 200, bottom: 100, left: 0 }
+const card: Sides<Steps> = Sides { top: 0, right: 200, bottom: 100, left: 0 }
 
 test "one crowded side shrinks every radius" {
   fitted = Outline.new(card, corners([(40, 150), (20, 10), (0, 0), (90, 50)]))

@@ -6,20 +6,21 @@
 import ./blocks
 import ./bounds { is_in_frame, is_same_outside }
 import ./figure { Figure }
+import ./grid { Pixel }
 import ./pixels { Mix }
 import ./ring { Patch, Ring }
 import ./sides { Sides }
 import ./spans { Spans }
 import ./stencil { Stencil }
 
-data Run { first: Int, end: Int, source: u32 }
+data Run { first: Pixel, end: Pixel, source: u32 }
 
 spec fn are_between(runs: [Run], left: Int, right: Int) -> Bool {
   every run in runs { left <= run.first < run.end <= right }
 }
 
 // `visible` is measured in pixels, and nothing outside it is changed.
-pub simd fn paint(figure: Figure, edit canvas: [u32], stride: Size, visible: Sides<Int>) {
+pub simd fn paint(figure: Figure, edit canvas: [u32], stride: Size, visible: Sides<Pixel>) {
   proved require is_in_frame(visible, stride)
 
   claim is_same_outside(canvas, old canvas, stride, visible)
@@ -29,7 +30,7 @@ pub simd fn paint(figure: Figure, edit canvas: [u32], stride: Size, visible: Sid
   (column_sum, row_sum) = (visible.left + visible.right, visible.top + visible.bottom)
   folds_across = figure.is_symmetric(:left, :right, visible)
   folds_down = figure.is_symmetric(:top, :bottom, visible)
-  window = Sides {
+  window: Sides<Pixel> = Sides {
     ..visible,
     right: if folds_across { column_sum.ceil_div(2) } else { visible.right },
     bottom: if folds_down { row_sum.ceil_div(2) } else { visible.bottom },
@@ -70,7 +71,7 @@ pub simd fn paint(figure: Figure, edit canvas: [u32], stride: Size, visible: Sid
 }
 
 // Completes the left half of a row with its mirror image. A run that reaches the middle grows.
-fn add_mirror_image(edit runs: List<Run>, left: Int, right: Int) {
+fn add_mirror_image(edit runs: List<Run>, left: Pixel, right: Pixel) {
   proved require are_between(runs, left, (left + right).ceil_div(2)), 0 <= left < right
 
   claim are_between(runs, left, right)
@@ -95,7 +96,7 @@ simd fn add_runs(
   edit stencil: Stencil,
   inside: Spans,
   patches: [Patch],
-  visible: Sides<Int>,
+  visible: Sides<Pixel>,
 ) {
   proved require runs.is_empty()
 
@@ -132,7 +133,7 @@ inline fn fill_runs(
   row_start: Size,
   runs: [Run],
   ahead: Int,
-  visible: ProofOnly<Sides<Int>>,
+  visible: ProofOnly<Sides<Pixel>>,
 ) {
   proved require are_between(runs, visible.left, visible.right)
 

@@ -91,7 +91,7 @@ inline fn Pattern.unrolled(self, index: Int) -> Int { @origin + index * @spacing
 // steady part, they're all straight.
 pub fn Pattern.indexes(self, low: Int, high: Int) -> (Int, Int) {
   Spacing { count, stride, divisor, .. } = @spacing
-  var first = 0, end = count
+  var first = 0, end: Int = count
   if stride > 0 {
     // This allows for a dot's radius, and for rounding.
     margin = 1 + if @is_dotted { @track.width() } else { 0 }

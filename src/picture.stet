@@ -3,6 +3,7 @@
 import ./axis { Axis, whole_blocks }
 import ./blocks { Block, Offset, block_width }
 import ./bounds { is_in_frame, is_same_outside }
+import ./grid { Distance, Pixel }
 import ./layout { Layout }
 import ./pixels
 import ./shading { Shader }
@@ -40,12 +41,12 @@ data Rows {
   filled: (Int, Int),
 
   // The pixels that may be changed.
-  visible: ProofOnly<Sides<Int>>,
+  visible: ProofOnly<Sides<Pixel>>,
 }
 
 // Whether these rows are among the visible ones, and just as wide.
 spec fn Rows.are_visible(self) -> Bool {
-  area: Sides<Int> = @visible
+  area: Sides<Pixel> = @visible
   is_in_frame(area, @stride)
     and area.top <= @top
     and @top + @count <= area.bottom
@@ -74,8 +75,12 @@ pub inline fn Picture.take_strip(edit self, edit shader: Shader, at: Size, colum
 }
 
 // Clears the dotted and dashed borders out of the middle row, and returns the pixels inside them.
-pub fn Picture.clear_straights(edit self, layout: Layout, visible: Sides<Int>) -> Sides<Int> {
-  var unmarked = visible
+pub fn Picture.clear_straights(
+  edit self,
+  layout: Layout,
+  visible: Sides<Pixel>,
+) -> Sides<Distance> {
+  var unmarked: Sides<Distance> = visible.map(pixel => Distance(pixel))
   for pattern in layout.patterns {
     match pattern.track.side {
       :top => unmarked.top = layout.fill.top
@@ -98,7 +103,7 @@ pub fn Picture.clear_straights(edit self, layout: Layout, visible: Sides<Int>) -
 pub simd fn Picture.stretch(
   self,
   layout: Layout,
-  unmarked: Sides<Int>,
+  unmarked: Sides<Distance>,
   edit canvas: [u32],
   stride: Size,
 ) {
@@ -152,9 +157,9 @@ inline fn Rows.next(self, count: Size, source: Int, step: Int) -> Rows {
 }
 
 // Returns some of the middle rows, for a canvas that has just those.
-inline fn Rows.band(self, count: Size) -> Rows {
-  spec whole: Sides<Int> = @visible
-  spec part = Sides { ..whole, top: 0, bottom: count }
+inline fn Rows.band(self, count: Pixel) -> Rows {
+  spec whole: Sides<Pixel> = @visible
+  spec part: Sides<Pixel> = Sides { ..whole, top: 0, bottom: count }
   Rows { ..self, top: 0, count, below: 0, filled: (0, count), visible: proof_only(part) }
 }
 

@@ -3,6 +3,7 @@
 // Each corner has a rectangle that holds its curves. A miter divides that between two sides, along
 // the line from the box's outer corner through its inner one. Between the corners are plain strips.
 
+import ./grid { Length, Pixel, Steps }
 import ./half_plane { HalfPlane }
 import ./outline { Outline }
 import ./sides { Corner, Side, Sides }
@@ -11,12 +12,12 @@ import ./spans { Spans }
 // A convex area, in which all of the border belongs to one side.
 pub data Region {
   side: Side,
-  bounds: Sides<Int>,
+  bounds: Sides<Steps>,
   miter: HalfPlane? = none,
   divider: HalfPlane? = none,
 }
 
-pub inline fn Region.spans(self, row: Int) -> Spans {
+pub inline fn Region.spans(self, row: Pixel) -> Spans {
   var inside = spans.rectangle(@bounds, row)
   if @miter is some(plane) { plane.trim(edit inside, row) }
   if @divider is some(plane) { plane.trim(edit inside, row) }
@@ -24,12 +25,12 @@ pub inline fn Region.spans(self, row: Int) -> Spans {
 }
 
 // Returns a side's strip, and its share of the corner at each end.
-pub fn of_side(outer: Outline, widths: Sides<Int>, side: Side) -> [Region; 3] {
+pub fn of_side(outer: Outline, widths: Sides<Length>, side: Side) -> [Region; 3] {
   (first_corner, last_corner) = side.corners()
   first = corner_share(outer, widths, first_corner, side)
   last = corner_share(outer, widths, last_corner, side)
   (low, high) = outer.extent(side, widths.get(side))
-  bounds = if side.is_level {
+  bounds: Sides<Steps> = if side.is_level {
     Sides { top: low, right: last.bounds.left, bottom: high, left: first.bounds.right }
   } else {
     Sides { top: first.bounds.bottom, right: high, bottom: last.bounds.top, left: low }
@@ -38,7 +39,7 @@ pub fn of_side(outer: Outline, widths: Sides<Int>, side: Side) -> [Region; 3] {
   [first, Region { side, bounds }, last]
 }
 
-fn corner_share(outer: Outline, widths: Sides<Int>, corner: Corner, side: Side) -> Region {
+fn corner_share(outer: Outline, widths: Sides<Length>, corner: Corner, side: Side) -> Region {
   toward_side = if side.is_level { 1 } else { -1 }
   miter = HalfPlane {
     x: outer.edges.get(corner.upright),
@@ -48,12 +49,13 @@ fn corner_share(outer: Outline, widths: Sides<Int>, corner: Corner, side: Side) 
   }
 
   bounds = corner_bounds(outer, widths, corner)
-  overlap = sides.overlap(bounds, corner_bounds(outer, widths, corner.opposite()))
+  opposite = corner_bounds(outer, widths, corner.opposite())
+  overlap = sides.overlap(bounds.map(steps => Int(steps)), opposite.map(steps => Int(steps)))
   Region { side, bounds, miter, divider: overlap.map(area => nearer_half(area, corner)) }
 }
 
 // A corner's rectangle stops short of the borders on the far sides of the box.
-fn corner_bounds(outer: Outline, widths: Sides<Int>, corner: Corner) -> Sides<Int> {
+fn corner_bounds(outer: Outline, widths: Sides<Length>, corner: Corner) -> Sides<Steps> {
   radius = outer.radii.get(corner)
   inner_width = outer.edges.right - outer.edges.left - widths.left - widths.right
   inner_height = outer.edges.bottom - outer.edges.top - widths.top - widths.bottom

@@ -1,6 +1,6 @@
 // The ring that a box's four borders make, and which parts of a row each of them colors.
 
-import ./grid { steps_per_pixel }
+import ./grid { Distance, Length, Pixel, steps_per_pixel }
 import ./marks { Mark }
 import ./outline { Outline }
 import ./pixels { Coverage }
@@ -19,7 +19,7 @@ pub data Ink { color: u32, style: Style }
 pub data Patch { spans: Spans, columns: Columns, side: Side, ink: Ink }
 
 // Returns how much of a pixel the patch colors. The stencil has to be at that pixel.
-pub inline fn Patch.coverage(self, stencil: Stencil, column: Int) -> Coverage {
+pub inline fn Patch.coverage(self, stencil: Stencil, column: Pixel) -> Coverage {
   match @ink.style {
     :solid | :double => @spans.coverage(column)
     :dotted => stencil.coverage(@side, @spans, column)
@@ -31,7 +31,7 @@ pub inline fn Patch.coverage(self, stencil: Stencil, column: Int) -> Coverage {
 data Channel { outer: Outline, inner: Outline }
 
 pub type Ring {
-  widths: Sides<Int>,
+  widths: Sides<Length>,
   inner: Outline,
   channel: Channel?,
   inks: Sides<Ink>,
@@ -39,7 +39,12 @@ pub type Ring {
 }
 
 // The widths have to fit the box. The ring is only right within `window`, which is in pixels.
-pub fn Ring.new(outer: Outline, widths: Sides<Int>, inks: Sides<Ink>, window: Sides<Int>) -> Ring {
+pub fn Ring.new(
+  outer: Outline,
+  widths: Sides<Length>,
+  inks: Sides<Ink>,
+  window: Sides<Pixel>,
+) -> Ring {
   var parts = divide(outer, widths, inks)
   parts.retain(region => grid.touches(region.bounds, window))
   has_double = Side.all.any(side => inks.get(side).style is :double)
@@ -52,7 +57,7 @@ pub fn Ring.new(outer: Outline, widths: Sides<Int>, inks: Sides<Ink>, window: Si
   }
 }
 
-fn Channel.new(outer: Outline, widths: Sides<Int>, window: Sides<Int>) -> Channel {
+fn Channel.new(outer: Outline, widths: Sides<Length>, window: Sides<Pixel>) -> Channel {
   Channel {
     outer: outer.inset(widths.map(line_width)).seen_through(window),
     inner: outer.inset(widths.map(width => width - line_width(width))).seen_through(window),
@@ -60,12 +65,12 @@ fn Channel.new(outer: Outline, widths: Sides<Int>, window: Sides<Int>) -> Channe
 }
 
 // Each line is about a third of its border. Whole pixels keep it sharp, if there's room for them.
-pub fn line_width(border_width: Int) -> Int {
+pub fn line_width(border_width: Length) -> Length {
   unit = if border_width >= 3 * steps_per_pixel { steps_per_pixel } else { 1 }
   (border_width + unit) / (3 * unit) * unit
 }
 
-fn divide(outer: Outline, widths: Sides<Int>, inks: Sides<Ink>) -> List<Region> {
+fn divide(outer: Outline, widths: Sides<Length>, inks: Sides<Ink>) -> List<Region> {
   drawn = Side.all.filter(side => widths.get(side) > 0)
   first = drawn.first() else return []
 
@@ -81,7 +86,7 @@ fn divide(outer: Outline, widths: Sides<Int>, inks: Sides<Ink>) -> List<Region> 
 }
 
 // Lays out the marks that touch the visible pixels.
-pub fn Ring.marks(self, outer: Outline, visible: Sides<Int>) -> List<Mark> {
+pub fn Ring.marks(self, outer: Outline, visible: Sides<Pixel>) -> List<Mark> {
   var found = List<Mark>()
   for side in Side.all {
     if @widths.get(side) == 0 { continue }
@@ -98,14 +103,14 @@ pub fn Ring.marks(self, outer: Outline, visible: Sides<Int>) -> List<Mark> {
   found
 }
 
-pub fn dot_margins(widths: Sides<Int>, inks: Sides<Ink>, side: Side) -> (Int, Int) {
+pub fn dot_margins(widths: Sides<Length>, inks: Sides<Ink>, side: Side) -> (Distance, Distance) {
   (first, last) = side.corners()
   (dot_margin(widths, inks, side, first), dot_margin(widths, inks, side, last))
 }
 
 // Two sides with dots of one size share a dot on their miter. Otherwise a side's last dot stands
 // clear of its neighbor, so that the miter doesn't cut it. The margin is in half steps.
-fn dot_margin(widths: Sides<Int>, inks: Sides<Ink>, side: Side, corner: Corner) -> Int {
+fn dot_margin(widths: Sides<Length>, inks: Sides<Ink>, side: Side, corner: Corner) -> Distance {
   neighbor = corner.neighbor(side)
   (width, neighbor_width) = (widths.get(side), widths.get(neighbor))
   if neighbor_width > 0 and inks.get(neighbor).style is not :dotted {
@@ -116,10 +121,10 @@ fn dot_margin(widths: Sides<Int>, inks: Sides<Ink>, side: Side, corner: Corner) 
 }
 
 // Returns the first row after this one in which the border may be laid out differently.
-pub fn Ring.next_change(self, row: Int) -> Int { @inner.next_change(row) }
+pub fn Ring.next_change(self, row: Pixel) -> Int { @inner.next_change(row) }
 
 // `inside` is what the whole box covers in the row.
-pub simd fn Ring.add_patches(self, edit patches: List<Patch>, inside: Spans, row: Int) {
+pub simd fn Ring.add_patches(self, edit patches: List<Patch>, inside: Spans, row: Pixel) {
   if @regions.is_empty() { return }
   hole = @inner.spans(row)
   channel = @channel.map(edges => (edges.outer.spans(row), edges.inner.spans(row)))

@@ -63,13 +63,3 @@ pub inline fn overlap(a: Sides<Int>, b: Sides<Int>) -> Sides<Int>? {
   (top, bottom) = (max(a.top, b.top), min(a.bottom, b.bottom))
   if left < right and top < bottom { Sides { top, right, bottom, left } } else { none }
 }
-
-// Moves each edge of a rectangle inward.
-pub inline fn inset(edges: Sides<Int>, depths: Sides<Int>) -> Sides<Int> {
-  Sides {
-    top: edges.top + depths.top,
-    right: edges.right - depths.right,
-    bottom: edges.bottom - depths.bottom,
-    left: edges.left + depths.left,
-  }
-}

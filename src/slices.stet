@@ -6,6 +6,7 @@ import ./blocks { block_width }
 import ./bounds { is_in_frame, is_same_outside }
 import ./curves { Strip, strip_width }
 import ./figure { Figure }
+import ./grid { Distance, Pixel, Steps }
 import ./layout { Layout }
 import ./picture { Picture }
 import ./quadrant { Quadrant }
@@ -25,7 +26,7 @@ data Half {
 
 // Paints just what `painter.paint` would, or changes nothing and returns false if the box isn't
 // an ordinary one.
-pub simd fn paint(figure: Figure, edit canvas: [u32], stride: Size, visible: Sides<Int>) -> Bool {
+pub simd fn paint(figure: Figure, edit canvas: [u32], stride: Size, visible: Sides<Pixel>) -> Bool {
   proved require is_in_frame(visible, stride)
 
   claim is_same_outside(canvas, old canvas, stride, visible)
@@ -36,7 +37,7 @@ pub simd fn paint(figure: Figure, edit canvas: [u32], stride: Size, visible: Sid
   if not shade(edit picture, figure, layout) { return false }
 
   if layout.patterns.is_empty() {
-    picture.stretch(layout, visible, edit canvas, stride)
+    picture.stretch(layout, visible.map(pixel => Distance(pixel)), edit canvas, stride)
   } else {
     unmarked = picture.clear_straights(layout, visible)
     picture.stretch(layout, unmarked, edit canvas, stride)
@@ -86,7 +87,7 @@ inline fn Half.new(figure: Figure, layout: Layout, top: Corner, bottom: Corner) 
 }
 
 // Those of the level side come first.
-simd fn add_stamps(edit found: List<Stamp>, layout: Layout, edges: Sides<Int>, corner: Corner) {
+simd fn add_stamps(edit found: List<Stamp>, layout: Layout, edges: Sides<Steps>, corner: Corner) {
   area = layout.area(edges, corner) else return
   for side in [corner.level, corner.upright] {
     if layout.patterns.first_where(pattern => pattern.track.side == side) is some(pattern) {

@@ -2,7 +2,7 @@
 
 import random
 import /fuzz/scenes { Scene, any_scene, tight_scene, uniform }
-import ./grid { steps_per_pixel }
+import ./grid { Pixel, Steps, steps_per_pixel }
 import ./ring { Style }
 
 test "a small box gets the general painter's pixels" (seed: u64) {
@@ -24,19 +24,19 @@ test "so does one that's large enough to be shared among the cores" {
   (width, height) = each((600, 501), (13, 24_001))
   sketch.edges.right += width * steps_per_pixel
   sketch.edges.bottom += height * steps_per_pixel
-  window = Sides { top: 1, right: width + 20, bottom: height + 20, left: 0 }
+  window: Sides<Pixel> = Sides { top: 1, right: width + 20, bottom: height + 20, left: 0 }
   expect Scene { figure: sketch.figure(), stride: window.right + 1, window }.compare() == :alike
 }
 
 test "a sample that two dots touch at is counted once" {
-  edges = Sides { top: -2, right: 111, bottom: 429, left: 80 }
+  edges: Sides<Steps> = Sides { top: -2, right: 111, bottom: 429, left: 80 }
   expect uniform(edges, 12, 14, :dotted).compare() != :different
 }
 
 test "the slices take a box that's at one of their limits, and not one that's a step beyond" {
   (style, beyond) = (each(Style.all), each(0, 1))
   verdict: scenes.Verdict = if beyond == 0 { :alike } else { :declined }
-  edges = Sides { top: 0, right: 2800, bottom: 2700, left: 0 }
+  edges: Sides<Steps> = Sides { top: 0, right: 2800, bottom: 2700, left: 0 }
   expect uniform(edges, 80 * steps_per_pixel + beyond, 48, style).compare() == verdict
   expect uniform(edges, 0, 32 * steps_per_pixel + beyond, style).compare() == verdict
 

@@ -1,7 +1,7 @@
 // What a convex shape covers in one row of pixels. The row has 16 lines of samples, and the shape
 // covers one span of each. The lines are the lanes of a vector, so they're all worked on at once.
 
-import ./grid { steps_per_pixel }
+import ./grid { Line, Steps, steps_per_pixel }
 import ./pixels { Coverage }
 import ./sides { Sides }
 
@@ -17,7 +17,7 @@ pub type Position = i32 where -far <= it <= far
 pub data Spans { starts: [Position; lines], ends: [Position; lines] }
 
 // The edges are in steps.
-pub inline fn rectangle(edges: Sides<Int>, row: Int) -> Spans {
+pub inline fn rectangle(edges: Sides<Steps>, row: Line) -> Spans {
   start = Position(2 * edges.left)
   end = Position(2 * edges.right)
   first_line = i32(edges.top - row * lines)
@@ -67,7 +67,7 @@ pub inline fn Spans.after(self, hole: Spans) -> Spans {
   rest
 }
 
-pub inline fn Spans.coverage(self, column: Int) -> Coverage {
+pub inline fn Spans.coverage(self, column: Line) -> Coverage {
   left = Position(column * pixel_width)
   var total: i32 = 0
   for k in 0..lines {
@@ -80,7 +80,7 @@ pub inline fn Spans.coverage(self, column: Int) -> Coverage {
 }
 
 // Returns a bit for each half sample that's covered in a pixel.
-pub inline fn Spans.bits(self, column: Int) -> [u32; lines] {
+pub inline fn Spans.bits(self, column: Line) -> [u32; lines] {
   left = Position(column * pixel_width)
   var found = [u32(0); lines]
   for k in 0..lines {

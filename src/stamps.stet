@@ -1,6 +1,7 @@
 // The dots and gaps that are near a corner, measured from it as its curves are.
 
 import ./curves { Band, Strip }
+import ./grid { Steps }
 import ./half_plane { HalfPlane }
 import ./marks
 import ./pattern { Pattern }
@@ -26,7 +27,7 @@ data Origin { x: Int, y: Int, right: Int, down: Int }
 pub fn add(
   edit stamps: List<Stamp>,
   pattern: Pattern,
-  edges: Sides<Int>,
+  edges: Sides<Steps>,
   corner: Corner,
   area: Sides<Int>,
 ) {

@@ -1,6 +1,7 @@
 // Sweeps over a box's marks, from the top row down and from left to right in each row, so that a
 // pixel only looks at the marks that are near it.
 
+import ./grid { Pixel }
 import ./marks { Mark }
 import ./pixels { Coverage }
 import ./sides { Side }
@@ -20,7 +21,7 @@ pub type Stencil {
   // Only the slices in `passed..reached` can touch the current pixel.
   passed: Size = 0,
   reached: Size = 0,
-}
+} where passed <= reached <= active.size and slices.size == active.size
 
 pub fn Stencil.new(take marks: List<Mark>) -> Stencil {
   marks.sort_by(mark => -mark.bounds.top)
@@ -28,14 +29,12 @@ pub fn Stencil.new(take marks: List<Mark>) -> Stencil {
 }
 
 // Moves down to a row, and returns the next row that may be marked differently.
-pub simd fn Stencil.move_to_row(edit self, row: Int) -> Int {
-  require row < far
-
+pub simd fn Stencil.move_to_row(edit self, row: Pixel) -> Int {
   claim result > row
 
   @active.retain(mark => mark.bounds.bottom > row)
   kept = @active.size
-  while @next_top() <= row and @waiting.pop() is some(mark) { @active.push(mark) }
+  while next_top(@waiting) <= row and @waiting.pop() is some(mark) { @active.push(mark) }
   if @active.size > kept { @active.sort_by(mark => mark.bounds.left) }
 
   @slices.clear()
@@ -46,14 +45,14 @@ pub simd fn Stencil.move_to_row(edit self, row: Int) -> Int {
 
   @passed = 0
   @reached = 0
-  if @active.is_empty() { @next_top() } else { row + 1 }
+  if @active.is_empty() { next_top(@waiting) } else { row + 1 }
 }
 
-fn Stencil.next_top(self) -> Int { @waiting.last()?.bounds.top else far }
+fn next_top(waiting: [Mark]) -> Int { waiting.last()?.bounds.top else far }
 
 // Moves right to a column, and returns the next column that may be marked differently.
-pub inline fn Stencil.move_to_column(edit self, column: Int) -> Int {
-  claim if column < far { result > column }
+pub inline fn Stencil.move_to_column(edit self, column: Pixel) -> Int {
+  claim result > column
 
   while @reached < @active.size and @active[@reached].bounds.left <= column { @reached += 1 }
   while @passed < @reached and @slices[@passed].columns.end <= column { @passed += 1 }
@@ -65,7 +64,7 @@ pub inline fn Stencil.move_to_column(edit self, column: Int) -> Int {
 
 // Returns how much of an area is under a side's marks, in the current pixel. Marks can overlap in a
 // cramped box, so their samples are merged and then counted.
-pub inline fn Stencil.coverage(self, side: Side, area: Spans, column: Int) -> Coverage {
+pub inline fn Stencil.coverage(self, side: Side, area: Spans, column: Pixel) -> Coverage {
   if @passed == @reached { return 0 }
 
   var marked = [u32(0); lines]

@@ -5,7 +5,7 @@
 import ./blocks { Block, block_width }
 import ./bounds { contains, is_in_frame, is_same_outside }
 import ./figure { Figure }
-import ./grid { steps_per_pixel }
+import ./grid { Pixel, steps_per_pixel }
 import ./pattern { Pattern }
 import ./sides { Sides }
 import ./spans { pixel_width }
@@ -47,11 +47,11 @@ data Lines {
 pub simd fn paint(
   figure: Figure,
   pattern: Pattern,
-  area: Sides<Int>,
+  area: Sides<Pixel>,
   is_mirrored: Bool,
   edit canvas: [u32],
   stride: Size,
-  visible: Sides<Int>,
+  visible: Sides<Pixel>,
 ) {
   proved require is_in_frame(visible, stride), contains(visible, area)
 
@@ -205,7 +205,7 @@ inline fn Lines.paint_row(
   is_mirrored: Bool,
   edit canvas: [u32],
   stride: Size,
-  visible: Sides<Int>,
+  visible: Sides<Pixel>,
 ) {
   require 0 <= line < block_width, size <= batch_size
   proved require is_in_frame(visible, stride), visible.top <= @first + line < visible.bottom
@@ -243,7 +243,7 @@ inline fn Lines.paint_columns(
   is_mirrored: Bool,
   edit canvas: [u32],
   stride: Size,
-  visible: Sides<Int>,
+  visible: Sides<Pixel>,
 ) {
   proved require is_in_frame(visible, stride),
     visible.top <= top,

@@ -23,7 +23,7 @@ fn Trim.figure(self) -> Figure {
 }
 
 // The pixels of a side's border, in the part that's steady. The last `cut` lines are left out.
-fn steady_area(figure: Figure, pattern: Pattern, side: Side, cut: Int) -> Sides<Int> {
+fn steady_area(figure: Figure, pattern: Pattern, side: Side, cut: Int) -> Sides<Pixel> {
   (low, high) = figure.outer.extent(side, pattern.track.width())
   (first_line, end_line) = (grid.pixel_at(low), grid.pixel_from(high) - cut)
   start = grid.pixel_from(max(pattern.steady_first / 2 + 1, 32 + pattern.track.width()))

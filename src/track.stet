@@ -4,7 +4,7 @@
 // Floats are only used within a bend, which is measured from its own corner and knows nothing of
 // which one that is. So their rounding errors can't make a symmetric box lopsided.
 
-import ./grid { nearest }
+import ./grid { Distance, Length, Steps, nearest }
 import ./half_plane { HalfPlane }
 import ./outline { Outline }
 import ./sides { Corner, Side, Sides }
@@ -16,15 +16,15 @@ const pieces = 16
 const normal_scale = 1024.0
 
 // All that a bend depends on, in steps. The radii are the box's, along its side and across it.
-data Turn { width: Int, neighbor_width: Int, outer_along: Int, outer_across: Int }
+data Turn { width: Length, neighbor_width: Length, outer_along: Length, outer_across: Length }
 
 // Part of an ellipse, from where the straight part ends (at angle 0) to the miter.
 data Bend {
   turn: Turn,
 
   // How far from the box's corner the straight part ends.
-  setback: Int,
-  length: Int = 0,
+  setback: Steps,
+  length: Steps = 0,
   radius_along: F64 = 0.0,
   radius_across: F64 = 0.0,
   piece_angle: F64 = 0.0,
@@ -33,25 +33,31 @@ data Bend {
   paces: [F64; pieces + 1] = [0.0; pieces + 1],
 }
 
+// Where the straight part meets a bend.
+pub type Joint = Int where -(3 << 29) <= it <= 3 << 29
+
 pub type Track {
   pub readonly side: Side,
   first: Bend,
   last: Bend,
 
   // The straight part runs from `start` to `end`, beside the box's `edge`, which is in steps.
-  pub readonly start: Int,
-  pub readonly end: Int,
-  edge: Int,
+  pub readonly start: Joint,
+  pub readonly end: Joint,
+  edge: Steps,
 }
+
+// A distance along a track is a fraction, with this below the line.
+pub type Divisor = Int where 0 < it <= 1 << 30
 
 // A point on a track. `thickness` is that of the border there, in steps, and `ahead` is what lies
 // beyond a square cut across the track.
-pub data Station { x: Int, y: Int, thickness: Int, ahead: HalfPlane, is_straight: Bool }
+pub data Station { x: Distance, y: Distance, thickness: Steps, ahead: HalfPlane, is_straight: Bool }
 
 // Measuring a bend is slow, and a box's are usually all alike, so it may borrow another track's.
 pub fn Track.new(
   outer: Outline,
-  widths: Sides<Int>,
+  widths: Sides<Length>,
   side: Side,
   other: read Track? = none,
 ) -> Track {
@@ -76,24 +82,24 @@ pub fn Track.new(
 }
 
 // The border's width, in steps.
-pub fn Track.width(self) -> Int { @first.turn.width }
+pub fn Track.width(self) -> Length { @first.turn.width }
 
-pub fn Track.thickest(self) -> Int { max(@first.thickest(), @last.thickest()) }
+pub fn Track.thickest(self) -> Length { max(@first.thickest(), @last.thickest()) }
 
 // Along a curve, the border thickens or thins toward its neighbor's width.
-fn Bend.thickest(self) -> Int {
+fn Bend.thickest(self) -> Length {
   if @length > 0 { max(@turn.width, @turn.neighbor_width) } else { @turn.width }
 }
 
 // A curve that takes up its whole side passes the middle of a square corner at the other end. The
 // straight part then counts against the length, which can even be negative.
-pub fn Track.length(self) -> Int { @first.length + @end - @start + @last.length }
+pub fn Track.length(self) -> Distance { @first.length + @end - @start + @last.length }
 
 pub fn Track.bend_lengths(self) -> (Int, Int) { (@first.length, @last.length) }
 
 // Returns the point that is `distance / divisor` along the track.
-pub fn Track.station(self, distance: Int, divisor: Int) -> Station {
-  require divisor > 0
+pub fn Track.station(self, distance: Int, divisor: Divisor) -> Station {
+  require -(1 << 62) <= distance <= 1 << 62
 
   // Where the point would be if the bends were straightened.
   unrolled = (@start - @first.length) * divisor + distance
@@ -120,7 +126,9 @@ pub fn Track.station(self, distance: Int, divisor: Int) -> Station {
 fn Track.middle(self) -> Int { 2 * @edge + @side.inward * @width() }
 
 // The bend leaves the straight part at `joint`, and `outward` is the sign of the way it goes.
-fn Track.in_bend(self, bend: Bend, joint: Int, outward: Int, distance: F64) -> Station {
+fn Track.in_bend(self, bend: Bend, joint: Joint, outward: Int, distance: F64) -> Station {
+  require -1 <= outward <= 1
+
   angle = bend.angle_at(distance)
   (sin, cos) = (angle.sin(), angle.cos())
   pace = magnitude(bend.radius_along * cos, bend.radius_across * sin)
@@ -154,7 +162,7 @@ fn Track.turned(self, station: Station) -> Station {
   Station { ..station, x: station.y, y: station.x, ahead }
 }
 
-fn Turn.new(outer: Outline, widths: Sides<Int>, side: Side, corner: Corner) -> Turn {
+fn Turn.new(outer: Outline, widths: Sides<Length>, side: Side, corner: Corner) -> Turn {
   (width, neighbor_width) = (widths.get(side), widths.get(corner.neighbor(side)))
   radius = outer.radii.get(corner)
   (outer_along, outer_across) = if side.is_level {

@@ -2,13 +2,13 @@ import math { pi }
 import ./outline { Radius }
 import ./sides { Corners }
 
-fn track(radius_x: Int, radius_y: Int, widths: Sides<Int>, side: Side) -> Track {
+fn track(radius_x: Int, radius_y: Int, widths: Sides<Length>, side: Side) -> Track {
   radius = Radius { x: radius_x, y: radius_y }
   radii = Corners { top_left: radius, top_right: radius, bottom_right: radius, bottom_left: radius }
   Track.new(Outline.new(Sides { top: 0, right: 8000, bottom: 4000, left: 0 }, radii), widths, side)
 }
 
-const even = Sides { top: 40, right: 40, bottom: 40, left: 40 }
+const even: Sides<Length> = Sides { top: 40, right: 40, bottom: 40, left: 40 }
 
 test "with square corners, a track runs from the middle of one to the middle of the next" {
   right = track(0, 0, even, :right)
