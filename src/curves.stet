@@ -5,7 +5,7 @@
 // The columns are vector lanes, so there's no branch for a sample, and no sum across a vector.
 
 import ./blocks { block_width }
-import ./grid { steps_per_pixel }
+import ./grid { Distance, steps_per_pixel }
 import ./half_plane { HalfPlane }
 import ./sides { Sides }
 import ./spans { pixel_width }
@@ -25,15 +25,22 @@ pub type Depth = i16
 pub type Depths = [[Depth; lanes]; vectors]
 
 // Wherever a curve isn't absent, it's within `shallowest..=deepest`.
-pub data Curve { depths: Depths, shallowest: Int, deepest: Int }
+pub data Curve { depths: Depths, shallowest: Distance, deepest: Distance }
 
 // A strip begins `start` from its corner, and columns beyond `limit` belong to another corner. In a
 // corner on the right, the strip's pixels run toward the corner, so it's mirrored.
-pub data Strip { start: Int, limit: Int, is_mirrored: Bool }
+pub data Strip { start: Distance, limit: Distance, is_mirrored: Bool }
 
 // A quarter of an ellipse that touches the lines `x` and `y`, and the straight edge that follows
 // it.
-pub data Arc { x: Int, y: Int, radius_x: Int, radius_y: Int }
+pub data Arc { x: Inset, y: Inset, radius_x: ArcRadius, radius_y: ArcRadius }
+
+// The widest border, in pixels. It keeps a corner's marks within 16-bit lanes.
+pub const max_width = 32
+
+// How far an arc is inside its box, and what's left of its corner's radius there.
+pub type Inset = Int where 0 <= it <= max_width * pixel_width
+pub type ArcRadius = Int where -max_width * pixel_width <= it <= max_radius * pixel_width
 
 // How far each lane's column is from the start of a plain strip, and of a mirrored one.
 const offsets = [lane_offsets(false), lane_offsets(true)]
@@ -123,7 +130,13 @@ inline fn Strip.level_line(self, arc: Arc) -> Curve {
 }
 
 // Returns a curve's depths in the columns from `first` to `end`, and `otherwise` in the rest.
-inline fn Strip.between(self, first: Int, end: Int, depths: Depths, otherwise: Depth) -> Depths {
+inline fn Strip.between(
+  self,
+  first: Distance,
+  end: Distance,
+  depths: Depths,
+  otherwise: Depth,
+) -> Depths {
   left = i16((first - @start).clamp(0, strip_width))
   right = i16((end - @start).clamp(0, strip_width))
   var kept = [[otherwise; lanes]; vectors]
@@ -156,6 +169,8 @@ fn Strip.settle(self, edit depths: Depths, arc: Arc, doubtful: u32) {
 }
 
 fn Arc.encloses(self, x: Int, y: Int) -> Bool {
+  require x >= -absent, y >= -absent
+
   across = max(@x + @radius_x - x, 0) * @radius_y
   down = max(@y + @radius_y - y, 0) * @radius_x
   limit = @radius_x * @radius_y
@@ -164,7 +179,7 @@ fn Arc.encloses(self, x: Int, y: Int) -> Bool {
 
 // Returns the line from the corner through the point (x, y), kept between two curves. A sample
 // that's on the line is cut in half, so this is the one curve whose depths can be odd.
-pub simd fn Strip.miter(self, x: Int, y: Int, upper: Curve, lower: Curve) -> Curve {
+pub simd fn Strip.miter(self, x: Inset, y: Inset, upper: Curve, lower: Curve) -> Curve {
   require x > 0
 
   // A float's quotient is only whole if the true one is, as long as the dividend is exact.
@@ -189,7 +204,7 @@ pub inline fn Band.empty() -> Band {
 }
 
 // Returns the circle that fills a square.
-pub inline fn Strip.dot(self, square: Sides<Int>) -> Band {
+pub inline fn Strip.dot(self, square: Sides<Distance>) -> Band {
   center = F32((square.left + square.right) / 2 - @start)
   radius = F32((square.right - square.left) / 2)
   middle = Far((square.top + square.bottom) / 2)
@@ -213,7 +228,7 @@ pub inline fn Strip.dot(self, square: Sides<Int>) -> Band {
   band
 }
 
-pub inline fn Strip.rectangle(self, edges: Sides<Int>) -> Band {
+pub inline fn Strip.rectangle(self, edges: Sides<Distance>) -> Band {
   Band {
     upper: [[Depth(edges.top); lanes]; vectors],
     lower: @between(edges.left, edges.right, [[Depth(edges.bottom); lanes]; vectors], 0),

@@ -47,6 +47,8 @@ inline fn Ellipse.half_chords(self, offset: Int) -> [Position; lines] {
 // Decides the close calls in integers. Rounding errors aren't the same across as down, so without
 // this a box could differ from its reflection in a diagonal.
 fn Ellipse.settle(self, at_most: [Position; lines], offset: Int) -> [Position; lines] {
+  require -(1 << 33) <= offset <= 1 << 33
+
   var chords = at_most
   for k in 0..lines {
     if chords[k] > 0 and not @contains(chords[k], offset + 2 * k) { chords[k] -= 1 }
@@ -56,6 +58,8 @@ fn Ellipse.settle(self, at_most: [Position; lines], offset: Int) -> [Position; l
 }
 
 fn Ellipse.contains(self, offset_x: Int, offset_y: Int) -> Bool {
+  require -(1 << 31) <= offset_x <= 1 << 31, -(1 << 34) <= offset_y <= 1 << 34
+
   across = i128(offset_x * @radius_y)
   down = i128(offset_y * @radius_x)
   limit = i128(@radius_x * @radius_y)

@@ -11,9 +11,6 @@ import ./sides { Corner, Corners, Side, Sides }
 // general painter is faster, since it only visits the edge.
 const max_reach = min(80, curves.max_radius)
 
-// The widest border, in pixels. It keeps a corner's marks within 16-bit lanes.
-const max_width = 32
-
 // Up to this height, a bare rectangle takes the general painter less time than a picture would.
 const hairline_rows = 2
 
@@ -118,7 +115,7 @@ inline fn is_ordinary(figure: Figure, reaches: Corners<Reach>) -> Bool {
 
   widest = max(max(widths.top, widths.bottom), max(widths.left, widths.right))
   largest <= max_reach * steps_per_pixel
-    and widest <= max_width * steps_per_pixel
+    and widest <= curves.max_width * steps_per_pixel
     and max(top_left.across + top_right.across, bottom_left.across + bottom_right.across) <= width
     and max(top_left.down + bottom_left.down, top_right.down + bottom_right.down) <= height
     and (top_left.across + bottom_right.across <= width
@@ -171,7 +168,7 @@ pub inline fn Layout.shaded_height(self) -> Size {
 
 // Returns the line, in steps, where a corner's share of one of its sides ends. The two corners of a
 // side meet at the head's end if they can, and leave the middle to neither of them.
-pub inline fn Layout.limit(self, edges: Sides<Steps>, corner: Corner, side: Side) -> Int {
+pub inline fn Layout.limit(self, edges: Sides<Steps>, corner: Corner, side: Side) -> Steps {
   (first, last) = side.corners()
   cuts = if side.is_level { @columns } else { @rows }
   cut = steps_per_pixel * if corner == first { cuts.head_end() } else { cuts.tail_start() }
@@ -192,23 +189,25 @@ inline fn Layout.shaded_bottom(self) -> Int {
 }
 
 // Returns the part of a corner's share that's shaded, in steps.
-pub inline fn Layout.area(self, edges: Sides<Steps>, corner: Corner) -> Sides<Int>? {
+pub inline fn Layout.area(self, edges: Sides<Steps>, corner: Corner) -> Sides<Steps>? {
   (x, y) = (@limit(edges, corner, corner.level), @limit(edges, corner, corner.upright))
-  share = Sides {
+  share: Sides<Int> = Sides {
     top: if corner.level is :top { edges.top } else { y },
     right: if corner.upright is :left { x } else { edges.right },
     bottom: if corner.level is :top { y } else { edges.bottom },
     left: if corner.upright is :left { edges.left } else { x },
   }
 
-  shaded = Sides {
+  shaded: Sides<Int> = Sides {
     top: @rows.first,
     right: @columns.first + if @columns.is_mirrored { @shaded_width() } else { @columns.size() },
     bottom: @shaded_bottom(),
     left: @columns.first,
   }
 
-  sides.overlap(share, shaded.map(pixel => pixel * steps_per_pixel))
+  Sides { top, right, bottom, left } =
+    try sides.overlap(share, shaded.map(pixel => pixel * steps_per_pixel))
+  Sides { top, right, bottom, left }
 }
 
 // Returns the pixels of a side's border that are in the middle, and so in no corner's share.

@@ -2,8 +2,8 @@
 // only the few in its bends need a station. Positions are in half steps along the side.
 
 import ./figure { Figure }
-import ./grid
-import ./marks { Spacing }
+import ./grid { Distance }
+import ./marks { Spacing, Stride }
 import ./ring
 import ./sides { Side }
 import ./track { Station, Track }
@@ -16,14 +16,14 @@ pub type Pattern {
   // With the bends straightened, where the first mark starts and how long each one is. These are
   // multiplied by the spacing's divisor. A dot is taken to be just its center.
   origin: Int,
-  span: Int,
+  span: Stride,
 
   // The marks before `straight_first` start in the first bend. Those from `straight_end` on end in
   // the last one. Neither kind reaches into `steady_first..steady_end`.
-  straight_first: Int,
-  straight_end: Int,
-  pub readonly steady_first: Int = 0,
-  pub readonly steady_end: Int = 0,
+  straight_first: Size,
+  straight_end: Size,
+  pub readonly steady_first: Distance = 0,
+  pub readonly steady_end: Distance = 0,
 }
 
 // The side has to be dotted or dashed, and its two corners mustn't overlap. `other` is a track
@@ -89,7 +89,7 @@ inline fn Pattern.unrolled(self, index: Int) -> Int { @origin + index * @spacing
 
 // Returns a range of indexes that has every mark which touches `low..high`. If that's within the
 // steady part, they're all straight.
-pub fn Pattern.indexes(self, low: Int, high: Int) -> (Int, Int) {
+pub fn Pattern.indexes(self, low: Distance, high: Distance) -> (Int, Int) {
   Spacing { count, stride, divisor, .. } = @spacing
   var first = 0, end: Int = count
   if stride > 0 {

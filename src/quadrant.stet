@@ -1,26 +1,29 @@
 // One corner of a box and the borders that lead away from it, measured as the curves are.
 
-import ./curves { Arc, Band, Curve, Strip }
+import ./curves { Arc, ArcRadius, Band, Curve, Inset, Strip }
 import ./figure { Figure }
+import ./grid { Distance, Steps }
 import ./ring { Ink }
 import ./shading { Place, Shader }
 import ./sides { Corner }
 import ./stamps { Stamp }
 
+pub type CornerRadius = ArcRadius where it >= 0
+
 // Lengths are in half steps. `limit` is how far across it reaches, before the next corner's begins.
 pub data Quadrant {
-  radius_x: Int,
-  radius_y: Int,
-  upright_width: Int,
-  level_width: Int,
-  limit: Int,
+  radius_x: CornerRadius,
+  radius_y: CornerRadius,
+  upright_width: Inset,
+  level_width: Inset,
+  limit: Distance,
   background: u32,
   upright: Ink,
   level: Ink,
 }
 
 // `limit` is in steps, on the canvas.
-pub inline fn Quadrant.new(figure: Figure, corner: Corner, limit: Int) -> Quadrant {
+pub inline fn Quadrant.new(figure: Figure, corner: Corner, limit: Steps) -> Quadrant {
   radius = figure.outer.radii.get(corner)
   (upright_width, level_width) =
     (figure.widths.get(corner.upright), figure.widths.get(corner.level))
@@ -146,6 +149,6 @@ inline fn Quadrant.miter(self, strip: Strip, upper: Curve, lower: Curve) -> Curv
 }
 
 // Returns the curve that's some way inside the box's outer edge.
-inline fn Quadrant.arc(self, x: Int, y: Int) -> Arc {
+inline fn Quadrant.arc(self, x: Inset, y: Inset) -> Arc {
   Arc { x, y, radius_x: @radius_x - x, radius_y: @radius_y - y }
 }

@@ -66,6 +66,8 @@ fn Channel.new(outer: Outline, widths: Sides<Length>, window: Sides<Pixel>) -> C
 
 // Each line is about a third of its border. Whole pixels keep it sharp, if there's room for them.
 pub fn line_width(border_width: Length) -> Length {
+  claim result <= border_width
+
   unit = if border_width >= 3 * steps_per_pixel { steps_per_pixel } else { 1 }
   (border_width + unit) / (3 * unit) * unit
 }

@@ -6,7 +6,7 @@
 
 import ./blocks { Block, block_width }
 import ./curves { Band, Curve, Depth, Depths, lanes, vectors }
-import ./grid
+import ./grid { Distance }
 import ./pixels { full_coverage }
 import ./spans { pixel_width }
 
@@ -37,7 +37,7 @@ inline fn tint_between(before: u32, after: u32) -> Tint {
 type Sums = [[u32; block_width]; 4]
 
 // Where a corner is, in half steps below the strip's top. A bottom corner's curves are upside down.
-pub data Place { y: Int, is_bottom: Bool }
+pub data Place { y: Distance, is_bottom: Bool }
 
 pub type Shader { changes: List<Sums> }
 
@@ -73,8 +73,8 @@ inline fn Shader.add_at(edit self, curve: Curve, place: Place, before: u32, afte
 pub inline fn Shader.add_band(
   edit self,
   band: Band,
-  shallowest: Int,
-  deepest: Int,
+  shallowest: Distance,
+  deepest: Distance,
   place: Place,
   before: u32,
   after: u32,
@@ -102,7 +102,12 @@ pub inline fn Shader.add_band(
 
 // Returns the rows that some depths lie in, and the one after, which may differ from the last of
 // them.
-inline fn Shader.rows_crossed(self, place: Place, shallowest: Int, deepest: Int) -> (Int, Int) {
+inline fn Shader.rows_crossed(
+  self,
+  place: Place,
+  shallowest: Distance,
+  deepest: Distance,
+) -> (Int, Int) {
   (top, bottom) = if place.is_bottom {
     (place.y - deepest, place.y - shallowest)
   } else {

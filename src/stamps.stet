@@ -1,7 +1,7 @@
 // The dots and gaps that are near a corner, measured from it as its curves are.
 
 import ./curves { Band, Strip }
-import ./grid { Steps }
+import ./grid { Distance, Steps }
 import ./half_plane { HalfPlane }
 import ./marks
 import ./pattern { Pattern }
@@ -15,13 +15,15 @@ type Shape = dot | rectangle | wedge([HalfPlane; 2])
 pub data Stamp {
   is_level: Bool,
   is_crowded: Bool = false,
-  bounds: Sides<Int>,
-  limit: Int,
+  bounds: Sides<Distance>,
+  limit: Distance,
   shape: Shape,
 }
 
 // Turns positions on the canvas into distances from a corner of a box. Both are in half steps.
-data Origin { x: Int, y: Int, right: Int, down: Int }
+data Origin { x: Distance, y: Distance, right: Sign, down: Sign }
+
+type Sign = Int where -1 <= it <= 1
 
 // Adds the marks of one of a corner's sides that touch an area. It and `edges` are in steps.
 pub fn add(
@@ -29,7 +31,7 @@ pub fn add(
   pattern: Pattern,
   edges: Sides<Steps>,
   corner: Corner,
-  area: Sides<Int>,
+  area: Sides<Steps>,
 ) {
   origin = Origin {
     x: 2 * edges.get(corner.upright),
@@ -50,7 +52,7 @@ pub fn add(
       origin.gap(pattern, index)
     }
 
-    if sides.overlap(bounds, seen) is none { continue }
+    if sides.overlap(bounds.map(it => Int(it)), seen.map(it => Int(it))) is none { continue }
     stamps.reserve(end - index)
     stamps.push(Stamp { is_level, bounds, limit: seen.bottom, shape })
   }
@@ -84,7 +86,7 @@ fn is_crowded(stamps: [Stamp]) -> Bool {
   false
 }
 
-inline fn Origin.dot(self, pattern: Pattern, index: Int) -> (Sides<Int>, Shape) {
+inline fn Origin.dot(self, pattern: Pattern, index: Int) -> (Sides<Distance>, Shape) {
   center = pattern.start(index)
   (x, y, radius) = (center.x, center.y, min(center.thickness, pattern.track.width()))
   (
@@ -93,14 +95,14 @@ inline fn Origin.dot(self, pattern: Pattern, index: Int) -> (Sides<Int>, Shape) 
   )
 }
 
-inline fn Origin.gap(self, pattern: Pattern, index: Int) -> (Sides<Int>, Shape) {
+inline fn Origin.gap(self, pattern: Pattern, index: Int) -> (Sides<Distance>, Shape) {
   gap = marks.gap_between(pattern.track, pattern.start(index), pattern.end(index))
   bounds = @bounds(gap.edges.map(steps => 2 * steps))
   cuts = gap.cuts else return (bounds, :rectangle)
   (bounds, :wedge([@cut(cuts[0]), @cut(cuts[1])]))
 }
 
-inline fn Origin.bounds(self, edges: Sides<Int>) -> Sides<Int> {
+inline fn Origin.bounds(self, edges: Sides<Int>) -> Sides<Distance> {
   (left, right) = (@right * (edges.left - @x), @right * (edges.right - @x))
   (top, bottom) = (@down * (edges.top - @y), @down * (edges.bottom - @y))
   Sides {

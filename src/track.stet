@@ -17,6 +17,7 @@ const normal_scale = 1024.0
 
 // All that a bend depends on, in steps. The radii are the box's, along its side and across it.
 data Turn { width: Length, neighbor_width: Length, outer_along: Length, outer_across: Length }
+  where width > 0
 
 // Part of an ellipse, from where the straight part ends (at angle 0) to the miter.
 data Bend {
@@ -99,8 +100,6 @@ pub fn Track.bend_lengths(self) -> (Int, Int) { (@first.length, @last.length) }
 
 // Returns the point that is `distance / divisor` along the track.
 pub fn Track.station(self, distance: Int, divisor: Divisor) -> Station {
-  require -(1 << 62) <= distance <= 1 << 62
-
   // Where the point would be if the bends were straightened.
   unrolled = (@start - @first.length) * divisor + distance
   if @first.length > 0 and unrolled < @start * divisor {
