@@ -101,6 +101,8 @@ pub fn paint(edit pixels: [u32], frame: Frame, box: RoundedBox, clip: Clip? = no
     pixels[at] == (old pixels)[at] or may_change(frame, box.rect, clip, at)
   }
 
+  claim terminates
+
   box.check()
 
   // Through a small clip, most of a window's boxes can't be seen at all.
@@ -138,6 +140,7 @@ pub spec fn sixteenths(pixels: F64) -> Int { (pixels * 16.0).round_half_even().t
 
 simd fn RoundedBox.paint_within(self, edit pixels: [u32], stride: Size, window: Sides<Pixel>) {
   proved require window.right <= stride
+  proved require window.bottom == 0 or (window.bottom - 1) * stride + window.right <= pixels.size
 
   claim is_same_outside(pixels, old pixels, stride, @rect.visible(window))
 

@@ -8,11 +8,17 @@ import ./grid { Distance, Pixel }
 pub data Axis { first: Pixel, head: Pixel, middle: Pixel, tail: Pixel, is_mirrored: Bool }
   where first + head + middle + tail < 1 << 25
 
+// Whether the head and the tail are whole blocks, or else the head is all that there is.
+pub spec fn Axis.is_in_blocks(self) -> Bool {
+  @head > 0 and (@head % block_width == 0 and @tail % block_width == 0 or @middle + @tail == 0)
+}
+
 // The visible pixels are `first..end`, and those in `steady_first..steady_end` are alike.
 pub data Extent { first: Pixel, steady_first: Distance, steady_end: Distance, end: Pixel }
-  where first <= end
+  where first < end
 
 pub inline fn Axis.of_rows(extent: Extent, is_mirrored: Bool) -> Axis {
+  claim if result.is_mirrored { result.tail <= result.head }
   claim result.first == extent.first and result.first + result.size() == extent.end
 
   size = extent.end - extent.first
@@ -26,6 +32,8 @@ pub inline fn Axis.of_rows(extent: Extent, is_mirrored: Bool) -> Axis {
 // there isn't room for that, all the pixels are in the head, and its last block may reach past
 // them.
 pub inline fn Axis.of_columns(extent: Extent, is_mirrored: Bool) -> Axis {
+  claim result.is_in_blocks()
+  claim if result.is_mirrored { is_mirrored and result.size() >= block_width }
   claim result.first == extent.first and result.first + result.size() == extent.end
 
   size = extent.end - extent.first

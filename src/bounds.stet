@@ -19,6 +19,18 @@ pub spec fn is_in_frame(area: Sides<Pixel>, stride: Int) -> Bool {
   0 <= area.top and 0 <= area.left < area.right <= stride
 }
 
+// Whether a canvas of this size has every pixel of an area. Its last row needs no padding.
+pub spec fn fits(area: Sides<Pixel>, stride: Int, size: Int) -> Bool {
+  is_in_frame(area, stride)
+    and (area.bottom <= area.top or (area.bottom - 1) * stride + area.right <= size)
+}
+
+pub proof fn row_fits(row: Int, stride: Int, area: Sides<Pixel>, size: Int) {
+  require fits(area, stride, size), area.top <= row < area.bottom
+
+  claim 0 <= row * stride and row * stride + area.right <= size
+}
+
 pub spec fn contains(outer: Sides<Pixel>, inner: Sides<Pixel>) -> Bool {
   outer.top <= inner.top
     and inner.bottom <= outer.bottom

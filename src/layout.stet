@@ -1,6 +1,7 @@
 // Decides whether a box can be painted in slices, where to cut it, and what each corner colors.
 
 import ./axis { Axis, Extent, whole_blocks }
+import ./blocks
 import ./curves
 import ./figure { Figure }
 import ./grid { Distance, Length, Pixel, Steps, steps_per_pixel }
@@ -29,6 +30,12 @@ pub type Layout {
   // One for each dotted or dashed side that can be seen.
   pub readonly patterns: List<Pattern>,
 }
+  claim @columns.is_in_blocks()
+  claim if @columns.is_mirrored { @columns.size() >= blocks.block_width }
+  claim if @columns.is_mirrored and not @patterns.is_empty() {
+    2 * @fill.left <= 2 * @columns.first + @columns.size()
+  }
+  claim if @rows.is_mirrored { @rows.tail <= @rows.head }
 
 // Returns none if the box is one for the general painter.
 pub inline fn Layout.new(figure: Figure, visible: Sides<Pixel>) -> Layout? {

@@ -3,8 +3,8 @@
 //
 // This paints any box. Ordinary ones go to slices.stet, which is faster and is tested against it.
 
-import ./blocks
-import ./bounds { is_in_frame, is_same_outside }
+import ./blocks { Offset }
+import ./bounds { fits, is_same_outside }
 import ./figure { Figure }
 import ./grid { Pixel }
 import ./pixels { Mix }
@@ -21,7 +21,7 @@ spec fn are_between(runs: [Run], left: Int, right: Int) -> Bool {
 
 // `visible` is measured in pixels, and nothing outside it is changed.
 pub simd fn paint(figure: Figure, edit canvas: [u32], stride: Size, visible: Sides<Pixel>) {
-  proved require is_in_frame(visible, stride)
+  proved require fits(visible, stride, canvas.size)
 
   claim is_same_outside(canvas, old canvas, stride, visible)
   claim terminates
@@ -57,10 +57,12 @@ pub simd fn paint(figure: Figure, edit canvas: [u32], stride: Size, visible: Sid
     for y in row..next_row {
       invariant is_same_outside(canvas, old canvas, stride, visible)
 
+      proof bounds.row_fits(y, stride, visible, canvas.size)
       proof bounds.row_is_within(y, stride, visible)
       fill_runs(edit canvas, y * stride, runs, 2 * stride, proof_only(visible))
       twin = row_sum - 1 - y
       if folds_down and twin > y {
+        proof bounds.row_fits(twin, stride, visible, canvas.size)
         proof bounds.row_is_within(twin, stride, visible)
         fill_runs(edit canvas, twin * stride, runs, -2 * stride, proof_only(visible))
       }
@@ -132,11 +134,13 @@ inline fn fill_runs(
   edit canvas: [u32],
   row_start: Size,
   runs: [Run],
-  ahead: Int,
+  ahead: Offset,
   visible: ProofOnly<Sides<Pixel>>,
 ) {
   proved require are_between(runs, visible.left, visible.right)
+  proved require row_start + visible.right <= canvas.size
 
+  claim never panics
   claim every at in 0..canvas.size {
     visible.left <= at - row_start < visible.right or canvas[at] == (old canvas)[at]
   }

@@ -2,8 +2,8 @@
 
 import ./axis { Axis, whole_blocks }
 import ./blocks { Block, Offset, block_width }
-import ./bounds { is_in_frame, is_same_outside }
-import ./grid { Distance, Pixel }
+import ./bounds { fits, is_in_frame, is_same_outside }
+import ./grid { Distance, Line, Pixel }
 import ./layout { Layout }
 import ./pixels
 import ./shading { Shader }
@@ -22,20 +22,53 @@ const bands = 8
 // It has the layout's shaded rows, and in each of them the head's columns and then the tail's.
 pub type Picture { stride: Size, sources: List<u32> }
 
+pub spec fn Picture.suits(self, layout: Layout) -> Bool {
+  @has_columns(layout.columns) and @sources.size == @stride * layout.shaded_height()
+}
+
+spec fn Picture.has_columns(self, columns: Axis) -> Bool {
+  columns.is_in_blocks() and @stride == whole_blocks(columns.head) + columns.tail
+}
+
+// Whether it has a row for each of these, and the canvas has room for them.
+spec fn Picture.can_paint(self, rows: Rows, columns: Axis, canvas_size: Int) -> Bool {
+  rows.are_visible(canvas_size)
+    and @has_columns(columns)
+    and rows.width == columns.size()
+    and (rows.count == 0
+      or @has_row(rows.source) and @has_row(rows.source + (rows.count - 1) * rows.step))
+}
+
+spec fn Picture.has_row(self, row: Int) -> Bool {
+  0 <= row and (row + 1) * @stride <= @sources.size
+}
+
+proof fn has_rows_between(picture: Picture, rows: Rows, y: Int) {
+  require 0 <= y < rows.count, picture.has_row(rows.source)
+  require picture.has_row(rows.source + (rows.count - 1) * rows.step)
+
+  spec row = rows.source + y * rows.step
+  claim 0 <= row * picture.stride and row * picture.stride + picture.stride <= picture.sources.size
+
+  prove picture.has_row(row) by { cases rows.step }
+}
+
+type Step = Int where -1 <= it <= 1
+
 // Some rows of the canvas, and what's painted in them.
 data Rows {
-  top: Size,
-  left: Size,
-  count: Size,
-  width: Size,
+  top: Pixel,
+  left: Pixel,
+  count: Pixel,
+  width: Pixel,
   stride: Size,
 
   // How many more of the box's rows follow the last.
-  below: Size,
+  below: Pixel,
 
   // The picture's row for the first of them. Each later one's is `step` on from the last.
-  source: Int,
-  step: Int,
+  source: Line,
+  step: Step,
 
   // The first and the end of those whose middle columns are filled, counting from 0.
   filled: (Int, Int),
@@ -45,9 +78,9 @@ data Rows {
 }
 
 // Whether these rows are among the visible ones, and just as wide.
-spec fn Rows.are_visible(self) -> Bool {
+spec fn Rows.are_visible(self, canvas_size: Int) -> Bool {
   area: Sides<Pixel> = @visible
-  is_in_frame(area, @stride)
+  fits(area, @stride, canvas_size)
     and area.top <= @top
     and @top + @count <= area.bottom
     and area.left == @left
@@ -55,12 +88,16 @@ spec fn Rows.are_visible(self) -> Bool {
 }
 
 pub inline fn Picture.new(layout: Layout) -> Picture {
+  claim result.suits(layout)
+
   stride = whole_blocks(layout.columns.head) + layout.columns.tail
   Picture { stride, sources: List.filled(stride * layout.shaded_height(), u32(0)) }
 }
 
 // Stores the strip that starts in the column `at`, and its mirror image if it has one.
 pub inline fn Picture.take_strip(edit self, edit shader: Shader, at: Size, columns: Axis) {
+  claim @stride == old @stride and @sources.size == (old @sources).size
+
   (stride, width) = (@stride, columns.head + columns.tail)
   edit sources = @sources[..]
   if columns.is_mirrored {
@@ -80,6 +117,8 @@ pub fn Picture.clear_straights(
   layout: Layout,
   visible: Sides<Pixel>,
 ) -> Sides<Distance> {
+  claim @stride == old @stride and @sources.size == (old @sources).size
+
   var unmarked: Sides<Distance> = visible.map(pixel => Distance(pixel))
   for pattern in layout.patterns {
     match pattern.track.side {
@@ -107,8 +146,10 @@ pub simd fn Picture.stretch(
   edit canvas: [u32],
   stride: Size,
 ) {
-  proved require is_in_frame(layout.visible(), stride)
+  proved require fits(layout.visible(), stride, canvas.size), @suits(layout)
 
+  claim never panics
+  claim terminates
   claim is_same_outside(canvas, old canvas, stride, layout.visible())
 
   (columns, rows) = (layout.columns, layout.rows)
@@ -144,7 +185,7 @@ pub simd fn Picture.stretch(
 }
 
 // Returns the rows that follow these.
-inline fn Rows.next(self, count: Size, source: Int, step: Int) -> Rows {
+inline fn Rows.next(self, count: Pixel, source: Line, step: Step) -> Rows {
   Rows {
     ..self,
     top: @top + @count,
@@ -164,16 +205,20 @@ inline fn Rows.band(self, count: Pixel) -> Rows {
 }
 
 inline fn Rows.each(self, edit canvas: [u32], paint: fn(Int, edit [u32], Offset)) {
-  proved require @are_visible()
+  proved require @are_visible(canvas.size)
 
   claim is_same_outside(canvas, old canvas, @stride, @visible)
 
+  if @count == 0 { return }
+
+  proof bounds.row_fits(@top, @stride, @visible, canvas.size)
   var start = @top * @stride + @left
   last_fetching = @count + @below - rows_ahead
   for y in 0..@count {
     invariant start == (@top + y) * @stride + @left
     invariant is_same_outside(canvas, old canvas, @stride, @visible)
 
+    proof bounds.row_fits(@top + y, @stride, @visible, canvas.size)
     proof bounds.row_is_within(@top + y, @stride, @visible)
     ahead = if y < last_fetching { rows_ahead * @stride } else { 0 }
     paint(y, edit canvas[start..][..@width], ahead)
@@ -182,39 +227,41 @@ inline fn Rows.each(self, edit canvas: [u32], paint: fn(Int, edit [u32], Offset)
 }
 
 simd fn Picture.paint_rows(self, edit canvas: [u32], rows: Rows, columns: Axis) {
-  proved require rows.are_visible()
+  proved require @can_paint(rows, columns, canvas.size)
 
+  claim never panics
   claim is_same_outside(canvas, old canvas, rows.stride, rows.visible)
 
   (head, tail, stride) = (columns.head, columns.tail, @stride)
-  if head % block_width != 0 { return @paint_narrow_rows(edit canvas, rows) }
+  if head % block_width != 0 { return @paint_narrow_rows(edit canvas, rows, columns) }
 
-  var at = rows.source * stride
   rows.each(edit canvas, (y, edit row, ahead) => {
-    sources = @sources[at..][..stride]
+    proof has_rows_between(self, rows, y)
+    sources = @sources[(rows.source + y * rows.step) * stride..][..stride]
     blocks.blend(edit row[..head], sources[..head], ahead)
     if rows.filled.0 <= y < rows.filled.1 {
       blocks.fill(edit row[head..row.size - tail], sources[head - 1], ahead)
     }
 
     blocks.blend(edit row[row.size - tail..], sources[head..], ahead)
-    at += rows.step * stride
   })
 }
 
 // These have no middle columns, and their last block reaches past the box.
-inline fn Picture.paint_narrow_rows(self, edit canvas: [u32], rows: Rows) {
-  proved require rows.are_visible()
+inline fn Picture.paint_narrow_rows(self, edit canvas: [u32], rows: Rows, columns: Axis) {
+  proved require @can_paint(rows, columns, canvas.size), columns.middle + columns.tail == 0
 
   claim is_same_outside(canvas, old canvas, rows.stride, rows.visible)
 
   for y in 0..rows.count {
     invariant is_same_outside(canvas, old canvas, rows.stride, rows.visible)
 
+    proof has_rows_between(self, rows, y)
+    proof bounds.row_fits(rows.top + y, rows.stride, rows.visible, canvas.size)
     proof bounds.row_is_within(rows.top + y, rows.stride, rows.visible)
     start = (rows.top + y) * rows.stride + rows.left
     sources = @sources[(rows.source + y * rows.step) * @stride..][..@stride]
-    for at in 0..rows.width by block_width {
+    for at in 0..columns.head by block_width {
       invariant is_same_outside(canvas, old canvas, rows.stride, rows.visible)
 
       canvas.prefetch(start + at + rows_ahead * rows.stride)
@@ -230,10 +277,11 @@ inline fn Picture.paint_narrow_rows(self, edit canvas: [u32], rows: Rows) {
 
 // One core can only write to memory so fast, so a large box's rows are divided among all of them.
 fn Picture.share_middle(self, edit canvas: [u32], rows: Rows, layout: Layout) {
-  proved require rows.are_visible(), rows.count > 0
+  proved require @can_paint(rows, layout.columns, canvas.size), rows.count > 0, rows.step == 0
 
   claim is_same_outside(canvas, old canvas, rows.stride, rows.visible)
 
+  proof bounds.row_fits(rows.top + rows.count - 1, rows.stride, rows.visible, canvas.size)
   size = (rows.count - 1) * rows.stride + rows.left + rows.width
   edit middle = canvas[rows.top * rows.stride..][..size]
   @paint_bands(edit middle, rows, layout)
@@ -242,8 +290,13 @@ fn Picture.share_middle(self, edit canvas: [u32], rows: Rows, layout: Layout) {
 
 // The canvas starts with the first of the rows, and ends in the last.
 fn Picture.paint_bands(self, edit canvas: [u32], rows: Rows, layout: Layout) {
-  proved require rows.are_visible()
+  proved require is_in_frame(rows.visible, rows.stride), rows.visible.left == rows.left
+  proved require rows.visible.right == rows.left + rows.width, rows.width == layout.columns.size()
+  proved require @has_columns(layout.columns), @has_row(rows.source), rows.step == 0
+  proved require rows.count > 0,
+    canvas.size == (rows.count - 1) * rows.stride + rows.left + rows.width
 
+  claim never panics
   claim every at in 0..canvas.size {
     bounds.is_in_columns(at, rows.stride, rows.visible) or canvas[at] == (old canvas)[at]
   }
@@ -254,16 +307,44 @@ fn Picture.paint_bands(self, edit canvas: [u32], rows: Rows, layout: Layout) {
       bounds.is_in_columns(at, rows.stride, rows.visible) or canvas[at] == (old canvas)[at]
     }
 
+    proof band_has_rows(
+      start,
+      band.size,
+      band_rows,
+      rows.count,
+      rows.stride,
+      rows.left + rows.width,
+    )
     part = rows.band(band.size.ceil_div(rows.stride))
     @paint_middle(edit band, part, layout)
     proof bounds.band_is_in_columns(start, band_rows, rows.stride, part.visible, rows.visible)
   })
 }
 
+// A band is whole rows, but for the last, which stops at `right`.
+proof fn band_has_rows(start: Int, size: Int, band_rows: Int, count: Int, stride: Int, right: Int) {
+  spec total = (count - 1) * stride + right
+
+  require 0 < right <= stride, band_rows > 0, count > 0, 0 <= start < total
+  require start % (band_rows * stride) == 0, size == min(band_rows * stride, total - start)
+
+  spec rows = (size + stride - 1) / stride
+  claim 0 < rows <= count and (rows - 1) * stride + right <= size
+
+  spec above = start / (band_rows * stride) * band_rows
+  prove start == above * stride and 0 <= above < count
+  if size == band_rows * stride {
+    bounds.splits(size + stride - 1, band_rows, stride)
+  } else {
+    bounds.splits(size + stride - 1, count - above, stride)
+  }
+}
+
 // Usually each border fits in a block, and all the rest of a middle row is background.
 simd fn Picture.paint_middle(self, edit canvas: [u32], rows: Rows, layout: Layout) {
-  proved require rows.are_visible()
+  proved require @can_paint(rows, layout.columns, canvas.size), rows.count > 0, rows.step == 0
 
+  claim never panics
   claim is_same_outside(canvas, old canvas, rows.stride, rows.visible)
 
   (columns, fill, background) = (layout.columns, layout.fill, layout.background)
@@ -300,7 +381,7 @@ inline fn Rows.repeat(
   right: fn(Block) -> Block,
 ) {
   require @width >= 2 * block_width
-  proved require @are_visible()
+  proved require @are_visible(canvas.size)
 
   claim is_same_outside(canvas, old canvas, @stride, @visible)
 

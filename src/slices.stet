@@ -3,7 +3,7 @@
 // Dots and dashes can't be stretched, so the straight parts of their sides are painted afterward.
 
 import ./blocks { block_width }
-import ./bounds { is_in_frame, is_same_outside }
+import ./bounds { fits, is_same_outside }
 import ./curves { Strip, strip_width }
 import ./figure { Figure }
 import ./grid { Distance, Pixel, Steps }
@@ -27,7 +27,7 @@ data Half {
 // Paints just what `painter.paint` would, or changes nothing and returns false if the box isn't
 // an ordinary one.
 pub simd fn paint(figure: Figure, edit canvas: [u32], stride: Size, visible: Sides<Pixel>) -> Bool {
-  proved require is_in_frame(visible, stride)
+  proved require fits(visible, stride, canvas.size)
 
   claim is_same_outside(canvas, old canvas, stride, visible)
   claim if not result { canvas == old canvas }
@@ -49,6 +49,10 @@ pub simd fn paint(figure: Figure, edit canvas: [u32], stride: Size, visible: Sid
 
 // Returns false if two of a side's marks overlap.
 inline fn shade(edit picture: Picture, figure: Figure, layout: Layout) -> Bool {
+  proved require picture.suits(layout)
+
+  claim picture.suits(layout)
+
   (edges, columns, rows) = (figure.outer.edges, layout.columns, layout.rows)
   left = Half.new(figure, layout, :top_left, :bottom_left)
   right = Half.new(figure, layout, :top_right, :bottom_right)
@@ -61,6 +65,8 @@ inline fn shade(edit picture: Picture, figure: Figure, layout: Layout) -> Bool {
 
   var shader = Shader(layout.shaded_height())
   for at in 0..layout.shaded_width() by block_width {
+    invariant picture.suits(layout)
+
     x = (columns.first + at + if at < columns.head { 0 } else { columns.middle }) * pixel_width
     if not left.shade(edit shader, x - 2 * edges.left, false, shown) { return false }
     if not right.shade(edit shader, 2 * edges.right - x - strip_width, true, shown) { return false }
@@ -125,7 +131,7 @@ inline fn Half.shade(
 
 // Two sides that mirror each other are painted together.
 fn paint_straights(figure: Figure, layout: Layout, edit canvas: [u32], stride: Size) {
-  proved require is_in_frame(layout.visible(), stride)
+  proved require fits(layout.visible(), stride, canvas.size)
 
   claim is_same_outside(canvas, old canvas, stride, layout.visible())
 

@@ -3,7 +3,7 @@
 // The work is done along the side, with a lane for each of eight pixels across it.
 
 import ./blocks { Block, block_width }
-import ./bounds { contains, is_in_frame, is_same_outside }
+import ./bounds { contains, fits, is_same_outside }
 import ./figure { Figure }
 import ./grid { Pixel, steps_per_pixel }
 import ./pattern { Pattern }
@@ -53,7 +53,12 @@ pub simd fn paint(
   stride: Size,
   visible: Sides<Pixel>,
 ) {
-  proved require is_in_frame(visible, stride), contains(visible, area)
+  proved require fits(visible, stride, canvas.size), contains(visible, area)
+  proved require if is_mirrored and not pattern.track.side.is_level {
+    area.left == visible.left
+      and visible.right - visible.left >= block_width
+      and 2 * area.right <= visible.left + visible.right
+  }
 
   claim is_same_outside(canvas, old canvas, stride, visible)
 
@@ -208,13 +213,16 @@ inline fn Lines.paint_row(
   visible: Sides<Pixel>,
 ) {
   require 0 <= line < block_width, size <= batch_size
-  proved require is_in_frame(visible, stride), visible.top <= @first + line < visible.bottom
+  proved require fits(visible, stride, canvas.size), visible.top <= @first + line < visible.bottom
   proved require visible.left <= left, left + size <= visible.right
 
+  claim never panics
   claim is_same_outside(canvas, old canvas, stride, visible)
 
   (row, plain) = (@first + line, @plain[line])
   twin = visible.top + visible.bottom - 1 - row
+  proof bounds.row_fits(row, stride, visible, canvas.size)
+  proof bounds.row_fits(twin, stride, visible, canvas.size)
   (start, twin_start) = (Size(row * stride + left), Size(twin * stride + left))
   proof bounds.row_is_within(row, stride, visible)
   proof bounds.row_is_within(twin, stride, visible)
@@ -245,17 +253,20 @@ inline fn Lines.paint_columns(
   stride: Size,
   visible: Sides<Pixel>,
 ) {
-  proved require is_in_frame(visible, stride),
+  proved require fits(visible, stride, canvas.size),
     visible.top <= top,
     top + batch.size <= visible.bottom
   proved require visible.left <= @first, @first + @count <= visible.right
+  proved require not is_mirrored or visible.left + visible.right - @first >= block_width
 
+  claim never panics
   claim is_same_outside(canvas, old canvas, stride, visible)
 
   twin_end = visible.left + visible.right - @first
   for y, marked in batch {
     invariant is_same_outside(canvas, old canvas, stride, visible)
 
+    proof bounds.row_fits(top + y, stride, visible, canvas.size)
     proof bounds.row_is_within(top + y, stride, visible)
     row_start = (top + y) * stride
     var block: Block = [0; block_width]
