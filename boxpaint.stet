@@ -96,6 +96,7 @@ pub fn paint(edit pixels: [u32], frame: Frame, box: RoundedBox, clip: Clip? = no
     fails InvalidBox {
   require frame.height == 0 or (frame.height - 1) * frame.stride + frame.width <= pixels.size
 
+  claim fails == not is_valid(box)
   claim if fails { pixels == old pixels }
   claim every at in 0..pixels.size {
     pixels[at] == (old pixels)[at] or may_change(frame, box.rect, clip, at)
@@ -114,6 +115,26 @@ pub fn paint(edit pixels: [u32], frame: Frame, box: RoundedBox, clip: Clip? = no
       may_change(frame, box.rect, clip, at)
     }
   }
+}
+
+// Whether a box's numbers are all within the limits that the README gives.
+pub spec fn is_valid(box: RoundedBox) -> Bool {
+  (rect, radii, borders) = (box.rect, box.radii, box.borders)
+  rect.x.abs() <= 1e7
+    and rect.y.abs() <= 1e7
+    and every length in [
+      rect.width,
+      rect.height,
+      borders.top.width,
+      borders.right.width,
+      borders.bottom.width,
+      borders.left.width,
+    ] {
+      0.0 <= length <= 1e7
+    }
+    and every radius in [radii.top_left, radii.top_right, radii.bottom_right, radii.bottom_left] {
+      0.0 <= radius.x <= F64.max_value() and 0.0 <= radius.y <= F64.max_value()
+    }
 }
 
 // Whether an index is that of a pixel which is in the frame and the clip, and overlaps a rectangle.
