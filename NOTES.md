@@ -14,6 +14,8 @@
 6. Repainting part of a box gives the same pixels there as painting all of it.
 7. A large box paints at nearly the speed of copying its pixels.
 8. A box's pixels don't depend on which of the two painters takes it, or on the number of cores.
+9. No valid box makes `paint` fail, panic or run forever.
+10. Blending rounds each channel to the nearest whole number, and no channel carries into another.
 
 ## Other rules
 - The background reaches the outer edge, and shows through a translucent border and between dots, dashes and double lines.

@@ -56,16 +56,31 @@ These times are from [bench/main.stet](bench/main.stet), on a Xeon. Its boxes ar
 - **Nothing is kept between calls.**
 
 ## What's proved
-- A call that fails changes no pixel.
-- Fitting the radii to a box multiplies them all by one proportion, rounding down to a sixteenth. Afterward no two on a side overlap, and radii that already fit are unchanged. Turning your numbers into sixteenths, and painting with the fitted radii, are only tested.
-- When a pixel or a vector of pixels is blended over another, an opaque one replaces it and a clear one leaves it alone. Choosing which pixels to blend, and filling opaque runs without blending, are only tested.
+`stet prove` checks these for every input.
+- **Nothing is painted outside the box's rectangle, the clip or the frame.** A pixel can only change if it's in the frame and the clip, and overlaps the rectangle once its edges are rounded to sixteenths. That covers both painters, the padding between rows, and several cores. Leaving alone what's outside a corner's curve is only tested.
+- **`paint` fails for just the boxes that are beyond the limits above,** and then changes no pixel.
+- **`paint` always ends.**
+- **Writing to your pixels can't panic,** if they're long enough for the frame. Working out the colors to write isn't proved not to: see "What's checked at run time".
+- **Blending is exact.** A color is premultiplied, and laid over any backdrop, to the nearest whole number in each channel, and no channel carries into the next. A block, or a run that's filled, gets just what its single pixels would. That the mixed colors at an edge are still premultiplied, which this needs, is only tested.
+- **Colors that share a pixel are mixed exactly,** in the general painter and on a straight dotted or dashed side, provided that their shares come to no more than the pixel. Counting the shares is only tested, and so are the sums that wrap in the fast painter's corners (src/shading.stet).
+- **Fitting the radii to a box multiplies them all by one proportion,** rounding down to a sixteenth. Afterward no two on a side overlap, and radii that already fit are unchanged. Turning your radii into sixteenths, and painting with the fitted ones, are only tested.
 
 ## What's only tested
-These are tested on generated boxes, from slivers up to the largest allowed:
-- Nothing is painted outside the box or the clip, and a clip doesn't change what's inside it.
+That a pixel inside the box gets the right color is only tested. These are tried on generated boxes, from slivers up to the largest allowed, in frames of 16, 61 and 200 pixels:
+- Nothing is painted outside a corner's curve, and a clip or a narrower frame doesn't change what's inside it.
 - No backdrop shows between opaque borders and their fill.
 - A symmetric box has exactly symmetric pixels, across, down, about a diagonal or by a quarter turn.
-- With solid and double borders, every pixel equals that of a plain painter, which looks at each sample in turn.
-- In every style, the fast painter for ordinary boxes gives just the pixels of the general one.
+- With solid and double borders, pixels equal those of a plain painter, which looks at each sample in turn and shares no code with the real ones. In the two larger frames it checks a sample of the pixels, mostly at edges.
+- Dots and dashes match the plain painter's too, in boxes of about the frame's size. Their edges may be out by a sixteenth of a pixel, plus a thousandth of the side's two radii.
 
-The size and spacing of dots and dashes are measured in painted rectangles and circles. A script checks whole windows, on one core and on several, against known checksums. Indexes and arithmetic that the compiler can't prove safe are checked at run time, apart from sums of colors and areas that wrap by design. Speed is only measured by hand.
+The spacing of dots and dashes is also measured in painted pixels: along rectangles, around circles, and around elliptical corners beside neighbors of other widths and styles.
+
+Three scripts run optimized builds:
+- test/fuzz.sh checks that the fast painter gives just the pixels of the general one, on 1.6 million boxes. Most are at ties, or at the limits where one hands over to the other.
+- test/extremes.sh paints 125,000 valid boxes of every magnitude, out to the farthest pixel that one can reach, to see that none panics.
+- test/repaints.sh checks whole windows, on one core and on several, against known checksums.
+
+Speed is only measured by hand.
+
+## What's checked at run time
+`stet add` reports about 150 guards that aren't proved, and one call of `panic`. Those on writing to your pixels are ruled out by the proof above. The rest are in the geometry: that a position fits its type, that a float from a curve is in range, that an index is within the fast painter's own small picture, or that a pixel's shares add up. No valid box is known to trip one, but that's only tested.
