@@ -7,6 +7,7 @@ import ./sides { Side, Sides }
 
 // Its radii and border widths have already been fitted to it.
 pub data Figure { outer: Outline, background: u32, widths: Sides<Length>, inks: Sides<Ink> }
+  where grid.has_room(outer.edges, widths)
 
 // Whether swapping two opposite sides changes neither the box nor which pixels are visible.
 pub inline fn Figure.is_symmetric(self, side: Side, opposite: Side, visible: Sides<Pixel>) -> Bool {

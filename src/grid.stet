@@ -17,7 +17,10 @@ pub type Steps = Int where -last_step <= it <= last_step
 const last_step = (1 << 29) - 1
 
 // A size, a radius or a border's width, in steps.
-pub type Length = Int where 0 <= it < 1 << 28
+pub type Length = Int where 0 <= it <= longest
+
+// This allows a pixel for rounding.
+pub const longest = (max_length + 1) * steps_per_pixel
 
 // A row or a column of the frame that a box can reach, or the one after.
 pub type Pixel = Int where 0 <= it <= last_pixel
@@ -32,6 +35,21 @@ pub type Distance = Int where -(1 << 32) <= it <= 1 << 32
 
 pub fn to_steps(pixels: F64) -> Steps { nearest(pixels * F64(steps_per_pixel)) }
 
+// Whether a rectangle's edges are in order, and it's no larger or further away than a box can be.
+pub inline fn is_box(edges: Sides<Steps>) -> Bool {
+  is_extent(edges.left, edges.right) and is_extent(edges.top, edges.bottom)
+}
+
+inline fn is_extent(start: Steps, end: Steps) -> Bool {
+  -longest <= start <= end <= 2 * longest and end - start <= longest
+}
+
+// Whether opposite borders leave room for each other.
+pub inline fn has_room(edges: Sides<Steps>, depths: Sides<Length>) -> Bool {
+  depths.left + depths.right <= edges.right - edges.left
+    and depths.top + depths.bottom <= edges.bottom - edges.top
+}
+
 pub fn nearest(length: F64) -> Steps {
   length.round_half_even().to_int(-last_step, last_step)
     else panic("lengths are checked as they come in")
@@ -41,7 +59,7 @@ pub fn nearest(length: F64) -> Steps {
 pub inline fn in_reach(steps: Int) -> Steps { steps.clamp(-last_step, last_step) }
 
 pub inline fn divide(dividend: Int, divisor: Int) -> Int {
-  require 0 < divisor <= 1 << 40
+  require 0 < divisor <= 1 << 40, -(7 << 60) <= dividend <= 7 << 60
 
   quotient = dividend.floor_div(divisor)
   remainder = dividend - quotient * divisor
@@ -51,6 +69,8 @@ pub inline fn divide(dividend: Int, divisor: Int) -> Int {
 // Returns the point that is `part / whole` of the way from `start` to `end`.
 pub fn between(start: Steps, end: Steps, part: Int, whole: Int) -> Int {
   require 0 <= part <= whole, 0 < whole < 1 << 29
+
+  claim if start <= end { start <= result <= end }
 
   // The position is rounded, and not the distance from `start`, so that neither end is favored.
   divide(start * (whole - part) + end * part, whole)

@@ -5,7 +5,7 @@ import ./grid { Distance, Length, Line, Pixel, Steps }
 import ./half_plane { HalfPlane }
 import ./sides { Side, Sides }
 import ./spans { Spans, pixel_width }
-import ./track { Divisor, Station, Track }
+import ./track { Divisor, Station, Track, TrackLength }
 
 pub type Shape = dot(Ellipse) | gap(Gap)
 
@@ -30,16 +30,29 @@ pub inline fn Mark.spans(self, row: Pixel) -> Spans {
 }
 
 // Mark i is `(first + i * stride) / divisor` along its track. Fractions keep errors from adding up.
-pub data Spacing { count: Size, first: Int, stride: Stride, divisor: Divisor }
+pub data Spacing { count: Count, first: First, stride: Stride, divisor: Divisor }
+  where -(1 << 61) <= count * stride <= 1 << 61
 
-pub type Stride = Int where -(1 << 36) <= it <= 1 << 36
+pub type Count = Int where 0 <= it <= 1 << 29
+pub type First = Int where -(1 << 60) <= it <= 1 << 60
+pub type Stride = Int where -(1 << 34) <= it <= 1 << 34
+pub type Margin = Int where 0 <= it <= 3 * grid.longest
+
+// Returns how far along its track a mark is, times the divisor.
+pub fn Spacing.distance(self, index: Int) -> Int {
+  require 0 <= index <= @count
+
+  claim -(3 << 60) <= result <= 3 << 60
+
+  @first + index * @stride
+}
 
 // Adds the dots that touch the visible pixels. A margin is the distance from an end of the track to
 // the center of the nearest dot.
 pub fn add_dots(
   edit marks: List<Mark>,
   track: Track,
-  margins: (Distance, Distance),
+  margins: (Margin, Margin),
   visible: Sides<Pixel>,
 ) {
   width = track.width()
@@ -60,7 +73,7 @@ pub fn add_dots(
 }
 
 // Makes the space between dots as near to their diameter as a whole number of them allows.
-pub fn dot_spacing(length: Distance, diameter: Steps, margins: (Distance, Distance)) -> Spacing {
+pub fn dot_spacing(length: TrackLength, diameter: Steps, margins: (Margin, Margin)) -> Spacing {
   require diameter > 0
 
   room = length - margins.0 - margins.1
@@ -76,7 +89,7 @@ pub fn dot_spacing(length: Distance, diameter: Steps, margins: (Distance, Distan
 
 // Dashes are about three widths long and gaps two, and each end of the track has half a dash, so
 // that a corner is never left open. Each gap runs from three tenths of its period to seven.
-pub fn gap_spacing(length: Distance, width: Length) -> Spacing {
+pub fn gap_spacing(length: TrackLength, width: Length) -> Spacing {
   require width > 0
 
   period = dash_period(width)
@@ -124,7 +137,7 @@ pub fn gap_between(track: Track, start: Station, end: Station) -> Gap {
 
 // Visits each position that's within `reach` of the visible pixels, with its distance along the
 // track. A side may have millions of others, so it leaps over as many as can't have come that near.
-fn each_nearby(
+inline fn each_nearby(
   track: Track,
   spacing: Spacing,
   reach: Size,
@@ -135,7 +148,9 @@ fn each_nearby(
   longest_stride = 2 * spacing.stride.abs() / spacing.divisor + 2
   var index = 0
   while index < spacing.count {
-    distance = spacing.first + index * spacing.stride
+    invariant index >= 0
+
+    distance = spacing.distance(index)
     station = track.station(distance, spacing.divisor)
     across = max(visible.left * pixel_width - station.x, station.x - visible.right * pixel_width)
     down = max(visible.top * pixel_width - station.y, station.y - visible.bottom * pixel_width)

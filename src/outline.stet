@@ -8,11 +8,13 @@ import ./spans { Spans, lines }
 // A corner's horizontal and vertical radius. The corner is square if either is 0.
 pub data Radius { x: Length, y: Length }
 
-pub data Outline { edges: Sides<Steps>, radii: Corners<Radius> }
+pub data Outline { edges: Sides<Steps>, radii: Corners<Radius> } where grid.is_box(edges)
 
 data Proportion { part: Length, whole: Int } where part <= whole and 0 < whole < 1 << 29
 
 pub fn Outline.new(edges: Sides<Steps>, radii: Corners<Radius>) -> Outline {
+  require grid.is_box(edges)
+
   Outline { edges, radii: fit_radii(radii, edges.right - edges.left, edges.bottom - edges.top) }
 }
 
@@ -93,13 +95,17 @@ proof fn pair_fits(first: Length, second: Length, room: Length, by: Proportion) 
 
 // Narrows any two opposite borders that would overlap, so that they meet.
 pub fn Outline.fit_widths(self, widths: Sides<Length>) -> Sides<Length> {
+  claim grid.has_room(@edges, result)
+
   (left, right) = fit_pair(@edges.left, @edges.right, widths.left, widths.right)
   (top, bottom) = fit_pair(@edges.top, @edges.bottom, widths.top, widths.bottom)
   Sides { top, right, bottom, left }
 }
 
 fn fit_pair(start: Steps, end: Steps, first: Length, second: Length) -> (Length, Length) {
-  require 0 <= end - start < 1 << 28
+  require 0 <= end - start <= grid.longest
+
+  claim result.0 + result.1 <= end - start
 
   if first + second <= end - start { return (first, second) }
   meeting = grid.between(start, end, first, first + second)
@@ -109,6 +115,8 @@ fn fit_pair(start: Steps, end: Steps, first: Length, second: Length) -> (Length,
 // Returns the inner edge of a border. Its ellipses keep their centers, so it's inside this outline.
 // Its radii aren't fitted again, so a curve may be cut short by an edge or by the opposite curve.
 pub fn Outline.inset(self, widths: Sides<Length>) -> Outline {
+  require grid.has_room(@edges, widths)
+
   Outline {
     edges: grid.inset(@edges, widths),
     radii: Corners {

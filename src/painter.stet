@@ -57,14 +57,10 @@ pub simd fn paint(figure: Figure, edit canvas: [u32], stride: Size, visible: Sid
     for y in row..next_row {
       invariant is_same_outside(canvas, old canvas, stride, visible)
 
-      proof bounds.row_fits(y, stride, visible, canvas.size)
-      proof bounds.row_is_within(y, stride, visible)
-      fill_runs(edit canvas, y * stride, runs, 2 * stride, proof_only(visible))
+      fill_runs(edit canvas, y, stride, runs, 2 * stride, proof_only(visible))
       twin = row_sum - 1 - y
       if folds_down and twin > y {
-        proof bounds.row_fits(twin, stride, visible, canvas.size)
-        proof bounds.row_is_within(twin, stride, visible)
-        fill_runs(edit canvas, twin * stride, runs, -2 * stride, proof_only(visible))
+        fill_runs(edit canvas, twin, stride, runs, -2 * stride, proof_only(visible))
       }
     }
 
@@ -132,19 +128,21 @@ simd fn add_runs(
 
 inline fn fill_runs(
   edit canvas: [u32],
-  row_start: Size,
+  row: Pixel,
+  stride: Size,
   runs: [Run],
   ahead: Offset,
   visible: ProofOnly<Sides<Pixel>>,
 ) {
   proved require are_between(runs, visible.left, visible.right)
-  proved require row_start + visible.right <= canvas.size
+  proved require fits(visible, stride, canvas.size), visible.top <= row < visible.bottom
 
   claim never panics
-  claim every at in 0..canvas.size {
-    visible.left <= at - row_start < visible.right or canvas[at] == (old canvas)[at]
-  }
+  claim is_same_outside(canvas, old canvas, stride, visible)
 
+  proof bounds.row_fits(row, stride, visible, canvas.size)
+  proof bounds.row_is_within(row, stride, visible)
+  row_start = row * stride
   for run in runs {
     invariant every at in 0..canvas.size {
       visible.left <= at - row_start < visible.right or canvas[at] == (old canvas)[at]

@@ -6,16 +6,18 @@ import ./grid { Distance }
 import ./marks { Spacing, Stride }
 import ./ring
 import ./sides { Side }
-import ./track { Station, Track }
+import ./track { Joint, Station, Track }
+
+type Origin = Int where -(1 << 61) <= it <= 1 << 61
 
 pub type Pattern {
   pub readonly track: Track,
   pub readonly is_dotted: Bool,
   spacing: Spacing,
 
-  // With the bends straightened, where the first mark starts and how long each one is. These are
+  // With the bends straightened, where the track starts and how long each one is. These are
   // multiplied by the spacing's divisor. A dot is taken to be just its center.
-  origin: Int,
+  origin: Origin,
   span: Stride,
 
   // The marks before `straight_first` start in the first bend. Those from `straight_end` on end in
@@ -24,7 +26,7 @@ pub type Pattern {
   straight_end: Size,
   pub readonly steady_first: Distance = 0,
   pub readonly steady_end: Distance = 0,
-}
+} where straight_first <= spacing.count and straight_end <= spacing.count
 
 // The side has to be dotted or dashed, and its two corners mustn't overlap. `other` is a track
 // of the same box, whose bends may save measuring this one's.
@@ -43,7 +45,7 @@ pub fn Pattern.new(figure: Figure, side: Side, other: read Track? = none) -> Pat
     track,
     is_dotted,
     spacing,
-    origin: (track.start - first_bend) * spacing.divisor + spacing.first,
+    origin: (track.start - first_bend) * spacing.divisor,
     span: if is_dotted { 0 } else { 4 * length },
     straight_first: 0,
     straight_end: spacing.count,
@@ -85,18 +87,18 @@ fn Pattern.find_steady_part(edit self) {
   }
 }
 
-inline fn Pattern.unrolled(self, index: Int) -> Int { @origin + index * @spacing.stride }
+inline fn Pattern.unrolled(self, index: Int) -> Int { @origin + @spacing.distance(index) }
 
 // Returns a range of indexes that has every mark which touches `low..high`. If that's within the
 // steady part, they're all straight.
-pub fn Pattern.indexes(self, low: Distance, high: Distance) -> (Int, Int) {
+pub fn Pattern.indexes(self, low: Joint, high: Joint) -> (Int, Int) {
   Spacing { count, stride, divisor, .. } = @spacing
   var first = 0, end: Int = count
   if stride > 0 {
     // This allows for a dot's radius, and for rounding.
     margin = 1 + if @is_dotted { @track.width() } else { 0 }
-    first = ((low - margin) * divisor - @span - @origin).ceil_div(stride)
-    end = ((high + margin) * divisor - @origin).ceil_div(stride)
+    first = ((low - margin) * divisor - @span - @unrolled(0)).ceil_div(stride)
+    end = ((high + margin) * divisor - @unrolled(0)).ceil_div(stride)
   }
 
   (
@@ -107,11 +109,11 @@ pub fn Pattern.indexes(self, low: Distance, high: Distance) -> (Int, Int) {
 
 // Returns where a dot's center is, or where a gap starts.
 pub fn Pattern.start(self, index: Int) -> Station {
-  @track.station(@spacing.first + index * @spacing.stride, @spacing.divisor)
+  @track.station(@spacing.distance(index), @spacing.divisor)
 }
 
 pub fn Pattern.end(self, index: Int) -> Station {
-  @track.station(@spacing.first + index * @spacing.stride + @span, @spacing.divisor)
+  @track.station(@spacing.distance(index) + @span, @spacing.divisor)
 }
 
 pub inline fn Pattern.straight_center(self, index: Int) -> Int {

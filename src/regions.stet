@@ -26,6 +26,8 @@ pub inline fn Region.spans(self, row: Pixel) -> Spans {
 
 // Returns a side's strip, and its share of the corner at each end.
 pub fn of_side(outer: Outline, widths: Sides<Length>, side: Side) -> [Region; 3] {
+  require grid.has_room(outer.edges, widths)
+
   (first_corner, last_corner) = side.corners()
   first = corner_share(outer, widths, first_corner, side)
   last = corner_share(outer, widths, last_corner, side)
@@ -40,6 +42,8 @@ pub fn of_side(outer: Outline, widths: Sides<Length>, side: Side) -> [Region; 3]
 }
 
 fn corner_share(outer: Outline, widths: Sides<Length>, corner: Corner, side: Side) -> Region {
+  require grid.has_room(outer.edges, widths)
+
   toward_side = if side.is_level { 1 } else { -1 }
   miter = HalfPlane {
     x: outer.edges.get(corner.upright),
@@ -56,6 +60,11 @@ fn corner_share(outer: Outline, widths: Sides<Length>, corner: Corner, side: Sid
 
 // A corner's rectangle stops short of the borders on the far sides of the box.
 fn corner_bounds(outer: Outline, widths: Sides<Length>, corner: Corner) -> Sides<Steps> {
+  require grid.has_room(outer.edges, widths)
+
+  claim 0 <= result.right - result.left <= grid.longest
+  claim 0 <= result.bottom - result.top <= grid.longest
+
   radius = outer.radii.get(corner)
   inner_width = outer.edges.right - outer.edges.left - widths.left - widths.right
   inner_height = outer.edges.bottom - outer.edges.top - widths.top - widths.bottom
@@ -66,7 +75,7 @@ fn corner_bounds(outer: Outline, widths: Sides<Length>, corner: Corner) -> Sides
 }
 
 // In a box shaped like a leaf, two opposite corners overlap. Each takes the nearer half.
-fn nearer_half(overlap: Sides<Int>, corner: Corner) -> HalfPlane {
+inline fn nearer_half(overlap: Sides<Int>, corner: Corner) -> HalfPlane {
   HalfPlane {
     x: overlap.get(corner.upright),
     y: overlap.get(corner.opposite().level),

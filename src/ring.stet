@@ -1,7 +1,7 @@
 // The ring that a box's four borders make, and which parts of a row each of them colors.
 
-import ./grid { Distance, Length, Pixel, steps_per_pixel }
-import ./marks { Mark }
+import ./grid { Length, Pixel, steps_per_pixel }
+import ./marks { Margin, Mark }
 import ./outline { Outline }
 import ./pixels { Coverage }
 import ./regions { Region }
@@ -45,6 +45,8 @@ pub fn Ring.new(
   inks: Sides<Ink>,
   window: Sides<Pixel>,
 ) -> Ring {
+  require grid.has_room(outer.edges, widths)
+
   var parts = divide(outer, widths, inks)
   parts.retain(region => grid.touches(region.bounds, window))
   has_double = Side.all.any(side => inks.get(side).style is :double)
@@ -58,6 +60,8 @@ pub fn Ring.new(
 }
 
 fn Channel.new(outer: Outline, widths: Sides<Length>, window: Sides<Pixel>) -> Channel {
+  require grid.has_room(outer.edges, widths)
+
   Channel {
     outer: outer.inset(widths.map(line_width)).seen_through(window),
     inner: outer.inset(widths.map(width => width - line_width(width))).seen_through(window),
@@ -73,6 +77,8 @@ pub fn line_width(border_width: Length) -> Length {
 }
 
 fn divide(outer: Outline, widths: Sides<Length>, inks: Sides<Ink>) -> List<Region> {
+  require grid.has_room(outer.edges, widths)
+
   drawn = Side.all.filter(side => widths.get(side) > 0)
   first = drawn.first() else return []
 
@@ -105,14 +111,14 @@ pub fn Ring.marks(self, outer: Outline, visible: Sides<Pixel>) -> List<Mark> {
   found
 }
 
-pub fn dot_margins(widths: Sides<Length>, inks: Sides<Ink>, side: Side) -> (Distance, Distance) {
+pub fn dot_margins(widths: Sides<Length>, inks: Sides<Ink>, side: Side) -> (Margin, Margin) {
   (first, last) = side.corners()
   (dot_margin(widths, inks, side, first), dot_margin(widths, inks, side, last))
 }
 
 // Two sides with dots of one size share a dot on their miter. Otherwise a side's last dot stands
 // clear of its neighbor, so that the miter doesn't cut it. The margin is in half steps.
-fn dot_margin(widths: Sides<Length>, inks: Sides<Ink>, side: Side, corner: Corner) -> Distance {
+fn dot_margin(widths: Sides<Length>, inks: Sides<Ink>, side: Side, corner: Corner) -> Margin {
   neighbor = corner.neighbor(side)
   (width, neighbor_width) = (widths.get(side), widths.get(neighbor))
   if neighbor_width > 0 and inks.get(neighbor).style is not :dotted {

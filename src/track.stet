@@ -48,8 +48,12 @@ pub type Track {
   edge: Steps,
 }
 
+// No track is longer than three sides of the largest box.
+pub type TrackLength = Int where -(6 * grid.longest) <= it <= 6 * grid.longest
+
 // A distance along a track is a fraction, with this below the line.
 pub type Divisor = Int where 0 < it <= 1 << 30
+pub type Numerator = Int where -(1 << 62) <= it <= 1 << 62
 
 // A point on a track. `thickness` is that of the border there, in steps, and `ahead` is what lies
 // beyond a square cut across the track.
@@ -94,12 +98,12 @@ fn Bend.thickest(self) -> Length {
 
 // A curve that takes up its whole side passes the middle of a square corner at the other end. The
 // straight part then counts against the length, which can even be negative.
-pub fn Track.length(self) -> Distance { @first.length + @end - @start + @last.length }
+pub fn Track.length(self) -> TrackLength { @first.length + @end - @start + @last.length }
 
 pub fn Track.bend_lengths(self) -> (Int, Int) { (@first.length, @last.length) }
 
 // Returns the point that is `distance / divisor` along the track.
-pub fn Track.station(self, distance: Int, divisor: Divisor) -> Station {
+pub fn Track.station(self, distance: Numerator, divisor: Divisor) -> Station {
   // Where the point would be if the bends were straightened.
   unrolled = (@start - @first.length) * divisor + distance
   if @first.length > 0 and unrolled < @start * divisor {
