@@ -1,6 +1,8 @@
 // Divides the visible pixels along one axis into a head, a middle and a tail. The corners lie in
 // the head and the tail. Every pixel of the middle is alike, so only one of them is worked out.
 
+must only panic explicitly
+
 import ./blocks { block_width }
 import ./grid { Distance, Pixel }
 
@@ -32,7 +34,7 @@ pub inline fn Axis.of_rows(extent: Extent, is_mirrored: Bool) -> Axis {
 // there isn't room for that, all the pixels are in the head, and its last block may reach past
 // them.
 pub inline fn Axis.of_columns(extent: Extent, is_mirrored: Bool) -> Axis {
-  claim result.is_in_blocks()
+  claim result.is_in_blocks() and min(extent.steady_first, extent.end) <= result.head_end()
   claim if result.is_mirrored { is_mirrored and result.size() >= block_width }
   claim result.first == extent.first and result.first + result.size() == extent.end
 

@@ -1,5 +1,7 @@
 // Blends and fills eight pixels at a time, with just the answers of `pixels.over`.
 
+must only panic explicitly
+
 import ./pixels { channel }
 
 pub const block_width = 8
@@ -217,6 +219,8 @@ pub inline fn blend(edit run: [u32], sources: [u32], ahead: Offset) {
 // Blends the first `count` pixels of a block. The whole block is written, but the rest as they
 // were.
 pub inline fn blend_first(edit canvas: [u32], at: Size, source: Block, count: Size) {
+  proved require at <= canvas.size
+
   claim every i in 0..canvas.size { at <= i < at + count or canvas[i] == (old canvas)[i] }
 
   blend_one(edit canvas, at, first_pixels(source, count))
@@ -224,6 +228,8 @@ pub inline fn blend_first(edit canvas: [u32], at: Size, source: Block, count: Si
 
 // Blends their mirror image, so that it ends before `end`.
 pub inline fn blend_reversed(edit canvas: [u32], end: Int, source: Block, count: Size) {
+  proved require block_width <= end <= canvas.size
+
   claim every i in 0..canvas.size { end - count <= i < end or canvas[i] == (old canvas)[i] }
 
   blend_one(edit canvas, end - block_width, reversed(first_pixels(source, count)))
@@ -231,6 +237,8 @@ pub inline fn blend_reversed(edit canvas: [u32], end: Int, source: Block, count:
 
 // The block may reach past the canvas's end.
 inline fn blend_one(edit canvas: [u32], at: Size, source: Block) {
+  proved require at <= canvas.size
+
   claim every i in 0..canvas.size {
     canvas[i]
       == if at <= i < at + block_width {

@@ -1,5 +1,7 @@
 // A box on the grid, ready for either painter.
 
+must only panic explicitly
+
 import ./grid { Length, Pixel, steps_per_pixel }
 import ./outline { Outline }
 import ./ring { Ink }

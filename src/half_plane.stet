@@ -1,5 +1,7 @@
 // Finds exactly which samples are on one side of a straight line.
 
+must only panic explicitly
+
 import ./grid { Distance, Line, Pixel, steps_per_pixel }
 import ./sides { Sides }
 import ./spans { Position, Spans, far, lines, pixel_width }

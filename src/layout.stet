@@ -1,5 +1,7 @@
 // Decides whether a box can be painted in slices, where to cut it, and what each corner colors.
 
+must only panic explicitly
+
 import ./axis { Axis, Extent, whole_blocks }
 import ./blocks
 import ./curves
@@ -31,6 +33,7 @@ pub type Layout {
   pub readonly patterns: List<Pattern>,
 }
   claim @columns.is_in_blocks()
+  claim min(@fill.left, @columns.first + @columns.size()) <= @columns.head_end()
   claim if @columns.is_mirrored { @columns.size() >= blocks.block_width }
   claim if @columns.is_mirrored and not @patterns.is_empty() {
     2 * @fill.left <= 2 * @columns.first + @columns.size()
@@ -39,7 +42,11 @@ pub type Layout {
 
 // Returns none if the box is one for the general painter.
 pub inline fn Layout.new(figure: Figure, visible: Sides<Pixel>) -> Layout? {
-  claim if result is some(layout) { layout.visible() == visible }
+  proved require visible.left < visible.right, visible.top < visible.bottom
+
+  claim if result is some(layout) {
+    layout.visible() == visible and layout.has_room(figure.outer.edges)
+  }
 
   reaches = Corners {
     top_left: reach(figure, :top_left),
@@ -99,6 +106,16 @@ pub inline fn Layout.visible(self) -> Sides<Pixel> {
   }
 }
 
+// Whether each side of a box is long enough for its two corners.
+pub spec fn Layout.has_room(self, edges: Sides<Steps>) -> Bool {
+  Corners { top_left, top_right, bottom_right, bottom_left } = @reaches
+  grid.is_box(edges)
+    and max(top_left.across + top_right.across, bottom_left.across + bottom_right.across)
+      <= edges.right - edges.left
+    and max(top_left.down + bottom_left.down, top_right.down + bottom_right.down)
+      <= edges.bottom - edges.top
+}
+
 inline fn reach(figure: Figure, corner: Corner) -> Reach {
   radius = figure.outer.radii.get(corner)
   Reach {
@@ -138,6 +155,8 @@ fn add_patterns(
   figure: Figure,
   visible: Sides<Pixel>,
 ) {
+  claim steady.left >= old steady.left
+
   is_seen = Sides {
     top: visible.top < steady.top,
     right: visible.right > steady.right,
@@ -147,6 +166,8 @@ fn add_patterns(
 
   patterns.reserve(4)
   for side in Side.all {
+    invariant steady.left >= old steady.left
+
     if not (figure.is_marked(side) and is_seen.get(side)) { continue }
     pattern =
       Pattern.new(figure, side, if patterns.first() is some(first) { first.track } else { none })
@@ -176,6 +197,8 @@ pub inline fn Layout.shaded_height(self) -> Size {
 // Returns the line, in steps, where a corner's share of one of its sides ends. The two corners of a
 // side meet at the head's end if they can, and leave the middle to neither of them.
 pub inline fn Layout.limit(self, edges: Sides<Steps>, corner: Corner, side: Side) -> Steps {
+  proved require @has_room(edges)
+
   (first, last) = side.corners()
   cuts = if side.is_level { @columns } else { @rows }
   cut = steps_per_pixel * if corner == first { cuts.head_end() } else { cuts.tail_start() }
@@ -187,6 +210,8 @@ pub inline fn Layout.limit(self, edges: Sides<Steps>, corner: Corner, side: Side
 }
 
 pub inline fn Layout.shades_bottom(self, edges: Sides<Steps>) -> Bool {
+  proved require @has_room(edges)
+
   highest = min(@limit(edges, :bottom_left, :left), @limit(edges, :bottom_right, :right))
   highest < steps_per_pixel * @shaded_bottom()
 }
@@ -197,6 +222,8 @@ inline fn Layout.shaded_bottom(self) -> Int {
 
 // Returns the part of a corner's share that's shaded, in steps.
 pub inline fn Layout.area(self, edges: Sides<Steps>, corner: Corner) -> Sides<Steps>? {
+  proved require @has_room(edges)
+
   (x, y) = (@limit(edges, corner, corner.level), @limit(edges, corner, corner.upright))
   share: Sides<Int> = Sides {
     top: if corner.level is :top { edges.top } else { y },

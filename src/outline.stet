@@ -1,5 +1,7 @@
 // Rectangles with elliptical corners, measured in grid steps.
 
+must only panic explicitly
+
 import ./ellipse { Ellipse }
 import ./grid { Length, Pixel, Steps }
 import ./sides { Corner, Corners, Side, Sides }

@@ -117,10 +117,16 @@ pub fn Picture.clear_straights(
   layout: Layout,
   visible: Sides<Pixel>,
 ) -> Sides<Distance> {
+  proved require @suits(layout), visible == layout.visible()
+
+  claim never panics
   claim @stride == old @stride and @sources.size == (old @sources).size
 
   var unmarked: Sides<Distance> = visible.map(pixel => Distance(pixel))
   for pattern in layout.patterns {
+    invariant visible.left <= unmarked.left <= layout.columns.head_end()
+    invariant visible.left <= unmarked.right <= visible.right
+
     match pattern.track.side {
       :top => unmarked.top = layout.fill.top
       :right => unmarked.right = layout.fill.right.clamp(visible.left, visible.right)

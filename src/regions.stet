@@ -3,6 +3,8 @@
 // Each corner has a rectangle that holds its curves. A miter divides that between two sides, along
 // the line from the box's outer corner through its inner one. Between the corners are plain strips.
 
+must only panic explicitly
+
 import ./grid { Length, Pixel, Steps }
 import ./half_plane { HalfPlane }
 import ./outline { Outline }

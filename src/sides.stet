@@ -1,5 +1,7 @@
 // The sides and corners of a rectangle.
 
+must only panic explicitly
+
 // `inward` is the sign of the way from a side into the rectangle.
 pub table Side | is_level: Bool | inward: Int {
   top          | true           | 1

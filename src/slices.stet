@@ -2,6 +2,8 @@
 // middle rows and columns squeezed out, and then stretches that over the canvas, a row at a time.
 // Dots and dashes can't be stretched, so the straight parts of their sides are painted afterward.
 
+must only panic explicitly
+
 import ./blocks { block_width }
 import ./bounds { fits, is_same_outside }
 import ./curves { Strip, strip_width }
@@ -27,7 +29,7 @@ data Half {
 // Paints just what `painter.paint` would, or changes nothing and returns false if the box isn't
 // an ordinary one.
 pub simd fn paint(figure: Figure, edit canvas: [u32], stride: Size, visible: Sides<Pixel>) -> Bool {
-  proved require fits(visible, stride, canvas.size)
+  proved require fits(visible, stride, canvas.size), visible.top < visible.bottom
 
   claim is_same_outside(canvas, old canvas, stride, visible)
   claim if not result { canvas == old canvas }
@@ -49,7 +51,7 @@ pub simd fn paint(figure: Figure, edit canvas: [u32], stride: Size, visible: Sid
 
 // Returns false if two of a side's marks overlap.
 inline fn shade(edit picture: Picture, figure: Figure, layout: Layout) -> Bool {
-  proved require picture.suits(layout)
+  proved require picture.suits(layout), layout.has_room(figure.outer.edges)
 
   claim picture.suits(layout)
 
@@ -78,6 +80,8 @@ inline fn shade(edit picture: Picture, figure: Figure, layout: Layout) -> Bool {
 }
 
 inline fn Half.new(figure: Figure, layout: Layout, top: Corner, bottom: Corner) -> Half {
+  proved require layout.has_room(figure.outer.edges)
+
   edges = figure.outer.edges
   var half = Half {
     top: Quadrant.new(figure, top, layout.limit(edges, top, :top)),
@@ -94,6 +98,8 @@ inline fn Half.new(figure: Figure, layout: Layout, top: Corner, bottom: Corner) 
 
 // Those of the level side come first.
 simd fn add_stamps(edit found: List<Stamp>, layout: Layout, edges: Sides<Steps>, corner: Corner) {
+  proved require layout.has_room(edges)
+
   area = layout.area(edges, corner) else return
   for side in [corner.level, corner.upright] {
     if layout.patterns.first_where(pattern => pattern.track.side == side) is some(pattern) {

@@ -1,6 +1,8 @@
 // What a convex shape covers in one row of pixels. The row has 16 lines of samples, and the shape
 // covers one span of each. The lines are the lanes of a vector, so they're all worked on at once.
 
+must only panic explicitly
+
 import ./grid { Line, Steps, steps_per_pixel }
 import ./pixels { Coverage }
 import ./sides { Sides }

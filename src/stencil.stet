@@ -1,6 +1,8 @@
 // Sweeps over a box's marks, from the top row down and from left to right in each row, so that a
 // pixel only looks at the marks that are near it.
 
+must only panic explicitly
+
 import ./grid { Pixel }
 import ./marks { Mark }
 import ./pixels { Coverage }

@@ -2,6 +2,8 @@
 //
 // The work is done along the side, with a lane for each of eight pixels across it.
 
+must only panic explicitly
+
 import ./blocks { Block, block_width }
 import ./bounds { contains, fits, is_same_outside }
 import ./figure { Figure }

@@ -1,5 +1,7 @@
 // Mixes the colors of a pixel on a straight side, two channels at a time.
 
+must only panic explicitly
+
 import ./pixels { channel }
 
 // A pixel's channels times a number of samples, in two words with 16 bits for each channel. The
