@@ -78,11 +78,7 @@ pub inline fn over<n>(source: [u32; n], backdrop: [u32; n]) -> [u32; n] {
   // As in `pixels.over`, no channel carries.
   var blended = source
   for k in 0..n {
-    invariant every j in 0..k { blended[j] == pixels.over(source[j], backdrop[j]) }
-
     prove ((2 * k) | 1) == 2 * k + 1 and ((2 * k + 1) | 1) == 2 * k + 1
-    prove showing[2 * k] == showing_half(high_half(source[k]), low_half(backdrop[k]))
-    prove showing[2 * k + 1] == showing_half(high_half(source[k]), high_half(backdrop[k]))
     proof halves_blend_alike(source[k], backdrop[k], showing[2 * k], showing[2 * k + 1])
     blended[k] = source[k] +% joined(showing[2 * k], showing[2 * k + 1])
   }
@@ -108,7 +104,6 @@ proof fn halves_blend_alike(source: u32, backdrop: u32, low: u16, high: u16) {
   claim source +% joined(low, high) == pixels.over(source, backdrop)
 
   factor = 255 - pixels.alpha(source)
-  prove 255 - (high_half(source) >> 8) == u16(factor)
   halves_scale_alike(backdrop, factor)
 }
 
@@ -118,8 +113,6 @@ proof fn halves_scale_alike(pixel: u32, factor: u8) {
   spec (red, alpha) = (scaled(high & 0xff, factor), scaled(high >> 8, factor))
   claim joined(blue | (green << 8), red | (alpha << 8)) == pixels.scaled(pixel, factor)
 
-  prove Int(low & 0xff) == channel(pixel, 0) and Int(low >> 8) == channel(pixel, 1)
-  prove Int(high & 0xff) == channel(pixel, 2) and Int(high >> 8) == channel(pixel, 3)
   joins_channels(pixels.scaled(pixel, factor), blue, green, red, alpha)
 }
 
@@ -206,8 +199,6 @@ pub inline fn blend(edit run: [u32], sources: [u32], ahead: Offset) {
 
   var at = 0
   while at + block_width <= run.size {
-    invariant at % block_width == 0 and 0 <= at <= run.size
-    invariant every k in 0..at { run[k] == pixels.over(sources[k], (old run)[k]) }
     invariant every k in at..run.size { run[k] == (old run)[k] }
 
     run.prefetch(at + ahead)

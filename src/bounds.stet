@@ -43,8 +43,6 @@ pub proof fn row_is_within(row: Int, stride: Int, area: Sides<Pixel>) {
 
   claim every at in row * stride + area.left..row * stride + area.right {
     is_within(at, stride, area)
-  } by {
-    splits(at, row, stride)
   }
 }
 
@@ -73,26 +71,5 @@ pub proof fn band_is_in_columns(
 
   claim every at: Int {
     if at >= start and is_within(at - start, stride, inner) { is_in_columns(at, stride, area) }
-  } by {
-    if at >= start { shifts(at - start, start / (rows * stride) * rows, stride) }
   }
-}
-
-pub proof fn columns_are_within(top: Int, count: Int, stride: Int, area: Sides<Pixel>) {
-  require is_in_frame(area, stride), area.top <= top, top + count <= area.bottom
-
-  claim every at in top * stride..(top + count) * stride {
-    if is_in_columns(at - top * stride, stride, area) { is_within(at, stride, area) }
-  } by {
-    shifts(at - top * stride, top, stride)
-  }
-}
-
-proof fn shifts(at: Int, rows: Int, stride: Int) {
-  require at >= 0, rows >= 0, stride > 0
-
-  claim (at + rows * stride) / stride == at / stride + rows
-  claim (at + rows * stride) % stride == at % stride
-
-  splits(at + rows * stride, at / stride + rows, stride)
 }

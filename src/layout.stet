@@ -166,8 +166,6 @@ fn add_patterns(
 
   patterns.reserve(4)
   for side in Side.all {
-    invariant steady.left >= old steady.left
-
     if not (figure.is_marked(side) and is_seen.get(side)) { continue }
     pattern =
       Pattern.new(figure, side, if patterns.first() is some(first) { first.track } else { none })

@@ -148,8 +148,6 @@ inline fn each_nearby(
   longest_stride = 2 * spacing.stride.abs() / spacing.divisor + 2
   var index = 0
   while index < spacing.count {
-    invariant index >= 0
-
     distance = spacing.distance(index)
     station = track.station(distance, spacing.divisor)
     across = max(visible.left * pixel_width - station.x, station.x - visible.right * pixel_width)

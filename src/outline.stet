@@ -34,6 +34,7 @@ fn fit_radii(radii: Corners<Radius>, width: Length, height: Length) -> Corners<R
   proportion = tightest_proportion(radii, width, height)
   if proportion.part == proportion.whole { return radii }
 
+  // Rounding down only shrinks the two radii on each side further.
   proof pair_fits(radii.top_left.x, radii.top_right.x, width, proportion)
   proof pair_fits(radii.bottom_left.x, radii.bottom_right.x, width, proportion)
   proof pair_fits(radii.top_left.y, radii.bottom_left.y, height, proportion)

@@ -41,7 +41,6 @@ pub simd fn paint(figure: Figure, edit canvas: [u32], stride: Size, visible: Sid
   var stencil = Stencil.new(ring.marks(figure.outer, window))
   var patches = List<Patch>(), runs = List<Run>(), row = window.top
   while row < window.bottom {
-    invariant row >= visible.top and is_same_outside(canvas, old canvas, stride, visible)
     decreases window.bottom - row
 
     patches.clear()
@@ -55,8 +54,6 @@ pub simd fn paint(figure: Figure, edit canvas: [u32], stride: Size, visible: Sid
     next_shaped_row = min(outer.next_change(row), ring.next_change(row))
     next_row = min(min(next_shaped_row, next_marked_row), window.bottom)
     for y in row..next_row {
-      invariant is_same_outside(canvas, old canvas, stride, visible)
-
       fill_runs(edit canvas, y, stride, runs, 2 * stride, proof_only(visible))
       twin = row_sum - 1 - y
       if folds_down and twin > y {
@@ -74,11 +71,8 @@ fn add_mirror_image(edit runs: List<Run>, left: Pixel, right: Pixel) {
 
   claim are_between(runs, left, right)
 
-  (column_sum, count) = (left + right, runs.size)
-  for index in reverse 0..count {
-    invariant runs.size >= count and are_between(runs, left, right)
-    invariant every k in 0..index { 2 * runs[k].end <= column_sum + 1 }
-
+  column_sum = left + right
+  for index in reverse 0..runs.size {
     Run { first, end, source } = runs[index]
     if 2 * end >= column_sum {
       runs[index].end = column_sum - first
@@ -104,7 +98,6 @@ simd fn add_runs(
   row_end = min(columns.end, visible.right)
   var column = max(columns.first, visible.left)
   while column < row_end {
-    invariant column >= visible.left and are_between(runs, visible.left, visible.right)
     decreases row_end - column
 
     var mix = Mix {}, inked = 0, end = min(columns.next_change(column), row_end)
@@ -140,14 +133,8 @@ inline fn fill_runs(
   claim never panics
   claim is_same_outside(canvas, old canvas, stride, visible)
 
-  proof bounds.row_fits(row, stride, visible, canvas.size)
-  proof bounds.row_is_within(row, stride, visible)
   row_start = row * stride
   for run in runs {
-    invariant every at in 0..canvas.size {
-      visible.left <= at - row_start < visible.right or canvas[at] == (old canvas)[at]
-    }
-
     at = row_start + run.first
     if run.end == run.first + 1 {
       canvas[at] = pixels.over(run.source, canvas[at])

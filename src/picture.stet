@@ -49,8 +49,6 @@ proof fn has_rows_between(picture: Picture, rows: Rows, y: Int) {
 
   spec row = rows.source + y * rows.step
   claim 0 <= row * picture.stride and row * picture.stride + picture.stride <= picture.sources.size
-
-  prove picture.has_row(row) by { cases rows.step }
 }
 
 type Step = Int where -1 <= it <= 1
@@ -124,9 +122,6 @@ pub fn Picture.clear_straights(
 
   var unmarked: Sides<Distance> = visible.map(pixel => Distance(pixel))
   for pattern in layout.patterns {
-    invariant visible.left <= unmarked.left <= layout.columns.head_end()
-    invariant visible.left <= unmarked.right <= visible.right
-
     match pattern.track.side {
       :top => unmarked.top = layout.fill.top
       :right => unmarked.right = layout.fill.right.clamp(visible.left, visible.right)
@@ -217,15 +212,12 @@ inline fn Rows.each(self, edit canvas: [u32], paint: fn(Int, edit [u32], Offset)
 
   if @count == 0 { return }
 
-  proof bounds.row_fits(@top, @stride, @visible, canvas.size)
   var start = @top * @stride + @left
   last_fetching = @count + @below - rows_ahead
   for y in 0..@count {
     invariant start == (@top + y) * @stride + @left
-    invariant is_same_outside(canvas, old canvas, @stride, @visible)
 
     proof bounds.row_fits(@top + y, @stride, @visible, canvas.size)
-    proof bounds.row_is_within(@top + y, @stride, @visible)
     ahead = if y < last_fetching { rows_ahead * @stride } else { 0 }
     paint(y, edit canvas[start..][..@width], ahead)
     start += @stride
@@ -260,16 +252,10 @@ inline fn Picture.paint_narrow_rows(self, edit canvas: [u32], rows: Rows, column
   claim is_same_outside(canvas, old canvas, rows.stride, rows.visible)
 
   for y in 0..rows.count {
-    invariant is_same_outside(canvas, old canvas, rows.stride, rows.visible)
-
     proof has_rows_between(self, rows, y)
-    proof bounds.row_fits(rows.top + y, rows.stride, rows.visible, canvas.size)
-    proof bounds.row_is_within(rows.top + y, rows.stride, rows.visible)
     start = (rows.top + y) * rows.stride + rows.left
     sources = @sources[(rows.source + y * rows.step) * @stride..][..@stride]
     for at in 0..columns.head by block_width {
-      invariant is_same_outside(canvas, old canvas, rows.stride, rows.visible)
-
       canvas.prefetch(start + at + rows_ahead * rows.stride)
       blocks.blend_first(
         edit canvas,
@@ -287,11 +273,9 @@ fn Picture.share_middle(self, edit canvas: [u32], rows: Rows, layout: Layout) {
 
   claim is_same_outside(canvas, old canvas, rows.stride, rows.visible)
 
-  proof bounds.row_fits(rows.top + rows.count - 1, rows.stride, rows.visible, canvas.size)
   size = (rows.count - 1) * rows.stride + rows.left + rows.width
   edit middle = canvas[rows.top * rows.stride..][..size]
   @paint_bands(edit middle, rows, layout)
-  proof bounds.columns_are_within(rows.top, rows.count, rows.stride, rows.visible)
 }
 
 // The canvas starts with the first of the rows, and ends in the last.
@@ -309,10 +293,6 @@ fn Picture.paint_bands(self, edit canvas: [u32], rows: Rows, layout: Layout) {
 
   band_rows = rows.count.ceil_div(bands)
   canvas.parallel_chunks(band_rows * rows.stride, (start, edit band) => {
-    invariant every at in 0..canvas.size {
-      bounds.is_in_columns(at, rows.stride, rows.visible) or canvas[at] == (old canvas)[at]
-    }
-
     proof band_has_rows(
       start,
       band.size,
@@ -338,12 +318,7 @@ proof fn band_has_rows(start: Int, size: Int, band_rows: Int, count: Int, stride
   claim 0 < rows <= count and (rows - 1) * stride + right <= size
 
   spec above = start / (band_rows * stride) * band_rows
-  prove start == above * stride and 0 <= above < count
-  if size == band_rows * stride {
-    bounds.splits(size + stride - 1, band_rows, stride)
-  } else {
-    bounds.splits(size + stride - 1, count - above, stride)
-  }
+  if size < band_rows * stride { bounds.splits(size + stride - 1, count - above, stride) }
 }
 
 // Usually each border fits in a block, and all the rest of a middle row is background.

@@ -59,6 +59,9 @@ pub inline fn over(source: u32, backdrop: u32) -> u32 {
   claim if is_premultiplied(source) and alpha(backdrop) == 255 { alpha(result) == 255 }
 
   showing = scaled(backdrop, 255 - alpha(source))
+
+  // What shows is at most 255 less the source's alpha, and the source's channels at most that
+  // alpha.
   prove every c in 0..4 { channel(showing, c) <= 255 - alpha(source) }
   prove if is_premultiplied(source) {
     every c in 0..4 {
@@ -114,7 +117,6 @@ pub inline fn Mix.add(edit self, pixel: u32, coverage: Coverage) {
     every c in 0..4 { @sum(c) == (old self).sum(c) + channel(pixel, c) * coverage }
   }
 
-  prove Int(spread(pixel)) == channel(pixel, 0) + (1 << 32) * channel(pixel, 2)
   prove Int(spread(pixel >> 8)) == channel(pixel, 1) + (1 << 32) * channel(pixel, 3)
   @red_blue += spread(pixel) * u64(coverage)
   @alpha_green += spread(pixel >> 8) * u64(coverage)

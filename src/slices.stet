@@ -67,8 +67,6 @@ inline fn shade(edit picture: Picture, figure: Figure, layout: Layout) -> Bool {
 
   var shader = Shader(layout.shaded_height())
   for at in 0..layout.shaded_width() by block_width {
-    invariant picture.suits(layout)
-
     x = (columns.first + at + if at < columns.head { 0 } else { columns.middle }) * pixel_width
     if not left.shade(edit shader, x - 2 * edges.left, false, shown) { return false }
     if not right.shade(edit shader, 2 * edges.right - x - strip_width, true, shown) { return false }
@@ -142,8 +140,6 @@ fn paint_straights(figure: Figure, layout: Layout, edit canvas: [u32], stride: S
   claim is_same_outside(canvas, old canvas, stride, layout.visible())
 
   for pattern in layout.patterns {
-    invariant is_same_outside(canvas, old canvas, stride, layout.visible())
-
     side = pattern.track.side
     across = if side.is_level { layout.rows } else { layout.columns }
     if across.is_mirrored and side.inward < 0 { continue }

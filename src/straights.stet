@@ -68,14 +68,10 @@ pub simd fn paint(
   (first_line, end_line) = if is_level { (area.top, area.bottom) } else { (area.left, area.right) }
   (start, end) = if is_level { (area.left, area.right) } else { (area.top, area.bottom) }
   for line in first_line..end_line by block_width {
-    invariant is_same_outside(canvas, old canvas, stride, visible)
-
     count = min(end_line - line, block_width)
     lines = Lines.new(figure, pattern, line, count)
     dot = if pattern.is_dotted { lines.dot_totals(pattern.track.width()) } else { [] }
     for along in start..end by batch_size {
-      invariant is_same_outside(canvas, old canvas, stride, visible)
-
       var batch = [no_samples; batch_size]
       size = min(end - along, batch_size)
       if pattern.is_dotted {
@@ -86,8 +82,6 @@ pub simd fn paint(
 
       if is_level {
         for k in 0..count {
-          invariant is_same_outside(canvas, old canvas, stride, visible)
-
           lines.paint_row(k, batch, size, along, is_mirrored, edit canvas, stride, visible)
         }
       } else {
@@ -119,8 +113,6 @@ inline fn Lines.new(figure: Figure, pattern: Pattern, first: Int, count: Int) ->
   }
 
   for k in 0..count {
-    invariant lines.first == first and lines.count == count
-
     lines.plain[k] = rounding
       .plus(background, whole(inside[k] - bordered[k]) * steps_per_pixel)
       .plus(unmarked, whole(bordered[k]) * steps_per_pixel)
@@ -224,13 +216,8 @@ inline fn Lines.paint_row(
   (row, plain) = (@first + line, @plain[line])
   twin = visible.top + visible.bottom - 1 - row
   proof bounds.row_fits(row, stride, visible, canvas.size)
-  proof bounds.row_fits(twin, stride, visible, canvas.size)
   (start, twin_start) = (Size(row * stride + left), Size(twin * stride + left))
-  proof bounds.row_is_within(row, stride, visible)
-  proof bounds.row_is_within(twin, stride, visible)
   for index in 0..size.ceil_div(block_width) {
-    invariant is_same_outside(canvas, old canvas, stride, visible)
-
     at = index * block_width
     var marked = no_samples, block = [u32(0); block_width]
     for k in 0..block_width { marked[k] = batch[at + k][line] }
@@ -266,10 +253,6 @@ inline fn Lines.paint_columns(
 
   twin_end = visible.left + visible.right - @first
   for y, marked in batch {
-    invariant is_same_outside(canvas, old canvas, stride, visible)
-
-    proof bounds.row_fits(top + y, stride, visible, canvas.size)
-    proof bounds.row_is_within(top + y, stride, visible)
     row_start = (top + y) * stride
     var block: Block = [0; block_width]
     for k in 0..block_width { block[k] = @plain[k].plus(@mark, whole(marked[k])).pixel() }

@@ -72,9 +72,6 @@ pub proof fn tones_mix_exactly(
     bordered,
     count,
   )
-  splits_channels(background)
-  splits_channels(unmarked)
-  splits_channels(marked)
   joins_channels(tone)
 }
 
@@ -91,12 +88,6 @@ spec fn mixed(
 
 spec fn low(word: u32) -> Int { Int(word) % 0x1_0000 }
 spec fn high(word: u32) -> Int { Int(word) / 0x1_0000 }
-
-proof fn splits_channels(pixel: u32) {
-  spec tone = Tone.of(pixel)
-  claim low(tone.blue_red) == channel(pixel, 0) and high(tone.blue_red) == channel(pixel, 2)
-  claim low(tone.green_alpha) == channel(pixel, 1) and high(tone.green_alpha) == channel(pixel, 3)
-}
 
 proof fn joins_channels(tone: Tone) {
   claim channel(tone.pixel(), 0) == low(tone.blue_red) / 256
@@ -119,22 +110,9 @@ proof fn words_mix_exactly(a: u32, b: u32, c: u32, filled: u32, bordered: u32, c
   spec highs = mixed(high(a), high(b), high(c), filled, bordered, count)
   claim low(word) == lows and high(word) == highs
 
-  prove 0 <= lows < 0x1_0000 by { mix_fits(low(a), low(b), low(c), filled, bordered, count) }
-  prove 0 <= highs < 0x1_0000 by { mix_fits(high(a), high(b), high(c), filled, bordered, count) }
+  prove 0 <= lows < 0x1_0000
+  prove 0 <= highs < 0x1_0000
   spec exact = 0x0080_0080 + Int(a) * filled + Int(b) * bordered + (Int(c) - Int(b)) * count
   prove exact == lows + 0x1_0000 * highs
-  prove Int(a *% filled) == Int(a) * filled and Int(b *% bordered) == Int(b) * bordered
   prove Int((c -% b) *% count) == ((Int(c) - Int(b)) * count).floor_mod(1 << 32)
-  prove Int(word) == exact
-}
-
-proof fn mix_fits(a: Int, b: Int, c: Int, filled: Int, bordered: Int, count: Int) {
-  require 0 <= a <= 255, 0 <= b <= 255, 0 <= c <= 255
-  require 0 <= filled, 0 <= count <= bordered, filled + bordered <= 256
-
-  claim 0 <= mixed(a, b, c, filled, bordered, count) < 0x1_0000
-
-  prove 0 <= a * filled <= 255 * filled
-  prove 0 <= b * (bordered - count) <= 255 * (bordered - count)
-  prove 0 <= c * count <= 255 * count
 }
