@@ -62,7 +62,7 @@ These times are from [bench/main.stet](bench/main.stet), on a Xeon. Its boxes ar
 - **`paint` always ends.**
 - **Writing to your pixels can't panic,** if they're long enough for the frame. Working out the colors to write isn't proved not to: see "What's checked at run time".
 - **Blending is exact.** A color is premultiplied, and laid over any backdrop, to the nearest whole number in each channel, and no channel carries into the next. A block, or a run that's filled, gets just what its single pixels would. That the mixed colors at an edge are still premultiplied, which this needs, is only tested.
-- **Colors that share a pixel are mixed exactly,** in the general painter and on a straight dotted or dashed side, provided that their shares come to no more than the pixel. Counting the shares is only tested, and so are the sums that wrap in the fast painter's corners (src/shading.stet).
+- **The sums that mix a pixel's colors are exact,** in the general painter and on a straight dotted or dashed side, provided that the shares come to no more than the pixel. Counting the shares and passing them to those sums is only tested, and so are the sums that wrap in the fast painter's corners (src/shading.stet).
 - **Fitting the radii to a box multiplies them all by one proportion,** rounding down to a sixteenth. Afterward no two on a side overlap, and radii that already fit are unchanged. Turning your radii into sixteenths, and painting with the fitted ones, are only tested.
 
 ## What's only tested
@@ -83,4 +83,4 @@ Three scripts run optimized builds:
 Speed is only measured by hand.
 
 ## What's checked at run time
-`stet add` reports about 150 guards that aren't proved, and one call of `panic`. Those on writing to your pixels are ruled out by the proof above. The rest are in the geometry: that a position fits its type, that a float from a curve is in range, that an index is within the fast painter's own small picture, or that a pixel's shares add up. No valid box is known to trip one, but that's only tested.
+`stet add` reports 100 guards that the compiler's quick search doesn't prove, and one call of `panic`. Longer proofs rule out those on writing to your pixels, and all those in the modules that say `must only panic explicitly`. The rest check that a position fits its type, that a float from a curve is in range, that an index is within the fast painter's own small picture, or that a pixel's shares add up. No valid box is known to trip one, but that's only tested.
