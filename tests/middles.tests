@@ -11,11 +11,11 @@ pub data End { along: F64, across: F64, neighbor: F64, is_neighbor_dotted: Bool 
 pub data Point { x: F64, y: F64, dx: F64, dy: F64, thickness: F64 }
 
 // Each point has its distance from the first.
-pub data Middle { width: F64, ends: [End; 2], points: List<Point>, distances: List<F64> }
+pub data Middle { width: F64, ends: List<End>, points: List<Point>, distances: List<F64> }
 
 const pieces = 200
 
-pub fn Middle.new(size: F64, width: F64, ends: [End; 2]) -> Middle {
+pub fn Middle.new(size: F64, width: F64, take ends: List<End>) -> Middle {
   far = bend(width, ends[1]).map(point => Point { ..point, x: size - point.x, dy: -point.dy })
   points = bend(width, ends[0]).reversed() + far
   var distances: List<F64> = [0.0]

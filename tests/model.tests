@@ -1,7 +1,6 @@
 // A plain painter, which asks of every sample in every pixel what color it is. It shares no code
 // with the real one. It puts dots and dashes where middles.tests says, to within rounding.
 
-import arrays
 import boxpaint { Border, RoundedBox, Style }
 import colors { Color }
 import random
@@ -142,7 +141,7 @@ const side_corners = [[0, 1], [1, 2], [3, 2], [0, 3]]
 
 fn middle_of(box: RoundedBox, shape: Shape, side: Int) -> Middle {
   is_level = side % 2 == 0
-  ends = arrays.map(side_corners[side], corner => {
+  ends = side_corners[side].map(corner => {
     (x, y) = shape.radii[corner]
     neighbor = if is_level { corner_sides[corner].0 } else { corner_sides[corner].1 }
     End {

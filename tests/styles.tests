@@ -1,6 +1,5 @@
 // What each style of border looks like.
 
-import arrays
 import boxpaint { Border, Borders, Frame, Radii, Radius, Rect, RoundedBox, Style }
 import math { pi }
 import random
@@ -104,7 +103,7 @@ fn arch(seed: u64, style: Style) -> (RoundedBox, Middle) {
     borders: Borders { top, left: neighbors[0], right: neighbors[1] },
   }
 
-  ends = arrays.map([0, 1], at => End {
+  ends = List.filled_by(2, at => End {
     along: radii[at].x,
     across: radii[at].y,
     neighbor: neighbors[at].width,
