@@ -136,6 +136,13 @@ test "a box's mirror image has its pixels' mirror image" (seed: u64) {
   expect painted(mirrored(box, size, mirror), size) == mirrored_pixels(painted(box, size), mirror)
 }
 
+test "a centered box is symmetric though its width is a hair past a tie" {
+  width = 10.062_500_000_000_002
+  rect = Rect { x: (16.0 - width) / 2.0, y: 0.0, width, height: 1.0 }
+  row = painted(RoundedBox { rect, background: white })[..16].map(pixel => pixel >> 24)
+  expect row == row.reversed()
+}
+
 test "a box that's symmetric about a diagonal has pixels that are" (seed: u64) {
   size = each(sizes)
   var box = any_box(seed, size)
