@@ -2,6 +2,7 @@
 
 import boxpaint { Border, Borders, Radii, Radius, Rect, RoundedBox }
 import colors { Color }
+import random { Rng }
 import ./pictures { any_box, painted, sizes, white }
 
 fn recolored(box: RoundedBox, change: fn(Color) -> Color) -> RoundedBox {
@@ -141,6 +142,36 @@ test "a centered box is symmetric though its width is a hair past a tie" {
   rect = Rect { x: (16.0 - width) / 2.0, y: 0.0, width, height: 1.0 }
   row = painted(RoundedBox { rect, background: white })[..16].map(pixel => pixel >> 24)
   expect row == row.reversed()
+}
+
+// Returns a start and a size that are centered in a picture, but for the errors of arithmetic.
+fn centered(edit rng: Rng, size: Size) -> (F64, F64) {
+  parts = [10, 16, 16, 48][rng.below(4)]
+  length = F64(rng.below((size + 4) * parts)) / F64(parts)
+  (rezoomed(edit rng, (F64(size) - length) / 2.0), rezoomed(edit rng, length))
+}
+
+// Returns a length as a layout gives it, which may be out in its last bits.
+fn rezoomed(edit rng: Rng, length: F64) -> F64 {
+  zoom = F64(rng.between(50, 300)) / 100.0
+  length * zoom * (1.0 / zoom)
+}
+
+test "a centered box has symmetric pixels, whatever its numbers' last bits are" (seed: u64) {
+  var rng = random.new(~seed)
+  size = each(sizes)
+  sample = any_box(seed, size)
+  (x, width) = centered(edit rng, size)
+  (y, height) = centered(edit rng, size)
+  box = RoundedBox {
+    rect: Rect { x, y, width, height },
+    radii: Radii.all(sample.radii.top_left.x),
+    background: white,
+    borders: Borders { ..sample.borders, right: sample.borders.left, bottom: sample.borders.top },
+  }
+
+  pixels = painted(box, size)
+  for mirror in [Mirror.across, Mirror.down] { expect mirrored_pixels(pixels, mirror) == pixels }
 }
 
 test "a box that's symmetric about a diagonal has pixels that are" (seed: u64) {
