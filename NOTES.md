@@ -8,7 +8,7 @@
 ## Rules that must always hold
 1. Nothing is painted outside the box, or outside the clip.
 2. No backdrop shows between an opaque border and its fill, or where two borders meet.
-3. A symmetric box produces exactly symmetric pixels, if its axis is one of the pixel grid's too.
+3. A symmetric box produces exactly symmetric pixels, if its axis is one of the pixel grid's too. Errors in the last bits of its position or size don't make it lopsided across or down.
 4. Radii that are too large for the box all shrink by the same proportion, and radii that fit are left alone.
 5. The dots of a side are evenly spaced.
 6. Repainting part of a box gives the same pixels there as painting all of it.

@@ -169,7 +169,7 @@ simd fn RoundedBox.paint_within(self, edit pixels: [u32], stride: Size, window: 
   borders = @borders.sides()
   widths = outer.fit_widths(borders.map(border => Length(grid.to_steps(border.width))))
   visible = grid.seen_part(grid.touched_pixels(outer.edges), window) else return
-  prove visible == @rect.visible(window)
+  prove bounds.contains(@rect.visible(window), visible)
 
   background = blending.from_color(@background)
   inks = borders.map(border => border.ink(background))
@@ -229,12 +229,20 @@ spec fn Rect.visible(self, window: Sides<Pixel>) -> Sides<Pixel> {
 }
 
 fn Rect.to_grid(self) -> Sides<Steps> {
-  Sides {
-    top: grid.to_steps(@y),
-    right: grid.to_steps(@x + @width),
-    bottom: grid.to_steps(@y + @height),
-    left: grid.to_steps(@x),
-  }
+  (left, right) = opposite_edges(@x, @x + @width)
+  (top, bottom) = opposite_edges(@y, @y + @height)
+  Sides { top, right, bottom, left }
+}
+
+// More than arithmetic leaves in any coordinate, in pixels, and far less than a step.
+const float_error = 0.000_001
+
+// Edges that mirror each other about a pixel's edge or center still do on the grid. A float's error
+// can tip just one of them over a tie, and then the one that's further out moves in to match.
+inline fn opposite_edges(start: F64, end: F64) -> (Steps, Steps) {
+  (first, last, sum) = (grid.to_steps(start), grid.to_steps(end), start + end)
+  if (sum - sum.round_half_even()).abs() > float_error { return (first, last) }
+  (max(first, grid.to_steps(sum) - last), min(last, grid.to_steps(sum) - first))
 }
 
 fn Radii.to_grid(self) -> Corners<outline.Radius> {
