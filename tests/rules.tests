@@ -79,6 +79,16 @@ test "the background doesn't bleed around the outside of an opaque border" {
   expect painted(box).all(pixel => pixel >> 24 == 255 or (pixel & 0xff_ffff) == 0)
 }
 
+test "two borders that are each half of a box's height leave no seam" {
+  half = Border { width: 6.7, color: white }
+  box = RoundedBox {
+    rect: Rect { x: 0.0, y: 0.2, width: 16.0, height: 13.4 },
+    borders: Borders { top: half, bottom: half },
+  }
+
+  expect painted(box)[6 * 16 + 8] >> 24 == 255
+}
+
 // Every symmetry of a picture is some of these, done in this order.
 type Mirror = across | down | diagonal
 
