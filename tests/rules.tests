@@ -89,6 +89,24 @@ test "two borders that are each half of a box's height leave no seam" {
   expect painted(box)[6 * 16 + 8] >> 24 == 255
 }
 
+test "opposite borders that add up to a box's size, or more, cover all of it" (seed: u64) {
+  var rng = random.new(seed)
+  size = each(sizes)
+  var box = recolored(pictures.nearby_box(edit rng, size, [:solid]), _ => white)
+  widths = List.filled_by(2, _ => F64(rng.between(1, 5 * size)) / 10.0)
+  length = rezoomed(edit rng, widths.sum() * if rng.chance(0.8) { 1.0 } else { rng.float() })
+  if rng.chance(0.5) {
+    (box.rect.width, box.borders.left.width, box.borders.right.width) =
+      (length, widths[0], widths[1])
+  } else {
+    (box.rect.height, box.borders.top.width, box.borders.bottom.width) =
+      (length, widths[0], widths[1])
+  }
+
+  box.background = boxpaint.transparent
+  expect painted(box, size) == silhouette(box, size)
+}
+
 // Every symmetry of a picture is some of these, done in this order.
 type Mirror = across | down | diagonal
 
