@@ -22,7 +22,7 @@
 - Colors are blended as they're stored, with no gamma correction.
 - A corner is square if either of its radii is 0. An inner radius is the outer one less the border beside it.
 - A corner is divided along the line from the box's outer corner through its inner one. A side of width 0 gets none of it.
-- Two opposite borders that are too wide for the box shrink in proportion until they meet.
+- Two opposite borders that are too wide for the box shrink in proportion until they meet. Two that just fill it still meet once they're rounded, unless one is dotted.
 - A double border's lines are each about a third of its width, in whole pixels once it's 3 pixels wide.
 - Dots are as wide as their border and about that far apart. Each side is spaced by itself, along the middle of its border. Dots shrink where a border tapers around a corner.
 - Two dotted sides of one width share a dot in their corner. Otherwise a side's dots stop short of its neighbor.

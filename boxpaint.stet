@@ -18,6 +18,9 @@ import ./src/slices
 // The limit on a coordinate, a size or a border's width. A radius has none.
 pub const max_length = grid.max_length
 
+// More than arithmetic leaves in any coordinate, in pixels, and far less than a step.
+const float_error = 0.000_001
+
 pub const transparent: Color = colors.rgb(0, 0, 0).with_alpha(0)
 
 // The background reaches the outer edge, so it shows through a translucent border.
@@ -167,7 +170,12 @@ simd fn RoundedBox.paint_within(self, edit pixels: [u32], stride: Size, window: 
 
   outer = Outline.new(@rect.to_grid(), @radii.to_grid())
   borders = @borders.sides()
-  widths = outer.fit_widths(borders.map(border => Length(grid.to_steps(border.width))))
+  widths = outer.fit_widths(
+    borders.map(border => Length(grid.to_steps(border.width))),
+    met_across: borders.left.meets(borders.right, @rect.width),
+    met_down: borders.top.meets(borders.bottom, @rect.height),
+  )
+
   visible = grid.seen_part(grid.touched_pixels(outer.edges), window) else return
   prove bounds.contains(@rect.visible(window), visible)
 
@@ -234,9 +242,6 @@ fn Rect.to_grid(self) -> Sides<Steps> {
   Sides { top, right, bottom, left }
 }
 
-// More than arithmetic leaves in any coordinate, in pixels, and far less than a step.
-const float_error = 0.000_001
-
 // Edges that mirror each other about a pixel's edge or center still do on the grid. A float's error
 // can tip just one of them over a tie, and then the one that's further out moves in to match.
 inline fn opposite_edges(start: F64, end: F64) -> (Steps, Steps) {
@@ -269,6 +274,13 @@ fn Radius.to_grid(self, scale: F64) -> outline.Radius {
 fn Borders.sides(self) -> Sides<Border> {
   Sides { top: @top, right: @right, bottom: @bottom, left: @left }
 }
+
+// Whether it shares an edge with the border on the far side of a box that's `size` across.
+fn Border.meets(self, opposite: Border, size: F64) -> Bool {
+  @width + opposite.width >= size - float_error and @has_inner_edge() and opposite.has_inner_edge()
+}
+
+fn Border.has_inner_edge(self) -> Bool { @style is not :dotted and grid.to_steps(@width) > 0 }
 
 fn Border.ink(self, background: u32) -> Ink {
   Ink { color: blending.over(blending.from_color(@color), background), style: @style }

@@ -43,9 +43,12 @@ fn shape_of(box: RoundedBox) -> Shape {
 
   (part, whole) = crowded.min_by(((room, needed)) => F64(room) / F64(needed)) else (1, 1)
   var widths = borders_of(box).map(border => sixteenths(border.width))
-  for (near, far) in [(left, right), (top, bottom)] {
+  for (near, far, size) in [(left, right, rect.width), (top, bottom, rect.height)] {
     (room, needed) = (edges[far] - edges[near], widths[near] + widths[far])
-    if needed <= room { continue }
+    pair = [borders_of(box)[near], borders_of(box)[far]]
+    are_joined = pair.sum(border => border.width) >= size
+      and pair.all(border => sixteenths(border.width) > 0 and border.style is not :dotted)
+    if needed <= room and not are_joined { continue }
     meeting = sixteenths((F64(edges[near]) + F64(room * widths[near]) / F64(needed)) / 16.0)
     widths[near] = meeting - edges[near]
     widths[far] = edges[far] - meeting
