@@ -171,6 +171,14 @@ test "a side with room for one dot has it in the middle" {
   expect dots.map(dot => dot.x.round_to(3)) == [4.0]
 }
 
+test "a lone dot isn't cut by a thick neighbor" {
+  box = framed(30.0, 20.0, 4.0, :dotted)
+  left = Border { width: 21.0, color: boxpaint.transparent }
+  dots = blobs(RoundedBox { ..box, borders: Borders { top: box.borders.top, left } })
+  expect dots.size == 1 and dots[0].area.is_near(4.0 * pi, 0.1)
+  expect dots[0].x >= 23.0
+}
+
 test "dashes are three widths long and gaps two, with a dash around each corner" {
   box = framed(16.0, 11.0, 1.0, :dashed)
   expect row_text(box, each(0, 10)) == "##..###..###..##"
