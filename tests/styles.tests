@@ -179,6 +179,33 @@ test "a lone dot isn't cut by a thick neighbor" {
   expect dots[0].x >= 23.0
 }
 
+test "if a dot fits between a side's neighbors, all its dots are whole and between them" (
+  seed: u64,
+) {
+  var rng = random.new(seed)
+  top = Border { width: F64(rng.between(4, 8)), color: white, style: :dotted }
+
+  // These are never as wide as the top, so they share no dot with it.
+  neighbors = List.filled_by(2, _ => Border {
+    width: if rng.chance(0.3) { 0.0 } else { F64(rng.below(40)) + 0.5 },
+    color: boxpaint.transparent,
+    style: Style.all[rng.below(4)],
+  })
+
+  (left, right) = (neighbors[0], neighbors[1])
+  (room, radius) = (top.width * F64(rng.between(8, 40)) / 8.0, top.width / 2.0)
+  dots = blobs(RoundedBox {
+    rect: Rect { x: 0.0, y: 0.0, width: left.width + room + right.width, height: 20.0 },
+    borders: Borders { top, left, right },
+  })
+
+  expect not dots.is_empty()
+  for dot in dots {
+    expect radius - 0.01 <= dot.x - left.width <= room - radius + 0.01
+    expect dot.area.is_near(pi * radius * radius, 0.15)
+  }
+}
+
 test "dashes are three widths long and gaps two, with a dash around each corner" {
   box = framed(16.0, 11.0, 1.0, :dashed)
   expect row_text(box, each(0, 10)) == "##..###..###..##"
