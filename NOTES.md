@@ -25,5 +25,5 @@
 - Two opposite borders that are too wide for the box shrink in proportion until they meet. Two that just fill it still meet once they're rounded, unless one is dotted.
 - A double border's lines are each about a third of its width, in whole pixels once it's 3 pixels wide.
 - Dots are as wide as their border and about that far apart. Each side is spaced by itself, along the middle of its border. Dots shrink where a border tapers around a corner.
-- Two dotted sides of one width share a dot in their corner. Otherwise a side's dots stop short of its neighbor.
+- Two dotted sides of one width share a dot in their corner. Otherwise a side's dots stop short of its neighbor. A side's only dot is in its middle, or just far enough from there to clear a neighbor. If it can't fit between the two, it stays in the middle and is cut.
 - Dashes are about three widths long and gaps two, with half a dash at each end of a side. A side that's too short for a gap is solid.

@@ -56,7 +56,7 @@ pub fn add_dots(
   visible: Sides<Pixel>,
 ) {
   width = track.width()
-  spacing = dot_spacing(track.length(), 2 * width, margins)
+  spacing = dot_spacing(track, margins)
   each_nearby(track, spacing, width, visible, (_, station) => {
     // Dots shrink where the border tapers toward a thinner one.
     radius = min(station.thickness, width)
@@ -73,9 +73,8 @@ pub fn add_dots(
 }
 
 // Makes the space between dots as near to their diameter as a whole number of them allows.
-pub fn dot_spacing(length: TrackLength, diameter: Steps, margins: (Margin, Margin)) -> Spacing {
-  require diameter > 0
-
+pub fn dot_spacing(track: Track, margins: (Margin, Margin)) -> Spacing {
+  (length, diameter) = (track.length(), 2 * track.width())
   room = length - margins.0 - margins.1
   if 2 * room >= 3 * diameter or margins == (0, 0) {
     spaces = max((room + diameter) / (2 * diameter), 1)
@@ -83,8 +82,17 @@ pub fn dot_spacing(length: TrackLength, diameter: Steps, margins: (Margin, Margi
   }
 
   // There's room for just one. If a neighbor draws half a dot in a corner, it has to be that one.
-  first = if margins.0 == 0 { 0 } else if margins.1 == 0 { 2 * length } else { length }
+  first = if margins.0 == 0 { 0 } else if margins.1 == 0 { 2 * length } else { lone_dot(track) }
   Spacing { count: 1, first, stride: 0, divisor: 2 }
+}
+
+// Returns twice the distance to a side's only dot. It's in the middle of the track, or as near as
+// it can be while clear of both neighbors, if it fits between them.
+fn lone_dot(track: Track) -> Int {
+  (length, radius) = (track.length(), track.width())
+  (before, after) = track.mitered_lengths()
+  (least, most) = (before + radius, length - after - radius)
+  if least <= most { Int(length).clamp(2 * least, 2 * most) } else { length }
 }
 
 // Dashes are about three widths long and gaps two, and each end of the track has half a dash, so

@@ -29,7 +29,7 @@ test "leaping along a track misses no position" (
 ) {
   radius = Radius { x: 16 * Int(radius_x), y: 16 * Int(radius_y) }
   track = top_track(4096, radius, Int(width) % 32 + 1, 8)
-  spacing = dot_spacing(track.length(), 2 * track.width(), (0, 0))
+  spacing = dot_spacing(track, (0, 0))
   visible: Sides<Pixel> = Sides {
     top: Int(y) / 4,
     right: Int(x) + 9,

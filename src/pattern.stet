@@ -35,7 +35,7 @@ pub fn Pattern.new(figure: Figure, side: Side, other: read Track? = none) -> Pat
   is_dotted = figure.inks.get(side).style is :dotted
   (length, width) = (track.length(), track.width())
   spacing = if is_dotted {
-    marks.dot_spacing(length, 2 * width, ring.dot_margins(figure.widths, figure.inks, side))
+    marks.dot_spacing(track, ring.dot_margins(figure.widths, figure.inks, side))
   } else {
     marks.gap_spacing(length, width)
   }

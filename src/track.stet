@@ -102,6 +102,17 @@ pub fn Track.length(self) -> TrackLength { @first.length + @end - @start + @last
 
 pub fn Track.bend_lengths(self) -> (Int, Int) { (@first.length, @last.length) }
 
+// Returns how much of each end is alongside a miter, where a neighbor has part of the border.
+pub fn Track.mitered_lengths(self) -> (Length, Length) {
+  (@first.mitered_length(), @last.mitered_length())
+}
+
+// That's half the neighbor's width, unless the corner ends sooner.
+fn Bend.mitered_length(self) -> Length {
+  to_corner_end = @length + max(2 * @turn.neighbor_width - @setback, 0)
+  min(@turn.neighbor_width, to_corner_end)
+}
+
 // Returns the point that is `distance / divisor` along the track.
 pub fn Track.station(self, distance: Numerator, divisor: Divisor) -> Station {
   // Where the point would be if the bends were straightened.

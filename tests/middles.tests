@@ -93,13 +93,31 @@ pub fn Middle.margin(self, end: End) -> F64 {
   end.neighbor / 2.0 + if is_line { @width } else { @width / 2.0 }
 }
 
-// Returns the dots' centers. `slack` is added to the length in deciding how many there are.
+// How much of one end a neighbor takes: half its width, but nothing beyond its corner.
+fn Middle.mitered(self, end: End) -> F64 {
+  points = bend(@width, end)
+  var in_corner = max(end.neighbor - points[0].x, 0.0)
+  for at in 1..points.size {
+    in_corner += points[at].distance(points[at - 1].x, points[at - 1].y)
+  }
+
+  min(end.neighbor / 2.0, in_corner)
+}
+
+// Returns the dots' centers. `slack` is added to the length in deciding how many fit.
 pub fn Middle.dots(self, slack: F64) -> List<Point> {
   (first, last) = (@margin(@ends[0]), @margin(@ends[1]))
   room = @length() - first - last
   if room + slack < 1.5 * @width and first + last > 0.0 {
-    share = if first == 0.0 { 0.0 } else if last == 0.0 { 1.0 } else { 0.5 }
-    return [@point(share * @length())]
+    least = @mitered(@ends[0]) + @width / 2.0
+    most = @length() - @mitered(@ends[1]) - @width / 2.0
+    lone = if least <= most + slack {
+      min(max(@length() / 2.0, least), most)
+    } else {
+      @length() / 2.0
+    }
+
+    return [@point(if first == 0.0 { 0.0 } else if last == 0.0 { @length() } else { lone })]
   }
 
   spaces = max(((room + slack) / (2.0 * @width) + 0.5).to_int_clamped(), 1)

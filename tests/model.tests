@@ -159,7 +159,7 @@ fn middle_of(box: RoundedBox, shape: Shape, side: Int) -> Middle {
   Middle(F64(shape.edges[far] - shape.edges[near]), F64(shape.widths[side]), ends)
 }
 
-// Returns each way to mark a side. There are two if its length is nearly a tie between two counts.
+// Returns each way to mark a side. There are two if its length is nearly a tie between two layouts.
 fn marks_of(box: RoundedBox, shape: Shape, side: Int) -> List<Marks> {
   (style, width) = (borders_of(box)[side].style, F64(shape.widths[side]))
   if width == 0.0 or style is :solid | :double { return [Marks { width, doubt: 0.0 }] }
@@ -173,7 +173,7 @@ fn marks_of(box: RoundedBox, shape: Shape, side: Int) -> List<Marks> {
     Marks { width, doubt, gaps: middle.gaps(slack) }
   })
 
-  ways.dedup_by(marks => marks.dots.size + marks.gaps.size)
+  ways.dedup()
   ways
 }
 

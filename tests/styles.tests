@@ -176,7 +176,7 @@ test "a lone dot isn't cut by a thick neighbor" {
   left = Border { width: 21.0, color: boxpaint.transparent }
   dots = blobs(RoundedBox { ..box, borders: Borders { top: box.borders.top, left } })
   expect dots.size == 1 and dots[0].area.is_near(4.0 * pi, 0.1)
-  expect dots[0].x >= 23.0
+  expect dots[0].x.round_to(3) == 23.0
 }
 
 test "if a dot fits between a side's neighbors, all its dots are whole and between them" (
