@@ -213,6 +213,9 @@ pub inline fn blend_first(edit canvas: [u32], at: Size, source: Block, count: Si
   proved require at <= canvas.size
 
   claim every i in 0..canvas.size { at <= i < at + count or canvas[i] == (old canvas)[i] }
+  claim every i in at..min(at + min(count, block_width), canvas.size) {
+    canvas[i] == pixels.over(source[i - at], (old canvas)[i])
+  }
 
   blend_one(edit canvas, at, first_pixels(source, count))
 }
@@ -222,6 +225,9 @@ pub inline fn blend_reversed(edit canvas: [u32], end: Int, source: Block, count:
   proved require block_width <= end <= canvas.size
 
   claim every i in 0..canvas.size { end - count <= i < end or canvas[i] == (old canvas)[i] }
+  claim every i in end - min(count, block_width)..end {
+    canvas[i] == pixels.over(source[end - 1 - i], (old canvas)[i])
+  }
 
   blend_one(edit canvas, end - block_width, reversed(first_pixels(source, count)))
 }

@@ -17,6 +17,11 @@ data Proportion { part: Length, whole: Int } where part <= whole and 0 < whole <
 pub fn Outline.new(edges: Sides<Steps>, radii: Corners<Radius>) -> Outline {
   require grid.is_box(edges)
 
+  spec width = edges.right - edges.left
+  spec height = edges.bottom - edges.top
+  claim radii_fit(result.radii, width, height)
+  claim if radii_fit(radii, width, height) { result.radii == radii }
+
   Outline { edges, radii: fit_radii(radii, edges.right - edges.left, edges.bottom - edges.top) }
 }
 
