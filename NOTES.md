@@ -4,6 +4,10 @@
 - SPEC.md names only dotted borders among the styles. We offer solid, double, dotted and dashed, and mostly follow CSS where the spec is silent. Are groove, ridge, inset or outset wanted?
 - Should very small dots be sharp, or even? SPEC.md says even, so dots aren't moved to whole pixels, and some of a 1-pixel border's look softer than others.
 - May `paint` use several cores? SPEC.md doesn't say, and the tuning ticket puts time first, so a large box does. On four cores that makes a busy window about 8% quicker, for about 15% more CPU time and 1.8 MB. To undo it, remove `share_middle` from src/picture.stet.
+- Should a dot on a curve be the largest that fits there? Its size comes from an estimate of the border's thickness, which is poor where a border is thick for its corner. A 12-pixel border with radii of 70 by 7 has corner dots of 3 pixels where about 5 would fit, and at 70 by 6.1 they all but vanish. At 70 by 6, or with a radius of 12 and no neighbors, the outer edge cuts them. Measuring each dot's room would be slower, and would change most tapering dots.
+- Is the spacing of dots even enough on very flat ellipses? A bend is measured in 16 pieces, so near the tip of a 1000 by 100 ellipse, 3-pixel dots are from 6.02 to 6.25 pixels apart. More pieces would slow every dotted corner.
+- Should a square corner's other radius count toward shrinking? It does, as in CSS. In a 100-pixel box, a corner of 1000 by 0 turns another's radius of 20 into 2.
+- Do borders millions of pixels wide have to be quick? In the largest circle, a dashed side of a sixteenth of a pixel beside a border of 4,000,000 takes over 2 seconds, even in a frame of 16 pixels.
 
 ## Rules that must always hold
 1. Nothing is painted outside the box, or outside the clip.

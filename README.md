@@ -56,7 +56,7 @@ These times are from [bench/main.stet](bench/main.stet), on a Xeon. Its boxes ar
 - **Nothing is kept between calls.**
 
 ## What's proved
-`stet prove` checks these for every input.
+`stet prove` checks these for every input. They don't show that a box is painted at all, or in the right colors, which is only tested.
 - **Nothing is painted outside the box's rectangle, the clip or the frame.** A pixel can only change if it's in the frame and the clip, and overlaps the rectangle once its edges are rounded to sixteenths. That covers both painters, the padding between rows, and several cores. Leaving alone what's outside a corner's curve is only tested.
 - **`paint` fails for just the boxes that are beyond the limits above,** and then changes no pixel.
 - **`paint` always ends.**
@@ -66,14 +66,14 @@ These times are from [bench/main.stet](bench/main.stet), on a Xeon. Its boxes ar
 - **Fitting the radii to a box multiplies them all by one proportion,** rounding down to a sixteenth. Afterward no two on a side overlap, and radii that already fit are unchanged. Turning your radii into sixteenths, and painting with the fitted ones, are only tested.
 
 ## What's only tested
-That a pixel inside the box gets the right color is only tested. These are tried on generated boxes, from slivers up to the largest allowed, in frames of 16, 61 and 200 pixels:
+These are tried on generated boxes, from slivers up to the largest allowed, in frames of 16, 61 and 200 pixels:
 - Nothing is painted outside a corner's curve, and a clip or a narrower frame doesn't change what's inside it.
-- No backdrop shows between opaque borders and their fill.
-- A symmetric box has exactly symmetric pixels, across, down, about a diagonal or by a quarter turn.
+- No backdrop shows between opaque borders and their fill, or between two solid borders that fill a box.
+- A symmetric box has exactly symmetric pixels, across, down, about a diagonal or by a quarter turn, if the pixel grid has that symmetry too. Across and down, that includes boxes whose numbers are out in their last bits.
 - With solid and double borders, pixels equal those of a plain painter, which looks at each sample in turn and shares no code with the real ones. In the two larger frames it checks a sample of the pixels, mostly at edges.
 - Dots and dashes match the plain painter's too, in boxes of about the frame's size. Their edges may be out by a sixteenth of a pixel, plus a thousandth of the side's two radii.
 
-The spacing of dots and dashes is also measured in painted pixels: along rectangles, around circles, and around elliptical corners beside neighbors of other widths and styles.
+The spacing of dots and dashes is also measured in painted pixels: along rectangles, around circles, and around elliptical corners beside neighbors of other widths and styles. Between square corners, dots are checked to be whole and clear of their neighbors.
 
 Three scripts run optimized builds:
 - test/fuzz.sh checks that the fast painter gives just the pixels of the general one, on 1.6 million boxes. Most are at ties, or at the limits where one hands over to the other.
@@ -83,4 +83,4 @@ Three scripts run optimized builds:
 Speed is only measured by hand.
 
 ## What's checked at run time
-`stet add` reports 100 guards that the compiler's quick search doesn't prove, and one call of `panic`. Longer proofs rule out those on writing to your pixels, and all those in the modules that say `must only panic explicitly`. The rest check that a position fits its type, that a float from a curve is in range, that an index is within the fast painter's own small picture, or that a pixel's shares add up. No valid box is known to trip one, but that's only tested.
+`stet add` reports 103 guards that the compiler's quick search doesn't prove, and one call of `panic`. Longer proofs rule out those on writing to your pixels, and all those in the modules that say `must only panic explicitly`. The rest check that a position fits its type, that a float from a curve is in range, that an index is within the fast painter's own small picture, or that a pixel's shares add up. No valid box is known to trip one, but that's only tested.
