@@ -37,6 +37,11 @@ fn main() {
 
     stet build demo/main.stet -o tmp/demo && tmp/demo
 
+## Limits
+- **Dots can be small or cut where a border is thick for its corner,** since they're sized by an estimate. A 12-pixel border with radii of 70 by 7 has corner dots of 3 pixels, and at 70 by 6.1 they all but vanish. At 70 by 6, or with a radius of 12 and no neighbors, the outer edge cuts them.
+- **Their spacing varies on very flat ellipses.** Near the tip of one that's 1000 by 100, 3-pixel dots are from 6.02 to 6.25 pixels apart.
+- **Borders that are millions of pixels wide can be slow.** In the largest circle, a dashed side of a sixteenth of a pixel beside a border of 4,000,000 takes over 2 seconds, even in a frame of 16 pixels.
+
 ## Speed
 These times are from [bench/main.stet](bench/main.stet), on a Xeon. Its boxes are symmetric, apart from the one with four colors, so only one of their corners is worked out.
 
