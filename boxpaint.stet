@@ -6,6 +6,7 @@ pub module
 
 import colors { Color }
 import ./src/bounds { is_same_outside }
+import ./src/cast { Cast }
 import ./src/figure { Figure }
 import ./src/grid { Length, Pixel, Steps }
 import ./src/outline { Outline }
@@ -15,8 +16,11 @@ import ./src/ring { Ink }
 import ./src/sides { Corners, Sides }
 import ./src/slices
 
-// The limit on a coordinate, a size or a border's width. A radius has none.
+// The limit on a coordinate, a size, a border's width, an offset or a spread. A radius has none.
 pub const max_length = grid.max_length
+
+pub const max_shadows = 8
+pub const max_blur = grid.max_blur
 
 // More than arithmetic leaves in any coordinate, in pixels, and far less than a step.
 const float_error = 0.000_001
@@ -29,6 +33,9 @@ pub data RoundedBox {
   radii: Radii = Radii {},
   background: Color = transparent,
   borders: Borders = Borders {},
+
+  // The first is on top.
+  shadows: List<Shadow> = [],
 }
 
 // The outer edge of a box.
@@ -70,6 +77,20 @@ pub fn Borders.all(border: Border) -> Borders {
   Borders { top: border, right: border, bottom: border, left: border }
 }
 
+// An outer shadow is cast by the box's outer edge, moved by the offset and grown by the spread, and
+// shows only outside the box. An inner one is cast by all that's around the borders' inner edge,
+// moved by the offset and shrunk by the spread, and shows only inside the borders.
+pub data Shadow {
+  color: Color,
+  offset_x: F64 = 0.0,
+  offset_y: F64 = 0.0,
+  spread: F64 = 0.0,
+
+  // Twice the standard deviation of a Gaussian blur. It reaches 1.5 times this far.
+  blur: F64 = 0.0,
+  is_inner: Bool = false,
+}
+
 // The layout of a picture in memory. The pixel at (x, y) has the index `y * stride + x`.
 pub data Frame { width: Size, height: Size, stride: Size } where width <= stride
 
@@ -79,8 +100,16 @@ pub fn Frame.new(width: Size, height: Size) -> Frame { Frame { width, height, st
 // The pixels that a call may change. It can reach beyond the frame.
 pub data Clip { x: Int, y: Int, width: Size, height: Size }
 
-// A number in a box is NaN, infinite, negative where it can't be, or beyond `max_length`.
-pub type InvalidBox = position | size | radius | border_width
+// A number in a box is NaN, infinite, negative where it can't be, or beyond its limit.
+pub type InvalidBox =
+  | position
+  | size
+  | radius
+  | border_width
+  | shadow_count
+  | shadow_offset
+  | shadow_spread
+  | shadow_blur
 
 InvalidBox is Shown {
   fn text(self) -> Text {
@@ -89,6 +118,10 @@ InvalidBox is Shown {
       :size => "a box's width and height must be from 0 to {max_length}"
       :radius => "a corner's radius must be finite, and not negative"
       :border_width => "a border's width must be from 0 to {max_length}"
+      :shadow_count => "a box can have at most {max_shadows} shadows"
+      :shadow_offset => "a shadow's offsets must be from -{max_length} to {max_length}"
+      :shadow_spread => "a shadow's spread must be from -{max_length} to {max_length}"
+      :shadow_blur => "a shadow's blur must be from 0 to {max_blur}"
     }
   }
 }
@@ -120,6 +153,15 @@ pub fn paint(edit pixels: [u32], frame: Frame, box: RoundedBox, clip: Clip? = no
   }
 }
 
+// Returns the smallest rectangle of whole pixels that holds a box's rectangle and its outer
+// shadows, whatever their colors are. `paint` changes no pixel outside it.
+pub fn painted_area(box: RoundedBox) -> Clip fails InvalidBox {
+  box.check()
+
+  Sides { top, right, bottom, left } = box.touched_pixels()
+  Clip { x: left, y: top, width: right - left, height: bottom - top }
+}
+
 // Whether a box's numbers are all within the limits that the README gives.
 pub spec fn is_valid(box: RoundedBox) -> Bool {
   (rect, radii, borders) = (box.rect, box.radii, box.borders)
@@ -137,6 +179,13 @@ pub spec fn is_valid(box: RoundedBox) -> Bool {
     }
     and every radius in [radii.top_left, radii.top_right, radii.bottom_right, radii.bottom_left] {
       0.0 <= radius.x <= F64.max_value() and 0.0 <= radius.y <= F64.max_value()
+    }
+    and box.shadows.size <= 8
+    and every shadow in box.shadows {
+      shadow.offset_x.abs() <= 1e7
+        and shadow.offset_y.abs() <= 1e7
+        and shadow.spread.abs() <= 1e7
+        and 0.0 <= shadow.blur <= 256.0
     }
 }
 
@@ -216,6 +265,28 @@ inline fn RoundedBox.check(self) {
   for border in [@borders.top, @borders.right, @borders.bottom, @borders.left] {
     if not is_length(border.width) { fail InvalidBox.border_width }
   }
+
+  if @shadows.size > max_shadows { fail InvalidBox.shadow_count }
+  for shadow in @shadows {
+    if not (is_length(shadow.offset_x.abs()) and is_length(shadow.offset_y.abs())) {
+      fail InvalidBox.shadow_offset
+    }
+
+    if not is_length(shadow.spread.abs()) { fail InvalidBox.shadow_spread }
+    if not (0.0 <= shadow.blur <= F64(max_blur)) { fail InvalidBox.shadow_blur }
+  }
+}
+
+fn RoundedBox.touched_pixels(self) -> Sides<Int> {
+  edges = @rect.to_grid()
+  var area = grid.touched_pixels(edges)
+  for shadow in @shadows {
+    if not shadow.is_inner and shadow.to_grid().touched_pixels(edges) is some(cast) {
+      area = sides.hull(area, cast)
+    }
+  }
+
+  area
 }
 
 // None of these four tests can be predicted, but their outcome can, so they share one branch.
@@ -284,4 +355,15 @@ fn Border.has_inner_edge(self) -> Bool { @style is not :dotted and grid.to_steps
 
 fn Border.ink(self, background: u32) -> Ink {
   Ink { color: blending.over(blending.from_color(@color), background), style: @style }
+}
+
+fn Shadow.to_grid(self) -> Cast {
+  Cast {
+    color: blending.from_color(@color),
+    offset_x: grid.to_steps(@offset_x),
+    offset_y: grid.to_steps(@offset_y),
+    spread: grid.to_steps(@spread),
+    blur: grid.to_steps(@blur),
+    is_inner: @is_inner,
+  }
 }

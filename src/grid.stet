@@ -22,6 +22,15 @@ pub type Length = Int where 0 <= it <= longest
 // This allows a pixel for rounding.
 pub const longest = (max_length + 1) * steps_per_pixel
 
+// A shadow's offset or spread, in steps.
+pub type Shift = Int where -longest <= it <= longest
+
+// The largest blur, in pixels.
+pub const max_blur = 256
+
+// A blur, in steps.
+pub type BlurSize = Int where 0 <= it <= max_blur * steps_per_pixel
+
 // A row or a column of the frame that a box can reach, or the one after.
 pub type Pixel = Int where 0 <= it <= last_pixel
 
@@ -80,6 +89,10 @@ pub fn between(start: Steps, end: Steps, part: Int, whole: Int) -> Int {
 pub inline fn pixel_at(steps: Int) -> Int { steps >> 4 }
 pub inline fn pixel_from(steps: Int) -> Int { (steps + steps_per_pixel - 1) >> 4 }
 pub inline fn pixel_of_half_step(half_steps: Int) -> Int { half_steps >> 5 }
+
+pub inline fn pixel_from_half_step(half_steps: Int) -> Int {
+  (half_steps + 2 * steps_per_pixel - 1) >> 5
+}
 
 // Returns the pixels that a rectangle on the grid reaches into.
 pub inline fn touched_pixels(edges: Sides<Steps>) -> Sides<Int> {

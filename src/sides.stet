@@ -65,3 +65,13 @@ pub inline fn overlap(a: Sides<Int>, b: Sides<Int>) -> Sides<Int>? {
   (top, bottom) = (max(a.top, b.top), min(a.bottom, b.bottom))
   if left < right and top < bottom { Sides { top, right, bottom, left } } else { none }
 }
+
+// Returns the smallest rectangle that holds two others.
+pub inline fn hull(a: Sides<Int>, b: Sides<Int>) -> Sides<Int> {
+  Sides {
+    top: min(a.top, b.top),
+    right: max(a.right, b.right),
+    bottom: max(a.bottom, b.bottom),
+    left: min(a.left, b.left),
+  }
+}

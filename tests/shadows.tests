@@ -1,0 +1,97 @@
+// Examples of shadows, and of the areas that they're painted in.
+
+import boxpaint { Clip, Frame, Radii, Rect, RoundedBox, Shadow, paint, painted_area }
+import colors
+import ./pictures { white }
+
+const black = colors.rgb(0, 0, 0)
+const shadow = Shadow { color: black }
+
+fn white_box(x: F64, y: F64, width: F64, height: F64, take shadows: List<Shadow>) -> RoundedBox {
+  RoundedBox { rect: Rect { x, y, width, height }, background: white, shadows }
+}
+
+fn area(x: Int, y: Int, width: Size, height: Size) -> Clip { Clip { x, y, width, height } }
+
+const offset = RoundedBox {
+  ..white_box(10.0, 10.0, 20.0, 10.0, [Shadow { ..shadow, offset_x: 3.0, offset_y: 4.0 }]),
+  background: boxpaint.transparent,
+}
+
+const blurred = white_box(50.0, 50.0, 100.0, 100.0, [Shadow { ..shadow, blur: 8.0 }])
+
+const out_of_view = RoundedBox {
+  ..white_box(-40.0, 90.0, 20.0, 20.0, [Shadow { ..shadow, offset_x: 150.0, blur: 16.0 }]),
+  radii: Radii.all(999.0),
+}
+
+const vanished =
+  white_box(10.5, 10.25, 20.0, 10.0, [Shadow { ..shadow, offset_y: 30.0, spread: -5.0, blur: 4.0 }])
+
+const blurriest = RoundedBox {
+  ..blurred,
+  shadows: List.filled(8, Shadow { ..shadow, blur: 256.0 }),
+}
+
+test "the painted area holds the box and each outer shape, grown by 1.5 times its blur" {
+  expect painted_area(offset) == area(10, 10, 23, 14)
+  expect painted_area(blurred) == area(38, 38, 124, 124)
+  expect painted_area(out_of_view) == area(-40, 66, 194, 68)
+  expect painted_area(blurriest) == area(-334, -334, 868, 868)
+}
+
+test "a blur's reach can end half a step into a pixel" {
+  // 1.5 times 11/16 is 33/32.
+  box = RoundedBox { ..blurred, shadows: [Shadow { ..shadow, blur: 0.6875 }] }
+  expect painted_area(box) == area(48, 48, 104, 104)
+}
+
+test "a shape with no height adds nothing to the area, and nor does an inner shadow" {
+  expect painted_area(vanished) == area(10, 10, 21, 11)
+
+  inner = Shadow { ..shadow, offset_y: 3.0, spread: each(0.0, 8.0, -8.0), is_inner: true }
+  expect painted_area(white_box(10.0, 10.0, 40.0, 20.0, [inner])) == area(10, 10, 40, 20)
+}
+
+test "the area holds a transparent shadow, and a box with no size" {
+  unseen = Shadow { color: boxpaint.transparent, offset_x: 10.0, spread: 2.0 }
+  expect painted_area(white_box(5.0, 5.0, 0.0, 0.0, [unseen])) == area(5, 3, 12, 4)
+  expect painted_area(white_box(5.0, 5.5, 0.0, 0.0, [])) == area(5, 5, 0, 1)
+}
+
+test "the largest numbers are allowed" {
+  far = Shadow { ..shadow, offset_x: 1e7, offset_y: -1e7, spread: 1e7, blur: 256.0 }
+  expect painted_area(white_box(1e7, -1e7, 1e7, 1e7, [far]))
+    == area(9_999_616, -30_000_384, 30_000_768, 30_000_768)
+}
+
+fn expect_refused(box: RoundedBox, reason: boxpaint.InvalidBox) {
+  var pixels = List.filled(200 * 200, u32(0))
+  expect paint(edit pixels, Frame(200, 200), box) fails reason
+  expect pixels.all(pixel => pixel == 0)
+  expect painted_area(box) fails reason
+}
+
+fn with_second(second: Shadow) -> RoundedBox {
+  RoundedBox { ..blurred, shadows: [shadow, Shadow { ..second, is_inner: each(false, true) }] }
+}
+
+test "a shadow's offset or spread has to be within the limit" {
+  bad = each(F64.nan(), F64.infinity(), -10_000_001.0, 10_000_000.01)
+  expect_refused(with_second(Shadow { ..shadow, offset_x: bad }), :shadow_offset)
+  expect_refused(with_second(Shadow { ..shadow, offset_y: bad }), :shadow_offset)
+  expect_refused(with_second(Shadow { ..shadow, spread: bad }), :shadow_spread)
+}
+
+test "so does its blur" {
+  blur = each(F64.nan(), F64.infinity(), -1.0, -0.01, 256.01, 257.0)
+  expect_refused(with_second(Shadow { ..shadow, blur }), :shadow_blur)
+}
+
+test "nine shadows are too many" {
+  expect_refused(RoundedBox { ..blurred, shadows: List.filled(9, shadow) }, :shadow_count)
+}
+
+test "a box that's invalid in another way has no area either" {
+  expect_refused(RoundedBox { ..blurred, radii: Radii.all(-1.0) }, :radius)
+}
