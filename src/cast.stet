@@ -3,6 +3,8 @@
 must only panic explicitly
 
 import ./grid { BlurSize, Distance, Shift, Steps }
+import ./outline { Outline }
+import ./shape { Shape }
 import ./sides { Sides }
 
 // Its color is a pixel.
@@ -39,4 +41,9 @@ pub fn Cast.touched_pixels(self, from: Sides<Steps>) -> Sides<Int>? {
     bottom: grid.pixel_from_half_step(2 * edges.bottom + @reach()),
     left: grid.pixel_of_half_step(2 * edges.left - @reach()),
   }
+}
+
+// Returns what casts an outer shadow, or the hole in what casts an inner one.
+pub fn Cast.shape(self, from: Outline) -> Shape? {
+  Shape.new(try @edges(from.edges), from.radii, @growth())
 }

@@ -1,14 +1,14 @@
 // Finds exactly which samples are inside an ellipse.
 
 import ./grid { Distance, Line }
-import ./spans { Position, Spans, lines, pixel_width }
+import ./spans { Position, Spans, far, lines, pixel_width }
 
 // The center is in half steps, and so are the radii, which makes each a diameter in steps.
 pub data Ellipse { x: Position, y: Distance, radius_x: Reach, radius_y: Reach } where radius_y > 0
 
-pub type Reach = Int where 0 <= it < 1 << 29
+pub type Reach = Int where 0 <= it <= far
 
-// Above any error in a half chord's estimate, which is a few parts in 2^53 of at most 2^29.
+// Above any error in a half chord's estimate, which is a few parts in 2^53 of at most 2^30.
 const doubt = 0.000_01
 
 pub inline fn Ellipse.spans(self, row: Line) -> Spans {
@@ -35,8 +35,8 @@ inline fn Ellipse.half_chords(self, offset: Int) -> [Position; lines] {
     square = (height - y) * (height + y)
     estimate = stretch * max(square, 0.0).sqrt()
     reach = if square < 0.0 { -1.5 } else { estimate }
-    at_least[k] = Position((reach - doubt).to_int_clamped(-1, 1 << 29))
-    at_most[k] = Position((reach + doubt).to_int_clamped(-1, 1 << 29))
+    at_least[k] = Position((reach - doubt).to_int_clamped(-1, far))
+    at_most[k] = Position((reach + doubt).to_int_clamped(-1, far))
   }
 
   var differences: i32 = 0
@@ -61,7 +61,7 @@ fn Ellipse.contains(self, offset_x: Int, offset_y: Int) -> Bool {
   require -(1 << 31) <= offset_x <= 1 << 31, -(1 << 34) <= offset_y <= 1 << 34
 
   across = i128(offset_x * @radius_y)
-  down = i128(offset_y * @radius_x)
+  down = i128(offset_y) * @radius_x
   limit = i128(@radius_x * @radius_y)
   across * across + down * down <= limit * limit
 }

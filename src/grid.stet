@@ -22,6 +22,9 @@ pub type Length = Int where 0 <= it <= longest
 // This allows a pixel for rounding.
 pub const longest = (max_length + 1) * steps_per_pixel
 
+// A size or a radius of a shadow's shape, in steps. A spread can add twice `longest` to a size.
+pub type WideLength = Int where 0 <= it <= 3 * longest
+
 // A shadow's offset or spread, in steps.
 pub type Shift = Int where -longest <= it <= longest
 

@@ -3,7 +3,7 @@
 must only panic explicitly
 
 import ./ellipse { Ellipse }
-import ./grid { Length, Pixel, Steps }
+import ./grid { Length, Pixel, Steps, WideLength }
 import ./sides { Corner, Corners, Side, Sides }
 import ./spans { Spans, lines }
 
@@ -12,7 +12,7 @@ pub data Radius { x: Length, y: Length }
 
 pub data Outline { edges: Sides<Steps>, radii: Corners<Radius> } where grid.is_box(edges)
 
-data Proportion { part: Length, whole: Int } where part <= whole and 0 < whole < 1 << 29
+pub data Proportion { part: WideLength, whole: Int } where part <= whole and 0 < whole < 1 << 30
 
 pub fn Outline.new(edges: Sides<Steps>, radii: Corners<Radius>) -> Outline {
   require grid.is_box(edges)
@@ -72,8 +72,8 @@ fn tightest_proportion(radii: Corners<Radius>, width: Length, height: Length) ->
     .at_most(height, radii.top_right.y + radii.bottom_right.y)
 }
 
-fn Proportion.at_most(self, room: Length, needed: Int) -> Proportion {
-  require 0 <= needed < 1 << 29
+pub fn Proportion.at_most(self, room: WideLength, needed: Int) -> Proportion {
+  require 0 <= needed < 1 << 30
 
   if room * @whole < needed * @part { Proportion { part: room, whole: needed } } else { self }
 }
@@ -196,15 +196,36 @@ pub simd fn Outline.spans(self, row: Pixel) -> Spans {
 
 inline fn Outline.round_corner(self, edit inside: Spans, corner: Corner, row: Pixel) {
   radius = @radii.get(corner)
-  (top, bottom) = @extent(corner.level, radius.y)
+  cut_corner(edit inside, @edges, corner, radius.x, radius.y, row)
+}
+
+// Takes what's beyond a corner's curve out of a rectangle's spans.
+pub inline fn cut_corner(
+  edit inside: Spans,
+  edges: Sides<Steps>,
+  corner: Corner,
+  radius_x: WideLength,
+  radius_y: WideLength,
+  row: Pixel,
+) {
+  require (edges.get(corner.upright) + corner.upright.inward * radius_x).abs() < 1 << 29
+
+  center_x = edges.get(corner.upright) + corner.upright.inward * radius_x
+  center_y = edges.get(corner.level) + corner.level.inward * radius_y
+  (top, bottom) = if corner.level is :top {
+    (Int(edges.top), center_y)
+  } else {
+    (center_y, Int(edges.bottom))
+  }
+
   (first_line, end_line) = (i32(top - row * lines), i32(bottom - row * lines))
-  if end_line <= 0 or first_line >= lines or radius.x == 0 or radius.y == 0 { return }
+  if end_line <= 0 or first_line >= lines or radius_x == 0 or radius_y == 0 { return }
 
   ellipse = Ellipse {
-    x: i32(2 * (@edges.get(corner.upright) + corner.upright.inward * radius.x)),
-    y: 2 * (@edges.get(corner.level) + corner.level.inward * radius.y),
-    radius_x: 2 * radius.x,
-    radius_y: 2 * radius.y,
+    x: i32(2 * center_x),
+    y: 2 * center_y,
+    radius_x: 2 * radius_x,
+    radius_y: 2 * radius_y,
   }
 
   curve = ellipse.spans(row)

@@ -59,6 +59,15 @@ pub inline fn Corners.get<T: Copy>(self, corner: Corner) -> T {
   }
 }
 
+pub inline fn Corners.map<T, R: Owned>(self, change: fn(T) -> R) -> Corners<R> {
+  Corners {
+    top_left: change(@top_left),
+    top_right: change(@top_right),
+    bottom_right: change(@bottom_right),
+    bottom_left: change(@bottom_left),
+  }
+}
+
 // Returns what two rectangles have in common, given the coordinates of their edges.
 pub inline fn overlap(a: Sides<Int>, b: Sides<Int>) -> Sides<Int>? {
   (left, right) = (max(a.left, b.left), min(a.right, b.right))

@@ -18,6 +18,8 @@ pub type Position = i32 where -far <= it <= far
 // A span is empty unless its start is less than its end.
 pub data Spans { starts: [Position; lines], ends: [Position; lines] }
 
+pub const nothing = Spans { starts: [0; lines], ends: [0; lines] }
+
 // The edges are in steps.
 pub inline fn rectangle(edges: Sides<Steps>, row: Line) -> Spans {
   start = Position(2 * edges.left)

@@ -1,0 +1,76 @@
+// The shape of a shadow, or of the hole in an inner one, before it's blurred. It's like an Outline,
+// but can be three times as large and twice as far away, which is more than a vector's lane holds.
+
+import ./grid { Distance, Line, Pixel, Shift, Steps, WideLength, steps_per_pixel }
+import ./outline { Proportion }
+import ./sides { Corner, Corners, Sides }
+import ./spans { Spans, lines }
+
+pub data Radius { x: WideLength, y: WideLength }
+
+// Its radii fit, and it has some width and some height.
+pub type Shape { pub readonly edges: Sides<Distance>, pub readonly radii: Corners<Radius> }
+
+// The radii are an outline's, and `growth` is how far its edges have been moved out to make these.
+pub fn Shape.new(edges: Sides<Distance>, radii: Corners<outline.Radius>, growth: Shift) -> Shape {
+  (width, height) = (WideLength(edges.right - edges.left), WideLength(edges.bottom - edges.top))
+  grown = radii.map(radius => Radius { x: spread(radius.x, growth), y: spread(radius.y, growth) })
+  Shape { edges, radii: fit_radii(grown, width, height) }
+}
+
+// A radius of 0 stays so, which keeps a square corner square.
+fn spread(radius: grid.Length, growth: Shift) -> WideLength {
+  if radius == 0 { 0 } else { max(radius + growth, 0) }
+}
+
+fn fit_radii(radii: Corners<Radius>, width: WideLength, height: WideLength) -> Corners<Radius> {
+  Proportion { part, whole } = Proportion { part: 1, whole: 1 }
+    .at_most(width, radii.top_left.x + radii.top_right.x)
+    .at_most(width, radii.bottom_left.x + radii.bottom_right.x)
+    .at_most(height, radii.top_left.y + radii.bottom_left.y)
+    .at_most(height, radii.top_right.y + radii.bottom_right.y)
+  if part == whole { return radii }
+  radii.map(radius => Radius { x: radius.x * part / whole, y: radius.y * part / whole })
+}
+
+// The column that its spans are measured from. From its middle, they all fit in a lane.
+pub fn Shape.origin(self) -> Distance { grid.pixel_at((@edges.left + @edges.right) >> 1) }
+
+// Returns what it covers in a row of pixels.
+pub simd fn Shape.spans(self, row: Distance) -> Spans {
+  first_row = grid.pixel_at(@edges.top)
+  if not (first_row <= row < grid.pixel_from(@edges.bottom)) { return spans.nothing }
+
+  (x, y) = (@origin() * steps_per_pixel, first_row * steps_per_pixel)
+  edges: Sides<Steps> = Sides {
+    top: @edges.top - y,
+    right: @edges.right - x,
+    bottom: @edges.bottom - y,
+    left: @edges.left - x,
+  }
+
+  var inside = spans.rectangle(edges, row - first_row)
+  for corner in Corner.all {
+    radius = @radii.get(corner)
+    outline.cut_corner(edit inside, edges, corner, radius.x, radius.y, row - first_row)
+  }
+
+  inside
+}
+
+// Returns the rectangle that's between its top corners and its bottom ones.
+pub fn Shape.waist(self) -> Sides<Int> {
+  Sides {
+    top: @edges.top + max(@radii.top_left.y, @radii.top_right.y),
+    right: @edges.right,
+    bottom: @edges.bottom - max(@radii.bottom_left.y, @radii.bottom_right.y),
+    left: @edges.left,
+  }
+}
+
+// Returns the first row of pixels after this one whose spans may be different.
+pub fn Shape.next_change(self, row: Distance) -> Int {
+  if row * lines >= @edges.bottom { return spans.far }
+  waist = @waist()
+  max(grid.pixel_at(if row * lines < waist.top { @edges.top } else { waist.bottom }), row + 1)
+}
