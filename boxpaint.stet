@@ -13,6 +13,7 @@ import ./src/outline { Outline }
 import ./src/painter
 import ./src/pixels as blending
 import ./src/ring { Ink }
+import ./src/shadowed
 import ./src/sides { Corners, Sides }
 import ./src/slices
 
@@ -142,8 +143,12 @@ pub fn paint(edit pixels: [u32], frame: Frame, box: RoundedBox, clip: Clip? = no
 
   box.check()
 
+  if not box.shadows.is_empty() {
+    return box.paint_with_shadows(edit pixels, frame.stride, frame.window(clip))
+  }
+
   // Through a small clip, most of a window's boxes can't be seen at all.
-  window = frame.window(clip)
+  window = grid.near_part(frame.window(clip))
   if box.rect.misses(window) { return }
   box.paint_within(edit pixels, frame.stride, window)
   prove every at in 0..pixels.size {
@@ -217,6 +222,21 @@ simd fn RoundedBox.paint_within(self, edit pixels: [u32], stride: Size, window: 
 
   claim is_same_outside(pixels, old pixels, stride, @rect.visible(window))
 
+  figure = @figure()
+  visible = grid.seen_part(grid.touched_pixels(figure.outer.edges), window) else return
+  prove bounds.contains(@rect.visible(window), visible)
+
+  if not slices.paint(figure, edit pixels, stride, visible) {
+    painter.paint(figure, edit pixels, stride, visible)
+  }
+}
+
+fn RoundedBox.paint_with_shadows(self, edit pixels: [u32], stride: Size, window: Sides<Int>) {
+  visible = sides.overlap(@touched_pixels(), window) else return
+  shadowed.paint(@figure(), @shadows.map(shadow => shadow.to_grid()), edit pixels, stride, visible)
+}
+
+inline fn RoundedBox.figure(self) -> Figure {
   outer = Outline.new(@rect.to_grid(), @radii.to_grid())
   borders = @borders.sides()
   widths = outer.fit_widths(
@@ -225,27 +245,17 @@ simd fn RoundedBox.paint_within(self, edit pixels: [u32], stride: Size, window: 
     met_down: borders.top.meets(borders.bottom, @rect.height),
   )
 
-  visible = grid.seen_part(grid.touched_pixels(outer.edges), window) else return
-  prove bounds.contains(@rect.visible(window), visible)
-
   background = blending.from_color(@background)
-  inks = borders.map(border => border.ink(background))
-  figure = Figure { outer, background, widths, inks }
-  if not slices.paint(figure, edit pixels, stride, visible) {
-    painter.paint(figure, edit pixels, stride, visible)
-  }
+  Figure { outer, background, widths, inks: borders.map(border => border.ink(background)) }
 }
 
-fn Frame.window(self, clip: Clip?) -> Sides<Pixel> {
+fn Frame.window(self, clip: Clip?) -> Sides<Int> {
   area = clip else Clip { x: 0, y: 0, width: @width, height: @height }
-
-  // A frame may be larger than this, but no box reaches so far.
-  (width, height) = (min(@width, grid.last_pixel), min(@height, grid.last_pixel))
   Sides {
-    top: area.y.clamp(0, height),
-    right: (min(area.x, width) + area.width).clamp(0, width),
-    bottom: (min(area.y, height) + area.height).clamp(0, height),
-    left: area.x.clamp(0, width),
+    top: area.y.clamp(0, @height),
+    right: (min(area.x, @width) + area.width).clamp(0, @width),
+    bottom: (min(area.y, @height) + area.height).clamp(0, @height),
+    left: area.x.clamp(0, @width),
   }
 }
 

@@ -124,6 +124,11 @@ pub inline fn seen_part(area: Sides<Int>, window: Sides<Pixel>) -> Sides<Pixel>?
   Sides { top, right, bottom, left }
 }
 
+// Returns the part of a frame's window that a box can reach. Only a shadow reaches the rest.
+pub inline fn near_part(window: Sides<Int>) -> Sides<Pixel> {
+  window.map(pixel => Pixel(pixel.clamp(0, last_pixel)))
+}
+
 inline fn as_ints(area: Sides<Pixel>) -> Sides<Int> {
   Sides { top: area.top, right: area.right, bottom: area.bottom, left: area.left }
 }

@@ -100,23 +100,47 @@ simd fn add_runs(
   while column < row_end {
     decreases row_end - column
 
-    var mix = Mix {}, inked = 0, end = min(columns.next_change(column), row_end)
-    end = min(end, stencil.move_to_column(column))
-    for patch in patches {
-      invariant column < end <= row_end
-
-      end = min(end, patch.columns.next_change(column))
-      if not (patch.columns.first <= column < patch.columns.end) { continue }
-      coverage = patch.coverage(stencil, column)
-      mix.add(patch.ink.color, coverage)
-      inked += coverage
-    }
+    var mix = Mix {}
+    (inked, end) = add_borders(
+      edit mix,
+      edit stencil,
+      patches,
+      column,
+      min(columns.next_change(column), row_end),
+    )
 
     // The background gets all that the borders leave, so there can't be a seam between them.
     mix.add(background, inside.coverage(column) - inked)
     runs.push(Run { first: column, end, source: mix.pixel() })
     column = end
   }
+}
+
+// Adds the borders' colors to a pixel. Returns how much of it they cover, and the end of the run of
+// pixels that they color alike, which is at most `limit`.
+pub inline fn add_borders(
+  edit mix: Mix,
+  edit stencil: Stencil,
+  patches: [Patch],
+  column: Pixel,
+  limit: Int,
+) -> (Int, Int) {
+  proved require column < limit
+
+  claim column < result.1 <= limit
+
+  var inked = 0, end = min(limit, stencil.move_to_column(column))
+  for patch in patches {
+    invariant column < end <= limit
+
+    end = min(end, patch.columns.next_change(column))
+    if not (patch.columns.first <= column < patch.columns.end) { continue }
+    coverage = patch.coverage(stencil, column)
+    mix.add(patch.ink.color, coverage)
+    inked += coverage
+  }
+
+  (inked, end)
 }
 
 inline fn fill_runs(

@@ -2,9 +2,10 @@
 
 import boxpaint { Clip, Frame, Radii, Rect, RoundedBox, Shadow, paint, painted_area }
 import colors
-import ./pictures { white }
+import ./pictures { painted, white }
 
 const black = colors.rgb(0, 0, 0)
+const blue = colors.rgb(0, 0, 255)
 const shadow = Shadow { color: black }
 
 fn white_box(x: F64, y: F64, width: F64, height: F64, take shadows: List<Shadow>) -> RoundedBox {
@@ -94,4 +95,59 @@ test "nine shadows are too many" {
 
 test "a box that's invalid in another way has no area either" {
   expect_refused(RoundedBox { ..blurred, radii: Radii.all(-1.0) }, :radius)
+}
+
+// Whether the pixel at an index of a frame that's 200 wide is in an area.
+fn is_in(at: Int, clip: Clip) -> Bool {
+  0 <= at % 200 - clip.x < clip.width and 0 <= at / 200 - clip.y < clip.height
+}
+
+test "an outer shadow doesn't show through a transparent fill" {
+  pixels = painted(offset, 200)
+  expect pixels.count(pixel => pixel != 0) == 98
+  for at, pixel in pixels {
+    is_shaded = is_in(at, area(13, 14, 20, 10)) and not is_in(at, area(10, 10, 20, 10))
+    expect pixel == if is_shaded { 0xff00_0000 } else { 0 }
+  }
+}
+
+test "a ring of a box's own color makes a larger box, with no seam" {
+  ringed = RoundedBox {
+    ..white_box(10.0, 10.0, 40.0, 20.0, [Shadow { color: blue, spread: 3.0 }]),
+    radii: Radii.all(6.0),
+    background: blue,
+  }
+
+  larger = RoundedBox {
+    ..white_box(7.0, 7.0, 46.0, 26.0, []),
+    radii: Radii.all(9.0),
+    background: blue,
+  }
+
+  expect painted(ringed, 200, 0xffff_ffff) == painted(larger, 200, 0xffff_ffff)
+}
+
+test "the first shadow is on top" {
+  rings = [Shadow { color: white, spread: 2.0 }, Shadow { color: blue, spread: 4.0 }]
+  box = RoundedBox {
+    ..white_box(10.0, 10.0, 40.0, 20.0, rings),
+    background: colors.rgb(128, 128, 128),
+  }
+
+  pixels = painted(box, 200)
+  expect pixels[20 * 200..][5..11]
+    == [0, 0xff00_00ff, 0xff00_00ff, 0xffff_ffff, 0xffff_ffff, 0xff80_8080]
+  expect pixels[6 * 200 + 6] == 0xff00_00ff
+
+  swapped = painted(RoundedBox { ..box, shadows: rings.reversed() }, 200)
+  expect swapped[20 * 200..][6..10] == [0xff00_00ff; 4]
+}
+
+test "two shadows that meet inside a pixel leave no seam" {
+  halves = [-2.5, 2.5].map(offset_x => Shadow { ..shadow, offset_x, offset_y: 8.0 })
+  expect painted(white_box(5.0, 0.0, 5.0, 4.0, halves))[9 * 16..][3..12] == [0xff00_0000; 9]
+}
+
+test "a shape with no height casts nothing" {
+  expect painted(vanished, 200) == painted(RoundedBox { ..vanished, shadows: [] }, 200)
 }

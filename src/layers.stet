@@ -1,0 +1,123 @@
+// A stack of shadows, and the colors that it gives a block of pixels. It sweeps from the top row
+// down, and from left to right in each row.
+
+import ./blocks { Block, block_width }
+import ./cast { Cast }
+import ./grid { Distance }
+import ./outline { Outline }
+import ./pixels { Coverage, Mix }
+import ./shape { Shape }
+import ./spans { Columns, Spans, far, lines }
+
+// A bit for each half sample of a pixel.
+pub type Samples = [u32; lines]
+
+pub const all_samples: Samples = [0xffff_ffff; lines]
+
+// The colors that lie side by side in each pixel of a block.
+pub type Mixes = [Mix; block_width]
+
+// A shape with no blur, and its part of the current row.
+data Sharp {
+  shape: Shape,
+  spans: Spans = spans.nothing,
+  columns: Columns = spans.nothing.columns(),
+}
+
+data Layer { color: u32, sharp: Sharp }
+
+// The lowest layer is first.
+pub type Stack { layers: List<Layer> = [] }
+
+pub fn Stack.new() -> Stack { Stack {} }
+
+// Puts a shadow on top of the others.
+pub fn Stack.push(edit self, cast: Cast, from: Outline) {
+  shape = cast.shape(from) else return
+  @layers.push(Layer { color: cast.color, sharp: Sharp { shape } })
+}
+
+// Moves down to a row, and returns the next row that may be colored differently.
+pub simd fn Stack.move_to_row(edit self, row: Distance) -> Int {
+  var next = far
+  for edit layer in @layers {
+    layer.sharp.spans = layer.sharp.shape.spans(row)
+    layer.sharp.columns = layer.sharp.spans.columns()
+    next = min(next, layer.sharp.shape.next_change(row))
+  }
+
+  next
+}
+
+// Moves right to a column, and returns the end of the run that starts there.
+pub inline fn Stack.move_to_column(edit self, column: Distance) -> Int {
+  var end = far
+  for layer in @layers { end = min(end, layer.sharp.next_change(column)) }
+  end
+}
+
+// Gives some of each pixel's samples the colors that they have once it's laid over `below`.
+pub inline fn Stack.add_to(
+  self,
+  edit mixes: Mixes,
+  samples: Samples,
+  column: Distance,
+  below: u32,
+) {
+  add_layers(@layers, edit mixes, samples, column, [below; block_width])
+}
+
+// Where a layer covers only some of the samples, the rest go through the higher layers separately.
+simd fn add_layers(
+  layers: [Layer],
+  edit mixes: Mixes,
+  samples: Samples,
+  column: Distance,
+  below: Block,
+) {
+  decreases layers.size
+
+  var kept = samples, colors = below
+  for at, layer in layers {
+    (covered, bare) = split(kept, layer.sharp.samples(column))
+    if is_none(covered) { continue }
+    if not is_none(bare) {
+      add_layers(layers[at + 1..], edit mixes, bare, column, colors)
+    }
+
+    kept = covered
+    colors = blocks.over([layer.color; block_width], colors)
+  }
+
+  share = count(kept)
+  for k in 0..block_width { mixes[k].add(colors[k], share) }
+}
+
+inline fn Sharp.next_change(self, column: Distance) -> Int {
+  @shape.origin() + @columns.next_change(column - @shape.origin())
+}
+
+inline fn Sharp.samples(self, column: Distance) -> Samples {
+  at = column - @shape.origin()
+  if @columns.first <= at < @columns.end { @spans.bits(at) } else { [0; lines] }
+}
+
+// Returns the samples that are in a mask, and those that aren't.
+pub inline fn split(samples: Samples, mask: Samples) -> (Samples, Samples) {
+  var within = samples, without = samples
+  for k in 0..lines { within[k] = samples[k] & mask[k] }
+  for k in 0..lines { without[k] = samples[k] & ~mask[k] }
+  (within, without)
+}
+
+inline fn is_none(samples: Samples) -> Bool {
+  var found: u32 = 0
+  for line in samples { found |= line }
+  found == 0
+}
+
+inline fn count(samples: Samples) -> Coverage {
+  var total: u32 = 0
+  for line in samples { total += u32(line.count_ones()) }
+  total
+}

@@ -1,0 +1,129 @@
+// Paints a box together with its shadows. Like painter.stet, it turns each row into runs, and rows
+// that are alike share theirs. A pixel is divided among the box and its shadows and laid over the
+// backdrop once, so there's no seam between them.
+
+import ./blocks { Block, block_width }
+import ./cast { Cast }
+import ./figure { Figure }
+import ./grid { Distance, Pixel }
+import ./layers { Mixes, Stack, all_samples }
+import ./outline { Outline }
+import ./painter
+import ./pixels { Coverage, Mix, full_coverage }
+import ./ring { Patch, Ring }
+import ./sides { Sides }
+import ./spans { Columns, Spans, far }
+import ./stencil { Stencil }
+
+// A run that's longer than a block is all of one color.
+data Run { first: Distance, end: Distance, sources: Block }
+
+// The box itself, and its part of the current row.
+type Body {
+  outer: Outline,
+  ring: Ring,
+  stencil: Stencil,
+  background: u32,
+  patches: List<Patch> = [],
+  inside: Spans = spans.nothing,
+  columns: Columns = spans.nothing.columns(),
+}
+
+type Scene { body: Body, outer_shadows: Stack }
+
+// `visible` is measured in pixels, and nothing outside it is changed. The first shadow is on top.
+pub simd fn paint(
+  figure: Figure,
+  casts: [Cast],
+  edit canvas: [u32],
+  stride: Size,
+  visible: Sides<Int>,
+) {
+  var scene = Scene.new(figure, casts, visible)
+  var runs = List<Run>(), row = visible.top
+  while row < visible.bottom {
+    next_row = min(scene.move_to_row(row), visible.bottom)
+    runs.clear()
+    scene.add_runs(edit runs, visible.left, visible.right)
+    for y in row..next_row {
+      fill_runs(edit canvas[y * stride..][..visible.right], runs, 2 * stride)
+    }
+
+    row = next_row
+  }
+}
+
+fn Scene.new(figure: Figure, casts: [Cast], visible: Sides<Int>) -> Scene {
+  var outer_shadows = Stack()
+  for cast in reverse casts {
+    if not cast.is_inner { outer_shadows.push(cast, figure.outer) }
+  }
+
+  Scene { body: Body.new(figure, grid.near_part(visible)), outer_shadows }
+}
+
+// Moves down to a row, and returns the next row that may be colored differently.
+inline fn Scene.move_to_row(edit self, row: Distance) -> Int {
+  min(@body.move_to_row(row), @outer_shadows.move_to_row(row))
+}
+
+simd fn Scene.add_runs(edit self, edit runs: List<Run>, left: Distance, right: Distance) {
+  var column = left
+  while column < right {
+    var mix = Mix {}, end = min(@body.columns.next_change(column), right)
+    var covered = 0, outside = all_samples
+    if @body.columns.first <= column < @body.columns.end {
+      (inked, ink_end) =
+        painter.add_borders(edit mix, edit @body.stencil, @body.patches, column, end)
+      covered = @body.inside.coverage(column)
+      mix.add(@body.background, covered - inked)
+      outside = layers.split(all_samples, @body.inside.bits(column)).1
+      end = ink_end
+    }
+
+    var mixes: Mixes = [mix; block_width]
+    if covered < full_coverage {
+      end = min(end, @outer_shadows.move_to_column(column))
+      @outer_shadows.add_to(edit mixes, outside, column, 0)
+    }
+
+    var sources = [u32(0); block_width]
+    for k in 0..block_width { sources[k] = mixes[k].pixel() }
+    runs.push(Run { first: column, end, sources })
+    column = end
+  }
+}
+
+// It's only right within the window.
+fn Body.new(figure: Figure, window: Sides<Pixel>) -> Body {
+  ring = Ring.new(figure.outer, figure.widths, figure.inks, window)
+  stencil = Stencil.new(ring.marks(figure.outer, window))
+  Body { outer: figure.outer.seen_through(window), ring, stencil, background: figure.background }
+}
+
+inline fn Body.move_to_row(edit self, row: Distance) -> Int {
+  area = grid.touched_pixels(@outer.edges)
+  if not (area.top <= row < area.bottom) {
+    @columns = spans.nothing.columns()
+    return if row < area.top { area.top } else { far }
+  }
+
+  @inside = @outer.spans(row)
+  @columns = @inside.columns()
+  @patches.clear()
+  @ring.add_patches(edit @patches, @inside, row)
+  min(min(@outer.next_change(row), @ring.next_change(row)), @stencil.move_to_row(row))
+}
+
+inline fn fill_runs(edit row: [u32], runs: [Run], ahead: blocks.Offset) {
+  for run in runs {
+    size = run.end - run.first
+    if size == 1 {
+      row[run.first] = pixels.over(run.sources[0], row[run.first])
+    } else if size <= block_width {
+      blocks.blend_first(edit row, run.first, run.sources, size)
+    } else {
+      blocks.fill(edit row[run.first..run.end], run.sources[0], ahead)
+    }
+  }
+}
