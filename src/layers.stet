@@ -24,7 +24,11 @@ data Sharp {
   columns: Columns = spans.nothing.columns(),
 }
 
-data Layer { color: u32, sharp: Sharp }
+// An inner shadow may have no hole, and then it has no edge.
+type Edge = sharp(Sharp) | missing
+
+// An outer shadow colors what's inside its edge, and an inner one all the rest.
+data Layer { color: u32, edge: Edge, is_inner: Bool }
 
 // The lowest layer is first.
 pub type Stack { layers: List<Layer> = [] }
@@ -33,17 +37,20 @@ pub fn Stack.new() -> Stack { Stack {} }
 
 // Puts a shadow on top of the others.
 pub fn Stack.push(edit self, cast: Cast, from: Outline) {
-  shape = cast.shape(from) else return
-  @layers.push(Layer { color: cast.color, sharp: Sharp { shape } })
+  edge: Edge = if cast.shape(from) is some(shape) { :sharp(Sharp { shape }) } else { :missing }
+  @layers.push(Layer { color: cast.color, edge, is_inner: cast.is_inner })
 }
+
+pub fn Stack.is_empty(self) -> Bool { @layers.is_empty() }
 
 // Moves down to a row, and returns the next row that may be colored differently.
 pub simd fn Stack.move_to_row(edit self, row: Distance) -> Int {
   var next = far
   for edit layer in @layers {
-    layer.sharp.spans = layer.sharp.shape.spans(row)
-    layer.sharp.columns = layer.sharp.spans.columns()
-    next = min(next, layer.sharp.shape.next_change(row))
+    match edit layer.edge {
+      :sharp(sharp) => next = min(next, sharp.move_to_row(row))
+      :missing => {}
+    }
   }
 
   next
@@ -52,7 +59,13 @@ pub simd fn Stack.move_to_row(edit self, row: Distance) -> Int {
 // Moves right to a column, and returns the end of the run that starts there.
 pub inline fn Stack.move_to_column(edit self, column: Distance) -> Int {
   var end = far
-  for layer in @layers { end = min(end, layer.sharp.next_change(column)) }
+  for layer in @layers {
+    match layer.edge {
+      :sharp(sharp) => end = min(end, sharp.next_change(column))
+      :missing => {}
+    }
+  }
+
   end
 }
 
@@ -79,7 +92,12 @@ simd fn add_layers(
 
   var kept = samples, colors = below
   for at, layer in layers {
-    (covered, bare) = split(kept, layer.sharp.samples(column))
+    (inside, outside) = split(kept, match layer.edge {
+      :sharp(sharp) => sharp.samples(column)
+      :missing => [0; lines]
+    })
+
+    (covered, bare) = if layer.is_inner { (outside, inside) } else { (inside, outside) }
     if is_none(covered) { continue }
     if not is_none(bare) {
       add_layers(layers[at + 1..], edit mixes, bare, column, colors)
@@ -91,6 +109,12 @@ simd fn add_layers(
 
   share = count(kept)
   for k in 0..block_width { mixes[k].add(colors[k], share) }
+}
+
+inline fn Sharp.move_to_row(edit self, row: Distance) -> Int {
+  @spans = @shape.spans(row)
+  @columns = @spans.columns()
+  @shape.next_change(row)
 }
 
 inline fn Sharp.next_change(self, column: Distance) -> Int {

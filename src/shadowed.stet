@@ -18,18 +18,23 @@ import ./stencil { Stencil }
 // A run that's longer than a block is all of one color.
 data Run { first: Distance, end: Distance, sources: Block }
 
-// The box itself, and its part of the current row.
+// The box itself, and its part of the current row. It's only right in the visible pixels.
 type Body {
   outer: Outline,
   ring: Ring,
   stencil: Stencil,
   background: u32,
+
+  // The borders' inner edge, if there's an inner shadow to show in it.
+  inner: Outline?,
   patches: List<Patch> = [],
   inside: Spans = spans.nothing,
   columns: Columns = spans.nothing.columns(),
+  fill: Spans = spans.nothing,
+  fill_columns: Columns = spans.nothing.columns(),
 }
 
-type Scene { body: Body, outer_shadows: Stack }
+type Scene { body: Body, outer_shadows: Stack, inner_shadows: Stack }
 
 // `visible` is measured in pixels, and nothing outside it is changed. The first shadow is on top.
 pub simd fn paint(
@@ -54,38 +59,39 @@ pub simd fn paint(
 }
 
 fn Scene.new(figure: Figure, casts: [Cast], visible: Sides<Int>) -> Scene {
-  var outer_shadows = Stack()
+  inner = figure.outer.inset(figure.widths)
+  var outer_shadows = Stack(), inner_shadows = Stack()
   for cast in reverse casts {
-    if not cast.is_inner { outer_shadows.push(cast, figure.outer) }
+    if cast.is_inner {
+      inner_shadows.push(cast, inner)
+    } else {
+      outer_shadows.push(cast, figure.outer)
+    }
   }
 
-  Scene { body: Body.new(figure, grid.near_part(visible)), outer_shadows }
+  window = grid.near_part(visible)
+  ring = Ring.new(figure.outer, figure.widths, figure.inks, window)
+  body = Body {
+    outer: figure.outer.seen_through(window),
+    stencil: Stencil.new(ring.marks(figure.outer, window)),
+    ring,
+    background: figure.background,
+    inner: if inner_shadows.is_empty() { none } else { inner.seen_through(window) },
+  }
+
+  Scene { body, outer_shadows, inner_shadows }
 }
 
 // Moves down to a row, and returns the next row that may be colored differently.
 inline fn Scene.move_to_row(edit self, row: Distance) -> Int {
-  min(@body.move_to_row(row), @outer_shadows.move_to_row(row))
+  min(@body.move_to_row(row), min(@outer_shadows.move_to_row(row), @inner_shadows.move_to_row(row)))
 }
 
 simd fn Scene.add_runs(edit self, edit runs: List<Run>, left: Distance, right: Distance) {
   var column = left
   while column < right {
-    var mix = Mix {}, end = min(@body.columns.next_change(column), right)
-    var covered = 0, outside = all_samples
-    if @body.columns.first <= column < @body.columns.end {
-      (inked, ink_end) =
-        painter.add_borders(edit mix, edit @body.stencil, @body.patches, column, end)
-      covered = @body.inside.coverage(column)
-      mix.add(@body.background, covered - inked)
-      outside = layers.split(all_samples, @body.inside.bits(column)).1
-      end = ink_end
-    }
-
-    var mixes: Mixes = [mix; block_width]
-    if covered < full_coverage {
-      end = min(end, @outer_shadows.move_to_column(column))
-      @outer_shadows.add_to(edit mixes, outside, column, 0)
-    }
+    var mixes: Mixes = [Mix {}; block_width]
+    end = @add_colors(edit mixes, column, right)
 
     var sources = [u32(0); block_width]
     for k in 0..block_width { sources[k] = mixes[k].pixel() }
@@ -94,11 +100,29 @@ simd fn Scene.add_runs(edit self, edit runs: List<Run>, left: Distance, right: D
   }
 }
 
-// It's only right within the window.
-fn Body.new(figure: Figure, window: Sides<Pixel>) -> Body {
-  ring = Ring.new(figure.outer, figure.widths, figure.inks, window)
-  stencil = Stencil.new(ring.marks(figure.outer, window))
-  Body { outer: figure.outer.seen_through(window), ring, stencil, background: figure.background }
+// Mixes the colors of the run that starts in a column, and returns its end.
+inline fn Scene.add_colors(edit self, edit mixes: Mixes, column: Distance, limit: Distance) -> Int {
+  edit body = @body
+  var end = min(body.columns.next_change(column), limit), outside = all_samples
+  if body.columns.first <= column < body.columns.end {
+    var mix = Mix {}
+    (inked, inked_end) = painter.add_borders(edit mix, edit body.stencil, body.patches, column, end)
+    (covered, filled) = (body.inside.coverage(column), body.fill.coverage(column))
+    mix.add(body.background, covered - inked - filled)
+    mixes = [mix; block_width]
+    end = min(inked_end, body.fill_columns.next_change(column))
+    if filled > 0 {
+      end = min(end, @inner_shadows.move_to_column(column))
+      @inner_shadows.add_to(edit mixes, body.fill.bits(column), column, body.background)
+    }
+
+    if covered == full_coverage { return end }
+    outside = layers.split(all_samples, body.inside.bits(column)).1
+  }
+
+  end = min(end, @outer_shadows.move_to_column(column))
+  @outer_shadows.add_to(edit mixes, outside, column, 0)
+  end
 }
 
 inline fn Body.move_to_row(edit self, row: Distance) -> Int {
@@ -110,6 +134,11 @@ inline fn Body.move_to_row(edit self, row: Distance) -> Int {
 
   @inside = @outer.spans(row)
   @columns = @inside.columns()
+  if @inner is some(inner) {
+    @fill = inner.spans(row)
+    @fill_columns = @fill.columns()
+  }
+
   @patches.clear()
   @ring.add_patches(edit @patches, @inside, row)
   min(min(@outer.next_change(row), @ring.next_change(row)), @stencil.move_to_row(row))

@@ -1,6 +1,8 @@
 // Examples of shadows, and of the areas that they're painted in.
 
-import boxpaint { Clip, Frame, Radii, Rect, RoundedBox, Shadow, paint, painted_area }
+import boxpaint {
+  Border, Borders, Clip, Frame, Radii, Rect, RoundedBox, Shadow, paint, painted_area,
+}
 import colors
 import ./pictures { painted, white }
 
@@ -150,4 +152,34 @@ test "two shadows that meet inside a pixel leave no seam" {
 
 test "a shape with no height casts nothing" {
   expect painted(vanished, 200) == painted(RoundedBox { ..vanished, shadows: [] }, 200)
+}
+
+fn sunken(spread: F64) -> RoundedBox {
+  RoundedBox {
+    ..white_box(10.0, 10.0, 40.0, 20.0, [
+      Shadow { ..shadow, offset_y: 3.0, spread, is_inner: true },
+    ]),
+    borders: Borders.all(Border { width: 2.0, color: colors.rgb(255, 0, 0) }),
+  }
+}
+
+test "an inner shadow is cast by all that's around its hole, even if there's no hole" {
+  (spread, height) = each((0.0, 3), (8.0, 16))
+  plain = painted(RoundedBox { ..sunken(spread), shadows: [] }, 200)
+  for at, pixel in painted(sunken(spread), 200) {
+    expect pixel == if is_in(at, area(12, 12, 36, height)) { 0xff00_0000 } else { plain[at] }
+  }
+
+  expect painted_area(sunken(spread)) == area(10, 10, 40, 20)
+}
+
+test "no fill shows between an opaque inner shadow and its border" {
+  box = RoundedBox {
+    ..white_box(0.3, 0.6, 15.0, 15.0, [Shadow { ..shadow, spread: 2.0, is_inner: true }]),
+    radii: Radii.all(7.0),
+    borders: Borders.all(Border { width: 1.5, color: black }),
+  }
+
+  hole = RoundedBox { ..white_box(3.8, 4.1, 8.0, 8.0, []), radii: Radii.all(3.5) }
+  expect painted(box, 16, 0xff00_0000) == painted(hole, 16, 0xff00_0000)
 }
