@@ -2,11 +2,13 @@
 // down, and from left to right in each row.
 
 import ./blocks { Block, block_width }
+import ./blur { Blur }
 import ./cast { Cast }
 import ./grid { Distance }
 import ./outline { Outline }
 import ./pixels { Coverage, Mix }
 import ./shape { Shape }
+import ./sides { Sides }
 import ./spans { Columns, Spans, far, lines }
 
 // A bit for each half sample of a pixel.
@@ -25,7 +27,7 @@ data Sharp {
 }
 
 // An inner shadow may have no hole, and then it has no edge.
-type Edge = sharp(Sharp) | missing
+type Edge = sharp(Sharp) | soft(Blur) | missing
 
 // An outer shadow colors what's inside its edge, and an inner one all the rest.
 data Layer { color: u32, edge: Edge, is_inner: Bool }
@@ -35,9 +37,14 @@ pub type Stack { layers: List<Layer> = [] }
 
 pub fn Stack.new() -> Stack { Stack {} }
 
-// Puts a shadow on top of the others.
-pub fn Stack.push(edit self, cast: Cast, from: Outline) {
-  edge: Edge = if cast.shape(from) is some(shape) { :sharp(Sharp { shape }) } else { :missing }
+// Puts a shadow on top of the others. It's only right within `window`, which is in pixels.
+pub fn Stack.push(edit self, cast: Cast, from: Outline, window: Sides<Int>) {
+  edge: Edge = match cast.shape(from) {
+    some(shape) if cast.blur == 0 => :sharp(Sharp { shape })
+    some(shape) => :soft(Blur.new(shape, cast.blur, window))
+    none => :missing
+  }
+
   @layers.push(Layer { color: cast.color, edge, is_inner: cast.is_inner })
 }
 
@@ -49,6 +56,7 @@ pub simd fn Stack.move_to_row(edit self, row: Distance) -> Int {
   for edit layer in @layers {
     match edit layer.edge {
       :sharp(sharp) => next = min(next, sharp.move_to_row(row))
+      :soft(blur) => next = min(next, blur.move_to_row(row))
       :missing => {}
     }
   }
@@ -56,12 +64,14 @@ pub simd fn Stack.move_to_row(edit self, row: Distance) -> Int {
   next
 }
 
-// Moves right to a column, and returns the end of the run that starts there.
+// Moves right to a column, and returns the end of the run that starts there. A run is all of one
+// color, or else no longer than a block.
 pub inline fn Stack.move_to_column(edit self, column: Distance) -> Int {
   var end = far
-  for layer in @layers {
-    match layer.edge {
+  for edit layer in @layers {
+    match edit layer.edge {
       :sharp(sharp) => end = min(end, sharp.next_change(column))
+      :soft(blur) => end = min(end, blur.move_to_column(column))
       :missing => {}
     }
   }
@@ -95,6 +105,10 @@ simd fn add_layers(
     (inside, outside) = split(kept, match layer.edge {
       :sharp(sharp) => sharp.samples(column)
       :missing => [0; lines]
+      :soft(blur) => {
+        colors = blocks.over(layer.faded(blur.alphas(column)), colors)
+        continue
+      }
     })
 
     (covered, bare) = if layer.is_inner { (outside, inside) } else { (inside, outside) }
@@ -109,6 +123,16 @@ simd fn add_layers(
 
   share = count(kept)
   for k in 0..block_width { mixes[k].add(colors[k], share) }
+}
+
+// Returns its colors where its blurred shape has these alphas.
+inline fn Layer.faded(self, alphas: [u8; block_width]) -> Block {
+  var colors = [@color; block_width]
+  for k in 0..block_width {
+    colors[k] = pixels.scaled(@color, if @is_inner { 255 - alphas[k] } else { alphas[k] })
+  }
+
+  colors
 }
 
 inline fn Sharp.move_to_row(edit self, row: Distance) -> Int {

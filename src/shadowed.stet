@@ -63,9 +63,9 @@ fn Scene.new(figure: Figure, casts: [Cast], visible: Sides<Int>) -> Scene {
   var outer_shadows = Stack(), inner_shadows = Stack()
   for cast in reverse casts {
     if cast.is_inner {
-      inner_shadows.push(cast, inner)
+      inner_shadows.push(cast, inner, visible)
     } else {
-      outer_shadows.push(cast, figure.outer)
+      outer_shadows.push(cast, figure.outer, visible)
     }
   }
 

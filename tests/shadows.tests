@@ -183,3 +183,30 @@ test "no fill shows between an opaque inner shadow and its border" {
   hole = RoundedBox { ..white_box(3.8, 4.1, 8.0, 8.0, []), radii: Radii.all(3.5) }
   expect painted(box, 16, 0xff00_0000) == painted(hole, 16, 0xff00_0000)
 }
+
+fn alpha_at(pixels: [u32], x: Int, y: Int) -> Int { pixels[y * 200 + x] >> 24 }
+
+test "a blur is Gaussian, symmetric and limited, and stays outside the box" {
+  pixels = painted(blurred, 200)
+  for (x, y, alpha) in [(150, 100, 115), (153, 100, 49), (157, 100, 8), (150, 150, 52)] {
+    expect (alpha_at(pixels, x, y) - alpha).abs() <= 6
+    expect alpha_at(pixels, 199 - x, y) == alpha_at(pixels, x, y)
+  }
+
+  for at, pixel in pixels {
+    if is_in(at, area(50, 50, 100, 100)) { expect pixel == 0xffff_ffff }
+    if not is_in(at, area(38, 38, 124, 124)) { expect pixel == 0 }
+  }
+}
+
+test "a box that's out of view casts a shadow into it" {
+  pixels = painted(out_of_view, 200)
+  for (x, y, alpha) in [(120, 100, 138), (130, 100, 77), (130, 110, 43)] {
+    expect (alpha_at(pixels, x, y) - alpha).abs() <= 6
+  }
+}
+
+test "eight shadows with the largest blur are painted" {
+  // Each has an alpha of 17.7 there, so together they have 255 * (1 - (1 - 17.7 / 255)^8).
+  expect (alpha_at(painted(blurriest, 200), 0, 100) - 111).abs() <= 6
+}
