@@ -1,9 +1,10 @@
 // A plain painter, which asks of every sample in every pixel what color it is. It shares no code
 // with the real one. It puts dots and dashes where middles.tests says, to within rounding.
 
-import boxpaint { Border, RoundedBox, Style }
+import boxpaint { Border, RoundedBox, Shadow, Style }
 import colors { Color }
 import random
+import ./blurs { Rounded }
 import ./middles { End, Middle, Point }
 import ./pictures { any_box, painted, sizes, small }
 
@@ -34,14 +35,6 @@ fn shape_of(box: RoundedBox) -> Shape {
     radius => (sixteenths(radius.x), sixteenths(radius.y))
   )
 
-  crowded = [
-    (width, radii[0].0 + radii[1].0),
-    (height, radii[1].1 + radii[2].1),
-    (width, radii[2].0 + radii[3].0),
-    (height, radii[3].1 + radii[0].1),
-  ].filter(((room, needed)) => needed > room)
-
-  (part, whole) = crowded.min_by(((room, needed)) => F64(room) / F64(needed)) else (1, 1)
   var widths = borders_of(box).map(border => sixteenths(border.width))
   for (near, far, size) in [(left, right, rect.width), (top, bottom, rect.height)] {
     (room, needed) = (edges[far] - edges[near], widths[near] + widths[far])
@@ -57,8 +50,86 @@ fn shape_of(box: RoundedBox) -> Shape {
   Shape {
     widths: widths.map(steps => 2 * steps),
     edges: [2 * edges[0], 2 * edges[1], 2 * edges[2], 2 * edges[3]],
-    radii: radii.map(((x, y)) => (2 * (x * part / whole), 2 * (y * part / whole))),
+    radii: fitted(radii, width, height),
   }
+}
+
+// It's given sixteenths, and returns 32nds.
+fn fitted(radii: [(Int, Int)], width: Int, height: Int) -> List<(Int, Int)> {
+  crowded = [
+    (width, radii[0].0 + radii[1].0),
+    (height, radii[1].1 + radii[2].1),
+    (width, radii[2].0 + radii[3].0),
+    (height, radii[3].1 + radii[0].1),
+  ].filter(((room, needed)) => needed > room)
+
+  (part, whole) = crowded.min_by(((room, needed)) => F64(room) / F64(needed)) else (1, 1)
+  radii.map(((x, y)) => (2 * (x * part / whole), 2 * (y * part / whole)))
+}
+
+// Returns an outer shadow's shape or an inner one's hole, if that has any width and height.
+fn Shape.for_shadow(self, shadow: Shadow) -> Shape? {
+  insets = if shadow.is_inner { @widths } else { List.filled(4, 0) }
+  growth = 2 * sixteenths(shadow.spread) * if shadow.is_inner { -1 } else { 1 }
+  (x, y) = (2 * sixteenths(shadow.offset_x), 2 * sixteenths(shadow.offset_y))
+  edges = [
+    @edges[top] + insets[top] + y - growth,
+    @edges[right] - insets[right] + x + growth,
+    @edges[bottom] - insets[bottom] + y + growth,
+    @edges[left] + insets[left] + x - growth,
+  ]
+
+  (width, height) = (edges[right] - edges[left], edges[bottom] - edges[top])
+  if width <= 0 or height <= 0 { return none }
+  radii = List.filled_by(4, corner => {
+    (upright, level) = corner_sides[corner]
+    both = [@radii[corner].0 - insets[upright], @radii[corner].1 - insets[level]].map(
+      radius => if radius > 0 { max(radius + growth, 0) / 2 } else { 0 }
+    )
+    (both[0], both[1])
+  })
+
+  Shape { edges, radii: fitted(radii, width / 2, height / 2), widths: List.filled(4, 0) }
+}
+
+fn Shape.in_pixels(self) -> Rounded {
+  Rounded {
+    edges: @edges.map(edge => F64(edge) / 32.0),
+    radii: @radii.map(((x, y)) => (F64(x) / 32.0, F64(y) / 32.0)),
+  }
+}
+
+// A shadow as one pixel sees it. If it's blurred, `cover` is how much of the pixel its shape
+// covers.
+data Shade { color: List<Int>, is_inner: Bool, shape: Shape?, cover: Int? }
+
+// The lowest is first.
+fn shades_at(box: RoundedBox, shape: Shape, column: Int, row: Int) -> List<Shade> {
+  box.shadows.reversed().map(shadow => {
+    (cast, blur) = (shape.for_shadow(shadow), F64(sixteenths(shadow.blur)) / 16.0)
+    cover = if blur > 0.0 and cast is some(found) {
+      (255.0 * found.in_pixels().blurred(blur, column, row)).round().to_int()
+    } else {
+      none
+    }
+
+    Shade { color: premultiplied(shadow.color), is_inner: shadow.is_inner, shape: cast, cover }
+  })
+}
+
+// Lays the inner shadows or the outer ones over a sample.
+fn shaded(take below: List<Int>, shades: [Shade], is_inner: Bool, x: Int, y: Int) -> List<Int> {
+  for shade in shades {
+    if shade.is_inner != is_inner { continue }
+    is_inside = shade.shape is some(cast) and cast.encloses(cast.depths(x, y), [0, 0, 0, 0])
+    cover = shade.cover else if is_inside { 255 } else { 0 }
+    alpha = if is_inner { 255 - cover } else { cover }
+    if alpha > 0 {
+      below = over(shade.color.map(channel => times(channel, alpha)), below)
+    }
+  }
+
+  below
 }
 
 // How far a point is inside each edge.
@@ -242,20 +313,26 @@ fn plain_source(
     marks[side].near(x, y)
   })
 
+  shades = shades_at(box, shape, column, row)
   var least = [0; 4], most = [0; 4]
   for y in 32 * row + 1..32 * row + 32 by 2 {
     for x in 32 * column + 1..32 * column + 32 by 2 {
       depths = shape.depths(x, y)
-      if not shape.encloses(depths, [0, 0, 0, 0]) { continue }
-      is_fill = shape.encloses(depths, shape.widths)
-      for nudge in [-1, 1] {
-        side = if is_fill { top } else { shape.owner(depths, nudge) }
-        is_inked = if is_fill {
-          some(false)
-        } else {
-          has_ink(borders[side].style, shape, side, nearby[side], depths)
+      is_outside = not shape.encloses(depths, [0, 0, 0, 0])
+      if is_outside or shape.encloses(depths, shape.widths) {
+        color =
+          shaded(if is_outside { [0, 0, 0, 0] } else { background }, shades, not is_outside, x, y)
+        for i in 0..4 {
+          least[i] += 2 * color[i]
+          most[i] += 2 * color[i]
         }
 
+        continue
+      }
+
+      for nudge in [-1, 1] {
+        side = shape.owner(depths, nudge)
+        is_inked = has_ink(borders[side].style, shape, side, nearby[side], depths)
         for i in 0..4 {
           one = if is_inked == false { background[i] } else { inks[side][i] }
           other = if is_inked == true { inks[side][i] } else { background[i] }
@@ -313,4 +390,22 @@ test "so are dots and dashes, but for the rounding of their edges" (seed: u64) {
     found = channels(pixels[at])
     [0, 1, 2, 3].all(i => least[i] <= found[i] <= most[i])
   }))
+}
+
+test "so are shadows, exactly if they have no blur" (seed: u64, backdrop: u32) {
+  set_time_limit(120s)
+  size = each(sizes)
+  var box = pictures.shadowed(any_box(seed, size, [:solid, :double]), seed, size)
+  for edit shadow in box.shadows {
+    if shadow.blur > 0.0 { shadow.blur = max(shadow.blur, 1.0) }
+  }
+
+  (pixels, shape) = (painted(box, size, backdrop), shape_of(box))
+  marks = List.filled(4, Marks { width: 0.0, doubt: 0.0 })
+  slack = 6 * box.shadows.count(shadow => shadow.blur > 0.0)
+  var rng = random.new(seed)
+  for at in rng.sample(pixels_to_check(pixels, size, seed), 32) {
+    expected = over(plain_source(box, shape, marks, at % size, at / size).0, channels(backdrop))
+    for i, found in channels(pixels[at]) { expect (found - expected[i]).abs() <= slack }
+  }
 }

@@ -1,6 +1,6 @@
 // Square pictures, and generated boxes to paint in them.
 
-import boxpaint { Border, Borders, Clip, Frame, Radii, Radius, Rect, RoundedBox, Style }
+import boxpaint { Border, Borders, Clip, Frame, Radii, Radius, Rect, RoundedBox, Shadow, Style }
 import colors { Color }
 import math { pi }
 import random { Rng }
@@ -143,4 +143,48 @@ fn any_color(edit rng: Rng) -> Color {
   bytes = rng.bytes(4)
   colors.rgb(bytes[0], bytes[1], bytes[2])
     .with_alpha([255, 255, 255, bytes[3], bytes[3], 0][rng.below(6)])
+}
+
+// Gives a box some shadows. They're mostly near it, and some have lengths of any magnitude.
+pub fn shadowed(take box: RoundedBox, seed: u64, size: Size) -> RoundedBox {
+  var rng = random.new(seed ^ 0x5eed)
+  count = [1, 1, 2, 3, rng.between(1, boxpaint.max_shadows)][rng.below(5)]
+  blurs = [0.0, 0.5, 1.0][rng.below(3)]
+  box.shadows = List.filled_by(count, _ => any_shadow(edit rng, size, blurs))
+  box
+}
+
+// `blurs` is the chance that it has a blur.
+pub fn any_shadow(edit rng: Rng, size: Size, blurs: F64) -> Shadow {
+  limit = [1, 4, size / 4, size][rng.below(4)]
+  var shadow = Shadow {
+    color: any_color(edit rng),
+    offset_x: any_shift(edit rng, limit),
+    offset_y: any_shift(edit rng, limit),
+    spread: any_shift(edit rng, min(limit, size / 4)),
+    blur: if rng.chance(blurs) {
+      any_length(edit rng, [2, 4, size / 4, size, 256][rng.below(5)])
+    } else {
+      0.0
+    },
+    is_inner: rng.chance(0.4),
+  }
+
+  // A huge shape is moved so that its top left corner stays near.
+  if rng.chance(0.1) {
+    growth = any_magnitude(edit rng, 30)
+    (shadow.offset_x, shadow.offset_y) = (growth, max(growth - any_length(edit rng, limit), 0.0))
+    shadow.spread = if shadow.is_inner { -growth } else { growth }
+  }
+
+  shadow
+}
+
+fn any_shift(edit rng: Rng, limit: Int) -> F64 {
+  if rng.chance(0.3) { 0.0 } else { any_length(edit rng, 2 * limit) - F64(limit) }
+}
+
+// A test that calls this runs with a box that has no shadows, and again with some.
+pub fn with_and_without_shadows(take box: RoundedBox, seed: u64, size: Size) -> RoundedBox {
+  if each(false, true) { shadowed(box, seed, size) } else { box }
 }
