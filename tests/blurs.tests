@@ -24,8 +24,25 @@ pub fn Rounded.blurred(self, blur: F64, column: Int, row: Int) -> F64 {
   total
 }
 
+// Whether all of a rectangle is inside it.
+pub fn Rounded.holds(self, edges: [F64; 4]) -> Bool {
+  [top, right, bottom, left] = edges
+  @edges[0] <= top
+    and bottom <= @edges[2]
+    and [top, bottom].all(y => @span(y).0 <= left and right <= @span(y).1)
+}
+
+// Whether any of a rectangle is. A side bulges most where its top corner ends.
+pub fn Rounded.touches(self, edges: [F64; 4]) -> Bool {
+  [top, right, bottom, left] = edges
+  @edges[0] < bottom
+    and top < @edges[2]
+    and @span((@edges[0] + @radii[0].1).clamp(top, bottom)).0 < right
+    and left < @span((@edges[0] + @radii[1].1).clamp(top, bottom)).1
+}
+
 // Returns where a level line enters it and leaves it.
-pub fn Rounded.span(self, y: F64) -> (F64, F64) {
+fn Rounded.span(self, y: F64) -> (F64, F64) {
   (down, up) = (y - @edges[0], @edges[2] - y)
   (
     @edges[3] + max(indent(@radii[0], down), indent(@radii[3], up)),

@@ -2,7 +2,7 @@
 
 import boxpaint { Border, Borders, Clip, Frame, Radii, Rect, RoundedBox, paint }
 import random
-import ./pictures { any_box, painted, sizes, white }
+import ./pictures { any_box, painted, sizes, white, with_and_without_shadows }
 
 const square = RoundedBox {
   rect: Rect { x: 0.0, y: 0.0, width: 9.0, height: 9.0 },
@@ -51,8 +51,9 @@ test "a clip shows part of the same picture" (seed: u64) {
     height: rng.below(size + 4),
   }
 
-  whole = painted(any_box(seed, size), size, 0x8040_2010)
-  for at, pixel in painted(any_box(seed, size), size, 0x8040_2010, clip) {
+  box = with_and_without_shadows(any_box(seed, size), seed, size)
+  whole = painted(box, size, 0x8040_2010)
+  for at, pixel in painted(box, size, 0x8040_2010, clip) {
     is_inside = 0 <= at % size - clip.x < clip.width and 0 <= at / size - clip.y < clip.height
     expect pixel == if is_inside { whole[at] } else { 0x8040_2010 }
   }
@@ -64,13 +65,26 @@ test "so does a narrower frame, whose padding and spare pixels are left alone" (
   (width, height) = (rng.between(1, size), rng.between(1, size))
   stride = width + rng.below(10)
   var pixels = List.filled((height - 1) * stride + width + rng.below(10), u32(0x8040_2010))
-  paint(edit pixels, Frame { width, height, stride }, any_box(seed, size))
+  box = with_and_without_shadows(any_box(seed, size), seed, size)
+  paint(edit pixels, Frame { width, height, stride }, box)
 
-  whole = painted(any_box(seed, size), size, 0x8040_2010)
+  whole = painted(box, size, 0x8040_2010)
   for at, pixel in pixels {
     (x, y) = (at % stride, at / stride)
     expect pixel == if x < width and y < height { whole[y * size + x] } else { 0x8040_2010 }
   }
+}
+
+test "nothing is painted outside the painted area, which can be a clip" (seed: u64) {
+  size = each(sizes)
+  box = with_and_without_shadows(any_box(seed, size), seed, size)
+  (area, whole) = (boxpaint.painted_area(box), painted(box, size, 0x8040_2010))
+  for at, pixel in whole {
+    is_inside = 0 <= at % size - area.x < area.width and 0 <= at / size - area.y < area.height
+    expect is_inside or pixel == 0x8040_2010
+  }
+
+  expect painted(box, size, 0x8040_2010, area) == whole
 }
 
 test "any radius that's too large makes the same circle" {

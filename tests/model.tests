@@ -1,7 +1,7 @@
 // A plain painter, which asks of every sample in every pixel what color it is. It shares no code
 // with the real one. It puts dots and dashes where middles.tests says, to within rounding.
 
-import boxpaint { Border, RoundedBox, Shadow, Style }
+import boxpaint { Border, Borders, RoundedBox, Shadow, Style }
 import colors { Color }
 import random
 import ./blurs { Rounded }
@@ -407,5 +407,49 @@ test "so are shadows, exactly if they have no blur" (seed: u64, backdrop: u32) {
   for at in rng.sample(pixels_to_check(pixels, size, seed), 32) {
     expected = over(plain_source(box, shape, marks, at % size, at / size).0, channels(backdrop))
     for i, found in channels(pixels[at]) { expect (found - expected[i]).abs() <= slack }
+  }
+}
+
+// Returns a clear box with one opaque blurred shadow.
+fn with_one_blur(seed: u64, size: Size, least_blur: F64) -> RoundedBox {
+  var rng = random.new(~seed)
+  var shadow = Shadow { ..pictures.any_shadow(edit rng, size, 1.0), color: pictures.white }
+  shadow.blur = max(shadow.blur, least_blur)
+  RoundedBox {
+    ..any_box(seed, size),
+    background: boxpaint.transparent,
+    borders: Borders {},
+    shadows: [shadow],
+  }
+}
+
+test "a blur is within 6 of the true one wherever all of it shows" (seed: u64) {
+  set_time_limit(120s)
+  size = each(sizes)
+  box = with_one_blur(seed, size, 1.0)
+  (pixels, shape) = (painted(box, size), shape_of(box))
+  covered =
+    painted(RoundedBox { rect: box.rect, radii: box.radii, background: pictures.white }, size)
+  for at in pixels_to_check(pixels, size, seed) {
+    [shade] = shades_at(box, shape, at % size, at / size) else panic("one shadow")
+    (cover, alpha) = (shade.cover else 0, Int(pixels[at] >> 24))
+
+    // The true one has been rounded, which takes up to a half from the 6.
+    if shade.is_inner and covered[at] == 0xffff_ffff { expect (255 - cover - alpha).abs() <= 5 }
+    if not shade.is_inner and covered[at] == 0 { expect (cover - alpha).abs() <= 5 }
+  }
+}
+
+test "a blur reaches no further than 1.5 times its size, even past a curve" (seed: u64) {
+  size = each(sizes)
+  box = with_one_blur(seed, size, 0.0625)
+  shadow = box.shadows[0]
+  cast = (shape_of(box).for_shadow(shadow) else return).in_pixels()
+  reach = 1.5 * F64(sixteenths(shadow.blur)) / 16.0
+  for at, pixel in painted(box, size) {
+    if pixel == 0 { continue }
+    (x, y) = (F64(at % size), F64(at / size))
+    near = [y - reach, x + 1.0 + reach, y + 1.0 + reach, x - reach]
+    expect if shadow.is_inner { not cast.holds(near) } else { cast.touches(near) }
   }
 }

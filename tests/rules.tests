@@ -1,9 +1,9 @@
 // The spec's promises, each tested without regard to how a box is painted.
 
-import boxpaint { Border, Borders, Radii, Radius, Rect, RoundedBox }
+import boxpaint { Border, Borders, Radii, Radius, Rect, RoundedBox, Shadow }
 import colors { Color }
 import random { Rng }
-import ./pictures { any_box, painted, sizes, white }
+import ./pictures { any_box, painted, shadowed, sizes, white, with_and_without_shadows }
 
 fn recolored(box: RoundedBox, change: fn(Color) -> Color) -> RoundedBox {
   var changed = box
@@ -107,6 +107,44 @@ test "opposite borders that add up to a box's size, or more, cover all of it" (s
   expect painted(box, size) == silhouette(box, size)
 }
 
+test "only outer shadows show outside the box, and only inner ones inside it" (seed: u64) {
+  size = each(sizes)
+  box = shadowed(any_box(seed, size), seed, size)
+  (all, shape) = (painted(box, size), silhouette(box, size))
+  inner =
+    painted(RoundedBox { ..box, shadows: box.shadows.filter(shadow => shadow.is_inner) }, size)
+  for at, pixel in inner {
+    if shape[at] == 0 or is_outside(box, F64(at % size), F64(at / size)) { expect pixel == 0 }
+    if shape[at] == 0xffff_ffff { expect all[at] == pixel }
+  }
+}
+
+test "a shadow with no offset, spread or blur can't be seen" (seed: u64, is_inner: Bool) {
+  size = each(sizes)
+  box = any_box(seed, size)
+  expect painted(RoundedBox { ..box, shadows: [Shadow { color: white, is_inner }] }, size)
+    == painted(box, size)
+}
+
+test "an opaque box in an opaque ring hides all of the backdrop along its edge" (seed: u64) {
+  size = each(sizes)
+  var box = recolored(shadowed(any_box(seed, size), seed, size), color => color.with_alpha(255))
+  box.shadows[0] =
+    each(Shadow { color: white, spread: 2.0 }, Shadow { color: white, spread: 5.0, blur: 1.0 })
+  shape = silhouette(box, size)
+  for at, pixel in painted(box, size) {
+    if shape[at] != 0 { expect pixel >> 24 == 255 }
+  }
+}
+
+test "solid borders and an inner shadow with no hole leave none of the fill" (seed: u64) {
+  size = each(sizes)
+  var box = recolored(any_box(seed, size, [:solid]), _ => white)
+  box.background = colors.rgb(0, 0, 0)
+  box.shadows = [Shadow { color: white, spread: 1e7, blur: each(0.0, 3.0), is_inner: true }]
+  expect painted(box, size) == silhouette(box, size)
+}
+
 // Every symmetry of a picture is some of these, done in this order.
 type Mirror = across | down | diagonal
 
@@ -118,18 +156,21 @@ fn mirrored(box: RoundedBox, size: Size, mirror: Mirror) -> RoundedBox {
   match mirror {
     :across => {
       image.rect.x = F64(size) - x - width
+      for edit shadow in image.shadows { shadow.offset_x = -shadow.offset_x }
       swap(edit radii.top_left, edit radii.top_right)
       swap(edit radii.bottom_left, edit radii.bottom_right)
       swap(edit borders.left, edit borders.right)
     }
     :down => {
       image.rect.y = F64(size) - y - height
+      for edit shadow in image.shadows { shadow.offset_y = -shadow.offset_y }
       swap(edit radii.top_left, edit radii.bottom_left)
       swap(edit radii.top_right, edit radii.bottom_right)
       swap(edit borders.top, edit borders.bottom)
     }
     :diagonal => {
       image.rect = Rect { x: y, y: x, width: height, height: width }
+      for edit shadow in image.shadows { swap(edit shadow.offset_x, edit shadow.offset_y) }
       radii = Radii {
         top_left: turned(radii.top_left),
         top_right: turned(radii.bottom_left),
@@ -147,6 +188,8 @@ fn mirrored(box: RoundedBox, size: Size, mirror: Mirror) -> RoundedBox {
 
 fn turned(radius: Radius) -> Radius { Radius { x: radius.y, y: radius.x } }
 
+fn unmoved(shadow: Shadow) -> Shadow { Shadow { ..shadow, offset_x: 0.0, offset_y: 0.0 } }
+
 fn mirrored_pixels(pixels: [u32], mirror: Mirror) -> List<u32> {
   size = pixels.size.isqrt()
   List.filled_by(size * size, at => {
@@ -161,7 +204,8 @@ fn mirrored_pixels(pixels: [u32], mirror: Mirror) -> List<u32> {
 
 test "a box's mirror image has its pixels' mirror image" (seed: u64) {
   size = each(sizes)
-  (box, mirror) = (any_box(seed, size), each(Mirror.across, Mirror.down))
+  box = with_and_without_shadows(any_box(seed, size), seed, size)
+  mirror = each(Mirror.across, Mirror.down)
   expect painted(mirrored(box, size, mirror), size) == mirrored_pixels(painted(box, size), mirror)
 }
 
@@ -188,7 +232,7 @@ fn rezoomed(edit rng: Rng, length: F64) -> F64 {
 test "a centered box has symmetric pixels, whatever its numbers' last bits are" (seed: u64) {
   var rng = random.new(~seed)
   size = each(sizes)
-  sample = any_box(seed, size)
+  sample = with_and_without_shadows(any_box(seed, size), seed, size)
   (x, width) = centered(edit rng, size)
   (y, height) = centered(edit rng, size)
   box = RoundedBox {
@@ -196,6 +240,7 @@ test "a centered box has symmetric pixels, whatever its numbers' last bits are" 
     radii: Radii.all(sample.radii.top_left.x),
     background: white,
     borders: Borders { ..sample.borders, right: sample.borders.left, bottom: sample.borders.top },
+    shadows: sample.shadows.map(unmoved),
   }
 
   pixels = painted(box, size)
@@ -204,7 +249,8 @@ test "a centered box has symmetric pixels, whatever its numbers' last bits are" 
 
 test "a box that's symmetric about a diagonal has pixels that are" (seed: u64) {
   size = each(sizes)
-  var box = any_box(seed, size)
+  var box = with_and_without_shadows(any_box(seed, size), seed, size)
+  for edit shadow in box.shadows { shadow.offset_y = shadow.offset_x }
   box.rect = Rect { ..box.rect, y: box.rect.x, height: box.rect.width }
   box.radii.top_left.y = box.radii.top_left.x
   box.radii.bottom_right.y = box.radii.bottom_right.x
@@ -216,7 +262,7 @@ test "a box that's symmetric about a diagonal has pixels that are" (seed: u64) {
 
 test "a box that a quarter turn leaves alone has pixels that it leaves alone" (seed: u64) {
   size = each(sizes)
-  sample = any_box(seed, size)
+  sample = with_and_without_shadows(any_box(seed, size), seed, size)
   (length, radius) = (sample.rect.width, sample.radii.top_left)
   margin = (F64(size) - length) / 2.0
   box = RoundedBox {
@@ -229,6 +275,7 @@ test "a box that a quarter turn leaves alone has pixels that it leaves alone" (s
     },
     background: sample.background,
     borders: Borders.all(sample.borders.top),
+    shadows: sample.shadows.map(unmoved),
   }
 
   pixels = painted(box, size)
