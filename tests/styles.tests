@@ -127,14 +127,15 @@ fn places(box: RoundedBox, middle: Middle, end_room: F64) -> List<F64> {
 // period.
 fn expect_even(places: [F64], room: F64, period: F64, tolerance: F64) {
   expect places.size >= 2
-  spaces = (room / (places[1] - places[0])).round()
+  stride = (places[places.size - 1] - places[0]) / F64(places.size - 1)
+  spaces = (room / stride).round()
   expect spaces.is_near(room / period, 0.51)
   for at in 1..places.size {
     expect (places[at] - places[at - 1]).is_near(room / spaces, tolerance)
   }
 }
 
-test "dots keep their spacing around elliptical corners, beside any neighbors" (seed: u64) {
+fn expect_even_dots(seed: u64) {
   (box, middle) = arch(seed, :dotted)
   room = middle.length() - middle.ends.sum(end => middle.margin(end))
   dots = places(box, middle, middle.width / 4.0)
@@ -142,6 +143,14 @@ test "dots keep their spacing around elliptical corners, beside any neighbors" (
 
   // None is missing, but for those at the two ends and those that have shrunk to specks.
   expect dots.size >= middle.dots(-0.1).count(dot => dot.thickness > 2.0) - 2
+}
+
+test "dots keep their spacing around elliptical corners, beside any neighbors" (seed: u64) {
+  expect_even_dots(seed)
+}
+
+test "even if the first dot's center is hard to measure" {
+  expect_even_dots(5_761_280_134_620_125_336)
 }
 
 test "so do dashes" (seed: u64) {
