@@ -233,7 +233,15 @@ simd fn RoundedBox.paint_within(self, edit pixels: [u32], stride: Size, window: 
 
 fn RoundedBox.paint_with_shadows(self, edit pixels: [u32], stride: Size, window: Sides<Int>) {
   visible = sides.overlap(@touched_pixels(), window) else return
-  shadowed.paint(@figure(), @shadows.map(shadow => shadow.to_grid()), edit pixels, stride, visible)
+  figure = @figure()
+  var casts = @shadows.map(shadow => shadow.to_grid())
+  casts.retain(cast => cast.may_show(figure.outer.edges, visible))
+
+  clear = shadowed.clear_part(figure, casts, visible)
+  if clear is some(part) { @paint_within(edit pixels, stride, grid.near_part(part)) }
+  if clear != visible {
+    shadowed.paint(figure, casts, edit pixels, stride, visible, clear)
+  }
 }
 
 inline fn RoundedBox.figure(self) -> Figure {

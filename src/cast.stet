@@ -43,7 +43,30 @@ pub fn Cast.touched_pixels(self, from: Sides<Steps>) -> Sides<Int>? {
   }
 }
 
+// `outer` is the box's edges, and `window` is in pixels.
+pub fn Cast.may_show(self, outer: Sides<Steps>, window: Sides<Int>) -> Bool {
+  area = if @is_inner {
+    grid.touched_pixels(outer)
+  } else {
+    @touched_pixels(outer) else return false
+  }
+
+  @color != 0 and sides.overlap(area, window) is not none
+}
+
 // Returns what casts an outer shadow, or the hole in what casts an inner one.
 pub fn Cast.shape(self, from: Outline) -> Shape? {
   Shape.new(try @edges(from.edges), from.radii, @growth())
+}
+
+// Returns some pixels that are wholly inside its shape, even once that's blurred. Their edges cross
+// if there are none.
+pub fn Cast.whole_pixels(self, from: Outline) -> Sides<Int>? {
+  waist = (try @shape(from)).waist()
+  Sides {
+    top: grid.pixel_from_half_step(2 * waist.top + @reach()),
+    right: grid.pixel_of_half_step(2 * waist.right - @reach()),
+    bottom: grid.pixel_of_half_step(2 * waist.bottom - @reach()),
+    left: grid.pixel_from_half_step(2 * waist.left + @reach()),
+  }
 }

@@ -240,11 +240,19 @@ pub inline fn cut_corner(
   }
 }
 
+// Returns the rectangle that's between its top corners and its bottom ones. Its edges may cross.
+pub inline fn Outline.waist(self) -> Sides<Steps> {
+  Sides {
+    ..@edges,
+    top: @edges.top + max(@radii.top_left.y, @radii.top_right.y),
+    bottom: @edges.bottom - max(@radii.bottom_left.y, @radii.bottom_right.y),
+  }
+}
+
 // Returns the first row of pixels after this one whose spans may be different.
 pub fn Outline.next_change(self, row: Pixel) -> Int {
   claim result > row
 
-  straight_top = @edges.top + max(@radii.top_left.y, @radii.top_right.y)
-  straight_bottom = @edges.bottom - max(@radii.bottom_left.y, @radii.bottom_right.y)
-  if row * lines < straight_top { row + 1 } else { max(straight_bottom.floor_div(lines), row + 1) }
+  waist = @waist()
+  if row * lines < waist.top { row + 1 } else { max(waist.bottom.floor_div(lines), row + 1) }
 }

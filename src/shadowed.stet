@@ -36,20 +36,44 @@ type Body {
 
 type Scene { body: Body, outer_shadows: Stack, inner_shadows: Stack }
 
-// `visible` is measured in pixels, and nothing outside it is changed. The first shadow is on top.
+// Returns a rectangle of visible pixels that no shadow shows in. It's usually most of the box, and
+// the other painters are faster there.
+pub fn clear_part(figure: Figure, casts: [Cast], visible: Sides<Int>) -> Sides<Int>? {
+  if casts.is_empty() { return visible }
+
+  var clear =
+    try sides.overlap(visible, grid.whole_pixels(figure.outer.waist()).map(pixel => Int(pixel)))
+  for cast in casts {
+    if not cast.is_inner { continue }
+    clear = try sides.overlap(clear, try cast.whole_pixels(figure.outer.inset(figure.widths)))
+  }
+
+  clear
+}
+
+// Paints the pixels of `visible` that aren't in `skipped`. The first shadow is on top.
 pub simd fn paint(
   figure: Figure,
   casts: [Cast],
   edit canvas: [u32],
   stride: Size,
   visible: Sides<Int>,
+  skipped: Sides<Int>?,
 ) {
   var scene = Scene.new(figure, casts, visible)
   var runs = List<Run>(), row = visible.top
   while row < visible.bottom {
-    next_row = min(scene.move_to_row(row), visible.bottom)
+    var next_row = min(scene.move_to_row(row), visible.bottom)
     runs.clear()
-    scene.add_runs(edit runs, visible.left, visible.right)
+    if skipped is some(gap) and gap.top <= row < gap.bottom {
+      scene.add_runs(edit runs, visible.left, gap.left)
+      scene.add_runs(edit runs, gap.right, visible.right)
+      next_row = min(next_row, gap.bottom)
+    } else {
+      scene.add_runs(edit runs, visible.left, visible.right)
+      if skipped is some(gap) and row < gap.top { next_row = min(next_row, gap.top) }
+    }
+
     for y in row..next_row {
       fill_runs(edit canvas[y * stride..][..visible.right], runs, 2 * stride)
     }
