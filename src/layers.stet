@@ -6,7 +6,7 @@ import ./blur { Blur }
 import ./cast { Cast }
 import ./grid { Distance }
 import ./outline { Outline }
-import ./pixels { Coverage, Mix }
+import ./pixels { Coverage }
 import ./shape { Shape }
 import ./sides { Sides }
 import ./spans { Columns, Spans, far, lines }
@@ -16,8 +16,8 @@ pub type Samples = [u32; lines]
 
 pub const all_samples: Samples = [0xffff_ffff; lines]
 
-// The colors that lie side by side in each pixel of a block.
-pub type Mixes = [Mix; block_width]
+// The same part of each pixel in a block, and its colors.
+pub data Share { coverage: Coverage, colors: Block }
 
 // A shape with no blur, and its part of the current row.
 data Sharp {
@@ -79,21 +79,21 @@ pub inline fn Stack.move_to_column(edit self, column: Distance) -> Int {
   end
 }
 
-// Gives some of each pixel's samples the colors that they have once it's laid over `below`.
-pub inline fn Stack.add_to(
+// Lays it over `below` in some of each pixel's samples, and adds a share for each color they get.
+pub inline fn Stack.add_shares(
   self,
-  edit mixes: Mixes,
+  edit shares: List<Share>,
   samples: Samples,
   column: Distance,
   below: u32,
 ) {
-  add_layers(@layers, edit mixes, samples, column, [below; block_width])
+  add_layers(@layers, edit shares, samples, column, [below; block_width])
 }
 
 // Where a layer covers only some of the samples, the rest go through the higher layers separately.
 simd fn add_layers(
   layers: [Layer],
-  edit mixes: Mixes,
+  edit shares: List<Share>,
   samples: Samples,
   column: Distance,
   below: Block,
@@ -114,15 +114,14 @@ simd fn add_layers(
     (covered, bare) = if layer.is_inner { (outside, inside) } else { (inside, outside) }
     if is_none(covered) { continue }
     if not is_none(bare) {
-      add_layers(layers[at + 1..], edit mixes, bare, column, colors)
+      add_layers(layers[at + 1..], edit shares, bare, column, colors)
     }
 
     kept = covered
     colors = blocks.over([layer.color; block_width], colors)
   }
 
-  share = count(kept)
-  for k in 0..block_width { mixes[k].add(colors[k], share) }
+  shares.push(Share { coverage: count(kept), colors })
 }
 
 // Returns its colors where its blurred shape has these alphas.

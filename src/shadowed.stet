@@ -6,10 +6,10 @@ import ./blocks { Block, block_width }
 import ./cast { Cast }
 import ./figure { Figure }
 import ./grid { Distance, Pixel }
-import ./layers { Mixes, Stack, all_samples }
+import ./layers { Share, Stack, all_samples }
 import ./outline { Outline }
 import ./painter
-import ./pixels { Coverage, Mix, full_coverage }
+import ./pixels { Mix, full_coverage }
 import ./ring { Patch, Ring }
 import ./sides { Sides }
 import ./spans { Columns, Spans, far }
@@ -34,7 +34,7 @@ type Body {
   fill_columns: Columns = spans.nothing.columns(),
 }
 
-type Scene { body: Body, outer_shadows: Stack, inner_shadows: Stack }
+type Scene { body: Body, outer_shadows: Stack, inner_shadows: Stack, shares: List<Share> = [] }
 
 // Returns a rectangle of visible pixels that no shadow shows in. It's usually most of the box, and
 // the other painters are faster there.
@@ -51,7 +51,8 @@ pub fn clear_part(figure: Figure, casts: [Cast], visible: Sides<Int>) -> Sides<I
   clear
 }
 
-// Paints the pixels of `visible` that aren't in `skipped`. The first shadow is on top.
+// Paints the pixels of `visible` that aren't in `skipped`, which has to be their `clear_part`. The
+// first shadow is on top.
 pub simd fn paint(
   figure: Figure,
   casts: [Cast],
@@ -60,25 +61,62 @@ pub simd fn paint(
   visible: Sides<Int>,
   skipped: Sides<Int>?,
 ) {
-  var scene = Scene.new(figure, casts, visible)
-  var runs = List<Run>(), row = visible.top
-  while row < visible.bottom {
-    var next_row = min(scene.move_to_row(row), visible.bottom)
+  // As in painter.stet, only a half or a quarter of a symmetric box has to be worked out.
+  (column_sum, row_sum) = (visible.left + visible.right, visible.top + visible.bottom)
+  near = grid.near_part(visible)
+  folds_across = near.right == visible.right
+    and figure.is_symmetric(:left, :right, near)
+    and casts.all(cast => cast.offset_x == 0)
+  folds_down = near.bottom == visible.bottom
+    and figure.is_symmetric(:top, :bottom, near)
+    and casts.all(cast => cast.offset_y == 0)
+  window = Sides {
+    ..visible,
+    right: if folds_across { column_sum.ceil_div(2) } else { visible.right },
+    bottom: if folds_down { row_sum.ceil_div(2) } else { visible.bottom },
+  }
+
+  var scene = Scene.new(figure, casts, window)
+  var runs = List<Run>(), row = window.top
+  while row < window.bottom {
+    var next_row = min(scene.move_to_row(row), window.bottom)
     runs.clear()
     if skipped is some(gap) and gap.top <= row < gap.bottom {
-      scene.add_runs(edit runs, visible.left, gap.left)
-      scene.add_runs(edit runs, gap.right, visible.right)
+      scene.add_runs(edit runs, window.left, min(gap.left, window.right))
+      scene.add_runs(edit runs, max(gap.right, window.left), window.right)
       next_row = min(next_row, gap.bottom)
     } else {
-      scene.add_runs(edit runs, visible.left, visible.right)
+      scene.add_runs(edit runs, window.left, window.right)
       if skipped is some(gap) and row < gap.top { next_row = min(next_row, gap.top) }
     }
 
+    if folds_across { add_mirror_image(edit runs, visible.left, visible.right) }
     for y in row..next_row {
       fill_runs(edit canvas[y * stride..][..visible.right], runs, 2 * stride)
+      twin = row_sum - 1 - y
+      if folds_down and twin > y {
+        fill_runs(edit canvas[twin * stride..][..visible.right], runs, -2 * stride)
+      }
     }
 
     row = next_row
+  }
+}
+
+// Completes the left half of a row with its mirror image. A middle column isn't repeated.
+simd fn add_mirror_image(edit runs: List<Run>, left: Distance, right: Distance) {
+  column_sum = left + right
+  for index in reverse 0..runs.size {
+    Run { first, end, sources } = runs[index]
+    size = min(end, column_sum / 2) - first
+    if size <= 0 { continue }
+
+    var image = sources
+    if size <= block_width {
+      for k in 0..block_width { image[k] = sources[(size - 1 - k) & (block_width - 1)] }
+    }
+
+    runs.push(Run { first: column_sum - first - size, end: column_sum - first, sources: image })
   }
 }
 
@@ -114,30 +152,27 @@ inline fn Scene.move_to_row(edit self, row: Distance) -> Int {
 simd fn Scene.add_runs(edit self, edit runs: List<Run>, left: Distance, right: Distance) {
   var column = left
   while column < right {
-    var mixes: Mixes = [Mix {}; block_width]
-    end = @add_colors(edit mixes, column, right)
-
-    var sources = [u32(0); block_width]
-    for k in 0..block_width { sources[k] = mixes[k].pixel() }
-    runs.push(Run { first: column, end, sources })
+    var mix = Mix {}
+    @shares.clear()
+    end = @divide(edit mix, column, right)
+    runs.push(Run { first: column, end, sources: mixed(mix, @shares, end - column) })
     column = end
   }
 }
 
-// Mixes the colors of the run that starts in a column, and returns its end.
-inline fn Scene.add_colors(edit self, edit mixes: Mixes, column: Distance, limit: Distance) -> Int {
+// Divides the pixels of the run that starts in a column, and returns its end. What no shadow can
+// show in goes into the mix, and the rest into `shares`.
+inline fn Scene.divide(edit self, edit mix: Mix, column: Distance, limit: Distance) -> Int {
   edit body = @body
   var end = min(body.columns.next_change(column), limit), outside = all_samples
   if body.columns.first <= column < body.columns.end {
-    var mix = Mix {}
     (inked, inked_end) = painter.add_borders(edit mix, edit body.stencil, body.patches, column, end)
     (covered, filled) = (body.inside.coverage(column), body.fill.coverage(column))
     mix.add(body.background, covered - inked - filled)
-    mixes = [mix; block_width]
     end = min(inked_end, body.fill_columns.next_change(column))
     if filled > 0 {
       end = min(end, @inner_shadows.move_to_column(column))
-      @inner_shadows.add_to(edit mixes, body.fill.bits(column), column, body.background)
+      @inner_shadows.add_shares(edit @shares, body.fill.bits(column), column, body.background)
     }
 
     if covered == full_coverage { return end }
@@ -145,8 +180,23 @@ inline fn Scene.add_colors(edit self, edit mixes: Mixes, column: Distance, limit
   }
 
   end = min(end, @outer_shadows.move_to_column(column))
-  @outer_shadows.add_to(edit mixes, outside, column, 0)
+  @outer_shadows.add_shares(edit @shares, outside, column, 0)
   end
+}
+
+// Returns the colors of a run's first pixels.
+inline fn mixed(start: Mix, shares: [Share], size: Int) -> Block {
+  if shares is [only] and only.coverage == full_coverage { return only.colors }
+
+  var sources = [start.pixel(); block_width]
+  if shares.is_empty() { return sources }
+  for k in 0..min(size, block_width) {
+    var mix = start
+    for share in shares { mix.add(share.colors[k], share.coverage) }
+    sources[k] = mix.pixel()
+  }
+
+  sources
 }
 
 inline fn Body.move_to_row(edit self, row: Distance) -> Int {
