@@ -1,7 +1,8 @@
 // Paints valid boxes of every magnitude, up to the largest allowed, to see that none of them
-// panics. Its arguments are the first seed and the number of seeds.
+// panics, and that a shadow's pixels don't depend on where it is. Its arguments are the first seed
+// and the number of seeds.
 
-import boxpaint { Border, Borders, Clip, Frame, Radii, Radius, Rect, RoundedBox, Style }
+import boxpaint { Border, Borders, Clip, Frame, Radii, Radius, Rect, RoundedBox, Shadow, Style }
 import colors
 import parallel
 import random { Rng }
@@ -12,6 +13,9 @@ const white = colors.rgb(255, 255, 255)
 // A frame whose far end is as far as any box reaches.
 const farthest = 2 * boxpaint.max_length + 8
 
+// And one for any shadow.
+const farthest_shadow = 4 * boxpaint.max_length + 2 * boxpaint.max_blur
+
 fn main() -> u8 {
   [first, count] = Env.args().filter_map(arg => arg.to_int()) else {
     Log.line("usage: extremes FIRST-SEED COUNT")
@@ -19,11 +23,18 @@ fn main() -> u8 {
   }
 
   var seen = parallel.filled_by(count, at => paints_near_origin(first + at)).count(it => it)
-  var line = List.filled(farthest, u32(0))
+  var line = List.filled(farthest_shadow, u32(0))
   for seed in first..first + count / 4 { seen += Int(paints_far_away(seed, edit line)) }
 
   Console.print("{seen} of {count + count / 4} extreme boxes left a mark, and none panicked")
-  if 4 * seen < count { 1 } else { 0 }
+
+  var shown = 0
+  for seed in first..first + count / 2 { shown += Int(casts_alike_anywhere(seed, edit line)) }
+
+  Console.print(
+    "{shown} of {count / 2} extreme shadows showed an edge, and were alike in two places"
+  )
+  if 4 * seen < count or 8 * shown < count / 2 { 1 } else { 0 }
 }
 
 fn paints_near_origin(seed: Int) -> Bool {
@@ -58,6 +69,61 @@ fn paints_far_away(seed: Int, edit line: [u32]) -> Bool {
   is_seen = line[at..at + 12].any(pixel => pixel != 0)
   line[at..at + 12].fill(0)
   is_seen
+}
+
+// Paints part of a shadow's edge in one long row or column. Then it moves the box as far back as it
+// can, and paints the same part again. Returns whether the pixels had an edge.
+fn casts_alike_anywhere(seed: Int, edit line: [u32]) -> Bool {
+  var rng = random.new(seed)
+  var box = any_box(edit rng)
+  box.shadows = List.filled_by(rng.between(1, 3), _ => any_shadow(edit rng))
+
+  // Whole steps round alike wherever they are.
+  (box.rect.width, box.rect.height) = (in_steps(box.rect.width), in_steps(box.rect.height))
+  (x, y) = any_shadow_point(edit rng, box)
+  is_row = rng.chance(0.5)
+  (along, across) = if is_row { (x, y) } else { (y, x) }
+  if across.abs() > longest or along < -longest + 6.0 { return false }
+
+  var seen = List<List<u32>>()
+  for start in [longest, max(6.0 - along, -longest)] {
+    at = (start + along - 6.0).to_int_clamped(0, farthest_shadow - 12)
+    (box.rect.x, box.rect.y) = if is_row { (start, -across) } else { (-across, start) }
+    (frame, clip) = if is_row {
+      (Frame(farthest_shadow, 1), Clip { x: at, y: 0, width: 12, height: 1 })
+    } else {
+      (Frame(1, farthest_shadow), Clip { x: 0, y: at, width: 1, height: 12 })
+    }
+
+    boxpaint.paint(edit line, frame, box, clip) catch _ { panic("a valid box was refused") }
+    seen.push(copy line[at..at + 12])
+    line[at..at + 12].fill(0)
+  }
+
+  if seen[0] != seen[1] { panic("shadow {seed} changed as it moved") }
+  seen[0].any(pixel => pixel != seen[0][0])
+}
+
+fn in_steps(pixels: F64) -> F64 { (pixels * 16.0).floor() / 16.0 }
+
+// Returns a whole pixel, measured from a box's top left, that's often on its first shadow's edge.
+fn any_shadow_point(edit rng: Rng, box: RoundedBox) -> (F64, F64) {
+  shadow = box.shadows[0]
+  growth = if shadow.is_inner { -shadow.spread } else { shadow.spread }
+  (rect, radius) = (box.rect, box.radii.top_left)
+  shape = RoundedBox {
+    rect: Rect {
+      ..rect,
+      width: max(rect.width + 2.0 * growth, 0.0),
+      height: max(rect.height + 2.0 * growth, 0.0),
+    },
+    radii: Radii {
+      top_left: Radius { x: max(radius.x + growth, 0.0), y: max(radius.y + growth, 0.0) },
+    },
+  }
+
+  (x, y) = any_point(edit rng, shape)
+  ((x - growth + shadow.offset_x).floor(), (y - growth + shadow.offset_y).floor())
 }
 
 // Returns a point of a box that's often on a corner's curve, or on a border's inner edge.
@@ -95,6 +161,18 @@ fn any_radius(edit rng: Rng) -> Radius {
 fn any_border(edit rng: Rng) -> Border {
   width = if rng.chance(0.3) { F64(rng.below(33)) } else { any_length(edit rng) }
   Border { width, color: white.with_alpha(u8(rng.between(1, 255))), style: Style.all[rng.below(4)] }
+}
+
+fn any_shadow(edit rng: Rng) -> Shadow {
+  shifts = List.filled_by(3, _ => any_length(edit rng) * [1.0, 1.0, -1.0, 0.0][rng.below(4)])
+  Shadow {
+    color: colors.rgb(0, 0, 255).with_alpha(u8(rng.between(100, 255))),
+    offset_x: shifts[0],
+    offset_y: shifts[1],
+    spread: shifts[2],
+    blur: [0.0, 0.0, 0.0625, 1.0, 256.0, 16.0 * rng.float()][rng.below(6)],
+    is_inner: rng.chance(0.3),
+  }
 }
 
 fn any_box(edit rng: Rng) -> RoundedBox {

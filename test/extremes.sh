@@ -1,5 +1,5 @@
 #!/bin/sh
-# Runs fuzz/extremes.stet, which needs an optimized build and a frame of 80 MB.
+# Runs fuzz/extremes.stet, which needs an optimized build and a frame of 160 MB.
 set -eu
 
 folder=$(mktemp -d)
