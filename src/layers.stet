@@ -114,6 +114,7 @@ simd fn add_layers(
     (covered, bare) = if layer.is_inner { (outside, inside) } else { (inside, outside) }
     if is_none(covered) { continue }
     if not is_none(bare) {
+      // allow(deep-input): a box has at most eight shadows.
       add_layers(layers[at + 1..], edit shares, bare, column, colors)
     }
 

@@ -133,9 +133,15 @@ fn Scene.new(figure: Figure, casts: [Cast], visible: Sides<Int>) -> Scene {
 
   window = grid.near_part(visible)
   ring = Ring.new(figure.outer, figure.widths, figure.inks, window)
+  marks = if grid.touches(figure.outer.edges, window) {
+    ring.marks(figure.outer, window)
+  } else {
+    []
+  }
+
   body = Body {
     outer: figure.outer.seen_through(window),
-    stencil: Stencil.new(ring.marks(figure.outer, window)),
+    stencil: Stencil.new(marks),
     ring,
     background: figure.background,
     inner: if inner_shadows.is_empty() { none } else { inner.seen_through(window) },
