@@ -1,6 +1,6 @@
 // Paints a gallery of boxes, and saves it as gallery.png.
 
-import boxpaint { Border, Borders, Frame, Radii, Radius, Rect, RoundedBox, Style }
+import boxpaint { Border, Borders, Frame, Radii, Radius, Rect, RoundedBox, Shadow, Style }
 import colors { Color }
 import io
 import ./png
@@ -13,11 +13,11 @@ const green = colors.rgb(16, 163, 110)
 const amber = colors.rgb(245, 170, 20)
 const red = colors.rgb(229, 62, 84)
 
-// The gallery is a grid of five by five cells.
+// The gallery is a grid of five columns and seven rows.
 const cell_width = 170
 const cell_height = 120
 const margin = 15
-const frame = Frame(5 * cell_width + 2 * margin, 5 * cell_height + 2 * margin)
+const frame = Frame(5 * cell_width + 2 * margin, 7 * cell_height + 2 * margin)
 
 fn place(column: Int, row: Int, width: F64 = 140.0, height: F64 = 90.0) -> Rect {
   x = F64(margin + column * cell_width) + (F64(cell_width) - width) / 2.0
@@ -69,6 +69,56 @@ fn controls() -> List<RoundedBox> {
   [button, field, card, toggle, knob, focused]
 }
 
+fn shadowed_controls() -> List<RoundedBox> {
+  shade = navy.with_alpha(90)
+  raised = RoundedBox {
+    rect: place(0, 5, height: 44.0),
+    radii: Radii.all(10.0),
+    background: blue,
+    shadows: [Shadow { color: shade, offset_y: 3.0, blur: 6.0 }],
+  }
+
+  sunken = RoundedBox {
+    rect: place(1, 5, height: 36.0),
+    radii: Radii.all(6.0),
+    background: white,
+    borders: Borders.all(line(1.0, gray)),
+    shadows: [Shadow { color: shade, offset_y: 2.0, blur: 4.0, is_inner: true }],
+  }
+
+  card = RoundedBox {
+    rect: place(2, 5, 130.0, 80.0),
+    radii: Radii.all(14.0),
+    background: white,
+    shadows: [
+      Shadow { color: shade, offset_y: 1.0, blur: 2.0 },
+      Shadow { color: shade, offset_y: 8.0, spread: -2.0, blur: 16.0 },
+    ],
+  }
+
+  focused = RoundedBox {
+    ..raised,
+    rect: place(3, 5, 130.0, 44.0),
+    shadows: [Shadow { color: white, spread: 2.0 }, Shadow { color: navy, spread: 4.0 }],
+  }
+
+  glass = RoundedBox {
+    rect: place(4, 5, 130.0, 80.0),
+    radii: Radii.all(14.0),
+    background: white.with_alpha(100),
+    borders: Borders.all(line(3.0, navy, :dashed)),
+    shadows: [Shadow { color: amber, offset_x: 8.0, offset_y: 8.0 }],
+  }
+
+  [raised, sunken, card, focused, glass]
+}
+
+// These are shown on each shape.
+const glows: List<Shadow> = [
+  Shadow { color: green, offset_x: 4.0, offset_y: 4.0, blur: 12.0, is_inner: true },
+  Shadow { color: red, spread: 1.0, blur: 8.0 },
+]
+
 fn shapes() -> [Radii; 5] {
   (wide, tall) = (Radius { x: 60.0, y: 24.0 }, Radius { x: 24.0, y: 50.0 })
   whole = Radius { x: 140.0, y: 90.0 }
@@ -103,12 +153,17 @@ fn trimmings() -> [Borders; 4] {
 
 fn gallery() -> List<u32> {
   var pixels = List.filled(frame.width * frame.height, u32(0xffe8_ecf2))
-  for box in controls() { boxpaint.paint(edit pixels, frame, box) }
+  for box in controls() + shadowed_controls() { boxpaint.paint(edit pixels, frame, box) }
   for row, borders in trimmings() {
     for column, radii in shapes() {
       box = RoundedBox { rect: place(column, row + 1), radii, background: white, borders }
       boxpaint.paint(edit pixels, frame, box)
     }
+  }
+
+  for column, radii in shapes() {
+    box = RoundedBox { rect: place(column, 6), radii, background: white, shadows: copy glows }
+    boxpaint.paint(edit pixels, frame, box)
   }
 
   pixels
