@@ -5,7 +5,7 @@
 pub module
 
 import colors { Color }
-import ./src/bounds { is_same_outside }
+import ./src/bounds { is_same_outside, is_same_outside_wide, is_within_wide }
 import ./src/cast { Cast }
 import ./src/figure { Figure }
 import ./src/grid { Length, Pixel, Steps }
@@ -16,6 +16,7 @@ import ./src/ring { Ink }
 import ./src/shadowed
 import ./src/sides { Corners, Sides }
 import ./src/slices
+import ./src/spans
 
 // The limit on a coordinate, a size, a border's width, an offset or a spread. A radius has none.
 pub const max_length = grid.max_length
@@ -136,24 +137,68 @@ pub fn paint(edit pixels: [u32], frame: Frame, box: RoundedBox, clip: Clip? = no
   claim fails == not is_valid(box)
   claim if fails { pixels == old pixels }
   claim every at in 0..pixels.size {
-    pixels[at] == (old pixels)[at] or may_change(frame, box.rect, clip, at)
+    pixels[at] == (old pixels)[at] or is_exposed(frame, clip, at)
+  }
+
+  claim if painted_area(box) returns area {
+    every at in 0..pixels.size {
+      pixels[at] == (old pixels)[at] or area.has(at % frame.stride, at / frame.stride)
+    }
+  }
+
+  claim if every shadow in box.shadows { shadow.is_inner } {
+    every at in 0..pixels.size {
+      pixels[at] == (old pixels)[at] or may_change(frame, box.rect, clip, at)
+    }
   }
 
   claim terminates
 
   box.check()
 
+  window = frame.window(clip)
+  proof box_is_exposed(frame, box.rect, clip, window, pixels.size)
   if not box.shadows.is_empty() {
-    return box.paint_with_shadows(edit pixels, frame.stride, frame.window(clip))
+    touched = box.touched_pixels()
+    proof area_is_reported(box, touched, frame.stride, pixels.size)
+    return box.paint_with_shadows(edit pixels, frame.stride, window, touched)
   }
 
   // Through a small clip, most of a window's boxes can't be seen at all.
-  window = grid.near_part(frame.window(clip))
-  if box.rect.misses(window) { return }
-  box.paint_within(edit pixels, frame.stride, window)
+  near = grid.near_part(window)
+  proof area_is_reported(box, box.rect.own_pixels(), frame.stride, pixels.size)
+  if box.rect.misses(near) { return }
+  box.paint_within(edit pixels, frame.stride, near)
   prove every at in 0..pixels.size {
-    if bounds.is_within(at, frame.stride, box.rect.visible(window)) {
-      may_change(frame, box.rect, clip, at)
+    if bounds.is_within(at, frame.stride, box.rect.visible(near)) {
+      is_within_wide(at, frame.stride, window)
+    }
+  }
+}
+
+proof fn area_is_reported(box: RoundedBox, area: Sides<Int>, stride: Size, size: Int) {
+  require is_valid(box), is_least_area(area, box.rect.edges(), box.shadows)
+
+  claim if painted_area(box) returns reported {
+    every at in 0..size {
+      if is_within_wide(at, stride, area) { reported.has(at % stride, at / stride) }
+    }
+  }
+
+  prove if painted_area(box) returns reported { sides.holds(reported.sides(), area) }
+}
+
+proof fn box_is_exposed(frame: Frame, rect: Rect, clip: Clip?, window: Sides<Int>, size: Int) {
+  require window == frame.window(clip)
+
+  claim every at in 0..size {
+    if is_within_wide(at, frame.stride, window) { is_exposed(frame, clip, at) }
+  }
+
+  claim every at in 0..size {
+    if is_within_wide(at, frame.stride, window)
+        and is_within_wide(at, frame.stride, rect.own_pixels()) {
+      may_change(frame, rect, clip, at)
     }
   }
 }
@@ -161,6 +206,11 @@ pub fn paint(edit pixels: [u32], frame: Frame, box: RoundedBox, clip: Clip? = no
 // Returns the smallest rectangle of whole pixels that holds a box's rectangle and its outer
 // shadows, whatever their colors are. `paint` changes no pixel outside it.
 pub fn painted_area(box: RoundedBox) -> Clip fails InvalidBox {
+  claim fails == not is_valid(box)
+  claim if succeeds { is_least_area(result.sides(), box.rect.edges(), box.shadows) }
+
+  claim terminates
+
   box.check()
 
   Sides { top, right, bottom, left } = box.touched_pixels()
@@ -209,6 +259,50 @@ pub spec fn may_change(frame: Frame, rect: Rect, clip: Clip?, at: Int) -> Bool {
     and overlaps(y, rect.y, rect.y + rect.height)
 }
 
+// Whether an index is that of a pixel which is in the frame and the clip.
+pub spec fn is_exposed(frame: Frame, clip: Clip?, at: Int) -> Bool {
+  if frame.stride == 0 { return false }
+  (x, y) = (at % frame.stride, at / frame.stride)
+  x < frame.width and y < frame.height and (clip is not some(area) or area.has(x, y))
+}
+
+pub spec fn Clip.has(self, x: Int, y: Int) -> Bool {
+  0 <= x - @x < @width and 0 <= y - @y < @height
+}
+
+spec fn Clip.sides(self) -> Sides<Int> {
+  Sides { top: @y, right: @x + @width, bottom: @y + @height, left: @x }
+}
+
+// Whether an area is the smallest that's enough for a box with these edges and shadows.
+spec fn is_least_area(area: Sides<Int>, edges: Edges, shadows: [Shadow]) -> Bool {
+  is_enough(area, edges, shadows) and every other: Sides<Int> {
+    if is_enough(other, edges, shadows) { sides.holds(other, area) }
+  }
+}
+
+spec fn is_enough(area: Sides<Int>, edges: Edges, shadows: [Shadow]) -> Bool {
+  16 * area.top <= edges.top
+    and edges.bottom <= 16 * area.bottom
+    and 16 * area.left <= edges.left
+    and edges.right <= 16 * area.right
+    and every shadow in shadows { shadow.is_inner or holds_shadow(area, edges, shadow) }
+}
+
+// Whether an outer shadow's shape is empty, or is in an area once it's grown by 1.5 times its blur.
+spec fn holds_shadow(area: Sides<Int>, edges: Edges, shadow: Shadow) -> Bool {
+  (x, y) = (sixteenths(shadow.offset_x), sixteenths(shadow.offset_y))
+  (spread, blur) = (sixteenths(shadow.spread), sixteenths(shadow.blur))
+  (left, right) = (edges.left + x - spread, edges.right + x + spread)
+  (top, bottom) = (edges.top + y - spread, edges.bottom + y + spread)
+  left >= right
+    or top >= bottom
+    or (32 * area.top <= 2 * top - 3 * blur
+      and 2 * bottom + 3 * blur <= 32 * area.bottom
+      and 32 * area.left <= 2 * left - 3 * blur
+      and 2 * right + 3 * blur <= 32 * area.right)
+}
+
 // Whether a row or a column of pixels has any part between two coordinates, once they're rounded.
 pub spec fn overlaps(pixel: Int, start: F64, end: F64) -> Bool {
   sixteenths(start) < 16 * (pixel + 1) and 16 * pixel < sixteenths(end)
@@ -221,18 +315,37 @@ simd fn RoundedBox.paint_within(self, edit pixels: [u32], stride: Size, window: 
   proved require window.bottom == 0 or (window.bottom - 1) * stride + window.right <= pixels.size
 
   claim is_same_outside(pixels, old pixels, stride, @rect.visible(window))
+  claim is_same_outside_wide(pixels, old pixels, stride, @rect.own_pixels())
 
   figure = @figure()
   visible = grid.seen_part(grid.touched_pixels(figure.outer.edges), window) else return
   prove bounds.contains(@rect.visible(window), visible)
+  prove grid.touched_pixels(figure.outer.edges) == @rect.own_pixels()
+  prove every at in 0..pixels.size {
+    if bounds.is_within(at, stride, visible) { is_within_wide(at, stride, @rect.own_pixels()) }
+  }
 
   if not slices.paint(figure, edit pixels, stride, visible) {
     painter.paint(figure, edit pixels, stride, visible)
   }
 }
 
-fn RoundedBox.paint_with_shadows(self, edit pixels: [u32], stride: Size, window: Sides<Int>) {
-  visible = sides.overlap(@touched_pixels(), window) else return
+// `area` is the painted area.
+fn RoundedBox.paint_with_shadows(
+  self,
+  edit pixels: [u32],
+  stride: Size,
+  window: Sides<Int>,
+  area: Sides<Int>,
+) {
+  proved require 0 <= window.top, 0 <= window.left, window.right <= stride
+  proved require window.bottom == 0 or (window.bottom - 1) * stride + window.right <= pixels.size
+  proved require area.right < spans.far, area.bottom < spans.far
+
+  claim is_same_outside_wide(pixels, old pixels, stride, window)
+  claim is_same_outside_wide(pixels, old pixels, stride, area)
+
+  visible = sides.overlap(area, window) else return
   figure = @figure()
   var casts = @shadows.map(shadow => shadow.to_grid())
   casts.retain(cast => cast.may_show(figure.outer.edges, visible))
@@ -296,9 +409,15 @@ inline fn RoundedBox.check(self) {
 }
 
 fn RoundedBox.touched_pixels(self) -> Sides<Int> {
+  claim is_least_area(result, @rect.edges(), @shadows)
+  claim result.right < spans.far and result.bottom < spans.far
+  claim if every shadow in @shadows { shadow.is_inner } { result == @rect.own_pixels() }
+
   edges = @rect.to_grid()
   var area = grid.touched_pixels(edges)
-  for shadow in @shadows {
+  for at, shadow in @shadows {
+    invariant is_least_area(area, @rect.edges(), @shadows[..at])
+
     if not shadow.is_inner and shadow.to_grid().touched_pixels(edges) is some(cast) {
       area = sides.hull(area, cast)
     }
@@ -325,7 +444,36 @@ spec fn Rect.visible(self, window: Sides<Pixel>) -> Sides<Pixel> {
   }
 }
 
+spec data Edges { top: Int, right: Int, bottom: Int, left: Int }
+
+// Its edges in steps, as `to_grid` rounds them.
+spec fn Rect.edges(self) -> Edges {
+  (left, right) = rounded_pair(@x, @x + @width)
+  (top, bottom) = rounded_pair(@y, @y + @height)
+  Edges { top, right, bottom, left }
+}
+
+spec fn rounded_pair(start: F64, end: F64) -> (Int, Int) {
+  (first, last, sum) = (sixteenths(start), sixteenths(end), start + end)
+  if (sum - sum.round_half_even()).abs() > float_error { return (first, last) }
+  (max(first, sixteenths(sum) - last), min(last, sixteenths(sum) - first))
+}
+
+// The pixels that those edges reach into.
+spec fn Rect.own_pixels(self) -> Sides<Int> {
+  Edges { top, right, bottom, left } = @edges()
+  Sides {
+    top: top.floor_div(16),
+    right: (right + 15).floor_div(16),
+    bottom: (bottom + 15).floor_div(16),
+    left: left.floor_div(16),
+  }
+}
+
 fn Rect.to_grid(self) -> Sides<Steps> {
+  claim @edges()
+    == Edges { top: result.top, right: result.right, bottom: result.bottom, left: result.left }
+
   (left, right) = opposite_edges(@x, @x + @width)
   (top, bottom) = opposite_edges(@y, @y + @height)
   Sides { top, right, bottom, left }

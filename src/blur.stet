@@ -82,6 +82,8 @@ inline fn Ramp.next_change(self, pixel: Distance) -> Int {
 
 // Moves down to a row, and returns the next row that may have different alphas.
 pub fn Blur.move_to_row(edit self, row: Distance) -> Int {
+  claim if row < far { result > row }
+
   @active.retain(vertex => vertex.bottom > row)
   kept = @active.size
   while next_top(@waiting) <= row and @waiting.pop() is some(vertex) { @active.push(vertex) }

@@ -73,3 +73,34 @@ pub proof fn band_is_in_columns(
     if at >= start and is_within(at - start, stride, inner) { is_in_columns(at, stride, area) }
   }
 }
+
+// The same terms for an area that a shadow reaches, which may be beyond the last Pixel.
+pub spec fn is_within_wide(at: Int, stride: Int, area: Sides<Int>) -> Bool {
+  opaque
+  stride > 0 and area.top <= at / stride < area.bottom and area.left <= at % stride < area.right
+}
+
+pub spec fn is_same_outside_wide(
+  after: [u32],
+  before: [u32],
+  stride: Int,
+  area: Sides<Int>,
+) -> Bool {
+  after.size == before.size
+    and every at in 0..after.size { is_within_wide(at, stride, area) or after[at] == before[at] }
+}
+
+pub spec fn fits_wide(area: Sides<Int>, stride: Int, size: Int) -> Bool {
+  0 <= area.top < area.bottom
+    and 0 <= area.left < area.right <= stride
+    and (area.bottom - 1) * stride + area.right <= size
+}
+
+pub proof fn wide_row_is_within(row: Int, stride: Int, area: Sides<Int>, size: Int) {
+  require fits_wide(area, stride, size), area.top <= row < area.bottom
+
+  claim 0 <= row * stride and row * stride + area.right <= size
+  claim every at in row * stride + area.left..row * stride + area.right {
+    is_within_wide(at, stride, area)
+  }
+}

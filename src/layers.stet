@@ -52,6 +52,8 @@ pub fn Stack.is_empty(self) -> Bool { @layers.is_empty() }
 
 // Moves down to a row, and returns the next row that may be colored differently.
 pub simd fn Stack.move_to_row(edit self, row: Distance) -> Int {
+  claim if row < far { result > row }
+
   var next = far
   for edit layer in @layers {
     match edit layer.edge {
@@ -67,6 +69,8 @@ pub simd fn Stack.move_to_row(edit self, row: Distance) -> Int {
 // Moves right to a column, and returns the end of the run that starts there. A run is all of one
 // color, or else no longer than a block.
 pub inline fn Stack.move_to_column(edit self, column: Distance) -> Int {
+  claim if column < far { result > column }
+
   var end = far
   for edit layer in @layers {
     match edit layer.edge {
@@ -142,7 +146,8 @@ inline fn Sharp.move_to_row(edit self, row: Distance) -> Int {
 }
 
 inline fn Sharp.next_change(self, column: Distance) -> Int {
-  @shape.origin() + @columns.next_change(column - @shape.origin())
+  at = column - @shape.origin()
+  if at < @columns.end { @shape.origin() + @columns.next_change(at) } else { far }
 }
 
 inline fn Sharp.samples(self, column: Distance) -> Samples {

@@ -2,10 +2,11 @@
 // that are alike share theirs. A pixel is divided among the box and its shadows and laid over the
 // backdrop once, so there's no seam between them.
 
-import ./blocks { Block, block_width }
+import ./blocks { Block, Offset, block_width }
+import ./bounds { fits_wide, is_same_outside_wide }
 import ./cast { Cast }
 import ./figure { Figure }
-import ./grid { Distance, Pixel }
+import ./grid { Distance }
 import ./layers { Share, Stack, all_samples }
 import ./outline { Outline }
 import ./painter
@@ -17,6 +18,10 @@ import ./stencil { Stencil }
 
 // A run that's longer than a block is all of one color.
 data Run { first: Distance, end: Distance, sources: Block }
+
+spec fn are_between(runs: [Run], left: Int, right: Int) -> Bool {
+  every run in runs { left <= run.first < run.end <= right }
+}
 
 // The box itself, and its part of the current row. It's only right in the visible pixels.
 type Body {
@@ -39,11 +44,15 @@ type Scene { body: Body, outer_shadows: Stack, inner_shadows: Stack, shares: Lis
 // Returns a rectangle of visible pixels that no shadow shows in. It's usually most of the box, and
 // the other painters are faster there.
 pub fn clear_part(figure: Figure, casts: [Cast], visible: Sides<Int>) -> Sides<Int>? {
+  claim if result is some(part) { sides.holds(visible, part) }
+
   if casts.is_empty() { return visible }
 
   var clear =
     try sides.overlap(visible, grid.whole_pixels(figure.outer.waist()).map(pixel => Int(pixel)))
   for cast in casts {
+    invariant sides.holds(visible, clear)
+
     if not cast.is_inner { continue }
     clear = try sides.overlap(clear, try cast.whole_pixels(figure.outer.inset(figure.widths)))
   }
@@ -61,6 +70,11 @@ pub simd fn paint(
   visible: Sides<Int>,
   skipped: Sides<Int>?,
 ) {
+  proved require fits_wide(visible, stride, canvas.size), visible.right < far, visible.bottom < far
+
+  claim is_same_outside_wide(canvas, old canvas, stride, visible)
+  claim terminates
+
   // As in painter.stet, only a half or a quarter of a symmetric box has to be worked out.
   (column_sum, row_sum) = (visible.left + visible.right, visible.top + visible.bottom)
   near = grid.near_part(visible)
@@ -79,6 +93,8 @@ pub simd fn paint(
   var scene = Scene.new(figure, casts, window)
   var runs = List<Run>(), row = window.top
   while row < window.bottom {
+    decreases window.bottom - row
+
     var next_row = min(scene.move_to_row(row), window.bottom)
     runs.clear()
     if skipped is some(gap) and gap.top <= row < gap.bottom {
@@ -92,10 +108,10 @@ pub simd fn paint(
 
     if folds_across { add_mirror_image(edit runs, visible.left, visible.right) }
     for y in row..next_row {
-      fill_runs(edit canvas[y * stride..][..visible.right], runs, 2 * stride)
+      fill_row(edit canvas, y, stride, runs, 2 * stride, visible)
       twin = row_sum - 1 - y
       if folds_down and twin > y {
-        fill_runs(edit canvas[twin * stride..][..visible.right], runs, -2 * stride)
+        fill_row(edit canvas, twin, stride, runs, -2 * stride, visible)
       }
     }
 
@@ -105,6 +121,10 @@ pub simd fn paint(
 
 // Completes the left half of a row with its mirror image. A middle column isn't repeated.
 simd fn add_mirror_image(edit runs: List<Run>, left: Distance, right: Distance) {
+  proved require are_between(runs, left, right)
+
+  claim are_between(runs, left, right)
+
   column_sum = left + right
   for index in reverse 0..runs.size {
     Run { first, end, sources } = runs[index]
@@ -152,12 +172,20 @@ fn Scene.new(figure: Figure, casts: [Cast], visible: Sides<Int>) -> Scene {
 
 // Moves down to a row, and returns the next row that may be colored differently.
 inline fn Scene.move_to_row(edit self, row: Distance) -> Int {
+  claim if row < far { result > row }
+
   min(@body.move_to_row(row), min(@outer_shadows.move_to_row(row), @inner_shadows.move_to_row(row)))
 }
 
 simd fn Scene.add_runs(edit self, edit runs: List<Run>, left: Distance, right: Distance) {
+  proved require right < far
+
+  claim every run in runs { (old runs).has(run) or left <= run.first < run.end <= right }
+
   var column = left
   while column < right {
+    decreases right - column
+
     var mix = Mix {}
     @shares.clear()
     end = @divide(edit mix, column, right)
@@ -169,6 +197,10 @@ simd fn Scene.add_runs(edit self, edit runs: List<Run>, left: Distance, right: D
 // Divides the pixels of the run that starts in a column, and returns its end. What no shadow can
 // show in goes into the mix, and the rest into `shares`.
 inline fn Scene.divide(edit self, edit mix: Mix, column: Distance, limit: Distance) -> Int {
+  proved require column < limit < far
+
+  claim column < result <= limit
+
   edit body = @body
   var end = min(body.columns.next_change(column), limit), outside = all_samples
   if body.columns.first <= column < body.columns.end {
@@ -224,15 +256,30 @@ inline fn Body.move_to_row(edit self, row: Distance) -> Int {
   min(min(@outer.next_change(row), @ring.next_change(row)), @stencil.move_to_row(row))
 }
 
-inline fn fill_runs(edit row: [u32], runs: [Run], ahead: blocks.Offset) {
+inline fn fill_row(
+  edit canvas: [u32],
+  row: Int,
+  stride: Size,
+  runs: [Run],
+  ahead: Offset,
+  visible: Sides<Int>,
+) {
+  proved require are_between(runs, visible.left, visible.right)
+  proved require fits_wide(visible, stride, canvas.size), visible.top <= row < visible.bottom
+
+  claim never panics
+  claim is_same_outside_wide(canvas, old canvas, stride, visible)
+
+  proof bounds.wide_row_is_within(row, stride, visible, canvas.size)
+  edit line = canvas[row * stride + visible.left..row * stride + visible.right]
   for run in runs {
-    size = run.end - run.first
+    (at, size) = (run.first - visible.left, run.end - run.first)
     if size == 1 {
-      row[run.first] = pixels.over(run.sources[0], row[run.first])
+      line[at] = pixels.over(run.sources[0], line[at])
     } else if size <= block_width {
-      blocks.blend_first(edit row, run.first, run.sources, size)
+      blocks.blend_first(edit line, at, run.sources, size)
     } else {
-      blocks.fill(edit row[run.first..run.end], run.sources[0], ahead)
+      blocks.fill(edit line[at..at + size], run.sources[0], ahead)
     }
   }
 }

@@ -84,3 +84,11 @@ pub inline fn hull(a: Sides<Int>, b: Sides<Int>) -> Sides<Int> {
     left: min(a.left, b.left),
   }
 }
+
+// Whether one rectangle has all of another.
+pub spec fn holds(outer: Sides<Int>, inner: Sides<Int>) -> Bool {
+  outer.top <= inner.top
+    and inner.bottom <= outer.bottom
+    and outer.left <= inner.left
+    and inner.right <= outer.right
+}
