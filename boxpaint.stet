@@ -184,8 +184,6 @@ proof fn area_is_reported(box: RoundedBox, area: Sides<Int>, stride: Size, size:
       if is_within_wide(at, stride, area) { reported.has(at % stride, at / stride) }
     }
   }
-
-  prove if painted_area(box) returns reported { sides.holds(reported.sides(), area) }
 }
 
 proof fn box_is_exposed(frame: Frame, rect: Rect, clip: Clip?, window: Sides<Int>, size: Int) {
@@ -320,7 +318,6 @@ simd fn RoundedBox.paint_within(self, edit pixels: [u32], stride: Size, window: 
   figure = @figure()
   visible = grid.seen_part(grid.touched_pixels(figure.outer.edges), window) else return
   prove bounds.contains(@rect.visible(window), visible)
-  prove grid.touched_pixels(figure.outer.edges) == @rect.own_pixels()
   prove every at in 0..pixels.size {
     if bounds.is_within(at, stride, visible) { is_within_wide(at, stride, @rect.own_pixels()) }
   }

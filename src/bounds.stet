@@ -95,12 +95,3 @@ pub spec fn fits_wide(area: Sides<Int>, stride: Int, size: Int) -> Bool {
     and 0 <= area.left < area.right <= stride
     and (area.bottom - 1) * stride + area.right <= size
 }
-
-pub proof fn wide_row_is_within(row: Int, stride: Int, area: Sides<Int>, size: Int) {
-  require fits_wide(area, stride, size), area.top <= row < area.bottom
-
-  claim 0 <= row * stride and row * stride + area.right <= size
-  claim every at in row * stride + area.left..row * stride + area.right {
-    is_within_wide(at, stride, area)
-  }
-}

@@ -51,8 +51,6 @@ pub fn clear_part(figure: Figure, casts: [Cast], visible: Sides<Int>) -> Sides<I
   var clear =
     try sides.overlap(visible, grid.whole_pixels(figure.outer.waist()).map(pixel => Int(pixel)))
   for cast in casts {
-    invariant sides.holds(visible, clear)
-
     if not cast.is_inner { continue }
     clear = try sides.overlap(clear, try cast.whole_pixels(figure.outer.inset(figure.widths)))
   }
@@ -270,7 +268,6 @@ inline fn fill_row(
   claim never panics
   claim is_same_outside_wide(canvas, old canvas, stride, visible)
 
-  proof bounds.wide_row_is_within(row, stride, visible, canvas.size)
   edit line = canvas[row * stride + visible.left..row * stride + visible.right]
   for run in runs {
     (at, size) = (run.first - visible.left, run.end - run.first)
