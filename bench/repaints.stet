@@ -1,7 +1,7 @@
 // Repaints a busy window as a toolkit would, which is the load that the painter is tuned for.
 // It prints a checksum of the pixels, so that two builds can be compared, and logs its times.
 
-import boxpaint { Border, Borders, Clip, Frame, Radii, Radius, Rect, RoundedBox, Style }
+import boxpaint { Border, Borders, Clip, Frame, Radii, Radius, Rect, RoundedBox, Shadow, Style }
 import colors { Color }
 import random { Rng }
 
@@ -80,11 +80,28 @@ fn any_box(edit rng: Rng, kind: Kind, scale: Int) -> RoundedBox {
   }
 }
 
+// Panels and cards are raised. Some controls are too, and some are sunken or have a ring.
+fn any_shadows(edit rng: Rng, kind: Kind, scale: Int) -> List<Shadow> {
+  blur = 2.0 * any_length(edit rng, kind.radii, scale)
+  soft = Shadow { color: colors.rgb(0, 0, 0).with_alpha(80), offset_y: blur / 4.0, blur }
+  match rng.below(if kind is :control { 12 } else { 2 }) {
+    0 => [soft]
+    1 => [Shadow { ..soft, offset_x: 1.0, offset_y: 1.0, blur: 2.0 }, soft]
+    2 => [Shadow { ..soft, is_inner: true }]
+    3 => [2.0, 4.0].map(spread => Shadow { color: any_color(edit rng), spread })
+    else => []
+  }
+}
+
 // Replaces the boxes with new ones, from back to front.
-fn lay_out(edit boxes: List<RoundedBox>, edit rng: Rng, scale: Int) {
+fn lay_out(edit boxes: List<RoundedBox>, edit rng: Rng, scale: Int, has_shadows: Bool) {
   boxes.clear()
   for kind in Kind.all {
-    for _ in 0..kind.count { boxes.push(any_box(edit rng, kind, scale)) }
+    for _ in 0..kind.count {
+      var box = any_box(edit rng, kind, scale)
+      if has_shadows { box.shadows = any_shadows(edit rng, kind, scale) }
+      boxes.push(box)
+    }
   }
 }
 
@@ -99,13 +116,13 @@ fn checksum(start: u64, pixels: [u32]) -> u64 {
   sum
 }
 
-fn run(repaints: Int, scale: Int) {
+fn run(repaints: Int, scale: Int, has_shadows: Bool = false) {
   frame = Frame(scale * window.width, scale * window.height)
   var pixels = List.filled(frame.width * frame.height, u32(0xffff_ffff))
   var rng = random.new(scale), boxes = List<RoundedBox>()
   var sum: u64 = 0, whole_time = 0s, clipped_time = 0s
   for repaint in 1..=repaints {
-    lay_out(edit boxes, edit rng, scale)
+    lay_out(edit boxes, edit rng, scale, has_shadows)
     start = Clock.monotonic()
     for box in boxes { boxpaint.paint(edit pixels, frame, box) }
 
@@ -120,13 +137,15 @@ fn run(repaints: Int, scale: Int) {
     if repaint % 25 == 0 or repaint == repaints { sum = checksum(sum, pixels) }
   }
 
-  Console.print("{frame.width} x {frame.height}: {sum.hex(16)}")
+  suffix = if has_shadows { " with shadows" } else { "" }
+  Console.print("{frame.width} x {frame.height}{suffix}: {sum.hex(16)}")
   Log.line("{repaints} whole repaints took {whole_time.ms()} ms, and clips {clipped_time.ms()} ms")
 }
 
-// An argument gives another number of whole repaints.
+// An argument gives another number of whole repaints, and a second adds that many with shadows.
 fn main() {
   repaints = Env.args().first()?.to_int() else whole_repaints
   run(repaints, 1)
   run(repaints / 4, 2)
+  if Env.args().get(1)?.to_int() is some(count) { run(count, 1, has_shadows: true) }
 }
