@@ -126,14 +126,30 @@ test "a shadow with no offset, spread or blur can't be seen" (seed: u64, is_inne
     == painted(box, size)
 }
 
-test "an opaque box in an opaque ring hides all of the backdrop along its edge" (seed: u64) {
+test "an opaque box in an opaque ring lets no backdrop show between them" (seed: u64) {
   size = each(sizes)
   var box = recolored(shadowed(any_box(seed, size), seed, size), color => color.with_alpha(255))
   box.shadows[0] =
     each(Shadow { color: white, spread: 2.0 }, Shadow { color: white, spread: 5.0, blur: 1.0 })
-  shape = silhouette(box, size)
+
+  // Around a flat ellipse a ring is thinner than its spread, so it may end in the edge's own pixel.
+  // With the box moved out of the way, the ring's shape shows which pixels it wholly covers.
+  away = min(F64(size) - box.rect.x.floor(), F64(boxpaint.max_length))
+  alone = RoundedBox {
+    rect: Rect { ..box.rect, x: box.rect.x + away },
+    radii: box.radii,
+    shadows: [Shadow { ..box.shadows[0], offset_x: -away }],
+  }
+
+  (shape, ring) = (silhouette(box, size), painted(alone, size))
+  is_round = [
+    box.radii.top_left,
+    box.radii.top_right,
+    box.radii.bottom_right,
+    box.radii.bottom_left,
+  ].all(radius => radius.x == radius.y)
   for at, pixel in painted(box, size) {
-    if shape[at] != 0 { expect pixel >> 24 == 255 }
+    if ring[at] == 0xffff_ffff or (is_round and shape[at] != 0) { expect pixel >> 24 == 255 }
   }
 }
 
