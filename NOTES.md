@@ -28,7 +28,7 @@
 - Two dotted sides of one width share a dot in their corner. Otherwise a side's dots stop short of its neighbor. A side's only dot is in its middle, or just far enough from there to clear a neighbor. If it can't fit between the two, it stays in the middle and is cut.
 - Dashes are about three widths long and gaps two, with half a dash at each end of a side. A side that's too short for a gap is solid.
 - A shadow's offset, spread and blur are checked as they're given, and then each is rounded to a sixteenth by itself. A blur that rounds to 0 is no blur.
-- A spread leaves a radius of 0 as it is. A square corner's other radius changes with it, and counts toward shrinking.
+- A spread leaves a radius of 0 as it is. A square corner's other radius changes with it, and counts toward shrinking. Since only the radii change, a ring is thinner than its spread along a flat ellipse.
 - Shadows with no blur are layered sample by sample, so two whose edges meet or coincide leave no seam or fringe. A blurred one has one alpha for a whole pixel, and gets that much of its share where the box's edge crosses the pixel.
 - An inner shadow doesn't show through a translucent border, or between dots, dashes or double lines.
 - The painted area holds the box's rectangle even if that has no width or height.

@@ -1,12 +1,12 @@
 # boxpaint
-A Stet package that paints interface boxes, such as buttons, cards and text fields. A box has four elliptical corners, a background, and a width, color and style for each side: solid, double, dotted or dashed. Curves and dots get 256 samples a pixel, and everything else is filled in bulk.
+A Stet package that paints interface boxes, such as buttons, cards and text fields. A box has four elliptical corners, a background, and a width, color and style for each side: solid, double, dotted or dashed. It can carry up to 8 shadows, which may be outer or inner, and sharp or blurred. Curves and dots get 256 samples a pixel, and everything else is filled in bulk.
 
 ## Using it
 Add it to your program with `stet add PATH-TO-THIS-FOLDER ui/boxpaint`.
 
 ```stet
 import colors
-import ui/boxpaint { Border, Borders, Frame, Radii, Radius, Rect, RoundedBox }
+import ui/boxpaint { Border, Borders, Frame, Radii, Radius, Rect, RoundedBox, Shadow }
 
 fn main() {
   frame = Frame(200, 100)
@@ -21,17 +21,21 @@ fn main() {
       ..Borders.all(Border { width: 2.0, color: navy }),
       bottom: Border { width: 4.0, color: navy, style: :dotted },
     },
+    shadows: [Shadow { color: navy.with_alpha(80), offset_y: 2.0, blur: 8.0 }],
   }
 
   boxpaint.paint(edit pixels, frame, card)
   Console.print(pixels[50 * frame.width + 100].hex(8))  // ff3b82f6
+  Console.print("{boxpaint.painted_area(card).width}")  // 184
 }
 ```
 
 - **Pixels** are yours, and the box is blended over them. Each is 0xAARRGGBB with premultiplied alpha. If your rows are padded, pass `Frame { width, height, stride }`.
 - **Lengths** are in pixels, and are rounded to sixteenths. Borders lie inside the rectangle, which may reach beyond the frame.
 - **To repaint part of a frame,** pass a `Clip { x, y, width, height }` as the last argument.
-- **`paint` fails** with `InvalidBox` if a number is NaN or infinite, a length is negative, or anything but a radius is beyond 10,000,000 pixels. It panics if `pixels` is too short for the frame.
+- **A shadow** has a `color`, an `offset_x` and `offset_y`, a `spread` and a `blur`. An outer one shows only outside the box. With `is_inner: true`, it shows only inside the borders, over the background. The first is on top. A blur is Gaussian, with a standard deviation of half its size, and reaches 1.5 times its size. For a focus ring, give just a color and a spread.
+- **To find what to repaint when a box moves,** call `painted_area(box)`. It returns the smallest `Clip` that holds the box's rectangle and its outer shadows, whatever their colors are.
+- **`paint` and `painted_area` fail** with `InvalidBox` if a number is NaN or infinite, a size, radius or border's width is negative, anything but a radius is beyond 10,000,000 pixels either way, a blur is outside 0 to 256, or there are more than 8 shadows. `paint` panics if `pixels` is too short for the frame.
 
 [demo/main.stet](demo/main.stet) paints a gallery of boxes into gallery.png:
 
@@ -56,19 +60,32 @@ These times are from [bench/main.stet](bench/main.stet), on a Xeon. Its boxes ar
 
 [bench/repaints.stet](bench/repaints.stet) repaints a busy window of 1,064 boxes, in about 6 ms at 1920 × 1080 and 16 ms at 3840 × 2160.
 
+[bench/shadows.stet](bench/shadows.stet) times boxes with shadows, on four cores. Each soft shadow is moved down by a quarter of its blur.
+
+| Box | No shadow | Soft shadow | Soft inner shadow | Focus ring | Soft, in a 32 × 32 clip |
+|-|-:|-:|-:|-:|-:|
+| Button, 120 × 36, blur 4 | 1.0 µs | 25 µs | 25 µs | 8 µs | 13 µs |
+| Card, 600 × 400, blur 16 | 25 µs | 100 µs | 90 µs | 43 µs | 17 µs |
+| Panel, 1920 × 1080, blur 48 | 140 µs | 650 µs | 580 µs | 240 µs | 19 µs |
+
+With shadows on all its panels and cards and a third of its controls, the busy window takes about 60 ms at 1920 × 1080.
+
+- **A shadow costs about as much as the part of it that's in the clip.** It's painted on one core, along with the box's corner rows and any edge that shares its pixels. The rest of the box is painted as it would be with no shadow. Those above are symmetric from left to right, and others take up to twice as long.
 - **A large box is painted on several cores,** once about 260,000 of its pixels lie between its top and bottom corners. The call returns when they're all done, and the pixels are the same on any number of cores. `STET_CORES=1` keeps a program to one.
 - **Unusual boxes take a general painter,** which uses one core and is a few times slower at small corners. Those are boxes with a radius over 80 pixels, a border over 32, or corners, dots or dashes so cramped that they overlap.
 - **Nothing is kept between calls.**
 
 ## What's proved
 `stet prove` checks these for every input. They don't show that a box is painted at all, or in the right colors, which is only tested.
-- **Nothing is painted outside the box's rectangle, the clip or the frame.** A pixel can only change if it's in the frame and the clip, and overlaps the rectangle once its edges are rounded to sixteenths. That covers both painters, the padding between rows, and several cores. Leaving alone what's outside a corner's curve is only tested.
-- **`paint` fails for just the boxes that are beyond the limits above,** and then changes no pixel.
-- **`paint` always ends.**
+- **Nothing is painted outside the reported painted area, the clip or the frame.** That covers all the painters, the padding between rows, and several cores.
+- **With no outer shadow, nothing is painted outside the box's rectangle.** A pixel can only change if it overlaps the rectangle once its edges are rounded to sixteenths. Leaving alone what's outside a corner's curve is only tested.
+- **The painted area is the smallest** that holds the box's rectangle and each outer shape that has a width and a height, grown by 1.5 times its blur, once their numbers are rounded to sixteenths.
+- **`paint` and `painted_area` fail for just the boxes that are beyond the limits on numbers and shadows above,** and then no pixel changes. Which reason they give is only tested.
+- **Both always end.**
 - **Writing to your pixels can't panic,** if they're long enough for the frame. Working out the colors to write isn't proved not to: see "What's checked at run time".
 - **Blending is exact.** A color is premultiplied, and laid over any backdrop, to the nearest whole number in each channel, and no channel carries into the next. A block, or a run that's filled, gets just what its single pixels would. That the mixed colors at an edge are still premultiplied, which this needs, is only tested.
-- **The sums that mix a pixel's colors are exact,** in the general painter and on a straight dotted or dashed side, provided that the shares come to no more than the pixel. Counting the shares and passing them to those sums is only tested, and so are the sums that wrap in the fast painter's corners (src/shading.stet).
-- **Fitting the radii to a box multiplies them all by one proportion,** rounding down to a sixteenth. Afterward no two on a side overlap, and radii that already fit are unchanged. Turning your radii into sixteenths, and painting with the fitted ones, are only tested.
+- **The sums that mix a pixel's colors are exact,** in the general painter, where a box meets its shadows, and on a straight dotted or dashed side, provided that the shares come to no more than the pixel. Counting the shares and passing them to those sums is only tested, and so are the sums that wrap in the fast painter's corners (src/shading.stet).
+- **Fitting the radii to a box multiplies them all by one proportion,** rounding down to a sixteenth. Afterward no two on a side overlap, and radii that already fit are unchanged. Turning your radii into sixteenths, painting with the fitted ones, and fitting those of a shadow's shape are only tested.
 
 ## What's only tested
 These are tried on generated boxes, from slivers up to the largest allowed, in frames of 16, 61 and 200 pixels:
@@ -78,14 +95,19 @@ These are tried on generated boxes, from slivers up to the largest allowed, in f
 - With solid and double borders, pixels equal those of a plain painter, which looks at each sample in turn and shares no code with the real ones. In the two larger frames it checks a sample of the pixels, mostly at edges.
 - Dots and dashes match the plain painter's too, in boxes of about the frame's size. Their edges may be out by a sixteenth of a pixel, plus a thousandth of the side's two radii.
 
+The rules on clips, frames and symmetry are tried with shadows too, and so are these:
+- With solid and double borders, sharp shadows give just the plain painter's pixels, and blurred ones are within 6 in 255 of it for each blur. That's checked on a sample of the pixels.
+- From a blur of 1 up, an opaque shadow's alpha is within 6 in 255 of the true Gaussian's average. The worst in a run by hand, on 5 million pixels, was 3.2. No blur reaches further than 1.5 times its size, even past a curve.
+- Outer shadows don't show inside the box, or inner ones outside it. No backdrop shows between an opaque ring and its box, and no fill between an opaque inner shadow and its border.
+
 The spacing of dots and dashes is also measured in painted pixels: along rectangles, around circles, and around elliptical corners beside neighbors of other widths and styles. Between square corners, dots are checked to be whole and clear of their neighbors.
 
 Three scripts run optimized builds:
 - test/fuzz.sh checks that the fast painter gives just the pixels of the general one, on 1.6 million boxes. Most are at ties, or at the limits where one hands over to the other.
-- test/extremes.sh paints 125,000 valid boxes of every magnitude, out to the farthest pixel that one can reach, to see that none panics.
-- test/repaints.sh checks whole windows, on one core and on several, against known checksums.
+- test/extremes.sh paints 125,000 valid boxes of every magnitude, out to the farthest pixel that one can reach, to see that none panics. It also tries 50,000 with shadows, out to 40,000,000 pixels, and checks that moving them changes no pixel.
+- test/repaints.sh checks whole windows, with shadows and without, on one core and on several, against known checksums.
 
 Speed is only measured by hand.
 
 ## What's checked at run time
-`stet add` reports 103 guards that the compiler's quick search doesn't prove, and one call of `panic`. Longer proofs rule out those on writing to your pixels, and all those in the modules that say `must only panic explicitly`. The rest check that a position fits its type, that a float from a curve is in range, that an index is within the fast painter's own small picture, or that a pixel's shares add up. No valid box is known to trip one, but that's only tested.
+`stet add` reports 170 guards and two loops that the compiler's quick search doesn't prove, and two calls of `panic`. Longer proofs show that the loops end, and rule out the guards on writing to your pixels, and all those in the modules that say `must only panic explicitly`. The rest check that a position fits its type, that a float from a curve is in range, that an index is within the fast painter's own small picture or a blur's own lists, or that a pixel's shares add up. No valid box is known to trip one, but that's only tested.
