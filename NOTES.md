@@ -1,7 +1,7 @@
 # Notes
 
 ## Open questions
-- Programs with no shadows have to work unchanged. Is it enough that they do unless they depend on the whole of a type? A box that carries shadows has one more field, and saying what's wrong with one takes more cases. So the compiler asks for an edit where a program matches every case of `InvalidBox` with no `else`, takes a `RoundedBox` apart with no `..`, or needs one to be `Plain`, as `copy_from` does.
+None.
 
 ## Rules that must always hold
 1. Nothing is painted outside the clip or the reported painted area. Only an outer shadow paints outside the box, and it never shows inside it. An inner shadow shows only inside the borders' inner edge.
@@ -15,10 +15,13 @@
 9. No valid box makes `paint` or `painted_area` fail, panic or run forever. Both refuse an invalid one, and no pixel changes.
 10. Blending rounds each channel to the nearest whole number, and no channel carries into another.
 11. A blur reaches at most 1.5 times its size, across and down. From a blur of 1 up, an opaque shadow's alpha is within 6 in 255 of the true Gaussian's average, in each pixel where all of it shows.
-12. The painted area is the smallest rectangle of whole pixels that holds the box's rectangle and each outer shape that casts something, grown by 1.5 times its blur. Colors don't affect it.
+12. The painted area is the smallest rectangle of whole pixels that holds the box's rectangle and each outer shape that casts something, grown by 1.5 times its blur. Colors don't affect it, and nor does where the background stops.
+13. When the background stops at the borders, its color has no effect on a pixel that lies wholly outside their inner edge.
+14. A box with no borders has the same pixels wherever its background stops.
 
 ## Other rules
-- The background reaches the outer edge, and shows through a translucent border and between dots, dashes and double lines.
+- Unless a box says otherwise, its background reaches the outer edge, and shows through a translucent border and between dots, dashes and double lines. If it stops at the borders' inner edge, the frame's pixels show there instead. That's the edge that inner shadows use.
+- A background that stops doesn't show at all if two opposite borders, or one alone, fill the box as their numbers are given. That holds even where rounding leaves a sliver beside them.
 - Colors are blended as they're stored, with no gamma correction.
 - A corner is square if either of its radii is 0, but its other radius still counts toward shrinking. An inner radius is the outer one less the border beside it.
 - A corner is divided along the line from the box's outer corner through its inner one. A side of width 0 gets none of it.
@@ -30,5 +33,6 @@
 - A shadow's offset, spread and blur are checked as they're given, and then each is rounded to a sixteenth by itself. A blur that rounds to 0 is no blur.
 - A spread leaves a radius of 0 as it is. A square corner's other radius changes with it, and counts toward shrinking. Since only the radii change, a ring is thinner than its spread along a flat ellipse.
 - Shadows with no blur are layered sample by sample, so two whose edges meet or coincide leave no seam or fringe. A blurred one has one alpha for a whole pixel, and gets that much of its share where the box's edge crosses the pixel.
-- An inner shadow doesn't show through a translucent border, or between dots, dashes or double lines.
+- Neither kind of shadow shows through a translucent border, or between dots, dashes or double lines.
 - The painted area holds the box's rectangle even if that has no width or height.
+- A program that depends on every field of a box, or on every reason for a refusal, may need an edit when one is added.
