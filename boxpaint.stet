@@ -364,7 +364,8 @@ inline fn RoundedBox.figure(self) -> Figure {
   )
 
   background = blending.from_color(@background)
-  Figure { outer, background, widths, inks: borders.map(border => border.ink(background)) }
+  underlay = background
+  Figure { outer, background, underlay, widths, inks: borders.map(border => border.ink(underlay)) }
 }
 
 fn Frame.window(self, clip: Clip?) -> Sides<Int> {
@@ -516,8 +517,8 @@ fn Border.meets(self, opposite: Border, size: F64) -> Bool {
 
 fn Border.has_inner_edge(self) -> Bool { @style is not :dotted and grid.to_steps(@width) > 0 }
 
-fn Border.ink(self, background: u32) -> Ink {
-  Ink { color: blending.over(blending.from_color(@color), background), style: @style }
+fn Border.ink(self, underlay: u32) -> Ink {
+  Ink { color: blending.over(blending.from_color(@color), underlay), style: @style }
 }
 
 fn Shadow.to_grid(self) -> Cast {

@@ -27,7 +27,7 @@ pub fn Sketch.figure(self) -> Figure {
   })
 
   widths = outer.fit_widths(sides_of(@widths).map(width => Length(width)))
-  Figure { outer, background: @background, widths, inks: sides_of(@inks) }
+  Figure { outer, background: @background, underlay: @background, widths, inks: sides_of(@inks) }
 }
 
 // A box, and the part of a canvas that it's painted in.
@@ -36,7 +36,14 @@ pub data Scene { figure: Figure, stride: Size, window: Sides<Pixel> } where wind
 // `:declined` means that the slices left the box to the general painter, and changed nothing.
 pub type Verdict = alike | declined | different
 
+// It's painted as it is, and again with nothing under its borders.
 pub fn Scene.compare(self) -> Verdict {
+  verdict = @compare_once()
+  stopped = Scene { ..self, figure: Figure { ..@figure, underlay: 0 } }
+  if stopped.compare_once() == verdict { verdict } else { :different }
+}
+
+fn Scene.compare_once(self) -> Verdict {
   visible = grid.seen_part(grid.touched_pixels(@figure.outer.edges), @window) else return :declined
 
   // The canvas ends with the window's last pixel, so that a block can reach past it.

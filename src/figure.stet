@@ -8,8 +8,18 @@ import ./ring { Ink }
 import ./sides { Side, Sides }
 
 // Its radii and border widths have already been fitted to it.
-pub data Figure { outer: Outline, background: u32, widths: Sides<Length>, inks: Sides<Ink> }
-  where grid.has_room(outer.edges, widths)
+pub data Figure {
+  outer: Outline,
+
+  // The color inside the borders' inner edge, and the one that lies under them and in their gaps.
+  background: u32,
+  underlay: u32,
+  widths: Sides<Length>,
+  inks: Sides<Ink>,
+} where grid.has_room(outer.edges, widths)
+
+// Whether the background gives way to another color at the borders' inner edge.
+pub inline fn Figure.background_stops(self) -> Bool { @underlay != @background }
 
 // Whether swapping two opposite sides changes neither the box nor which pixels are visible.
 pub inline fn Figure.is_symmetric(self, side: Side, opposite: Side, visible: Sides<Pixel>) -> Bool {

@@ -14,6 +14,7 @@ fn top_pattern(
   figure = Figure {
     outer: Outline.new(Sides { top: 0, right: size - 99, bottom: 999, left: -99 }, radii),
     background: 0,
+    underlay: 0,
     widths: Sides { top: width, right: neighbor_width, bottom: 0, left: neighbor_width },
     inks: Sides { top: ink, right: ink, bottom: ink, left: ink },
   }

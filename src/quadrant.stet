@@ -18,6 +18,7 @@ pub data Quadrant {
   level_width: Inset,
   limit: Distance,
   background: u32,
+  underlay: u32,
   upright: Ink,
   level: Ink,
 }
@@ -36,6 +37,7 @@ pub inline fn Quadrant.new(figure: Figure, corner: Corner, limit: Steps) -> Quad
     level_width: 2 * level_width,
     limit: 2 * corner.upright.inward * (limit - figure.outer.edges.get(corner.upright)),
     background: figure.background,
+    underlay: figure.underlay,
     upright: figure.inks.get(if upright_width > 0 { corner.upright } else { corner.level }),
     level: figure.inks.get(if level_width > 0 { corner.level } else { corner.upright }),
   }
@@ -83,11 +85,11 @@ pub simd fn Quadrant.shade(
 
 // A border's color where it has no dot or gap, and where it has one.
 fn Quadrant.unmarked(self, ink: Ink) -> u32 {
-  if ink.style is :dotted { @background } else { ink.color }
+  if ink.style is :dotted { @underlay } else { ink.color }
 }
 
 fn Quadrant.marked(self, ink: Ink) -> u32 {
-  if ink.style is :dotted { ink.color } else { @background }
+  if ink.style is :dotted { ink.color } else { @underlay }
 }
 
 // Adds the stamps of one side, whose border lies between two curves.
@@ -121,7 +123,7 @@ fn Quadrant.has_upright_in(self, strip: Strip) -> Bool {
   strip.start < max(@radius_x, @upright_width)
 }
 
-// Turns the space between a double border's two lines back into the background.
+// Turns the space between a double border's two lines back into the underlay.
 simd fn Quadrant.clear_channel(
   self,
   edit shader: Shader,
@@ -134,14 +136,14 @@ simd fn Quadrant.clear_channel(
   inner = strip.trace(@arc(@upright_width - x, @level_width - y))
 
   // These are the colors that each side has to give up. A single line gives up nothing.
-  level_color = if @level.style is :double { @level.color } else { @background }
-  upright_color = if upright.style is :double { upright.color } else { @background }
-  shader.add(outer, places, level_color, @background)
+  level_color = if @level.style is :double { @level.color } else { @underlay }
+  upright_color = if upright.style is :double { upright.color } else { @underlay }
+  shader.add(outer, places, level_color, @underlay)
   if upright_color != level_color {
     shader.add(@miter(strip, outer, inner), places, upright_color, level_color)
   }
 
-  shader.add(inner, places, @background, upright_color)
+  shader.add(inner, places, @underlay, upright_color)
 }
 
 inline fn Quadrant.miter(self, strip: Strip, upper: Curve, lower: Curve) -> Curve {

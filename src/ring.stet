@@ -12,7 +12,7 @@ import ./track { Track }
 
 pub type Style = solid | double | dotted | dashed
 
-// How a side looks. Its color is a pixel, and has already been laid over the background.
+// How a side looks. Its color is a pixel, and has already been laid over the figure's underlay.
 pub data Ink { color: u32, style: Style }
 
 // A part of a row that belongs to one side. No two of a row's patches overlap.
@@ -32,7 +32,7 @@ data Channel { outer: Outline, inner: Outline }
 
 pub type Ring {
   widths: Sides<Length>,
-  inner: Outline,
+  pub readonly inner: Outline,
   channel: Channel?,
   inks: Sides<Ink>,
   regions: List<Region>,

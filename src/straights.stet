@@ -97,8 +97,9 @@ inline fn Lines.new(figure: Figure, pattern: Pattern, first: Int, count: Int) ->
   side = pattern.track.side
   (low, high) = figure.outer.extent(side, pattern.track.width())
   (box_low, box_high) = figure.outer.extent(side, pattern.track.width() + steps_per_pixel)
-  (background, ink) = (Tone.of(figure.background), Tone.of(figure.inks.get(side).color))
-  (unmarked, marked) = if pattern.is_dotted { (background, ink) } else { (ink, background) }
+  (background, underlay) = (Tone.of(figure.background), Tone.of(figure.underlay))
+  ink = Tone.of(figure.inks.get(side).color)
+  (unmarked, marked) = if pattern.is_dotted { (underlay, ink) } else { (ink, underlay) }
 
   start = first * steps_per_pixel
   bordered = breadths(low - start, min(high - start, count * steps_per_pixel))

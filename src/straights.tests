@@ -17,6 +17,7 @@ fn Trim.figure(self) -> Figure {
   Figure {
     outer: Outline.new(Sides { top: near, right: far, bottom: far, left: near }, radii),
     background: 0x8070_0560,
+    underlay: each(0x8070_0560, 0),
     widths: Sides { top: width, right: width, bottom: width, left: width },
     inks: Sides { top: ink, right: ink, bottom: ink, left: ink },
   }
