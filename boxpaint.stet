@@ -29,16 +29,20 @@ const float_error = 0.000_001
 
 pub const transparent: Color = colors.rgb(0, 0, 0).with_alpha(0)
 
-// The background reaches the outer edge, so it shows through a translucent border.
 pub data RoundedBox {
   rect: Rect,
   radii: Radii = Radii {},
   background: Color = transparent,
+  background_edge: BackgroundEdge = :outer,
   borders: Borders = Borders {},
 
   // The first is on top.
   shadows: List<Shadow> = [],
 }
+
+// Which edge of the borders the background stops at. If it's the outer one, the background shows
+// through a translucent border and in its gaps. If it's the inner one, the frame's pixels do.
+pub type BackgroundEdge = outer | inner
 
 // The outer edge of a box.
 pub data Rect { x: F64, y: F64, width: F64, height: F64 }
@@ -364,7 +368,7 @@ inline fn RoundedBox.figure(self) -> Figure {
   )
 
   background = blending.from_color(@background)
-  underlay = background
+  underlay = if @background_edge is :outer { background } else { 0 }
   Figure { outer, background, underlay, widths, inks: borders.map(border => border.ink(underlay)) }
 }
 

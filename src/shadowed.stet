@@ -29,8 +29,10 @@ type Body {
   ring: Ring,
   stencil: Stencil,
   background: u32,
+  underlay: u32,
 
-  // The borders' inner edge, if there's an inner shadow to show in it.
+  // The borders' inner edge, if the background stops there or there's an inner shadow to show in
+  // it.
   inner: Outline?,
   patches: List<Patch> = [],
   inside: Spans = spans.nothing,
@@ -157,12 +159,14 @@ fn Scene.new(figure: Figure, casts: [Cast], visible: Sides<Int>) -> Scene {
     []
   }
 
+  has_fill = figure.background_stops() or not inner_shadows.is_empty()
   body = Body {
     outer: figure.outer.seen_through(window),
     stencil: Stencil.new(marks),
     ring,
     background: figure.background,
-    inner: if inner_shadows.is_empty() { none } else { inner.seen_through(window) },
+    underlay: figure.underlay,
+    inner: if has_fill { inner.seen_through(window) } else { none },
   }
 
   Scene { body, outer_shadows, inner_shadows }
@@ -204,7 +208,7 @@ inline fn Scene.divide(edit self, edit mix: Mix, column: Distance, limit: Distan
   if body.columns.first <= column < body.columns.end {
     (inked, inked_end) = painter.add_borders(edit mix, edit body.stencil, body.patches, column, end)
     (covered, filled) = (body.inside.coverage(column), body.fill.coverage(column))
-    mix.add(body.background, covered - inked - filled)
+    mix.add(body.underlay, covered - inked - filled)
     end = min(inked_end, body.fill_columns.next_change(column))
     if filled > 0 {
       end = min(end, @inner_shadows.move_to_column(column))

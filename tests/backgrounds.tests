@@ -1,0 +1,117 @@
+// Examples of a background that stops at the borders' inner edge.
+
+import boxpaint {
+  Border, Borders, Clip, Frame, Radii, Rect, RoundedBox, Shadow, Style, painted_area, transparent,
+}
+import colors
+import ./pictures { white }
+
+const black = colors.rgb(0, 0, 0)
+const half_black = black.with_alpha(128)
+const red = colors.rgb(255, 0, 0)
+
+const black_pixel: u32 = 0xff00_0000
+const blue_pixel: u32 = 0xff00_00ff
+const dark_blue_pixel: u32 = 0xff00_007f
+const red_pixel: u32 = 0xffff_0000
+const white_pixel: u32 = 0xffff_ffff
+
+const frame = Frame(60, 40)
+
+fn on_blue(box: RoundedBox) -> List<u32> {
+  var pixels = List.filled(frame.width * frame.height, blue_pixel)
+  boxpaint.paint(edit pixels, frame, box)
+  pixels
+}
+
+fn stopped(borders: Borders) -> RoundedBox {
+  RoundedBox {
+    rect: Rect { x: 10.0, y: 10.0, width: 40.0, height: 20.0 },
+    background: white,
+    background_edge: :inner,
+    borders,
+  }
+}
+
+// The same box, but it doesn't say where its background stops.
+fn unstopped(box: RoundedBox) -> RoundedBox {
+  RoundedBox { rect: box.rect, background: white, borders: box.borders, shadows: box.shadows }
+}
+
+// Returns a picture with a rectangle of it set to one color.
+fn with_area(
+  take pixels: List<u32>,
+  x: Int,
+  y: Int,
+  width: Int,
+  height: Int,
+  color: u32,
+) -> List<u32> {
+  for row in y..y + height { pixels[row * frame.width + x..][..width].fill(color) }
+  pixels
+}
+
+// The frame, with all 800 pixels of the box in one color.
+fn plain(color: u32) -> List<u32> {
+  with_area(List.filled(frame.width * frame.height, blue_pixel), 10, 10, 40, 20, color)
+}
+
+test "a translucent border is blended straight over the frame" {
+  box = stopped(Borders.all(Border { width: 2.0, color: half_black }))
+  expect on_blue(box) == with_area(plain(dark_blue_pixel), 12, 12, 36, 16, white_pixel)
+  expect on_blue(unstopped(box)) == with_area(plain(0xff7f_7f7f), 12, 12, 36, 16, white_pixel)
+}
+
+test "the background follows the inner edge's curves" {
+  box = RoundedBox {
+    ..stopped(Borders.all(Border { width: 4.0, color: transparent })),
+    radii: Radii.all(10.0),
+  }
+
+  smaller = RoundedBox {
+    rect: Rect { x: 14.0, y: 14.0, width: 32.0, height: 12.0 },
+    radii: Radii.all(6.0),
+    background: white,
+  }
+
+  expect on_blue(box) == on_blue(smaller)
+}
+
+test "the frame shows between a double border's lines" {
+  box = stopped(Borders.all(Border { width: 3.0, color: red, style: :double }))
+  expect on_blue(box)[20 * frame.width..][10..14] == [red_pixel, blue_pixel, red_pixel, white_pixel]
+  expect on_blue(unstopped(box))[20 * frame.width + 11] == white_pixel
+}
+
+test "and between dashes and dots, which stay where they were" {
+  style: Style = each(:dashed, :dotted)
+  box = stopped(Borders.all(Border { width: 2.0, color: half_black, style }))
+  bare = on_blue(RoundedBox { ..unstopped(box), background: transparent })
+  expect on_blue(box) == with_area(bare, 12, 12, 36, 16, white_pixel)
+}
+
+test "the background reaches the edge of a side with no width" {
+  box = stopped(Borders { left: Border { width: 4.0, color: half_black } })
+  expect on_blue(box) == with_area(plain(dark_blue_pixel), 14, 10, 36, 20, white_pixel)
+}
+
+test "no background shows if the borders fill the box" {
+  half = Border { width: 20.0, color: half_black }
+  expect on_blue(stopped(Borders { left: half, right: half })) == plain(dark_blue_pixel)
+}
+
+test "neither kind of shadow shows behind a border, and the painted area is the same" {
+  box = RoundedBox {
+    ..stopped(Borders.all(Border { width: 2.0, color: transparent })),
+    shadows: [
+      Shadow { color: black, spread: 2.0 },
+      Shadow { color: red, offset_y: 3.0, is_inner: true },
+    ],
+  }
+
+  pixels = on_blue(box)
+  column = List.filled_by(frame.height, row => pixels[row * frame.width + 30])
+  expect column[8..12] == [black_pixel, black_pixel, blue_pixel, blue_pixel]
+  expect column[12..16] == [red_pixel, red_pixel, red_pixel, white_pixel]
+  expect painted_area(each(box, unstopped(box))) == Clip { x: 8, y: 8, width: 44, height: 24 }
+}
