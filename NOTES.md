@@ -1,11 +1,11 @@
 # Notes
 
 ## Open questions
-None.
+- One border that's just as wide as its box can round to a sixteenth less than the box. If the box is opaque and its background stops, what should that sliver show? It shows the background, as it does without the choice. Leaving it clear would break rule 2 inside a ring, and widening the border would change its shape.
 
 ## Rules that must always hold
 1. Nothing is painted outside the clip or the reported painted area. Only an outer shadow paints outside the box, and it never shows inside it. An inner shadow shows only inside the borders' inner edge.
-2. No backdrop shows between an opaque border and its fill, where two borders meet, or between an opaque ring and an opaque box. No fill shows between an opaque inner shadow and its border.
+2. No backdrop shows between an opaque border and its fill, where two borders meet, or between an opaque ring and an opaque box. If its background stops, a box is only opaque if its borders are solid and opaque too. No fill shows between an opaque inner shadow and its border.
 3. A symmetric box produces exactly symmetric pixels, if its shadows share the symmetry and its axis is one of the pixel grid's too. Errors in the last bits of its position or size don't make it lopsided across or down.
 4. Radii that are too large for the box all shrink by the same proportion, and radii that fit are left alone. So do those of a shadow's shape.
 5. The dots of a side are evenly spaced.
@@ -21,7 +21,7 @@ None.
 
 ## Other rules
 - Unless a box says otherwise, its background reaches the outer edge, and shows through a translucent border and between dots, dashes and double lines. If it stops at the borders' inner edge, the frame's pixels show there instead. That's the edge that inner shadows use.
-- A background that stops doesn't show at all if two opposite borders, or one alone, fill the box as their numbers are given. That holds even where rounding leaves a sliver beside them.
+- A background that stops doesn't show at all if two opposite borders, or one alone, fill the box as their numbers are given. That holds even where rounding leaves a sliver beside them, unless the box is opaque.
 - Colors are blended as they're stored, with no gamma correction.
 - A corner is square if either of its radii is 0, but its other radius still counts toward shrinking. An inner radius is the outer one less the border beside it.
 - A corner is divided along the line from the box's outer corner through its inner one. A side of width 0 gets none of it.

@@ -367,9 +367,20 @@ inline fn RoundedBox.figure(self) -> Figure {
     met_down: borders.top.meets(borders.bottom, @rect.height),
   )
 
-  background = blending.from_color(@background)
+  background = if @is_background_crowded_out() { 0 } else { blending.from_color(@background) }
   underlay = if @background_edge is :outer { background } else { 0 }
   Figure { outer, background, underlay, widths, inks: borders.map(border => border.ink(underlay)) }
+}
+
+// Borders that fill a box leave no room for a background that stops, even if rounding leaves a
+// sliver beside them. An opaque box keeps it, or the backdrop would show between it and a ring.
+inline fn RoundedBox.is_background_crowded_out(self) -> Bool {
+  @background_edge is :inner and @borders.fill(@rect) and not @is_opaque()
+}
+
+fn RoundedBox.is_opaque(self) -> Bool {
+  borders = [@borders.top, @borders.right, @borders.bottom, @borders.left]
+  @background.alpha() == 255 and borders.all(border => border.is_opaque())
 }
 
 fn Frame.window(self, clip: Clip?) -> Sides<Int> {
@@ -512,6 +523,17 @@ fn Radius.to_grid(self, scale: F64) -> outline.Radius {
 
 fn Borders.sides(self) -> Sides<Border> {
   Sides { top: @top, right: @right, bottom: @bottom, left: @left }
+}
+
+fn Borders.fill(self, rect: Rect) -> Bool {
+  (across, down) = (@left.width + @right.width, @top.width + @bottom.width)
+  (across > 0.0 and across >= rect.width - float_error)
+    or (down > 0.0 and down >= rect.height - float_error)
+}
+
+// Whether it hides all that's under it.
+fn Border.is_opaque(self) -> Bool {
+  grid.to_steps(@width) == 0 or (@style is :solid and @color.alpha() == 255)
 }
 
 // Whether it shares an edge with the border on the far side of a box that's `size` across.

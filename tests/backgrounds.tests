@@ -115,3 +115,38 @@ test "neither kind of shadow shows behind a border, and the painted area is the 
   expect column[12..16] == [red_pixel, red_pixel, red_pixel, white_pixel]
   expect painted_area(each(box, unstopped(box))) == Clip { x: 8, y: 8, width: 44, height: 24 }
 }
+
+// Once they're rounded, the box is 215 sixteenths high, and these borders come to 214.
+const uneven = Rect { x: 10.0, y: 10.2, width: 40.0, height: 13.4 }
+
+test "no background shows in the sliver that rounding leaves beside borders that fill the box" {
+  dots = Border { width: 6.7, color: red, style: :dotted }
+  whole = Border { width: 13.4, color: half_black }
+  box = RoundedBox {
+    ..stopped(each(Borders { top: dots, bottom: dots }, Borders { top: whole })),
+    rect: uneven,
+  }
+
+  expect on_blue(box) == on_blue(RoundedBox { ..unstopped(box), background: transparent })
+}
+
+test "but an opaque box keeps it there, so that no backdrop shows inside its ring" {
+  box = RoundedBox {
+    ..stopped(Borders { top: Border { width: 13.4, color: black } }),
+    rect: uneven,
+    shadows: [Shadow { color: black, spread: 2.0 }],
+  }
+
+  expect on_blue(box)[23 * frame.width + 30] == 0xff10_1010
+}
+
+test "a box with no borders isn't filled by them, however thin it is" {
+  // Its edges are on either side of a tie, so it's a sixteenth wide.
+  box = RoundedBox {
+    ..stopped(Borders {}),
+    rect: Rect { ..uneven, x: 10.03125, width: 1e-7 },
+    background: half_black,
+  }
+
+  expect on_blue(box)[20 * frame.width + 10] == 0xff00_00f7
+}
