@@ -2,7 +2,9 @@
 // panics, and that a shadow's pixels don't depend on where it is. Its arguments are the first seed
 // and the number of seeds.
 
-import boxpaint { Border, Borders, Clip, Frame, Radii, Radius, Rect, RoundedBox, Shadow, Style }
+import boxpaint {
+  BackgroundEdge, Border, Borders, Clip, Frame, Radii, Radius, Rect, RoundedBox, Shadow, Style,
+}
 import colors
 import parallel
 import random { Rng }
@@ -189,6 +191,7 @@ fn any_box(edit rng: Rng) -> RoundedBox {
       bottom_left: radii[3],
     },
     background: white,
+    background_edge: BackgroundEdge.all[rng.below(2)],
     borders: Borders { top: borders[0], right: borders[1], bottom: borders[2], left: borders[3] },
   }
 }

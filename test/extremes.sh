@@ -5,4 +5,4 @@ set -eu
 folder=$(mktemp -d)
 trap 'rm -rf "$folder"' EXIT
 stet build fuzz/extremes.stet -o "$folder/extremes"
-"$folder/extremes" 0 100000
+"$folder/extremes" 0 200000

@@ -2,7 +2,7 @@
 
 import boxpaint { Border, Borders, Clip, Frame, Radii, Rect, RoundedBox, paint }
 import random
-import ./pictures { any_box, painted, sizes, white, with_and_without_shadows }
+import ./pictures { any_box, in_every_form, painted, sizes, white }
 
 const square = RoundedBox {
   rect: Rect { x: 0.0, y: 0.0, width: 9.0, height: 9.0 },
@@ -51,7 +51,7 @@ test "a clip shows part of the same picture" (seed: u64) {
     height: rng.below(size + 4),
   }
 
-  box = with_and_without_shadows(any_box(seed, size), seed, size)
+  box = in_every_form(any_box(seed, size), seed, size)
   whole = painted(box, size, 0x8040_2010)
   for at, pixel in painted(box, size, 0x8040_2010, clip) {
     is_inside = 0 <= at % size - clip.x < clip.width and 0 <= at / size - clip.y < clip.height
@@ -65,7 +65,7 @@ test "so does a narrower frame, whose padding and spare pixels are left alone" (
   (width, height) = (rng.between(1, size), rng.between(1, size))
   stride = width + rng.below(10)
   var pixels = List.filled((height - 1) * stride + width + rng.below(10), u32(0x8040_2010))
-  box = with_and_without_shadows(any_box(seed, size), seed, size)
+  box = in_every_form(any_box(seed, size), seed, size)
   paint(edit pixels, Frame { width, height, stride }, box)
 
   whole = painted(box, size, 0x8040_2010)
@@ -77,7 +77,7 @@ test "so does a narrower frame, whose padding and spare pixels are left alone" (
 
 test "nothing is painted outside the painted area, which can be a clip" (seed: u64) {
   size = each(sizes)
-  box = with_and_without_shadows(any_box(seed, size), seed, size)
+  box = in_every_form(any_box(seed, size), seed, size)
   (area, whole) = (boxpaint.painted_area(box), painted(box, size, 0x8040_2010))
   for at, pixel in whole {
     is_inside = 0 <= at % size - area.x < area.width and 0 <= at / size - area.y < area.height

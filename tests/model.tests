@@ -6,7 +6,7 @@ import colors { Color }
 import random
 import ./blurs { Rounded }
 import ./middles { End, Middle, Point }
-import ./pictures { any_box, painted, sizes, small }
+import ./pictures { any_box, painted, sizes, small, with_either_edge }
 
 // Lengths are in 32nds of a pixel. Sides go clockwise from the top, and corners from the top left.
 data Shape { edges: [Int; 4], radii: List<(Int, Int)>, widths: List<Int> }
@@ -297,6 +297,25 @@ fn has_ink(style: Style, shape: Shape, side: Int, marks: Marks, depths: [Int; 4]
   }
 }
 
+// Returns the colors that lie inside the borders and under them.
+fn backgrounds(box: RoundedBox) -> (List<Int>, List<Int>) {
+  (color, clear) = (premultiplied(box.background), List.filled(4, 0))
+  if box.background_edge is :outer { return (color, color) }
+
+  borders = borders_of(box)
+  is_full = [(left, right, box.rect.width), (top, bottom, box.rect.height)].any(
+    ((near, far, size)) => {
+      total = borders[near].width + borders[far].width
+      total > 0.0 and total >= size
+    }
+  )
+
+  drawn = borders.filter(border => sixteenths(border.width) > 0)
+  is_opaque =
+    color[3] == 255 and drawn.all(border => border.style is :solid and border.color.alpha() == 255)
+  (if is_full and not is_opaque { clear } else { color }, clear)
+}
+
 // Returns the least and the most that each channel of a box's pixel can be, before it's blended.
 // They're equal unless a mark's edge crosses the pixel.
 fn plain_source(
@@ -306,8 +325,9 @@ fn plain_source(
   column: Int,
   row: Int,
 ) -> (List<Int>, List<Int>) {
-  (background, borders) = (premultiplied(box.background), borders_of(box))
-  inks = borders.map(border => over(premultiplied(border.color), background))
+  (background, beneath) = backgrounds(box)
+  borders = borders_of(box)
+  inks = borders.map(border => over(premultiplied(border.color), beneath))
   nearby = List.filled_by(4, side => {
     (x, y) = seen_from(side, shape.depths(32 * column + 16, 32 * row + 16))
     marks[side].near(x, y)
@@ -334,8 +354,8 @@ fn plain_source(
         side = shape.owner(depths, nudge)
         is_inked = has_ink(borders[side].style, shape, side, nearby[side], depths)
         for i in 0..4 {
-          one = if is_inked == false { background[i] } else { inks[side][i] }
-          other = if is_inked == true { inks[side][i] } else { background[i] }
+          one = if is_inked == false { beneath[i] } else { inks[side][i] }
+          other = if is_inked == true { inks[side][i] } else { beneath[i] }
           least[i] += min(one, other)
           most[i] += max(one, other)
         }
@@ -362,7 +382,7 @@ fn pixels_to_check(pixels: [u32], size: Size, seed: u64) -> List<Int> {
 test "every pixel is what the plain painter makes it" (seed: u64, backdrop: u32) {
   set_time_limit(120s)
   size = each(sizes)
-  box = any_box(seed, size, [:solid, :double])
+  box = with_either_edge(any_box(seed, size, [:solid, :double]))
   (pixels, shape) = (painted(box, size, backdrop), shape_of(box))
   marks = List.filled(4, Marks { width: 0.0, doubt: 0.0 })
   for at in pixels_to_check(pixels, size, seed) {
@@ -375,7 +395,14 @@ test "so are dots and dashes, but for the rounding of their edges" (seed: u64) {
   set_time_limit(120s)
   size = each(sizes)
   var rng = random.new(seed)
-  box = pictures.nearby_box(edit rng, size, [:dotted, :dashed, :dotted, :dashed, :solid, :double])
+  box = with_either_edge(pictures.nearby_box(edit rng, size, [
+    :dotted,
+    :dashed,
+    :dotted,
+    :dashed,
+    :solid,
+    :double,
+  ]))
   (pixels, shape) = (painted(box, size), shape_of(box))
   checked = pixels_to_check(pixels, size, seed)
 
@@ -395,7 +422,7 @@ test "so are dots and dashes, but for the rounding of their edges" (seed: u64) {
 test "so are shadows, exactly if they have no blur" (seed: u64, backdrop: u32) {
   set_time_limit(120s)
   size = each(sizes)
-  var box = pictures.shadowed(any_box(seed, size, [:solid, :double]), seed, size)
+  var box = pictures.shadowed(with_either_edge(any_box(seed, size, [:solid, :double])), seed, size)
   for edit shadow in box.shadows {
     if shadow.blur > 0.0 { shadow.blur = max(shadow.blur, 1.0) }
   }

@@ -1,6 +1,8 @@
 // Square pictures, and generated boxes to paint in them.
 
-import boxpaint { Border, Borders, Clip, Frame, Radii, Radius, Rect, RoundedBox, Shadow, Style }
+import boxpaint {
+  BackgroundEdge, Border, Borders, Clip, Frame, Radii, Radius, Rect, RoundedBox, Shadow, Style,
+}
 import colors { Color }
 import math { pi }
 import random { Rng }
@@ -187,4 +189,15 @@ fn any_shift(edit rng: Rng, limit: Int) -> F64 {
 // A test that calls this runs with a box that has no shadows, and again with some.
 pub fn with_and_without_shadows(take box: RoundedBox, seed: u64, size: Size) -> RoundedBox {
   if each(false, true) { shadowed(box, seed, size) } else { box }
+}
+
+// A test that calls this runs with a background that reaches the outer edge, and again with one
+// that stops at the borders.
+pub fn with_either_edge(box: RoundedBox) -> RoundedBox {
+  RoundedBox { ..box, background_edge: each(BackgroundEdge.all) }
+}
+
+// It runs with each of those four.
+pub fn in_every_form(box: RoundedBox, seed: u64, size: Size) -> RoundedBox {
+  with_and_without_shadows(with_either_edge(box), seed, size)
 }

@@ -3,7 +3,10 @@
 import boxpaint { Border, Borders, Radii, Radius, Rect, RoundedBox, Shadow }
 import colors { Color }
 import random { Rng }
-import ./pictures { any_box, painted, shadowed, sizes, white, with_and_without_shadows }
+import ./pictures {
+  any_box, in_every_form, painted, shadowed, sizes, white, with_and_without_shadows,
+  with_either_edge,
+}
 
 fn recolored(box: RoundedBox, change: fn(Color) -> Color) -> RoundedBox {
   var changed = box
@@ -46,7 +49,7 @@ fn is_outside(box: RoundedBox, x: F64, y: F64) -> Bool {
 
 test "nothing is painted outside the box" (seed: u64, backdrop: u32) {
   size = each(sizes)
-  box = any_box(seed, size)
+  box = with_either_edge(any_box(seed, size))
   shape = silhouette(box, size)
   for at, pixel in painted(box, size, backdrop) {
     if shape[at] == 0 or is_outside(box, F64(at % size), F64(at / size)) {
@@ -109,7 +112,7 @@ test "opposite borders that add up to a box's size, or more, cover all of it" (s
 
 test "only outer shadows show outside the box, and only inner ones inside it" (seed: u64) {
   size = each(sizes)
-  box = shadowed(any_box(seed, size), seed, size)
+  box = shadowed(with_either_edge(any_box(seed, size)), seed, size)
   (all, shape) = (painted(box, size), silhouette(box, size))
   inner =
     painted(RoundedBox { ..box, shadows: box.shadows.filter(shadow => shadow.is_inner) }, size)
@@ -121,7 +124,7 @@ test "only outer shadows show outside the box, and only inner ones inside it" (s
 
 test "a shadow with no offset, spread or blur can't be seen" (seed: u64, is_inner: Bool) {
   size = each(sizes)
-  box = any_box(seed, size)
+  box = with_either_edge(any_box(seed, size))
   expect painted(RoundedBox { ..box, shadows: [Shadow { color: white, is_inner }] }, size)
     == painted(box, size)
 }
@@ -155,10 +158,72 @@ test "an opaque box in an opaque ring lets no backdrop show between them" (seed:
 
 test "solid borders and an inner shadow with no hole leave none of the fill" (seed: u64) {
   size = each(sizes)
-  var box = recolored(any_box(seed, size, [:solid]), _ => white)
+  var box = recolored(with_either_edge(any_box(seed, size, [:solid])), _ => white)
   box.background = colors.rgb(0, 0, 0)
   box.shadows = [Shadow { color: white, spread: 1e7, blur: each(0.0, 3.0), is_inner: true }]
   expect painted(box, size) == silhouette(box, size)
+}
+
+fn stopped(box: RoundedBox) -> RoundedBox { RoundedBox { ..box, background_edge: :inner } }
+
+// An inner shadow with no hole colors all that's inside the borders, and nothing else.
+fn inside_borders(box: RoundedBox, size: Size) -> List<u32> {
+  flood = Shadow { color: white, spread: 1e7, is_inner: true }
+  clear = recolored(box, _ => boxpaint.transparent)
+  painted(RoundedBox { ..clear, background_edge: :outer, shadows: [flood] }, size)
+}
+
+test "a background that stops has no effect outside the inner edge" (seed: u64, backdrop: u32) {
+  size = each(sizes)
+  box = with_and_without_shadows(any_box(seed, size), seed, size)
+  bare = painted(RoundedBox { ..box, background: boxpaint.transparent }, size, backdrop)
+  inside = inside_borders(box, size)
+  for at, pixel in painted(stopped(box), size, backdrop) {
+    if inside[at] == 0 { expect pixel == bare[at] }
+  }
+}
+
+test "and is just as it was in the pixels that are wholly inside it" (seed: u64, backdrop: u32) {
+  size = each(sizes)
+  box = with_and_without_shadows(any_box(seed, size), seed, size)
+  (reaching, inside) = (painted(box, size, backdrop), inside_borders(box, size))
+  for at, pixel in painted(stopped(box), size, backdrop) {
+    if inside[at] == 0xffff_ffff { expect pixel == reaching[at] }
+  }
+}
+
+test "a box with no borders has the same pixels either way" (seed: u64, backdrop: u32) {
+  size = each(sizes)
+  var box = with_and_without_shadows(any_box(seed, size), seed, size)
+  box.borders = Borders {}
+  expect painted(stopped(box), size, backdrop) == painted(box, size, backdrop)
+}
+
+// So the rules on seams that are tested above hold for it too.
+test "so does an opaque box with solid borders" (seed: u64, backdrop: u32) {
+  size = each(sizes)
+  sample = with_and_without_shadows(any_box(seed, size, [:solid]), seed, size)
+  box = recolored(sample, color => color.with_alpha(255))
+  expect painted(stopped(box), size, backdrop) == painted(box, size, backdrop)
+}
+
+test "borders of any style that fill a box hide a background that stops" (seed: u64) {
+  var rng = random.new(seed)
+  size = each(sizes)
+  var box = stopped(pictures.nearby_box(edit rng, size, boxpaint.Style.all))
+  widths = [rng.between(1, 5 * size), rng.below(5 * size) * rng.below(2)].map(it => F64(it) / 10.0)
+  length = rezoomed(edit rng, widths.sum())
+  if rng.chance(0.5) {
+    (box.rect.width, box.borders.left.width, box.borders.right.width) =
+      (length, widths[0], widths[1])
+  } else {
+    (box.rect.height, box.borders.bottom.width, box.borders.top.width) =
+      (length, widths[0], widths[1])
+  }
+
+  // An opaque box may keep a sliver of it, as backgrounds.tests shows.
+  box.background = white.with_alpha(254)
+  expect painted(box, size) == painted(RoundedBox { ..box, background: boxpaint.transparent }, size)
 }
 
 // Every symmetry of a picture is some of these, done in this order.
@@ -220,7 +285,7 @@ fn mirrored_pixels(pixels: [u32], mirror: Mirror) -> List<u32> {
 
 test "a box's mirror image has its pixels' mirror image" (seed: u64) {
   size = each(sizes)
-  box = with_and_without_shadows(any_box(seed, size), seed, size)
+  box = in_every_form(any_box(seed, size), seed, size)
   mirror = each(Mirror.across, Mirror.down)
   expect painted(mirrored(box, size, mirror), size) == mirrored_pixels(painted(box, size), mirror)
 }
@@ -248,13 +313,14 @@ fn rezoomed(edit rng: Rng, length: F64) -> F64 {
 test "a centered box has symmetric pixels, whatever its numbers' last bits are" (seed: u64) {
   var rng = random.new(~seed)
   size = each(sizes)
-  sample = with_and_without_shadows(any_box(seed, size), seed, size)
+  sample = in_every_form(any_box(seed, size), seed, size)
   (x, width) = centered(edit rng, size)
   (y, height) = centered(edit rng, size)
   box = RoundedBox {
     rect: Rect { x, y, width, height },
     radii: Radii.all(sample.radii.top_left.x),
     background: white,
+    background_edge: sample.background_edge,
     borders: Borders { ..sample.borders, right: sample.borders.left, bottom: sample.borders.top },
     shadows: sample.shadows.map(unmoved),
   }
@@ -265,7 +331,7 @@ test "a centered box has symmetric pixels, whatever its numbers' last bits are" 
 
 test "a box that's symmetric about a diagonal has pixels that are" (seed: u64) {
   size = each(sizes)
-  var box = with_and_without_shadows(any_box(seed, size), seed, size)
+  var box = in_every_form(any_box(seed, size), seed, size)
   for edit shadow in box.shadows { shadow.offset_y = shadow.offset_x }
   box.rect = Rect { ..box.rect, y: box.rect.x, height: box.rect.width }
   box.radii.top_left.y = box.radii.top_left.x
@@ -278,7 +344,7 @@ test "a box that's symmetric about a diagonal has pixels that are" (seed: u64) {
 
 test "a box that a quarter turn leaves alone has pixels that it leaves alone" (seed: u64) {
   size = each(sizes)
-  sample = with_and_without_shadows(any_box(seed, size), seed, size)
+  sample = in_every_form(any_box(seed, size), seed, size)
   (length, radius) = (sample.rect.width, sample.radii.top_left)
   margin = (F64(size) - length) / 2.0
   box = RoundedBox {
@@ -290,6 +356,7 @@ test "a box that a quarter turn leaves alone has pixels that it leaves alone" (s
       bottom_left: turned(radius),
     },
     background: sample.background,
+    background_edge: sample.background_edge,
     borders: Borders.all(sample.borders.top),
     shadows: sample.shadows.map(unmoved),
   }
