@@ -13,11 +13,11 @@ const green = colors.rgb(16, 163, 110)
 const amber = colors.rgb(245, 170, 20)
 const red = colors.rgb(229, 62, 84)
 
-// The gallery is a grid of five columns and seven rows.
+// The gallery is a grid of five columns and eight rows.
 const cell_width = 170
 const cell_height = 120
 const margin = 15
-const frame = Frame(5 * cell_width + 2 * margin, 7 * cell_height + 2 * margin)
+const frame = Frame(5 * cell_width + 2 * margin, 8 * cell_height + 2 * margin)
 
 fn place(column: Int, row: Int, width: F64 = 140.0, height: F64 = 90.0) -> Rect {
   x = F64(margin + column * cell_width) + (F64(cell_width) - width) / 2.0
@@ -113,6 +113,46 @@ fn shadowed_controls() -> List<RoundedBox> {
   [raised, sunken, card, focused, glass]
 }
 
+// These lie across a stripe, which shows through their borders. The first is there to compare with
+// the second: it's the same menu, but its background reaches the outer edge.
+fn stopped_backgrounds() -> List<RoundedBox> {
+  stripe = RoundedBox { rect: place(2, 7, F64(frame.width), 40.0), background: amber }
+  menu = RoundedBox {
+    rect: place(1, 7),
+    radii: Radii.all(10.0),
+    background: white,
+    background_edge: :inner,
+    borders: Borders.all(line(2.0, navy.with_alpha(70))),
+  }
+
+  usual_menu = RoundedBox { ..menu, rect: place(0, 7), background_edge: :outer }
+  drop_zone = RoundedBox {
+    ..menu,
+    rect: place(2, 7),
+    borders: Borders.all(line(4.0, blue, :dashed)),
+  }
+
+  dotted = RoundedBox {
+    ..menu,
+    rect: place(3, 7),
+    radii: Radii.all(9999.0),
+    borders: Borders.all(line(6.0, navy, :dotted)),
+  }
+
+  dialog = RoundedBox {
+    ..menu,
+    rect: place(4, 7),
+    radii: Radii.all(20.0),
+    borders: Borders.all(line(9.0, green, :double)),
+    shadows: [
+      Shadow { color: navy.with_alpha(90), offset_y: 3.0, blur: 6.0 },
+      Shadow { color: navy.with_alpha(90), offset_y: 2.0, blur: 4.0, is_inner: true },
+    ],
+  }
+
+  [stripe, usual_menu, menu, drop_zone, dotted, dialog]
+}
+
 // These are shown on each shape.
 const glows: List<Shadow> = [
   Shadow { color: green, offset_x: 4.0, offset_y: 4.0, blur: 12.0, is_inner: true },
@@ -153,7 +193,10 @@ fn trimmings() -> [Borders; 4] {
 
 fn gallery() -> List<u32> {
   var pixels = List.filled(frame.width * frame.height, u32(0xffe8_ecf2))
-  for box in controls() + shadowed_controls() { boxpaint.paint(edit pixels, frame, box) }
+  for box in controls() + shadowed_controls() + stopped_backgrounds() {
+    boxpaint.paint(edit pixels, frame, box)
+  }
+
   for row, borders in trimmings() {
     for column, radii in shapes() {
       box = RoundedBox { rect: place(column, row + 1), radii, background: white, borders }
