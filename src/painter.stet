@@ -48,8 +48,8 @@ pub simd fn paint(figure: Figure, edit canvas: [u32], stride: Size, visible: Sid
     next_marked_row = stencil.move_to_row(row)
     inside = outer.spans(row)
     ring.add_patches(edit patches, inside, row)
-    fill = if figure.background_stops() { ring.inner.spans(row) } else { none }
-    add_runs(figure, edit runs, edit stencil, inside, fill, patches, window)
+    if figure.background_stops() { ring.add_fill(edit patches, figure.background, row) }
+    add_runs(figure.underlay, edit runs, edit stencil, inside, patches, window)
     if folds_across { add_mirror_image(edit runs, visible.left, visible.right) }
 
     next_shaped_row = min(outer.next_change(row), ring.next_change(row))
@@ -83,13 +83,11 @@ fn add_mirror_image(edit runs: List<Run>, left: Pixel, right: Pixel) {
   }
 }
 
-// `fill` is what's inside the borders, if the background stops there.
 simd fn add_runs(
-  figure: Figure,
+  underlay: u32,
   edit runs: List<Run>,
   edit stencil: Stencil,
   inside: Spans,
-  fill: Spans?,
   patches: [Patch],
   visible: Sides<Pixel>,
 ) {
@@ -98,29 +96,28 @@ simd fn add_runs(
   claim are_between(runs, visible.left, visible.right)
 
   columns = inside.columns()
-  fill_columns = fill.map(area => area.columns()) else columns
   row_end = min(columns.end, visible.right)
   var column = max(columns.first, visible.left)
   while column < row_end {
     decreases row_end - column
 
-    var mix = Mix {}, filled = 0, limit = min(columns.next_change(column), row_end)
-    if fill is some(area) {
-      filled = area.coverage(column)
-      mix.add(figure.background, filled)
-      limit = min(limit, fill_columns.next_change(column))
-    }
+    var mix = Mix {}
+    (inked, end) = add_borders(
+      edit mix,
+      edit stencil,
+      patches,
+      column,
+      min(columns.next_change(column), row_end),
+    )
 
-    (inked, end) = add_borders(edit mix, edit stencil, patches, column, limit)
-
-    // The underlay gets all that the others leave, so there can't be a seam between them.
-    mix.add(figure.underlay, inside.coverage(column) - inked - filled)
+    // The underlay gets all that the patches leave, so there can't be a seam between them.
+    mix.add(underlay, inside.coverage(column) - inked)
     runs.push(Run { first: column, end, source: mix.pixel() })
     column = end
   }
 }
 
-// Adds the borders' colors to a pixel. Returns how much of it they cover, and the end of the run of
+// Adds the patches' colors to a pixel. Returns how much of it they cover, and the end of the run of
 // pixels that they color alike, which is at most `limit`.
 pub inline fn add_borders(
   edit mix: Mix,
