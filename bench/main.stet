@@ -26,6 +26,10 @@ fn kinds(plain: RoundedBox, width: F64) -> List<(Text, RoundedBox)> {
     boxes.push((style.name, RoundedBox { ..plain, borders }))
   }
 
+  hairline = Borders.all(Border { width, color: navy.with_alpha(128) })
+  boxes.push(
+    ("background stops", RoundedBox { ..plain, borders: hairline, background_edge: :inner })
+  )
   boxes
 }
 
