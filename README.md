@@ -33,6 +33,7 @@ fn main() {
 - **Pixels** are yours, and the box is blended over them. Each is 0xAARRGGBB with premultiplied alpha. If your rows are padded, pass `Frame { width, height, stride }`.
 - **Lengths** are in pixels, and are rounded to sixteenths. Borders lie inside the rectangle, which may reach beyond the frame.
 - **To repaint part of a frame,** pass a `Clip { x, y, width, height }` as the last argument.
+- **The background** reaches the outer edge, so it lies under the borders. With `background_edge: :inner` it stops at their inner edge instead, curves included. Then a translucent border is blended straight over your pixels, and they're left as they were between dots, dashes and double lines. A side of width 0 takes no room, and borders that fill the box leave none for the background. Shadows and the painted area are the same either way.
 - **A shadow** has a `color`, an `offset_x` and `offset_y`, a `spread` and a `blur`. An outer one shows only outside the box. With `is_inner: true`, it shows only inside the borders, over the background. The first is on top. A blur is Gaussian, with a standard deviation of half its size, and reaches 1.5 times its size. For a focus ring, give just a color and a spread.
 - **To find what to repaint when a box moves,** call `painted_area(box)`. It returns the smallest `Clip` that holds the box's rectangle and its outer shadows, whatever their colors are.
 - **`paint` and `painted_area` fail** with `InvalidBox` if a number is NaN or infinite, a size, radius or border's width is negative, anything but a radius is beyond 10,000,000 pixels either way, a blur is outside 0 to 256, or there are more than 8 shadows. `paint` panics if `pixels` is too short for the frame.
@@ -44,6 +45,7 @@ fn main() {
 ## Limits
 - **Dots can be small or cut where a border is thick for its corner,** since they're sized by an estimate. A 12-pixel border with radii of 70 by 7 has corner dots of 3 pixels, and at 70 by 6.1 they all but vanish. At 70 by 6, or with a radius of 12 and no neighbors, the outer edge cuts them.
 - **Their spacing varies on very flat ellipses.** Near the tip of one that's 1000 by 100, 3-pixel dots are from 6.02 to 6.25 pixels apart.
+- **One opaque border that just fills an opaque box can round to a sixteenth of a pixel less.** The background shows in that sliver even if it stops, since the backdrop would otherwise show between the box and a ring.
 - **Borders that are millions of pixels wide can be slow.** In the largest circle, a dashed side of a sixteenth of a pixel beside a border of 4,000,000 takes over 2 seconds, even in a frame of 16 pixels.
 
 ## Speed
@@ -73,10 +75,11 @@ With shadows on all its panels and cards and a third of its controls, the busy w
 - **A shadow costs about as much as the part of it that's in the clip.** It's painted on one core, along with the box's corner rows and any edge that shares its pixels. The rest of the box is painted as it would be with no shadow. Those above are symmetric from left to right, and others take up to twice as long.
 - **A large box is painted on several cores,** once about 260,000 of its pixels lie between its top and bottom corners. The call returns when they're all done, and the pixels are the same on any number of cores. `STET_CORES=1` keeps a program to one.
 - **Unusual boxes take a general painter,** which uses one core and is a few times slower at small corners. Those are boxes with a radius over 80 pixels, a border over 32, or corners, dots or dashes so cramped that they overlap.
+- **A background that stops costs about the same.** With a translucent border, the smallest box in the first table takes 7% longer than with a solid one, and the others no longer.
 - **Nothing is kept between calls.**
 
 ## What's proved
-`stet prove` checks these for every input. They don't show that a box is painted at all, or in the right colors, which is only tested.
+`stet prove` checks these for every input, wherever the background stops. They don't show that a box is painted at all, or in the right colors, which is only tested.
 - **Nothing is painted outside the reported painted area, the clip or the frame.** That covers all the painters, the padding between rows, and several cores.
 - **With no outer shadow, nothing is painted outside the box's rectangle.** A pixel can only change if it overlaps the rectangle once its edges are rounded to sixteenths. Leaving alone what's outside a corner's curve is only tested.
 - **The painted area is the smallest** that holds the box's rectangle and each outer shape that has a width and a height, grown by 1.5 times its blur, once their numbers are rounded to sixteenths.
@@ -90,7 +93,7 @@ With shadows on all its panels and cards and a third of its controls, the busy w
 ## What's only tested
 These are tried on generated boxes, from slivers up to the largest allowed, in frames of 16, 61 and 200 pixels:
 - Nothing is painted outside a corner's curve, and a clip or a narrower frame doesn't change what's inside it.
-- No backdrop shows between opaque borders and their fill, or between two solid borders that fill a box.
+- No backdrop shows between opaque borders and a background that reaches under them, or between two solid borders that fill a box.
 - A symmetric box has exactly symmetric pixels, across, down, about a diagonal or by a quarter turn, if the pixel grid has that symmetry too. Across and down, that includes boxes whose numbers are out in their last bits.
 - With solid and double borders, pixels equal those of a plain painter, which looks at each sample in turn and shares no code with the real ones. In the two larger frames it checks a sample of the pixels, mostly at edges.
 - Dots and dashes match the plain painter's too, in boxes of about the frame's size. Their edges may be out by a sixteenth of a pixel, plus a thousandth of the side's two radii.
@@ -100,11 +103,15 @@ The rules on clips, frames and symmetry are tried with shadows too, and so are t
 - From a blur of 1 up, an opaque shadow's alpha is within 6 in 255 of the true Gaussian's average. The worst in a run by hand, on 5 million pixels, was 3.2. No blur reaches further than 1.5 times its size, even past a curve.
 - Outer shadows don't show inside the box, or inner ones outside it. No backdrop shows between an opaque ring and its box, and no fill between an opaque inner shadow and its border.
 
+The rules on curves, clips, frames and symmetry, and the comparisons with the plain painter, are also tried with a background that stops. So are these, with shadows and without:
+- Its color has no effect on a pixel that's wholly outside the borders' inner edge, and one that's wholly inside is as it would be without the choice.
+- A box with no borders has the same pixels either way, and so does an opaque box with solid ones.
+
 The spacing of dots and dashes is also measured in painted pixels: along rectangles, around circles, and around elliptical corners beside neighbors of other widths and styles. Between square corners, dots are checked to be whole and clear of their neighbors.
 
 Three scripts run optimized builds:
-- test/fuzz.sh checks that the fast painter gives just the pixels of the general one, on 1.6 million boxes. Most are at ties, or at the limits where one hands over to the other.
-- test/extremes.sh paints 125,000 valid boxes of every magnitude, out to the farthest pixel that one can reach, to see that none panics. It also tries 50,000 with shadows, out to 40,000,000 pixels, and checks that moving them changes no pixel.
+- test/fuzz.sh checks that the fast painter gives just the pixels of the general one, on 1.6 million boxes, with a background that stops and one that doesn't. Most are at ties, or at the limits where one hands over to the other.
+- test/extremes.sh paints 250,000 valid boxes of every magnitude, out to the farthest pixel that one can reach, to see that none panics. It also tries 100,000 with shadows, out to 40,000,000 pixels, and checks that moving them changes no pixel.
 - test/repaints.sh checks whole windows, with shadows and without, on one core and on several, against known checksums.
 
 Speed is only measured by hand.
