@@ -79,16 +79,15 @@ With shadows on all its panels and cards and a third of its controls, the busy w
 - **Nothing is kept between calls.**
 
 ## What's proved
-`stet prove` checks these for every input, wherever the background stops. They don't show that a box is painted at all, or in the right colors, which is only tested.
-- **Nothing is painted outside the reported painted area, the clip or the frame.** That covers all the painters, the padding between rows, and several cores.
-- **With no outer shadow, nothing is painted outside the box's rectangle.** A pixel can only change if it overlaps the rectangle once its edges are rounded to sixteenths. Leaving alone what's outside a corner's curve is only tested.
-- **The painted area is the smallest** that holds the box's rectangle and each outer shape that has a width and a height, grown by 1.5 times its blur, once their numbers are rounded to sixteenths.
-- **`paint` and `painted_area` fail for just the boxes that are beyond the limits on numbers and shadows above,** and then no pixel changes. Which reason they give is only tested.
-- **Both always end.**
-- **Writing to your pixels can't panic,** if they're long enough for the frame. Working out the colors to write isn't proved not to: see "What's checked at run time".
-- **Blending is exact.** A color is premultiplied, and laid over any backdrop, to the nearest whole number in each channel, and no channel carries into the next. A block, or a run that's filled, gets just what its single pixels would. That the mixed colors at an edge are still premultiplied, which this needs, is only tested.
-- **The sums that mix a pixel's colors are exact,** in the general painter, where a box meets its shadows, and on a straight dotted or dashed side, provided that the shares come to no more than the pixel. Counting the shares and passing them to those sums is only tested, and so are the sums that wrap in the fast painter's corners (src/shading.stet).
-- **Fitting the radii to a box multiplies them all by one proportion,** rounding down to a sixteenth. Afterward no two on a side overlap, and radii that already fit are unchanged. Turning your radii into sixteenths, painting with the fitted ones, and fitting those of a shadow's shape are only tested.
+`stet prove` checks these for every input, with either `background_edge`. They don't show that a box is painted at all, or in the right colors, which is only tested. Edges and shadows are taken as they are once they're rounded to sixteenths.
+- **Nothing is painted outside the reported painted area, the clip or the frame.** That covers the padding between rows, and painting on several cores.
+- **With no outer shadow, a pixel can only change if it overlaps the box's rectangle.** Leaving alone what's outside a corner's curve is only tested.
+- **The painted area is the smallest that holds the box's rectangle and its outer shadows.** A shadow counts as that rectangle moved by its offset, and grown by its spread and 1.5 times its blur. It doesn't count if the spread leaves it no width or height.
+- **`paint` and `painted_area` refuse just the invalid boxes** that "Using it" lists, and then no pixel changes. Which reason they give is only tested.
+- **Both always end,** though not always quickly: see "Limits".
+- **Writing to your pixels can't panic,** if they're long enough for the frame. That working out their colors can't is only tested: see "What's checked at run time".
+- **Each step of blending rounds to the nearest whole number,** and no channel carries into the next. The steps are premultiplying a color, laying one premultiplied color over another, and averaging the colors that share a pixel at an edge. Their roundings add up, so a pixel with a translucent border over a translucent background can be out by about 2 in 255, and one with many shadows by more. It's only tested that the painters give these steps the right colors and shares, and that the corners of ordinary boxes, which use a faster method, are averaged correctly.
+- **Radii that are too large for the box all shrink by one proportion,** just enough that no two on a side overlap, and are then rounded down to a sixteenth. Radii that fit are unchanged. Turning your radii into sixteenths, painting with the fitted ones, and fitting a shadow's radii are only tested.
 
 ## What's only tested
 These are tried on generated boxes, from slivers up to the largest allowed, in frames of 16, 61 and 200 pixels:
