@@ -1,13 +1,14 @@
 // Examples of shadows, and of the areas that they're painted in.
 
 import boxpaint {
-  Border, Borders, Clip, Frame, Radii, Rect, RoundedBox, Shadow, paint, painted_area,
+  Border, Borders, Clip, Frame, Radii, Radius, Rect, RoundedBox, Shadow, paint, painted_area,
 }
 import colors
 import ./pictures { painted, white }
 
 const black = colors.rgb(0, 0, 0)
 const blue = colors.rgb(0, 0, 255)
+const red = colors.rgb(255, 0, 0)
 const shadow = Shadow { color: black }
 
 fn white_box(x: F64, y: F64, width: F64, height: F64, take shadows: List<Shadow>) -> RoundedBox {
@@ -159,7 +160,7 @@ fn sunken(spread: F64) -> RoundedBox {
     ..white_box(10.0, 10.0, 40.0, 20.0, [
       Shadow { ..shadow, offset_y: 3.0, spread, is_inner: true },
     ]),
-    borders: Borders.all(Border { width: 2.0, color: colors.rgb(255, 0, 0) }),
+    borders: Borders.all(Border { width: 2.0, color: red }),
   }
 }
 
@@ -182,6 +183,47 @@ test "no fill shows between an opaque inner shadow and its border" {
 
   hole = RoundedBox { ..white_box(3.8, 4.1, 8.0, 8.0, []), radii: Radii.all(3.5) }
   expect painted(box, 16, 0xff00_0000) == painted(hole, 16, 0xff00_0000)
+}
+
+const whole_height = Radius { x: 40.0, y: 40.0 }
+
+const tab = RoundedBox {
+  ..white_box(0.0, 0.0, 100.0, 40.0, []),
+  radii: Radii { top_left: whole_height, top_right: whole_height },
+}
+
+fn bordered(box: RoundedBox, width: F64, color: colors.Color) -> RoundedBox {
+  RoundedBox { ..box, borders: Borders.all(Border { width, color }) }
+}
+
+fn with_inner_ring(box: RoundedBox, spread: F64) -> RoundedBox {
+  RoundedBox { ..box, shadows: [Shadow { color: red, spread, is_inner: true }] }
+}
+
+test "an inner ring runs all the way around a corner that's as high as its box" {
+  (thin, thick) = (painted(bordered(tab, 2.0, black), 100), painted(bordered(tab, 3.0, black), 100))
+  for at, pixel in painted(with_inner_ring(bordered(tab, 2.0, black), 1.0), 100) {
+    expect (pixel & 0x00_ff00) == (thick[at] & 0x00_ff00)
+    expect (pixel & 0xff_0000) == (thin[at] & 0xff_0000)
+  }
+}
+
+test "an inner ring in a leaf looks like a border" {
+  leaf = RoundedBox { ..tab, radii: Radii { top_left: whole_height, bottom_right: whole_height } }
+  pixels = painted(with_inner_ring(leaf, 4.0), 100)
+  expect pixels[13 * 100 + 13] == 0xffff_0000
+  expect pixels == painted(bordered(leaf, 4.0, red), 100)
+}
+
+test "a blurred inner shadow follows such a corner too" {
+  soft = Shadow { ..shadow, spread: 6.0, blur: 4.0, is_inner: true }
+  pixels = painted(RoundedBox { ..tab, shadows: [soft] }, 100)
+  for (at, gray) in [(15, 93), (16, 162), (17, 217)] {
+    [b, g, r, alpha] = pixels[at * 100 + at].le_bytes()
+    expect (Int(r) - gray).abs() <= 6 and g == r and b == r and alpha == 255
+  }
+
+  expect pixels[17 * 100 + 82] == pixels[17 * 100 + 17]
 }
 
 fn alpha_at(pixels: [u32], x: Int, y: Int) -> Int { pixels[y * 200 + x] >> 24 }
