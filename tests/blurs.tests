@@ -18,6 +18,7 @@ pub fn Rounded.blurred(self, blur: F64, column: Int, row: Int) -> F64 {
   for strip in 0..strips {
     start = top + F64(strip) * height
     (left, right) = @span(start + height / 2.0)
+    if left >= right { continue }
     total += share(start - y, start + height - y, deviation) * share(left - x, right - x, deviation)
   }
 

@@ -89,7 +89,16 @@ fn Shape.for_shadow(self, shadow: Shadow) -> Shape? {
     (both[0], both[1])
   })
 
-  Shape { edges, radii: fitted(radii, width / 2, height / 2), widths: List.filled(4, 0) }
+  // A hole's radii are left as they are, and its far sides cut off a curve that's too long.
+  Shape {
+    edges,
+    radii: if shadow.is_inner {
+      radii.map(((across, down)) => (2 * across, 2 * down))
+    } else {
+      fitted(radii, width / 2, height / 2)
+    },
+    widths: List.filled(4, 0),
+  }
 }
 
 fn Shape.in_pixels(self) -> Rounded {
@@ -450,10 +459,7 @@ fn with_one_blur(seed: u64, size: Size, least_blur: F64) -> RoundedBox {
   }
 }
 
-test "a blur is within 6 of the true one wherever all of it shows" (seed: u64) {
-  set_time_limit(120s)
-  size = each(sizes)
-  box = with_one_blur(seed, size, 1.0)
+fn expect_true_blur(box: RoundedBox, size: Size, seed: u64) {
   (pixels, shape) = (painted(box, size), shape_of(box))
   covered =
     painted(RoundedBox { rect: box.rect, radii: box.radii, background: pictures.white }, size)
@@ -465,6 +471,23 @@ test "a blur is within 6 of the true one wherever all of it shows" (seed: u64) {
     if shade.is_inner and covered[at] == 0xffff_ffff { expect (255 - cover - alpha).abs() <= 5 }
     if not shade.is_inner and covered[at] == 0 { expect (cover - alpha).abs() <= 5 }
   }
+}
+
+test "a blur is within 6 of the true one wherever all of it shows" (seed: u64) {
+  set_time_limit(120s)
+  size = each(sizes)
+  expect_true_blur(with_one_blur(seed, size, 1.0), size, seed)
+}
+
+test "even if its hole's curves are cut off by the far side, or by each other" (seed: u64) {
+  set_time_limit(120s)
+  size = each(sizes)
+  box = pictures.with_cut_hole(seed, size)
+  expect_true_blur(
+    RoundedBox { rect: box.rect, radii: box.radii, shadows: box.shadows },
+    size,
+    seed,
+  )
 }
 
 test "a blur reaches no further than 1.5 times its size, even past a curve" (seed: u64) {

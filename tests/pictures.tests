@@ -98,6 +98,28 @@ pub fn nearby_box(edit rng: Rng, size: Size, styles: [Style]) -> RoundedBox {
   }
 }
 
+// Makes a tab, a leaf or a quarter of an ellipse, with curves that take up most or all of a side.
+pub fn long_curved_box(seed: u64, size: Size) -> RoundedBox {
+  var rng = random.new(seed)
+  var box = nearby_box(edit rng, size, Style.all)
+  radii = List.filled_by(4, _ => Radius {
+    x: box.rect.width * min(0.4 + 2.0 * rng.float(), 1.0),
+    y: box.rect.height * min(0.4 + 2.0 * rng.float(), 1.0),
+  })
+
+  box.radii = [
+    Radii { top_left: radii[0], bottom_right: radii[2] },
+    Radii { top_right: radii[1], bottom_left: radii[3] },
+    Radii { top_left: radii[0] },
+    Radii { bottom_left: radii[3], top_right: Radius { x: 3.0, y: 3.0 } },
+    Radii {
+      bottom_right: Radius { ..radii[2], x: radii[2].x / 2.0 },
+      bottom_left: Radius { ..radii[3], x: radii[3].x / 2.0 },
+    },
+  ][rng.below(5)]
+  box
+}
+
 fn any_length(edit rng: Rng, limit: Int) -> F64 {
   parts = [1, 2, 32, 1024][rng.below(4)]
   F64(rng.below(limit * parts + 1)) / F64(parts)
@@ -180,6 +202,22 @@ pub fn any_shadow(edit rng: Rng, size: Size, blurs: F64) -> Shadow {
   }
 
   shadow
+}
+
+// Makes a box with a blurred inner shadow, whose hole is usually too small for its curves.
+pub fn with_cut_hole(seed: u64, size: Size) -> RoundedBox {
+  var rng = random.new(seed ^ 0x5eed)
+  box = long_curved_box(seed, size)
+  shadow = Shadow {
+    color: white,
+    offset_x: any_shift(edit rng, size / 8),
+    offset_y: any_shift(edit rng, size / 8),
+    spread: 0.4 * rng.float() * min(box.rect.width, box.rect.height),
+    blur: 1.0 + any_length(edit rng, [0, 4, size / 4][rng.below(3)]),
+    is_inner: true,
+  }
+
+  RoundedBox { ..box, shadows: [shadow] }
 }
 
 fn any_shift(edit rng: Rng, limit: Int) -> F64 {

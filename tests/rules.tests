@@ -173,6 +173,41 @@ fn inside_borders(box: RoundedBox, size: Size) -> List<u32> {
   painted(RoundedBox { ..clear, background_edge: :outer, shadows: [flood] }, size)
 }
 
+fn in_steps(pixels: F64) -> F64 { (pixels * 16.0).floor() / 16.0 }
+
+// Whole steps add up to the same before they're rounded as after.
+fn widened(take box: RoundedBox, extra: F64) -> RoundedBox {
+  Rect { x, y, width, height } = box.rect
+  box.rect = Rect {
+    x: in_steps(x),
+    y: in_steps(y),
+    width: in_steps(width),
+    height: in_steps(height),
+  }
+
+  sides = [box.borders.top, box.borders.right, box.borders.bottom, box.borders.left].map(
+    side => Border { ..side, width: min(in_steps(side.width) + extra, F64(boxpaint.max_length)) }
+  )
+
+  box.borders = Borders { top: sides[0], right: sides[1], bottom: sides[2], left: sides[3] }
+  box
+}
+
+test "an inner ring ends where the borders would, if they were that much wider" (seed: u64) {
+  var rng = random.new(~seed)
+  size = each(sizes)
+  box = each(any_box(seed, size), pictures.long_curved_box(seed, size))
+  spread = F64(rng.between(1, 4 * size)) / 16.0
+  ring = Shadow { color: white, spread, is_inner: true }
+  clear = recolored(widened(box, 0.0), _ => boxpaint.transparent)
+  (inside, hole) = (inside_borders(clear, size), inside_borders(widened(box, spread), size))
+
+  // Each of the three alphas has been rounded.
+  for at, pixel in painted(RoundedBox { ..clear, shadows: [ring] }, size) {
+    expect (Int(pixel >> 24) + Int(hole[at] >> 24) - Int(inside[at] >> 24)).abs() <= 1
+  }
+}
+
 test "a background that stops has no effect outside the inner edge" (seed: u64, backdrop: u32) {
   size = each(sizes)
   box = with_and_without_shadows(any_box(seed, size), seed, size)
