@@ -7,7 +7,7 @@
 1. Nothing is painted outside the clip or the reported painted area. Only an outer shadow paints outside the box, and it never shows inside it. An inner shadow shows only inside the borders' inner edge.
 2. No backdrop shows between an opaque border and its fill, where two borders meet, or between an opaque ring and an opaque box. If its background stops, a box is only opaque if its borders are solid and opaque too. No fill shows between an opaque inner shadow and its border.
 3. A symmetric box produces exactly symmetric pixels, if its shadows share the symmetry and its axis is one of the pixel grid's too. Errors in the last bits of its position or size don't make it lopsided across or down.
-4. Radii that are too large for the box all shrink by the same proportion, and radii that fit are left alone. So do those of a shadow's shape.
+4. Radii that are too large for the box all shrink by the same proportion, and radii that fit are left alone. So do those of an outer shadow's shape.
 5. The dots of a side are evenly spaced.
 6. Repainting part of a box gives the same pixels there as painting all of it, in any frame, even if only its shadows are in view.
 7. A large box paints at nearly the speed of copying its pixels. A shadow's cost follows the part that shows in the clip, and not the box's area.
@@ -18,6 +18,7 @@
 12. The painted area is the smallest rectangle of whole pixels that holds the box's rectangle and each outer shape that casts something, grown by 1.5 times its blur. Colors don't affect it, and nor does where the background stops.
 13. When the background stops at the borders, its color has no effect on a pixel that lies wholly outside their inner edge.
 14. A box with no borders has the same pixels wherever its background stops.
+15. An inner shadow with only a positive spread ends just where the borders' inner edge would, if every border were wider by that spread.
 
 ## Other rules
 - Unless a box says otherwise, its background reaches the outer edge, and shows through a translucent border and between dots, dashes and double lines. If it stops at the borders' inner edge, the frame's pixels show there instead. That's the edge that inner shadows use.
@@ -31,7 +32,8 @@
 - Two dotted sides of one width share a dot in their corner. Otherwise a side's dots stop short of its neighbor. A side's only dot is in its middle, or just far enough from there to clear a neighbor. If it can't fit between the two, it stays in the middle and is cut.
 - Dashes are about three widths long and gaps two, with half a dash at each end of a side. A side that's too short for a gap is solid.
 - A shadow's offset, spread and blur are checked as they're given, and then each is rounded to a sixteenth by itself. A blur that rounds to 0 is no blur.
-- A spread leaves a radius of 0 as it is. A square corner's other radius changes with it, and counts toward shrinking. Since only the radii change, a ring is thinner than its spread along a flat ellipse.
+- A spread leaves a radius of 0 as it is. A square corner's other radius changes with it, and counts toward an outer shadow's shrinking. Since only the radii change, a ring is thinner than its spread along a flat ellipse.
+- The radii of the borders' inner edge don't shrink to fit, and nor do those of an inner shadow's hole, whatever its offset, spread and blur. A curve that's too long is cut off by the far side, or by the opposite curve.
 - Shadows with no blur are layered sample by sample, so two whose edges meet or coincide leave no seam or fringe. A blurred one has one alpha for a whole pixel, and gets that much of its share where the box's edge crosses the pixel.
 - Neither kind of shadow shows through a translucent border, or between dots, dashes or double lines.
 - The painted area holds the box's rectangle even if that has no width or height.

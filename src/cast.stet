@@ -56,7 +56,9 @@ pub fn Cast.may_show(self, outer: Sides<Steps>, window: Sides<Int>) -> Bool {
 
 // Returns what casts an outer shadow, or the hole in what casts an inner one.
 pub fn Cast.shape(self, from: Outline) -> Shape? {
-  Shape.new(try @edges(from.edges), from.radii, @growth())
+  edges = try @edges(from.edges)
+  if @is_inner { return Shape.hole(edges, from.radii, @growth()) }
+  Shape.new(edges, from.radii, @growth())
 }
 
 // Returns some pixels that are wholly inside its shape, even once that's blurred. Their edges cross

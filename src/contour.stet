@@ -33,24 +33,12 @@ pub fn of(shape: Shape, blur: BlurSize, window: Sides<Int>) -> List<Point> {
 
   var points = List<Point>()
   for corner in Corner.all {
-    radius = shape.radii.get(corner)
-    (x, y) = (
-      shape.edges.get(corner.upright) * ticks_per_step,
-      shape.edges.get(corner.level) * ticks_per_step,
-    )
-    if radius.x == 0 or radius.y == 0 {
-      points.push(Point { x, y })
+    if shape.radii.get(corner).is_square() {
+      if not shape.is_cut_off(corner) { points.push(corner_point(shape, corner)) }
       continue
     }
 
-    across = corner.upright.inward * radius.x * ticks_per_step
-    down = corner.level.inward * radius.y * ticks_per_step
-    arc = Arc {
-      center: Point { x: x + across, y: y + down },
-      radius_x: F64(-across),
-      radius_y: F64(-down),
-    }
-
+    (arc, opposite) = (Arc.new(shape, corner), Arc.new(shape, corner.opposite()))
     (upright, level) = (arc.stop(1.0, 0.0), arc.stop(0.0, 1.0))
     (start, end) = if corner is :top_left | :bottom_right {
       (upright, level)
@@ -58,11 +46,72 @@ pub fn of(shape: Shape, blur: BlurSize, window: Sides<Int>) -> List<Point> {
       (level, upright)
     }
 
-    points.push(start.point)
-    arc.trace(edit points, start, end, gaussian.deviation(blur), near, 0)
+    first = arc.first_inside(opposite, start, end) else return []
+    last = arc.first_inside(opposite, end, start) else return []
+    points.push(first.point)
+    arc.trace(edit points, first, last, gaussian.deviation(blur), near, 0)
   }
 
   points
+}
+
+fn corner_point(shape: Shape, corner: Corner) -> Point {
+  Point {
+    x: shape.edges.get(corner.upright) * ticks_per_step,
+    y: shape.edges.get(corner.level) * ticks_per_step,
+  }
+}
+
+// A square corner gets radii of one tick, so that it can cut off a curve just as a round one does.
+fn Arc.new(shape: Shape, corner: Corner) -> Arc {
+  (radius, point) = (shape.radii.get(corner), corner_point(shape, corner))
+  (x, y) = if radius.is_square() {
+    (1, 1)
+  } else {
+    (radius.x * ticks_per_step, radius.y * ticks_per_step)
+  }
+
+  (across, down) = (corner.upright.inward * x, corner.level.inward * y)
+  Arc {
+    center: Point { x: point.x + across, y: point.y + down },
+    radius_x: F64(-across),
+    radius_y: F64(-down),
+  }
+}
+
+// Returns the first stop from `start` to `end` that's inside the opposite corner's curve and its
+// two edges. If there's none, the shape is empty.
+fn Arc.first_inside(self, opposite: Arc, start: Stop, end: Stop) -> Stop? {
+  if is_inside(@seen_from(opposite, start)) { return start }
+
+  // The arc draws nearer to the opposite center and then away, so only one stretch can be inside.
+  var before = start, after = end
+  for _ in 0..most_halvings {
+    middle = @halfway(before, after)
+    (x, y) = @seen_from(opposite, middle)
+    step_x = @radius_x * (after.cosine - before.cosine) / opposite.radius_x
+    step_y = @radius_y * (after.sine - before.sine) / opposite.radius_y
+    is_leaving = x * step_x + y * step_y > 0.0
+    if is_inside((x, y)) or is_leaving { after = middle } else { before = middle }
+  }
+
+  if is_inside(@seen_from(opposite, after)) { after } else { none }
+}
+
+// Returns how far a stop is past another arc's center, across and down, in that arc's radii.
+fn Arc.seen_from(self, other: Arc, stop: Stop) -> (F64, F64) {
+  (
+    max((F64(@center.x - other.center.x) + @radius_x * stop.cosine) / other.radius_x, 0.0),
+    max((F64(@center.y - other.center.y) + @radius_y * stop.sine) / other.radius_y, 0.0),
+  )
+}
+
+fn is_inside(offset: (F64, F64)) -> Bool { offset.0 * offset.0 + offset.1 * offset.1 <= 1.0 }
+
+fn Arc.halfway(self, start: Stop, end: Stop) -> Stop {
+  (x, y) = (start.cosine + end.cosine, start.sine + end.sine)
+  length = (x * x + y * y).sqrt()
+  @stop(x / length, y / length)
 }
 
 fn Arc.stop(self, cosine: F64, sine: F64) -> Stop {
@@ -101,9 +150,7 @@ fn Arc.trace(
     return points.push(b)
   }
 
-  (x, y) = (start.cosine + end.cosine, start.sine + end.sine)
-  length = (x * x + y * y).sqrt()
-  middle = @stop(x / length, y / length)
+  middle = @halfway(start, end)
   @trace(edit points, start, middle, deviation, near, halvings + 1)
   @trace(edit points, middle, end, deviation, near, halvings + 1)
 }

@@ -8,14 +8,26 @@ import ./spans { Spans, lines }
 
 pub data Radius { x: WideLength, y: WideLength }
 
-// Its radii fit, and it has some width and some height.
+pub fn Radius.is_square(self) -> Bool { @x == 0 or @y == 0 }
+
+// Its edges have some room between them. A hole's radii needn't fit, but only a square corner lets
+// a curve run past the end of a side, so two on one side never overlap.
 pub type Shape { pub readonly edges: Sides<Distance>, pub readonly radii: Corners<Radius> }
 
 // The radii are an outline's, and `growth` is how far its edges have been moved out to make these.
 pub fn Shape.new(edges: Sides<Distance>, radii: Corners<outline.Radius>, growth: Shift) -> Shape {
   (width, height) = (WideLength(edges.right - edges.left), WideLength(edges.bottom - edges.top))
-  grown = radii.map(radius => Radius { x: spread(radius.x, growth), y: spread(radius.y, growth) })
-  Shape { edges, radii: fit_radii(grown, width, height) }
+  Shape { edges, radii: fit_radii(grown(radii, growth), width, height) }
+}
+
+// Like the borders' inner edge that it's made from, a hole doesn't fit its radii again. So a curve
+// may be cut short by an edge or by the opposite curve, and two may leave nothing between them.
+pub fn Shape.hole(edges: Sides<Distance>, radii: Corners<outline.Radius>, growth: Shift) -> Shape {
+  Shape { edges, radii: grown(radii, growth) }
+}
+
+fn grown(radii: Corners<outline.Radius>, growth: Shift) -> Corners<Radius> {
+  radii.map(radius => Radius { x: spread(radius.x, growth), y: spread(radius.y, growth) })
 }
 
 // A radius of 0 stays so, which keeps a square corner square.
@@ -31,6 +43,16 @@ fn fit_radii(radii: Corners<Radius>, width: WideLength, height: WideLength) -> C
     .at_most(height, radii.top_right.y + radii.bottom_right.y)
   if part == whole { return radii }
   radii.map(radius => Radius { x: radius.x * part / whole, y: radius.y * part / whole })
+}
+
+// Whether the curve at the other end of one of a square corner's sides runs past it.
+pub fn Shape.is_cut_off(self, corner: Corner) -> Bool {
+  Corner.all.any(other => {
+    radius = @radii.get(other)
+    not radius.is_square()
+      and ((other.level == corner.level and radius.x > @edges.right - @edges.left)
+        or (other.upright == corner.upright and radius.y > @edges.bottom - @edges.top))
+  })
 }
 
 // The column that its spans are measured from. From its middle, they all fit in a lane.
@@ -58,7 +80,7 @@ pub simd fn Shape.spans(self, row: Distance) -> Spans {
   inside
 }
 
-// Returns the rectangle that's between its top corners and its bottom ones.
+// Returns the rectangle that's between its top corners and its bottom ones. Its edges may cross.
 pub fn Shape.waist(self) -> Sides<Int> {
   Sides {
     top: @edges.top + max(@radii.top_left.y, @radii.top_right.y),

@@ -20,6 +20,14 @@ test "radii that are then too large shrink by one proportion" {
   expect Shape.new(square(60), radii, -20).radii.top_left == Radius { x: 60, y: 22 }
 }
 
+test "but a hole's don't" {
+  radii = Corners { ..all(0, 0), top_left: outline.Radius { x: 100, y: 50 } }
+  hole = Shape.hole(square(60), radii, -20)
+  expect hole.radii.top_left == Radius { x: 80, y: 30 }
+  expect Corner.all.filter(corner => hole.radii.get(corner).is_square() and hole.is_cut_off(corner))
+    == [Corner.top_right]
+}
+
 test "it covers what an outline would, however far away it is" (
   left: u8,
   top: u8,

@@ -41,9 +41,8 @@ test "an empty frame, clip or box paints nothing" {
   expect pixels == [7, 7, 7, 7]
 }
 
-test "a clip shows part of the same picture" (seed: u64) {
+fn expect_same_in_clip(box: RoundedBox, size: Size, seed: u64) {
   var rng = random.new(~seed)
-  size = each(sizes)
   clip = Clip {
     x: rng.between(-2, size - 1),
     y: rng.between(-2, size - 1),
@@ -51,12 +50,21 @@ test "a clip shows part of the same picture" (seed: u64) {
     height: rng.below(size + 4),
   }
 
-  box = in_every_form(any_box(seed, size), seed, size)
   whole = painted(box, size, 0x8040_2010)
   for at, pixel in painted(box, size, 0x8040_2010, clip) {
     is_inside = 0 <= at % size - clip.x < clip.width and 0 <= at / size - clip.y < clip.height
     expect pixel == if is_inside { whole[at] } else { 0x8040_2010 }
   }
+}
+
+test "a clip shows part of the same picture" (seed: u64) {
+  size = each(sizes)
+  expect_same_in_clip(in_every_form(any_box(seed, size), seed, size), size, seed)
+}
+
+test "even of a blurred hole that's cut off" (seed: u64) {
+  size = each(sizes)
+  expect_same_in_clip(pictures.with_cut_hole(seed, size), size, seed)
 }
 
 test "so does a narrower frame, whose padding and spare pixels are left alone" (seed: u64) {

@@ -1,7 +1,7 @@
 // A plain painter, which asks of every sample in every pixel what color it is. It shares no code
 // with the real one. It puts dots and dashes where middles.tests says, to within rounding.
 
-import boxpaint { Border, Borders, RoundedBox, Shadow, Style }
+import boxpaint { Border, Borders, Radii, Radius, Rect, RoundedBox, Shadow, Style }
 import colors { Color }
 import random
 import ./blurs { Rounded }
@@ -488,6 +488,29 @@ test "even if its hole's curves are cut off by the far side, or by each other" (
     size,
     seed,
   )
+}
+
+test "or if they cross at the tip of a huge leaf" (seed: u64) {
+  var rng = random.new(seed)
+  length = F64(rng.between(20, 1 << rng.between(6, 23)))
+
+  // The hole is a lens, which is all but gone if its radius is 0.7072 of the box's.
+  spread = (0.29289 * length * (1.0 - rng.float().powi(8)) * 16.0).floor() / 16.0
+  half_chord = ((length - spread).powi(2) - length * length / 2.0).sqrt()
+  tip = half_chord / 2.0.sqrt()
+  radius = Radius { x: length, y: length }
+  box = RoundedBox {
+    rect: Rect {
+      x: (8.0 - length / 2.0 - tip).round(),
+      y: (8.0 - length / 2.0 + tip).round(),
+      width: length,
+      height: length,
+    },
+    radii: Radii { top_left: radius, bottom_right: radius },
+    shadows: [Shadow { color: pictures.white, spread, blur: each(1.0, 5.0), is_inner: true }],
+  }
+
+  expect_true_blur(box, small, seed)
 }
 
 test "a blur reaches no further than 1.5 times its size, even past a curve" (seed: u64) {

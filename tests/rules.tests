@@ -325,6 +325,13 @@ test "a box's mirror image has its pixels' mirror image" (seed: u64) {
   expect painted(mirrored(box, size, mirror), size) == mirrored_pixels(painted(box, size), mirror)
 }
 
+test "so has one whose blurred hole is cut off, even in a diagonal" (seed: u64) {
+  size = each(sizes)
+  box = RoundedBox { ..pictures.with_cut_hole(seed, size), borders: Borders {} }
+  mirror = each(Mirror.all)
+  expect painted(mirrored(box, size, mirror), size) == mirrored_pixels(painted(box, size), mirror)
+}
+
 test "a centered box is symmetric though its width is a hair past a tie" {
   width = 10.062_500_000_000_002
   rect = Rect { x: (16.0 - width) / 2.0, y: 0.0, width, height: 1.0 }
