@@ -18,11 +18,13 @@ const white_pixel: u32 = 0xffff_ffff
 
 const frame = Frame(60, 40)
 
-fn on_blue(box: RoundedBox) -> List<u32> {
-  var pixels = List.filled(frame.width * frame.height, blue_pixel)
+fn on(backdrop: u32, box: RoundedBox) -> List<u32> {
+  var pixels = List.filled(frame.width * frame.height, backdrop)
   boxpaint.paint(edit pixels, frame, box)
   pixels
 }
+
+fn on_blue(box: RoundedBox) -> List<u32> { on(blue_pixel, box) }
 
 fn stopped(borders: Borders) -> RoundedBox {
   RoundedBox {
@@ -138,6 +140,29 @@ test "but an opaque box keeps it there, so that no backdrop shows inside its rin
   }
 
   expect on_blue(box)[23 * frame.width + 30] == 0xff10_1010
+}
+
+// Its last row of pixels is ten sixteenths high.
+fn bar(border_width: F64) -> RoundedBox {
+  RoundedBox {
+    rect: uneven,
+    background_edge: each(boxpaint.BackgroundEdge.all),
+    borders: Borders { top: Border { width: border_width, color: black } },
+  }
+}
+
+const in_last_row = 23 * frame.width + 30
+
+test "one border that fills its box leaves no seam inside a ring" {
+  ring = Shadow { color: black, spread: 2.0 }
+  inner = Shadow { color: red, spread: 2.0, is_inner: true }
+  shadows: List<Shadow> = each([ring], [ring, inner])
+  expect on(white_pixel, RoundedBox { ..bar(13.4), shadows })[in_last_row] == black_pixel
+}
+
+test "it hides the background too, unlike one that's a little narrower" {
+  expect on(0, RoundedBox { ..bar(13.4), background: red })[in_last_row] == 0x9f00_0000
+  expect on(0, RoundedBox { ..bar(13.375), background: red })[in_last_row] == 0x9f10_0000
 }
 
 test "a box with no borders isn't filled by them, however thin it is" {
