@@ -37,11 +37,19 @@ fn shape_of(box: RoundedBox) -> Shape {
 
   var widths = borders_of(box).map(border => sixteenths(border.width))
   for (near, far, size) in [(left, right, rect.width), (top, bottom, rect.height)] {
+    lines = [borders_of(box)[near], borders_of(box)[far]].map(border => if border.style is :dotted {
+      0.0
+    } else {
+      border.width
+    })
+
+    is_filled = lines.sum() > 0.0 and lines.sum() >= size
+    if is_filled and widths[near] + widths[far] == 0 {
+      (widths[near], widths[far]) = (Int(lines[0] >= lines[1]), Int(lines[1] >= lines[0]))
+    }
+
     (room, needed) = (edges[far] - edges[near], widths[near] + widths[far])
-    pair = [borders_of(box)[near], borders_of(box)[far]]
-    are_joined = pair.sum(border => border.width) >= size
-      and pair.all(border => sixteenths(border.width) > 0 and border.style is not :dotted)
-    if needed <= room and not are_joined { continue }
+    if needed <= room and not is_filled { continue }
     meeting = sixteenths((F64(edges[near]) + F64(room * widths[near]) / F64(needed)) / 16.0)
     widths[near] = meeting - edges[near]
     widths[far] = edges[far] - meeting

@@ -110,6 +110,29 @@ test "opposite borders that add up to a box's size, or more, cover all of it" (s
   expect painted(box, size) == silhouette(box, size)
 }
 
+test "so does one alone, or one that's too thin to show by itself" (seed: u64) {
+  var rng = random.new(seed)
+  size = each(sizes)
+  var box = recolored(pictures.nearby_box(edit rng, size, [:solid]), _ => white)
+  hairlines = List.filled_by(2, _ => F64(rng.between(1, 31)) / 1000.0)
+  var widths: List<F64> = [
+    each(F64(rng.between(1, 100 * size)) / 100.0, hairlines[0]),
+    each(0.0, hairlines[1]),
+  ]
+  rng.shuffle(edit widths)
+  (start, length) = (3.0 * rng.float(), rezoomed(edit rng, widths.sum()))
+  if rng.chance(0.5) {
+    (box.rect.x, box.rect.width) = (start, length)
+    (box.borders.left.width, box.borders.right.width) = (widths[0], widths[1])
+  } else {
+    (box.rect.y, box.rect.height) = (start, length)
+    (box.borders.top.width, box.borders.bottom.width) = (widths[0], widths[1])
+  }
+
+  box.background = boxpaint.transparent
+  expect painted(box, size) == silhouette(box, size)
+}
+
 test "only outer shadows show outside the box, and only inner ones inside it" (seed: u64) {
   size = each(sizes)
   box = shadowed(with_either_edge(any_box(seed, size)), seed, size)
