@@ -1,7 +1,7 @@
 # Notes
 
 ## Open questions
-- One border that's just as wide as its box can round to a sixteenth less than the box. If the box is opaque and its background stops, what should that sliver show? It shows the background, as it does without the choice. Leaving it clear would break rule 2 inside a ring, and widening the border would change its shape.
+None.
 
 ## Rules that must always hold
 1. Nothing is painted outside the clip or the reported painted area. Only an outer shadow paints outside the box, and it never shows inside it. An inner shadow shows only inside the borders' inner edge.
@@ -22,11 +22,11 @@
 
 ## Other rules
 - Unless a box says otherwise, its background reaches the outer edge, and shows through a translucent border and between dots, dashes and double lines. If it stops at the borders' inner edge, the frame's pixels show there instead. That's the edge that inner shadows use.
-- A background that stops doesn't show at all if two opposite borders, or one alone, fill the box as their numbers are given. That holds even where rounding leaves a sliver beside them, unless the box is opaque.
+- A background that stops doesn't show at all if two opposite borders, or one alone, fill the box as their numbers are given. That holds even where rounding leaves a sliver beside a dotted one, unless the box is opaque, which takes dots too thin to be drawn.
 - Colors are blended as they're stored, with no gamma correction.
 - A corner is square if either of its radii is 0, but its other radius still counts toward shrinking. An inner radius is the outer one less the border beside it.
 - A corner is divided along the line from the box's outer corner through its inner one. A side of width 0 gets none of it.
-- Two opposite borders that are too wide for the box shrink in proportion until they meet. Two that just fill it still meet once they're rounded, unless one is dotted.
+- Two opposite borders that are too wide for the box shrink in proportion until they meet. Two that just fill it, or one that does alone, still fill it once they're rounded, and may be a sixteenth wider for that. A dotted one doesn't count toward this.
 - A double border's lines are each about a third of its width, in whole pixels once it's 3 pixels wide.
 - Dots are as wide as their border and about that far apart. They aren't moved to whole pixels, so the smallest are even but not all equally sharp. Each side is spaced by itself, along the middle of its border. Dots shrink where a border tapers around a corner.
 - Two dotted sides of one width share a dot in their corner. Otherwise a side's dots stop short of its neighbor. A side's only dot is in its middle, or just far enough from there to clear a neighbor. If it can't fit between the two, it stays in the middle and is cut.

@@ -45,7 +45,6 @@ fn main() {
 ## Limits
 - **Dots can be small or cut where a border is thick for its corner,** since they're sized by an estimate. A 12-pixel border with radii of 70 by 7 has corner dots of 3 pixels, and at 70 by 6.1 they all but vanish. At 70 by 6, or with a radius of 12 and no neighbors, the outer edge cuts them.
 - **Their spacing varies on very flat ellipses.** Near the tip of one that's 1000 by 100, 3-pixel dots are from 6.02 to 6.25 pixels apart.
-- **One opaque border that just fills an opaque box can round to a sixteenth of a pixel less.** The background shows in that sliver even if it stops, since the backdrop would otherwise show between the box and a ring.
 - **Borders that are millions of pixels wide can be slow.** In the largest circle, a dashed side of a sixteenth of a pixel beside a border of 4,000,000 takes over 2 seconds, even in a frame of 16 pixels.
 
 ## Speed

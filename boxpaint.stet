@@ -361,8 +361,10 @@ fn RoundedBox.paint_with_shadows(
 inline fn RoundedBox.figure(self) -> Figure {
   outer = Outline.new(@rect.to_grid(), @radii.to_grid())
   borders = @borders.sides()
+  (left, right) = opposite_widths(borders.left, borders.right, @rect.width)
+  (top, bottom) = opposite_widths(borders.top, borders.bottom, @rect.height)
   widths = outer.fit_widths(
-    borders.map(border => Length(grid.to_steps(border.width))),
+    Sides { top, right, bottom, left },
     met_across: borders.left.meets(borders.right, @rect.width),
     met_down: borders.top.meets(borders.bottom, @rect.height),
   )
@@ -373,7 +375,7 @@ inline fn RoundedBox.figure(self) -> Figure {
 }
 
 // Borders that fill a box leave no room for a background that stops, even if rounding leaves a
-// sliver beside them. An opaque box keeps it, or the backdrop would show between it and a ring.
+// sliver beside dots. An opaque box keeps it, or the backdrop would show between it and a ring.
 inline fn RoundedBox.is_background_crowded_out(self) -> Bool {
   @background_edge is :inner and @borders.fill(@rect) and not @is_opaque()
 }
@@ -536,12 +538,25 @@ fn Border.is_opaque(self) -> Bool {
   grid.to_steps(@width) == 0 or (@style is :solid and @color.alpha() == 255)
 }
 
-// Whether it shares an edge with the border on the far side of a box that's `size` across.
+// Whether it and the border on the far side, which may have no width, cover a box that's `size`
+// across.
 fn Border.meets(self, opposite: Border, size: F64) -> Bool {
-  @width + opposite.width >= size - float_error and @has_inner_edge() and opposite.has_inner_edge()
+  covered = @covered_width() + opposite.covered_width()
+  covered > 0.0 and covered >= size - float_error
 }
 
-fn Border.has_inner_edge(self) -> Bool { @style is not :dotted and grid.to_steps(@width) > 0 }
+// Dots have no inner edge to meet another.
+fn Border.covered_width(self) -> F64 {
+  if @style is :dotted { 0.0 } else { @width }
+}
+
+// If two borders cover a box but both round to nothing, the wider gets a step to cover it with.
+inline fn opposite_widths(first: Border, second: Border, size: F64) -> (Length, Length) {
+  (near, far) = (Length(grid.to_steps(first.width)), Length(grid.to_steps(second.width)))
+  if near + far > 0 or not first.meets(second, size) { return (near, far) }
+  excess = first.covered_width() - second.covered_width()
+  (Int(excess >= 0.0), Int(excess <= 0.0))
+}
 
 fn Border.ink(self, underlay: u32) -> Ink {
   Ink { color: blending.over(blending.from_color(@color), underlay), style: @style }

@@ -102,7 +102,7 @@ proof fn pair_fits(first: Length, second: Length, room: Length, by: Proportion) 
 }
 
 // Narrows any two opposite borders that would overlap, so that they meet. Two that met before they
-// were rounded are widened, if they no longer do.
+// were rounded are widened, if they no longer do. One of width 0 stays so.
 pub fn Outline.fit_widths(
   self,
   widths: Sides<Length>,

@@ -133,8 +133,9 @@ test "no background shows in the sliver that rounding leaves beside borders that
 }
 
 test "but an opaque box keeps it there, so that no backdrop shows inside its ring" {
+  unseen = Border { width: 0.02, color: black, style: :dotted }
   box = RoundedBox {
-    ..stopped(Borders { top: Border { width: 13.4, color: black } }),
+    ..stopped(Borders { top: Border { width: 13.38, color: black }, bottom: unseen }),
     rect: uneven,
     shadows: [Shadow { color: black, spread: 2.0 }],
   }
@@ -163,6 +164,16 @@ test "one border that fills its box leaves no seam inside a ring" {
 test "it hides the background too, unlike one that's a little narrower" {
   expect on(0, RoundedBox { ..bar(13.4), background: red })[in_last_row] == 0x9f00_0000
   expect on(0, RoundedBox { ..bar(13.375), background: red })[in_last_row] == 0x9f10_0000
+}
+
+test "it's widened for that in any style but dotted" {
+  (style, alike) = each((Style.double, 20.0), (Style.dashed, 20.0), (Style.dotted, 13.375))
+  pictures = [13.4, alike].map(width => on_blue(RoundedBox {
+    rect: uneven,
+    borders: Borders { top: Border { width, color: black, style } },
+  }))
+
+  expect pictures[0] == pictures[1]
 }
 
 test "a box with no borders isn't filled by them, however thin it is" {
