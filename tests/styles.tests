@@ -1,6 +1,7 @@
 // What each style of border looks like.
 
 import boxpaint { Border, Borders, Frame, Radii, Radius, Rect, RoundedBox, Style }
+import colors
 import math { pi }
 import random
 import ./middles { End, Middle }
@@ -31,7 +32,7 @@ test "a double border's lines are whole pixels" {
   expect row_text(framed(16.0, 16.0, 5.0, :double), 3) == "##.##########.##"
 }
 
-// A patch of touching pixels, with its center of gravity.
+// A patch of touching pixels that have some red in them, with its center of gravity.
 data Blob { x: F64, y: F64, area: F64 }
 
 fn Blob.distance(self, other: Blob) -> F64 { (@x - other.x).hypot(@y - other.y) }
@@ -41,12 +42,13 @@ const sheet = 128
 fn blobs(box: RoundedBox) -> List<Blob> {
   var pixels = List.filled(sheet * sheet, u32(0)), found = List<Blob>()
   boxpaint.paint(edit pixels, Frame(sheet, sheet), box)
+  for edit pixel in pixels { pixel = (pixel >> 16) & 0xff }
   for start in 0..pixels.size {
     if pixels[start] == 0 { continue }
     var pending: List<Int> = [start], x = 0.0, y = 0.0, area = 0.0
     while pending.pop() is some(at) {
       if (pixels.get(at) else 0) == 0 { continue }
-      weight = F64(replace(edit pixels[at], 0) >> 24) / 255.0
+      weight = F64(replace(edit pixels[at], 0)) / 255.0
       x += weight * (F64(at % sheet) + 0.5)
       y += weight * (F64(at / sheet) + 0.5)
       area += weight
@@ -213,6 +215,28 @@ test "if a dot fits between a side's neighbors, all its dots are whole and betwe
     expect radius - 0.01 <= dot.x - left.width <= room - radius + 0.01
     expect dot.area.is_near(pi * radius * radius, 0.15)
   }
+}
+
+fn quarter_circle(radius: F64, left_width: F64) -> RoundedBox {
+  RoundedBox {
+    rect: Rect { x: 0.0, y: 0.0, width: radius, height: radius },
+    radii: Radii { top_right: Radius { x: radius, y: radius } },
+    borders: Borders {
+      top: Border { width: 4.0, color: colors.rgb(255, 0, 0), style: :dotted },
+      right: Border { width: 4.0, color: colors.rgb(0, 0, 255) },
+      left: Border { width: left_width, color: colors.rgb(0, 0, 255) },
+    },
+  }
+}
+
+test "a thick neighbor neither cuts nor hides a lone dot on a curve that passes it" {
+  dots = blobs(each(quarter_circle(48.0, 24.0), quarter_circle(100.0, 61.0)))
+  expect dots.size == 1 and dots[0].area.is_near(4.0 * pi, 0.1)
+}
+
+test "nor does it cut the first of two" {
+  dots = blobs(quarter_circle(100.0, 55.0))
+  expect dots.size == 2 and dots.all(dot => dot.area.is_near(4.0 * pi, 0.1))
 }
 
 test "dashes are three widths long and gaps two, with a dash around each corner" {
