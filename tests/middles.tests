@@ -5,13 +5,29 @@
 import math { pi }
 
 // One end of a side: its corner's radii, along the side and across it, and the neighbor's width.
-pub data End { along: F64, across: F64, neighbor: F64, is_neighbor_dotted: Bool }
+// In a leaf, `divider` is the line where the side's other corner meets the one that's opposite it.
+pub data End {
+  along: F64,
+  across: F64,
+  neighbor: F64,
+  is_neighbor_dotted: Bool,
+  divider: Segment? = none,
+}
+
+// Its ends are measured from a corner, along the side and across it.
+pub data Segment { start: (F64, F64), end: (F64, F64) }
 
 // A point of the line, `x` along the side and `y` in from it. The line runs toward `(dx, dy)`.
 pub data Point { x: F64, y: F64, dx: F64, dy: F64, thickness: F64 }
 
 // Each point has its distance from the first.
-pub data Middle { width: F64, ends: List<End>, points: List<Point>, distances: List<F64> }
+pub data Middle {
+  size: F64,
+  width: F64,
+  ends: List<End>,
+  points: List<Point>,
+  distances: List<F64>,
+}
 
 const pieces = 200
 
@@ -25,7 +41,7 @@ pub fn Middle.new(size: F64, width: F64, take ends: List<End>) -> Middle {
     distances.push(distances[at - 1] + if is_straight { b.x - a.x } else { a.distance(b.x, b.y) })
   }
 
-  Middle { width, ends, points, distances }
+  Middle { size, width, ends, points, distances }
 }
 
 pub fn Point.distance(self, x: F64, y: F64) -> F64 { (x - @x).hypot(y - @y) }
@@ -93,24 +109,35 @@ pub fn Middle.margin(self, end: End) -> F64 {
   end.neighbor / 2.0 + if is_line { @width } else { @width / 2.0 }
 }
 
-// How much of one end a neighbor takes: half its width, but nothing beyond its corner.
-fn Middle.mitered(self, end: End) -> F64 {
+fn Middle.bend_length(self, end: End) -> F64 {
   points = bend(@width, end)
-  var in_corner = max(end.neighbor - points[0].x, 0.0)
-  for at in 1..points.size {
-    in_corner += points[at].distance(points[at - 1].x, points[at - 1].y)
-  }
-
-  min(end.neighbor / 2.0, in_corner)
+  List
+    .filled_by(points.size - 1, at => points[at].distance(points[at + 1].x, points[at + 1].y))
+    .sum()
 }
 
-// Returns the dots' centers. `slack` is added to the length in deciding how many fit.
+// How much of one end a neighbor takes: half its width, but nothing beyond its corner.
+fn Middle.mitered(self, end: End) -> F64 {
+  min(end.neighbor / 2.0, max(end.neighbor - bend(@width, end)[0].x, 0.0) + @bend_length(end))
+}
+
+// Returns the dots' centers, if no neighbor makes them move. `slack` is added to the length in
+// deciding how many fit.
 pub fn Middle.dots(self, slack: F64) -> List<Point> {
-  (first, last) = (@margin(@ends[0]), @margin(@ends[1]))
+  clearances = @ends.map(end => @mitered(end) + @width / 2.0)
+  @dots_within(clearances, slack)
+}
+
+// No dot is nearer to an end than its clearance, unless it's shared or none fits.
+pub fn Middle.dots_within(self, clearances: [F64], slack: F64) -> List<Point> {
+  [first, last] = List.filled_by(2, at => {
+    margin = @margin(@ends[at])
+    if margin == 0.0 { 0.0 } else { max(margin, clearances[at]) }
+  }) else panic("two ends")
+
   room = @length() - first - last
   if room + slack < 1.5 * @width and first + last > 0.0 {
-    least = @mitered(@ends[0]) + @width / 2.0
-    most = @length() - @mitered(@ends[1]) - @width / 2.0
+    (least, most) = (clearances[0], @length() - clearances[1])
     lone = if least <= most + slack {
       min(max(@length() / 2.0, least), most)
     } else {
@@ -122,6 +149,86 @@ pub fn Middle.dots(self, slack: F64) -> List<Point> {
 
   spaces = max(((room + slack) / (2.0 * @width) + 0.5).to_int_clamped(), 1)
   List.filled_by(spaces + 1, at => @point(first + room * F64(at) / F64(spaces)))
+}
+
+// Whether a neighbor would cut a dot that has to move for it, if dots were `growth` larger.
+pub fn Middle.has_cut_dot(self, dots: [Point], growth: F64) -> Bool {
+  is_on_far_curve =
+    [0, 1].any(at => @margin(@ends[at]) + @bend_length(@ends[1 - at]) + growth > @length())
+  (dots.size == 1 or is_on_far_curve) and [0, 1].any(at => {
+    (end, dot) = (@ends[at], @seen_from(at, dots[at * (dots.size - 1)]))
+    end.neighbor > 0.0 and @margin(end) > 0.0 and @gap(end, dot) < growth
+  })
+}
+
+// Returns how near to each end a dot can be and still be `spare` away from the neighbor there.
+pub fn Middle.clearances(self, spare: F64) -> List<F64> {
+  List.filled_by(2, at => {
+    var near = 0.0, far = max(@length(), 0.0)
+    if not @is_clear(at, far, spare) { return F64.infinity() }
+    for _ in 0..30 {
+      middle = (near + far) / 2.0
+      if @is_clear(at, middle, spare) { far = middle } else { near = middle }
+    }
+
+    far
+  })
+}
+
+fn Middle.is_clear(self, at: Int, distance: F64, spare: F64) -> Bool {
+  end = @ends[at]
+  dot = @seen_from(at, @point(if at == 0 { distance } else { @length() - distance }))
+  is_beyond = dot.x - @radius(dot) - end.neighbor >= spare
+  (is_beyond or not @is_square_inside(end)) and @gap(end, dot) >= spare
+}
+
+fn Middle.seen_from(self, at: Int, point: Point) -> Point {
+  if at == 0 { point } else { Point { ..point, x: @size - point.x, dy: -point.dy } }
+}
+
+fn Middle.radius(self, dot: Point) -> F64 { min(dot.thickness, @width) / 2.0 }
+
+fn Middle.is_square_inside(self, end: End) -> Bool {
+  end.along <= end.neighbor or end.across <= @width
+}
+
+// How far a dot is from a neighbor's part of the border. It's negative if they overlap.
+fn Middle.gap(self, end: End, dot: Point) -> F64 {
+  reach = if @is_square_inside(end) { end.neighbor } else { end.along }
+  tip = if end.neighbor > 0.0 { (reach, reach * @width / end.neighbor) } else { (0.0, 0.0) }
+  miter = Segment { start: (0.0, 0.0), end: tip }
+  inner_edge = Segment { start: tip, end: (tip.0, 1e12) }
+  var distance = min(miter.distance(dot), inner_edge.distance(dot))
+  if dot.x < tip.0 and miter.lean(dot.x, dot.y) < 0.0 { distance = -distance }
+
+  // Only the end of a divider that the line leads away from is the neighbor's.
+  if end.divider is some(divider) and divider.lean(dot.dx, dot.dy) > 0.0 {
+    (x, y) = (dot.x - divider.start.0, dot.y - divider.start.1)
+    if divider.share(dot) > 0.0 { distance = min(distance, divider.lean(x, y)) }
+  }
+
+  distance - @radius(dot)
+}
+
+fn Segment.size(self) -> (F64, F64) { (@end.0 - @start.0, @end.1 - @start.1) }
+
+// How far a move takes a point across its line, toward the side's edge.
+fn Segment.lean(self, x: F64, y: F64) -> F64 {
+  (run, drop) = @size()
+  (x * drop - y * run) / run.hypot(drop)
+}
+
+// How much of it comes before its nearest point to another.
+fn Segment.share(self, point: Point) -> F64 {
+  (run, drop) = @size()
+  if run == 0.0 and drop == 0.0 { return 0.0 }
+  lead = (point.x - @start.0) * run + (point.y - @start.1) * drop
+  (lead / (run * run + drop * drop)).clamp(0.0, 1.0)
+}
+
+fn Segment.distance(self, point: Point) -> F64 {
+  ((run, drop), share) = (@size(), @share(point))
+  point.distance(@start.0 + share * run, @start.1 + share * drop)
 }
 
 // Returns where each gap between two dashes starts and ends.

@@ -5,7 +5,7 @@ import boxpaint { Border, Borders, Radii, Radius, Rect, RoundedBox, Shadow, Styl
 import colors { Color }
 import random
 import ./blurs { Rounded }
-import ./middles { End, Middle, Point }
+import ./middles { End, Middle, Point, Segment }
 import ./pictures { any_box, painted, sizes, small, with_either_edge }
 
 // Lengths are in 32nds of a pixel. Sides go clockwise from the top, and corners from the top left.
@@ -230,9 +230,26 @@ data Marks { width: F64, doubt: F64, dots: List<Point> = [], gaps: List<(Point, 
 // The corners at each side's ends, from left to right or from top to bottom.
 const side_corners = [[0, 1], [1, 2], [3, 2], [0, 3]]
 
+// Returns the line where one of a side's corners meets the opposite one, if they overlap. It's
+// measured from the side's other corner, where `neighbor` is.
+fn Shape.divider(self, corner: Int, side: Int, neighbor: Int) -> Segment? {
+  [along, across] = [(neighbor + 2) % 4, side].map(edge => {
+    (facing, size) = ((edge + 2) % 4, (@edges[(edge + 2) % 4] - @edges[edge]).abs())
+    radii =
+      [@radii[corner], @radii[(corner + 2) % 4]].map(((x, y)) => if edge % 2 == 0 { y } else { x })
+    own = min(max(radii[0], @widths[edge]), size - @widths[facing])
+    opposite = min(max(radii[1], @widths[facing]), size - @widths[edge])
+    if edge == side { (size - opposite, own) } else { (size - own, opposite) }
+  }) else panic("two ways")
+
+  if along.0 >= along.1 or across.0 >= across.1 { return none }
+  Segment { start: (F64(along.0), F64(across.0)), end: (F64(along.1), F64(across.1)) }
+}
+
 fn middle_of(box: RoundedBox, shape: Shape, side: Int) -> Middle {
   is_level = side % 2 == 0
-  ends = side_corners[side].map(corner => {
+  ends = List.filled_by(2, at => {
+    corner = side_corners[side][at]
     (x, y) = shape.radii[corner]
     neighbor = if is_level { corner_sides[corner].0 } else { corner_sides[corner].1 }
     End {
@@ -240,6 +257,7 @@ fn middle_of(box: RoundedBox, shape: Shape, side: Int) -> Middle {
       across: F64(if is_level { y } else { x }),
       neighbor: F64(shape.widths[neighbor]),
       is_neighbor_dotted: borders_of(box)[neighbor].style is :dotted,
+      divider: shape.divider(side_corners[side][1 - at], side, neighbor),
     }
   })
 
@@ -247,7 +265,7 @@ fn middle_of(box: RoundedBox, shape: Shape, side: Int) -> Middle {
   Middle(F64(shape.edges[far] - shape.edges[near]), F64(shape.widths[side]), ends)
 }
 
-// Returns each way to mark a side. There are two if its length is nearly a tie between two layouts.
+// Returns each way to mark a side. There are several if it's nearly a tie between them.
 fn marks_of(box: RoundedBox, shape: Shape, side: Int) -> List<Marks> {
   (style, width) = (borders_of(box)[side].style, F64(shape.widths[side]))
   if width == 0.0 or style is :solid | :double { return [Marks { width, doubt: 0.0 }] }
@@ -255,14 +273,36 @@ fn marks_of(box: RoundedBox, shape: Shape, side: Int) -> List<Marks> {
   // The painters measure a bend in 16 pieces, so its error grows with its size.
   middle = middle_of(box, shape, side)
   doubt = 2.0 + middle.ends.sum(end => max(end.along, end.across)) / 1000.0
-  var ways = [doubt, -doubt].map(slack => if style is :dotted {
-    Marks { width, doubt, dots: middle.dots(slack) }
-  } else {
-    Marks { width, doubt, gaps: middle.gaps(slack) }
+  var ways = List<Marks>()
+  for slack in [doubt, -doubt] {
+    found = if style is :dotted {
+      dot_layouts(middle, doubt, slack)
+    } else {
+      [Marks { width, doubt, gaps: middle.gaps(slack) }]
+    }
+
+    for marks in found { ways.push_unique(marks) }
+  }
+
+  ways
+}
+
+fn dot_layouts(middle: Middle, doubt: F64, slack: F64) -> List<Marks> {
+  usual = Marks { width: middle.width, doubt, dots: middle.dots(slack) }
+  if not middle.has_cut_dot(usual.dots, doubt) { return [usual] }
+
+  // A dot that leaves its neighbor at a slant has to go a long way to clear it by a little more.
+  (least, most) = (middle.clearances(-doubt), middle.clearances(doubt))
+  if least.sum() > middle.length() + doubt { return [usual] }
+  play = max(min(most[0], middle.length()) - least[0], min(most[1], middle.length()) - least[1])
+  moved = [doubt + 2.0 * play, -doubt].map(more => Marks {
+    ..usual,
+    doubt: doubt + play,
+    dots: middle.dots_within(least, -more),
   })
 
-  ways.dedup()
-  ways
+  has_to_move = middle.has_cut_dot(usual.dots, -doubt) and most.sum() <= middle.length() - doubt
+  if has_to_move { moved } else { moved + [usual] }
 }
 
 // Returns how far a point is inside the nearest mark, or a negative number if it's in none.
@@ -408,18 +448,7 @@ test "every pixel is what the plain painter makes it" (seed: u64, backdrop: u32)
   }
 }
 
-test "so are dots and dashes, but for the rounding of their edges" (seed: u64) {
-  set_time_limit(120s)
-  size = each(sizes)
-  var rng = random.new(seed)
-  box = with_either_edge(pictures.nearby_box(edit rng, size, [
-    :dotted,
-    :dashed,
-    :dotted,
-    :dashed,
-    :solid,
-    :double,
-  ]))
+fn expect_plain_marks(box: RoundedBox, size: Size, seed: u64) {
   (pixels, shape) = (painted(box, size), shape_of(box))
   checked = pixels_to_check(pixels, size, seed)
 
@@ -434,6 +463,19 @@ test "so are dots and dashes, but for the rounding of their edges" (seed: u64) {
     found = channels(pixels[at])
     [0, 1, 2, 3].all(i => least[i] <= found[i] <= most[i])
   }))
+}
+
+test "so are dots and dashes, but for the rounding of their edges" (seed: u64) {
+  set_time_limit(120s)
+  size = each(sizes)
+  var rng = random.new(seed)
+  styles: List<Style> = [:dotted, :dashed, :dotted, :dashed, :solid, :double]
+  expect_plain_marks(with_either_edge(pictures.nearby_box(edit rng, size, styles)), size, seed)
+}
+
+test "even on a curve that passes a thick neighbor" (seed: u64) {
+  set_time_limit(120s)
+  expect_plain_marks(pictures.thick_sided_box(seed), pictures.sheet, seed)
 }
 
 test "so are shadows, exactly if they have no blur" (seed: u64, backdrop: u32) {

@@ -12,7 +12,13 @@ import random { Rng }
 pub const small = 16
 pub const sizes = [small, 61, 200]
 
+// The frame that dots and dashes are measured in.
+pub const sheet = 128
+
 pub const white: Color = colors.rgb(255, 255, 255)
+
+const red = colors.rgb(255, 0, 0)
+const blue = colors.rgb(0, 0, 255)
 
 pub fn painted(
   box: RoundedBox,
@@ -118,6 +124,53 @@ pub fn long_curved_box(seed: u64, size: Size) -> RoundedBox {
     },
   ][rng.below(5)]
   box
+}
+
+// Makes a box with a dotted red top, whose right corner's curve runs on past a thick left border.
+// It may be a leaf. Both neighbors are blue, and share no dot with the top, whose dots are so large
+// that two never have pixels side by side.
+pub fn thick_sided_box(seed: u64) -> RoundedBox {
+  var rng = random.new(seed)
+  (width, height) = (40.0 + any_length(edit rng, 80), 40.0 + any_length(edit rng, 80))
+  near = [0.0, 0.0, any_length(edit rng, 10)][rng.below(3)]
+  curves = List.filled_by(2, _ => Radius {
+    x: (width * min(0.7 + rng.float(), 1.0)).floor() - near,
+    y: (height * min(0.6 + rng.float(), 1.0)).floor() - near,
+  })
+
+  // The left border takes up all of its corner, where dots would be too large for the curve.
+  thick = (near + (0.8 * width - near) * rng.float()).ceil()
+  [left, right] = [thick, [2.0, 5.0, 7.0][rng.below(3)]].map(whole => Border {
+    width: whole + 0.25,
+    color: blue,
+    style: Style.all[rng.below(4)],
+  }) else panic("two neighbors")
+
+  RoundedBox {
+    rect: Rect { x: 0.0, y: 0.0, width, height },
+    radii: Radii {
+      top_left: Radius { x: near, y: near },
+      top_right: curves[0],
+      bottom_left: if rng.chance(0.4) { curves[1] } else { Radius {} },
+    },
+    borders: Borders {
+      top: Border { width: F64(rng.between(10, 14)) / 2.0, color: red, style: :dotted },
+      left,
+      right,
+    },
+  }
+}
+
+pub fn quarter_circle(radius: F64, left_width: F64) -> RoundedBox {
+  RoundedBox {
+    rect: Rect { x: 0.0, y: 0.0, width: radius, height: radius },
+    radii: Radii { top_right: Radius { x: radius, y: radius } },
+    borders: Borders {
+      top: Border { width: 4.0, color: red, style: :dotted },
+      right: Border { width: 4.0, color: blue },
+      left: Border { width: left_width, color: blue },
+    },
+  }
 }
 
 fn any_length(edit rng: Rng, limit: Int) -> F64 {

@@ -355,6 +355,27 @@ test "so has one whose blurred hole is cut off, even in a diagonal" (seed: u64) 
   expect painted(mirrored(box, size, mirror), size) == mirrored_pixels(painted(box, size), mirror)
 }
 
+fn expect_turns_alike(take box: RoundedBox) {
+  var pixels = painted(box, pictures.sheet)
+
+  // Taking these by turns goes through all eight ways to lay a picture down.
+  for _ in 0..4 {
+    for mirror in [Mirror.across, Mirror.diagonal] {
+      (box, pixels) = (mirrored(box, pictures.sheet, mirror), mirrored_pixels(pixels, mirror))
+      expect painted(box, pictures.sheet) == pixels
+    }
+  }
+}
+
+test "dots that move for a thick neighbor do so alike, however the box is turned" (seed: u64) {
+  expect_turns_alike(pictures.thick_sided_box(seed))
+}
+
+test "as they do in a quarter circle" {
+  (radius, left_width) = each((48.0, 24.0), (100.0, 61.0), (100.0, 55.0))
+  expect_turns_alike(pictures.quarter_circle(radius, left_width))
+}
+
 test "a centered box is symmetric though its width is a hair past a tie" {
   width = 10.062_500_000_000_002
   rect = Rect { x: (16.0 - width) / 2.0, y: 0.0, width, height: 1.0 }

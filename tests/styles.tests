@@ -1,11 +1,10 @@
 // What each style of border looks like.
 
 import boxpaint { Border, Borders, Frame, Radii, Radius, Rect, RoundedBox, Style }
-import colors
 import math { pi }
 import random
 import ./middles { End, Middle }
-import ./pictures { painted, small, white }
+import ./pictures { painted, quarter_circle, sheet, small, white }
 
 fn framed(width: F64, height: F64, border_width: F64, style: Style) -> RoundedBox {
   RoundedBox {
@@ -36,8 +35,6 @@ test "a double border's lines are whole pixels" {
 data Blob { x: F64, y: F64, area: F64 }
 
 fn Blob.distance(self, other: Blob) -> F64 { (@x - other.x).hypot(@y - other.y) }
-
-const sheet = 128
 
 fn blobs(box: RoundedBox) -> List<Blob> {
   var pixels = List.filled(sheet * sheet, u32(0)), found = List<Blob>()
@@ -217,18 +214,6 @@ test "if a dot fits between a side's neighbors, all its dots are whole and betwe
   }
 }
 
-fn quarter_circle(radius: F64, left_width: F64) -> RoundedBox {
-  RoundedBox {
-    rect: Rect { x: 0.0, y: 0.0, width: radius, height: radius },
-    radii: Radii { top_right: Radius { x: radius, y: radius } },
-    borders: Borders {
-      top: Border { width: 4.0, color: colors.rgb(255, 0, 0), style: :dotted },
-      right: Border { width: 4.0, color: colors.rgb(0, 0, 255) },
-      left: Border { width: left_width, color: colors.rgb(0, 0, 255) },
-    },
-  }
-}
-
 test "a thick neighbor neither cuts nor hides a lone dot on a curve that passes it" {
   dots = blobs(each(quarter_circle(48.0, 24.0), quarter_circle(100.0, 61.0)))
   expect dots.size == 1 and dots[0].area.is_near(4.0 * pi, 0.1)
@@ -237,6 +222,43 @@ test "a thick neighbor neither cuts nor hides a lone dot on a curve that passes 
 test "nor does it cut the first of two" {
   dots = blobs(quarter_circle(100.0, 55.0))
   expect dots.size == 2 and dots.all(dot => dot.area.is_near(4.0 * pi, 0.1))
+}
+
+// Whether a dot would be a pixel clear of both neighbors, going by their pixels when they're solid.
+fn has_room_for_dot(take box: RoundedBox, middle: Middle) -> Bool {
+  (box.borders.left.style, box.borders.right.style) = (:solid, :solid)
+  pixels = painted(box, sheet)
+  radius = middle.width / 2.0
+  middle.points.any(dot => {
+    (left, top) = ((dot.x - radius).to_int_clamped(0), (dot.y - radius).to_int_clamped(0))
+    across = middle.width.to_int_clamped() + 2
+    dot.x - radius >= box.borders.left.width
+      and List
+        .filled_by(across, row => top + row)
+        .all(row => pixels[row * sheet + left..][..across].all(pixel => (pixel & 0xff) == 0))
+  })
+}
+
+test "if a dot fits on a curve beside a thick neighbor, there is one, and none is cut" (seed: u64) {
+  box = pictures.thick_sided_box(seed)
+  ends = [(box.radii.top_left, box.borders.left), (box.radii.top_right, box.borders.right)].map(
+    ((radius, neighbor)) => End {
+      along: radius.x,
+      across: radius.y,
+      neighbor: neighbor.width,
+      is_neighbor_dotted: neighbor.style is :dotted,
+    }
+  )
+
+  middle = Middle(box.rect.width, box.borders.top.width, ends)
+  if not has_room_for_dot(box, middle) { return }
+
+  dots = blobs(box)
+  expect not dots.is_empty()
+  for dot in dots {
+    diameter = min(middle.point(middle.locate(dot.x, dot.y)).thickness, middle.width)
+    expect (4.0 * dot.area / pi).sqrt().is_near(diameter, 0.0625)
+  }
 }
 
 test "dashes are three widths long and gaps two, with a dash around each corner" {
