@@ -19,6 +19,7 @@ None.
 13. When the background stops at the borders, its color has no effect on a pixel that lies wholly outside their inner edge.
 14. A box with no borders has the same pixels wherever its background stops.
 15. An inner shadow with only a positive spread ends just where the borders' inner edge would, if every border were wider by that spread.
+16. If a whole dot fits between a side's neighbors, the side has a dot, and neither neighbor cuts one that it doesn't share. README.md's limits on dots apply.
 
 ## Other rules
 - Unless a box says otherwise, its background reaches the outer edge, and shows through a translucent border and between dots, dashes and double lines. If it stops at the borders' inner edge, the frame's pixels show there instead. That's the edge that inner shadows use.
@@ -29,7 +30,8 @@ None.
 - Two opposite borders that are too wide for the box shrink in proportion until they meet. Two that just fill it, or one that does alone, still fill it once they're rounded, and may be a sixteenth wider for that. A dotted one doesn't count toward this.
 - A double border's lines are each about a third of its width, in whole pixels once it's 3 pixels wide.
 - Dots are as wide as their border and about that far apart. They aren't moved to whole pixels, so the smallest are even but not all equally sharp. Each side is spaced by itself, along the middle of its border. Dots shrink where a border tapers around a corner.
-- Two dotted sides of one width share a dot in their corner. Otherwise a side's dots stop short of its neighbor. A side's only dot is in its middle, or just far enough from there to clear a neighbor. If it can't fit between the two, it stays in the middle and is cut.
+- Two dotted sides of one width share a dot in their corner. Otherwise a side's dots stop short of its neighbor. A side's only dot is in its middle, or just far enough from there to clear a neighbor. If it can't fit between the two, it stays in the middle and is cut. At a square corner, a dot only fits if it's past the neighbor's inner edge.
+- Where a curve runs on past a thick neighbor at the side's other end, the nearest dot may touch that neighbor. It moves only if it would be cut, and only as far as it must, and the rest are spaced evenly from there. Dashes don't move.
 - Dashes are about three widths long and gaps two, with half a dash at each end of a side. A side that's too short for a gap is solid.
 - A shadow's offset, spread and blur are checked as they're given, and then each is rounded to a sixteenth by itself. A blur that rounds to 0 is no blur.
 - A spread leaves a radius of 0 as it is. A square corner's other radius changes with it, and counts toward an outer shadow's shrinking. Since only the radii change, a ring is thinner than its spread along a flat ellipse.

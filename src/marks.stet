@@ -47,16 +47,9 @@ pub fn Spacing.distance(self, index: Int) -> Int {
   @first + index * @stride
 }
 
-// Adds the dots that touch the visible pixels. A margin is the distance from an end of the track to
-// the center of the nearest dot.
-pub fn add_dots(
-  edit marks: List<Mark>,
-  track: Track,
-  margins: (Margin, Margin),
-  visible: Sides<Pixel>,
-) {
+// Adds the dots that touch the visible pixels.
+pub fn add_dots(edit marks: List<Mark>, track: Track, spacing: Spacing, visible: Sides<Pixel>) {
   width = track.width()
-  spacing = dot_spacing(track, margins)
   each_nearby(track, spacing, width, visible, (_, station) => {
     // Dots shrink where the border tapers toward a thinner one.
     radius = min(station.thickness, width)
@@ -72,27 +65,36 @@ pub fn add_dots(
   })
 }
 
-// Makes the space between dots as near to their diameter as a whole number of them allows.
-pub fn dot_spacing(track: Track, margins: (Margin, Margin)) -> Spacing {
+// Makes the space between dots as near to their diameter as a whole number of them allows. A margin
+// is how far from an end of the track its dot would best be, or 0 if that dot is shared. A
+// clearance is how far it has to be, if it's not to be cut.
+pub fn dot_spacing(track: Track, margins: (Margin, Margin), clearances: (Int, Int)) -> Spacing {
   (length, diameter) = (track.length(), 2 * track.width())
-  room = length - margins.0 - margins.1
+  before = if margins.0 == 0 { 0 } else { max(margins.0, clearances.0) }
+  after = if margins.1 == 0 { 0 } else { max(margins.1, clearances.1) }
+  room = length - before - after
   if 2 * room >= 3 * diameter or margins == (0, 0) {
     spaces = max((room + diameter) / (2 * diameter), 1)
-    return Spacing { count: spaces + 1, first: margins.0 * spaces, stride: room, divisor: spaces }
+    return Spacing { count: spaces + 1, first: before * spaces, stride: room, divisor: spaces }
   }
 
   // There's room for just one. If a neighbor draws half a dot in a corner, it has to be that one.
-  first = if margins.0 == 0 { 0 } else if margins.1 == 0 { 2 * length } else { lone_dot(track) }
+  first = if before == 0 {
+    0
+  } else if after == 0 {
+    2 * length
+  } else {
+    lone_dot(length, clearances)
+  }
+
   Spacing { count: 1, first, stride: 0, divisor: 2 }
 }
 
 // Returns twice the distance to a side's only dot. It's in the middle of the track, or as near as
 // it can be while clear of both neighbors, if it fits between them.
-fn lone_dot(track: Track) -> Int {
-  (length, radius) = (track.length(), track.width())
-  (before, after) = track.mitered_lengths()
-  (least, most) = (before + radius, length - after - radius)
-  if least <= most { Int(length).clamp(2 * least, 2 * most) } else { length }
+fn lone_dot(length: Int, clearances: (Int, Int)) -> Int {
+  (least, most) = (clearances.0, length - clearances.1)
+  if least <= most { length.clamp(2 * least, 2 * most) } else { length }
 }
 
 // Dashes are about three widths long and gaps two, and each end of the track has half a dash, so

@@ -1,6 +1,7 @@
 // A side's dots or gaps, by number. Those on the straight part are placed by arithmetic alone, and
 // only the few in its bends need a station. Positions are in half steps along the side.
 
+import ./dots
 import ./figure { Figure }
 import ./grid { Distance }
 import ./marks { Spacing, Stride }
@@ -35,7 +36,8 @@ pub fn Pattern.new(figure: Figure, side: Side, other: read Track? = none) -> Pat
   is_dotted = figure.inks.get(side).style is :dotted
   (length, width) = (track.length(), track.width())
   spacing = if is_dotted {
-    marks.dot_spacing(track, ring.dot_margins(figure.widths, figure.inks, side))
+    margins = ring.dot_margins(figure.widths, figure.inks, side)
+    dots.spacing(figure.outer, figure.widths, track, margins)
   } else {
     marks.gap_spacing(length, width)
   }

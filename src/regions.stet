@@ -54,10 +54,17 @@ fn corner_share(outer: Outline, widths: Sides<Length>, corner: Corner, side: Sid
     normal_y: -toward_side * corner.level.inward * widths.get(corner.upright),
   }
 
+  divider = shared_area(outer, widths, corner).map(area => nearer_half(area, corner))
+  Region { side, bounds: corner_bounds(outer, widths, corner), miter, divider }
+}
+
+// Returns what a corner's rectangle has in common with the opposite one's.
+pub inline fn shared_area(outer: Outline, widths: Sides<Length>, corner: Corner) -> Sides<Int>? {
+  require grid.has_room(outer.edges, widths)
+
   bounds = corner_bounds(outer, widths, corner)
   opposite = corner_bounds(outer, widths, corner.opposite())
-  overlap = sides.overlap(bounds.map(steps => Int(steps)), opposite.map(steps => Int(steps)))
-  Region { side, bounds, miter, divider: overlap.map(area => nearer_half(area, corner)) }
+  sides.overlap(bounds.map(steps => Int(steps)), opposite.map(steps => Int(steps)))
 }
 
 // A corner's rectangle stops short of the borders on the far sides of the box.

@@ -1,5 +1,6 @@
 // The ring that a box's four borders make, and which parts of a row each of them colors.
 
+import ./dots
 import ./grid { Length, Pixel, steps_per_pixel }
 import ./marks { Margin, Mark }
 import ./outline { Outline }
@@ -102,8 +103,9 @@ pub fn Ring.marks(self, outer: Outline, visible: Sides<Pixel>) -> List<Mark> {
     match @inks.get(side).style {
       :solid | :double => {}
       :dotted => {
-        margins = dot_margins(@widths, @inks, side)
-        marks.add_dots(edit found, Track.new(outer, @widths, side), margins, visible)
+        track = Track.new(outer, @widths, side)
+        spacing = dots.spacing(outer, @widths, track, dot_margins(@widths, @inks, side))
+        marks.add_dots(edit found, track, spacing, visible)
       }
       :dashed => marks.add_gaps(edit found, Track.new(outer, @widths, side), visible)
     }

@@ -234,4 +234,4 @@ fn Bend.angle_at(self, distance: F64) -> F64 {
   F64(pieces) * @piece_angle
 }
 
-fn magnitude(x: F64, y: F64) -> F64 { (x * x + y * y).sqrt() }
+pub fn magnitude(x: F64, y: F64) -> F64 { (x * x + y * y).sqrt() }

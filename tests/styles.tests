@@ -219,6 +219,11 @@ test "a thick neighbor neither cuts nor hides a lone dot on a curve that passes 
   expect dots.size == 1 and dots[0].area.is_near(4.0 * pi, 0.1)
 }
 
+test "even if the dot only just fits before the other neighbor's miter" {
+  dots = blobs(quarter_circle(100.0, 65.75))
+  expect dots.size == 1 and dots[0].area.is_near(4.0 * pi, 0.1)
+}
+
 test "nor does it cut the first of two" {
   dots = blobs(quarter_circle(100.0, 55.0))
   expect dots.size == 2 and dots.all(dot => dot.area.is_near(4.0 * pi, 0.1))
