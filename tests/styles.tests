@@ -152,6 +152,10 @@ test "even if the first dot's center is hard to measure" {
   expect_even_dots(5_761_280_134_620_125_336)
 }
 
+test "or if two small dots lie differently on the pixels" {
+  expect_even_dots(16_345_683_690_413_291_020)
+}
+
 test "so do dashes" (seed: u64) {
   (box, middle) = arch(seed, :dashed)
   half = 0.3 * middle.length() / (middle.length() / (5.0 * middle.width)).round()
