@@ -58,6 +58,15 @@ fn blobs(box: RoundedBox) -> List<Blob> {
   found
 }
 
+test "a dot is measured where it is, whatever its size" (x: u8, y: u8, extra: u8) {
+  // The smallest is just larger than a speck.
+  diameter = 1.625 + F64(extra % 28) / 8.0
+  rect = Rect { x: F64(x) / 16.0, y: F64(y) / 16.0, width: diameter, height: diameter }
+  [dot] = blobs(RoundedBox { rect, radii: Radii.all(999.0), background: white }) else panic("one")
+  expect dot.x.is_near(rect.x + diameter / 2.0, 0.01)
+  expect dot.y.is_near(rect.y + diameter / 2.0, 0.01)
+}
+
 test "a side's dots are round and evenly spaced, from corner to corner" (extra: u8) {
   width = 30.0 + F64(extra) / 4.0
   dots = blobs(framed(width, 40.0, 6.0, :dotted)).filter(dot => dot.y < 4.0).sorted_by(dot => dot.x)
