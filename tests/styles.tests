@@ -58,11 +58,42 @@ fn blobs(box: RoundedBox) -> List<Blob> {
   found
 }
 
+// A small dot's ink isn't in the middle of its pixels, which moves its center of gravity. So this
+// returns the center of the circle that would be measured just as the blob was.
+fn Blob.as_dot(self) -> Blob {
+  radius = (@area / pi).sqrt()
+  var dot = self
+  for _ in 0..8 {
+    dot.x += @x - measured_center(dot.x, radius)
+    dot.y += @y - measured_center(dot.y, radius)
+  }
+
+  dot
+}
+
+// Returns a circle's center of gravity along one axis, going by the middles of its pixels.
+fn measured_center(center: F64, radius: F64) -> F64 {
+  var total = 0.0
+  for pixel in (center - radius).floor().to_int_clamped()..=(center + radius).to_int_clamped() {
+    start = F64(pixel) - center
+    share = share_before((start + 1.0) / radius) - share_before(start / radius)
+    total += (F64(pixel) + 0.5) * share
+  }
+
+  total
+}
+
+// How much of a circle with a radius of 1 lies before a line that's some way past its center.
+fn share_before(offset: F64) -> F64 {
+  x = offset.clamp(-1.0, 1.0)
+  0.5 + (x.asin() + x * (1.0 - x * x).sqrt()) / pi
+}
+
 test "a dot is measured where it is, whatever its size" (x: u8, y: u8, extra: u8) {
   // The smallest is just larger than a speck.
   diameter = 1.625 + F64(extra % 28) / 8.0
   rect = Rect { x: F64(x) / 16.0, y: F64(y) / 16.0, width: diameter, height: diameter }
-  [dot] = blobs(RoundedBox { rect, radii: Radii.all(999.0), background: white }) else panic("one")
+  dot = blobs(RoundedBox { rect, radii: Radii.all(999.0), background: white })[0].as_dot()
   expect dot.x.is_near(rect.x + diameter / 2.0, 0.01)
   expect dot.y.is_near(rect.y + diameter / 2.0, 0.01)
 }
@@ -123,8 +154,8 @@ fn arch(seed: u64, style: Style) -> (RoundedBox, Middle) {
 
 // Returns how far along a border each blob is, in order. A speck has no exact center, and nor has a
 // dot that a miter cuts in half, so those are left out.
-fn places(box: RoundedBox, middle: Middle, end_room: F64) -> List<F64> {
-  blobs(box)
+fn places(marks: [Blob], middle: Middle, end_room: F64) -> List<F64> {
+  marks
     .filter(blob => blob.area > 2.0)
     .map(blob => middle.locate(blob.x, blob.y))
     .filter(place => end_room < place < middle.length() - end_room)
@@ -146,7 +177,7 @@ fn expect_even(places: [F64], room: F64, period: F64, tolerance: F64) {
 fn expect_even_dots(seed: u64) {
   (box, middle) = arch(seed, :dotted)
   room = middle.length() - middle.ends.sum(end => middle.margin(end))
-  dots = places(box, middle, middle.width / 4.0)
+  dots = places(blobs(box).map(blob => blob.as_dot()), middle, middle.width / 4.0)
   expect_even(dots, room, 2.0 * middle.width, 0.1)
 
   // None is missing, but for those at the two ends and those that have shrunk to specks.
@@ -168,7 +199,7 @@ test "or if two small dots lie differently on the pixels" {
 test "so do dashes" (seed: u64) {
   (box, middle) = arch(seed, :dashed)
   half = 0.3 * middle.length() / (middle.length() / (5.0 * middle.width)).round()
-  dashes = places(box, middle, 2.5 * middle.width).map(place => {
+  dashes = places(blobs(box), middle, 2.5 * middle.width).map(place => {
     // A dash that tapers has its center of gravity toward its thick end.
     (before, after) = (middle.point(place - half).thickness, middle.point(place + half).thickness)
     place - half / 3.0 * (after - before) / (after + before)
