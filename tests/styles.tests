@@ -162,12 +162,16 @@ fn places(marks: [Blob], middle: Middle, end_room: F64) -> List<F64> {
     .sorted_by(place => place)
 }
 
+fn count_spaces(places: [F64], room: F64) -> F64 {
+  stride = (places[places.size - 1] - places[0]) / F64(places.size - 1)
+  (room / stride).round()
+}
+
 // The marks have to divide the room equally, into the number of spaces that best suits their
 // period.
 fn expect_even(places: [F64], room: F64, period: F64, tolerance: F64) {
   expect places.size >= 2
-  stride = (places[places.size - 1] - places[0]) / F64(places.size - 1)
-  spaces = (room / stride).round()
+  spaces = count_spaces(places, room)
   expect spaces.is_near(room / period, 0.51)
   for at in 1..places.size {
     expect (places[at] - places[at - 1]).is_near(room / spaces, tolerance)
@@ -196,18 +200,36 @@ test "or if two small dots lie differently on the pixels" {
   expect_even_dots(16_345_683_690_413_291_020)
 }
 
-test "so do dashes" (seed: u64) {
+// A dash that tapers has its center of gravity toward its thick end. Returns how far along a border
+// that is, for a dash that reaches `half` each way from its center.
+fn measured_place(middle: Middle, center: F64, half: F64) -> F64 {
+  slices = List.filled_by(16, at => middle.point(center + half * (F64(at) - 7.5) / 8.0))
+  area = slices.sum(slice => slice.thickness)
+  middle.locate(
+    slices.sum(slice => slice.x * slice.thickness) / area,
+    slices.sum(slice => slice.y * slice.thickness) / area,
+  )
+}
+
+fn expect_even_dashes(seed: u64) {
   (box, middle) = arch(seed, :dashed)
-  half = 0.3 * middle.length() / (middle.length() / (5.0 * middle.width)).round()
-  dashes = places(blobs(box), middle, 2.5 * middle.width).map(place => {
-    // A dash that tapers has its center of gravity toward its thick end.
-    (before, after) = (middle.point(place - half).thickness, middle.point(place + half).thickness)
-    place - half / 3.0 * (after - before) / (after + before)
+  centers = places(blobs(box), middle, 2.5 * middle.width)
+  half = 0.3 * middle.length() / count_spaces(centers, middle.length())
+  dashes = centers.map(place => {
+    var center = place
+    for _ in 0..4 { center += place - measured_place(middle, center, half) }
+    center
   })
 
   expect_even(dashes, middle.length(), 5.0 * middle.width, 0.25)
   expect dashes.size
     >= middle.gaps(-0.1).count(gap => min(gap.0.thickness, gap.1.thickness) > 0.5) - 1
+}
+
+test "so do dashes" (seed: u64) { expect_even_dashes(seed) }
+
+test "even if their side's length is a tie between two numbers of them" {
+  expect_even_dashes(each(11_193, 45_747, 104_826, 142_339))
 }
 
 test "a dotted underline begins and ends with a whole dot" {
