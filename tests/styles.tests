@@ -332,6 +332,33 @@ test "if a dot fits on a curve beside a thick neighbor, there is one, and none i
   }
 }
 
+// A box with a dotted top, whose corners are as high as it is.
+fn dome(height: F64, radii: (F64, F64), straight: F64, dot_width: F64) -> RoundedBox {
+  RoundedBox {
+    rect: Rect { x: 0.0, y: 0.0, width: radii.0 + straight + radii.1, height },
+    radii: Radii {
+      top_left: Radius { x: radii.0, y: height },
+      top_right: Radius { x: radii.1, y: height },
+    },
+    borders: Borders { top: Border { width: dot_width, color: white, style: :dotted } },
+  }
+}
+
+fn unseen(width: F64) -> Border { Border { width, color: boxpaint.transparent } }
+
+test "a side has a dot though a thick neighbor leaves it only a curve that tapers to nothing" {
+  var box = dome(72.0, (8.0, 104.0), 0.0, 1.0)
+  box.radii.top_left.y = 64.0
+  box.borders.right = unseen(88.0)
+  expect blobs(box) is [dot] and dot.area.is_near(pi / 4.0, 0.05)
+}
+
+test "or the opposite border covers its corners" {
+  var box = dome(20.0, (8.0, 8.0), 0.0, 6.0)
+  (box.radii.top_left.y, box.radii.top_right.y, box.borders.bottom) = (10.0, 10.0, unseen(14.0))
+  expect blobs(box) is [dot] and dot.x.is_near(8.0, 0.01) and dot.area.is_near(9.0 * pi, 0.1)
+}
+
 test "dashes are three widths long and gaps two, with a dash around each corner" {
   box = framed(16.0, 11.0, 1.0, :dashed)
   expect row_text(box, each(0, 10)) == "##..###..###..##"
