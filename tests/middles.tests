@@ -151,6 +151,18 @@ pub fn Middle.dots_within(self, clearances: [F64], slack: F64) -> List<Point> {
   List.filled_by(spaces + 1, at => @point(first + room * F64(at) / F64(spaces)))
 }
 
+// Whether all the dots could vanish or lie deeper than `depth`, if they were smaller by `doubt`.
+pub fn Middle.may_lose(self, dots: [Point], depth: F64, doubt: F64) -> Bool {
+  @ends.all(end => @margin(end) > 0.0)
+    and dots.all(dot => @radius(dot) <= doubt or dot.y - @radius(dot) + doubt >= depth)
+}
+
+// Returns the dot that's as near to the middle of the straight part as the clearances allow.
+pub fn Middle.straightest_dot(self, clearances: [F64]) -> Point {
+  halfway = (@bend_length(@ends[0]) + @length() - @bend_length(@ends[1])) / 2.0
+  @point(min(max(halfway, clearances[0]), @length() - clearances[1]))
+}
+
 // Whether a neighbor would cut a dot that has to move for it, if dots were `growth` larger.
 pub fn Middle.has_cut_dot(self, dots: [Point], growth: F64) -> Bool {
   is_on_far_curve =

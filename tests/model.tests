@@ -273,10 +273,12 @@ fn marks_of(box: RoundedBox, shape: Shape, side: Int) -> List<Marks> {
   // The painters measure a bend in 16 pieces, so its error grows with its size.
   middle = middle_of(box, shape, side)
   doubt = 2.0 + middle.ends.sum(end => max(end.along, end.across)) / 1000.0
+  opposite = (side + 2) % 4
+  depth = (shape.edges[opposite] - shape.edges[side]).abs() - shape.widths[opposite]
   var ways = List<Marks>()
   for slack in [doubt, -doubt] {
     found = if style is :dotted {
-      dot_layouts(middle, doubt, slack)
+      dot_layouts(middle, F64(depth), doubt, slack)
     } else {
       [Marks { width, doubt, gaps: middle.gaps(slack) }]
     }
@@ -287,22 +289,32 @@ fn marks_of(box: RoundedBox, shape: Shape, side: Int) -> List<Marks> {
   ways
 }
 
-fn dot_layouts(middle: Middle, doubt: F64, slack: F64) -> List<Marks> {
+// `depth` is how far in from the side's edge the opposite border begins.
+fn dot_layouts(middle: Middle, depth: F64, doubt: F64, slack: F64) -> List<Marks> {
   usual = Marks { width: middle.width, doubt, dots: middle.dots(slack) }
-  if not middle.has_cut_dot(usual.dots, doubt) { return [usual] }
+  may_be_cut = middle.has_cut_dot(usual.dots, doubt)
+  if not (may_be_cut or middle.may_lose(usual.dots, depth, doubt)) { return [usual] }
 
   // A dot that leaves its neighbor at a slant has to go a long way to clear it by a little more.
   (least, most) = (middle.clearances(-doubt), middle.clearances(doubt))
   if least.sum() > middle.length() + doubt { return [usual] }
   play = max(min(most[0], middle.length()) - least[0], min(most[1], middle.length()) - least[1])
-  moved = [doubt + 2.0 * play, -doubt].map(more => Marks {
-    ..usual,
-    doubt: doubt + play,
-    dots: middle.dots_within(least, -more),
-  })
+  moved = Marks { width: middle.width, doubt: doubt + play }
 
+  var ways = List<Marks>()
   has_to_move = middle.has_cut_dot(usual.dots, -doubt) and most.sum() <= middle.length() - doubt
-  if has_to_move { moved } else { moved + [usual] }
+  if not has_to_move { ways.push(usual) }
+  if may_be_cut {
+    for more in [-doubt - 2.0 * play, doubt] {
+      ways.push(Marks { ..moved, dots: middle.dots_within(least, more) })
+    }
+  }
+
+  if ways.any(way => middle.may_lose(way.dots, depth, way.doubt)) {
+    ways.push(Marks { ..moved, dots: [middle.straightest_dot(least)] })
+  }
+
+  ways
 }
 
 // Returns how far a point is inside the nearest mark, or a negative number if it's in none.

@@ -359,6 +359,16 @@ test "or the opposite border covers its corners" {
   expect blobs(box) is [dot] and dot.x.is_near(8.0, 0.01) and dot.area.is_near(9.0 * pi, 0.1)
 }
 
+test "a side with room for a dot between its curves has one, whatever is around it" (seed: u64) {
+  var rng = random.new(seed)
+  (height, dot_width) = (F64(rng.between(8, 100)), F64(rng.between(1, 6)))
+  radii = (F64(rng.between(1, 16)), F64(rng.between(1, 100)))
+  var box = dome(height, radii, dot_width * (1.0 + rng.float()), dot_width)
+  box.borders.right = unseen(radii.1 * [0.0, 1.0, rng.float()][rng.below(3)])
+  box.borders.bottom = unseen((height - dot_width) * [0.0, 1.0, rng.float()][rng.below(3)])
+  expect not blobs(box).is_empty()
+}
+
 test "dashes are three widths long and gaps two, with a dash around each corner" {
   box = framed(16.0, 11.0, 1.0, :dashed)
   expect row_text(box, each(0, 10)) == "##..###..###..##"
