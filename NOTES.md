@@ -32,6 +32,7 @@ None.
 - Dots are as wide as their border and about that far apart. They aren't moved to whole pixels, so the smallest are even but not all equally sharp. Each side is spaced by itself, along the middle of its border. Dots shrink where a border tapers around a corner.
 - Two dotted sides of one width share a dot in their corner. Otherwise a side's dots stop short of its neighbor. A side's only dot is in its middle, or just far enough from there to clear a neighbor. If it can't fit between the two, it stays in the middle and is cut. At a square corner, a dot only fits if it's past the neighbor's inner edge.
 - Where a curve runs on past a thick neighbor at the side's other end, the nearest dot may touch that neighbor. It moves only if it would be cut, and only as far as it must, and the rest are spaced evenly from there. Dashes don't move.
+- If all of a side's dots would shrink to a sixteenth or be centered in the opposite border, it has just one, as near to the middle of its straight part as its neighbors allow. A side that shares both of its corners' dots is left as it is. The opposite border isn't a neighbor, so it may cut a dot.
 - Dashes are about three widths long and gaps two, with half a dash at each end of a side. A side that's too short for a gap is solid.
 - A shadow's offset, spread and blur are checked as they're given, and then each is rounded to a sixteenth by itself. A blur that rounds to 0 is no blur.
 - A spread leaves a radius of 0 as it is. A square corner's other radius changes with it, and counts toward an outer shadow's shrinking. Since only the radii change, a ring is thinner than its spread along a flat ellipse.

@@ -1,7 +1,7 @@
-// Keeps a side's dots clear of its neighbors.
+// Keeps a side's dots in sight, and clear of its neighbors.
 //
-// Lengths along the track are enough for that, unless a side has room for just one dot, or a curve
-// runs on past a thick neighbor at the other end and leaves it at a slant.
+// Lengths along the track are enough to clear them, unless a side has room for just one dot, or a
+// curve runs on past a thick neighbor at the other end and leaves it at a slant.
 
 import ./grid { Length, Steps }
 import ./marks { Margin, Spacing }
@@ -34,9 +34,49 @@ data Neighbor {
   divider: Divider?,
 }
 
+// If all of a side's dots would be lost in its curves, it has just one, by its straight part.
+pub fn spacing(
+  outer: Outline,
+  widths: Sides<Length>,
+  track: Track,
+  margins: (Margin, Margin),
+) -> Spacing {
+  require grid.has_room(outer.edges, widths)
+
+  uncut = uncut_spacing(outer, widths, track, margins)
+  if margins == (0, 0) { return uncut }
+
+  // Dots only get deeper and thinner from the straight part, so the nearest two are the best.
+  (length, bends) = (track.length(), track.bend_lengths())
+  twice_middle = bends.0 + length - bends.1
+  index = (twice_middle * uncut.divisor - 2 * uncut.first).floor_div(max(2 * uncut.stride, 1))
+  for near in [index, index + 1] {
+    distance = uncut.distance(near.clamp(0, uncut.count - 1))
+    if shows_dot(outer, widths, track, distance, uncut.divisor) { return uncut }
+  }
+
+  (before, after) = clearances(outer, widths, track) else return uncut
+  first = twice_middle.clamp(2 * before, 2 * (length - after))
+  if shows_dot(outer, widths, track, first, 2) { Spacing.lone(first) } else { uncut }
+}
+
+// A dot is lost if it has shrunk to a step across, or its center is in the opposite border.
+fn shows_dot(
+  outer: Outline,
+  widths: Sides<Length>,
+  track: Track,
+  distance: Numerator,
+  divisor: Divisor,
+) -> Bool {
+  (station, opposite) = (track.station(distance, divisor), track.side.opposite())
+  position = if opposite.is_level { station.y } else { station.x }
+  height = opposite.inward * (position - 2 * outer.edges.get(opposite))
+  station.thickness >= min(2, track.width()) and height > 2 * widths.get(opposite)
+}
+
 // If a neighbor would cut a dot, and one fits between the two, the dots at the ends move just far
 // enough to clear them.
-pub fn spacing(
+fn uncut_spacing(
   outer: Outline,
   widths: Sides<Length>,
   track: Track,
@@ -50,16 +90,27 @@ pub fn spacing(
   is_on_far_curve = margins.0 + bends.1 > length or margins.1 + bends.0 > length
   if usual.count > 1 and not is_on_far_curve { return usual }
 
-  corners = track.side.corners()
-  first = Neighbor.new(outer, widths, track, corners.0, corners.1)
-  last = Neighbor.new(outer, widths, track, corners.1, corners.0)
+  (first, last) = neighbors(outer, widths, track)
   is_cut = (margins.0 > 0 and first.cuts(track, usual.first, usual.divisor))
     or (margins.1 > 0 and last.cuts(track, usual.distance(usual.count - 1), usual.divisor))
   if not is_cut { return usual }
+  marks.dot_spacing(track, margins, clearances(outer, widths, track) else return usual)
+}
 
-  before = first.clearance(track) else return usual
-  after = last.clearance(track) else return usual
-  if before + after <= length { marks.dot_spacing(track, margins, (before, after)) } else { usual }
+// Returns how near to each end of the track a dot can be, if one fits between the neighbors.
+fn clearances(outer: Outline, widths: Sides<Length>, track: Track) -> (Int, Int)? {
+  require grid.has_room(outer.edges, widths)
+
+  (first, last) = neighbors(outer, widths, track)
+  (before, after) = (try first.clearance(track), try last.clearance(track))
+  if before + after <= track.length() { (before, after) } else { none }
+}
+
+fn neighbors(outer: Outline, widths: Sides<Length>, track: Track) -> (Neighbor, Neighbor) {
+  require grid.has_room(outer.edges, widths)
+
+  (first, last) = track.side.corners()
+  (Neighbor.new(outer, widths, track, first, last), Neighbor.new(outer, widths, track, last, first))
 }
 
 fn Neighbor.new(

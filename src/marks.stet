@@ -38,6 +38,10 @@ pub type First = Int where -(1 << 60) <= it <= 1 << 60
 pub type Stride = Int where -(1 << 34) <= it <= 1 << 34
 pub type Margin = Int where 0 <= it <= 3 * grid.longest
 
+pub fn Spacing.lone(twice_distance: First) -> Spacing {
+  Spacing { count: 1, first: twice_distance, stride: 0, divisor: 2 }
+}
+
 // Returns how far along its track a mark is, times the divisor.
 pub fn Spacing.distance(self, index: Int) -> Int {
   require 0 <= index <= @count
@@ -79,15 +83,8 @@ pub fn dot_spacing(track: Track, margins: (Margin, Margin), clearances: (Int, In
   }
 
   // There's room for just one. If a neighbor draws half a dot in a corner, it has to be that one.
-  first = if before == 0 {
-    0
-  } else if after == 0 {
-    2 * length
-  } else {
-    lone_dot(length, clearances)
-  }
-
-  Spacing { count: 1, first, stride: 0, divisor: 2 }
+  if before == 0 { return Spacing.lone(0) }
+  Spacing.lone(if after == 0 { 2 * length } else { lone_dot(length, clearances) })
 }
 
 // Returns twice the distance to a side's only dot. It's in the middle of the track, or as near as

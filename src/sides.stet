@@ -17,6 +17,8 @@ pub table Corner | upright: Side | level: Side {
   bottom_left    | :left         | :bottom
 }
 
+pub fn Side.opposite(self) -> Side { Side.all[(Int(self) + 2) % 4] }
+
 pub fn Corner.opposite(self) -> Corner { Corner.all[(Int(self) + 2) % 4] }
 
 // Returns the other side that meets in this corner.

@@ -151,10 +151,10 @@ pub fn Middle.dots_within(self, clearances: [F64], slack: F64) -> List<Point> {
   List.filled_by(spaces + 1, at => @point(first + room * F64(at) / F64(spaces)))
 }
 
-// Whether all the dots could vanish or lie deeper than `depth`, if they were smaller by `doubt`.
+// Whether all the dots could vanish or be centered deeper than `depth`, if they're out by `doubt`.
 pub fn Middle.may_lose(self, dots: [Point], depth: F64, doubt: F64) -> Bool {
-  @ends.all(end => @margin(end) > 0.0)
-    and dots.all(dot => @radius(dot) <= doubt or dot.y - @radius(dot) + doubt >= depth)
+  @ends.any(end => @margin(end) > 0.0)
+    and dots.all(dot => @radius(dot) <= doubt or dot.y + doubt >= depth)
 }
 
 // Returns the dot that's as near to the middle of the straight part as the clearances allow.

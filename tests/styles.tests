@@ -359,6 +359,12 @@ test "or the opposite border covers its corners" {
   expect blobs(box) is [dot] and dot.x.is_near(8.0, 0.01) and dot.area.is_near(9.0 * pi, 0.1)
 }
 
+test "even if it leaves the rim of one" {
+  var box = dome(14.0, (7.0, 20.0), 4.3125, 3.0)
+  (box.borders.right, box.borders.bottom) = (unseen(20.0), unseen(11.0))
+  expect blobs(box) is [dot] and dot.area.is_near(2.25 * pi, 0.1)
+}
+
 test "a side with room for a dot between its curves has one, whatever is around it" (seed: u64) {
   var rng = random.new(seed)
   (height, dot_width) = (F64(rng.between(8, 100)), F64(rng.between(1, 6)))
