@@ -1,12 +1,12 @@
 # Notes
 
 ## Open questions
-None.
+- Should the opposite border count as a neighbor of a dotted side? If it's so thick that it reaches past a corner's miter, or the side between has no width, it can cut a dot on the curve. It isn't counted, so those dots stay where they were.
 
 ## Rules that must always hold
 1. Nothing is painted outside the clip or the reported painted area. Only an outer shadow paints outside the box, and it never shows inside it. An inner shadow shows only inside the borders' inner edge.
 2. No backdrop shows between an opaque border and its fill, where two borders meet, or between an opaque ring and an opaque box. If its background stops, a box is only opaque if its borders are solid and opaque too. No fill shows between an opaque inner shadow and its border.
-3. A symmetric box produces exactly symmetric pixels, if its shadows share the symmetry and its axis is one of the pixel grid's too. Errors in the last bits of its position or size don't make it lopsided across or down.
+3. A symmetric box produces exactly symmetric pixels, if each of its shadows has the symmetry by itself and its axis is one of the pixel grid's too. Errors of up to a millionth of a pixel in its position or size don't make it lopsided across or down.
 4. Radii that are too large for the box all shrink by the same proportion, and radii that fit are left alone. So do those of an outer shadow's shape.
 5. The dots of a side are evenly spaced.
 6. Repainting part of a box gives the same pixels there as painting all of it, in any frame, even if only its shadows are in view.
