@@ -1,14 +1,12 @@
-// Examples of a background that stops at the borders' inner edge.
+// Examples of backgrounds, most of which stop at the borders' inner edge.
 
 import boxpaint {
-  Border, Borders, Clip, Frame, Radii, Rect, RoundedBox, Shadow, Style, painted_area, transparent,
+  Border, Borders, Clip, Radii, Rect, RoundedBox, Shadow, Style, painted_area, transparent,
 }
 import colors
-import ./pictures { white }
+import ./pictures { black, blank_page, page, painted_in, red, white, with_area }
 
-const black = colors.rgb(0, 0, 0)
 const half_black = black.with_alpha(128)
-const red = colors.rgb(255, 0, 0)
 
 const black_pixel: u32 = 0xff00_0000
 const blue_pixel: u32 = 0xff00_00ff
@@ -16,15 +14,7 @@ const dark_blue_pixel: u32 = 0xff00_007f
 const red_pixel: u32 = 0xffff_0000
 const white_pixel: u32 = 0xffff_ffff
 
-const frame = Frame(60, 40)
-
-fn on(backdrop: u32, box: RoundedBox) -> List<u32> {
-  var pixels = List.filled(frame.width * frame.height, backdrop)
-  boxpaint.paint(edit pixels, frame, box)
-  pixels
-}
-
-fn on_blue(box: RoundedBox) -> List<u32> { on(blue_pixel, box) }
+fn on_blue(box: RoundedBox) -> List<u32> { painted_in(page, box, blue_pixel) }
 
 fn stopped(borders: Borders) -> RoundedBox {
   RoundedBox {
@@ -40,22 +30,16 @@ fn unstopped(box: RoundedBox) -> RoundedBox {
   RoundedBox { rect: box.rect, background: white, borders: box.borders, shadows: box.shadows }
 }
 
-// Returns a picture with a rectangle of it set to one color.
-fn with_area(
-  take pixels: List<u32>,
-  x: Int,
-  y: Int,
-  width: Int,
-  height: Int,
-  color: u32,
-) -> List<u32> {
-  for row in y..y + height { pixels[row * frame.width + x..][..width].fill(color) }
-  pixels
-}
-
 // The frame, with all 800 pixels of the box in one color.
-fn plain(color: u32) -> List<u32> {
-  with_area(List.filled(frame.width * frame.height, blue_pixel), 10, 10, 40, 20, color)
+fn plain(color: u32) -> List<u32> { with_area(blank_page(blue_pixel), 10, 10, 40, 20, color) }
+
+test "a translucent background is blended over a translucent frame" {
+  box = RoundedBox {
+    rect: Rect { x: 0.0, y: 0.0, width: 16.0, height: 16.0 },
+    background: colors.rgb(255, 100, 0).with_alpha(128),
+  }
+
+  expect painted_in(page, box, 0x8040_2010)[8 * page.width + 8] == 0xc0a0_4208
 }
 
 test "a translucent border is blended straight over the frame" {
@@ -81,8 +65,8 @@ test "the background follows the inner edge's curves" {
 
 test "the frame shows between a double border's lines" {
   box = stopped(Borders.all(Border { width: 3.0, color: red, style: :double }))
-  expect on_blue(box)[20 * frame.width..][10..14] == [red_pixel, blue_pixel, red_pixel, white_pixel]
-  expect on_blue(unstopped(box))[20 * frame.width + 11] == white_pixel
+  expect on_blue(box)[20 * page.width..][10..14] == [red_pixel, blue_pixel, red_pixel, white_pixel]
+  expect on_blue(unstopped(box))[20 * page.width + 11] == white_pixel
 }
 
 test "and between dashes and dots, which stay where they were" {
@@ -112,7 +96,7 @@ test "neither kind of shadow shows behind a border, and the painted area is the 
   }
 
   pixels = on_blue(box)
-  column = List.filled_by(frame.height, row => pixels[row * frame.width + 30])
+  column = List.filled_by(page.height, row => pixels[row * page.width + 30])
   expect column[8..12] == [black_pixel, black_pixel, blue_pixel, blue_pixel]
   expect column[12..16] == [red_pixel, red_pixel, red_pixel, white_pixel]
   expect painted_area(each(box, unstopped(box))) == Clip { x: 8, y: 8, width: 44, height: 24 }
@@ -140,7 +124,7 @@ test "but an opaque box keeps it there, so that no backdrop shows inside its rin
     shadows: [Shadow { color: black, spread: 2.0 }],
   }
 
-  expect on_blue(box)[23 * frame.width + 30] == 0xff10_1010
+  expect on_blue(box)[23 * page.width + 30] == 0xff10_1010
 }
 
 // Its last row of pixels is ten sixteenths high.
@@ -152,18 +136,19 @@ fn bar(border_width: F64) -> RoundedBox {
   }
 }
 
-const in_last_row = 23 * frame.width + 30
+const in_last_row = 23 * page.width + 30
 
 test "one border that fills its box leaves no seam inside a ring" {
   ring = Shadow { color: black, spread: 2.0 }
   inner = Shadow { color: red, spread: 2.0, is_inner: true }
   shadows: List<Shadow> = each([ring], [ring, inner])
-  expect on(white_pixel, RoundedBox { ..bar(13.4), shadows })[in_last_row] == black_pixel
+  expect painted_in(page, RoundedBox { ..bar(13.4), shadows }, white_pixel)[in_last_row]
+    == black_pixel
 }
 
 test "it hides the background too, unlike one that's a little narrower" {
-  expect on(0, RoundedBox { ..bar(13.4), background: red })[in_last_row] == 0x9f00_0000
-  expect on(0, RoundedBox { ..bar(13.375), background: red })[in_last_row] == 0x9f10_0000
+  expect painted_in(page, RoundedBox { ..bar(13.4), background: red })[in_last_row] == 0x9f00_0000
+  expect painted_in(page, RoundedBox { ..bar(13.375), background: red })[in_last_row] == 0x9f10_0000
 }
 
 test "it's widened for that in any style but dotted" {
@@ -184,5 +169,5 @@ test "a box with no borders isn't filled by them, however thin it is" {
     background: half_black,
   }
 
-  expect on_blue(box)[20 * frame.width + 10] == 0xff00_00f7
+  expect on_blue(box)[20 * page.width + 10] == 0xff00_00f7
 }

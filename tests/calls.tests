@@ -1,6 +1,6 @@
 // Frames, clips, and the numbers that a caller can pass.
 
-import boxpaint { Border, Borders, Clip, Frame, Radii, Rect, RoundedBox, paint }
+import boxpaint { Border, Borders, Clip, Frame, Radii, Rect, RoundedBox, Shadow, paint }
 import random
 import ./pictures { any_box, in_every_form, painted, sizes, white }
 
@@ -119,4 +119,16 @@ test "a box that can't be seen is still checked" {
 
   borders = Borders { top: Border { width: F64.nan(), color: white } }
   expect painted(RoundedBox { ..unseen, borders }) fails :border_width
+}
+
+fn refusal_text(box: RoundedBox) -> Text? {
+  _ = painted(box) catch reason { return "{reason}" }
+  none
+}
+
+test "a refusal's text gives the limit" {
+  expect refusal_text(RoundedBox { ..square, shadows: List.filled(9, Shadow { color: white }) })
+    == "a box can have at most 8 shadows"
+  expect refusal_text(RoundedBox { rect: Rect { ..square.rect, width: -1.0 } })
+    == "a box's width and height must be from 0 to 10000000"
 }

@@ -1,4 +1,4 @@
-// Square pictures, and generated boxes to paint in them.
+// Pictures, and generated boxes to paint in them.
 
 import boxpaint {
   BackgroundEdge, Border, Borders, Clip, Frame, Radii, Radius, Rect, RoundedBox, Shadow, Style,
@@ -15,19 +15,48 @@ pub const sizes = [small, 61, 200]
 // The frame that dots and dashes are measured in.
 pub const sheet = 128
 
+// The frame that most examples are painted in.
+pub const page: Frame = Frame(60, 40)
+
 pub const white: Color = colors.rgb(255, 255, 255)
+pub const black: Color = colors.rgb(0, 0, 0)
+pub const red: Color = colors.rgb(255, 0, 0)
+pub const blue: Color = colors.rgb(0, 0, 255)
 
-const red = colors.rgb(255, 0, 0)
-const blue = colors.rgb(0, 0, 255)
+pub fn painted_in(
+  frame: Frame,
+  box: RoundedBox,
+  backdrop: u32 = 0,
+  clip: Clip? = none,
+) -> List<u32> {
+  var pixels = List.filled(frame.stride * frame.height, backdrop)
+  boxpaint.paint(edit pixels, frame, box, clip)
+  pixels
+}
 
+// Paints a box in a square frame.
 pub fn painted(
   box: RoundedBox,
   size: Size = small,
   backdrop: u32 = 0,
   clip: Clip? = none,
 ) -> List<u32> {
-  var pixels = List.filled(size * size, backdrop)
-  boxpaint.paint(edit pixels, Frame(size, size), box, clip)
+  painted_in(Frame(size, size), box, backdrop, clip)
+}
+
+// Returns a page of one color.
+pub fn blank_page(color: u32 = 0) -> List<u32> { List.filled(page.width * page.height, color) }
+
+// Returns a page with a rectangle of it set to one color.
+pub fn with_area(
+  take pixels: List<u32>,
+  x: Int,
+  y: Int,
+  width: Int,
+  height: Int,
+  color: u32,
+) -> List<u32> {
+  for row in y..y + height { pixels[row * page.width + x..][..width].fill(color) }
   pixels
 }
 

@@ -4,11 +4,8 @@ import boxpaint {
   Border, Borders, Clip, Frame, Radii, Radius, Rect, RoundedBox, Shadow, paint, painted_area,
 }
 import colors
-import ./pictures { painted, white }
+import ./pictures { black, blank_page, blue, page, painted, painted_in, red, white, with_area }
 
-const black = colors.rgb(0, 0, 0)
-const blue = colors.rgb(0, 0, 255)
-const red = colors.rgb(255, 0, 0)
 const shadow = Shadow { color: black }
 
 fn white_box(x: F64, y: F64, width: F64, height: F64, take shadows: List<Shadow>) -> RoundedBox {
@@ -151,6 +148,11 @@ test "two shadows that meet inside a pixel leave no seam" {
   expect painted(white_box(5.0, 0.0, 5.0, 4.0, halves))[9 * 16..][3..12] == [0xff00_0000; 9]
 }
 
+test "a box with no size casts a shadow if it has a spread" {
+  box = white_box(5.0, 5.0, 0.0, 0.0, [Shadow { ..shadow, spread: 2.0 }])
+  expect painted_in(page, box) == with_area(blank_page(), 3, 3, 4, 4, 0xff00_0000)
+}
+
 test "a shape with no height casts nothing" {
   expect painted(vanished, 200) == painted(RoundedBox { ..vanished, shadows: [] }, 200)
 }
@@ -172,6 +174,14 @@ test "an inner shadow is cast by all that's around its hole, even if there's no 
   }
 
   expect painted_area(sunken(spread)) == area(10, 10, 40, 20)
+}
+
+test "a negative spread takes back an inner shadow's offset" {
+  (spread, black_rows) = each((-2.0, 1), (-3.0, 0))
+  inner = Shadow { ..shadow, offset_y: 3.0, spread, is_inner: true }
+  plain = with_area(blank_page(), 10, 10, 40, 20, 0xffff_ffff)
+  expect painted_in(page, white_box(10.0, 10.0, 40.0, 20.0, [inner]))
+    == with_area(plain, 10, 10, 40, black_rows, 0xff00_0000)
 }
 
 test "no fill shows between an opaque inner shadow and its border" {
@@ -224,6 +234,19 @@ test "a blurred inner shadow follows such a corner too" {
   }
 
   expect pixels[17 * 100 + 82] == pixels[17 * 100 + 17]
+}
+
+fn with_blurred_ring(blur: F64) -> RoundedBox {
+  RoundedBox {
+    ..white_box(10.0, 10.0, 40.0, 20.0, [Shadow { ..shadow, spread: 2.0, blur }]),
+    radii: Radii.all(6.0),
+  }
+}
+
+test "a blur that rounds to 0 is no blur" {
+  expect painted_in(page, with_blurred_ring(0.03)) == painted_in(page, with_blurred_ring(0.0))
+  expect painted_area(with_blurred_ring(0.03)) == area(8, 8, 44, 24)
+  expect painted_area(with_blurred_ring(0.04)) == area(7, 7, 46, 26)
 }
 
 fn alpha_at(pixels: [u32], x: Int, y: Int) -> Int { pixels[y * 200 + x] >> 24 }

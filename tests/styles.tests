@@ -1,6 +1,6 @@
 // What each style of border looks like.
 
-import boxpaint { Border, Borders, Frame, Radii, Radius, Rect, RoundedBox, Style }
+import boxpaint { Border, Borders, Radii, Radius, Rect, RoundedBox, Style }
 import math { pi }
 import random
 import ./middles { End, Middle }
@@ -37,9 +37,7 @@ data Blob { x: F64, y: F64, area: F64 }
 fn Blob.distance(self, other: Blob) -> F64 { (@x - other.x).hypot(@y - other.y) }
 
 fn blobs(box: RoundedBox) -> List<Blob> {
-  var pixels = List.filled(sheet * sheet, u32(0)), found = List<Blob>()
-  boxpaint.paint(edit pixels, Frame(sheet, sheet), box)
-  for edit pixel in pixels { pixel = (pixel >> 16) & 0xff }
+  var pixels = painted(box, sheet).map(pixel => (pixel >> 16) & 0xff), found = List<Blob>()
   for start in 0..pixels.size {
     if pixels[start] == 0 { continue }
     var pending: List<Int> = [start], x = 0.0, y = 0.0, area = 0.0
@@ -363,6 +361,17 @@ test "even if it leaves the rim of one" {
   var box = dome(14.0, (7.0, 20.0), 4.3125, 3.0)
   (box.borders.right, box.borders.bottom) = (unseen(20.0), unseen(11.0))
   expect blobs(box) is [dot] and dot.area.is_near(2.25 * pi, 0.1)
+}
+
+fn circle_beside(right_width: F64) -> RoundedBox {
+  var box = dome(20.0, (10.0, 10.0), 0.0, 6.0)
+  (box.radii, box.borders.right) = (Radii.all(10.0), unseen(right_width))
+  box
+}
+
+test "a side's only dot shrinks to nothing as a neighbor takes up the box's whole width" {
+  expect blobs(circle_beside(18.0)) is [dot] and dot.area.round() == 2.0
+  expect blobs(circle_beside(20.0)).is_empty()
 }
 
 test "a side with room for a dot between its curves has one, whatever is around it" (seed: u64) {
