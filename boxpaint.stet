@@ -520,7 +520,7 @@ fn Radii.to_grid(self) -> Corners<outline.Radius> {
 }
 
 fn Radius.to_grid(self, scale: F64) -> outline.Radius {
-  outline.Radius { x: grid.to_steps(@x * scale), y: grid.to_steps(@y * scale) }
+  outline.Radius { x: Length(grid.to_steps(@x * scale)), y: Length(grid.to_steps(@y * scale)) }
 }
 
 fn Borders.sides(self) -> Sides<Border> {

@@ -64,7 +64,8 @@ pub fn Cast.shape(self, from: Outline) -> Shape? {
 // Returns some pixels that are wholly inside its shape, even once that's blurred. Their edges cross
 // if there are none.
 pub fn Cast.whole_pixels(self, from: Outline) -> Sides<Int>? {
-  waist = (try @shape(from)).waist()
+  shape = try @shape(from)
+  waist = outline.waist(shape.edges, shape.radii)
   Sides {
     top: grid.pixel_from_half_step(2 * waist.top + @reach()),
     right: grid.pixel_of_half_step(2 * waist.right - @reach()),

@@ -3,19 +3,31 @@
 must only panic explicitly
 
 import ./ellipse { Ellipse }
-import ./grid { Length, Pixel, Steps, WideLength }
+import ./grid { Distance, Length, Pixel, Steps, WideLength }
 import ./sides { Corner, Corners, Side, Sides }
 import ./spans { Spans, lines }
 
-// A corner's horizontal and vertical radius. The corner is square if either is 0.
-pub data Radius { x: Length, y: Length }
+// A corner's horizontal and vertical radius. Only a shadow's can be more than a `Length`.
+pub data Radius { x: WideLength, y: WideLength }
 
-pub data Outline { edges: Sides<Steps>, radii: Corners<Radius> } where grid.is_box(edges)
+pub fn Radius.is_square(self) -> Bool { @x == 0 or @y == 0 }
 
-pub data Proportion { part: WideLength, whole: Int } where part <= whole and 0 < whole < 1 << 30
+pub data Outline { edges: Sides<Steps>, radii: Corners<Radius> }
+  where grid.is_box(edges) and are_lengths(radii)
+
+inline fn are_lengths(radii: Corners<Radius>) -> Bool {
+  radii.top_left.is_length()
+    and radii.top_right.is_length()
+    and radii.bottom_right.is_length()
+    and radii.bottom_left.is_length()
+}
+
+inline fn Radius.is_length(self) -> Bool { @x <= grid.longest and @y <= grid.longest }
+
+data Proportion { part: WideLength, whole: Int } where part <= whole and 0 < whole < 1 << 30
 
 pub fn Outline.new(edges: Sides<Steps>, radii: Corners<Radius>) -> Outline {
-  require grid.is_box(edges)
+  require grid.is_box(edges), are_lengths(radii)
 
   spec width = edges.right - edges.left
   spec height = edges.bottom - edges.top
@@ -26,9 +38,10 @@ pub fn Outline.new(edges: Sides<Steps>, radii: Corners<Radius>) -> Outline {
 }
 
 // Shrinks all the radii by one proportion, just enough that no two on a side overlap.
-fn fit_radii(radii: Corners<Radius>, width: Length, height: Length) -> Corners<Radius> {
+pub fn fit_radii(radii: Corners<Radius>, width: WideLength, height: WideLength) -> Corners<Radius> {
   claim radii_fit(result, width, height)
   claim if radii_fit(radii, width, height) { result == radii }
+  claim if are_lengths(radii) { are_lengths(result) }
 
   spec shared = tightest_proportion(radii, width, height)
   claim is_scaled(result.top_left, radii.top_left, shared)
@@ -52,7 +65,11 @@ fn fit_radii(radii: Corners<Radius>, width: Length, height: Length) -> Corners<R
   }
 }
 
-fn tightest_proportion(radii: Corners<Radius>, width: Length, height: Length) -> Proportion {
+fn tightest_proportion(
+  radii: Corners<Radius>,
+  width: WideLength,
+  height: WideLength,
+) -> Proportion {
   claim (radii.top_left.x + radii.top_right.x) * result.part <= width * result.whole
   claim (radii.bottom_left.x + radii.bottom_right.x) * result.part <= width * result.whole
   claim (radii.top_left.y + radii.bottom_left.y) * result.part <= height * result.whole
@@ -72,7 +89,7 @@ fn tightest_proportion(radii: Corners<Radius>, width: Length, height: Length) ->
     .at_most(height, radii.top_right.y + radii.bottom_right.y)
 }
 
-pub fn Proportion.at_most(self, room: WideLength, needed: Int) -> Proportion {
+fn Proportion.at_most(self, room: WideLength, needed: Int) -> Proportion {
   require 0 <= needed < 1 << 30
 
   if room * @whole < needed * @part { Proportion { part: room, whole: needed } } else { self }
@@ -95,7 +112,7 @@ spec fn is_scaled(after: Radius, before: Radius, by: Proportion) -> Bool {
     and after.y * by.whole <= before.y * by.part < (after.y + 1) * by.whole
 }
 
-proof fn pair_fits(first: Length, second: Length, room: Length, by: Proportion) {
+proof fn pair_fits(first: WideLength, second: WideLength, room: WideLength, by: Proportion) {
   require (first + second) * by.part <= room * by.whole
 
   claim first * by.part / by.whole + second * by.part / by.whole <= room
@@ -187,31 +204,26 @@ pub fn Outline.extent(self, side: Side, depth: Steps) -> (Int, Int) {
 // Returns what the outline encloses in a row of pixels.
 pub simd fn Outline.spans(self, row: Pixel) -> Spans {
   var inside = spans.rectangle(@edges, row)
-  @round_corner(edit inside, :top_left, row)
-  @round_corner(edit inside, :top_right, row)
-  @round_corner(edit inside, :bottom_right, row)
-  @round_corner(edit inside, :bottom_left, row)
+  cut_corner(edit inside, @edges, @radii, :top_left, row)
+  cut_corner(edit inside, @edges, @radii, :top_right, row)
+  cut_corner(edit inside, @edges, @radii, :bottom_right, row)
+  cut_corner(edit inside, @edges, @radii, :bottom_left, row)
   inside
-}
-
-inline fn Outline.round_corner(self, edit inside: Spans, corner: Corner, row: Pixel) {
-  radius = @radii.get(corner)
-  cut_corner(edit inside, @edges, corner, radius.x, radius.y, row)
 }
 
 // Takes what's beyond a corner's curve out of a rectangle's spans.
 pub inline fn cut_corner(
   edit inside: Spans,
   edges: Sides<Steps>,
+  radii: Corners<Radius>,
   corner: Corner,
-  radius_x: WideLength,
-  radius_y: WideLength,
   row: Pixel,
 ) {
-  require (edges.get(corner.upright) + corner.upright.inward * radius_x).abs() < 1 << 29
+  require (edges.get(corner.upright) + corner.upright.inward * radii.get(corner).x).abs() < 1 << 29
 
-  center_x = edges.get(corner.upright) + corner.upright.inward * radius_x
-  center_y = edges.get(corner.level) + corner.level.inward * radius_y
+  radius = radii.get(corner)
+  center_x = edges.get(corner.upright) + corner.upright.inward * radius.x
+  center_y = edges.get(corner.level) + corner.level.inward * radius.y
   (top, bottom) = if corner.level is :top {
     (Int(edges.top), center_y)
   } else {
@@ -219,13 +231,13 @@ pub inline fn cut_corner(
   }
 
   (first_line, end_line) = (i32(top - row * lines), i32(bottom - row * lines))
-  if end_line <= 0 or first_line >= lines or radius_x == 0 or radius_y == 0 { return }
+  if end_line <= 0 or first_line >= lines or radius.is_square() { return }
 
   ellipse = Ellipse {
     x: i32(2 * center_x),
     y: 2 * center_y,
-    radius_x: 2 * radius_x,
-    radius_y: 2 * radius_y,
+    radius_x: 2 * radius.x,
+    radius_y: 2 * radius.y,
   }
 
   curve = ellipse.spans(row)
@@ -240,12 +252,13 @@ pub inline fn cut_corner(
   }
 }
 
-// Returns the rectangle that's between its top corners and its bottom ones. Its edges may cross.
-pub inline fn Outline.waist(self) -> Sides<Steps> {
+// Returns the rectangle that's between the top corners and the bottom ones. Its edges may cross.
+pub inline fn waist(edges: Sides<Distance>, radii: Corners<Radius>) -> Sides<Int> {
   Sides {
-    ..@edges,
-    top: @edges.top + max(@radii.top_left.y, @radii.top_right.y),
-    bottom: @edges.bottom - max(@radii.bottom_left.y, @radii.bottom_right.y),
+    top: edges.top + max(radii.top_left.y, radii.top_right.y),
+    right: edges.right,
+    bottom: edges.bottom - max(radii.bottom_left.y, radii.bottom_right.y),
+    left: edges.left,
   }
 }
 
@@ -253,6 +266,6 @@ pub inline fn Outline.waist(self) -> Sides<Steps> {
 pub fn Outline.next_change(self, row: Pixel) -> Int {
   claim result > row
 
-  waist = @waist()
-  if row * lines < waist.top { row + 1 } else { max(waist.bottom.floor_div(lines), row + 1) }
+  Sides { top, bottom, .. } = waist(@edges.map(edge => Distance(edge)), @radii)
+  if row * lines < top { row + 1 } else { max(bottom.floor_div(lines), row + 1) }
 }

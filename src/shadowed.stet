@@ -6,7 +6,7 @@ import ./blocks { Block, Offset, block_width }
 import ./bounds { fits_wide, is_same_outside_wide }
 import ./cast { Cast }
 import ./figure { Figure }
-import ./grid { Distance }
+import ./grid { Distance, Steps }
 import ./layers { Share, Stack, all_samples }
 import ./outline { Outline }
 import ./painter
@@ -50,8 +50,9 @@ pub fn clear_part(figure: Figure, casts: [Cast], visible: Sides<Int>) -> Sides<I
 
   if casts.is_empty() { return visible }
 
-  var clear =
-    try sides.overlap(visible, grid.whole_pixels(figure.outer.waist()).map(pixel => Int(pixel)))
+  waist = outline.waist(figure.outer.edges.map(edge => Distance(edge)), figure.outer.radii)
+  covered = grid.whole_pixels(waist.map(edge => Steps(edge)))
+  var clear = try sides.overlap(visible, covered.map(pixel => Int(pixel)))
   for cast in casts {
     if not cast.is_inner { continue }
     clear = try sides.overlap(clear, try cast.whole_pixels(figure.outer.inset(figure.widths)))

@@ -1,48 +1,37 @@
-// The shape of a shadow, or of the hole in an inner one, before it's blurred. It's like an Outline,
-// but can be three times as large and twice as far away, which is more than a vector's lane holds.
+// The shape of a shadow, or of the hole in an inner one, before it's blurred.
+//
+// Its corners are fitted and cut by outline.stet's code. It isn't an Outline because it can be
+// three times as large and twice as far away, which is more than a vector's lane holds. So its
+// spans are measured from its own middle, which would slow down every box that has no shadow.
 
 import ./grid { Distance, Line, Pixel, Shift, Steps, WideLength, steps_per_pixel }
-import ./outline { Proportion }
+import ./outline { Radius }
 import ./sides { Corner, Corners, Sides }
 import ./spans { Spans, lines }
-
-pub data Radius { x: WideLength, y: WideLength }
-
-pub fn Radius.is_square(self) -> Bool { @x == 0 or @y == 0 }
 
 // Its edges have some room between them. A hole's radii needn't fit, but only a square corner lets
 // a curve run past the end of a side, so two on one side never overlap.
 pub type Shape { pub readonly edges: Sides<Distance>, pub readonly radii: Corners<Radius> }
 
 // The radii are an outline's, and `growth` is how far its edges have been moved out to make these.
-pub fn Shape.new(edges: Sides<Distance>, radii: Corners<outline.Radius>, growth: Shift) -> Shape {
+pub fn Shape.new(edges: Sides<Distance>, radii: Corners<Radius>, growth: Shift) -> Shape {
   (width, height) = (WideLength(edges.right - edges.left), WideLength(edges.bottom - edges.top))
-  Shape { edges, radii: fit_radii(grown(radii, growth), width, height) }
+  Shape { edges, radii: outline.fit_radii(grown(radii, growth), width, height) }
 }
 
 // Like the borders' inner edge that it's made from, a hole doesn't fit its radii again. So a curve
 // may be cut short by an edge or by the opposite curve, and two may leave nothing between them.
-pub fn Shape.hole(edges: Sides<Distance>, radii: Corners<outline.Radius>, growth: Shift) -> Shape {
+pub fn Shape.hole(edges: Sides<Distance>, radii: Corners<Radius>, growth: Shift) -> Shape {
   Shape { edges, radii: grown(radii, growth) }
 }
 
-fn grown(radii: Corners<outline.Radius>, growth: Shift) -> Corners<Radius> {
+fn grown(radii: Corners<Radius>, growth: Shift) -> Corners<Radius> {
   radii.map(radius => Radius { x: spread(radius.x, growth), y: spread(radius.y, growth) })
 }
 
 // A radius of 0 stays so, which keeps a square corner square.
-fn spread(radius: grid.Length, growth: Shift) -> WideLength {
+fn spread(radius: WideLength, growth: Shift) -> WideLength {
   if radius == 0 { 0 } else { max(radius + growth, 0) }
-}
-
-fn fit_radii(radii: Corners<Radius>, width: WideLength, height: WideLength) -> Corners<Radius> {
-  Proportion { part, whole } = Proportion { part: 1, whole: 1 }
-    .at_most(width, radii.top_left.x + radii.top_right.x)
-    .at_most(width, radii.bottom_left.x + radii.bottom_right.x)
-    .at_most(height, radii.top_left.y + radii.bottom_left.y)
-    .at_most(height, radii.top_right.y + radii.bottom_right.y)
-  if part == whole { return radii }
-  radii.map(radius => Radius { x: radius.x * part / whole, y: radius.y * part / whole })
 }
 
 // Whether the curve at the other end of one of a square corner's sides runs past it.
@@ -73,26 +62,15 @@ pub simd fn Shape.spans(self, row: Distance) -> Spans {
 
   var inside = spans.rectangle(edges, row - first_row)
   for corner in Corner.all {
-    radius = @radii.get(corner)
-    outline.cut_corner(edit inside, edges, corner, radius.x, radius.y, row - first_row)
+    outline.cut_corner(edit inside, edges, @radii, corner, row - first_row)
   }
 
   inside
 }
 
-// Returns the rectangle that's between its top corners and its bottom ones. Its edges may cross.
-pub fn Shape.waist(self) -> Sides<Int> {
-  Sides {
-    top: @edges.top + max(@radii.top_left.y, @radii.top_right.y),
-    right: @edges.right,
-    bottom: @edges.bottom - max(@radii.bottom_left.y, @radii.bottom_right.y),
-    left: @edges.left,
-  }
-}
-
 // Returns the first row of pixels after this one whose spans may be different.
 pub fn Shape.next_change(self, row: Distance) -> Int {
   if row * lines >= @edges.bottom { return spans.far }
-  waist = @waist()
+  waist = outline.waist(@edges, @radii)
   max(grid.pixel_at(if row * lines < waist.top { @edges.top } else { waist.bottom }), row + 1)
 }

@@ -1,7 +1,7 @@
 import ./outline { Outline }
 
-fn all(x: grid.Length, y: grid.Length) -> Corners<outline.Radius> {
-  radius = outline.Radius { x, y }
+fn all(x: grid.Length, y: grid.Length) -> Corners<Radius> {
+  radius = Radius { x, y }
   Corners { top_left: radius, top_right: radius, bottom_right: radius, bottom_left: radius }
 }
 
@@ -16,12 +16,12 @@ test "a radius changes by the spread, down to 0, and a square corner stays squar
 }
 
 test "radii that are then too large shrink by one proportion" {
-  radii = Corners { ..all(0, 0), top_left: outline.Radius { x: 100, y: 50 } }
+  radii = Corners { ..all(0, 0), top_left: Radius { x: 100, y: 50 } }
   expect Shape.new(square(60), radii, -20).radii.top_left == Radius { x: 60, y: 22 }
 }
 
 test "but a hole's don't" {
-  radii = Corners { ..all(0, 0), top_left: outline.Radius { x: 100, y: 50 } }
+  radii = Corners { ..all(0, 0), top_left: Radius { x: 100, y: 50 } }
   hole = Shape.hole(square(60), radii, -20)
   expect hole.radii.top_left == Radius { x: 80, y: 30 }
   expect Corner.all.filter(corner => hole.radii.get(corner).is_square() and hole.is_cut_off(corner))
@@ -57,7 +57,7 @@ test "it covers what an outline would, however far away it is" (
 }
 
 test "the largest shape has the largest corner" {
-  radii = Corners { ..all(0, 0), top_left: outline.Radius { x: grid.longest, y: grid.longest } }
+  radii = Corners { ..all(0, 0), top_left: Radius { x: grid.longest, y: grid.longest } }
   shape = Shape.new(square(3 * grid.longest), radii, grid.longest)
 
   // The point that's 3/5 of the radius in from the center, and 4/5 up, is on the curve.
