@@ -5,7 +5,7 @@
 pub module
 
 import colors { Color }
-import ./src/bounds { is_same_outside, is_same_outside_wide, is_within_wide }
+import ./src/bounds { is_same_outside, is_within }
 import ./src/cast { Cast }
 import ./src/figure { Figure }
 import ./src/grid { Length, Pixel, Steps }
@@ -174,9 +174,7 @@ pub fn paint(edit pixels: [u32], frame: Frame, box: RoundedBox, clip: Clip? = no
   if box.rect.misses(near) { return }
   box.paint_within(edit pixels, frame.stride, near)
   prove every at in 0..pixels.size {
-    if bounds.is_within(at, frame.stride, box.rect.visible(near)) {
-      is_within_wide(at, frame.stride, window)
-    }
+    if is_within(at, frame.stride, box.rect.visible(near)) { is_within(at, frame.stride, window) }
   }
 }
 
@@ -185,7 +183,7 @@ proof fn area_is_reported(box: RoundedBox, area: Sides<Int>, stride: Size, size:
 
   claim if painted_area(box) returns reported {
     every at in 0..size {
-      if is_within_wide(at, stride, area) { reported.has(at % stride, at / stride) }
+      if is_within(at, stride, area) { reported.has(at % stride, at / stride) }
     }
   }
 }
@@ -194,12 +192,11 @@ proof fn box_is_exposed(frame: Frame, rect: Rect, clip: Clip?, window: Sides<Int
   require window == frame.window(clip)
 
   claim every at in 0..size {
-    if is_within_wide(at, frame.stride, window) { is_exposed(frame, clip, at) }
+    if is_within(at, frame.stride, window) { is_exposed(frame, clip, at) }
   }
 
   claim every at in 0..size {
-    if is_within_wide(at, frame.stride, window)
-        and is_within_wide(at, frame.stride, rect.own_pixels()) {
+    if is_within(at, frame.stride, window) and is_within(at, frame.stride, rect.own_pixels()) {
       may_change(frame, rect, clip, at)
     }
   }
@@ -317,13 +314,13 @@ simd fn RoundedBox.paint_within(self, edit pixels: [u32], stride: Size, window: 
   proved require window.bottom == 0 or (window.bottom - 1) * stride + window.right <= pixels.size
 
   claim is_same_outside(pixels, old pixels, stride, @rect.visible(window))
-  claim is_same_outside_wide(pixels, old pixels, stride, @rect.own_pixels())
+  claim is_same_outside(pixels, old pixels, stride, @rect.own_pixels())
 
   figure = @figure()
   visible = grid.seen_part(grid.touched_pixels(figure.outer.edges), window) else return
-  prove bounds.contains(@rect.visible(window), visible)
+  prove sides.holds(@rect.visible(window), visible)
   prove every at in 0..pixels.size {
-    if bounds.is_within(at, stride, visible) { is_within_wide(at, stride, @rect.own_pixels()) }
+    if is_within(at, stride, visible) { is_within(at, stride, @rect.own_pixels()) }
   }
 
   if not slices.paint(figure, edit pixels, stride, visible) {
@@ -343,8 +340,8 @@ fn RoundedBox.paint_with_shadows(
   proved require window.bottom == 0 or (window.bottom - 1) * stride + window.right <= pixels.size
   proved require area.right < spans.far, area.bottom < spans.far
 
-  claim is_same_outside_wide(pixels, old pixels, stride, window)
-  claim is_same_outside_wide(pixels, old pixels, stride, area)
+  claim is_same_outside(pixels, old pixels, stride, window)
+  claim is_same_outside(pixels, old pixels, stride, area)
 
   visible = sides.overlap(area, window) else return
   figure = @figure()

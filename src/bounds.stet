@@ -3,39 +3,47 @@
 import ./grid { Pixel }
 import ./sides { Sides }
 
-// Whether an index of the canvas is that of a pixel in an area.
-pub spec fn is_within(at: Int, stride: Int, area: Sides<Pixel>) -> Bool {
-  opaque
-  stride > 0 and area.top <= at / stride < area.bottom and area.left <= at % stride < area.right
+// The slices measure an area in `Pixel`s, whose range spares them guards. A shadow can reach beyond
+// the last of those, so its area is in plain Ints. These terms take either kind.
+pub trait Coordinate { value(self) -> Int }
+
+pub Int is Coordinate {
+  fn value(self) -> Int { self }
 }
 
-pub spec fn is_same_outside(after: [u32], before: [u32], stride: Int, area: Sides<Pixel>) -> Bool {
+// Whether an index of the canvas is that of a pixel in an area.
+pub spec fn is_within<T: Coordinate>(at: Int, stride: Int, area: Sides<T>) -> Bool {
+  opaque
+  stride > 0
+    and area.top.value() <= at / stride < area.bottom.value()
+    and area.left.value() <= at % stride < area.right.value()
+}
+
+pub spec fn is_same_outside<T: Coordinate>(
+  after: [u32],
+  before: [u32],
+  stride: Int,
+  area: Sides<T>,
+) -> Bool {
   after.size == before.size
     and every at in 0..after.size { is_within(at, stride, area) or after[at] == before[at] }
 }
 
 // Whether an area's rows neither start before the canvas nor run over into the next row.
-pub spec fn is_in_frame(area: Sides<Pixel>, stride: Int) -> Bool {
-  0 <= area.top and 0 <= area.left < area.right <= stride
+pub spec fn is_in_frame<T: Coordinate>(area: Sides<T>, stride: Int) -> Bool {
+  0 <= area.top.value() and 0 <= area.left.value() < area.right.value() <= stride
 }
 
 // Whether a canvas of this size has every pixel of an area. Its last row needs no padding.
-pub spec fn fits(area: Sides<Pixel>, stride: Int, size: Int) -> Bool {
-  is_in_frame(area, stride)
-    and (area.bottom <= area.top or (area.bottom - 1) * stride + area.right <= size)
+pub spec fn fits<T: Coordinate>(area: Sides<T>, stride: Int, size: Int) -> Bool {
+  (top, right, bottom) = (area.top.value(), area.right.value(), area.bottom.value())
+  is_in_frame(area, stride) and (bottom <= top or (bottom - 1) * stride + right <= size)
 }
 
 pub proof fn row_fits(row: Int, stride: Int, area: Sides<Pixel>, size: Int) {
   require fits(area, stride, size), area.top <= row < area.bottom
 
   claim 0 <= row * stride and row * stride + area.right <= size
-}
-
-pub spec fn contains(outer: Sides<Pixel>, inner: Sides<Pixel>) -> Bool {
-  outer.top <= inner.top
-    and inner.bottom <= outer.bottom
-    and outer.left <= inner.left
-    and inner.right <= outer.right
 }
 
 pub proof fn row_is_within(row: Int, stride: Int, area: Sides<Pixel>) {
@@ -72,26 +80,4 @@ pub proof fn band_is_in_columns(
   claim every at: Int {
     if at >= start and is_within(at - start, stride, inner) { is_in_columns(at, stride, area) }
   }
-}
-
-// The same terms for an area that a shadow reaches, which may be beyond the last Pixel.
-pub spec fn is_within_wide(at: Int, stride: Int, area: Sides<Int>) -> Bool {
-  opaque
-  stride > 0 and area.top <= at / stride < area.bottom and area.left <= at % stride < area.right
-}
-
-pub spec fn is_same_outside_wide(
-  after: [u32],
-  before: [u32],
-  stride: Int,
-  area: Sides<Int>,
-) -> Bool {
-  after.size == before.size
-    and every at in 0..after.size { is_within_wide(at, stride, area) or after[at] == before[at] }
-}
-
-pub spec fn fits_wide(area: Sides<Int>, stride: Int, size: Int) -> Bool {
-  0 <= area.top < area.bottom
-    and 0 <= area.left < area.right <= stride
-    and (area.bottom - 1) * stride + area.right <= size
 }

@@ -3,7 +3,7 @@
 // backdrop once, so there's no seam between them.
 
 import ./blocks { Block, Offset, block_width }
-import ./bounds { fits_wide, is_same_outside_wide }
+import ./bounds { fits, is_same_outside }
 import ./cast { Cast }
 import ./figure { Figure }
 import ./grid { Distance, Steps }
@@ -71,9 +71,9 @@ pub simd fn paint(
   visible: Sides<Int>,
   skipped: Sides<Int>?,
 ) {
-  proved require fits_wide(visible, stride, canvas.size), visible.right < far, visible.bottom < far
+  proved require fits(visible, stride, canvas.size), visible.right < far, visible.bottom < far
 
-  claim is_same_outside_wide(canvas, old canvas, stride, visible)
+  claim is_same_outside(canvas, old canvas, stride, visible)
   claim terminates
 
   // As in painter.stet, only a half or a quarter of a symmetric box has to be worked out.
@@ -268,10 +268,10 @@ inline fn fill_row(
   visible: Sides<Int>,
 ) {
   proved require are_between(runs, visible.left, visible.right)
-  proved require fits_wide(visible, stride, canvas.size), visible.top <= row < visible.bottom
+  proved require fits(visible, stride, canvas.size), visible.top <= row < visible.bottom
 
   claim never panics
-  claim is_same_outside_wide(canvas, old canvas, stride, visible)
+  claim is_same_outside(canvas, old canvas, stride, visible)
 
   edit line = canvas[row * stride + visible.left..row * stride + visible.right]
   for run in runs {

@@ -88,7 +88,7 @@ pub inline fn hull(a: Sides<Int>, b: Sides<Int>) -> Sides<Int> {
 }
 
 // Whether one rectangle has all of another.
-pub spec fn holds(outer: Sides<Int>, inner: Sides<Int>) -> Bool {
+pub spec fn holds<T: Ordered>(outer: Sides<T>, inner: Sides<T>) -> Bool {
   outer.top <= inner.top
     and inner.bottom <= outer.bottom
     and outer.left <= inner.left

@@ -5,7 +5,7 @@
 must only panic explicitly
 
 import ./blocks { Block, block_width }
-import ./bounds { contains, fits, is_same_outside }
+import ./bounds { fits, is_same_outside }
 import ./figure { Figure }
 import ./grid { Pixel, steps_per_pixel }
 import ./pattern { Pattern }
@@ -55,7 +55,7 @@ pub simd fn paint(
   stride: Size,
   visible: Sides<Pixel>,
 ) {
-  proved require fits(visible, stride, canvas.size), contains(visible, area)
+  proved require fits(visible, stride, canvas.size), sides.holds(visible, area)
   proved require if is_mirrored and not pattern.track.side.is_level {
     area.left == visible.left
       and visible.right - visible.left >= block_width
