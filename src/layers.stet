@@ -20,11 +20,7 @@ pub const all_samples: Samples = [0xffff_ffff; lines]
 pub data Share { coverage: Coverage, colors: Block }
 
 // A shape with no blur, and its part of the current row.
-data Sharp {
-  shape: Shape,
-  spans: Spans = spans.nothing,
-  columns: Columns = spans.nothing.columns(),
-}
+data Sharp { shape: Shape, spans: Spans = spans.nothing, columns: Columns = spans.no_columns }
 
 // An inner shadow may have no hole, and then it has no edge.
 type Edge = sharp(Sharp) | soft(Blur) | missing
@@ -47,8 +43,6 @@ pub fn Stack.push(edit self, cast: Cast, from: Outline, window: Sides<Int>) {
 
   @layers.push(Layer { color: cast.color, edge, is_inner: cast.is_inner })
 }
-
-pub fn Stack.is_empty(self) -> Bool { @layers.is_empty() }
 
 // Moves down to a row, and returns the next row that may be colored differently.
 pub simd fn Stack.move_to_row(edit self, row: Distance) -> Int {
@@ -152,7 +146,7 @@ inline fn Sharp.next_change(self, column: Distance) -> Int {
 
 inline fn Sharp.samples(self, column: Distance) -> Samples {
   at = column - @shape.origin()
-  if @columns.first <= at < @columns.end { @spans.bits(at) } else { [0; lines] }
+  if @columns.has(at) { @spans.bits(at) } else { [0; lines] }
 }
 
 // Returns the samples that are in a mask, and those that aren't.

@@ -4,14 +4,12 @@
 // This paints any box. Ordinary ones go to slices.stet, which is faster and is tested against it.
 
 import ./blocks { Offset }
+import ./body { Body, Division }
 import ./bounds { fits, is_same_outside }
 import ./figure { Figure }
 import ./grid { Pixel }
 import ./pixels { Mix }
-import ./ring { Patch, Ring }
 import ./sides { Sides }
-import ./spans { Spans }
-import ./stencil { Stencil }
 
 data Run { first: Pixel, end: Pixel, source: u32 }
 
@@ -36,24 +34,14 @@ pub simd fn paint(figure: Figure, edit canvas: [u32], stride: Size, visible: Sid
     bottom: if folds_down { row_sum.ceil_div(2) } else { visible.bottom },
   }
 
-  outer = figure.outer.seen_through(window)
-  ring = Ring.new(figure.outer, figure.widths, figure.inks, window)
-  var stencil = Stencil.new(ring.marks(figure.outer, window))
-  var patches = List<Patch>(), runs = List<Run>(), row = window.top
+  var body = Body.new(figure, window), runs = List<Run>(), row = window.top
   while row < window.bottom {
     decreases window.bottom - row
 
-    patches.clear()
+    next_row = min(body.move_to_row(row), window.bottom)
     runs.clear()
-    next_marked_row = stencil.move_to_row(row)
-    inside = outer.spans(row)
-    ring.add_patches(edit patches, inside, row)
-    if figure.background_stops() { ring.add_fill(edit patches, figure.background, row) }
-    add_runs(figure.underlay, edit runs, edit stencil, inside, patches, window)
+    add_runs(edit body, figure.background, edit runs, window)
     if folds_across { add_mirror_image(edit runs, visible.left, visible.right) }
-
-    next_shaped_row = min(outer.next_change(row), ring.next_change(row))
-    next_row = min(min(next_shaped_row, next_marked_row), window.bottom)
     for y in row..next_row {
       fill_runs(edit canvas, y, stride, runs, 2 * stride, proof_only(visible))
       twin = row_sum - 1 - y
@@ -83,65 +71,22 @@ fn add_mirror_image(edit runs: List<Run>, left: Pixel, right: Pixel) {
   }
 }
 
-simd fn add_runs(
-  underlay: u32,
-  edit runs: List<Run>,
-  edit stencil: Stencil,
-  inside: Spans,
-  patches: [Patch],
-  visible: Sides<Pixel>,
-) {
+simd fn add_runs(edit body: Body, background: u32, edit runs: List<Run>, visible: Sides<Pixel>) {
   proved require runs.is_empty()
 
   claim are_between(runs, visible.left, visible.right)
 
-  columns = inside.columns()
-  row_end = min(columns.end, visible.right)
-  var column = max(columns.first, visible.left)
+  row_end = min(body.columns.end, visible.right)
+  var column = max(body.columns.first, visible.left)
   while column < row_end {
     decreases row_end - column
 
     var mix = Mix {}
-    (inked, end) = add_borders(
-      edit mix,
-      edit stencil,
-      patches,
-      column,
-      min(columns.next_change(column), row_end),
-    )
-
-    // The underlay gets all that the patches leave, so there can't be a seam between them.
-    mix.add(underlay, inside.coverage(column) - inked)
+    Division { filled, end, .. } = body.divide(edit mix, column, row_end)
+    if filled > 0 { mix.add(background, filled) }
     runs.push(Run { first: column, end, source: mix.pixel() })
     column = end
   }
-}
-
-// Adds the patches' colors to a pixel. Returns how much of it they cover, and the end of the run of
-// pixels that they color alike, which is at most `limit`.
-pub inline fn add_borders(
-  edit mix: Mix,
-  edit stencil: Stencil,
-  patches: [Patch],
-  column: Pixel,
-  limit: Int,
-) -> (Int, Int) {
-  proved require column < limit
-
-  claim column < result.1 <= limit
-
-  var inked = 0, end = min(limit, stencil.move_to_column(column))
-  for patch in patches {
-    invariant column < end <= limit
-
-    end = min(end, patch.columns.next_change(column))
-    if not (patch.columns.first <= column < patch.columns.end) { continue }
-    coverage = patch.coverage(stencil, column)
-    mix.add(patch.ink.color, coverage)
-    inked += coverage
-  }
-
-  (inked, end)
 }
 
 inline fn fill_runs(

@@ -16,8 +16,7 @@ pub type Style = solid | double | dotted | dashed
 // How a side looks. Its color is a pixel, and has already been laid over the figure's underlay.
 pub data Ink { color: u32, style: Style }
 
-// A part of a row that belongs to one side, or to a background that stops. No two of a row's
-// patches overlap.
+// A part of a row that belongs to one side. No two of a row's patches overlap.
 pub data Patch { spans: Spans, columns: Columns, side: Side, ink: Ink }
 
 // Returns how much of a pixel the patch colors. The stencil has to be at that pixel.
@@ -34,7 +33,7 @@ data Channel { outer: Outline, inner: Outline }
 
 pub type Ring {
   widths: Sides<Length>,
-  inner: Outline,
+  pub readonly inner: Outline,
   channel: Channel?,
   inks: Sides<Ink>,
   regions: List<Region>,
@@ -150,11 +149,6 @@ pub simd fn Ring.add_patches(self, edit patches: List<Patch>, inside: Spans, row
       add_around(edit patches, area, hole, region.side, ink)
     }
   }
-}
-
-// Adds what's inside the ring. It has no marks, so it doesn't matter which side it's given to.
-pub simd fn Ring.add_fill(self, edit patches: List<Patch>, color: u32, row: Pixel) {
-  add_patch(edit patches, @inner.spans(row), :top, Ink { color, style: :solid })
 }
 
 inline fn add_around(edit patches: List<Patch>, area: Spans, hole: Spans, side: Side, ink: Ink) {

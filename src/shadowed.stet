@@ -3,18 +3,16 @@
 // backdrop once, so there's no seam between them.
 
 import ./blocks { Block, Offset, block_width }
+import ./body { Body, Division }
 import ./bounds { fits, is_same_outside }
 import ./cast { Cast }
 import ./figure { Figure }
 import ./grid { Distance, Steps }
 import ./layers { Share, Stack, all_samples }
-import ./outline { Outline }
-import ./painter
+import ./outline
 import ./pixels { Mix, full_coverage }
-import ./ring { Patch, Ring }
 import ./sides { Sides }
-import ./spans { Columns, Spans, far }
-import ./stencil { Stencil }
+import ./spans { far }
 
 // A run that's longer than a block is all of one color.
 data Run { first: Distance, end: Distance, sources: Block }
@@ -23,25 +21,13 @@ spec fn are_between(runs: [Run], left: Int, right: Int) -> Bool {
   every run in runs { left <= run.first < run.end <= right }
 }
 
-// The box itself, and its part of the current row. It's only right in the visible pixels.
-type Body {
-  outer: Outline,
-  ring: Ring,
-  stencil: Stencil,
+type Scene {
+  body: Body,
   background: u32,
-  underlay: u32,
-
-  // The borders' inner edge, if the background stops there or there's an inner shadow to show in
-  // it.
-  inner: Outline?,
-  patches: List<Patch> = [],
-  inside: Spans = spans.nothing,
-  columns: Columns = spans.nothing.columns(),
-  fill: Spans = spans.nothing,
-  fill_columns: Columns = spans.nothing.columns(),
+  outer_shadows: Stack,
+  inner_shadows: Stack,
+  shares: List<Share> = [],
 }
-
-type Scene { body: Body, outer_shadows: Stack, inner_shadows: Stack, shares: List<Share> = [] }
 
 // Returns a rectangle of visible pixels that no shadow shows in. It's usually most of the box, and
 // the other painters are faster there.
@@ -152,25 +138,8 @@ fn Scene.new(figure: Figure, casts: [Cast], visible: Sides<Int>) -> Scene {
     }
   }
 
-  window = grid.near_part(visible)
-  ring = Ring.new(figure.outer, figure.widths, figure.inks, window)
-  marks = if grid.touches(figure.outer.edges, window) {
-    ring.marks(figure.outer, window)
-  } else {
-    []
-  }
-
-  has_fill = figure.background_stops() or not inner_shadows.is_empty()
-  body = Body {
-    outer: figure.outer.seen_through(window),
-    stencil: Stencil.new(marks),
-    ring,
-    background: figure.background,
-    underlay: figure.underlay,
-    inner: if has_fill { inner.seen_through(window) } else { none },
-  }
-
-  Scene { body, outer_shadows, inner_shadows }
+  body = Body.new(figure, grid.near_part(visible), casts.any(cast => cast.is_inner))
+  Scene { body, background: figure.background, outer_shadows, inner_shadows }
 }
 
 // Moves down to a row, and returns the next row that may be colored differently.
@@ -205,19 +174,19 @@ inline fn Scene.divide(edit self, edit mix: Mix, column: Distance, limit: Distan
   claim column < result <= limit
 
   edit body = @body
-  var end = min(body.columns.next_change(column), limit), outside = all_samples
-  if body.columns.first <= column < body.columns.end {
-    (inked, inked_end) = painter.add_borders(edit mix, edit body.stencil, body.patches, column, end)
-    (covered, filled) = (body.inside.coverage(column), body.fill.coverage(column))
-    mix.add(body.underlay, covered - inked - filled)
-    end = min(inked_end, body.fill_columns.next_change(column))
+  var end: Int = limit, outside = all_samples
+  if body.columns.has(column) {
+    Division { covered, filled, end: alike_end } = body.divide(edit mix, column, limit)
+    end = alike_end
     if filled > 0 {
       end = min(end, @inner_shadows.move_to_column(column))
-      @inner_shadows.add_shares(edit @shares, body.fill.bits(column), column, body.background)
+      @inner_shadows.add_shares(edit @shares, body.fill.bits(column), column, @background)
     }
 
     if covered == full_coverage { return end }
     outside = layers.split(all_samples, body.inside.bits(column)).1
+  } else {
+    end = min(end, body.columns.next_change(column))
   }
 
   end = min(end, @outer_shadows.move_to_column(column))
@@ -238,25 +207,6 @@ inline fn mixed(start: Mix, shares: [Share], size: Int) -> Block {
   }
 
   sources
-}
-
-inline fn Body.move_to_row(edit self, row: Distance) -> Int {
-  area = grid.touched_pixels(@outer.edges)
-  if not (area.top <= row < area.bottom) {
-    @columns = spans.nothing.columns()
-    return if row < area.top { area.top } else { far }
-  }
-
-  @inside = @outer.spans(row)
-  @columns = @inside.columns()
-  if @inner is some(inner) {
-    @fill = inner.spans(row)
-    @fill_columns = @fill.columns()
-  }
-
-  @patches.clear()
-  @ring.add_patches(edit @patches, @inside, row)
-  min(min(@outer.next_change(row), @ring.next_change(row)), @stencil.move_to_row(row))
 }
 
 inline fn fill_row(

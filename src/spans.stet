@@ -101,6 +101,10 @@ inline fn bits_from(first: i32) -> u32 {
 // The pixels that some spans touch. All of those in `steady_first..steady_end` are covered alike.
 pub data Columns { first: Int, steady_first: Int, steady_end: Int, end: Int }
 
+pub const no_columns: Columns = nothing.columns()
+
+pub inline fn Columns.has(self, column: Int) -> Bool { @first <= column < @end }
+
 pub inline fn Spans.columns(self) -> Columns {
   claim result.end < far
 

@@ -34,6 +34,7 @@ pub fn Stencil.new(take marks: List<Mark>) -> Stencil {
 pub simd fn Stencil.move_to_row(edit self, row: Pixel) -> Int {
   claim result > row
 
+  if @active.is_empty() and @waiting.is_empty() { return far }
   @active.retain(mark => mark.bounds.bottom > row)
   kept = @active.size
   while next_top(@waiting) <= row and @waiting.pop() is some(mark) { @active.push(mark) }
