@@ -499,7 +499,7 @@ inline fn opposite_edges(start: F64, end: F64) -> (Steps, Steps) {
   (max(first, grid.to_steps(sum) - last), min(last, grid.to_steps(sum) - first))
 }
 
-fn Radii.to_grid(self) -> Corners<outline.Radius> {
+fn Radii.to_grid(self) -> outline.Radii {
   var largest = F64(max_length)
   for radius in [@top_left, @top_right, @bottom_right, @bottom_left] {
     if radius.x > largest { largest = radius.x }
@@ -516,7 +516,7 @@ fn Radii.to_grid(self) -> Corners<outline.Radius> {
   }
 }
 
-fn Radius.to_grid(self, scale: F64) -> outline.Radius {
+inline fn Radius.to_grid(self, scale: F64) -> outline.Radius {
   outline.Radius { x: Length(grid.to_steps(@x * scale)), y: Length(grid.to_steps(@y * scale)) }
 }
 

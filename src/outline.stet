@@ -12,8 +12,8 @@ pub data Radius { x: WideLength, y: WideLength }
 
 pub fn Radius.is_square(self) -> Bool { @x == 0 or @y == 0 }
 
-pub data Outline { edges: Sides<Steps>, radii: Corners<Radius> }
-  where grid.is_box(edges) and are_lengths(radii)
+// A box's own radii.
+pub type Radii = Corners<Radius> where are_lengths(it)
 
 inline fn are_lengths(radii: Corners<Radius>) -> Bool {
   radii.top_left.is_length()
@@ -24,10 +24,12 @@ inline fn are_lengths(radii: Corners<Radius>) -> Bool {
 
 inline fn Radius.is_length(self) -> Bool { @x <= grid.longest and @y <= grid.longest }
 
+pub data Outline { edges: Sides<Steps>, radii: Radii } where grid.is_box(edges)
+
 data Proportion { part: WideLength, whole: Int } where part <= whole and 0 < whole < 1 << 30
 
-pub fn Outline.new(edges: Sides<Steps>, radii: Corners<Radius>) -> Outline {
-  require grid.is_box(edges), are_lengths(radii)
+pub fn Outline.new(edges: Sides<Steps>, radii: Radii) -> Outline {
+  require grid.is_box(edges)
 
   spec width = edges.right - edges.left
   spec height = edges.bottom - edges.top
@@ -184,6 +186,7 @@ pub fn Outline.seen_through(self, window: Sides<Pixel>) -> Outline {
 
 inline fn Outline.radius_seen(self, corner: Corner, window: Sides<Pixel>) -> Radius {
   radius = @radii.get(corner)
+  if radius.x + radius.y == 0 { return radius }
   is_seen = grid.touches(@corner_area(corner, radius.x, radius.y), window)
   if is_seen { radius } else { Radius { x: 0, y: 0 } }
 }

@@ -1,8 +1,10 @@
-// Paints a box together with its shadows. Like painter.stet, it turns each row into runs, and rows
-// that are alike share theirs. A pixel is divided among the box and its shadows and laid over the
-// backdrop once, so there's no seam between them.
+// Paints a box together with its shadows. A pixel is divided among the box and its shadows and laid
+// over the backdrop once, so there's no seam between them.
+//
+// With no shadows it would give just what painter.stet does, from the same Body and the same runs.
+// That one is apart for speed: it has no shares to keep, and skips all that's outside the box.
 
-import ./blocks { Block, Offset, block_width }
+import ./blocks { Block, block_width }
 import ./body { Body, Division }
 import ./bounds { fits, is_same_outside }
 import ./cast { Cast }
@@ -11,15 +13,9 @@ import ./grid { Distance, Steps }
 import ./layers { Share, Stack, all_samples }
 import ./outline
 import ./pixels { Mix, full_coverage }
+import ./runs { Folds, Run, is_in_reach }
 import ./sides { Sides }
 import ./spans { far }
-
-// A run that's longer than a block is all of one color.
-data Run { first: Distance, end: Distance, sources: Block }
-
-spec fn are_between(runs: [Run], left: Int, right: Int) -> Bool {
-  every run in runs { left <= run.first < run.end <= right }
-}
 
 type Scene {
   body: Body,
@@ -57,26 +53,13 @@ pub simd fn paint(
   visible: Sides<Int>,
   skipped: Sides<Int>?,
 ) {
-  proved require fits(visible, stride, canvas.size), visible.right < far, visible.bottom < far
+  proved require fits(visible, stride, canvas.size), is_in_reach(visible)
 
   claim is_same_outside(canvas, old canvas, stride, visible)
   claim terminates
 
-  // As in painter.stet, only a half or a quarter of a symmetric box has to be worked out.
-  (column_sum, row_sum) = (visible.left + visible.right, visible.top + visible.bottom)
-  near = grid.near_part(visible)
-  folds_across = near.right == visible.right
-    and figure.is_symmetric(:left, :right, near)
-    and casts.all(cast => cast.offset_x == 0)
-  folds_down = near.bottom == visible.bottom
-    and figure.is_symmetric(:top, :bottom, near)
-    and casts.all(cast => cast.offset_y == 0)
-  window = Sides {
-    ..visible,
-    right: if folds_across { column_sum.ceil_div(2) } else { visible.right },
-    bottom: if folds_down { row_sum.ceil_div(2) } else { visible.bottom },
-  }
-
+  folds = Folds.new(figure, casts, visible)
+  window = folds.window()
   var scene = Scene.new(figure, casts, window)
   var runs = List<Run>(), row = window.top
   while row < window.bottom {
@@ -93,37 +76,8 @@ pub simd fn paint(
       if skipped is some(gap) and row < gap.top { next_row = min(next_row, gap.top) }
     }
 
-    if folds_across { add_mirror_image(edit runs, visible.left, visible.right) }
-    for y in row..next_row {
-      fill_row(edit canvas, y, stride, runs, 2 * stride, visible)
-      twin = row_sum - 1 - y
-      if folds_down and twin > y {
-        fill_row(edit canvas, twin, stride, runs, -2 * stride, visible)
-      }
-    }
-
+    folds.paint_rows(edit canvas, stride, edit runs, row, next_row)
     row = next_row
-  }
-}
-
-// Completes the left half of a row with its mirror image. A middle column isn't repeated.
-simd fn add_mirror_image(edit runs: List<Run>, left: Distance, right: Distance) {
-  proved require are_between(runs, left, right)
-
-  claim are_between(runs, left, right)
-
-  column_sum = left + right
-  for index in reverse 0..runs.size {
-    Run { first, end, sources } = runs[index]
-    size = min(end, column_sum / 2) - first
-    if size <= 0 { continue }
-
-    var image = sources
-    if size <= block_width {
-      for k in 0..block_width { image[k] = sources[(size - 1 - k) & (block_width - 1)] }
-    }
-
-    runs.push(Run { first: column_sum - first - size, end: column_sum - first, sources: image })
   }
 }
 
@@ -207,31 +161,4 @@ inline fn mixed(start: Mix, shares: [Share], size: Int) -> Block {
   }
 
   sources
-}
-
-inline fn fill_row(
-  edit canvas: [u32],
-  row: Int,
-  stride: Size,
-  runs: [Run],
-  ahead: Offset,
-  visible: Sides<Int>,
-) {
-  proved require are_between(runs, visible.left, visible.right)
-  proved require fits(visible, stride, canvas.size), visible.top <= row < visible.bottom
-
-  claim never panics
-  claim is_same_outside(canvas, old canvas, stride, visible)
-
-  edit line = canvas[row * stride + visible.left..row * stride + visible.right]
-  for run in runs {
-    (at, size) = (run.first - visible.left, run.end - run.first)
-    if size == 1 {
-      line[at] = pixels.over(run.sources[0], line[at])
-    } else if size <= block_width {
-      blocks.blend_first(edit line, at, run.sources, size)
-    } else {
-      blocks.fill(edit line[at..at + size], run.sources[0], ahead)
-    }
-  }
 }

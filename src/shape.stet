@@ -5,7 +5,7 @@
 // spans are measured from its own middle, which would slow down every box that has no shadow.
 
 import ./grid { Distance, Line, Pixel, Shift, Steps, WideLength, steps_per_pixel }
-import ./outline { Radius }
+import ./outline { Radii, Radius }
 import ./sides { Corner, Corners, Sides }
 import ./spans { Spans, lines }
 
@@ -14,23 +14,23 @@ import ./spans { Spans, lines }
 pub type Shape { pub readonly edges: Sides<Distance>, pub readonly radii: Corners<Radius> }
 
 // The radii are an outline's, and `growth` is how far its edges have been moved out to make these.
-pub fn Shape.new(edges: Sides<Distance>, radii: Corners<Radius>, growth: Shift) -> Shape {
+pub fn Shape.new(edges: Sides<Distance>, radii: Radii, growth: Shift) -> Shape {
   (width, height) = (WideLength(edges.right - edges.left), WideLength(edges.bottom - edges.top))
   Shape { edges, radii: outline.fit_radii(grown(radii, growth), width, height) }
 }
 
 // Like the borders' inner edge that it's made from, a hole doesn't fit its radii again. So a curve
 // may be cut short by an edge or by the opposite curve, and two may leave nothing between them.
-pub fn Shape.hole(edges: Sides<Distance>, radii: Corners<Radius>, growth: Shift) -> Shape {
+pub fn Shape.hole(edges: Sides<Distance>, radii: Radii, growth: Shift) -> Shape {
   Shape { edges, radii: grown(radii, growth) }
 }
 
-fn grown(radii: Corners<Radius>, growth: Shift) -> Corners<Radius> {
+fn grown(radii: Radii, growth: Shift) -> Corners<Radius> {
   radii.map(radius => Radius { x: spread(radius.x, growth), y: spread(radius.y, growth) })
 }
 
 // A radius of 0 stays so, which keeps a square corner square.
-fn spread(radius: WideLength, growth: Shift) -> WideLength {
+fn spread(radius: grid.Length, growth: Shift) -> WideLength {
   if radius == 0 { 0 } else { max(radius + growth, 0) }
 }
 
