@@ -4,6 +4,8 @@
 
 pub module
 
+part src/parts/filling
+
 import colors { Color }
 import ./src/bounds { is_same_outside, is_within }
 import ./src/cast { Cast }
@@ -357,29 +359,11 @@ fn RoundedBox.paint_with_shadows(
 
 inline fn RoundedBox.figure(self) -> Figure {
   outer = Outline.new(@rect.to_grid(), @radii.to_grid())
-  borders = @borders.sides()
-  (left, right) = opposite_widths(borders.left, borders.right, @rect.width)
-  (top, bottom) = opposite_widths(borders.top, borders.bottom, @rect.height)
-  widths = outer.fit_widths(
-    Sides { top, right, bottom, left },
-    met_across: borders.left.meets(borders.right, @rect.width),
-    met_down: borders.top.meets(borders.bottom, @rect.height),
-  )
-
-  background = if @is_background_crowded_out() { 0 } else { blending.from_color(@background) }
+  (widths, shows_background) = @fit_borders(outer)
+  background = if shows_background { blending.from_color(@background) } else { 0 }
   underlay = if @background_edge is :outer { background } else { 0 }
-  Figure { outer, background, underlay, widths, inks: borders.map(border => border.ink(underlay)) }
-}
-
-// Borders that fill a box leave no room for a background that stops, even if rounding leaves a
-// sliver beside dots. An opaque box keeps it, or the backdrop would show between it and a ring.
-inline fn RoundedBox.is_background_crowded_out(self) -> Bool {
-  @background_edge is :inner and @borders.fill(@rect) and not @is_opaque()
-}
-
-fn RoundedBox.is_opaque(self) -> Bool {
-  borders = [@borders.top, @borders.right, @borders.bottom, @borders.left]
-  @background.alpha() == 255 and borders.all(border => border.is_opaque())
+  inks = @borders.sides().map(border => border.ink(underlay))
+  Figure { outer, background, underlay, widths, inks }
 }
 
 fn Frame.window(self, clip: Clip?) -> Sides<Int> {
@@ -522,37 +506,6 @@ inline fn Radius.to_grid(self, scale: F64) -> outline.Radius {
 
 fn Borders.sides(self) -> Sides<Border> {
   Sides { top: @top, right: @right, bottom: @bottom, left: @left }
-}
-
-fn Borders.fill(self, rect: Rect) -> Bool {
-  (across, down) = (@left.width + @right.width, @top.width + @bottom.width)
-  (across > 0.0 and across >= rect.width - float_error)
-    or (down > 0.0 and down >= rect.height - float_error)
-}
-
-// Whether it hides all that's under it.
-fn Border.is_opaque(self) -> Bool {
-  grid.to_steps(@width) == 0 or (@style is :solid and @color.alpha() == 255)
-}
-
-// Whether it and the border on the far side, which may have no width, cover a box that's `size`
-// across.
-fn Border.meets(self, opposite: Border, size: F64) -> Bool {
-  covered = @covered_width() + opposite.covered_width()
-  covered > 0.0 and covered >= size - float_error
-}
-
-// Dots have no inner edge to meet another.
-fn Border.covered_width(self) -> F64 {
-  if @style is :dotted { 0.0 } else { @width }
-}
-
-// If two borders cover a box but both round to nothing, the wider gets a step to cover it with.
-inline fn opposite_widths(first: Border, second: Border, size: F64) -> (Length, Length) {
-  (near, far) = (Length(grid.to_steps(first.width)), Length(grid.to_steps(second.width)))
-  if near + far > 0 or not first.meets(second, size) { return (near, far) }
-  excess = first.covered_width() - second.covered_width()
-  (Int(excess >= 0.0), Int(excess <= 0.0))
 }
 
 fn Border.ink(self, underlay: u32) -> Ink {

@@ -120,34 +120,30 @@ proof fn pair_fits(first: WideLength, second: WideLength, room: WideLength, by: 
   claim first * by.part / by.whole + second * by.part / by.whole <= room
 }
 
-// Narrows any two opposite borders that would overlap, so that they meet. Two that met before they
-// were rounded are widened, if they no longer do. One of width 0 stays so.
-pub fn Outline.fit_widths(
-  self,
-  widths: Sides<Length>,
-  met_across: Bool = false,
-  met_down: Bool = false,
-) -> Sides<Length> {
+// Narrows any two opposite borders that would overlap, so that they meet.
+pub fn Outline.fit_widths(self, widths: Sides<Length>) -> Sides<Length> {
   claim grid.has_room(@edges, result)
 
-  (left, right) = fit_pair(@edges.left, @edges.right, widths.left, widths.right, met_across)
-  (top, bottom) = fit_pair(@edges.top, @edges.bottom, widths.top, widths.bottom, met_down)
+  (left, right) = fit_pair(@edges.left, @edges.right, widths.left, widths.right)
+  (top, bottom) = fit_pair(@edges.top, @edges.bottom, widths.top, widths.bottom)
   Sides { top, right, bottom, left }
 }
 
-fn fit_pair(
-  start: Steps,
-  end: Steps,
-  first: Length,
-  second: Length,
-  met: Bool,
-) -> (Length, Length) {
+fn fit_pair(start: Steps, end: Steps, first: Length, second: Length) -> (Length, Length) {
   require 0 <= end - start <= grid.longest
 
-  claim result.0 + result.1
-    == if met and first + second > 0 { end - start } else { min(first + second, end - start) }
+  claim result.0 + result.1 == min(first + second, end - start)
 
-  if first + second == 0 or (first + second <= end - start and not met) { return (first, second) }
+  if first + second <= end - start { return (first, second) }
+  meeting_widths(start, end, first, second)
+}
+
+// Scales two opposite borders by one proportion, so that they just meet. One of width 0 stays so.
+pub fn meeting_widths(start: Steps, end: Steps, first: Length, second: Length) -> (Length, Length) {
+  require 0 <= end - start <= grid.longest, first + second > 0
+
+  claim result.0 + result.1 == end - start
+
   meeting = grid.between(start, end, first, first + second)
   (meeting - start, end - meeting)
 }
