@@ -12,12 +12,11 @@ part src/parts/checks, src/parts/painting, src/parts/rounding, src/parts/filling
 import colors { Color }
 import ./src/bounds { is_same_outside, is_within }
 import ./src/cast { Cast }
-import ./src/figure { Figure }
+import ./src/figure { Figure, Ink }
 import ./src/grid { Length, Pixel, Steps }
 import ./src/outline { Outline }
 import ./src/painter
 import ./src/pixels as blending
-import ./src/ring { Ink }
 import ./src/shadowed
 import ./src/sides { Corners, Sides }
 import ./src/slices
@@ -67,7 +66,7 @@ pub fn Radii.all(radius: F64) -> Radii {
 }
 
 // `:solid`, `:double`, `:dotted` or `:dashed`.
-pub type Style = ring.Style
+pub type Style = figure.Style
 
 // A border lies inside its box's rectangle.
 pub data Border { width: F64, color: Color, style: Style = :solid }

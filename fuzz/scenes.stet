@@ -1,11 +1,10 @@
 // Generated boxes on the grid, on which to compare the two painters.
 
 import random { Rng }
-import /src/figure { Figure }
+import /src/figure { Figure, Ink, Style }
 import /src/grid { Length, Pixel, Steps, steps_per_pixel }
 import /src/outline { Outline, Radius }
 import /src/painter
-import /src/ring { Ink, Style }
 import /src/sides { Corners, Sides }
 import /src/slices
 

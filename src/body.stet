@@ -3,6 +3,7 @@
 
 import ./figure { Figure }
 import ./grid { Distance, Pixel }
+import ./marks
 import ./outline { Outline }
 import ./pixels { Coverage, Mix }
 import ./ring { Patch, Ring }
@@ -37,12 +38,11 @@ pub inline fn Body.new(
   window: Sides<Pixel>,
   has_inner_shadow: Bool = false,
 ) -> Body {
-  ring = Ring.new(figure.outer, figure.widths, figure.inks, window)
   shows_marks = figure.has_marks() and grid.touches(figure.outer.edges, window)
   Body {
     outer: figure.outer.seen_through(window),
-    stencil: Stencil.new(if shows_marks { ring.marks(figure.outer, window) } else { [] }),
-    ring,
+    stencil: Stencil.new(if shows_marks { marks.lay_out(figure, window) } else { [] }),
+    ring: Ring.new(figure.outer, figure.widths, figure.inks, window),
     underlay: figure.underlay,
     has_fill: figure.background_stops() or has_inner_shadow,
   }

@@ -4,8 +4,12 @@ must only panic explicitly
 
 import ./grid { Length, Pixel, steps_per_pixel }
 import ./outline { Outline }
-import ./ring { Ink }
 import ./sides { Side, Sides }
+
+pub type Style = solid | double | dotted | dashed
+
+// How a side looks. Its color is a pixel, and has already been laid over the figure's underlay.
+pub data Ink { color: u32, style: Style }
 
 // Its radii and border widths have already been fitted to it.
 pub data Figure {

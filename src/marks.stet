@@ -1,11 +1,13 @@
-// Lays out the dots of a dotted side, and the gaps of a dashed one.
+// A side's marks are its dots, which dots.stet places, or the gaps between its dashes.
 
+import ./dots
 import ./ellipse { Ellipse }
+import ./figure { Figure }
 import ./grid { Distance, Length, Line, Pixel, Steps }
 import ./half_plane { HalfPlane }
 import ./sides { Side, Sides }
 import ./spans { Spans, pixel_width }
-import ./track { Divisor, Station, Track, TrackLength }
+import ./track { Spacing, Station, Track, TrackLength }
 
 pub type Shape = dot(Ellipse) | gap(Gap)
 
@@ -29,34 +31,32 @@ pub inline fn Mark.spans(self, row: Pixel) -> Spans {
   }
 }
 
-// Mark i is `(first + i * stride) / divisor` along its track. Fractions keep errors from adding up.
-pub data Spacing { count: Count, first: First, stride: Stride, divisor: Divisor }
-  where -(1 << 61) <= count * stride <= 1 << 61
-
-pub type Count = Int where 0 <= it <= 1 << 29
-pub type First = Int where -(1 << 60) <= it <= 1 << 60
-pub type Stride = Int where -(1 << 34) <= it <= 1 << 34
-pub type Margin = Int where 0 <= it <= 3 * grid.longest
-
-pub fn Spacing.lone(twice_distance: First) -> Spacing {
-  Spacing { count: 1, first: twice_distance, stride: 0, divisor: 2 }
+// The side has to be dotted or dashed.
+pub inline fn spacing_of(figure: Figure, track: Track) -> Spacing {
+  is_dotted = figure.inks.get(track.side).style is :dotted
+  if is_dotted { dots.spacing(figure, track) } else { gap_spacing(track.length(), track.width()) }
 }
 
-// Returns how far along its track a mark is, times the divisor.
-pub fn Spacing.distance(self, index: Int) -> Int {
-  require 0 <= index <= @count
+// Returns the marks that touch the visible pixels.
+pub fn lay_out(figure: Figure, visible: Sides<Pixel>) -> List<Mark> {
+  var found = List<Mark>()
+  for side in Side.all {
+    if not figure.is_marked(side) { continue }
+    track = Track.new(figure.outer, figure.widths, side)
+    if figure.inks.get(side).style is :dotted {
+      add_dots(edit found, track, spacing_of(figure, track), visible)
+    } else {
+      add_gaps(edit found, track, spacing_of(figure, track), visible)
+    }
+  }
 
-  claim -(3 << 60) <= result <= 3 << 60
-
-  @first + index * @stride
+  found
 }
 
 // Adds the dots that touch the visible pixels.
-pub fn add_dots(edit marks: List<Mark>, track: Track, spacing: Spacing, visible: Sides<Pixel>) {
-  width = track.width()
-  each_nearby(track, spacing, width, visible, (_, station) => {
-    // Dots shrink where the border tapers toward a thinner one.
-    radius = min(station.thickness, width)
+fn add_dots(edit marks: List<Mark>, track: Track, spacing: Spacing, visible: Sides<Pixel>) {
+  each_nearby(track, spacing, track.width(), visible, (_, station) => {
+    radius = dots.radius_at(track, station)
     if radius == 0 { return }
     bounds =
       grid.seen_part(grid.touched_pixels(around(station, station, radius)), visible) else return
@@ -69,34 +69,9 @@ pub fn add_dots(edit marks: List<Mark>, track: Track, spacing: Spacing, visible:
   })
 }
 
-// Makes the space between dots as near to their diameter as a whole number of them allows. A margin
-// is how far from an end of the track its dot would best be, or 0 if that dot is shared. A
-// clearance is how far it has to be, if it's not to be cut.
-pub fn dot_spacing(track: Track, margins: (Margin, Margin), clearances: (Int, Int)) -> Spacing {
-  (length, diameter) = (track.length(), 2 * track.width())
-  before = if margins.0 == 0 { 0 } else { max(margins.0, clearances.0) }
-  after = if margins.1 == 0 { 0 } else { max(margins.1, clearances.1) }
-  room = length - before - after
-  if 2 * room >= 3 * diameter or margins == (0, 0) {
-    spaces = max((room + diameter) / (2 * diameter), 1)
-    return Spacing { count: spaces + 1, first: before * spaces, stride: room, divisor: spaces }
-  }
-
-  // There's room for just one. If a neighbor draws half a dot in a corner, it has to be that one.
-  if before == 0 { return Spacing.lone(0) }
-  Spacing.lone(if after == 0 { 2 * length } else { lone_dot(length, clearances) })
-}
-
-// Returns twice the distance to a side's only dot. It's in the middle of the track, or as near as
-// it can be while clear of both neighbors, if it fits between them.
-fn lone_dot(length: Int, clearances: (Int, Int)) -> Int {
-  (least, most) = (clearances.0, length - clearances.1)
-  if least <= most { length.clamp(2 * least, 2 * most) } else { length }
-}
-
 // Dashes are about three widths long and gaps two, and each end of the track has half a dash, so
 // that a corner is never left open. Each gap runs from three tenths of its period to seven.
-pub fn gap_spacing(length: TrackLength, width: Length) -> Spacing {
+fn gap_spacing(length: TrackLength, width: Length) -> Spacing {
   require width > 0
 
   period = dash_period(width)
@@ -107,9 +82,8 @@ pub fn gap_spacing(length: TrackLength, width: Length) -> Spacing {
 fn dash_period(width: Length) -> Int { 5 * 2 * width }
 
 // Adds the gaps that touch the visible pixels.
-pub fn add_gaps(edit marks: List<Mark>, track: Track, visible: Sides<Pixel>) {
+fn add_gaps(edit marks: List<Mark>, track: Track, spacing: Spacing, visible: Sides<Pixel>) {
   (length, period) = (track.length(), dash_period(track.width()))
-  spacing = gap_spacing(length, track.width())
   each_nearby(track, spacing, 2 * period + 2 * track.thickest(), visible, (distance, start) => {
     gap = gap_between(track, start, track.station(distance + 4 * length, spacing.divisor))
     bounds = grid.seen_part(grid.touched_pixels(gap.edges), visible) else return
@@ -159,9 +133,9 @@ inline fn each_nearby(
     station = track.station(distance, spacing.divisor)
     across = max(visible.left * pixel_width - station.x, station.x - visible.right * pixel_width)
     down = max(visible.top * pixel_width - station.y, station.y - visible.bottom * pixel_width)
-    clearance = max(across, down) - reach
-    if clearance <= 0 { visit(distance, station) }
-    index += if clearance > longest_stride { clearance / longest_stride } else { 1 }
+    way_to_go = max(across, down) - reach
+    if way_to_go <= 0 { visit(distance, station) }
+    index += if way_to_go > longest_stride { way_to_go / longest_stride } else { 1 }
   }
 }
 

@@ -15,8 +15,8 @@ test "a small view of a huge box keeps only the marks in it" {
   track = top_track(160_000, Radius { x: 80_000, y: 80_000 }, 16, 40_000)
   visible: Sides<Pixel> = Sides { top: 0, right: 4910, bottom: 10, left: 4900 }
   var marks = List<Mark>()
-  add_dots(edit marks, track, dot_spacing(track, (0, 0), (0, 0)), visible)
-  add_gaps(edit marks, track, visible)
+  add_dots(edit marks, track, dots.evenly(track, (0, 0), (0, 0)), visible)
+  add_gaps(edit marks, track, gap_spacing(track.length(), track.width()), visible)
   expect 1 <= marks.size <= 10
 }
 
@@ -29,7 +29,7 @@ test "leaping along a track misses no position" (
 ) {
   radius = Radius { x: 16 * Int(radius_x), y: 16 * Int(radius_y) }
   track = top_track(4096, radius, Int(width) % 32 + 1, 8)
-  spacing = dot_spacing(track, (0, 0), (0, 0))
+  spacing = dots.evenly(track, (0, 0), (0, 0))
   visible: Sides<Pixel> = Sides {
     top: Int(y) / 4,
     right: Int(x) + 9,

@@ -1,13 +1,11 @@
 // A side's dots or gaps, by number. Those on the straight part are placed by arithmetic alone, and
 // only the few in its bends need a station. Positions are in half steps along the side.
 
-import ./dots
 import ./figure { Figure }
 import ./grid { Distance }
-import ./marks { Spacing, Stride }
-import ./ring
+import ./marks
 import ./sides { Side }
-import ./track { Joint, Station, Track }
+import ./track { Joint, Spacing, Station, Stride, Track }
 
 type Origin = Int where -(1 << 61) <= it <= 1 << 61
 
@@ -34,21 +32,14 @@ pub type Pattern {
 pub fn Pattern.new(figure: Figure, side: Side, other: read Track? = none) -> Pattern {
   track = Track.new(figure.outer, figure.widths, side, other)
   is_dotted = figure.inks.get(side).style is :dotted
-  (length, width) = (track.length(), track.width())
-  spacing = if is_dotted {
-    margins = ring.dot_margins(figure.widths, figure.inks, side)
-    dots.spacing(figure.outer, figure.widths, track, margins)
-  } else {
-    marks.gap_spacing(length, width)
-  }
-
+  spacing = marks.spacing_of(figure, track)
   (first_bend, last_bend) = track.bend_lengths()
   var pattern = Pattern {
     track,
     is_dotted,
     spacing,
     origin: (track.start - first_bend) * spacing.divisor,
-    span: if is_dotted { 0 } else { 4 * length },
+    span: if is_dotted { 0 } else { 4 * track.length() },
     straight_first: 0,
     straight_end: spacing.count,
   }

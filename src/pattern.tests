@@ -1,5 +1,5 @@
+import ./figure { Ink, Style }
 import ./outline { Outline, Radius }
-import ./ring { Ink, Style }
 import ./sides { Corners, Sides }
 
 fn top_pattern(

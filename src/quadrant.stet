@@ -1,9 +1,9 @@
 // One corner of a box and the borders that lead away from it, measured as the curves are.
 
 import ./curves { Arc, ArcRadius, Band, Curve, Inset, Strip }
-import ./figure { Figure }
+import ./figure { Figure, Ink }
 import ./grid { Distance, Steps }
-import ./ring { Ink }
+import ./ring
 import ./shading { Place, Shader }
 import ./sides { Corner }
 import ./stamps { Stamp }

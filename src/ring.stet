@@ -1,20 +1,13 @@
 // The ring that a box's four borders make, and which parts of a row each of them colors.
 
-import ./dots
+import ./figure { Ink }
 import ./grid { Length, Pixel, steps_per_pixel }
-import ./marks { Margin, Mark }
 import ./outline { Outline }
 import ./pixels { Coverage }
 import ./regions { Region }
-import ./sides { Corner, Side, Sides }
+import ./sides { Side, Sides }
 import ./spans { Columns, Spans, lines }
 import ./stencil { Stencil }
-import ./track { Track }
-
-pub type Style = solid | double | dotted | dashed
-
-// How a side looks. Its color is a pixel, and has already been laid over the figure's underlay.
-pub data Ink { color: u32, style: Style }
 
 // A part of a row that belongs to one side. No two of a row's patches overlap.
 pub data Patch { spans: Spans, columns: Columns, side: Side, ink: Ink }
@@ -32,7 +25,6 @@ pub inline fn Patch.coverage(self, stencil: Stencil, column: Pixel) -> Coverage 
 data Channel { outer: Outline, inner: Outline }
 
 pub type Ring {
-  widths: Sides<Length>,
   pub readonly inner: Outline,
   channel: Channel?,
   inks: Sides<Ink>,
@@ -52,7 +44,6 @@ pub fn Ring.new(
   parts.retain(region => grid.touches(region.bounds, window))
   has_double = Side.all.any(side => inks.get(side).style is :double)
   Ring {
-    widths,
     inner: outer.inset(widths).seen_through(window),
     channel: if has_double { Channel.new(outer, widths, window) } else { none },
     inks,
@@ -92,42 +83,6 @@ fn divide(outer: Outline, widths: Sides<Length>, inks: Sides<Ink>) -> List<Regio
   var found = List<Region>()
   for side in drawn { found.extend(regions.of_side(outer, widths, side)) }
   found
-}
-
-// Lays out the marks that touch the visible pixels.
-pub fn Ring.marks(self, outer: Outline, visible: Sides<Pixel>) -> List<Mark> {
-  var found = List<Mark>()
-  for side in Side.all {
-    if @widths.get(side) == 0 { continue }
-    match @inks.get(side).style {
-      :solid | :double => {}
-      :dotted => {
-        track = Track.new(outer, @widths, side)
-        spacing = dots.spacing(outer, @widths, track, dot_margins(@widths, @inks, side))
-        marks.add_dots(edit found, track, spacing, visible)
-      }
-      :dashed => marks.add_gaps(edit found, Track.new(outer, @widths, side), visible)
-    }
-  }
-
-  found
-}
-
-pub fn dot_margins(widths: Sides<Length>, inks: Sides<Ink>, side: Side) -> (Margin, Margin) {
-  (first, last) = side.corners()
-  (dot_margin(widths, inks, side, first), dot_margin(widths, inks, side, last))
-}
-
-// Two sides with dots of one size share a dot on their miter. Otherwise a side's last dot stands
-// clear of its neighbor, so that the miter doesn't cut it. The margin is in half steps.
-fn dot_margin(widths: Sides<Length>, inks: Sides<Ink>, side: Side, corner: Corner) -> Margin {
-  neighbor = corner.neighbor(side)
-  (width, neighbor_width) = (widths.get(side), widths.get(neighbor))
-  if neighbor_width > 0 and inks.get(neighbor).style is not :dotted {
-    return neighbor_width + 2 * width
-  }
-
-  if neighbor_width == width { 0 } else { neighbor_width + width }
 }
 
 // Returns the first row after this one in which the border may be laid out differently.

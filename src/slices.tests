@@ -2,8 +2,8 @@
 
 import random
 import /fuzz/scenes { Scene, any_scene, tight_scene, uniform }
+import ./figure { Style }
 import ./grid { Pixel, Steps, steps_per_pixel }
-import ./ring { Style }
 
 test "a small box gets the general painter's pixels" (seed: u64) {
   expect any_scene(seed, each(20, 64)).compare() != :different

@@ -1,6 +1,7 @@
 // The dots and gaps that are near a corner, measured from it as its curves are.
 
 import ./curves { Band, Strip }
+import ./dots
 import ./grid { Distance, Steps }
 import ./half_plane { HalfPlane }
 import ./marks
@@ -88,7 +89,7 @@ fn is_crowded(stamps: [Stamp]) -> Bool {
 
 inline fn Origin.dot(self, pattern: Pattern, index: Int) -> (Sides<Distance>, Shape) {
   center = pattern.start(index)
-  (x, y, radius) = (center.x, center.y, min(center.thickness, pattern.track.width()))
+  (x, y, radius) = (center.x, center.y, dots.radius_at(pattern.track, center))
   (
     @bounds(Sides { top: y - radius, right: x + radius, bottom: y + radius, left: x - radius }),
     :dot,

@@ -1,6 +1,6 @@
+import ./figure { Ink }
 import ./outline { Outline, Radius }
 import ./painter
-import ./ring { Ink, Style }
 import ./sides { Corners, Side }
 
 const size = 160

@@ -59,6 +59,28 @@ pub type Numerator = Int where -(1 << 62) <= it <= 1 << 62
 // beyond a square cut across the track.
 pub data Station { x: Distance, y: Distance, thickness: Steps, ahead: HalfPlane, is_straight: Bool }
 
+// Dot or gap i is `(first + i * stride) / divisor` along its track.
+// Fractions keep errors from adding up.
+pub data Spacing { count: Count, first: First, stride: Stride, divisor: Divisor }
+  where -(1 << 61) <= count * stride <= 1 << 61
+
+pub type Count = Int where 0 <= it <= 1 << 29
+pub type First = Int where -(1 << 60) <= it <= 1 << 60
+pub type Stride = Int where -(1 << 34) <= it <= 1 << 34
+
+pub fn Spacing.lone(twice_distance: First) -> Spacing {
+  Spacing { count: 1, first: twice_distance, stride: 0, divisor: 2 }
+}
+
+// Returns how far along its track a mark is, times the divisor.
+pub fn Spacing.distance(self, index: Int) -> Int {
+  require 0 <= index <= @count
+
+  claim -(3 << 60) <= result <= 3 << 60
+
+  @first + index * @stride
+}
+
 // Measuring a bend is slow, and a box's are usually all alike, so it may borrow another track's.
 pub fn Track.new(
   outer: Outline,
@@ -102,16 +124,8 @@ pub fn Track.length(self) -> TrackLength { @first.length + @end - @start + @last
 
 pub fn Track.bend_lengths(self) -> (Int, Int) { (@first.length, @last.length) }
 
-// Returns how much of each end is alongside a miter, where a neighbor has part of the border.
-pub fn Track.mitered_lengths(self) -> (Length, Length) {
-  (@first.mitered_length(), @last.mitered_length())
-}
-
-// That's half the neighbor's width, unless the corner ends sooner.
-fn Bend.mitered_length(self) -> Length {
-  to_corner_end = @length + max(2 * @turn.neighbor_width - @setback, 0)
-  min(@turn.neighbor_width, to_corner_end)
-}
+// Returns how far from each of the box's corners the straight part ends.
+pub fn Track.setbacks(self) -> (Steps, Steps) { (@first.setback, @last.setback) }
 
 // Returns the point that is `distance / divisor` along the track.
 pub fn Track.station(self, distance: Numerator, divisor: Divisor) -> Station {
