@@ -47,10 +47,10 @@ fn Scene.compare_once(self) -> Verdict {
 
   // The canvas ends with the window's last pixel, so that a block can reach past it.
   size = (@window.bottom - 1) * @stride + @window.right
-  var fast = List.filled_by(size, at => u32(at) *% 0x9e37_79b1), plain = copy fast
-  is_painted = slices.paint(@figure, edit fast, @stride, visible)
-  if is_painted { painter.paint(@figure, edit plain, @stride, visible) }
-  if fast != plain { :different } else if is_painted { :alike } else { :declined }
+  var sliced = List.filled_by(size, at => u32(at) *% 0x9e37_79b1), general = copy sliced
+  is_painted = slices.paint(@figure, edit sliced, @stride, visible)
+  if is_painted { painter.paint(@figure, edit general, @stride, visible) }
+  if sliced != general { :different } else if is_painted { :alike } else { :declined }
 }
 
 // Returns a length in steps. It's often whole pixels, since that's where ties and symmetry happen.

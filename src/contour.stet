@@ -8,10 +8,10 @@ import ./sides { Corner, Sides }
 // In ticks.
 pub data Point { x: Int, y: Int }
 
-// A corner's curve. Each radius is negative if it points left or up.
-data Arc { center: Point, radius_x: F64, radius_y: F64 }
+// Each radius is negative if it points left or up.
+data CornerCurve { center: Point, radius_x: F64, radius_y: F64 }
 
-// A point of an arc, and its direction from the center before it was stretched by the radii.
+// A point of a curve, and its direction from the center before it was stretched by the radii.
 data Stop { point: Point, cosine: F64, sine: F64 }
 
 // A curve is halved at least this often. At the most, its pieces are shorter than a tick.
@@ -38,18 +38,18 @@ pub fn of(shape: Shape, blur: BlurSize, window: Sides<Int>) -> List<Point> {
       continue
     }
 
-    (arc, opposite) = (Arc.new(shape, corner), Arc.new(shape, corner.opposite()))
-    (upright, level) = (arc.stop(1.0, 0.0), arc.stop(0.0, 1.0))
+    (curve, opposite) = (CornerCurve.new(shape, corner), CornerCurve.new(shape, corner.opposite()))
+    (upright, level) = (curve.stop(1.0, 0.0), curve.stop(0.0, 1.0))
     (start, end) = if corner is :top_left | :bottom_right {
       (upright, level)
     } else {
       (level, upright)
     }
 
-    first = arc.first_inside(opposite, start, end) else return []
-    last = arc.first_inside(opposite, end, start) else return []
+    first = curve.first_inside(opposite, start, end) else return []
+    last = curve.first_inside(opposite, end, start) else return []
     points.push(first.point)
-    arc.trace(edit points, first, last, gaussian.deviation(blur), near, 0)
+    curve.trace(edit points, first, last, gaussian.deviation(blur), near, 0)
   }
 
   points
@@ -63,7 +63,7 @@ fn corner_point(shape: Shape, corner: Corner) -> Point {
 }
 
 // A square corner gets radii of one tick, so that it can cut off a curve just as a round one does.
-fn Arc.new(shape: Shape, corner: Corner) -> Arc {
+fn CornerCurve.new(shape: Shape, corner: Corner) -> CornerCurve {
   (radius, point) = (shape.radii.get(corner), corner_point(shape, corner))
   (x, y) = if radius.is_square() {
     (1, 1)
@@ -72,7 +72,7 @@ fn Arc.new(shape: Shape, corner: Corner) -> Arc {
   }
 
   (across, down) = (corner.upright.inward * x, corner.level.inward * y)
-  Arc {
+  CornerCurve {
     center: Point { x: point.x + across, y: point.y + down },
     radius_x: F64(-across),
     radius_y: F64(-down),
@@ -81,10 +81,10 @@ fn Arc.new(shape: Shape, corner: Corner) -> Arc {
 
 // Returns the first stop from `start` to `end` that's inside the opposite corner's curve and its
 // two edges. If there's none, the shape is empty.
-fn Arc.first_inside(self, opposite: Arc, start: Stop, end: Stop) -> Stop? {
+fn CornerCurve.first_inside(self, opposite: CornerCurve, start: Stop, end: Stop) -> Stop? {
   if is_inside(@seen_from(opposite, start)) { return start }
 
-  // The arc draws nearer to the opposite center and then away, so only one stretch can be inside.
+  // The curve draws nearer to the opposite center and then away, so only one stretch can be inside.
   var before = start, after = end
   for _ in 0..most_halvings {
     middle = @halfway(before, after)
@@ -98,8 +98,8 @@ fn Arc.first_inside(self, opposite: Arc, start: Stop, end: Stop) -> Stop? {
   if is_inside(@seen_from(opposite, after)) { after } else { none }
 }
 
-// Returns how far a stop is past another arc's center, across and down, in that arc's radii.
-fn Arc.seen_from(self, other: Arc, stop: Stop) -> (F64, F64) {
+// Returns how far a stop is past another curve's center, across and down, in that curve's radii.
+fn CornerCurve.seen_from(self, other: CornerCurve, stop: Stop) -> (F64, F64) {
   (
     max((F64(@center.x - other.center.x) + @radius_x * stop.cosine) / other.radius_x, 0.0),
     max((F64(@center.y - other.center.y) + @radius_y * stop.sine) / other.radius_y, 0.0),
@@ -108,13 +108,13 @@ fn Arc.seen_from(self, other: Arc, stop: Stop) -> (F64, F64) {
 
 fn is_inside(offset: (F64, F64)) -> Bool { offset.0 * offset.0 + offset.1 * offset.1 <= 1.0 }
 
-fn Arc.halfway(self, start: Stop, end: Stop) -> Stop {
+fn CornerCurve.halfway(self, start: Stop, end: Stop) -> Stop {
   (x, y) = (start.cosine + end.cosine, start.sine + end.sine)
   length = (x * x + y * y).sqrt()
   @stop(x / length, y / length)
 }
 
-fn Arc.stop(self, cosine: F64, sine: F64) -> Stop {
+fn CornerCurve.stop(self, cosine: F64, sine: F64) -> Stop {
   point = Point {
     x: @center.x + nearest(@radius_x * cosine),
     y: @center.y + nearest(@radius_y * sine),
@@ -128,7 +128,7 @@ fn nearest(ticks: F64) -> Int {
 }
 
 // Adds the vertices after `start`, up to and including `end`.
-fn Arc.trace(
+fn CornerCurve.trace(
   self,
   edit points: List<Point>,
   start: Stop,

@@ -43,21 +43,21 @@ pub fn reach(blur: BlurSize) -> Int { deviations * deviation(blur) }
 pub fn add_levels(edit levels: List<Level>, blur: BlurSize, start: Int, count: Size) {
   require blur > 0
 
-  spread = F64(deviation(blur))
-  (entries_per_tick, half) = (F64(resolution) / spread, F64(full_level / 2))
-  var before = distance_after_blur(start, spread, entries_per_tick)
+  sigma = F64(deviation(blur))
+  (entries_per_tick, half) = (F64(resolution) / sigma, F64(full_level / 2))
+  var before = distance_after_blur(start, sigma, entries_per_tick)
   for pixel in 1..=count {
-    after = distance_after_blur(start + pixel * ticks_per_pixel, spread, entries_per_tick)
+    after = distance_after_blur(start + pixel * ticks_per_pixel, sigma, entries_per_tick)
     slope = (after - before) / F64(ticks_per_pixel)
     levels.push(Level((half + (half * slope).round_half_even()).to_int_clamped(0, full_level)))
     before = after
   }
 }
 
-// How far a point is from an edge once it's blurred, on average.
-inline fn distance_after_blur(ticks: Int, spread: F64, entries_per_tick: F64) -> F64 {
+// How far a point is from an edge once it's blurred, on average. `sigma` is the standard deviation.
+inline fn distance_after_blur(ticks: Int, sigma: F64, entries_per_tick: F64) -> F64 {
   distance = F64(ticks).abs()
   position = min(distance * entries_per_tick, F64(last_entry))
   at = position.to_int_clamped(0, last_entry)
-  distance + 2.0 * spread * (tails[at] + (position - F64(at)) * (tails[at + 1] - tails[at]))
+  distance + 2.0 * sigma * (tails[at] + (position - F64(at)) * (tails[at + 1] - tails[at]))
 }

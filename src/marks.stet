@@ -9,16 +9,16 @@ import ./sides { Side, Sides }
 import ./spans { Spans, pixel_width }
 import ./track { Spacing, Station, Track, TrackLength }
 
-pub type Shape = dot(Ellipse) | gap(Gap)
+pub type MarkKind = dot(Ellipse) | gap(Gap)
 
 // A rectangle in steps. In a bend, the gap is the part of it between two cuts.
 pub data Gap { edges: Sides<Steps>, cuts: [HalfPlane; 2]? }
 
 // `bounds` is in pixels.
-pub data Mark { side: Side, bounds: Sides<Line>, shape: Shape }
+pub data Mark { side: Side, bounds: Sides<Line>, kind: MarkKind }
 
 pub inline fn Mark.spans(self, row: Pixel) -> Spans {
-  match @shape {
+  match @kind {
     :dot(dot) => dot.spans(row)
     :gap(gap) => {
       var inside = spans.rectangle(gap.edges, row)
@@ -61,11 +61,7 @@ fn add_dots(edit marks: List<Mark>, track: Track, spacing: Spacing, visible: Sid
     bounds =
       grid.seen_part(grid.touched_pixels(around(station, station, radius)), visible) else return
     dot = Ellipse { x: i32(station.x), y: station.y, radius_x: radius, radius_y: radius }
-    marks.push(Mark {
-      side: track.side,
-      bounds: bounds.map(pixel => Line(pixel)),
-      shape: :dot(dot),
-    })
+    marks.push(Mark { side: track.side, bounds: bounds.map(pixel => Line(pixel)), kind: :dot(dot) })
   })
 }
 
@@ -90,11 +86,7 @@ fn add_gaps(edit marks: List<Mark>, track: Track, spacing: Spacing, visible: Sid
 
     // Next to a much thicker border, a gap is a sliver of a large rectangle.
     if gap.cuts is some(cuts) and not cuts.all(cut => cut.touches(bounds)) { return }
-    marks.push(Mark {
-      side: track.side,
-      bounds: bounds.map(pixel => Line(pixel)),
-      shape: :gap(gap),
-    })
+    marks.push(Mark { side: track.side, bounds: bounds.map(pixel => Line(pixel)), kind: :gap(gap) })
   })
 }
 

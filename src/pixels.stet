@@ -117,9 +117,9 @@ pub inline fn Mix.add(edit self, pixel: u32, coverage: Coverage) {
     every c in 0..4 { @sum(c) == (old self).sum(c) + channel(pixel, c) * coverage }
   }
 
-  prove Int(spread(pixel >> 8)) == channel(pixel, 1) + (1 << 32) * channel(pixel, 3)
-  @red_blue += spread(pixel) * u64(coverage)
-  @alpha_green += spread(pixel >> 8) * u64(coverage)
+  prove Int(unpacked_pair(pixel >> 8)) == channel(pixel, 1) + (1 << 32) * channel(pixel, 3)
+  @red_blue += unpacked_pair(pixel) * u64(coverage)
+  @alpha_green += unpacked_pair(pixel >> 8) * u64(coverage)
 }
 
 // The coverages that were added must come to no more than a whole pixel.
@@ -130,13 +130,14 @@ pub inline fn Mix.pixel(self) -> u32 {
     }
   }
 
-  gathered(@red_blue) | (gathered(@alpha_green) << 8)
+  packed_pair(@red_blue) | (packed_pair(@alpha_green) << 8)
 }
 
-inline fn spread(pixel: u32) -> u64 { (u64(pixel & 0x00ff_0000) << 16) | u64(pixel & 0xff) }
+// Puts the first and third bytes 32 bits apart.
+inline fn unpacked_pair(pixel: u32) -> u64 { (u64(pixel & 0x00ff_0000) << 16) | u64(pixel & 0xff) }
 
 // Divides two sums by a whole pixel's coverage, and puts them in the first and third bytes.
-inline fn gathered(sums: u64) -> u32 {
+inline fn packed_pair(sums: u64) -> u32 {
   rounded = (sums + 0x1_0000_0001 * (full_coverage / 2)) / full_coverage
   u32(((rounded >> 16) & 0x00ff_0000) | (rounded & 0xff))
 }

@@ -26,11 +26,11 @@ pub fn Shape.hole(edges: Sides<Distance>, radii: Radii, growth: Shift) -> Shape 
 }
 
 fn grown(radii: Radii, growth: Shift) -> Corners<Radius> {
-  radii.map(radius => Radius { x: spread(radius.x, growth), y: spread(radius.y, growth) })
+  radii.map(radius => Radius { x: grown_by(radius.x, growth), y: grown_by(radius.y, growth) })
 }
 
 // A radius of 0 stays so, which keeps a square corner square.
-fn spread(radius: grid.Length, growth: Shift) -> WideLength {
+fn grown_by(radius: grid.Length, growth: Shift) -> WideLength {
   if radius == 0 { 0 } else { max(radius + growth, 0) }
 }
 

@@ -9,7 +9,7 @@ import ./pattern { Pattern }
 import ./sides { Corner, Sides }
 
 // A dot fills its bounds. A gap is the part of its bounds between its cuts, if it has any.
-type Shape = dot | rectangle | wedge([HalfPlane; 2])
+type StampKind = dot | rectangle | wedge([HalfPlane; 2])
 
 // Below the depth `limit`, it's left to another corner or to the straight part of its side.
 // It can only overlap another of its side's if it's crowded.
@@ -18,7 +18,7 @@ pub data Stamp {
   is_crowded: Bool = false,
   bounds: Sides<Distance>,
   limit: Distance,
-  shape: Shape,
+  kind: StampKind,
 }
 
 // Turns positions on the canvas into distances from a corner of a box. Both are in half steps.
@@ -47,7 +47,7 @@ pub fn add(
   (first, end) = pattern.indexes(2 * low, 2 * high)
   earlier = stamps.size
   for index in first..end {
-    (bounds, shape) = if pattern.is_dotted {
+    (bounds, kind) = if pattern.is_dotted {
       origin.dot(pattern, index)
     } else {
       origin.gap(pattern, index)
@@ -55,7 +55,7 @@ pub fn add(
 
     if sides.overlap(bounds.map(it => Int(it)), seen.map(it => Int(it))) is none { continue }
     stamps.reserve(end - index)
-    stamps.push(Stamp { is_level, bounds, limit: seen.bottom, shape })
+    stamps.push(Stamp { is_level, bounds, limit: seen.bottom, kind })
   }
 
   if is_crowded(stamps[earlier..]) {
@@ -87,7 +87,7 @@ fn is_crowded(stamps: [Stamp]) -> Bool {
   false
 }
 
-inline fn Origin.dot(self, pattern: Pattern, index: Int) -> (Sides<Distance>, Shape) {
+inline fn Origin.dot(self, pattern: Pattern, index: Int) -> (Sides<Distance>, StampKind) {
   center = pattern.start(index)
   (x, y, radius) = (center.x, center.y, dots.radius_at(pattern.track, center))
   (
@@ -96,7 +96,7 @@ inline fn Origin.dot(self, pattern: Pattern, index: Int) -> (Sides<Distance>, Sh
   )
 }
 
-inline fn Origin.gap(self, pattern: Pattern, index: Int) -> (Sides<Distance>, Shape) {
+inline fn Origin.gap(self, pattern: Pattern, index: Int) -> (Sides<Distance>, StampKind) {
   gap = marks.gap_between(pattern.track, pattern.start(index), pattern.end(index))
   bounds = @bounds(gap.edges.map(steps => 2 * steps))
   cuts = gap.cuts else return (bounds, :rectangle)
@@ -129,9 +129,9 @@ pub inline fn Stamp.touches(self, strip: Strip) -> Bool {
 }
 
 pub inline fn Stamp.band(self, strip: Strip) -> Band {
-  if @shape is :dot { return strip.dot(@bounds) }
+  if @kind is :dot { return strip.dot(@bounds) }
   var band = strip.rectangle(@bounds)
-  if @shape is :wedge(cuts) {
+  if @kind is :wedge(cuts) {
     for cut in cuts { strip.trim(edit band, cut) }
   }
 

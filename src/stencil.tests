@@ -13,7 +13,7 @@ fn Dot.mark(self) -> Mark {
       bottom: (y + radius).ceil_div(32),
       left: (x - radius).floor_div(32),
     },
-    shape: :dot(Ellipse { x: i32(x), y, radius_x: radius, radius_y: radius }),
+    kind: :dot(Ellipse { x: i32(x), y, radius_x: radius, radius_y: radius }),
   }
 }
 

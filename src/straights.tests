@@ -39,8 +39,8 @@ test "a straight side gets the general painter's pixels" (trim: Trim, cut: Bool)
   (figure, side) = (trim.figure(), each(Side.all))
   pattern = Pattern.new(figure, side)
   area = steady_area(figure, pattern, side, Int(cut))
-  var fast = List.filled(size * size, u32(0xff33_6699)), plain = copy fast
-  paint(figure, pattern, area, false, edit fast, size, area)
-  painter.paint(figure, edit plain, size, area)
-  expect fast == plain
+  var sliced = List.filled(size * size, u32(0xff33_6699)), general = copy sliced
+  paint(figure, pattern, area, false, edit sliced, size, area)
+  painter.paint(figure, edit general, size, area)
+  expect sliced == general
 }
