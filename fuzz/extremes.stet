@@ -8,6 +8,7 @@ import boxpaint {
 import colors
 import parallel
 import random { Rng }
+import ./lengths { in_steps }
 
 const longest = F64(boxpaint.max_length)
 const white = colors.rgb(255, 255, 255)
@@ -105,8 +106,6 @@ fn casts_alike_anywhere(seed: Int, edit line: [u32]) -> Bool {
   if seen[0] != seen[1] { panic("shadow {seed} changed as it moved") }
   seen[0].any(pixel => pixel != seen[0][0])
 }
-
-fn in_steps(pixels: F64) -> F64 { (pixels * 16.0).floor() / 16.0 }
 
 // Returns a whole pixel, measured from a box's top left, that's often on its first shadow's edge.
 fn any_shadow_point(edit rng: Rng, box: RoundedBox) -> (F64, F64) {

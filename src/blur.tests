@@ -1,6 +1,5 @@
 import random
-import ./outline
-import ./sides { Corners }
+import ./fixtures { equal_corners }
 
 fn alphas_of(shape: Shape, size: BlurSize, window: Sides<Int>) -> List<u8> {
   var blur = Blur.new(shape, size, window), found = List<u8>()
@@ -16,12 +15,8 @@ fn alphas_of(shape: Shape, size: BlurSize, window: Sides<Int>) -> List<u8> {
 }
 
 fn circle(radius: grid.Length) -> Shape {
-  corner = outline.Radius { x: radius, y: radius }
-  Shape.new(
-    Sides { top: -radius, right: radius, bottom: radius, left: -radius },
-    Corners { top_left: corner, top_right: corner, bottom_right: corner, bottom_left: corner },
-    0,
-  )
+  edges: Sides<Distance> = Sides { top: -radius, right: radius, bottom: radius, left: -radius }
+  Shape.new(edges, equal_corners(radius, radius), 0)
 }
 
 test "the middle of a blurred circle has the alpha that the Gaussian gives it" {

@@ -1,8 +1,7 @@
-import ./outline { Outline, Radius }
-import ./sides { Corners }
+import ./fixtures { equal_corners }
+import ./outline { Outline, Radii }
 
-fn top_track(size: Int, radius: Radius, width: Int, neighbor_width: Int) -> Track {
-  radii = Corners { top_left: radius, top_right: radius, bottom_right: radius, bottom_left: radius }
+fn top_track(size: Int, radii: Radii, width: Int, neighbor_width: Int) -> Track {
   outer = Outline.new(Sides { top: 0, right: size, bottom: size, left: 0 }, radii)
   Track.new(
     outer,
@@ -12,7 +11,7 @@ fn top_track(size: Int, radius: Radius, width: Int, neighbor_width: Int) -> Trac
 }
 
 test "a small view of a huge box keeps only the marks in it" {
-  track = top_track(160_000, Radius { x: 80_000, y: 80_000 }, 16, 40_000)
+  track = top_track(160_000, equal_corners(80_000, 80_000), 16, 40_000)
   visible: Sides<Pixel> = Sides { top: 0, right: 4910, bottom: 10, left: 4900 }
   var marks = List<Mark>()
   add_dots(edit marks, track, dots.evenly(track, (0, 0), (0, 0)), visible)
@@ -27,8 +26,8 @@ test "leaping along a track misses no position" (
   radius_y: u8,
   width: u8,
 ) {
-  radius = Radius { x: 16 * Int(radius_x), y: 16 * Int(radius_y) }
-  track = top_track(4096, radius, Int(width) % 32 + 1, 8)
+  radii = equal_corners(16 * Int(radius_x), 16 * Int(radius_y))
+  track = top_track(4096, radii, Int(width) % 32 + 1, 8)
   spacing = dots.evenly(track, (0, 0), (0, 0))
   visible: Sides<Pixel> = Sides {
     top: Int(y) / 4,

@@ -1,3 +1,5 @@
+import ./fixtures { equal_corners }
+
 fn corners(radii: [(Int, Int); 4]) -> Corners<Radius> {
   Corners {
     top_left: Radius { x: radii[0].0, y: radii[0].1 },
@@ -22,7 +24,7 @@ test "an inner radius is the outer one less the border beside it" {
 }
 
 test "opposite borders that are too wide meet in proportion" {
-  outer = Outline.new(card, corners([(0, 0); 4]))
+  outer = Outline.new(card, equal_corners(0, 0))
   expect outer.fit_widths(Sides { top: 100, right: 2, bottom: 200, left: 4 })
     == Sides { top: 33, right: 2, bottom: 67, left: 4 }
 }

@@ -1,15 +1,9 @@
 import ./figure { Ink, Style }
-import ./outline { Outline, Radius }
-import ./sides { Corners, Sides }
+import ./fixtures { equal_corners }
+import ./outline { Outline, Radii }
+import ./sides { Sides }
 
-fn top_pattern(
-  size: Int,
-  radius: Radius,
-  width: Int,
-  neighbor_width: Int,
-  style: Style,
-) -> Pattern {
-  radii = Corners { top_left: radius, top_right: radius, bottom_right: radius, bottom_left: radius }
+fn top_pattern(size: Int, radii: Radii, width: Int, neighbor_width: Int, style: Style) -> Pattern {
   ink = Ink { color: 0, style }
   figure = Figure {
     outer: Outline.new(Sides { top: 0, right: size - 99, bottom: 999, left: -99 }, radii),
@@ -46,8 +40,13 @@ test "a range of indexes misses no mark" (
   room: u8,
 ) {
   (width, neighbor_width) = (Int(widths[0]) % 64 + 1, Int(widths[1]) % 64)
-  pattern =
-    top_pattern(600 + 4 * Int(size), Radius { x, y }, width, neighbor_width, each(:dotted, :dashed))
+  pattern = top_pattern(
+    600 + 4 * Int(size),
+    equal_corners(x, y),
+    width,
+    neighbor_width,
+    each(:dotted, :dashed),
+  )
   (from, to) = (8 * Int(low) - 200, 8 * Int(low) - 199 + Int(room))
   (first, end) = pattern.indexes(from, to)
   is_steady = pattern.steady_first <= from and to <= pattern.steady_end

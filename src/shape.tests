@@ -1,27 +1,23 @@
+import ./fixtures { equal_corners }
 import ./outline { Outline }
-
-fn all(x: grid.Length, y: grid.Length) -> Corners<Radius> {
-  radius = Radius { x, y }
-  Corners { top_left: radius, top_right: radius, bottom_right: radius, bottom_left: radius }
-}
 
 fn square(size: Distance) -> Sides<Distance> {
   Sides { top: 0, right: size, bottom: size, left: 0 }
 }
 
 test "a radius changes by the spread, down to 0, and a square corner stays square" {
-  expect Shape.new(square(100), all(10, 20), 5).radii.top_left == Radius { x: 15, y: 25 }
-  expect Shape.new(square(100), all(10, 20), -15).radii.top_left == Radius { x: 0, y: 5 }
-  expect Shape.new(square(100), all(0, 20), 5).radii.top_left == Radius { x: 0, y: 25 }
+  expect Shape.new(square(100), equal_corners(10, 20), 5).radii.top_left == Radius { x: 15, y: 25 }
+  expect Shape.new(square(100), equal_corners(10, 20), -15).radii.top_left == Radius { x: 0, y: 5 }
+  expect Shape.new(square(100), equal_corners(0, 20), 5).radii.top_left == Radius { x: 0, y: 25 }
 }
 
 test "radii that are then too large shrink by one proportion" {
-  radii = Corners { ..all(0, 0), top_left: Radius { x: 100, y: 50 } }
+  radii = Corners { ..equal_corners(0, 0), top_left: Radius { x: 100, y: 50 } }
   expect Shape.new(square(60), radii, -20).radii.top_left == Radius { x: 60, y: 22 }
 }
 
 test "but a hole's don't" {
-  radii = Corners { ..all(0, 0), top_left: Radius { x: 100, y: 50 } }
+  radii = Corners { ..equal_corners(0, 0), top_left: Radius { x: 100, y: 50 } }
   hole = Shape.hole(square(60), radii, -20)
   expect hole.radii.top_left == Radius { x: 80, y: 30 }
   expect Corner.all.filter(corner => hole.radii.get(corner).is_square() and hole.is_cut_off(corner))
@@ -43,7 +39,7 @@ test "it covers what an outline would, however far away it is" (
     left,
   }
 
-  near = Outline.new(edges, all(radius_x, radius_y))
+  near = Outline.new(edges, equal_corners(radius_x, radius_y))
   moved = each(0, -30_000_000, 40_000_000)
   shape = Shape.new(edges.map(edge => Distance(edge + 16 * moved)), near.radii, 0)
   for row in 0..33 {
@@ -57,7 +53,7 @@ test "it covers what an outline would, however far away it is" (
 }
 
 test "the largest shape has the largest corner" {
-  radii = Corners { ..all(0, 0), top_left: Radius { x: grid.longest, y: grid.longest } }
+  radii = Corners { ..equal_corners(0, 0), top_left: Radius { x: grid.longest, y: grid.longest } }
   shape = Shape.new(square(3 * grid.longest), radii, grid.longest)
 
   // The point that's 3/5 of the radius in from the center, and 4/5 up, is on the curve.

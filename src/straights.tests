@@ -1,7 +1,8 @@
 import ./figure { Ink }
-import ./outline { Outline, Radius }
+import ./fixtures { equal_corners }
+import ./outline { Outline }
 import ./painter
-import ./sides { Corners, Side }
+import ./sides { Side }
 
 const size = 160
 
@@ -10,8 +11,7 @@ data Trim { width: u8, radius: u8, inset: u8, style_is_dotted: Bool }
 // A square box that's in the middle of the canvas.
 fn Trim.figure(self) -> Figure {
   (near, far) = (Int(@inset) % 32, size * steps_per_pixel - Int(@inset) % 32)
-  radius = Radius { x: @radius, y: @radius }
-  radii = Corners { top_left: radius, top_right: radius, bottom_right: radius, bottom_left: radius }
+  radii = equal_corners(@radius, @radius)
   width = Int(@width) % 160 + 1
   ink = Ink { color: 0xf012_e034, style: if @style_is_dotted { :dotted } else { :dashed } }
   Figure {

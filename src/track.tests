@@ -1,10 +1,8 @@
 import math { pi }
-import ./outline { Radius }
-import ./sides { Corners }
+import ./fixtures { equal_corners }
 
 fn track(radius_x: Int, radius_y: Int, widths: Sides<Length>, side: Side) -> Track {
-  radius = Radius { x: radius_x, y: radius_y }
-  radii = Corners { top_left: radius, top_right: radius, bottom_right: radius, bottom_left: radius }
+  radii = equal_corners(radius_x, radius_y)
   Track.new(Outline.new(Sides { top: 0, right: 8000, bottom: 4000, left: 0 }, radii), widths, side)
 }
 

@@ -16,7 +16,7 @@ const white_pixel: u32 = 0xffff_ffff
 
 fn on_blue(box: RoundedBox) -> List<u32> { painted_in(page, box, blue_pixel) }
 
-fn stopped(borders: Borders) -> RoundedBox {
+fn stopped_card(borders: Borders) -> RoundedBox {
   RoundedBox {
     rect: Rect { x: 10.0, y: 10.0, width: 40.0, height: 20.0 },
     background: white,
@@ -26,7 +26,7 @@ fn stopped(borders: Borders) -> RoundedBox {
 }
 
 // The same box, but it doesn't say where its background stops.
-fn unstopped(box: RoundedBox) -> RoundedBox {
+fn with_default_edge(box: RoundedBox) -> RoundedBox {
   RoundedBox { rect: box.rect, background: white, borders: box.borders, shadows: box.shadows }
 }
 
@@ -43,14 +43,15 @@ test "a translucent background is blended over a translucent frame" {
 }
 
 test "a translucent border is blended straight over the frame" {
-  box = stopped(Borders.all(Border { width: 2.0, color: half_black }))
+  box = stopped_card(Borders.all(Border { width: 2.0, color: half_black }))
   expect on_blue(box) == with_area(plain(dark_blue_pixel), 12, 12, 36, 16, white_pixel)
-  expect on_blue(unstopped(box)) == with_area(plain(0xff7f_7f7f), 12, 12, 36, 16, white_pixel)
+  expect on_blue(with_default_edge(box))
+    == with_area(plain(0xff7f_7f7f), 12, 12, 36, 16, white_pixel)
 }
 
 test "the background follows the inner edge's curves" {
   box = RoundedBox {
-    ..stopped(Borders.all(Border { width: 4.0, color: transparent })),
+    ..stopped_card(Borders.all(Border { width: 4.0, color: transparent })),
     radii: Radii.all(10.0),
   }
 
@@ -64,31 +65,31 @@ test "the background follows the inner edge's curves" {
 }
 
 test "the frame shows between a double border's lines" {
-  box = stopped(Borders.all(Border { width: 3.0, color: red, style: :double }))
+  box = stopped_card(Borders.all(Border { width: 3.0, color: red, style: :double }))
   expect on_blue(box)[20 * page.width..][10..14] == [red_pixel, blue_pixel, red_pixel, white_pixel]
-  expect on_blue(unstopped(box))[20 * page.width + 11] == white_pixel
+  expect on_blue(with_default_edge(box))[20 * page.width + 11] == white_pixel
 }
 
 test "and between dashes and dots, which stay where they were" {
   style: Style = each(:dashed, :dotted)
-  box = stopped(Borders.all(Border { width: 2.0, color: half_black, style }))
-  bare = on_blue(RoundedBox { ..unstopped(box), background: transparent })
+  box = stopped_card(Borders.all(Border { width: 2.0, color: half_black, style }))
+  bare = on_blue(RoundedBox { ..with_default_edge(box), background: transparent })
   expect on_blue(box) == with_area(bare, 12, 12, 36, 16, white_pixel)
 }
 
 test "the background reaches the edge of a side with no width" {
-  box = stopped(Borders { left: Border { width: 4.0, color: half_black } })
+  box = stopped_card(Borders { left: Border { width: 4.0, color: half_black } })
   expect on_blue(box) == with_area(plain(dark_blue_pixel), 14, 10, 36, 20, white_pixel)
 }
 
 test "no background shows if the borders fill the box" {
   half = Border { width: 20.0, color: half_black }
-  expect on_blue(stopped(Borders { left: half, right: half })) == plain(dark_blue_pixel)
+  expect on_blue(stopped_card(Borders { left: half, right: half })) == plain(dark_blue_pixel)
 }
 
 test "neither kind of shadow shows behind a border, and the painted area is the same" {
   box = RoundedBox {
-    ..stopped(Borders.all(Border { width: 2.0, color: transparent })),
+    ..stopped_card(Borders.all(Border { width: 2.0, color: transparent })),
     shadows: [
       Shadow { color: black, spread: 2.0 },
       Shadow { color: red, offset_y: 3.0, is_inner: true },
@@ -99,7 +100,8 @@ test "neither kind of shadow shows behind a border, and the painted area is the 
   column = List.filled_by(page.height, row => pixels[row * page.width + 30])
   expect column[8..12] == [black_pixel, black_pixel, blue_pixel, blue_pixel]
   expect column[12..16] == [red_pixel, red_pixel, red_pixel, white_pixel]
-  expect painted_area(each(box, unstopped(box))) == Clip { x: 8, y: 8, width: 44, height: 24 }
+  expect painted_area(each(box, with_default_edge(box)))
+    == Clip { x: 8, y: 8, width: 44, height: 24 }
 }
 
 // Once they're rounded, the box is 215 sixteenths high, and these borders come to 214.
@@ -109,17 +111,17 @@ test "no background shows in the sliver that rounding leaves beside borders that
   dots = Border { width: 6.7, color: red, style: :dotted }
   whole = Border { width: 13.4, color: half_black }
   box = RoundedBox {
-    ..stopped(each(Borders { top: dots, bottom: dots }, Borders { top: whole })),
+    ..stopped_card(each(Borders { top: dots, bottom: dots }, Borders { top: whole })),
     rect: uneven,
   }
 
-  expect on_blue(box) == on_blue(RoundedBox { ..unstopped(box), background: transparent })
+  expect on_blue(box) == on_blue(RoundedBox { ..with_default_edge(box), background: transparent })
 }
 
 test "but an opaque box keeps it there, so that no backdrop shows inside its ring" {
   unseen = Border { width: 0.02, color: black, style: :dotted }
   box = RoundedBox {
-    ..stopped(Borders { top: Border { width: 13.38, color: black }, bottom: unseen }),
+    ..stopped_card(Borders { top: Border { width: 13.38, color: black }, bottom: unseen }),
     rect: uneven,
     shadows: [Shadow { color: black, spread: 2.0 }],
   }
@@ -164,7 +166,7 @@ test "it's widened for that in any style but dotted" {
 test "a box with no borders isn't filled by them, however thin it is" {
   // Its edges are on either side of a tie, so it's a sixteenth wide.
   box = RoundedBox {
-    ..stopped(Borders {}),
+    ..stopped_card(Borders {}),
     rect: Rect { ..uneven, x: 10.03125, width: 1e-7 },
     background: half_black,
   }

@@ -2,7 +2,7 @@
 
 import boxpaint { Border, Borders, Clip, Frame, Radii, Rect, RoundedBox, Shadow, paint }
 import random
-import ./pictures { any_box, in_every_form, painted, sizes, white }
+import ./pictures { Form, any_box, in_form, painted, sizes, white }
 
 const square = RoundedBox {
   rect: Rect { x: 0.0, y: 0.0, width: 9.0, height: 9.0 },
@@ -59,7 +59,7 @@ fn expect_same_in_clip(box: RoundedBox, size: Size, seed: u64) {
 
 test "a clip shows part of the same picture" (seed: u64) {
   size = each(sizes)
-  expect_same_in_clip(in_every_form(any_box(seed, size), seed, size), size, seed)
+  expect_same_in_clip(in_form(each(Form.all), any_box(seed, size), seed, size), size, seed)
 }
 
 test "even of a blurred hole that's cut off" (seed: u64) {
@@ -73,7 +73,7 @@ test "so does a narrower frame, whose padding and spare pixels are left alone" (
   (width, height) = (rng.between(1, size), rng.between(1, size))
   stride = width + rng.below(10)
   var pixels = List.filled((height - 1) * stride + width + rng.below(10), u32(0x8040_2010))
-  box = in_every_form(any_box(seed, size), seed, size)
+  box = in_form(each(Form.all), any_box(seed, size), seed, size)
   paint(edit pixels, Frame { width, height, stride }, box)
 
   whole = painted(box, size, 0x8040_2010)
@@ -85,7 +85,7 @@ test "so does a narrower frame, whose padding and spare pixels are left alone" (
 
 test "nothing is painted outside the painted area, which can be a clip" (seed: u64) {
   size = each(sizes)
-  box = in_every_form(any_box(seed, size), seed, size)
+  box = in_form(each(Form.all), any_box(seed, size), seed, size)
   (area, whole) = (boxpaint.painted_area(box), painted(box, size, 0x8040_2010))
   for at, pixel in whole {
     is_inside = 0 <= at % size - area.x < area.width and 0 <= at / size - area.y < area.height

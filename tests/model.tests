@@ -4,9 +4,10 @@
 import boxpaint { Border, Borders, Radii, Radius, Rect, RoundedBox, Shadow, Style }
 import colors { Color }
 import random
+import /fuzz/lengths { in_steps }
 import ./blurs { Rounded }
 import ./middles { End, Middle, Point, Segment }
-import ./pictures { any_box, painted, sizes, small, with_either_edge }
+import ./pictures { any_box, in_form, painted, sizes, small }
 
 // Lengths are in 32nds of a pixel. Sides go clockwise from the top, and corners from the top left.
 data Shape { edges: [Int; 4], radii: List<(Int, Int)>, widths: List<Int> }
@@ -451,7 +452,7 @@ fn pixels_to_check(pixels: [u32], size: Size, seed: u64) -> List<Int> {
 test "every pixel is what the plain painter makes it" (seed: u64, backdrop: u32) {
   set_time_limit(120s)
   size = each(sizes)
-  box = with_either_edge(any_box(seed, size, [:solid, :double]))
+  box = in_form(each(:plain, :stopped), any_box(seed, size, [:solid, :double]), seed, size)
   (pixels, shape) = (painted(box, size, backdrop), shape_of(box))
   marks = List.filled(4, Marks { width: 0.0, doubt: 0.0 })
   for at in pixels_to_check(pixels, size, seed) {
@@ -482,7 +483,8 @@ test "so are dots and dashes, but for the rounding of their edges" (seed: u64) {
   size = each(sizes)
   var rng = random.new(seed)
   styles: List<Style> = [:dotted, :dashed, :dotted, :dashed, :solid, :double]
-  expect_plain_marks(with_either_edge(pictures.nearby_box(edit rng, size, styles)), size, seed)
+  box = in_form(each(:plain, :stopped), pictures.nearby_box(edit rng, size, styles), seed, size)
+  expect_plain_marks(box, size, seed)
 }
 
 test "even on a curve that passes a thick neighbor" (seed: u64) {
@@ -493,7 +495,12 @@ test "even on a curve that passes a thick neighbor" (seed: u64) {
 test "so are shadows, exactly if they have no blur" (seed: u64, backdrop: u32) {
   set_time_limit(120s)
   size = each(sizes)
-  var box = pictures.shadowed(with_either_edge(any_box(seed, size, [:solid, :double])), seed, size)
+  var box = in_form(
+    each(:shadowed, :stopped_and_shadowed),
+    any_box(seed, size, [:solid, :double]),
+    seed,
+    size,
+  )
   for edit shadow in box.shadows {
     if shadow.blur > 0.0 { shadow.blur = max(shadow.blur, 1.0) }
   }
@@ -557,7 +564,7 @@ test "or if they cross at the tip of a huge leaf" (seed: u64) {
   length = F64(rng.between(20, 1 << rng.between(6, 23)))
 
   // The hole is a lens, which is all but gone if its radius is 0.7072 of the box's.
-  spread = (0.29289 * length * (1.0 - rng.float().powi(8)) * 16.0).floor() / 16.0
+  spread = in_steps(0.29289 * length * (1.0 - rng.float().powi(8)))
   half_chord = ((length - spread).powi(2) - length * length / 2.0).sqrt()
   tip = half_chord / 2.0.sqrt()
   radius = Radius { x: length, y: length }

@@ -1,8 +1,6 @@
 // Pictures, and generated boxes to paint in them.
 
-import boxpaint {
-  BackgroundEdge, Border, Borders, Clip, Frame, Radii, Radius, Rect, RoundedBox, Shadow, Style,
-}
+import boxpaint { Border, Borders, Clip, Frame, Radii, Radius, Rect, RoundedBox, Shadow, Style }
 import colors { Color }
 import math { pi }
 import random { Rng }
@@ -306,18 +304,19 @@ fn any_shift(edit rng: Rng, limit: Int) -> F64 {
   if rng.chance(0.3) { 0.0 } else { any_length(edit rng, 2 * limit) - F64(limit) }
 }
 
-// A test that calls this runs with a box that has no shadows, and again with some.
-pub fn with_and_without_shadows(take box: RoundedBox, seed: u64, size: Size) -> RoundedBox {
-  if each(false, true) { shadowed(box, seed, size) } else { box }
+// Makes a box's background stop at its borders' inner edge.
+pub fn stopped(box: RoundedBox) -> RoundedBox { RoundedBox { ..box, background_edge: :inner } }
+
+// The forms that a generated box can take. Each test names those that it runs in.
+pub table Form         | background_stops: Bool | has_shadows: Bool {
+  plain                | false                  | false
+  stopped              | true                   | false
+  shadowed             | false                  | true
+  stopped_and_shadowed | true                   | true
 }
 
-// A test that calls this runs with a background that reaches the outer edge, and again with one
-// that stops at the borders.
-pub fn with_either_edge(box: RoundedBox) -> RoundedBox {
-  RoundedBox { ..box, background_edge: each(BackgroundEdge.all) }
-}
-
-// It runs with each of those four.
-pub fn in_every_form(box: RoundedBox, seed: u64, size: Size) -> RoundedBox {
-  with_and_without_shadows(with_either_edge(box), seed, size)
+// The box has to be a plain one.
+pub fn in_form(form: Form, take box: RoundedBox, seed: u64, size: Size) -> RoundedBox {
+  if form.background_stops { box = stopped(box) }
+  if form.has_shadows { shadowed(box, seed, size) } else { box }
 }

@@ -3,10 +3,8 @@
 import boxpaint { Border, Borders, Radii, Radius, Rect, RoundedBox, Shadow }
 import colors { Color }
 import random { Rng }
-import ./pictures {
-  any_box, in_every_form, painted, shadowed, sizes, white, with_and_without_shadows,
-  with_either_edge,
-}
+import /fuzz/lengths { in_steps }
+import ./pictures { Form, any_box, in_form, painted, shadowed, sizes, stopped, white }
 
 fn recolored(box: RoundedBox, change: fn(Color) -> Color) -> RoundedBox {
   var changed = box
@@ -49,7 +47,7 @@ fn is_outside(box: RoundedBox, x: F64, y: F64) -> Bool {
 
 test "nothing is painted outside the box" (seed: u64, backdrop: u32) {
   size = each(sizes)
-  box = with_either_edge(any_box(seed, size))
+  box = in_form(each(:plain, :stopped), any_box(seed, size), seed, size)
   shape = silhouette(box, size)
   for at, pixel in painted(box, size, backdrop) {
     if shape[at] == 0 or is_outside(box, F64(at % size), F64(at / size)) {
@@ -135,7 +133,7 @@ test "so does one alone, or one that's too thin to show by itself" (seed: u64) {
 
 test "only outer shadows show outside the box, and only inner ones inside it" (seed: u64) {
   size = each(sizes)
-  box = shadowed(with_either_edge(any_box(seed, size)), seed, size)
+  box = in_form(each(:shadowed, :stopped_and_shadowed), any_box(seed, size), seed, size)
   (all, shape) = (painted(box, size), silhouette(box, size))
   inner =
     painted(RoundedBox { ..box, shadows: box.shadows.filter(shadow => shadow.is_inner) }, size)
@@ -147,7 +145,7 @@ test "only outer shadows show outside the box, and only inner ones inside it" (s
 
 test "a shadow with no offset, spread or blur can't be seen" (seed: u64, is_inner: Bool) {
   size = each(sizes)
-  box = with_either_edge(any_box(seed, size))
+  box = in_form(each(:plain, :stopped), any_box(seed, size), seed, size)
   expect painted(RoundedBox { ..box, shadows: [Shadow { color: white, is_inner }] }, size)
     == painted(box, size)
 }
@@ -181,13 +179,12 @@ test "an opaque box in an opaque ring lets no backdrop show between them" (seed:
 
 test "solid borders and an inner shadow with no hole leave none of the fill" (seed: u64) {
   size = each(sizes)
-  var box = recolored(with_either_edge(any_box(seed, size, [:solid])), _ => white)
+  sample = in_form(each(:plain, :stopped), any_box(seed, size, [:solid]), seed, size)
+  var box = recolored(sample, _ => white)
   box.background = colors.rgb(0, 0, 0)
   box.shadows = [Shadow { color: white, spread: 1e7, blur: each(0.0, 3.0), is_inner: true }]
   expect painted(box, size) == silhouette(box, size)
 }
-
-fn stopped(box: RoundedBox) -> RoundedBox { RoundedBox { ..box, background_edge: :inner } }
 
 // An inner shadow with no hole colors all that's inside the borders, and nothing else.
 fn inside_borders(box: RoundedBox, size: Size) -> List<u32> {
@@ -195,8 +192,6 @@ fn inside_borders(box: RoundedBox, size: Size) -> List<u32> {
   clear = recolored(box, _ => boxpaint.transparent)
   painted(RoundedBox { ..clear, background_edge: :outer, shadows: [flood] }, size)
 }
-
-fn in_steps(pixels: F64) -> F64 { (pixels * 16.0).floor() / 16.0 }
 
 // Whole steps add up to the same before they're rounded as after.
 fn widened(take box: RoundedBox, extra: F64) -> RoundedBox {
@@ -233,7 +228,7 @@ test "an inner ring ends where the borders would, if they were that much wider" 
 
 test "a background that stops has no effect outside the inner edge" (seed: u64, backdrop: u32) {
   size = each(sizes)
-  box = with_and_without_shadows(any_box(seed, size), seed, size)
+  box = in_form(each(:plain, :shadowed), any_box(seed, size), seed, size)
   bare = painted(RoundedBox { ..box, background: boxpaint.transparent }, size, backdrop)
   inside = inside_borders(box, size)
   for at, pixel in painted(stopped(box), size, backdrop) {
@@ -243,7 +238,7 @@ test "a background that stops has no effect outside the inner edge" (seed: u64, 
 
 test "and is just as it was in the pixels that are wholly inside it" (seed: u64, backdrop: u32) {
   size = each(sizes)
-  box = with_and_without_shadows(any_box(seed, size), seed, size)
+  box = in_form(each(:plain, :shadowed), any_box(seed, size), seed, size)
   (reaching, inside) = (painted(box, size, backdrop), inside_borders(box, size))
   for at, pixel in painted(stopped(box), size, backdrop) {
     if inside[at] == 0xffff_ffff { expect pixel == reaching[at] }
@@ -252,7 +247,7 @@ test "and is just as it was in the pixels that are wholly inside it" (seed: u64,
 
 test "a box with no borders has the same pixels either way" (seed: u64, backdrop: u32) {
   size = each(sizes)
-  var box = with_and_without_shadows(any_box(seed, size), seed, size)
+  var box = in_form(each(:plain, :shadowed), any_box(seed, size), seed, size)
   box.borders = Borders {}
   expect painted(stopped(box), size, backdrop) == painted(box, size, backdrop)
 }
@@ -260,7 +255,7 @@ test "a box with no borders has the same pixels either way" (seed: u64, backdrop
 // So the rules on seams that are tested above hold for it too.
 test "so does an opaque box with solid borders" (seed: u64, backdrop: u32) {
   size = each(sizes)
-  sample = with_and_without_shadows(any_box(seed, size, [:solid]), seed, size)
+  sample = in_form(each(:plain, :shadowed), any_box(seed, size, [:solid]), seed, size)
   box = recolored(sample, color => color.with_alpha(255))
   expect painted(stopped(box), size, backdrop) == painted(box, size, backdrop)
 }
@@ -343,7 +338,7 @@ fn mirrored_pixels(pixels: [u32], mirror: Mirror) -> List<u32> {
 
 test "a box's mirror image has its pixels' mirror image" (seed: u64) {
   size = each(sizes)
-  box = in_every_form(any_box(seed, size), seed, size)
+  box = in_form(each(Form.all), any_box(seed, size), seed, size)
   mirror = each(Mirror.across, Mirror.down)
   expect painted(mirrored(box, size, mirror), size) == mirrored_pixels(painted(box, size), mirror)
 }
@@ -399,7 +394,7 @@ fn rezoomed(edit rng: Rng, length: F64) -> F64 {
 test "a centered box has symmetric pixels, whatever its numbers' last bits are" (seed: u64) {
   var rng = random.new(~seed)
   size = each(sizes)
-  sample = in_every_form(any_box(seed, size), seed, size)
+  sample = in_form(each(Form.all), any_box(seed, size), seed, size)
   (x, width) = centered(edit rng, size)
   (y, height) = centered(edit rng, size)
   box = RoundedBox {
@@ -417,7 +412,7 @@ test "a centered box has symmetric pixels, whatever its numbers' last bits are" 
 
 test "a box that's symmetric about a diagonal has pixels that are" (seed: u64) {
   size = each(sizes)
-  var box = in_every_form(any_box(seed, size), seed, size)
+  var box = in_form(each(Form.all), any_box(seed, size), seed, size)
   for edit shadow in box.shadows { shadow.offset_y = shadow.offset_x }
   box.rect = Rect { ..box.rect, y: box.rect.x, height: box.rect.width }
   box.radii.top_left.y = box.radii.top_left.x
@@ -430,7 +425,7 @@ test "a box that's symmetric about a diagonal has pixels that are" (seed: u64) {
 
 test "a box that a quarter turn leaves alone has pixels that it leaves alone" (seed: u64) {
   size = each(sizes)
-  sample = in_every_form(any_box(seed, size), seed, size)
+  sample = in_form(each(Form.all), any_box(seed, size), seed, size)
   (length, radius) = (sample.rect.width, sample.radii.top_left)
   margin = (F64(size) - length) / 2.0
   box = RoundedBox {
