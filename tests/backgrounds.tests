@@ -4,7 +4,7 @@ import boxpaint {
   Border, Borders, Clip, Radii, Rect, RoundedBox, Shadow, Style, painted_area, transparent,
 }
 import colors
-import ./pictures { black, blank_page, page, painted_in, red, white, with_area }
+import ./pictures { black, blank_page, page, painted_in, red, uneven, white, with_area }
 
 const half_black = black.with_alpha(128)
 
@@ -104,9 +104,6 @@ test "neither kind of shadow shows behind a border, and the painted area is the 
     == Clip { x: 8, y: 8, width: 44, height: 24 }
 }
 
-// Once they're rounded, the box is 215 sixteenths high, and these borders come to 214.
-const uneven = Rect { x: 10.0, y: 10.2, width: 40.0, height: 13.4 }
-
 test "no background shows in the sliver that rounding leaves beside borders that fill the box" {
   dots = Border { width: 6.7, color: red, style: :dotted }
   whole = Border { width: 13.4, color: half_black }
@@ -127,40 +124,6 @@ test "but an opaque box keeps it there, so that no backdrop shows inside its rin
   }
 
   expect on_blue(box)[23 * page.width + 30] == 0xff10_1010
-}
-
-// Its last row of pixels is ten sixteenths high.
-fn bar(border_width: F64) -> RoundedBox {
-  RoundedBox {
-    rect: uneven,
-    background_edge: each(boxpaint.BackgroundEdge.all),
-    borders: Borders { top: Border { width: border_width, color: black } },
-  }
-}
-
-const in_last_row = 23 * page.width + 30
-
-test "one border that fills its box leaves no seam inside a ring" {
-  ring = Shadow { color: black, spread: 2.0 }
-  inner = Shadow { color: red, spread: 2.0, is_inner: true }
-  shadows: List<Shadow> = each([ring], [ring, inner])
-  expect painted_in(page, RoundedBox { ..bar(13.4), shadows }, white_pixel)[in_last_row]
-    == black_pixel
-}
-
-test "it hides the background too, unlike one that's a little narrower" {
-  expect painted_in(page, RoundedBox { ..bar(13.4), background: red })[in_last_row] == 0x9f00_0000
-  expect painted_in(page, RoundedBox { ..bar(13.375), background: red })[in_last_row] == 0x9f10_0000
-}
-
-test "it's widened for that in any style but dotted" {
-  (style, alike) = each((Style.double, 20.0), (Style.dashed, 20.0), (Style.dotted, 13.375))
-  pictures = [13.4, alike].map(width => on_blue(RoundedBox {
-    rect: uneven,
-    borders: Borders { top: Border { width, color: black, style } },
-  }))
-
-  expect pictures[0] == pictures[1]
 }
 
 test "a box with no borders isn't filled by them, however thin it is" {

@@ -1,7 +1,7 @@
-// Examples of corners, and of how borders divide a box between them.
+// Examples of corners, and of how borders divide a box between them or fill it.
 
-import boxpaint { Border, Borders, Radii, Radius, Rect, RoundedBox }
-import ./pictures { blank_page, blue, page, painted_in, red, white, with_area }
+import boxpaint { Border, Borders, Radii, Radius, Rect, RoundedBox, Shadow, Style }
+import ./pictures { black, blank_page, blue, page, painted_in, red, uneven, white, with_area }
 
 test "a square corner's other radius counts toward shrinking" {
   box = RoundedBox { rect: Rect { x: 0.0, y: 0.0, width: 40.0, height: 20.0 }, background: white }
@@ -32,4 +32,38 @@ test "a side of width 0 gets none of its corner" {
 test "each line of a 2-pixel double border is eleven sixteenths wide" {
   pixels = painted_square(Borders.all(Border { width: 2.0, color: white, style: :double }))
   expect pixels[8 * page.width..][..3] == [0xafaf_afaf, 0xafaf_afaf, 0]
+}
+
+// Its last row of pixels is ten sixteenths high.
+fn bar(border_width: F64) -> RoundedBox {
+  RoundedBox {
+    rect: uneven,
+    background_edge: each(boxpaint.BackgroundEdge.all),
+    borders: Borders { top: Border { width: border_width, color: black } },
+  }
+}
+
+const in_last_row = 23 * page.width + 30
+
+test "one border that fills its box leaves no seam inside a ring" {
+  ring = Shadow { color: black, spread: 2.0 }
+  inner = Shadow { color: red, spread: 2.0, is_inner: true }
+  shadows: List<Shadow> = each([ring], [ring, inner])
+  expect painted_in(page, RoundedBox { ..bar(13.4), shadows }, 0xffff_ffff)[in_last_row]
+    == 0xff00_0000
+}
+
+test "it hides the background too, unlike one that's a little narrower" {
+  expect painted_in(page, RoundedBox { ..bar(13.4), background: red })[in_last_row] == 0x9f00_0000
+  expect painted_in(page, RoundedBox { ..bar(13.375), background: red })[in_last_row] == 0x9f10_0000
+}
+
+test "it's widened for that in any style but dotted" {
+  (style, alike) = each((Style.double, 20.0), (Style.dashed, 20.0), (Style.dotted, 13.375))
+  pictures = [13.4, alike].map(width => {
+    borders = Borders { top: Border { width, color: black, style } }
+    painted_in(page, RoundedBox { rect: uneven, borders }, 0xff00_00ff)
+  })
+
+  expect pictures[0] == pictures[1]
 }

@@ -1,16 +1,14 @@
-// A plain painter, which asks of every sample in every pixel what color it is. It shares no code
-// with the real one. It puts dots and dashes where middles.tests says, to within rounding.
+// The plain painter, which asks of every sample in every pixel what color it is. It shares no code
+// with the real ones. It puts dots and dashes where middles.tests says, to within rounding.
+// comparisons.tests has the tests that use it.
 
-import boxpaint { Border, Borders, Radii, Radius, Rect, RoundedBox, Shadow, Style }
+import boxpaint { Border, RoundedBox, Shadow, Style }
 import colors { Color }
-import random
-import /fuzz/lengths { in_steps }
 import ./blurs { Rounded }
 import ./middles { End, Middle, Point, Segment }
-import ./pictures { any_box, in_form, painted, sizes, small }
 
 // Lengths are in 32nds of a pixel. Sides go clockwise from the top, and corners from the top left.
-data Shape { edges: [Int; 4], radii: List<(Int, Int)>, widths: List<Int> }
+pub data Geometry { edges: [Int; 4], radii: List<(Int, Int)>, widths: List<Int> }
 
 const top = 0
 const right = 1
@@ -20,7 +18,7 @@ const left = 3
 // The upright and the level side that meet in each corner.
 const corner_sides = [(left, top), (right, top), (right, bottom), (left, bottom)]
 
-fn sixteenths(pixels: F64) -> Int {
+pub fn sixteenths(pixels: F64) -> Int {
   (pixels * 16.0).round_half_even().to_int() else panic("not finite")
 }
 
@@ -28,7 +26,7 @@ fn borders_of(box: RoundedBox) -> [Border; 4] {
   [box.borders.top, box.borders.right, box.borders.bottom, box.borders.left]
 }
 
-fn shape_of(box: RoundedBox) -> Shape {
+pub fn geometry_of(box: RoundedBox) -> Geometry {
   (rect, corners) = (box.rect, box.radii)
   edges = [rect.y, rect.x + rect.width, rect.y + rect.height, rect.x].map(sixteenths)
   (width, height) = (edges[right] - edges[left], edges[bottom] - edges[top])
@@ -56,7 +54,7 @@ fn shape_of(box: RoundedBox) -> Shape {
     widths[far] = edges[far] - meeting
   }
 
-  Shape {
+  Geometry {
     widths: widths.map(steps => 2 * steps),
     edges: [2 * edges[0], 2 * edges[1], 2 * edges[2], 2 * edges[3]],
     radii: fitted(radii, width, height),
@@ -77,7 +75,7 @@ fn fitted(radii: [(Int, Int)], width: Int, height: Int) -> List<(Int, Int)> {
 }
 
 // Returns an outer shadow's shape or an inner one's hole, if that has any width and height.
-fn Shape.for_shadow(self, shadow: Shadow) -> Shape? {
+pub fn Geometry.for_shadow(self, shadow: Shadow) -> Geometry? {
   insets = if shadow.is_inner { @widths } else { List.filled(4, 0) }
   growth = 2 * sixteenths(shadow.spread) * if shadow.is_inner { -1 } else { 1 }
   (x, y) = (2 * sixteenths(shadow.offset_x), 2 * sixteenths(shadow.offset_y))
@@ -99,7 +97,7 @@ fn Shape.for_shadow(self, shadow: Shadow) -> Shape? {
   })
 
   // A hole's radii are left as they are, and its far sides cut off a curve that's too long.
-  Shape {
+  Geometry {
     edges,
     radii: if shadow.is_inner {
       radii.map(((across, down)) => (2 * across, 2 * down))
@@ -110,7 +108,7 @@ fn Shape.for_shadow(self, shadow: Shadow) -> Shape? {
   }
 }
 
-fn Shape.in_pixels(self) -> Rounded {
+pub fn Geometry.in_pixels(self) -> Rounded {
   Rounded {
     edges: @edges.map(edge => F64(edge) / 32.0),
     radii: @radii.map(((x, y)) => (F64(x) / 32.0, F64(y) / 32.0)),
@@ -119,10 +117,10 @@ fn Shape.in_pixels(self) -> Rounded {
 
 // A shadow as one pixel sees it. If it's blurred, `cover` is how much of the pixel its shape
 // covers.
-data Shade { color: List<Int>, is_inner: Bool, shape: Shape?, cover: Int? }
+pub data Shade { color: List<Int>, is_inner: Bool, shape: Geometry?, cover: Int? }
 
 // The lowest is first.
-fn shades_at(box: RoundedBox, shape: Shape, column: Int, row: Int) -> List<Shade> {
+pub fn shades_at(box: RoundedBox, shape: Geometry, column: Int, row: Int) -> List<Shade> {
   box.shadows.reversed().map(shadow => {
     (cast, blur) = (shape.for_shadow(shadow), F64(sixteenths(shadow.blur)) / 16.0)
     cover = if blur > 0.0 and cast is some(found) {
@@ -151,12 +149,12 @@ fn shaded(take below: List<Int>, shades: [Shade], is_inner: Bool, x: Int, y: Int
 }
 
 // How far a point is inside each edge.
-fn Shape.depths(self, x: Int, y: Int) -> [Int; 4] {
+fn Geometry.depths(self, x: Int, y: Int) -> [Int; 4] {
   [y - @edges[top], @edges[right] - x, @edges[bottom] - y, x - @edges[left]]
 }
 
 // Whether a point is inside the outline that's drawn `insets` in from the outer one.
-fn Shape.encloses(self, depths: [Int; 4], insets: [Int]) -> Bool {
+fn Geometry.encloses(self, depths: [Int; 4], insets: [Int]) -> Bool {
   for side in 0..4 {
     if depths[side] < insets[side] { return false }
   }
@@ -173,21 +171,21 @@ fn Shape.encloses(self, depths: [Int; 4], insets: [Int]) -> Bool {
 }
 
 // How far a point is from leaving a corner's rectangle, across and down.
-fn Shape.room_in(self, corner: Int, depths: [Int; 4]) -> (Int, Int)? {
+fn Geometry.room_in(self, corner: Int, depths: [Int; 4]) -> (Int, Int)? {
   (upright, level) = corner_sides[corner]
   (across, down) =
     (@room(upright, @radii[corner].0, depths), @room(level, @radii[corner].1, depths))
   if across > 0 and down > 0 { (across, down) } else { none }
 }
 
-fn Shape.room(self, side: Int, radius: Int, depths: [Int; 4]) -> Int {
+fn Geometry.room(self, side: Int, radius: Int, depths: [Int; 4]) -> Int {
   opposite = (side + 2) % 4
   min(max(radius, @widths[side]) - depths[side], depths[opposite] - @widths[opposite])
 }
 
 // Returns the side that a point of the border belongs to. A tie is settled by moving the point
 // slightly to the left (-1) or the right (1).
-fn Shape.owner(self, depths: [Int; 4], nudge: Int) -> Int {
+fn Geometry.owner(self, depths: [Int; 4], nudge: Int) -> Int {
   for corner, (upright, level) in corner_sides {
     (across, down) = @room_in(corner, depths) else continue
     deeper = if upright == left { nudge } else { -nudge }
@@ -208,7 +206,7 @@ fn third(width: Int) -> Int {
   if width >= 96 { (width + 32) / 96 * 32 } else { (width + 2) / 6 * 2 }
 }
 
-fn Shape.is_between_lines(self, depths: [Int; 4]) -> Bool {
+fn Geometry.is_between_lines(self, depths: [Int; 4]) -> Bool {
   @encloses(depths, @widths.map(third))
     and not @encloses(depths, @widths.map(width => width - third(width)))
 }
@@ -220,20 +218,20 @@ fn premultiplied(color: Color) -> List<Int> {
   [color.blue(), color.green(), color.red(), 255].map(channel => times(channel, color.alpha()))
 }
 
-fn over(source: [Int], backdrop: [Int]) -> List<Int> {
+pub fn over(source: [Int], backdrop: [Int]) -> List<Int> {
   List.filled_by(4, i => source[i] + times(backdrop[i], 255 - source[3]))
 }
 
 // A side's dots and the gaps between its dashes. The painters round their positions, so a sample
 // that's within `doubt` of a mark's edge may go either way.
-data Marks { width: F64, doubt: F64, dots: List<Point> = [], gaps: List<(Point, Point)> = [] }
+pub data Marks { width: F64, doubt: F64, dots: List<Point> = [], gaps: List<(Point, Point)> = [] }
 
 // The corners at each side's ends, from left to right or from top to bottom.
 const side_corners = [[0, 1], [1, 2], [3, 2], [0, 3]]
 
 // Returns the line where one of a side's corners meets the opposite one, if they overlap. It's
 // measured from the side's other corner, where `neighbor` is.
-fn Shape.divider(self, corner: Int, side: Int, neighbor: Int) -> Segment? {
+fn Geometry.divider(self, corner: Int, side: Int, neighbor: Int) -> Segment? {
   [along, across] = [(neighbor + 2) % 4, side].map(edge => {
     (facing, size) = ((edge + 2) % 4, (@edges[(edge + 2) % 4] - @edges[edge]).abs())
     radii =
@@ -247,7 +245,7 @@ fn Shape.divider(self, corner: Int, side: Int, neighbor: Int) -> Segment? {
   Segment { start: (F64(along.0), F64(across.0)), end: (F64(along.1), F64(across.1)) }
 }
 
-fn middle_of(box: RoundedBox, shape: Shape, side: Int) -> Middle {
+fn middle_of(box: RoundedBox, shape: Geometry, side: Int) -> Middle {
   is_level = side % 2 == 0
   ends = List.filled_by(2, at => {
     corner = side_corners[side][at]
@@ -267,7 +265,7 @@ fn middle_of(box: RoundedBox, shape: Shape, side: Int) -> Middle {
 }
 
 // Returns each way to mark a side. There are several if it's nearly a tie between them.
-fn marks_of(box: RoundedBox, shape: Shape, side: Int) -> List<Marks> {
+pub fn marks_of(box: RoundedBox, shape: Geometry, side: Int) -> List<Marks> {
   (style, width) = (borders_of(box)[side].style, F64(shape.widths[side]))
   if width == 0.0 or style is :solid | :double { return [Marks { width, doubt: 0.0 }] }
 
@@ -355,7 +353,7 @@ fn seen_from(side: Int, depths: [Int; 4]) -> (F64, F64) {
 }
 
 // Returns none if it's too close to call.
-fn has_ink(style: Style, shape: Shape, side: Int, marks: Marks, depths: [Int; 4]) -> Bool? {
+fn has_ink(style: Style, shape: Geometry, side: Int, marks: Marks, depths: [Int; 4]) -> Bool? {
   match style {
     :solid => true
     :double => not shape.is_between_lines(depths)
@@ -388,9 +386,9 @@ fn backgrounds(box: RoundedBox) -> (List<Int>, List<Int>) {
 
 // Returns the least and the most that each channel of a box's pixel can be, before it's blended.
 // They're equal unless a mark's edge crosses the pixel.
-fn plain_source(
+pub fn plain_source(
   box: RoundedBox,
-  shape: Shape,
+  shape: Geometry,
   marks: [Marks],
   column: Int,
   row: Int,
@@ -434,164 +432,4 @@ fn plain_source(
   }
 
   (least.map(sum => (sum + 256) / 512), most.map(sum => (sum + 256) / 512))
-}
-
-fn channels(pixel: u32) -> List<Int> { pixel.le_bytes().map(byte => Int(byte)) }
-
-// Returns every pixel of a small picture. Of a larger one it returns a few at random, and more from
-// where the color changes.
-fn pixels_to_check(pixels: [u32], size: Size, seed: u64) -> List<Int> {
-  all = List.filled_by(pixels.size, at => at)
-  if size == small { return all }
-
-  var rng = random.new(~seed)
-  edges = all[size..].filter(at => pixels[at] != pixels[at - 1] or pixels[at] != pixels[at - size])
-  rng.sample(all, 32) + rng.sample(edges, min(edges.size, 96))
-}
-
-test "every pixel is what the plain painter makes it" (seed: u64, backdrop: u32) {
-  set_time_limit(120s)
-  size = each(sizes)
-  box = in_form(each(:plain, :stopped), any_box(seed, size, [:solid, :double]), seed, size)
-  (pixels, shape) = (painted(box, size, backdrop), shape_of(box))
-  marks = List.filled(4, Marks { width: 0.0, doubt: 0.0 })
-  for at in pixels_to_check(pixels, size, seed) {
-    (least, most) = plain_source(box, shape, marks, at % size, at / size)
-    expect least == most and channels(pixels[at]) == over(least, channels(backdrop))
-  }
-}
-
-fn expect_plain_marks(box: RoundedBox, size: Size, seed: u64) {
-  (pixels, shape) = (painted(box, size), shape_of(box))
-  checked = pixels_to_check(pixels, size, seed)
-
-  var layouts: List<List<Marks>> = [[]]
-  for side in 0..4 {
-    ways = marks_of(box, shape, side)
-    layouts = layouts.flat_map(layout => ways.map(marks => layout + [marks]))
-  }
-
-  expect layouts.any(marks => checked.all(at => {
-    (least, most) = plain_source(box, shape, marks, at % size, at / size)
-    found = channels(pixels[at])
-    [0, 1, 2, 3].all(i => least[i] <= found[i] <= most[i])
-  }))
-}
-
-test "so are dots and dashes, but for the rounding of their edges" (seed: u64) {
-  set_time_limit(120s)
-  size = each(sizes)
-  var rng = random.new(seed)
-  styles: List<Style> = [:dotted, :dashed, :dotted, :dashed, :solid, :double]
-  box = in_form(each(:plain, :stopped), pictures.nearby_box(edit rng, size, styles), seed, size)
-  expect_plain_marks(box, size, seed)
-}
-
-test "even on a curve that passes a thick neighbor" (seed: u64) {
-  set_time_limit(120s)
-  expect_plain_marks(pictures.thick_sided_box(seed), pictures.sheet, seed)
-}
-
-test "so are shadows, exactly if they have no blur" (seed: u64, backdrop: u32) {
-  set_time_limit(120s)
-  size = each(sizes)
-  var box = in_form(
-    each(:shadowed, :stopped_and_shadowed),
-    any_box(seed, size, [:solid, :double]),
-    seed,
-    size,
-  )
-  for edit shadow in box.shadows {
-    if shadow.blur > 0.0 { shadow.blur = max(shadow.blur, 1.0) }
-  }
-
-  (pixels, shape) = (painted(box, size, backdrop), shape_of(box))
-  marks = List.filled(4, Marks { width: 0.0, doubt: 0.0 })
-  slack = 6 * box.shadows.count(shadow => shadow.blur > 0.0)
-  var rng = random.new(seed)
-  for at in rng.sample(pixels_to_check(pixels, size, seed), 32) {
-    expected = over(plain_source(box, shape, marks, at % size, at / size).0, channels(backdrop))
-    for i, found in channels(pixels[at]) { expect (found - expected[i]).abs() <= slack }
-  }
-}
-
-// Returns a clear box with one opaque blurred shadow.
-fn with_one_blur(seed: u64, size: Size, least_blur: F64) -> RoundedBox {
-  var rng = random.new(~seed)
-  var shadow = Shadow { ..pictures.any_shadow(edit rng, size, 1.0), color: pictures.white }
-  shadow.blur = max(shadow.blur, least_blur)
-  RoundedBox {
-    ..any_box(seed, size),
-    background: boxpaint.transparent,
-    borders: Borders {},
-    shadows: [shadow],
-  }
-}
-
-fn expect_true_blur(box: RoundedBox, size: Size, seed: u64) {
-  (pixels, shape) = (painted(box, size), shape_of(box))
-  covered =
-    painted(RoundedBox { rect: box.rect, radii: box.radii, background: pictures.white }, size)
-  for at in pixels_to_check(pixels, size, seed) {
-    [shade] = shades_at(box, shape, at % size, at / size) else panic("one shadow")
-    (cover, alpha) = (shade.cover else 0, Int(pixels[at] >> 24))
-
-    // The true one has been rounded, which takes up to a half from the 6.
-    if shade.is_inner and covered[at] == 0xffff_ffff { expect (255 - cover - alpha).abs() <= 5 }
-    if not shade.is_inner and covered[at] == 0 { expect (cover - alpha).abs() <= 5 }
-  }
-}
-
-test "a blur is within 6 of the true one wherever all of it shows" (seed: u64) {
-  set_time_limit(120s)
-  size = each(sizes)
-  expect_true_blur(with_one_blur(seed, size, 1.0), size, seed)
-}
-
-test "even if its hole's curves are cut off by the far side, or by each other" (seed: u64) {
-  set_time_limit(120s)
-  size = each(sizes)
-  box = pictures.with_cut_hole(seed, size)
-  expect_true_blur(
-    RoundedBox { rect: box.rect, radii: box.radii, shadows: box.shadows },
-    size,
-    seed,
-  )
-}
-
-test "or if they cross at the tip of a huge leaf" (seed: u64) {
-  var rng = random.new(seed)
-  length = F64(rng.between(20, 1 << rng.between(6, 23)))
-
-  // The hole is a lens, which is all but gone if its radius is 0.7072 of the box's.
-  spread = in_steps(0.29289 * length * (1.0 - rng.float().powi(8)))
-  half_chord = ((length - spread).powi(2) - length * length / 2.0).sqrt()
-  tip = half_chord / 2.0.sqrt()
-  radius = Radius { x: length, y: length }
-  box = RoundedBox {
-    rect: Rect {
-      x: (8.0 - length / 2.0 - tip).round(),
-      y: (8.0 - length / 2.0 + tip).round(),
-      width: length,
-      height: length,
-    },
-    radii: Radii { top_left: radius, bottom_right: radius },
-    shadows: [Shadow { color: pictures.white, spread, blur: each(1.0, 5.0), is_inner: true }],
-  }
-
-  expect_true_blur(box, small, seed)
-}
-
-test "a blur reaches no further than 1.5 times its size, even past a curve" (seed: u64) {
-  size = each(sizes)
-  box = with_one_blur(seed, size, 0.0625)
-  shadow = box.shadows[0]
-  cast = (shape_of(box).for_shadow(shadow) else return).in_pixels()
-  reach = 1.5 * F64(sixteenths(shadow.blur)) / 16.0
-  for at, pixel in painted(box, size) {
-    if pixel == 0 { continue }
-    (x, y) = (F64(at % size), F64(at / size))
-    near = [y - reach, x + 1.0 + reach, y + 1.0 + reach, x - reach]
-    expect if shadow.is_inner { not cast.holds(near) } else { cast.touches(near) }
-  }
 }

@@ -188,6 +188,10 @@ pub fn thick_sided_box(seed: u64) -> RoundedBox {
   }
 }
 
+// Its height of 13.4 pixels comes to 215 sixteenths once its edges are rounded, while a border of
+// that width comes to 214.
+pub const uneven: Rect = Rect { x: 10.0, y: 10.2, width: 40.0, height: 13.4 }
+
 pub fn quarter_circle(radius: F64, left_width: F64) -> RoundedBox {
   RoundedBox {
     rect: Rect { x: 0.0, y: 0.0, width: radius, height: radius },
