@@ -4,7 +4,7 @@ test "the gallery's first button is blue, on a gray page" {
   expect pixels[75 * frame.width + 100] == 0xff3b_82f6
 }
 
-test "its focused button has a white ring inside a navy one" {
+test "the gallery's focused button has a white ring inside a navy one" {
   expect gallery()[675 * frame.width..][540..546]
     == [0xffe8_ecf2, 0xff1e_2959, 0xff1e_2959, 0xffff_ffff, 0xffff_ffff, 0xff3b_82f6]
 }

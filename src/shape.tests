@@ -11,12 +11,12 @@ test "a radius changes by the spread, down to 0, and a square corner stays squar
   expect Shape.new(square(100), equal_corners(0, 20), 5).radii.top_left == Radius { x: 0, y: 25 }
 }
 
-test "radii that are then too large shrink by one proportion" {
+test "an outer shadow's radii shrink by one proportion if they're too large for its shape" {
   radii = Corners { ..equal_corners(0, 0), top_left: Radius { x: 100, y: 50 } }
   expect Shape.new(square(60), radii, -20).radii.top_left == Radius { x: 60, y: 22 }
 }
 
-test "but a hole's don't" {
+test "a hole's radii don't shrink, so a curve may cut off a square corner" {
   radii = Corners { ..equal_corners(0, 0), top_left: Radius { x: 100, y: 50 } }
   hole = Shape.hole(square(60), radii, -20)
   expect hole.radii.top_left == Radius { x: 80, y: 30 }
@@ -24,7 +24,7 @@ test "but a hole's don't" {
     == [Corner.top_right]
 }
 
-test "it covers what an outline would, however far away it is" (
+test "a shape covers what an outline would, however far away it is" (
   left: u8,
   top: u8,
   width: u8,

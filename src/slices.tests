@@ -9,15 +9,15 @@ test "a small box gets the general painter's pixels" (seed: u64) {
   expect any_scene(seed, each(20, 64)).compare() != :different
 }
 
-test "so does one with corners up to the largest that the slices take" {
+test "a box with corners up to the slices' limit gets the general painter's pixels" {
   for seed in 0..20 { expect any_scene(u64(seed), 300).compare() != :different }
 }
 
-test "so does one whose lengths are at ties and limits" (seed: u64) {
+test "a box whose lengths are at ties and limits gets the general painter's pixels" (seed: u64) {
   expect tight_scene(seed).compare() != :different
 }
 
-test "so does one that's large enough to be shared among the cores" {
+test "a box that's shared among the cores gets the general painter's pixels" {
   set_time_limit(120s)
   var rng = random.new(each(1, 2, 3))
   var sketch = scenes.any_sketch(edit rng, 20)

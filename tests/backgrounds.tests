@@ -70,7 +70,7 @@ test "the frame shows between a double border's lines" {
   expect on_blue(with_default_edge(box))[20 * page.width + 11] == white_pixel
 }
 
-test "and between dashes and dots, which stay where they were" {
+test "the frame shows between dashes and dots, which don't move if the background stops" {
   style: Style = each(:dashed, :dotted)
   box = stopped_card(Borders.all(Border { width: 2.0, color: half_black, style }))
   bare = on_blue(RoundedBox { ..with_default_edge(box), background: transparent })
@@ -115,7 +115,7 @@ test "no background shows in the sliver that rounding leaves beside borders that
   expect on_blue(box) == on_blue(RoundedBox { ..with_default_edge(box), background: transparent })
 }
 
-test "but an opaque box keeps it there, so that no backdrop shows inside its ring" {
+test "an opaque box keeps its background in a sliver, so no backdrop shows inside its ring" {
   unseen = Border { width: 0.02, color: black, style: :dotted }
   box = RoundedBox {
     ..stopped_card(Borders { top: Border { width: 13.38, color: black }, bottom: unseen }),

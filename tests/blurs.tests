@@ -70,7 +70,7 @@ fn integral(z: F64) -> F64 {
   z * (1.0 + (z / 2.0.sqrt()).erf()) / 2.0 + (-z * z / 2.0).exp() / tau.sqrt()
 }
 
-test "it agrees with the ticket's figures" {
+test "the true blur of a square and of a circle has the known alphas" {
   square = Rounded { edges: [50.0, 150.0, 150.0, 50.0], radii: List.filled(4, (0.0, 0.0)) }
   expect [150, 153, 157].map(x => (255.0 * square.blurred(8.0, x, 100)).round())
     == [115.0, 49.0, 8.0]

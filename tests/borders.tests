@@ -53,12 +53,12 @@ test "one border that fills its box leaves no seam inside a ring" {
     == 0xff00_0000
 }
 
-test "it hides the background too, unlike one that's a little narrower" {
+test "one border that fills its box hides the background, and a narrower one doesn't" {
   expect painted_in(page, RoundedBox { ..bar(13.4), background: red })[in_last_row] == 0x9f00_0000
   expect painted_in(page, RoundedBox { ..bar(13.375), background: red })[in_last_row] == 0x9f10_0000
 }
 
-test "it's widened for that in any style but dotted" {
+test "one border that fills its box is widened to cover it, in any style but dotted" {
   (style, alike) = each((Style.double, 20.0), (Style.dashed, 20.0), (Style.dotted, 13.375))
   pictures = [13.4, alike].map(width => {
     borders = Borders { top: Border { width, color: black, style } }

@@ -62,12 +62,12 @@ test "a clip shows part of the same picture" (seed: u64) {
   expect_same_in_clip(in_form(each(Form.all), any_box(seed, size), seed, size), size, seed)
 }
 
-test "even of a blurred hole that's cut off" (seed: u64) {
+test "a clip shows part of the same picture of a blurred hole that's cut off" (seed: u64) {
   size = each(sizes)
   expect_same_in_clip(pictures.with_cut_hole(seed, size), size, seed)
 }
 
-test "so does a narrower frame, whose padding and spare pixels are left alone" (seed: u64) {
+test "a narrower frame shows part of the same picture, and keeps its padding" (seed: u64) {
   var rng = random.new(~seed)
   size = each(sizes)
   (width, height) = (rng.between(1, size), rng.between(1, size))

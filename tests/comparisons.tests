@@ -19,7 +19,7 @@ fn pixels_to_check(pixels: [u32], size: Size, seed: u64) -> List<Int> {
   rng.sample(all, 32) + rng.sample(edges, min(edges.size, 96))
 }
 
-test "every pixel is what the plain painter makes it" (seed: u64, backdrop: u32) {
+test "solid and double borders have just the plain painter's pixels" (seed: u64, backdrop: u32) {
   set_time_limit(120s)
   size = each(sizes)
   box = in_form(each(:plain, :stopped), any_box(seed, size, [:solid, :double]), seed, size)
@@ -48,7 +48,7 @@ fn expect_plain_marks(box: RoundedBox, size: Size, seed: u64) {
   }))
 }
 
-test "so are dots and dashes, but for the rounding of their edges" (seed: u64) {
+test "dots and dashes match the plain painter's, but for their edges' rounding" (seed: u64) {
   set_time_limit(120s)
   size = each(sizes)
   var rng = random.new(seed)
@@ -57,12 +57,12 @@ test "so are dots and dashes, but for the rounding of their edges" (seed: u64) {
   expect_plain_marks(box, size, seed)
 }
 
-test "even on a curve that passes a thick neighbor" (seed: u64) {
+test "dots match the plain painter's on a curve that passes a thick neighbor" (seed: u64) {
   set_time_limit(120s)
   expect_plain_marks(pictures.thick_sided_box(seed), pictures.sheet, seed)
 }
 
-test "so are shadows, exactly if they have no blur" (seed: u64, backdrop: u32) {
+test "shadows match the plain painter's, exactly if they're sharp" (seed: u64, backdrop: u32) {
   set_time_limit(120s)
   size = each(sizes)
   sample = any_box(seed, size, [:solid, :double])
@@ -114,7 +114,7 @@ test "a blur is within 6 of the true one wherever all of it shows" (seed: u64) {
   expect_true_blur(with_one_blur(seed, size, 1.0), size, seed)
 }
 
-test "even if its hole's curves are cut off by the far side, or by each other" (seed: u64) {
+test "a blur is within 6 of the true one if its hole's curves are cut off" (seed: u64) {
   set_time_limit(120s)
   size = each(sizes)
   box = pictures.with_cut_hole(seed, size)
@@ -125,7 +125,7 @@ test "even if its hole's curves are cut off by the far side, or by each other" (
   )
 }
 
-test "or if they cross at the tip of a huge leaf" (seed: u64) {
+test "a blur is within 6 of the true one where curves cross at a huge leaf's tip" (seed: u64) {
   var rng = random.new(seed)
   length = F64(rng.between(20, 1 << rng.between(6, 23)))
 

@@ -108,7 +108,7 @@ test "opposite borders that add up to a box's size, or more, cover all of it" (s
   expect painted(box, size) == silhouette(box, size)
 }
 
-test "so does one alone, or one that's too thin to show by itself" (seed: u64) {
+test "a border covers a box that it fills alone, or with one too thin to show" (seed: u64) {
   var rng = random.new(seed)
   size = each(sizes)
   var box = recolored(pictures.nearby_box(edit rng, size, [:solid]), _ => white)
@@ -236,7 +236,10 @@ test "a background that stops has no effect outside the inner edge" (seed: u64, 
   }
 }
 
-test "and is just as it was in the pixels that are wholly inside it" (seed: u64, backdrop: u32) {
+test "stopping a background changes no pixel that's wholly inside the inner edge" (
+  seed: u64,
+  backdrop: u32,
+) {
   size = each(sizes)
   box = in_form(each(:plain, :shadowed), any_box(seed, size), seed, size)
   (reaching, inside) = (painted(box, size, backdrop), inside_borders(box, size))
@@ -245,7 +248,7 @@ test "and is just as it was in the pixels that are wholly inside it" (seed: u64,
   }
 }
 
-test "a box with no borders has the same pixels either way" (seed: u64, backdrop: u32) {
+test "stopping a background changes no pixel of a box with no borders" (seed: u64, backdrop: u32) {
   size = each(sizes)
   var box = in_form(each(:plain, :shadowed), any_box(seed, size), seed, size)
   box.borders = Borders {}
@@ -253,7 +256,10 @@ test "a box with no borders has the same pixels either way" (seed: u64, backdrop
 }
 
 // So the rules on seams that are tested above hold for it too.
-test "so does an opaque box with solid borders" (seed: u64, backdrop: u32) {
+test "stopping a background changes no pixel of an opaque box with solid borders" (
+  seed: u64,
+  backdrop: u32,
+) {
   size = each(sizes)
   sample = in_form(each(:plain, :shadowed), any_box(seed, size, [:solid]), seed, size)
   box = recolored(sample, color => color.with_alpha(255))
@@ -343,7 +349,7 @@ test "a box's mirror image has its pixels' mirror image" (seed: u64) {
   expect painted(mirrored(box, size, mirror), size) == mirrored_pixels(painted(box, size), mirror)
 }
 
-test "so has one whose blurred hole is cut off, even in a diagonal" (seed: u64) {
+test "a blurred hole that's cut off mirrors exactly, even in a diagonal" (seed: u64) {
   size = each(sizes)
   box = RoundedBox { ..pictures.with_cut_hole(seed, size), borders: Borders {} }
   mirror = each(Mirror.all)
@@ -366,7 +372,7 @@ test "dots that move for a thick neighbor do so alike, however the box is turned
   expect_turns_alike(pictures.thick_sided_box(seed))
 }
 
-test "as they do in a quarter circle" {
+test "dots that move for a thick neighbor in a quarter circle do so alike, however it's turned" {
   (radius, left_width) = each((48.0, 24.0), (100.0, 61.0), (100.0, 55.0))
   expect_turns_alike(pictures.quarter_circle(radius, left_width))
 }

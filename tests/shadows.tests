@@ -60,7 +60,7 @@ test "the area holds a transparent shadow, and a box with no size" {
   expect painted_area(white_box(5.0, 5.5, 0.0, 0.0, [])) == area(5, 5, 0, 1)
 }
 
-test "the largest numbers are allowed" {
+test "a shadow may have the largest offset, spread and blur" {
   far = Shadow { ..shadow, offset_x: 1e7, offset_y: -1e7, spread: 1e7, blur: 256.0 }
   expect painted_area(white_box(1e7, -1e7, 1e7, 1e7, [far]))
     == area(9_999_616, -30_000_384, 30_000_768, 30_000_768)
@@ -84,7 +84,7 @@ test "a shadow's offset or spread has to be within the limit" {
   expect_refused(with_second(Shadow { ..shadow, spread: bad }), :shadow_spread)
 }
 
-test "so does its blur" {
+test "a shadow's blur has to be within the limit" {
   blur = each(F64.nan(), F64.infinity(), -1.0, -0.01, 256.01, 257.0)
   expect_refused(with_second(Shadow { ..shadow, blur }), :shadow_blur)
 }
@@ -93,7 +93,7 @@ test "nine shadows are too many" {
   expect_refused(RoundedBox { ..blurred, shadows: List.filled(9, shadow) }, :shadow_count)
 }
 
-test "a box that's invalid in another way has no area either" {
+test "a box with shadows is refused for a bad radius, and has no painted area" {
   expect_refused(RoundedBox { ..blurred, radii: Radii.all(-1.0) }, :radius)
 }
 
@@ -225,7 +225,7 @@ test "an inner ring in a leaf looks like a border" {
   expect pixels == painted(bordered(leaf, 4.0, red), 100)
 }
 
-test "a blurred inner shadow follows such a corner too" {
+test "a blurred inner shadow follows a corner that's as high as its box" {
   soft = Shadow { ..shadow, spread: 6.0, blur: 4.0, is_inner: true }
   pixels = painted(RoundedBox { ..tab, shadows: [soft] }, 100)
   for (at, gray) in [(15, 93), (16, 162), (17, 217)] {

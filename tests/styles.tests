@@ -21,7 +21,7 @@ test "a double border's lines are whole pixels" {
   expect row_text(framed(16.0, 16.0, 5.0, :double), 3) == "##.##########.##"
 }
 
-test "a dot is measured where it is, whatever its size" (x: u8, y: u8, extra: u8) {
+test "the measuring tools find a circle's center, whatever its size" (x: u8, y: u8, extra: u8) {
   // The smallest is just larger than a speck.
   diameter = 1.625 + F64(extra % 28) / 8.0
   rect = Rect { x: F64(x) / 16.0, y: F64(y) / 16.0, width: diameter, height: diameter }
@@ -109,11 +109,11 @@ test "dots keep their spacing around elliptical corners, beside any neighbors" (
   expect_even_dots(seed)
 }
 
-test "even if the first dot's center is hard to measure" {
+test "dots keep their spacing on an arch whose first dot's center is hard to measure" {
   expect_even_dots(5_761_280_134_620_125_336)
 }
 
-test "or if two small dots lie differently on the pixels" {
+test "dots keep their spacing on an arch where two small ones lie differently on the pixels" {
   expect_even_dots(16_345_683_690_413_291_020)
 }
 
@@ -132,9 +132,11 @@ fn expect_even_dashes(seed: u64) {
     >= middle.gaps(-0.1).count(gap => min(gap.0.thickness, gap.1.thickness) > 0.5) - 1
 }
 
-test "so do dashes" (seed: u64) { expect_even_dashes(seed) }
+test "dashes keep their spacing around elliptical corners, beside any neighbors" (seed: u64) {
+  expect_even_dashes(seed)
+}
 
-test "even if their side's length is a tie between two numbers of them" {
+test "dashes keep their spacing if their side's length is a tie between two numbers of them" {
   expect_even_dashes(each(11_193, 45_747, 104_826, 142_339))
 }
 
@@ -191,12 +193,12 @@ test "a thick neighbor neither cuts nor hides a lone dot on a curve that passes 
   expect dots.size == 1 and dots[0].area.is_near(4.0 * pi, 0.1)
 }
 
-test "even if the dot only just fits before the other neighbor's miter" {
+test "a lone dot on a curve is whole if it only just fits between its neighbors" {
   dots = blobs(quarter_circle(100.0, 65.75))
   expect dots.size == 1 and dots[0].area.is_near(4.0 * pi, 0.1)
 }
 
-test "nor does it cut the first of two" {
+test "a thick neighbor doesn't cut the first of two dots on a curve that passes it" {
   dots = blobs(quarter_circle(100.0, 55.0))
   expect dots.size == 2 and dots.all(dot => dot.area.is_near(4.0 * pi, 0.1))
 }
@@ -244,13 +246,13 @@ test "a side has a dot though a thick neighbor leaves it only a curve that taper
   expect blobs(box) is [dot] and dot.area.is_near(pi / 4.0, 0.05)
 }
 
-test "or the opposite border covers its corners" {
+test "a side has a dot though the opposite border covers its corners" {
   var box = dome(20.0, (8.0, 8.0), 0.0, 6.0)
   (box.radii.top_left.y, box.radii.top_right.y, box.borders.bottom) = (10.0, 10.0, unseen(14.0))
   expect blobs(box) is [dot] and dot.x.is_near(8.0, 0.01) and dot.area.is_near(9.0 * pi, 0.1)
 }
 
-test "even if it leaves the rim of one" {
+test "a side has a whole dot though the opposite border would leave only the rim of one" {
   var box = dome(14.0, (7.0, 20.0), 4.3125, 3.0)
   (box.borders.right, box.borders.bottom) = (unseen(20.0), unseen(11.0))
   expect blobs(box) is [dot] and dot.area.is_near(2.25 * pi, 0.1)
