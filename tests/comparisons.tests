@@ -48,13 +48,21 @@ fn expect_plain_marks(box: RoundedBox, size: Size, seed: u64) {
   }))
 }
 
-test "dots and dashes match the plain painter's, but for their edges' rounding" (seed: u64) {
-  set_time_limit(120s)
-  size = each(sizes)
+fn expect_plain_marks_on_nearby_box(seed: u64, size: Size) {
   var rng = random.new(seed)
   styles: List<Style> = [:dotted, :dashed, :dotted, :dashed, :solid, :double]
   box = in_form(each(:plain, :stopped), pictures.nearby_box(edit rng, size, styles), seed, size)
   expect_plain_marks(box, size, seed)
+}
+
+test "dots and dashes match the plain painter's, but for their edges' rounding" (seed: u64) {
+  set_time_limit(120s)
+  expect_plain_marks_on_nearby_box(seed, each(sizes))
+}
+
+test "dots and dashes match the plain painter's at the tip of a very flat corner" {
+  (seed, size) = each((11_864, 200), (37_951, 61), (67_080, 16), (72_576, 16), (151_869, 16))
+  expect_plain_marks_on_nearby_box(u64(seed), size)
 }
 
 test "dots match the plain painter's on a curve that passes a thick neighbor" (seed: u64) {

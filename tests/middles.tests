@@ -18,7 +18,8 @@ pub data End {
 pub data Segment { start: (F64, F64), end: (F64, F64) }
 
 // A point of the line, `x` along the side and `y` in from it. The line runs toward `(dx, dy)`.
-pub data Point { x: F64, y: F64, dx: F64, dy: F64, thickness: F64 }
+// A point that `Middle.point` returns has its distance along the line in `place`.
+pub data Point { x: F64, y: F64, dx: F64, dy: F64, thickness: F64, place: F64 = 0.0 }
 
 // Each point has its distance from the first.
 pub data Middle {
@@ -88,7 +89,30 @@ pub fn Middle.point(self, distance: F64) -> Point {
     dx: a.dx + share * (b.dx - a.dx),
     dy: a.dy + share * (b.dy - a.dy),
     thickness: a.thickness + share * (b.thickness - a.thickness),
+    place: distance,
   }
+}
+
+// At the tip of a very flat corner that's small for its border, the line swings around and the
+// border tapers within a hair's breadth. So the least error in a place there changes a dot's size,
+// or the slant of a gap's cut. This gives a point there those of one that's `error` further along.
+// It returns any other point as it is.
+pub fn Middle.swayed(self, point: Point, error: F64) -> Point {
+  end = @ends[Int(point.place > @length() - @bend_length(@ends[1]) - error.abs())]
+  if not @is_flat_and_small(end) { return point }
+
+  other = @point(max(min(point.place + error, @length()), 0.0))
+  swing = (other.dx - point.dx).hypot(other.dy - point.dy)
+  if swing * @width < 2.0 * error.abs() { return point }
+  Point { ..point, dx: other.dx, dy: other.dy, thickness: other.thickness }
+}
+
+// Whether the line's ellipse is at least four times as long as it's wide, and its tip has a radius
+// of less than an eighth of the border's width.
+fn Middle.is_flat_and_small(self, end: End) -> Bool {
+  (a, b) = (end.along - end.neighbor / 2.0, end.across - @width / 2.0)
+  (short, long) = (min(a, b), max(a, b))
+  short > 0.0 and long >= 4.0 * short and short * short / long < @width / 8.0
 }
 
 // Returns how far along the line its nearest point to (x, y) is.

@@ -224,7 +224,16 @@ pub fn over(source: [Int], backdrop: [Int]) -> List<Int> {
 
 // A side's dots and the gaps between its dashes. The painters round their positions, so a sample
 // that's within `doubt` of a mark's edge may go either way.
-pub data Marks { width: F64, doubt: F64, dots: List<Point> = [], gaps: List<(Point, Point)> = [] }
+pub data Marks {
+  width: F64,
+  doubt: F64,
+  dots: List<Point> = [],
+  gaps: List<(Point, Point)> = [],
+
+  // If one is at the tip of a very flat corner, these are the same marks with that one at each
+  // extreme of its size or slant. A sample that they disagree on may go either way too.
+  extremes: List<Marks> = [],
+}
 
 // The corners at each side's ends, from left to right or from top to bottom.
 const side_corners = [[0, 1], [1, 2], [3, 2], [0, 3]]
@@ -282,10 +291,23 @@ pub fn marks_of(box: RoundedBox, shape: Geometry, side: Int) -> List<Marks> {
       [Marks { width, doubt, gaps: middle.gaps(slack) }]
     }
 
-    for marks in found { ways.push_unique(marks) }
+    for marks in found { ways.push_unique(marks.with_extremes(middle)) }
   }
 
   ways
+}
+
+// The painters round a bend's length to a 32nd of a pixel, and estimate places within it.
+const place_error = 1.0
+
+fn Marks.with_extremes(self, middle: Middle) -> Marks {
+  extremes = [-place_error, place_error].map(error => Marks {
+    ..self,
+    dots: @dots.map(dot => middle.swayed(dot, error)),
+    gaps: @gaps.map(((start, end)) => (middle.swayed(start, error), middle.swayed(end, error))),
+  })
+
+  Marks { ..self, extremes: extremes.filter(extreme => extreme != self) }
 }
 
 // `depth` is how far in from the side's edge the opposite border begins.
@@ -337,6 +359,14 @@ fn Marks.depth(self, x: F64, y: F64) -> F64 {
   deepest
 }
 
+// Returns whether a point is in a mark, or none if it's too close to call.
+fn Marks.covers(self, x: F64, y: F64) -> Bool? {
+  depth = @depth(x, y)
+  is_inside = depth > 0.0
+  if depth.abs() <= @doubt { return none }
+  if @extremes.all(extreme => extreme.covers(x, y) == is_inside) { is_inside } else { none }
+}
+
 // Returns the marks that are near a point.
 fn Marks.near(self, x: F64, y: F64) -> Marks {
   alone = Marks { width: @width, doubt: @doubt }
@@ -344,6 +374,7 @@ fn Marks.near(self, x: F64, y: F64) -> Marks {
     ..alone,
     dots: @dots.filter(dot => Marks { ..alone, dots: [dot] }.depth(x, y) > -32.0 - @doubt),
     gaps: @gaps.filter(gap => Marks { ..alone, gaps: [gap] }.depth(x, y) > -32.0 - @doubt),
+    extremes: @extremes.map(extreme => extreme.near(x, y)),
   }
 }
 
@@ -359,8 +390,7 @@ fn has_ink(style: Style, shape: Geometry, side: Int, marks: Marks, depths: [Int;
     :double => not shape.is_between_lines(depths)
     :dotted | :dashed => {
       (x, y) = seen_from(side, depths)
-      depth = marks.depth(x, y)
-      if depth.abs() <= marks.doubt { none } else { (depth > 0.0) == (style is :dotted) }
+      (try marks.covers(x, y)) == (style is :dotted)
     }
   }
 }
