@@ -27,9 +27,9 @@ pub fn spacing(figure: Figure, track: Track) -> Spacing {
   (first, last) = track.side.corners()
   margins = (margin(figure, track.side, first), margin(figure, track.side, last))
 
-  // 2. The dots are spaced evenly between the two ends.
+  // 2. The dots are spaced evenly between the two ends. If both are shared, that's all.
+  if margins == (0, 0) { return evenly(track, margins, (0, 0)) }
   var dots = evenly(track, margins, allowances(figure, track))
-  if margins == (0, 0) { return dots }
 
   // 3. If a neighbor would cut one, and one fits between the two, the ends move just clear of them.
   if is_cut(figure, track, margins, dots) and clearances(figure, track) is some(exact) {
@@ -43,7 +43,7 @@ pub fn spacing(figure: Figure, track: Track) -> Spacing {
 
 // Two sides with dots of one size share a dot on their miter. Otherwise a side's last dot stands
 // clear of its neighbor, so that the miter doesn't cut it.
-fn margin(figure: Figure, side: Side, corner: Corner) -> Margin {
+inline fn margin(figure: Figure, side: Side, corner: Corner) -> Margin {
   neighbor = corner.neighbor(side)
   (width, neighbor_width) = (figure.widths.get(side), figure.widths.get(neighbor))
   if neighbor_width > 0 and figure.inks.get(neighbor).style is not :dotted {
@@ -54,7 +54,7 @@ fn margin(figure: Figure, side: Side, corner: Corner) -> Margin {
 }
 
 // Allows for a dot's radius, and for the part of each end that's alongside a miter.
-fn allowances(figure: Figure, track: Track) -> (Int, Int) {
+inline fn allowances(figure: Figure, track: Track) -> (Int, Int) {
   ((first, last), side) = (track.side.corners(), track.side)
   (bends, setbacks) = (track.bend_lengths(), track.setbacks())
   (
@@ -64,7 +64,7 @@ fn allowances(figure: Figure, track: Track) -> (Int, Int) {
 }
 
 // That's half the neighbor's width, unless the corner ends sooner.
-fn mitered_length(neighbor_width: Length, bend_length: Int, setback: Steps) -> Length {
+inline fn mitered_length(neighbor_width: Length, bend_length: Int, setback: Steps) -> Length {
   min(neighbor_width, bend_length + max(2 * neighbor_width - setback, 0))
 }
 
@@ -91,7 +91,7 @@ pub fn evenly(track: Track, margins: (Margin, Margin), least: (Int, Int)) -> Spa
 
 // Allowances are enough, unless there's just one dot, or a curve runs on past a thick neighbor at
 // the side's other end and leaves it at a slant.
-fn is_cut(figure: Figure, track: Track, margins: (Margin, Margin), dots: Spacing) -> Bool {
+inline fn is_cut(figure: Figure, track: Track, margins: (Margin, Margin), dots: Spacing) -> Bool {
   (length, bends) = (track.length(), track.bend_lengths())
   is_on_far_curve = margins.0 + bends.1 > length or margins.1 + bends.0 > length
   if dots.count > 1 and not is_on_far_curve { return false }
@@ -109,7 +109,7 @@ fn clearances(figure: Figure, track: Track) -> (Int, Int)? {
 }
 
 // Dots only get deeper and thinner from the straight part, so the two nearest its middle decide.
-fn are_lost(figure: Figure, track: Track, dots: Spacing) -> Bool {
+inline fn are_lost(figure: Figure, track: Track, dots: Spacing) -> Bool {
   index = (twice_straight_middle(track) * dots.divisor - 2 * dots.first).floor_div(
     max(2 * dots.stride, 1)
   )

@@ -32,7 +32,7 @@ pub inline fn Mark.spans(self, row: Pixel) -> Spans {
 }
 
 // The side has to be dotted or dashed.
-pub inline fn spacing_of(figure: Figure, track: Track) -> Spacing {
+pub fn spacing_of(figure: Figure, track: Track) -> Spacing {
   is_dotted = figure.inks.get(track.side).style is :dotted
   if is_dotted { dots.spacing(figure, track) } else { gap_spacing(track.length(), track.width()) }
 }
